@@ -1,0 +1,13 @@
+# Notes
+
+## Open questions
+- **Should a shift wrap around the edges?** The spec doesn't say. A magazine's page doesn't wrap, so a shift here slides all the filled cells together, and has to keep them on the grid.
+
+## Rules that always hold
+1. Layouts that are related by an allowed rotation, reflection or shift have equal fingerprints, with directional cells turned along with the grid.
+2. Any series of edits and undos gives the same fingerprint and orientation as starting fresh with the same cells.
+3. A layout that I haven't tried is never called a duplicate, even if its fingerprint collides with another's.
+4. A layout that I have tried is always recognized, however it has been turned or moved within the rules.
+5. Undo puts back exactly what was there.
+6. The orientation that comes with a fingerprint is an allowed one, and is the one that produced it.
+7. Changing a cell, undoing that and reading the fingerprint never scan the grid.
