@@ -3,6 +3,7 @@
 
 pub module
 
+import ./core/kinds
 import ./core/orientation
 
 // One of the eight ways to rotate or reflect a grid.
@@ -10,3 +11,17 @@ pub type Orientation = orientation.Orientation
 
 // A grid's width or height.
 pub type Side = orientation.Side
+
+// The kinds of cell that a grid can hold, and what each becomes when the grid is turned.
+pub type Kinds = kinds.Kinds
+
+// What one cell holds.
+pub type Kind = kinds.Kind
+
+// How a cell responds to being turned.
+pub type Shape = kinds.Shape
+
+pub type TooManyKinds = kinds.TooManyKinds
+
+// An empty cell. A shift moves all the other cells over a background of these.
+pub const blank: Kind = kinds.blank
