@@ -5,6 +5,7 @@ pub module
 
 import ./core/kinds
 import ./core/orientation
+import ./core/rules
 
 // One of the eight ways to rotate or reflect a grid.
 pub type Orientation = orientation.Orientation
@@ -25,3 +26,9 @@ pub type TooManyKinds = kinds.TooManyKinds
 
 // An empty cell. A shift moves all the other cells over a background of these.
 pub const blank: Kind = kinds.blank
+
+// Which layouts count as the same.
+pub type Rules = rules.Rules
+
+// The directions in which a layout may slide.
+pub type Shifts = rules.Shifts
