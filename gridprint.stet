@@ -3,9 +3,11 @@
 
 pub module
 
+import ./core/grid
 import ./core/kinds
 import ./core/orientation
 import ./core/rules
+import ./core/zobrist
 
 // One of the eight ways to rotate or reflect a grid.
 pub type Orientation = orientation.Orientation
@@ -32,3 +34,12 @@ pub type Rules = rules.Rules
 
 // The directions in which a layout may slide.
 pub type Shifts = rules.Shifts
+
+// A grid of cells that keeps its own fingerprint current.
+pub type Grid = grid.Grid
+
+// A layout's hash, and the orientation that produced it.
+pub type Fingerprint = zobrist.Fingerprint
+
+// The part of a grid that its fingerprint describes.
+pub type Frame = zobrist.Frame

@@ -1,0 +1,91 @@
+// A grid of cells that keeps its own fingerprint current.
+
+import ./extent { Extent }
+import ./kinds { Kind, blank }
+import ./orientation { Side }
+import ./residues { Lanes, zeros }
+import ./rules { Rules }
+import ./zobrist { Fingerprint, Frame, Tables }
+
+pub type Grid {
+  pub readonly rules: Rules,
+  pub readonly width: Side,
+  pub readonly height: Side,
+  // Row by row, from the top left.
+  pub readonly cells: List<Kind>,
+  // Copies of a grid share these.
+  tables: Frozen<Tables>,
+  sums: Lanes = zeros,
+  // These belong to the current frame, and are worked out again only when it moves.
+  anchors: Lanes = zeros,
+  // Each of these is only kept current if shifts are allowed along its axis.
+  columns: Extent,
+  rows: Extent,
+}
+
+// Returns a grid of blank cells.
+pub fn Grid.new(take rules: Rules, width: Side, height: Side) -> Grid {
+  tables = Frozen.of(Tables(rules, width, height))
+  cells = List.filled(width * height, blank)
+  var grid = Grid {
+    rules,
+    width,
+    height,
+    cells,
+    tables,
+    columns: Extent(width),
+    rows: Extent(height),
+  }
+
+  grid.anchors = grid.tables.anchors(grid.frame())
+  grid
+}
+
+// Returns a grid that starts with these cells, which go row by row from the top left.
+pub fn Grid.of(take rules: Rules, width: Side, height: Side, cells: [Kind]) -> Grid {
+  require cells.size == width * height, cells.all(kind => rules.kinds.has(kind))
+
+  var grid = Grid(rules, width, height)
+  for y in 0..height {
+    for x in 0..width { grid.write(x, y, cells[y * width + x]) }
+  }
+
+  grid
+}
+
+pub fn Grid.has_cell(self, x: Int, y: Int) -> Bool { 0 <= x < @width and 0 <= y < @height }
+
+pub fn Grid.at(self, x: Int, y: Int) -> Kind {
+  require @has_cell(x, y)
+
+  @cells[y * @width + x]
+}
+
+// Changes one cell.
+pub fn Grid.set(edit self, x: Int, y: Int, kind: Kind) {
+  require @has_cell(x, y), @rules.kinds.has(kind)
+
+  @write(x, y, kind)
+}
+
+// Returns the layout's fingerprint, and the orientation that produced it. If several did, as for a
+// symmetric layout, it's the first of them in Orientation.all.
+pub fn Grid.fingerprint(self) -> Fingerprint { @tables.fingerprint(@sums, @anchors) }
+
+// Returns the part of the grid that the fingerprint describes.
+pub fn Grid.frame(self) -> Frame {
+  (left, right) = if @rules.shifts.along_x { (@columns.start, @columns.end) } else { (0, @width) }
+  (top, bottom) = if @rules.shifts.along_y { (@rows.start, @rows.end) } else { (0, @height) }
+  Frame { x: left, y: top, width: right - left, height: bottom - top }
+}
+
+// Every change to a cell goes through here.
+fn Grid.write(edit self, x: Size, y: Size, kind: Kind) {
+  previous = replace(edit @cells[y * @width + x], kind)
+  @tables.update(edit @sums, x, y, previous, kind)
+
+  (was_filled, is_filled) = (previous != blank, kind != blank)
+  moved_across = @rules.shifts.along_x and @columns.record(x, was_filled, is_filled)
+  moved_down = @rules.shifts.along_y and @rows.record(y, was_filled, is_filled)
+  if moved_across or moved_down { @anchors = @tables.anchors(@frame()) }
+}

@@ -1,0 +1,144 @@
+// The random values and position weights that make up a fingerprint.
+//
+// A cell of kind k at (x, y) adds value(k) * A^x * B^y to a sum, where the values, A and B are
+// random residues and blank's value is 0. Each lane has that sum for the grid in one orientation.
+// Shifting a layout multiplies its sum by a power of A and B, so multiplying by the inverse weight
+// of its frame's top left corner, the anchor, cancels the shift. The least of the anchored sums is
+// then the same for every layout in a class, since an allowed turn only reorders them.
+
+import arrays
+import random
+
+import ./kinds { Kind }
+import ./orientation { Orientation, Side }
+import ./residues { Lanes, Residue, multiply, multiply_add, powers, prime, subtract, zeros }
+import ./rules { Rules }
+
+pub data Fingerprint {
+  // Equal for layouts that are the same under the rules. Any of its bits can index a hash table.
+  value: u64,
+  // Turning layouts that are the same by their own orientations makes them look alike.
+  orientation: Orientation,
+}
+
+// The part of a grid that's compared. Along an axis where shifts are allowed, it just covers the
+// filled cells, and is empty if there are none. Along any other axis, it covers the whole grid.
+pub data Frame { x: Size, y: Size, width: Size, height: Size }
+
+// Everything here depends only on a grid's rules and size.
+pub type Tables {
+  columns: Axis,
+  rows: Axis,
+  // Each kind's value times each weight of the shorter axis, which leaves an edit one
+  // multiplication. A key for every cell and kind would save that too, but wouldn't fit in a cache.
+  keys: List<Lanes>,
+  is_keyed_by_column: Bool,
+  kind_count: Size,
+  // Tells grids of different sizes apart, along the axes where no shift is allowed.
+  size_terms: Lanes,
+}
+
+type Axis { weights: List<Lanes>, inverse_weights: List<Lanes>, is_reversed: [Bool; 8] }
+
+pub fn Tables.new(rules: Rules, width: Side, height: Side) -> Tables {
+  var rng = random.new(rules.seed)
+  (across, down) = (draw(edit rng), draw(edit rng))
+  var values: List<Residue> = [0]
+  for _ in 1..rules.kinds.count() { values.push(draw(edit rng)) }
+
+  // A lane whose orientation isn't allowed repeats the first, so that it can never win.
+  var turns = [Orientation.identity; 8]
+  for turn in rules.turns { turns[Int(turn)] = turn }
+
+  columns = Axis(width, across, down, turns, turn => turn.reverses_x)
+  rows = Axis(height, down, across, turns, turn => turn.reverses_y)
+  turned_values = List.filled_by(values.size, kind => {
+    arrays.map(turns, turn => values[Int(rules.kinds.turned(Kind(kind), turn))])
+  })
+
+  is_keyed_by_column = width <= height
+  var keys = List<Lanes>()
+  for weight in if is_keyed_by_column { columns.weights } else { rows.weights } {
+    for value in turned_values { keys.push(multiply(value, weight)) }
+  }
+
+  size_terms = arrays.map(turns, turn => size_term(rules, width, height, turn))
+  Tables { columns, rows, keys, is_keyed_by_column, kind_count: values.size, size_terms }
+}
+
+// Returns a random residue other than 0.
+fn draw(edit rng: random.Rng) -> Residue { u64(1 + rng.below(Int(prime) - 1)) }
+
+fn size_term(rules: Rules, width: Side, height: Side, turn: Orientation) -> Residue {
+  fixed_width = if rules.shifts.along_x { 0 } else { width }
+  fixed_height = if rules.shifts.along_y { 0 } else { height }
+  (across, down) = turn.dimensions(fixed_width, fixed_height)
+  u64((across << 32) + down)
+}
+
+// A step along the axis multiplies a weight by `base`, or by `swapped_base` after a turn that swaps
+// the axes. If the turn reverses this axis, it divides.
+fn Axis.new(
+  lines: Side,
+  base: Residue,
+  swapped_base: Residue,
+  turns: [Orientation; 8],
+  reverses: fn(Orientation) -> Bool,
+) -> Axis {
+  straight = (base, residues.inverse(base))
+  swapped = (swapped_base, residues.inverse(swapped_base))
+  is_reversed = arrays.map(turns, turn => reverses(turn))
+  var forward = zeros, backward = zeros
+  for lane, turn in turns {
+    (up, down) = if turn.swaps_axes { swapped } else { straight }
+    (forward[lane], backward[lane]) = if is_reversed[lane] { (down, up) } else { (up, down) }
+  }
+
+  Axis { weights: powers(forward, lines), inverse_weights: powers(backward, lines), is_reversed }
+}
+
+// Updates every sum for a change to one cell.
+pub simd fn Tables.update(self, edit sums: Lanes, x: Size, y: Size, from: Kind, to: Kind) {
+  (line, weight) = if @is_keyed_by_column {
+    (x, @rows.weights[y])
+  } else {
+    (y, @columns.weights[x])
+  }
+
+  first_key = line * @kind_count
+  change = subtract(@keys[first_key + Int(to)], @keys[first_key + Int(from)])
+  sums = multiply_add(change, weight, sums)
+}
+
+// Returns the factors that move a frame's top left corner, in each orientation, to (0, 0).
+pub simd fn Tables.anchors(self, frame: Frame) -> Lanes {
+  if frame.width == 0 or frame.height == 0 { return zeros }
+
+  multiply_add(@columns.anchors(frame.x, frame.width), @rows.anchors(frame.y, frame.height), zeros)
+}
+
+inline fn Axis.anchors(self, start: Size, lines: Size) -> Lanes {
+  (first, last) = (@inverse_weights[start], @inverse_weights[start + lines - 1])
+  var out = zeros
+  for lane in 0..8 {
+    out[lane] = if @is_reversed[lane] { last[lane] } else { first[lane] }
+  }
+
+  out
+}
+
+pub simd fn Tables.fingerprint(self, sums: Lanes, anchors: Lanes) -> Fingerprint {
+  anchored = multiply_add(sums, anchors, @size_terms)
+
+  // A residue leaves three bits for its lane, so one minimum finds both, and the first wins a tie.
+  var least = u64.max_value()
+  for lane in 0..8 { least = min(least, (anchored[lane] << 3) | u64(lane)) }
+  Fingerprint { value: scramble(least >> 3), orientation: Orientation.all[Int(least & 7)] }
+}
+
+// The least of eight numbers tends to be small, so this spreads it over all 64 bits. Each step can
+// be reversed, so it adds no collisions.
+fn scramble(n: u64) -> u64 {
+  product = n *% 0x9e37_79b9_7f4a_7c15
+  product ^ (product >> 32)
+}

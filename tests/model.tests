@@ -1,0 +1,130 @@
+// A slow, plain model of when two layouts are the same, written from the spec. It turns pictures
+// made of characters, and shares no geometry or arithmetic with the package.
+
+import random
+
+import gridprint { Grid, Kind, Kinds, Orientation, Rules, Shifts, blank }
+
+// Blank, a picture space, four arrows, four bent arrows and those bent arrows' mirror images. The
+// next two lines have what each one becomes.
+pub const symbols = ".#>v<^abcdABCD"
+const rotated_symbols = ".#v<^>bcdaBCDA"
+const mirrored_symbols = ".#<v>^ADCBadcb"
+
+pub type Picture = List<List<u8>>
+
+pub fn picture(rows: Str) -> Picture { rows.words().map(row => copy row.bytes) }
+
+fn translated(symbol: u8, replacements: Str) -> u8 {
+  replacements[symbols.bytes.find(symbol) else panic("an unknown symbol")]
+}
+
+fn rotated(rows: Picture) -> Picture {
+  List.filled_by(rows[0].size, x => rows.reversed().map(row => translated(row[x], rotated_symbols)))
+}
+
+fn mirrored(rows: Picture) -> Picture {
+  rows.map(row => row.reversed().map(symbol => translated(symbol, mirrored_symbols)))
+}
+
+pub fn turned(rows: Picture, turn: Orientation) -> Picture {
+  match turn {
+    :identity => rows
+    :rotate_90 => rotated(rows)
+    :rotate_180 => rotated(rotated(rows))
+    :rotate_270 => rotated(rotated(rotated(rows)))
+    :flip_left_right => mirrored(rows)
+    :flip_up_down => mirrored(rotated(rotated(rows)))
+    :transpose => mirrored(rotated(rows))
+    :anti_transpose => rotated(mirrored(rows))
+  }
+}
+
+// Returns none if a filled cell would fall off the edge.
+pub fn shifted(rows: Picture, right: Int, down: Int) -> Picture? {
+  var out = rows.map(row => List.filled(row.size, u8('.')))
+  for (x, y, symbol) in marks(rows) {
+    if not (0 <= x + right < rows[0].size and 0 <= y + down < rows.size) { return none }
+    out[y + down][x + right] = symbol
+  }
+
+  out
+}
+
+// Lists the filled cells, row by row.
+pub fn marks(rows: Picture) -> List<(Int, Int, u8)> {
+  var out = List<(Int, Int, u8)>()
+  for y, row in rows {
+    for x, symbol in row {
+      if symbol != '.' { out.push((x, y, symbol)) }
+    }
+  }
+
+  out
+}
+
+pub fn is_shift_of(a: Picture, b: Picture, shifts: Shifts) -> Bool {
+  (may_go_across, may_go_down) = (shifts is :horizontal | :both, shifts is :vertical | :both)
+  if a[0].size != b[0].size and not may_go_across { return false }
+  if a.size != b.size and not may_go_down { return false }
+
+  (from, to) = (marks(a), marks(b))
+  if from.is_empty() or to.is_empty() { return from == to }
+  right = if may_go_across { to[0].0 - from[0].0 } else { 0 }
+  down = if may_go_down { to[0].1 - from[0].1 } else { 0 }
+  from.map(((x, y, symbol)) => (x + right, y + down, symbol)) == to
+}
+
+pub fn is_same(a: Picture, b: Picture, rules: Rules) -> Bool {
+  rules.turns.any(turn => is_shift_of(turned(a, turn), b, rules.shifts))
+}
+
+// The rest of this file makes inputs, and carries them between the model and the package.
+
+data Alphabet { kinds: Kinds, by_symbol: List<Kind> }
+
+const alphabet = make_alphabet()
+
+fn make_alphabet() -> Alphabet {
+  var kinds = Kinds()
+  (space, arrow, bent) = (kinds.add(:plain), kinds.add(:arrow), kinds.add(:bent_arrow)) catch _ {
+    panic("there's room for 14 kinds")
+  }
+
+  var by_symbol: List<Kind> = [blank, space]
+  for kind in [arrow, bent, kinds.turned(bent, :flip_left_right)] {
+    for turn in [Orientation.identity, :rotate_90, :rotate_180, :rotate_270] {
+      by_symbol.push(kinds.turned(kind, turn))
+    }
+  }
+
+  Alphabet { kinds, by_symbol }
+}
+
+pub fn kind_of(symbol: u8) -> Kind {
+  alphabet.by_symbol[symbols.bytes.find(symbol) else panic("an unknown symbol")]
+}
+
+pub fn rules_of(turns: [Orientation], shifts: Shifts, seed: u64 = 0) -> Rules {
+  Rules(alphabet.kinds, turns, shifts, seed)
+}
+
+pub fn grid_of(rules: Rules, rows: Picture) -> Grid {
+  Grid.of(rules, rows[0].size, rows.size, rows.flatten().map(kind_of))
+}
+
+// Two turns are enough to give any symmetry group of a square.
+pub data Choices { first: Orientation, second: Orientation, shifts: Shifts, seed: u64 }
+
+pub fn Choices.rules(self) -> Rules { rules_of([@first, @second], @shifts, @seed) }
+
+// Returns a picture of up to 6 by 6, which is often sparse enough to be shifted.
+pub fn random_picture(edit rng: random.Rng) -> Picture {
+  (width, height) = (1 + rng.below(6), 1 + rng.below(6))
+  var rows = List.filled(height, List.filled(width, u8('.')))
+  for _ in 0..rng.below(if rng.chance(0.25) { 40 } else { 5 }) {
+    rows[rng.below(height)][rng.below(width)] = symbols[rng.below(symbols.size)]
+  }
+
+  rows
+}
