@@ -21,7 +21,12 @@ pub type Grid {
   // Each of these is only kept current if shifts are allowed along its axis.
   columns: Extent,
   rows: Extent,
+  history: List<Edit> = [],
+  // The edits up to this count can no longer be undone.
+  pub readonly forgotten_edits: Size = 0,
 }
+
+type Edit { x: u32, y: u32, previous: Kind }
 
 // Returns a grid of blank cells.
 pub fn Grid.new(take rules: Rules, width: Side, height: Side) -> Grid {
@@ -41,7 +46,8 @@ pub fn Grid.new(take rules: Rules, width: Side, height: Side) -> Grid {
   grid
 }
 
-// Returns a grid that starts with these cells, which go row by row from the top left.
+// Returns a grid that starts with these cells, which go row by row from the top left. It has
+// nothing to undo.
 pub fn Grid.of(take rules: Rules, width: Side, height: Side, cells: [Kind]) -> Grid {
   require cells.size == width * height, cells.all(kind => rules.kinds.has(kind))
 
@@ -61,11 +67,37 @@ pub fn Grid.at(self, x: Int, y: Int) -> Kind {
   @cells[y * @width + x]
 }
 
-// Changes one cell.
+// Changes one cell. This counts as an edit even if the cell already had that kind, so that one
+// `undo` always takes back one `set`.
 pub fn Grid.set(edit self, x: Int, y: Int, kind: Kind) {
   require @has_cell(x, y), @rules.kinds.has(kind)
 
-  @write(x, y, kind)
+  previous = @write(x, y, kind)
+  @history.push(Edit { x: u32(x), y: u32(y), previous })
+}
+
+// Takes back the latest edit, or returns false if there's none to take back.
+pub fn Grid.undo(edit self) -> ignorable Bool {
+  latest = @history.pop() else return false
+  @write(latest.x, latest.y, latest.previous)
+  true
+}
+
+// Counts the edits that have been made and not undone.
+pub fn Grid.edit_count(self) -> Int { @forgotten_edits + @history.size }
+
+// Takes back edits until `edit_count` returns this count.
+pub fn Grid.undo_to(edit self, count: Int) {
+  require @forgotten_edits <= count <= @edit_count()
+
+  for _ in count..@edit_count() { @undo() }
+}
+
+// Makes the edits so far permanent, so that a search that never backtracks far doesn't fill memory.
+// The count goes on from where it was, so `undo_to` can't mistake an older count for a newer one.
+pub fn Grid.forget_history(edit self) {
+  @forgotten_edits = @edit_count()
+  @history.clear()
 }
 
 // Returns the layout's fingerprint, and the orientation that produced it. If several did, as for a
@@ -79,8 +111,8 @@ pub fn Grid.frame(self) -> Frame {
   Frame { x: left, y: top, width: right - left, height: bottom - top }
 }
 
-// Every change to a cell goes through here.
-fn Grid.write(edit self, x: Size, y: Size, kind: Kind) {
+// Every change to a cell goes through here. It returns what the cell held.
+fn Grid.write(edit self, x: Size, y: Size, kind: Kind) -> ignorable Kind {
   previous = replace(edit @cells[y * @width + x], kind)
   @tables.update(edit @sums, x, y, previous, kind)
 
@@ -88,4 +120,5 @@ fn Grid.write(edit self, x: Size, y: Size, kind: Kind) {
   moved_across = @rules.shifts.along_x and @columns.record(x, was_filled, is_filled)
   moved_down = @rules.shifts.along_y and @rows.record(y, was_filled, is_filled)
   if moved_across or moved_down { @anchors = @tables.anchors(@frame()) }
+  previous
 }
