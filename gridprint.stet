@@ -43,3 +43,6 @@ pub type Fingerprint = zobrist.Fingerprint
 
 // The part of a grid that its fingerprint describes.
 pub type Frame = zobrist.Frame
+
+// A turn and a shift that move one layout onto another.
+pub type Transform = grid.Transform

@@ -2,7 +2,8 @@
 
 import ./extent { Extent }
 import ./kinds { Kind, blank }
-import ./orientation { Side }
+import ./orientation { Orientation, Side }
+import ./pattern { Pattern, find_turn }
 import ./residues { Lanes, zeros }
 import ./rules { Rules }
 import ./zobrist { Fingerprint, Frame, Tables }
@@ -27,6 +28,9 @@ pub type Grid {
 }
 
 type Edit { x: u32, y: u32, previous: Kind }
+
+// A way to move a layout: turn its whole grid, and then shift the cells. A shift can be negative.
+pub data Transform { turn: Orientation, right: Int, down: Int }
 
 // Returns a grid of blank cells.
 pub fn Grid.new(take rules: Rules, width: Side, height: Side) -> Grid {
@@ -109,6 +113,35 @@ pub fn Grid.frame(self) -> Frame {
   (left, right) = if @rules.shifts.along_x { (@columns.start, @columns.end) } else { (0, @width) }
   (top, bottom) = if @rules.shifts.along_y { (@rows.start, @rows.end) } else { (0, @height) }
   Frame { x: left, y: top, width: right - left, height: bottom - top }
+}
+
+// Returns an allowed way to move this layout onto the other, or none if they aren't the same. A
+// match is confirmed cell by cell.
+pub fn Grid.transform_to(self, other: Grid) -> Transform? {
+  require @rules == other.rules
+
+  (ours, theirs) = (@fingerprint(), other.fingerprint())
+  if ours.value != theirs.value { return none }
+
+  likely = ours.orientation.then(theirs.orientation.inverse())
+  turn = try find_turn(@rules, @pattern(), other.pattern(), likely)
+  @transform_onto(other.frame(), turn)
+}
+
+internal fn Grid.pattern(self) -> Pattern {
+  Frame { x, y, width, height } = @frame()
+  Pattern { cells: @cells[y * @width + x..], stride: @width, width, height }
+}
+
+// Adds the shift that puts this grid's frame on the target after a turn.
+internal fn Grid.transform_onto(self, target: Frame, turn: Orientation) -> Transform {
+  Frame { x, y, width, height } = @frame()
+  if width == 0 or height == 0 { return Transform { turn, right: 0, down: 0 } }
+
+  corner = turn.position(x, y, @width, @height)
+  opposite = turn.position(x + width - 1, y + height - 1, @width, @height)
+  (left, top) = (min(corner.0, opposite.0), min(corner.1, opposite.1))
+  Transform { turn, right: target.x - left, down: target.y - top }
 }
 
 // Every change to a cell goes through here. It returns what the cell held.

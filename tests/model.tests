@@ -3,7 +3,7 @@
 
 import random
 
-import gridprint { Grid, Kind, Kinds, Orientation, Rules, Shifts, blank }
+import gridprint { Grid, Kind, Kinds, Orientation, Rules, Shifts, Transform, blank }
 
 // Blank, a picture space, four arrows, four bent arrows and those bent arrows' mirror images. The
 // next two lines have what each one becomes.
@@ -79,6 +79,16 @@ pub fn is_same(a: Picture, b: Picture, rules: Rules) -> Bool {
   rules.turns.any(turn => is_shift_of(turned(a, turn), b, rules.shifts))
 }
 
+// Whether a transform is allowed, and puts the filled cells of one picture on those of another.
+pub fn carries(transform: Transform, from: Picture, to: Picture, rules: Rules) -> Bool {
+  Transform { turn, right, down } = transform
+  rules.turns.has(turn)
+    and (right == 0 or rules.shifts is :horizontal | :both)
+    and (down == 0 or rules.shifts is :vertical | :both)
+    and marks(turned(from, turn)).map(((x, y, symbol)) => (x + right, y + down, symbol))
+      == marks(to)
+}
+
 // The rest of this file makes inputs, and carries them between the model and the package.
 
 data Alphabet { kinds: Kinds, by_symbol: List<Kind> }
@@ -127,4 +137,15 @@ pub fn random_picture(edit rng: random.Rng) -> Picture {
   }
 
   rows
+}
+
+// Turns and shifts a picture whether or not that's allowed, and sometimes changes one cell too.
+pub fn random_relative(edit rng: random.Rng, rows: Picture) -> Picture {
+  upright = turned(rows, Orientation.all[rng.below(8)])
+  var out = shifted(upright, rng.below(5) - 2, rng.below(5) - 2) else upright
+  if rng.chance(0.3) {
+    out[rng.below(out.size)][rng.below(out[0].size)] = symbols[rng.below(symbols.size)]
+  }
+
+  out
 }
