@@ -7,6 +7,7 @@ import ./core/grid
 import ./core/kinds
 import ./core/orientation
 import ./core/rules
+import ./core/seen
 import ./core/zobrist
 
 // One of the eight ways to rotate or reflect a grid.
@@ -46,3 +47,12 @@ pub type Frame = zobrist.Frame
 
 // A turn and a shift that move one layout onto another.
 pub type Transform = grid.Transform
+
+// The layouts that a search has tried.
+pub type Seen = seen.Seen
+
+// Whether a layout was new or a duplicate.
+pub type Sighting = seen.Sighting
+
+// Which layout a grid repeats, and how it was moved.
+pub type Match = seen.Match

@@ -7,6 +7,8 @@ import ./rules { Rules }
 // The cells in a layout's frame, borrowed from wherever they're kept. Its rows are `stride` apart.
 pub data Pattern { cells: [Kind], stride: Size, width: Size, height: Size }
 
+pub fn Pattern.row(self, y: Size) -> [Kind] { @cells[y * @stride..][..@width] }
+
 // Returns an allowed turn that makes `from` into `to`. The likely one is only tried first, so the
 // answer doesn't rely on the fingerprints that suggested it.
 pub fn find_turn(rules: Rules, from: Pattern, to: Pattern, likely: Orientation) -> Orientation? {
@@ -24,7 +26,7 @@ fn turns_into(kinds: Kinds, from: Pattern, to: Pattern, turn: Orientation) -> Bo
   for y in 0..from.height {
     (to_x, to_y) = turn.position(0, y, from.width, from.height)
     var at = to_y * to.stride + to_x
-    for kind in from.cells[y * from.stride..][..from.width] {
+    for kind in from.row(y) {
       if kinds.turned(kind, turn) != to.cells[at] { return false }
       at += step
     }
