@@ -1,4 +1,4 @@
-// These are on both sides of the boundaries between the bit set's words.
+// These are on both sides of the boundaries between a LineSet's words.
 const lines = [0, 1, 63, 64, 65, 127, 128, 199]
 
 test "an extent agrees with a list of the filled cells" (toggles: List<u8>) {
