@@ -115,6 +115,21 @@ pub fn Grid.frame(self) -> Frame {
   Frame { x: left, y: top, width: right - left, height: bottom - top }
 }
 
+// Returns a turned copy, whose directional cells have turned too, and which has nothing to undo.
+// The rules needn't allow the turn. Use it to draw a layout in its fingerprint's orientation.
+pub fn Grid.turned(self, turn: Orientation) -> Grid {
+  (width, height) = turn.dimensions(@width, @height)
+  var grid = Grid(@rules, width, height)
+  for y in 0..@height {
+    for x in 0..@width {
+      (to_x, to_y) = turn.position(x, y, @width, @height)
+      grid.write(to_x, to_y, @rules.kinds.turned(@at(x, y), turn))
+    }
+  }
+
+  grid
+}
+
 // Returns an allowed way to move this layout onto the other, or none if they aren't the same. A
 // match is confirmed cell by cell.
 pub fn Grid.transform_to(self, other: Grid) -> Transform? {

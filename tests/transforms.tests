@@ -3,7 +3,7 @@ import random
 import gridprint { Orientation, Transform }
 
 import ./model {
-  Choices, carries, grid_of, is_same, picture, random_picture, random_relative, rules_of,
+  Choices, carries, grid_of, is_same, picture, random_picture, random_relative, rules_of, turned,
 }
 
 test "a transform is found exactly when two layouts are the same" (choices: Choices) {
@@ -22,4 +22,12 @@ test "a transform turns the whole grid, and then shifts it" {
   rules = rules_of(Orientation.all, :both)
   (from, to) = (grid_of(rules, picture("#a. ... ...")), grid_of(rules, picture("... #.. b..")))
   expect from.transform_to(to) == Transform { turn: :rotate_90, right: -2, down: 1 }
+}
+
+test "a turned grid matches the turned picture" (seed: u64, turn: Orientation) {
+  var rng = random.new(seed)
+  (rules, layout) = (rules_of([], :fixed), random_picture(edit rng))
+  (actual, expected) = (grid_of(rules, layout).turned(turn), grid_of(rules, turned(layout, turn)))
+  expect actual.width == expected.width and actual.cells == expected.cells
+  expect actual.fingerprint() == expected.fingerprint()
 }
