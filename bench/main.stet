@@ -57,6 +57,8 @@ fn time_grid(rules: Rules, side: Side) {
   })
 
   time("confirm a duplicate", layouts, _ => u64(seen.add(grid) is :duplicate(_)))
+  rotated = grid.turned(:rotate_90)
+  time("confirm a rotated duplicate", layouts, _ => u64(seen.add(rotated) is :duplicate(_)))
 }
 
 fn random_change(edit rng: random.Rng, grid: Grid) -> Change {

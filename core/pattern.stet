@@ -19,6 +19,7 @@ pub fn find_turn(rules: Rules, from: Pattern, to: Pattern, likely: Orientation) 
 fn turns_into(kinds: Kinds, from: Pattern, to: Pattern, turn: Orientation) -> Bool {
   if turn.dimensions(from.width, from.height) != (to.width, to.height) { return false }
   if from.width == 0 { return true }
+  if turn == :identity { return has_equal_rows(from, to) }
 
   // Each row of `from` lands on a straight line in `to`, whose cells are this far apart.
   distance = if turn.swaps_axes { to.stride } else { 1 }
@@ -30,6 +31,15 @@ fn turns_into(kinds: Kinds, from: Pattern, to: Pattern, turn: Orientation) -> Bo
       if kinds.turned(kind, turn) != to.cells[at] { return false }
       at += step
     }
+  }
+
+  true
+}
+
+// A search often reaches one layout by edits in another order, and then whole rows can be compared.
+fn has_equal_rows(a: Pattern, b: Pattern) -> Bool {
+  for y in 0..a.height {
+    if a.row(y) != b.row(y) { return false }
   }
 
   true
