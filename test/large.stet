@@ -1,0 +1,80 @@
+// Checks the built package on inputs that are too large for ordinary tests.
+
+import random
+
+import gridprint { Grid, Kind, Kinds, Orientation, Rules, Seen, Shifts, Side, blank }
+
+const picture: Kind = 1
+
+fn rules_of(turns: [Orientation], shifts: Shifts) -> Rules {
+  var kinds = Kinds()
+  _ = (kinds.add(:plain), kinds.add(:arrow), kinds.add(:bent_arrow))
+  Rules(kinds, turns, shifts)
+}
+
+// Burnside's lemma gives 8,548 classes among the 65,536 ways to fill cells of a 4 by 4 grid.
+fn check_every_small_layout() {
+  rules = rules_of(Orientation.all, :fixed)
+  var grid = Grid(rules, 4, 4), seen = Seen(rules), values = Set<u64>()
+  for mask in 0..1 << 16 {
+    for cell in 0..16 {
+      if ((mask >> cell) & 1) == 1 { grid.set(cell % 4, cell / 4, picture) }
+    }
+
+    seen.add(grid)
+    values.add(grid.fingerprint().value)
+    grid.undo_to(0)
+  }
+
+  if seen.count() != 8548 { panic("the set has the wrong number of layouts") }
+  if values.size != 8548 { panic("there's the wrong number of fingerprints") }
+}
+
+fn check_long_search(width: Side, height: Side) {
+  rules = rules_of(Orientation.all, :both)
+  var rng = random.new(width), grid = Grid(rules, width, height)
+  empty = grid.fingerprint()
+  for _ in 0..500_000 {
+    kind = if rng.chance(0.9) { blank } else { Kind(rng.below(rules.kinds.count())) }
+    grid.set(rng.below(width), rng.below(height), kind)
+    while rng.chance(0.3) { grid.undo() }
+  }
+
+  if Grid.of(rules, width, height, grid.cells).fingerprint() != grid.fingerprint() {
+    panic("starting fresh gave another fingerprint")
+  }
+
+  var seen = Seen(rules)
+  for turn in Orientation.all { seen.add(grid.turned(turn)) }
+  if seen.count() != 1 { panic("a turned layout wasn't recognized") }
+
+  grid.undo_to(0)
+  if grid.fingerprint() != empty { panic("undoing every edit left something behind") }
+}
+
+fn check_long_shift() {
+  rules = rules_of(Orientation.all, :both)
+  small = Grid.of(rules, 2, 1, [picture, 6])
+  var long = Grid(rules, 300_000, 3)
+  long.set(0, 0, picture)
+  for x in 0..2 { long.set(299_998 + x, 2, small.at(x, 0)) }
+  long.set(0, 0, blank)
+  if long.fingerprint() != small.fingerprint() { panic("a long shift changed the fingerprint") }
+}
+
+// With sums that wrapped at 2^64, these two tilings would collide under every seed.
+fn check_thue_morse_tilings() {
+  values = [0, 1].map(parity => {
+    cells = List.filled_by(256 * 256, cell => Kind((cell.count_ones() + parity) % 2))
+    Grid.of(rules_of([], :fixed), 256, 256, cells).fingerprint().value
+  })
+
+  if values[0] == values[1] { panic("a Thue-Morse tiling collides with its negative") }
+}
+
+fn main() {
+  check_every_small_layout()
+  for (width, height) in [(15, 15), (1000, 700), (3, 70_000)] { check_long_search(width, height) }
+  check_long_shift()
+  check_thue_morse_tilings()
+}
