@@ -76,12 +76,19 @@ pub fn Grid.at(self, x: Int, y: Int) -> Kind {
 pub fn Grid.set(edit self, x: Int, y: Int, kind: Kind) {
   require @has_cell(x, y), @rules.kinds.has(kind)
 
+  claim @cells.size == old @cells.size
+  claim every index, cell in @cells {
+    cell == if index == y * @width + x { kind } else { (old @cells)[index] }
+  }
+
   previous = @write(x, y, kind)
   @history.push(Edit { x: u32(x), y: u32(y), previous })
 }
 
 // Takes back the latest edit, or returns false if there's none to take back.
 pub fn Grid.undo(edit self) -> ignorable Bool {
+  claim never allocates
+
   latest = @history.pop() else return false
   @write(latest.x, latest.y, latest.previous)
   true
@@ -106,7 +113,11 @@ pub fn Grid.forget_history(edit self) {
 
 // Returns the layout's fingerprint, and the orientation that produced it. If several did, as for a
 // symmetric layout, it's the first of them in Orientation.all.
-pub fn Grid.fingerprint(self) -> Fingerprint { @tables.fingerprint(@sums, @anchors) }
+pub fn Grid.fingerprint(self) -> Fingerprint {
+  claim never allocates
+
+  @tables.fingerprint(@sums, @anchors)
+}
 
 // Returns the part of the grid that the fingerprint describes.
 pub fn Grid.frame(self) -> Frame {
@@ -157,6 +168,11 @@ internal fn Grid.transform_onto(self, target: Frame, turn: Orientation) -> Trans
   opposite = turn.position(x + width - 1, y + height - 1, @width, @height)
   (left, top) = (min(corner.0, opposite.0), min(corner.1, opposite.1))
   Transform { turn, right: target.x - left, down: target.y - top }
+}
+
+// Whether two grids have the same cells, and the same edits to undo.
+internal spec fn Grid.is_at_same_point(self, other: Grid) -> Bool {
+  @cells == other.cells and @history == other.history
 }
 
 // Every change to a cell goes through here. It returns what the cell held.

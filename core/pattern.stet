@@ -12,11 +12,21 @@ pub fn Pattern.row(self, y: Size) -> [Kind] { @cells[y * @stride..][..@width] }
 // Returns an allowed turn that makes `from` into `to`. The likely one is only tried first, so the
 // answer doesn't rely on the fingerprints that suggested it.
 pub fn find_turn(rules: Rules, from: Pattern, to: Pattern, likely: Orientation) -> Orientation? {
+  claim if result is some(turn) {
+    rules.turns.has(turn) and is_turned(rules.kinds, from, to, turn)
+  }
+
+  claim if result is none {
+    every turn in rules.turns { not is_turned(rules.kinds, from, to, turn) }
+  }
+
   if rules.turns.has(likely) and turns_into(rules.kinds, from, to, likely) { return likely }
   rules.turns.first_where(turn => turn != likely and turns_into(rules.kinds, from, to, turn))
 }
 
 fn turns_into(kinds: Kinds, from: Pattern, to: Pattern, turn: Orientation) -> Bool {
+  claim result == is_turned(kinds, from, to, turn)
+
   if turn.dimensions(from.width, from.height) != (to.width, to.height) { return false }
   if from.width == 0 { return true }
   if turn == :identity { return has_equal_rows(from, to) }
@@ -25,9 +35,18 @@ fn turns_into(kinds: Kinds, from: Pattern, to: Pattern, turn: Orientation) -> Bo
   distance = if turn.swaps_axes { to.stride } else { 1 }
   step = if turn.reverses_x { -distance } else { distance }
   for y in 0..from.height {
+    invariant every done in 0..y {
+      every x in 0..from.width { cell_matches(kinds, from, to, turn, x, done) }
+    }
+
     (to_x, to_y) = turn.position(0, y, from.width, from.height)
     var at = to_y * to.stride + to_x
-    for kind in from.row(y) {
+    for x, kind in from.row(y) {
+      invariant at == to_y * to.stride + to_x + x * step
+      invariant every done in 0..x { cell_matches(kinds, from, to, turn, done, y) }
+
+      prove cell_matches(kinds, from, to, turn, x, y)
+        == (kinds.has(kind) and to.cells.get(at) == kinds.turned(kind, turn))
       if kinds.turned(kind, turn) != to.cells[at] { return false }
       at += step
     }
@@ -43,4 +62,31 @@ fn has_equal_rows(a: Pattern, b: Pattern) -> Bool {
   }
 
   true
+}
+
+// Whether each cell of `from` is in `to`, turned, at the position that the turn takes it to.
+pub spec fn is_turned(kinds: Kinds, from: Pattern, to: Pattern, turn: Orientation) -> Bool {
+  turn.dimensions(from.width, from.height) == (to.width, to.height) and every y in 0..from.height {
+    every x in 0..from.width { cell_matches(kinds, from, to, turn, x, y) }
+  }
+}
+
+spec fn cell_matches(
+  kinds: Kinds,
+  from: Pattern,
+  to: Pattern,
+  turn: Orientation,
+  x: Int,
+  y: Int,
+) -> Bool {
+  across = if turn.reverses_x { from.width - 1 - x } else { x }
+  down = if turn.reverses_y { from.height - 1 - y } else { y }
+  target = if turn.swaps_axes { across * to.stride + down } else { down * to.stride + across }
+  from.cells.get(y * from.stride + x) is some(kind)
+    and to.cells.get(target) is some(found)
+    and if turn == :identity {
+      found == kind
+    } else {
+      kinds.has(kind) and found == kinds.turned(kind, turn)
+    }
 }

@@ -16,7 +16,7 @@ pub const ones: Lanes = [1; 8]
 // Returns a * b + c. It multiplies halves, because vector instructions have no 128-bit product, and
 // in vectors this is twice as fast as eight wide multiplications.
 inline fn multiply_add_one(a: Residue, b: Residue, c: Residue) -> Residue {
-  tested claim i128(result) == (i128(a) * i128(b) + i128(c)) % i128(prime)
+  claim result == (a * b + c) % prime
 
   (a_high, a_low) = (a >> 32, a & 0xffff_ffff)
   (b_high, b_low) = (b >> 32, b & 0xffff_ffff)

@@ -3,7 +3,7 @@
 import ./grid { Grid, Transform }
 import ./kinds { Kind }
 import ./orientation { Orientation }
-import ./pattern { Pattern, find_turn }
+import ./pattern { Pattern, find_turn, is_turned }
 import ./rules { Rules }
 import ./zobrist { Fingerprint, Frame }
 
@@ -17,6 +17,10 @@ pub type Seen {
   // The cells in each layout's frame, one layout after another.
   cells: List<Kind> = [],
 }
+  claim every _, id in @latest { id < @entries.size }
+  claim every id, entry in @entries {
+    if entry.earlier is some(earlier) { earlier < id }
+  }
 
 type Entry {
   first_cell: Size,
@@ -41,6 +45,8 @@ pub fn Seen.count(self) -> Size { @entries.size }
 pub fn Seen.find(self, grid: Grid) -> Match? {
   require grid.rules == @rules
 
+  claim if result is some(found) { @is_confirmed(grid, found) }
+
   @find_under(grid.fingerprint(), grid)
 }
 
@@ -48,17 +54,19 @@ pub fn Seen.find(self, grid: Grid) -> Match? {
 pub fn Seen.add(edit self, grid: Grid) -> ignorable Sighting {
   require grid.rules == @rules
 
+  claim if result is :duplicate(found) { (old self).is_confirmed(grid, found) }
+
   @add_under(grid.fingerprint(), grid)
 }
 
 fn Seen.find_under(self, fingerprint: Fingerprint, grid: Grid) -> Match? {
   var id = try @latest.get(fingerprint.value)
   loop {
+    decreases id
+
     entry = @entries[id]
-    Frame { width, height, .. } = entry.frame
-    stored = Pattern { cells: @cells[entry.first_cell..], stride: width, width, height }
     likely = fingerprint.orientation.then(entry.orientation.inverse())
-    if find_turn(@rules, grid.pattern(), stored, likely) is some(turn) {
+    if find_turn(@rules, grid.pattern(), @pattern(id), likely) is some(turn) {
       return Match { id, transform: grid.transform_onto(entry.frame, turn) }
     }
 
@@ -81,4 +89,18 @@ fn Seen.add_under(edit self, fingerprint: Fingerprint, grid: Grid) -> Sighting {
   pattern = grid.pattern()
   for y in 0..pattern.height { @cells.extend(pattern.row(y)) }
   :new(id)
+}
+
+fn Seen.pattern(self, id: Size) -> Pattern {
+  entry = @entries[id]
+  Frame { width, height, .. } = entry.frame
+  Pattern { cells: @cells[entry.first_cell..], stride: width, width, height }
+}
+
+// Whether an allowed turn takes every cell in the grid's frame to the same cell in the stored one.
+spec fn Seen.is_confirmed(self, grid: Grid, found: Match) -> Bool {
+  turn = found.transform.turn
+  found.id < @count()
+    and @rules.turns.has(turn)
+    and is_turned(@rules.kinds, grid.pattern(), @pattern(found.id), turn)
 }

@@ -55,6 +55,8 @@ fn Search.place_clues(edit self, remaining: Int, first_cell: Int) {
     if @page.at(x, y) != blank { continue }
     for kind in [@across.kind, @down.kind] {
       @page.set(x, y, kind)
+
+      // allow(may-not-terminate): each call has one clue fewer to place.
       @place_clues(remaining - 1, cell + 1)
       @page.undo()
     }
