@@ -6,7 +6,6 @@
 // of its frame's top left corner, the anchor, cancels the shift. The least of the anchored sums is
 // then the same for every layout in a class, since an allowed turn only reorders them.
 
-import arrays
 import random
 
 import ./kinds { Kind }
@@ -53,7 +52,7 @@ pub fn Tables.new(rules: Rules, width: Side, height: Side) -> Tables {
   columns = Axis(width, across, down, turns, turn => turn.reverses_x)
   rows = Axis(height, down, across, turns, turn => turn.reverses_y)
   turned_values = List.filled_by(values.size, kind => {
-    arrays.map(turns, turn => values[Int(rules.kinds.turned(Kind(kind), turn))])
+    by_lane(turns, turn => values[Int(rules.kinds.turned(Kind(kind), turn))])
   })
 
   is_keyed_by_column = width <= height
@@ -62,8 +61,14 @@ pub fn Tables.new(rules: Rules, width: Side, height: Side) -> Tables {
     for value in turned_values { keys.push(multiply(value, weight)) }
   }
 
-  size_terms = arrays.map(turns, turn => size_term(rules, width, height, turn))
+  size_terms = by_lane(turns, turn => size_term(rules, width, height, turn))
   Tables { columns, rows, keys, is_keyed_by_column, kind_count: values.size, size_terms }
+}
+
+fn by_lane(turns: [Orientation; 8], value_of: fn(Orientation) -> Residue) -> Lanes {
+  var out = zeros
+  for lane, turn in turns { out[lane] = value_of(turn) }
+  out
 }
 
 // Returns a random residue other than 0.
@@ -87,9 +92,9 @@ fn Axis.new(
 ) -> Axis {
   straight = (base, residues.inverse(base))
   swapped = (swapped_base, residues.inverse(swapped_base))
-  is_reversed = arrays.map(turns, turn => reverses(turn))
-  var forward = zeros, backward = zeros
+  var forward = zeros, backward = zeros, is_reversed = [false; 8]
   for lane, turn in turns {
+    is_reversed[lane] = reverses(turn)
     (up, down) = if turn.swaps_axes { swapped } else { straight }
     (forward[lane], backward[lane]) = if is_reversed[lane] { (down, up) } else { (up, down) }
   }
