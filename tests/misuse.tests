@@ -1,0 +1,36 @@
+import sim
+import tasks
+
+import gridprint { Grid, Seen, blank }
+
+import ./model { rules_of }
+
+type Mistake =
+  | past_row_end
+  | negative_x
+  | unknown_kind
+  | too_many_cells
+  | forgotten_count
+  | future_count
+  | other_seed
+
+fn make(mistake: Mistake) {
+  var grid = Grid(rules_of([], :fixed), 3, 2)
+  grid.set(0, 0, 1)
+  grid.forget_history()
+  match mistake {
+    :past_row_end => _ = grid.at(3, 0)
+    :negative_x => grid.set(-1, 1, blank)
+    :unknown_kind => grid.set(0, 0, 14)
+    :too_many_cells => _ = Grid.of(grid.rules, 2, 2, grid.cells)
+    :forgotten_count => grid.undo_to(0)
+    :future_count => grid.undo_to(2)
+    :other_seed => _ = Seen(rules_of([], :fixed, 1)).find(grid)
+  }
+}
+
+test "a caller's mistake panics, and doesn't give a wrong answer" {
+  sim.allow_panics(1)
+  mistake = each(Mistake.all)
+  expect tasks.isolated(() => make(mistake)) fails tasks.StopReport { .. }
+}
