@@ -11,3 +11,11 @@
 5. Undo puts back exactly what was there.
 6. The orientation that comes with a fingerprint is an allowed one, and is the one that produced it.
 7. Changing a cell, undoing that and reading the fingerprint never scan the grid.
+
+## Other rules
+- Shifts along one axis extend to both if an allowed turn swaps the axes.
+- A grid's size matters only along an axis with no shifts. With shifts along both, a layout has the same fingerprint on any grid that holds it.
+- A quarter turn or a diagonal flip is allowed on a grid that isn't square. With no shifts, it relates a 3 by 5 grid to a 5 by 3 one.
+- If several orientations give the fingerprint, the first in `Orientation.all` is reported.
+- Setting a cell to the kind that it already has counts as an edit, and an undo with nothing to take back returns false.
+- The same rules and seed give the same fingerprints in every run.
