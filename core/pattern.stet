@@ -45,8 +45,6 @@ fn turns_into(kinds: Kinds, from: Pattern, to: Pattern, turn: Orientation) -> Bo
       invariant at == to_y * to.stride + to_x + x * step
       invariant every done in 0..x { cell_matches(kinds, from, to, turn, done, y) }
 
-      prove cell_matches(kinds, from, to, turn, x, y)
-        == (kinds.has(kind) and to.cells.get(at) == kinds.turned(kind, turn))
       if kinds.turned(kind, turn) != to.cells[at] { return false }
       at += step
     }
