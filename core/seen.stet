@@ -60,6 +60,8 @@ pub fn Seen.add(edit self, grid: Grid) -> ignorable Sighting {
 }
 
 fn Seen.find_under(self, fingerprint: Fingerprint, grid: Grid) -> Match? {
+  claim terminates
+
   var id = try @latest.get(fingerprint.value)
   loop {
     decreases id
