@@ -1,0 +1,63 @@
+// Compares the package's answers with those of the plain version, bit for bit.
+
+import random
+
+import gridprint { Grid, Kind, Orientation, Seen, Shifts, blank }
+
+import ./model { Choices, grid_of, picture, random_picture, random_relative, rules_of }
+import ./plain { Layout, PlainSeen }
+
+fn layout_of(grid: Grid) -> Layout {
+  Layout { width: grid.width, height: grid.height, cells: grid.cells }
+}
+
+fn stored_value(shifts: Shifts, seed: u64) -> u64 {
+  grid_of(rules_of(Orientation.all, shifts, seed), picture("#>. ..a ...")).fingerprint().value
+}
+
+// A caller may have saved these, so they must never change.
+test stored_value {
+  :both, 0  => 4784099710612643091
+  :fixed, 7 => 16155854330389528587
+}
+
+// These are on both sides of the sizes at which the package changes its methods.
+const sizes = [(1, 1), (1, 7), (3, 2), (5, 5), (9, 8), (32, 3), (2, 33), (70, 2)]
+
+test "edits and undos give the plain fingerprint and frame" (choices: Choices) {
+  var rng = random.new(choices.seed)
+  (rules, (width, height)) = (choices.rules(), sizes[rng.below(sizes.size)])
+  var grid = Grid(rules, width, height), edits = List<(Int, Int, Kind)>()
+  for _ in 0..8 {
+    for _ in 0..rng.below(if rng.chance(0.2) { 40 } else { 4 }) {
+      // Going back to an earlier cell often blanks one that's on the frame's edge.
+      (x, y, _) = if rng.chance(0.4) and rng.choice(edits) is some(earlier) {
+        earlier
+      } else {
+        (rng.below(width), rng.below(height), blank)
+      }
+
+      edits.push((x, y, grid.at(x, y)))
+      grid.set(x, y, if rng.chance(0.4) { blank } else { Kind(rng.below(rules.kinds.count())) })
+    }
+
+    for _ in 0..rng.below(if rng.chance(0.2) { 40 } else { 3 }) {
+      (x, y, previous) = edits.pop() else break
+      expect grid.undo() and grid.at(x, y) == previous
+    }
+
+    expect grid.fingerprint() == layout_of(grid).fingerprint(rules)
+    expect grid.frame() == layout_of(grid).frame(rules) and grid.edit_count() == edits.size
+  }
+}
+
+test "related layouts get the plain ids and transforms" (choices: Choices) {
+  rules = choices.rules()
+  var rng = random.new(choices.seed), seen = Seen(rules), expected = PlainSeen { rules }
+  var rows = random_picture(edit rng)
+  for _ in 0..8 {
+    grid = grid_of(rules, rows)
+    expect seen.add(grid) == expected.add(layout_of(grid))
+    rows = random_relative(edit rng, rows)
+  }
+}
