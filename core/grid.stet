@@ -1,12 +1,14 @@
 // A grid of cells that keeps its own fingerprint current.
 
+import hint
+
 import ./extent { Extent }
 import ./kinds { Kind, blank }
 import ./orientation { Orientation, Side }
 import ./pattern { Pattern, find_turn }
-import ./residues { Lanes, zeros }
 import ./rules { Rules }
-import ./zobrist { Fingerprint, Frame, Tables }
+import ./trail { Depth, Trail, trail_size }
+import ./zobrist { Fingerprint, Frame }
 
 pub type Grid {
   pub readonly rules: Rules,
@@ -14,40 +16,31 @@ pub type Grid {
   pub readonly height: Side,
   // Row by row, from the top left.
   pub readonly cells: List<Kind>,
-  // Copies of a grid share these.
-  tables: Frozen<Tables>,
-  sums: Lanes = zeros,
-  // These belong to the current frame, and are worked out again only when it moves.
-  anchors: Lanes = zeros,
-  // Each of these is only kept current if shifts are allowed along its axis.
-  columns: Extent,
-  rows: Extent,
-  history: List<Edit> = [],
   // The edits up to this count can no longer be undone.
   pub readonly forgotten_edits: Size = 0,
+  // The history is the older edits, and then the first `depth` recent ones. The trail has the state
+  // before and after each recent one.
+  older_edits: List<Edit> = [],
+  recent_edits: [Edit; trail_size] = [Edit { cell: 0, previous: blank, kind: blank }; trail_size],
+  depth: Depth = 0,
+  trail: Trail,
+  // These are only needed when the frame shrinks, so they lag behind, at `counted_depth`. Each is
+  // only kept if shifts are allowed along its axis.
+  columns: Extent,
+  rows: Extent,
+  counted_depth: Depth = 0,
 }
 
-type Edit { x: u32, y: u32, previous: Kind }
+type Edit { cell: Size, previous: Kind, kind: Kind }
 
 // A way to move a layout: turn its whole grid, and then shift the cells. A shift can be negative.
 pub data Transform { turn: Orientation, right: Int, down: Int }
 
 // Returns a grid of blank cells.
 pub fn Grid.new(take rules: Rules, width: Side, height: Side) -> Grid {
-  tables = Frozen.of(Tables(rules, width, height))
+  trail = Trail(rules, width, height)
   cells = List.filled(width * height, blank)
-  var grid = Grid {
-    rules,
-    width,
-    height,
-    cells,
-    tables,
-    columns: Extent(width),
-    rows: Extent(height),
-  }
-
-  grid.anchors = grid.tables.anchors(grid.frame())
-  grid
+  Grid { rules, width, height, cells, trail, columns: Extent(width), rows: Extent(height) }
 }
 
 // Returns a grid that starts with these cells, which go row by row from the top left. It has
@@ -57,7 +50,7 @@ pub fn Grid.of(take rules: Rules, width: Side, height: Side, cells: [Kind]) -> G
 
   var grid = Grid(rules, width, height)
   for y in 0..height {
-    for x in 0..width { grid.write(x, y, cells[y * width + x]) }
+    for x in 0..width { grid.overwrite(x, y, cells[y * width + x]) }
   }
 
   grid
@@ -76,26 +69,45 @@ pub fn Grid.at(self, x: Int, y: Int) -> Kind {
 pub fn Grid.set(edit self, x: Int, y: Int, kind: Kind) {
   require @has_cell(x, y), @rules.kinds.has(kind)
 
-  claim @cells.size == old @cells.size
-  claim every index, cell in @cells {
+  tested claim @cells.size == old @cells.size
+  tested claim every index, cell in @cells {
     cell == if index == y * @width + x { kind } else { (old @cells)[index] }
   }
 
-  previous = @write(x, y, kind)
-  @history.push(Edit { x: u32(x), y: u32(y), previous })
+  if @depth == trail_size - 1 { @retire_recent_edits() }
+
+  (cell, before) = (y * @width + x, @depth)
+  previous = replace(edit @cells[cell], kind)
+  @recent_edits[before] = Edit { cell, previous, kind }
+  @depth = before + 1
+  frame = @trail.frame(before)
+  new_frame = if kind != blank {
+    if frame.has(x, y) { none } else { some(frame.covering(x, y)) }
+  } else if previous != blank and frame.has_on_edge(x, y) and @rules.shifts != :fixed {
+    @count_recent_edits()
+    some(@counted_frame())
+  } else {
+    none
+  }
+
+  @trail.step(before, before + 1, x, y, previous, kind, new_frame)
 }
 
 // Takes back the latest edit, or returns false if there's none to take back.
-pub fn Grid.undo(edit self) -> ignorable Bool {
+pub inline fn Grid.undo(edit self) -> ignorable Bool {
   claim never allocates
 
-  latest = @history.pop() else return false
-  @write(latest.x, latest.y, latest.previous)
+  if @depth <= @counted_depth {
+    hint.cold_path()
+    return @undo_counted_edit()
+  }
+
+  @undo_recent_edit()
   true
 }
 
 // Counts the edits that have been made and not undone.
-pub fn Grid.edit_count(self) -> Int { @forgotten_edits + @history.size }
+pub fn Grid.edit_count(self) -> Int { @forgotten_edits + @older_edits.size + @depth }
 
 // Takes back edits until `edit_count` returns this count.
 pub fn Grid.undo_to(edit self, count: Int) {
@@ -108,7 +120,8 @@ pub fn Grid.undo_to(edit self, count: Int) {
 // The count goes on from where it was, so `undo_to` can't mistake an older count for a newer one.
 pub fn Grid.forget_history(edit self) {
   @forgotten_edits = @edit_count()
-  @history.clear()
+  @older_edits.clear()
+  @start_from_here()
 }
 
 // Returns the layout's fingerprint, and the orientation that produced it. If several did, as for a
@@ -116,15 +129,11 @@ pub fn Grid.forget_history(edit self) {
 pub fn Grid.fingerprint(self) -> Fingerprint {
   claim never allocates
 
-  @tables.fingerprint(@sums, @anchors)
+  @trail.fingerprint(@depth)
 }
 
 // Returns the part of the grid that the fingerprint describes.
-pub fn Grid.frame(self) -> Frame {
-  (left, right) = if @rules.shifts.along_x { (@columns.start, @columns.end) } else { (0, @width) }
-  (top, bottom) = if @rules.shifts.along_y { (@rows.start, @rows.end) } else { (0, @height) }
-  Frame { x: left, y: top, width: right - left, height: bottom - top }
-}
+pub fn Grid.frame(self) -> Frame { @trail.frame(@depth) }
 
 // Returns a turned copy, whose directional cells have turned too, and which has nothing to undo.
 // The rules needn't allow the turn. Use it to draw a layout in its fingerprint's orientation.
@@ -134,7 +143,7 @@ pub fn Grid.turned(self, turn: Orientation) -> Grid {
   for y in 0..@height {
     for x in 0..@width {
       (to_x, to_y) = turn.position(x, y, @width, @height)
-      grid.write(to_x, to_y, @rules.kinds.turned(@at(x, y), turn))
+      grid.overwrite(to_x, to_y, @rules.kinds.turned(@at(x, y), turn))
     }
   }
 
@@ -172,17 +181,78 @@ internal fn Grid.transform_onto(self, target: Frame, turn: Orientation) -> Trans
 
 // Whether two grids have the same cells, and the same edits to undo.
 internal spec fn Grid.is_at_same_point(self, other: Grid) -> Bool {
-  @cells == other.cells and @history == other.history
+  @cells == other.cells and @history() == other.history()
 }
 
-// Every change to a cell goes through here. It returns what the cell held.
-fn Grid.write(edit self, x: Size, y: Size, kind: Kind) -> ignorable Kind {
-  previous = replace(edit @cells[y * @width + x], kind)
-  @tables.update(edit @sums, x, y, previous, kind)
+spec fn Grid.history(self) -> List<Edit> { @older_edits + @recent_edits[..@depth].list() }
 
-  (was_filled, is_filled) = (previous != blank, kind != blank)
+inline fn Grid.undo_recent_edit(edit self) {
+  @depth -= 1
+  Edit { cell, previous, .. } = @recent_edits[@depth]
+  @cells[cell] = previous
+}
+
+// Takes back an edit that the extents include, if there is one.
+fn Grid.undo_counted_edit(edit self) -> Bool {
+  hint.no_inline()
+
+  if @depth == 0 {
+    latest = @older_edits.pop() else return false
+    @overwrite(latest.cell % @width, latest.cell / @width, latest.previous)
+  } else {
+    @undo_recent_edit()
+    Edit { cell, previous, kind } = @recent_edits[@depth]
+    @count(cell % @width, cell / @width, kind, previous)
+    @counted_depth = @depth
+  }
+
+  true
+}
+
+// Makes room for more recent edits. An older one takes little space, but is slower to undo.
+fn Grid.retire_recent_edits(edit self) {
+  hint.no_inline()
+
+  @older_edits.extend(@recent_edits[..@depth])
+  @start_from_here()
+}
+
+// Drops the recent edits, and keeps what they did.
+fn Grid.start_from_here(edit self) {
+  @count_recent_edits()
+  @trail.start_from(@depth)
+  (@depth, @counted_depth) = (0, 0)
+}
+
+// Changes a cell when there are no recent edits, and leaves nothing to undo.
+fn Grid.overwrite(edit self, x: Size, y: Size, kind: Kind) {
+  previous = replace(edit @cells[y * @width + x], kind)
+  if previous == kind { return }
+
+  new_frame = if @count(x, y, previous, kind) { some(@counted_frame()) } else { none }
+  @trail.step(0, 0, x, y, previous, kind, new_frame)
+}
+
+// Brings the extents up to date.
+fn Grid.count_recent_edits(edit self) {
+  for depth in @counted_depth..@depth {
+    Edit { cell, previous, kind } = @recent_edits[depth]
+    @count(cell % @width, cell / @width, previous, kind)
+  }
+
+  @counted_depth = @depth
+}
+
+// Records a change to a cell in the extents, and returns whether an edge moved.
+inline fn Grid.count(edit self, x: Size, y: Size, from: Kind, to: Kind) -> ignorable Bool {
+  (was_filled, is_filled) = (from != blank, to != blank)
   moved_across = @rules.shifts.along_x and @columns.record(x, was_filled, is_filled)
   moved_down = @rules.shifts.along_y and @rows.record(y, was_filled, is_filled)
-  if moved_across or moved_down { @anchors = @tables.anchors(@frame()) }
-  previous
+  moved_across or moved_down
+}
+
+fn Grid.counted_frame(self) -> Frame {
+  (left, right) = if @rules.shifts.along_x { (@columns.start, @columns.end) } else { (0, @width) }
+  (top, bottom) = if @rules.shifts.along_y { (@rows.start, @rows.end) } else { (0, @height) }
+  Frame { x: left, y: top, width: right - left, height: bottom - top }
 }

@@ -24,6 +24,30 @@ pub data Fingerprint {
 // filled cells, and is empty if there are none. Along any other axis, it covers the whole grid.
 pub data Frame { x: Size, y: Size, width: Size, height: Size }
 
+// Each comparison tests both ends, since a negative distance wraps to a huge one.
+internal inline fn Frame.has(self, x: Size, y: Size) -> Bool {
+  u64.wrap(x - @x) < u64(@width) and u64.wrap(y - @y) < u64(@height)
+}
+
+internal fn Frame.has_on_edge(self, x: Size, y: Size) -> Bool {
+  x == @x or x == @x + @width - 1 or y == @y or y == @y + @height - 1
+}
+
+// Returns the smallest frame that holds this one and a cell.
+internal inline fn Frame.covering(self, x: Size, y: Size) -> Frame {
+  (left, right) = if @width == 0 { (x, x + 1) } else { (min(@x, x), max(@x + @width, x + 1)) }
+  (top, bottom) = if @height == 0 { (y, y + 1) } else { (min(@y, y), max(@y + @height, y + 1)) }
+  Frame { x: left, y: top, width: right - left, height: bottom - top }
+}
+
+// The least of the anchored sums. A residue leaves three bits for its orientation, so one minimum
+// finds both, and the first orientation wins a tie.
+pub type Least = distinct u64
+
+pub fn Least.fingerprint(self) -> Fingerprint {
+  Fingerprint { value: scramble(u64(self) >> 3), orientation: Orientation.all[Int(u64(self) & 7)] }
+}
+
 // Everything here depends only on a grid's rules and size.
 pub type Tables {
   columns: Axis,
@@ -34,7 +58,7 @@ pub type Tables {
   is_keyed_by_column: Bool,
   kind_count: Size,
   // Tells grids of different sizes apart, along the axes where no shift is allowed.
-  size_terms: Lanes,
+  pub readonly size_terms: Lanes,
 }
 
 type Axis { weights: List<Lanes>, inverse_weights: List<Lanes>, is_reversed: [Bool; 8] }
@@ -102,8 +126,8 @@ fn Axis.new(
   Axis { weights: powers(forward, lines), inverse_weights: powers(backward, lines), is_reversed }
 }
 
-// Updates every sum for a change to one cell.
-pub simd fn Tables.update(self, edit sums: Lanes, x: Size, y: Size, from: Kind, to: Kind) {
+// Returns every sum after a change to one cell.
+pub inline fn Tables.updated(self, sums: Lanes, x: Size, y: Size, from: Kind, to: Kind) -> Lanes {
   (line, weight) = if @is_keyed_by_column {
     (x, @rows.weights[y])
   } else {
@@ -112,11 +136,11 @@ pub simd fn Tables.update(self, edit sums: Lanes, x: Size, y: Size, from: Kind, 
 
   first_key = line * @kind_count
   change = subtract(@keys[first_key + Int(to)], @keys[first_key + Int(from)])
-  sums = multiply_add(change, weight, sums)
+  multiply_add(change, weight, sums)
 }
 
 // Returns the factors that move a frame's top left corner, in each orientation, to (0, 0).
-pub simd fn Tables.anchors(self, frame: Frame) -> Lanes {
+pub inline fn Tables.anchors(self, frame: Frame) -> Lanes {
   if frame.width == 0 or frame.height == 0 { return zeros }
 
   multiply_add(@columns.anchors(frame.x, frame.width), @rows.anchors(frame.y, frame.height), zeros)
@@ -132,13 +156,10 @@ inline fn Axis.anchors(self, start: Size, lines: Size) -> Lanes {
   out
 }
 
-pub simd fn Tables.fingerprint(self, sums: Lanes, anchors: Lanes) -> Fingerprint {
-  anchored = multiply_add(sums, anchors, @size_terms)
-
-  // A residue leaves three bits for its lane, so one minimum finds both, and the first wins a tie.
+pub inline fn Tables.least(self, anchored: Lanes) -> Least {
   var least = u64.max_value()
   for lane in 0..8 { least = min(least, (anchored[lane] << 3) | u64(lane)) }
-  Fingerprint { value: scramble(least >> 3), orientation: Orientation.all[Int(least & 7)] }
+  Least(least)
 }
 
 // The least of eight numbers tends to be small, so this spreads it over all 64 bits. Each step can
