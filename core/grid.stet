@@ -7,7 +7,7 @@ import ./kinds { Kind, blank }
 import ./orientation { Orientation, Side }
 import ./pattern { Pattern, find_turn }
 import ./rules { Rules }
-import ./trail { Depth, Trail, trail_size }
+import ./trail { CellChange, Depth, Trail, trail_size }
 import ./zobrist { Fingerprint, Frame }
 
 pub type Grid {
@@ -66,7 +66,7 @@ pub fn Grid.at(self, x: Int, y: Int) -> Kind {
 
 // Changes one cell. This counts as an edit even if the cell already had that kind, so that one
 // `undo` always takes back one `set`.
-pub fn Grid.set(edit self, x: Int, y: Int, kind: Kind) {
+pub inline fn Grid.set(edit self, x: Int, y: Int, kind: Kind) {
   require @has_cell(x, y), @rules.kinds.has(kind)
 
   tested claim @cells.size == old @cells.size
@@ -74,23 +74,19 @@ pub fn Grid.set(edit self, x: Int, y: Int, kind: Kind) {
     cell == if index == y * @width + x { kind } else { (old @cells)[index] }
   }
 
-  if @depth == trail_size - 1 { @retire_recent_edits() }
-
-  (cell, before) = (y * @width + x, @depth)
-  previous = replace(edit @cells[cell], kind)
-  @recent_edits[before] = Edit { cell, previous, kind }
-  @depth = before + 1
-  frame = @trail.frame(before)
-  new_frame = if kind != blank {
-    if frame.has(x, y) { none } else { some(frame.covering(x, y)) }
-  } else if previous != blank and frame.has_on_edge(x, y) and @rules.shifts != :fixed {
-    @count_recent_edits()
-    some(@counted_frame())
+  cell = y * @width + x
+  change = CellChange { x, y, cell, from: replace(edit @cells[cell], kind), to: kind }
+  if @depth < trail_size - 1 {
+    before = @push_recent_edit(change)
+    if @trail.step_quickly(before, change) { return }
   } else {
-    none
+    hint.cold_path()
+    @retire_recent_edits()
+    @push_recent_edit(change)
   }
 
-  @trail.step(before, before + 1, x, y, previous, kind, new_frame)
+  hint.cold_path()
+  @step_slowly(x, y)
 }
 
 // Takes back the latest edit, or returns false if there's none to take back.
@@ -186,6 +182,32 @@ internal spec fn Grid.is_at_same_point(self, other: Grid) -> Bool {
 
 spec fn Grid.history(self) -> List<Edit> { @older_edits + @recent_edits[..@depth].list() }
 
+// Returns the depth before the edit.
+inline fn Grid.push_recent_edit(edit self, change: CellChange) -> ignorable Depth {
+  before = @depth
+  @recent_edits[before] = Edit { cell: change.cell, previous: change.from, kind: change.to }
+  @depth = before + 1
+  before
+}
+
+// Works out the frame and the sums that follow the latest edit, which was at (x, y).
+simd fn Grid.step_slowly(edit self, x: Size, y: Size) {
+  before = @depth - 1
+  Edit { cell, previous, kind } = @recent_edits[before]
+  frame = @trail.frame(before)
+  new_frame = if kind != blank {
+    if frame.has(x, y) { none } else { some(frame.covering(x, y)) }
+  } else if previous != blank and frame.has_on_edge(x, y) and @rules.shifts != :fixed {
+    @count_recent_edits()
+    some(@counted_frame())
+  } else {
+    none
+  }
+
+  @trail.step(before, @depth, CellChange { x, y, cell, from: previous, to: kind }, new_frame)
+  @trail.count_toward_keys()
+}
+
 inline fn Grid.undo_recent_edit(edit self) {
   @depth -= 1
   Edit { cell, previous, .. } = @recent_edits[@depth]
@@ -225,16 +247,19 @@ fn Grid.start_from_here(edit self) {
 }
 
 // Changes a cell when there are no recent edits, and leaves nothing to undo.
-fn Grid.overwrite(edit self, x: Size, y: Size, kind: Kind) {
-  previous = replace(edit @cells[y * @width + x], kind)
+simd fn Grid.overwrite(edit self, x: Size, y: Size, kind: Kind) {
+  cell = y * @width + x
+  previous = replace(edit @cells[cell], kind)
   if previous == kind { return }
 
   new_frame = if @count(x, y, previous, kind) { some(@counted_frame()) } else { none }
-  @trail.step(0, 0, x, y, previous, kind, new_frame)
+  @trail.step(0, 0, CellChange { x, y, cell, from: previous, to: kind }, new_frame)
 }
 
 // Brings the extents up to date.
 fn Grid.count_recent_edits(edit self) {
+  hint.no_inline()
+
   for depth in @counted_depth..@depth {
     Edit { cell, previous, kind } = @recent_edits[depth]
     @count(cell % @width, cell / @width, previous, kind)

@@ -11,7 +11,6 @@ pub type Residue = u64 where it < prime
 pub type Lanes = [Residue; 8]
 
 pub const zeros: Lanes = [0; 8]
-pub const ones: Lanes = [1; 8]
 
 // Returns a * b + c. It multiplies halves, because vector instructions have no 128-bit product, and
 // in vectors this is twice as fast as eight wide multiplications.
@@ -38,31 +37,45 @@ pub inline fn multiply_add(a: Lanes, b: Lanes, c: Lanes) -> Lanes {
 
 pub simd fn multiply(a: Lanes, b: Lanes) -> Lanes { multiply_add(a, b, zeros) }
 
-pub inline fn subtract(a: Lanes, b: Lanes) -> Lanes {
+// In these two, the wrong candidate is the larger, because it's either too big or has wrapped.
+pub inline fn add(a: Lanes, b: Lanes) -> Lanes {
   var out = zeros
   for lane in 0..8 {
-    out[lane] = if a[lane] >= b[lane] { a[lane] - b[lane] } else { a[lane] + prime - b[lane] }
+    out[lane] = min(a[lane] + b[lane], (a[lane] + b[lane]) -% prime)
   }
 
   out
 }
 
-// Returns the number that gives 1 when it's multiplied by n, which is n to the power prime - 2.
-pub fn inverse(n: Residue) -> Residue {
-  require n != 0
+pub inline fn subtract(a: Lanes, b: Lanes) -> Lanes {
+  var out = zeros
+  for lane in 0..8 {
+    out[lane] = min(a[lane] -% b[lane], (a[lane] -% b[lane]) +% prime)
+  }
 
+  out
+}
+
+pub fn power(n: Residue, exponent: u64) -> Residue {
   var product: Residue = 1
-  for bit in reverse 0..61 {
+  for bit in reverse 0..exponent.bit_width() {
     product = multiply_add_one(product, product, 0)
-    if (((prime - 2) >> bit) & 1) == 1 { product = multiply_add_one(product, n, 0) }
+    if ((exponent >> bit) & 1) == 1 { product = multiply_add_one(product, n, 0) }
   }
 
   product
 }
 
-// Returns the first `count` powers of each lane, starting at 1.
-pub fn powers(base: Lanes, count: Size) -> List<Lanes> {
-  var out = List.filled(count, ones)
-  for exponent in 1..count { out[exponent] = multiply(out[exponent - 1], base) }
+// Returns the number that gives 1 when it's multiplied by n.
+pub fn inverse(n: Residue) -> Residue {
+  require n != 0
+
+  power(n, prime - 2)
+}
+
+// Returns `count` terms, each of which is the one before it times the ratio.
+pub fn progression(first: Lanes, ratio: Lanes, count: Size) -> List<Lanes> {
+  var out = List.filled(count, first)
+  for index in 1..count { out[index] = multiply(out[index - 1], ratio) }
   out
 }

@@ -7,6 +7,7 @@ fn expect_exact(a: Lanes, b: Lanes, c: Lanes) {
   for lane in 0..8 {
     expect i128(sums[lane]) == (i128(a[lane]) * i128(b[lane]) + i128(c[lane])) % i128(prime)
     expect (differences[lane] + b[lane]) % prime == a[lane]
+    expect add(a, b)[lane] == (a[lane] + b[lane]) % prime
   }
 }
 
@@ -30,6 +31,8 @@ test "an inverse undoes a multiplication" (n: Residue) {
 }
 
 test "the powers of two come back to 1 after 61 steps" {
-  twos = powers([2; 8], 62)
+  ones: Lanes = [1; 8]
+  twos = progression(ones, [2; 8], 62)
   expect twos[0] == ones and twos[60][7] == 1 << 60 and twos[61] == ones
+  expect power(2, 0) == 1 and power(2, 60) == 1 << 60 and power(2, 61) == 1
 }

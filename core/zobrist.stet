@@ -1,7 +1,7 @@
 // The random values and position weights that make up a fingerprint.
 //
 // A cell of kind k at (x, y) adds value(k) * A^x * B^y to a sum, where the values, A and B are
-// random residues and blank's value is 0. Each lane has that sum for the grid in one orientation.
+// random residues and blank's value is 0. Each allowed orientation has a lane for its own sum.
 // Shifting a layout multiplies its sum by a power of A and B, so multiplying by the inverse weight
 // of its frame's top left corner, the anchor, cancels the shift. The least of the anchored sums is
 // then the same for every layout in a class, since an allowed turn only reorders them.
@@ -10,7 +10,9 @@ import random
 
 import ./kinds { Kind }
 import ./orientation { Orientation, Side }
-import ./residues { Lanes, Residue, multiply, multiply_add, powers, prime, subtract, zeros }
+import ./residues {
+  Lanes, Residue, multiply, multiply_add, power, prime, progression, subtract, zeros,
+}
 import ./rules { Rules }
 
 pub data Fingerprint {
@@ -53,25 +55,27 @@ pub type Tables {
   columns: Axis,
   rows: Axis,
   // Each kind's value times each weight of the shorter axis, which leaves an edit one
-  // multiplication. A key for every cell and kind would save that too, but wouldn't fit in a cache.
-  keys: List<Lanes>,
+  // multiplication.
+  line_keys: List<Lanes>,
   is_keyed_by_column: Bool,
-  kind_count: Size,
+  pub readonly kind_count: Size,
   // Tells grids of different sizes apart, along the axes where no shift is allowed.
   pub readonly size_terms: Lanes,
+  // The position of each lane's orientation in Orientation.all. A spare lane has every bit set, so
+  // that it's never the least, whatever its sum is.
+  orientations: [u64; 8],
 }
 
 type Axis { weights: List<Lanes>, inverse_weights: List<Lanes>, is_reversed: [Bool; 8] }
 
 pub fn Tables.new(rules: Rules, width: Side, height: Side) -> Tables {
   var rng = random.new(rules.seed)
-  (across, down) = (draw(edit rng), draw(edit rng))
+  (across, down) = (Base(draw(edit rng)), Base(draw(edit rng)))
   var values: List<Residue> = [0]
   for _ in 1..rules.kinds.count() { values.push(draw(edit rng)) }
 
-  // A lane whose orientation isn't allowed repeats the first, so that it can never win.
-  var turns = [Orientation.identity; 8]
-  for turn in rules.turns { turns[Int(turn)] = turn }
+  var turns = [Orientation.identity; 8], orientations = [u64.max_value(); 8]
+  for lane, turn in rules.turns { (turns[lane], orientations[lane]) = (turn, u64(Int(turn))) }
 
   columns = Axis(width, across, down, turns, turn => turn.reverses_x)
   rows = Axis(height, down, across, turns, turn => turn.reverses_y)
@@ -80,14 +84,17 @@ pub fn Tables.new(rules: Rules, width: Side, height: Side) -> Tables {
   })
 
   is_keyed_by_column = width <= height
-  var keys = List<Lanes>()
+  var line_keys = List<Lanes>()
   for weight in if is_keyed_by_column { columns.weights } else { rows.weights } {
-    for value in turned_values { keys.push(multiply(value, weight)) }
+    for value in turned_values { line_keys.push(multiply(value, weight)) }
   }
 
   size_terms = by_lane(turns, turn => size_term(rules, width, height, turn))
-  Tables { columns, rows, keys, is_keyed_by_column, kind_count: values.size, size_terms }
+  kind_count = values.size
+  Tables { columns, rows, line_keys, is_keyed_by_column, kind_count, size_terms, orientations }
 }
+
+pub fn Tables.dimensions(self) -> (Size, Size) { (@columns.weights.size, @rows.weights.size) }
 
 fn by_lane(turns: [Orientation; 8], value_of: fn(Orientation) -> Residue) -> Lanes {
   var out = zeros
@@ -105,25 +112,51 @@ fn size_term(rules: Rules, width: Side, height: Side, turn: Orientation) -> Resi
   u64((across << 32) + down)
 }
 
+// A or B.
+type Base { value: Residue, inverse: Residue }
+
+fn Base.new(value: Residue) -> Base { Base { value, inverse: residues.inverse(value) } }
+
+fn Base.inverted(self) -> Base { Base { value: @inverse, inverse: @value } }
+
 // A step along the axis multiplies a weight by `base`, or by `swapped_base` after a turn that swaps
-// the axes. If the turn reverses this axis, it divides.
+// the axes. The weight is 1 at the end that the turn puts first, so a frame that covers the whole
+// grid needs no anchor.
 fn Axis.new(
   lines: Side,
-  base: Residue,
-  swapped_base: Residue,
+  base: Base,
+  swapped_base: Base,
   turns: [Orientation; 8],
   reverses: fn(Orientation) -> Bool,
 ) -> Axis {
-  straight = (base, residues.inverse(base))
-  swapped = (swapped_base, residues.inverse(swapped_base))
-  var forward = zeros, backward = zeros, is_reversed = [false; 8]
+  var is_reversed = [false; 8]
+  for lane, turn in turns { is_reversed[lane] = reverses(turn) }
+
+  weights = weights_along(lines, base, swapped_base, turns, is_reversed)
+  inverses = weights_along(lines, base.inverted(), swapped_base.inverted(), turns, is_reversed)
+  Axis { weights, inverse_weights: inverses, is_reversed }
+}
+
+fn weights_along(
+  lines: Side,
+  base: Base,
+  swapped_base: Base,
+  turns: [Orientation; 8],
+  is_reversed: [Bool; 8],
+) -> List<Lanes> {
+  straight = (base, power(base.value, u64(lines - 1)))
+  swapped = (swapped_base, power(swapped_base.value, u64(lines - 1)))
+  var first = zeros, ratio = zeros
   for lane, turn in turns {
-    is_reversed[lane] = reverses(turn)
-    (up, down) = if turn.swaps_axes { swapped } else { straight }
-    (forward[lane], backward[lane]) = if is_reversed[lane] { (down, up) } else { (up, down) }
+    (step, last) = if turn.swaps_axes { swapped } else { straight }
+    (first[lane], ratio[lane]) = if is_reversed[lane] {
+      (last, step.inverse)
+    } else {
+      (1, step.value)
+    }
   }
 
-  Axis { weights: powers(forward, lines), inverse_weights: powers(backward, lines), is_reversed }
+  progression(first, ratio, lines)
 }
 
 // Returns every sum after a change to one cell.
@@ -135,7 +168,7 @@ pub inline fn Tables.updated(self, sums: Lanes, x: Size, y: Size, from: Kind, to
   }
 
   first_key = line * @kind_count
-  change = subtract(@keys[first_key + Int(to)], @keys[first_key + Int(from)])
+  change = subtract(@line_keys[first_key + Int(to)], @line_keys[first_key + Int(from)])
   multiply_add(change, weight, sums)
 }
 
@@ -158,7 +191,10 @@ inline fn Axis.anchors(self, start: Size, lines: Size) -> Lanes {
 
 pub inline fn Tables.least(self, anchored: Lanes) -> Least {
   var least = u64.max_value()
-  for lane in 0..8 { least = min(least, (anchored[lane] << 3) | u64(lane)) }
+  for lane in 0..8 {
+    least = min(least, (anchored[lane] << 3) | @orientations[lane])
+  }
+
   Least(least)
 }
 
