@@ -1,6 +1,7 @@
 // Remembers the layouts that a search has tried.
 
 import ./grid { Grid, Transform }
+import ./index { Index }
 import ./kinds { Kind }
 import ./orientation { Orientation }
 import ./pattern { Pattern, find_turn, is_turned }
@@ -11,23 +12,18 @@ import ./zobrist { Fingerprint, Frame }
 // then compared cell by cell, so a collision costs time but never changes an answer.
 pub type Seen {
   pub readonly rules: Rules,
-  // The id of the latest layout with each fingerprint.
-  latest: Map<u64, Size>,
+  index: Index = Index(),
   entries: List<Entry> = [],
   // The cells in each layout's frame, one layout after another.
   cells: List<Kind> = [],
 }
-  claim every _, id in @latest { id < @entries.size }
-  claim every id, entry in @entries {
-    if entry.earlier is some(earlier) { earlier < id }
-  }
 
 type Entry {
   first_cell: Size,
   frame: Frame,
   orientation: Orientation,
-  // The id of an earlier layout whose fingerprint collides with this one's.
-  earlier: Size?,
+  // The fingerprint's last bits, which the index doesn't have.
+  check: u32,
 }
 
 // Ids count from 0, in the order that layouts were added. The transform moves the grid that was
@@ -37,7 +33,7 @@ pub data Match { id: Size, transform: Transform }
 // A new layout comes with its id.
 pub type Sighting = new(Size) | duplicate(Match)
 
-pub fn Seen.new(take rules: Rules) -> Seen { Seen { rules, latest: Map() } }
+pub fn Seen.new(take rules: Rules) -> Seen { Seen { rules } }
 
 pub fn Seen.count(self) -> Size { @entries.size }
 
@@ -45,7 +41,7 @@ pub fn Seen.count(self) -> Size { @entries.size }
 pub fn Seen.find(self, grid: Grid) -> Match? {
   require grid.rules == @rules
 
-  claim if result is some(found) { @is_confirmed(grid, found) }
+  tested claim if result is some(found) { @is_confirmed(grid, found) }
 
   @find_under(grid.fingerprint(), grid)
 }
@@ -54,38 +50,32 @@ pub fn Seen.find(self, grid: Grid) -> Match? {
 pub fn Seen.add(edit self, grid: Grid) -> ignorable Sighting {
   require grid.rules == @rules
 
-  claim if result is :duplicate(found) { (old self).is_confirmed(grid, found) }
+  tested claim if result is :duplicate(found) { (old self).is_confirmed(grid, found) }
 
   @add_under(grid.fingerprint(), grid)
 }
 
-fn Seen.find_under(self, fingerprint: Fingerprint, grid: Grid) -> Match? {
-  claim terminates
-
-  var id = try @latest.get(fingerprint.value)
-  loop {
-    decreases id
-
+simd fn Seen.find_under(self, fingerprint: Fingerprint, grid: Grid) -> Match? {
+  @index.find(fingerprint.value, id => {
     entry = @entries[id]
-    likely = fingerprint.orientation.then(entry.orientation.inverse())
-    if find_turn(@rules, grid.pattern(), @pattern(id), likely) is some(turn) {
-      return Match { id, transform: grid.transform_onto(entry.frame, turn) }
-    }
+    if entry.check != u32.wrap(fingerprint.value) { return none }
 
-    id = try entry.earlier
-  }
+    likely = fingerprint.orientation.then(entry.orientation.inverse())
+    turn = try find_turn(@rules, grid.pattern(), @pattern(id), likely)
+    Match { id, transform: grid.transform_onto(entry.frame, turn) }
+  })
 }
 
 fn Seen.add_under(edit self, fingerprint: Fingerprint, grid: Grid) -> Sighting {
   if @find_under(fingerprint, grid) is some(found) { return :duplicate(found) }
 
   id = @entries.size
-  earlier = @latest.put(fingerprint.value, id)
+  @index.add(fingerprint.value)
   @entries.push(Entry {
     first_cell: @cells.size,
     frame: grid.frame(),
     orientation: fingerprint.orientation,
-    earlier,
+    check: u32.wrap(fingerprint.value),
   })
 
   pattern = grid.pattern()

@@ -53,17 +53,18 @@ test "a layout is remembered after its grid has changed, and looking adds nothin
 // Counts the classes among the 512 ways to fill some cells of a 3 by 3 grid.
 fn count_classes(turns: [Orientation], shifts: Shifts) -> Int {
   rules = rules_of(turns, shifts)
-  var seen = Seen(rules), grid = Grid(rules, 3, 3)
+  var seen = Seen(rules), grid = Grid(rules, 3, 3), values = Set<u64>()
   for mask in 0..512 {
     for cell in 0..9 {
       if ((mask >> cell) & 1) == 1 { grid.set(cell % 3, cell / 3, kind_of('#')) }
     }
 
     seen.add(grid)
+    values.add(grid.fingerprint().value)
     grid.undo_to(0)
   }
 
-  expect seen.latest.size == seen.count()
+  expect values.size == seen.count()
   seen.count()
 }
 
