@@ -35,8 +35,14 @@ table is_unchanged(shape: Shape, turn: Orientation) -> Bool {
   _               | _                                        => false
 }
 
-// There's a row for each kind, which says what it becomes in each orientation.
-pub type Kinds { rows: List<[Kind; 8]> }
+pub type Kinds {
+  // There's a row for each kind, which says what it becomes in each orientation.
+  rows: List<[Kind; 8]>,
+  // A 1, and then three bits for each shape that was added. It's 0 once they no longer fit.
+  internal readonly recipe: Recipe = 1,
+}
+
+type Recipe = u64 where it < 1 << 54
 
 pub data TooManyKinds {}
 
@@ -73,6 +79,7 @@ pub fn Kinds.add(edit self, shape: Shape) -> Kind fails TooManyKinds {
     @rows.push(row)
   }
 
+  @recipe = if 0 < @recipe < 1 << 51 { @recipe * 8 + u64(Int(shape)) } else { 0 }
   Kind(first)
 }
 

@@ -17,6 +17,8 @@ pub type Rules {
   pub readonly turns: List<Orientation>,
   pub readonly shifts: Shifts,
   pub readonly seed: u64,
+  // The kinds, turns and shifts in one word, with nothing lost. It's 0 if the kinds don't fit.
+  summary: u64,
 }
 
 // Whatever can be done by combining allowed moves is allowed too, or else "the same layout"
@@ -25,7 +27,22 @@ pub type Rules {
 pub fn Rules.new(take kinds: Kinds, turns: [Orientation], shifts: Shifts, seed: u64 = 0) -> Rules {
   allowed = combinations_of(turns)
   extends_shifts = shifts != :fixed and allowed.any(turn => turn.swaps_axes)
-  Rules { kinds, turns: allowed, shifts: if extends_shifts { :both } else { shifts }, seed }
+  all_shifts = if extends_shifts { Shifts.both } else { shifts }
+  summary = summary_of(kinds, allowed, all_shifts)
+  Rules { kinds, turns: allowed, shifts: all_shifts, seed, summary }
+}
+
+// Gives the same answer as `==`, but usually without comparing any lists.
+internal inline fn Rules.is_same_as(self, other: Rules) -> Bool {
+  (@summary == other.summary and @summary != 0 and @seed == other.seed) or self == other
+}
+
+fn summary_of(kinds: Kinds, turns: [Orientation], shifts: Shifts) -> u64 {
+  if kinds.recipe == 0 { return 0 }
+
+  var turn_bits: u64 = 0
+  for turn in turns { turn_bits |= u64(1) << Int(turn) }
+  (kinds.recipe << 10) | (turn_bits << 2) | u64(Int(shifts))
 }
 
 fn combinations_of(turns: [Orientation]) -> List<Orientation> {

@@ -1,3 +1,7 @@
+import random
+
+import ./kinds { Shape }
+
 test "combinations of the chosen turns are allowed, and nothing else is" {
   expect combinations_of([]) == [:identity]
   expect combinations_of([:transpose, :transpose]) == [:identity, :transpose]
@@ -26,4 +30,22 @@ test allowed_shifts {
   :rotate_90, :horizontal  => :both
   :transpose, :vertical    => :both
   :rotate_90, :fixed       => :fixed
+}
+
+// Each choice has few values, so that two sets of rules often differ in just one way.
+fn similar_rules(edit rng: random.Rng, shared_shapes: Int) -> Rules {
+  var kinds = Kinds()
+  for _ in 0..shared_shapes { _ = kinds.add(:plain) }
+  for _ in 0..rng.below(2) { _ = kinds.add([Shape.plain, :bar, :slash][rng.below(3)]) }
+  turn = [Orientation.transpose, :anti_transpose][rng.below(2)]
+  Rules(kinds, [turn], [Shifts.fixed, :both][rng.below(2)], u64(rng.below(2)))
+}
+
+test "the quick comparison agrees with the full one, whether or not the kinds fit a summary" {
+  var rng = random.new(1)
+  shared_shapes = each(0, 16, 17, 18)
+  all = List.filled_by(30, _ => similar_rules(edit rng, shared_shapes))
+  for a in all {
+    for b in all { expect a.is_same_as(b) == (a == b) }
+  }
 }

@@ -39,7 +39,7 @@ pub fn Seen.count(self) -> Size { @entries.size }
 
 // Looks for a layout that's the same as the grid's.
 pub fn Seen.find(self, grid: Grid) -> Match? {
-  require grid.rules == @rules
+  require @rules.is_same_as(grid.rules)
 
   tested claim if result is some(found) { @is_confirmed(grid, found) }
 
@@ -48,7 +48,7 @@ pub fn Seen.find(self, grid: Grid) -> Match? {
 
 // Remembers the grid's layout, unless it's the same as one that's already here.
 pub fn Seen.add(edit self, grid: Grid) -> ignorable Sighting {
-  require grid.rules == @rules
+  require @rules.is_same_as(grid.rules)
 
   tested claim if result is :duplicate(found) { (old self).is_confirmed(grid, found) }
 
