@@ -154,24 +154,25 @@ pub fn Grid.transform_to(self, other: Grid) -> Transform? {
   (ours, theirs) = (@fingerprint(), other.fingerprint())
   if ours.value != theirs.value { return none }
 
-  likely = ours.orientation.then(theirs.orientation.inverse())
+  likely = ours.orientation.then_undo(theirs.orientation)
   turn = try find_turn(@rules, @pattern(), other.pattern(), likely)
   @transform_onto(other.frame(), turn)
 }
 
-internal fn Grid.pattern(self) -> Pattern {
-  Frame { x, y, width, height } = @frame()
-  Pattern { cells: @cells[y * @width + x..], stride: @width, width, height }
+internal fn Grid.pattern(self) -> Pattern { Pattern.within(@cells, @width, @frame()) }
+
+internal fn Grid.recently_edited_cells(self) -> List<Size> {
+  @recent_edits[..@depth].map(e => e.cell)
 }
 
 // Adds the shift that puts this grid's frame on the target after a turn.
-internal fn Grid.transform_onto(self, target: Frame, turn: Orientation) -> Transform {
+internal inline fn Grid.transform_onto(self, target: Frame, turn: Orientation) -> Transform {
   Frame { x, y, width, height } = @frame()
   if width == 0 or height == 0 { return Transform { turn, right: 0, down: 0 } }
 
-  corner = turn.position(x, y, @width, @height)
-  opposite = turn.position(x + width - 1, y + height - 1, @width, @height)
-  (left, top) = (min(corner.0, opposite.0), min(corner.1, opposite.1))
+  across = if turn.reverses_x { @width - x - width } else { x }
+  down = if turn.reverses_y { @height - y - height } else { y }
+  (left, top) = turn.dimensions(across, down)
   Transform { turn, right: target.x - left, down: target.y - top }
 }
 

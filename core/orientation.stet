@@ -45,6 +45,22 @@ pub fn Orientation.inverse(self) -> Orientation {
   if @swaps_axes { from_parts(@reverses_y, @reverses_x, true) } else { self }
 }
 
+// Returns `self.then(other.inverse())`. It's looked up, since their branches are hard to predict.
+internal inline fn Orientation.then_undo(self, other: Orientation) -> Orientation {
+  differences[Int(self)][Int(other)]
+}
+
+const differences = all_differences()
+
+fn all_differences() -> [[Orientation; 8]; 8] {
+  var out = [[Orientation.identity; 8]; 8]
+  for first in Orientation.all {
+    for second in Orientation.all { out[Int(first)][Int(second)] = first.then(second.inverse()) }
+  }
+
+  out
+}
+
 table from_parts(reverses_x: Bool, reverses_y: Bool, swaps_axes: Bool) -> Orientation {
   false | false | false => :identity
   false | true  | true  => :rotate_90

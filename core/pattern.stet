@@ -3,9 +3,16 @@
 import ./kinds { Kind, Kinds }
 import ./orientation { Orientation }
 import ./rules { Rules }
+import ./zobrist { Frame }
 
 // The cells in a layout's frame, borrowed from wherever they're kept. Its rows are `stride` apart.
 pub data Pattern { cells: [Kind], stride: Size, width: Size, height: Size }
+
+// Returns the part of a page that's in a frame.
+pub fn Pattern.within(page: [Kind], page_width: Size, frame: Frame) -> Pattern {
+  Frame { x, y, width, height } = frame
+  Pattern { cells: page[y * page_width + x..], stride: page_width, width, height }
+}
 
 pub fn Pattern.row(self, y: Size) -> [Kind] { @cells[y * @stride..][..@width] }
 

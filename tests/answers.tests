@@ -6,10 +6,7 @@ import gridprint { Grid, Kind, Orientation, Seen, Shifts, blank }
 
 import ./model { Choices, grid_of, picture, random_picture, random_relative, rules_of }
 import ./plain { Layout, PlainSeen }
-
-fn layout_of(grid: Grid) -> Layout {
-  Layout { width: grid.width, height: grid.height, cells: grid.cells }
-}
+import ./searches { moved_at_random, random_start, search_step }
 
 fn stored_value(shifts: Shifts, seed: u64) -> u64 {
   grid_of(rules_of(Orientation.all, shifts, seed), picture("#>. ..a ...")).fingerprint().value
@@ -55,8 +52,8 @@ test "edits and undos give the plain fingerprint and frame" (choices: Choices) {
       expect grid.undo() and grid.at(x, y) == previous
     }
 
-    expect grid.fingerprint() == layout_of(grid).fingerprint(rules)
-    expect grid.frame() == layout_of(grid).frame(rules) and grid.edit_count() == edits.size
+    expect grid.fingerprint() == Layout.of(grid).fingerprint(rules)
+    expect grid.frame() == Layout.of(grid).frame(rules) and grid.edit_count() == edits.size
   }
 }
 
@@ -66,7 +63,23 @@ test "related layouts get the plain ids and transforms" (choices: Choices) {
   var rows = random_picture(edit rng)
   for _ in 0..8 {
     grid = grid_of(rules, rows)
-    expect seen.add(grid) == expected.add(layout_of(grid))
+    expect seen.add(grid) == expected.add(Layout.of(grid))
     rows = random_relative(edit rng, rows)
+  }
+}
+
+test "a search and its moved copies get the plain ids and transforms" (choices: Choices) {
+  rules = choices.rules()
+  var rng = random.new(choices.seed), seen = Seen(rules), expected = PlainSeen { rules }
+  var grid = random_start(edit rng, rules), tried = List<Layout>()
+  for _ in 0..70 {
+    search_step(edit rng, edit grid)
+    expect seen.add(grid) == expected.add(Layout.of(grid))
+    tried.push(Layout.of(grid))
+  }
+
+  for layout in tried.last_items(12) {
+    moved = moved_at_random(edit rng, layout, rules)
+    expect seen.add(moved) == expected.add(Layout.of(moved))
   }
 }

@@ -3,12 +3,18 @@
 
 import random
 
-import gridprint { Fingerprint, Frame, Kind, Match, Orientation, Rules, Sighting, Transform, blank }
+import gridprint {
+  Fingerprint, Frame, Grid, Kind, Match, Orientation, Rules, Sighting, Transform, blank,
+}
 
 const prime = (1 << 61) - 1
 
 // The cells go row by row.
 pub data Layout { width: Int, height: Int, cells: List<Kind> }
+
+pub fn Layout.of(grid: Grid) -> Layout {
+  Layout { width: grid.width, height: grid.height, cells: grid.cells }
+}
 
 data Mark { x: Int, y: Int, kind: Kind }
 
@@ -94,8 +100,13 @@ pub fn Layout.fingerprint(self, rules: Rules) -> Fingerprint {
 }
 
 // The turn that the two orientations suggest comes first, if several would do.
-pub fn Layout.transform_to(self, other: Layout, rules: Rules) -> Transform? {
-  likely = @fingerprint(rules).orientation.then(other.fingerprint(rules).orientation.inverse())
+pub fn Layout.transform_to(
+  self,
+  orientation: Orientation,
+  other: Layout,
+  rules: Rules,
+) -> Transform? {
+  likely = orientation.then(other.fingerprint(rules).orientation.inverse())
   (ours, theirs) = (@cropped(rules), other.cropped(rules))
   for turn in [likely].list() + rules.turns {
     if ours.turned(rules, turn) != theirs { continue }
@@ -109,9 +120,10 @@ pub fn Layout.transform_to(self, other: Layout, rules: Rules) -> Transform? {
 pub data PlainSeen { rules: Rules, layouts: List<(u64, Layout)> = [] }
 
 pub fn PlainSeen.add(edit self, layout: Layout) -> Sighting {
-  value = layout.fingerprint(@rules).value
+  Fingerprint { value, orientation } = layout.fingerprint(@rules)
   for id, (earlier_value, earlier) in @layouts {
-    if earlier_value == value and layout.transform_to(earlier, @rules) is some(transform) {
+    if earlier_value != value { continue }
+    if layout.transform_to(orientation, earlier, @rules) is some(transform) {
       return :duplicate(Match { id, transform })
     }
   }

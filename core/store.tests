@@ -1,0 +1,84 @@
+import random
+
+import ./kinds { Kinds }
+import ../tests/model { Choices, rules_of }
+import ../tests/plain { Layout }
+import ../tests/searches { moved_at_random, random_edit, random_start, search_step }
+
+// Real fingerprints would turn every near miss away before its cells were compared.
+fn colliding(grid: Grid) -> Fingerprint { Fingerprint { ..grid.fingerprint(), value: 7 } }
+
+test "cells alone tell a stored layout from one that's nearly the same" (choices: Choices) {
+  rules = choices.rules()
+  var rng = random.new(choices.seed), store = Store(rules), stored = List<Layout>()
+  var grid = random_start(edit rng, rules)
+  store.next_template_id = 0
+  for _ in 0..40 {
+    search_step(edit rng, edit grid)
+    store.add(grid, colliding(grid))
+    stored.push(Layout.of(grid))
+  }
+
+  for _ in 0..12 {
+    id = rng.below(stored.size)
+    var moved = moved_at_random(edit rng, stored[id], rules)
+
+    // This suggests the turn that would have been right before the edits.
+    fingerprint = colliding(moved)
+    for _ in 0..rng.below(3) { random_edit(edit rng, edit moved) }
+    expected = Layout.of(moved).transform_to(fingerprint.orientation, stored[id], rules)
+    expect store.transform_to(id, moved, fingerprint) == expected
+  }
+}
+
+fn store_of(rules: Rules, grids: [Grid]) -> Store {
+  var store = Store(rules)
+  store.next_template_id = 0
+  for grid in grids { store.add(grid, colliding(grid)) }
+  store
+}
+
+test "no cell of a page goes unchecked" {
+  rules = rules_of([], :fixed)
+  (width, height) = each((7, 9), (8, 8), (13, 5), (16, 8), (13, 11))
+  var grid = Grid(rules, width, height)
+  store = store_of(rules, [grid, grid])
+  expect store.templates.size == 1 and store.transform_to(1, grid, colliding(grid)) is not none
+  for cell in 0..width * height {
+    grid.set(cell % width, cell / width, 1)
+    expect store.transform_to(1, grid, colliding(grid)) is none
+    grid.undo()
+  }
+}
+
+test "a cell that a shift would push off the page still counts" {
+  rules = rules_of([], :both)
+  (stored, part) = (Grid.of(rules, 1, 3, [1, 0, 1]), Grid.of(rules, 1, 3, [0, 1, 0]))
+  expect store_of(rules, [stored, stored]).transform_to(1, part, colliding(part)) is none
+  expect store_of(rules, [part, part]).transform_to(1, stored, colliding(stored)) is none
+}
+
+test "a layout is kept whole just past the limits on changes and kinds" {
+  (kind_count, changes) = each((64, 30), (64, 31), (65, 1))
+  var kinds = Kinds()
+  for _ in 1..kind_count { _ = kinds.add(:plain) }
+  rules = Rules(kinds, [], :fixed)
+  var grid = Grid(rules, 32, 32)
+  var store = store_of(rules, [grid, grid])
+  for x in 0..changes { grid.set(31 - x, 31, Kind(kind_count - 1)) }
+  store.add(grid, colliding(grid))
+  expect (store.entries[2].count() == kept_whole) == (kind_count > 64 or changes > 30)
+  expect store.transform_to(2, grid, colliding(grid)) is not none
+}
+
+test "a template that was made deep in a search gives way to the search's start" {
+  rules = rules_of([], :fixed)
+  var rng = random.new(1), grid = Grid(rules, 9, 9), store = Store(rules)
+  for _ in 0..120 {
+    for _ in 0..group_size { random_edit(edit rng, edit grid) }
+    store.add(grid, colliding(grid))
+    grid.undo_to(0)
+  }
+
+  expect store.entries[100..].all(entry => entry.count() <= group_size)
+}
