@@ -1,15 +1,22 @@
 // Remembers the layouts that a search has tried.
 
+import hint
 import ./grid { Grid, Transform }
 import ./index { Index }
 import ./orientation { Orientation }
+import ./neighbors { Neighbors }
 import ./rules { Rules }
-import ./store { Store }
+import ./store { Store, check_of }
 import ./zobrist { Fingerprint }
 
 // A set that holds one layout from each class. A fingerprint only finds the candidates, and each is
 // then compared cell by cell, so a collision costs time but never changes an answer.
-pub type Seen { pub readonly rules: Rules, index: Index = Index(), store: Store }
+pub type Seen {
+  pub readonly rules: Rules,
+  index: Index = Index(),
+  neighbors: Neighbors = Neighbors(),
+  store: Store,
+}
 
 // Ids count from 0, in the order that layouts were added. The transform moves the grid that was
 // looked up onto the layout with this id, as it was when it was added.
@@ -41,18 +48,39 @@ pub simd fn Seen.add(edit self, grid: Grid) -> ignorable Sighting {
 }
 
 inline fn Seen.find_under(self, fingerprint: Fingerprint, grid: Grid) -> Match? {
-  @index.find(fingerprint.value, id => {
-    Match { id, transform: try @store.transform_to(id, grid, fingerprint) }
-  })
+  @find_by_guess(fingerprint, grid) else @find_in_index(fingerprint, grid)
 }
 
 inline fn Seen.add_under(edit self, fingerprint: Fingerprint, grid: Grid) -> Sighting {
-  if @find_under(fingerprint, grid) is some(found) { return :duplicate(found) }
+  if @find_by_guess(fingerprint, grid) is some(found) { return :duplicate(found) }
+  @add_unguessed(fingerprint, grid)
+}
+
+simd fn Seen.add_unguessed(edit self, fingerprint: Fingerprint, grid: Grid) -> Sighting {
+  hint.no_inline()
+
+  if @find_in_index(fingerprint, grid) is some(found) {
+    @neighbors.note_found(found.id, @store)
+    return :duplicate(found)
+  }
 
   id = @count()
   @index.add(fingerprint.value)
+  @neighbors.note_added(id, check_of(fingerprint))
   @store.add(grid, fingerprint)
   :new(id)
+}
+
+inline fn Seen.find_by_guess(self, fingerprint: Fingerprint, grid: Grid) -> Match? {
+  @match_with(try @neighbors.guess(check_of(fingerprint), @store), fingerprint, grid)
+}
+
+inline fn Seen.find_in_index(self, fingerprint: Fingerprint, grid: Grid) -> Match? {
+  @index.find(fingerprint.value, id => @match_with(id, fingerprint, grid))
+}
+
+inline fn Seen.match_with(self, id: Size, fingerprint: Fingerprint, grid: Grid) -> Match? {
+  Match { id, transform: try @store.transform_to(id, grid, fingerprint) }
 }
 
 spec fn Seen.is_confirmed(self, grid: Grid, found: Match) -> Bool {

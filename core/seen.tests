@@ -11,6 +11,9 @@ fn compare_with_a_list(choices: Choices, add: fn(edit Seen, Grid) -> Sighting) {
   rules = choices.rules()
   var rng = random.new(choices.seed), seen = Seen(rules), tried = List<Picture>()
   var layout = random_picture(edit rng)
+
+  // A table this small is soon in use, and often guesses wrongly.
+  if rng.chance(0.5) { seen.neighbors = Neighbors(2) }
   for _ in 0..10 {
     expected = tried.find_where(other => is_same(layout, other, rules))
     match add(edit seen, grid_of(rules, layout)) {

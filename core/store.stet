@@ -63,7 +63,7 @@ fn Entry.new(group: Group, count: Size, fingerprint: Fingerprint) -> Entry {
   Entry { group: [group], check: check_of(fingerprint), count_and_orientation }
 }
 
-fn check_of(fingerprint: Fingerprint) -> u32 { u32.wrap(fingerprint.value) }
+pub fn check_of(fingerprint: Fingerprint) -> u32 { u32.wrap(fingerprint.value) }
 
 inline fn Entry.count(self) -> Size { @count_and_orientation >> 3 }
 inline fn Entry.orientation(self) -> Orientation { Orientation.all[@count_and_orientation & 7] }
@@ -84,6 +84,8 @@ fn holding(position: Size) -> Group {
 pub fn Store.new(rules: Rules) -> Store { Store { unturned: unturned_kinds(rules) } }
 
 pub fn Store.count(self) -> Size { @entries.size }
+
+pub fn Store.check(self, id: Size) -> u32 { @entries[id].check }
 
 // Keeps the grid's layout under the next id.
 pub fn Store.add(edit self, grid: Grid, fingerprint: Fingerprint) {

@@ -52,6 +52,36 @@ fn check_long_search(width: Side, height: Side) {
   if grid.fingerprint() != empty { panic("undoing every edit left something behind") }
 }
 
+// Offers 200,000 layouts near a few starts, and then offers each again, turned and moved.
+fn check_repeated_searches(width: Side, height: Side, turns: [Orientation], shifts: Shifts) {
+  rules = rules_of(turns, shifts)
+  margin = Int(shifts == :both)
+  var seen = Seen(rules), ids = Map<u64, Int>()
+  for round in 0..2 {
+    for page in 0..20 {
+      turn = rules.turns[round * page % rules.turns.size]
+      shift = round * margin
+      var rng = random.new(page), grid = Grid(rules, width, height)
+      for step in 0..10_050 {
+        (x, y) = (rng.below(width - margin), rng.below(height - margin))
+        (to_x, to_y) = turn.position(x, y, width - margin, height - margin)
+        grid.set(to_x + shift, to_y, rules.kinds.turned(Kind(rng.below(14)), turn))
+        if step < 50 { continue }
+
+        known = ids.size
+        id = ids.get_or_insert(grid.fingerprint().value, known)
+        is_right = match seen.add(grid) {
+          :new(new_id) => round == 0 and id == known and new_id == id
+          :duplicate(found) => id < known and found.id == id
+        }
+
+        if not is_right { panic("the set disagrees with a map of fingerprints") }
+        while grid.edit_count() > 50 and rng.chance(0.55) { grid.undo() }
+      }
+    }
+  }
+}
+
 fn check_long_shift() {
   rules = rules_of(Orientation.all, :both)
   small = Grid.of(rules, 2, 1, [picture, 6])
@@ -75,6 +105,9 @@ fn check_thue_morse_tilings() {
 fn main() {
   check_every_small_layout()
   for (width, height) in [(15, 15), (1000, 700), (3, 70_000)] { check_long_search(width, height) }
+  check_repeated_searches(15, 15, Orientation.all, :both)
+  check_repeated_searches(21, 21, [:transpose], :both)
+  check_repeated_searches(17, 25, [:flip_left_right, :flip_up_down], :fixed)
   check_long_shift()
   check_thue_morse_tilings()
 }
