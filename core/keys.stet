@@ -3,7 +3,7 @@
 // A grid only gets keys if they'd fit in a cache, and once it has had enough edits to pay for them.
 
 import ./kinds { Kind, blank }
-import ./orientation { Side }
+import ./orientation { Cell, Side }
 import ./residues { Lanes, Residue, add, subtract, zeros }
 import ./rules { Rules }
 import ./zobrist { Tables }
@@ -59,7 +59,7 @@ simd fn Keys.all_residues(self, tables: Tables) -> List<Residue> {
 }
 
 // Finds the keys for a change to a cell, or returns none if there are no keys.
-pub inline fn Keys.find(self, cell: Size, from: Kind, to: Kind) -> Found? {
+pub inline fn Keys.find(self, cell: Cell, from: Kind, to: Kind) -> Found? {
   row = cell * @cell_stride
   found = Found { removed: row + Int(from) * @kind_stride, added: row + Int(to) * @kind_stride }
   if @has(found) { found } else { none }

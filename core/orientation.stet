@@ -3,6 +3,9 @@
 // A grid's width or height. At this limit, a square grid is as large as a list can be.
 pub type Side = Int where 1 <= it <= 1 << 24
 
+// A cell's position in a grid's list, which goes row by row.
+pub type Cell = Int where 0 <= it < 1 << 48
+
 // Each orientation reverses some of the axes, and then may swap the two. Rotations are clockwise.
 pub table Orientation | reverses_x: Bool | reverses_y: Bool | swaps_axes: Bool {
   identity            | false            | false            | false

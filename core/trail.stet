@@ -3,8 +3,8 @@
 // A search usually takes an edit back soon, and then finds the earlier state still here.
 
 import ./keys { Found, Keys }
-import ./kinds { Kind }
-import ./orientation { Side }
+import ./kinds { Kind, blank }
+import ./orientation { Cell, Side }
 import ./residues { Lanes, multiply_add, zeros }
 import ./rules { Rules }
 import ./zobrist { Fingerprint, Frame, Least, Tables }
@@ -18,18 +18,35 @@ pub type Trail {
   // Copies of a grid share these.
   tables: Frozen<Tables>,
   keys: Keys,
-  // Without shifts the sums need no anchors, and they have the size terms in them from the start.
-  can_shift: Bool,
+  method: Method,
   states: [State; trail_size],
   // Most edits don't move the frame, so only those that do fill in the framing at their depth.
   framings: [Framing; trail_size],
 }
 
+// How the sums come to be the same wherever a layout is.
+type Method =
+  // There are no shifts. The sums have the size terms in them from the start.
+  | fixed
+  // No turn reverses an axis, so every lane has the same anchor. Cells are weighted as if the frame
+  // were at the top left, and the sums only need multiplying when that corner moves.
+  | follows_frame
+  // The sums are multiplied by their anchors after every edit.
+  | anchored
+
+fn method_for(rules: Rules) -> Method {
+  if rules.shifts == :fixed { return :fixed }
+  has_reversal = rules.turns.any(turn => turn.reverses_x or turn.reverses_y)
+  if rules.shifts == :both and not has_reversal { :follows_frame } else { :anchored }
+}
+
 // A cell is named both by its position and by its index, since each is slow to get from the other.
-pub data CellChange { x: Size, y: Size, cell: Size, from: Kind, to: Kind }
+pub data CellChange { x: Size, y: Size, cell: Cell, from: Kind, to: Kind }
 
 type State { sums: Lanes, least: Least, framed_at: Depth }
-type Framing { frame: Frame, anchors: Lanes }
+
+// `origin` is the cell whose weight is 1 in the first lane.
+type Framing { frame: Frame, anchors: Lanes = zeros, origin: Cell = 0 }
 
 // Returns a trail whose first state is that of a blank grid.
 pub simd fn Trail.new(rules: Rules, width: Side, height: Side) -> Trail {
@@ -41,12 +58,11 @@ pub simd fn Trail.new(rules: Rules, width: Side, height: Side) -> Trail {
     height: if rules.shifts.along_y { 0 } else { height },
   }
 
-  framing = Framing { frame, anchors: tables.anchors(frame) }
-  can_shift = rules.shifts != :fixed
-  sums = if can_shift { zeros } else { tables.size_terms }
-  state = State { sums, least: tables.least(tables.size_terms), framed_at: 0 }
-  keys = Keys(rules, width, height)
-  Trail { tables, keys, can_shift, states: [state; trail_size], framings: [framing; trail_size] }
+  method = method_for(rules)
+  sums = if method == :fixed { tables.size_terms } else { zeros }
+  states = [State { sums, least: tables.least(tables.size_terms), framed_at: 0 }; trail_size]
+  framings = [Framing { frame }; trail_size]
+  Trail { tables, keys: Keys(rules, width, height), method, states, framings }
 }
 
 pub fn Trail.fingerprint(self, depth: Depth) -> Fingerprint { @states[depth].least.fingerprint() }
@@ -59,13 +75,16 @@ pub inline fn Trail.step_quickly(edit self, before: Depth, change: CellChange) -
   require before + 1 < trail_size
 
   CellChange { x, y, cell, from, to } = change
-  if @can_shift {
+  var weighted_cell = cell
+  if @method != :fixed {
     // This is one test of `to == blank and from != blank`, whose halves are hard to predict.
     clears = ((Int(to) - 1) & -Int(from)) < 0
-    if clears or not @frame(before).has(x, y) { return false }
+    framing = @framings[@states[before].framed_at]
+    if clears or not framing.frame.has(x, y) { return false }
+    weighted_cell -= framing.origin
   }
 
-  found = @keys.find(cell, from, to) else return false
+  found = @keys.find(weighted_cell, from, to) else return false
   @step_by_keys(before, found)
   true
 }
@@ -85,24 +104,53 @@ pub inline fn Trail.step(
   change: CellChange,
   new_frame: Frame?,
 ) {
-  CellChange { x, y, cell, from, to } = change
   var framed_at = @states[before].framed_at
-  if new_frame is some(frame) {
-    framed_at = after
-    @framings[after] = Framing { frame, anchors: @tables.anchors(frame) }
+  sums = if @method == :follows_frame {
+    @changed_in_frame(before, change, new_frame)
+  } else {
+    @changed(@states[before].sums, change)
   }
 
-  sums = if @keys.find(cell, from, to) is some(found) {
-    @keys.updated(@states[before].sums, found)
-  } else {
-    @tables.updated(@states[before].sums, x, y, from, to)
+  if new_frame is some(frame) {
+    framed_at = after
+    edit framing = @framings[after]
+    framing.frame = frame
+    if @method == :anchored { framing.anchors = @tables.anchors(frame) }
+    if @method == :follows_frame { framing.origin = frame.y * @tables.dimensions().0 + frame.x }
   }
 
   @save(after, sums, framed_at)
 }
 
+inline fn Trail.changed(self, sums: Lanes, change: CellChange) -> Lanes {
+  CellChange { x, y, cell, from, to } = change
+  if @keys.find(cell, from, to) is some(found) {
+    @keys.updated(sums, found)
+  } else {
+    @tables.updated(sums, x, y, from, to)
+  }
+}
+
+// Changes sums that follow the frame. Of the old frame and the new, only the larger has the cell.
+inline fn Trail.changed_in_frame(
+  self,
+  before: Depth,
+  change: CellChange,
+  new_frame: Frame?,
+) -> Lanes {
+  if change.from == change.to { return @states[before].sums }
+
+  first = @frame(before)
+  last = new_frame else first
+  larger = if change.to == blank { first } else { last }
+  (x, y) = (change.x - larger.x, change.y - larger.y)
+  var sums = @tables.moved(@states[before].sums, first.x - larger.x, first.y - larger.y)
+  sums = @changed(sums, CellChange { ..change, x, y, cell: y * @tables.dimensions().0 + x })
+  @tables.moved(sums, larger.x - last.x, larger.y - last.y)
+}
+
 inline fn Trail.save(edit self, depth: Depth, sums: Lanes, framed_at: Depth) {
-  anchored = if @can_shift {
+  anchored = if @method == :anchored {
     multiply_add(sums, @framings[framed_at].anchors, @tables.size_terms)
   } else {
     sums

@@ -172,6 +172,17 @@ pub inline fn Tables.updated(self, sums: Lanes, x: Size, y: Size, from: Kind, to
   multiply_add(change, weight, sums)
 }
 
+// Returns the sums after every cell is shifted. No allowed turn may reverse an axis.
+pub inline fn Tables.moved(self, sums: Lanes, right: Int, down: Int) -> Lanes {
+  if (right | down) == 0 { return sums }
+
+  multiply_add(sums, multiply_add(@columns.factor(right), @rows.factor(down), zeros), zeros)
+}
+
+inline fn Axis.factor(self, lines: Int) -> Lanes {
+  if lines >= 0 { @weights[lines] } else { @inverse_weights[-lines] }
+}
+
 // Returns the factors that move a frame's top left corner, in each orientation, to (0, 0).
 pub inline fn Tables.anchors(self, frame: Frame) -> Lanes {
   if frame.width == 0 or frame.height == 0 { return zeros }
