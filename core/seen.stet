@@ -27,7 +27,7 @@ pub type Sighting = new(Size) | duplicate(Match)
 
 pub fn Seen.new(take rules: Rules) -> Seen { Seen { store: Store(rules), rules } }
 
-pub fn Seen.count(self) -> Size { @store.count() }
+pub fn Seen.count(self) -> Size { @store.count }
 
 // Looks for a layout that's the same as the grid's.
 pub simd fn Seen.find(self, grid: Grid) -> Match? {

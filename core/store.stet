@@ -19,14 +19,14 @@ import ./zobrist { Fingerprint, Frame }
 // A template takes the space of up to eight pages, so at most one is made for this many layouts.
 const layouts_per_template = 32
 
-// So few templates are made in a run of this many ids that a byte can tell them apart.
+// Entries are kept in runs of this many, so that growing never copies them all or leaves much spare
+// room. So few templates are made during a run that a byte can tell them apart.
 const run_size = 4096
 
 pub type Store {
-  entries: List<Entry> = [],
+  runs: List<Run> = [],
+  pub readonly count: Size = 0,
   templates: List<Template> = [],
-  // For each run of ids, this has the template that its entries count from.
-  first_templates: List<Size> = [],
   // The changes of each layout that has more than one group of them.
   spilled: List<Group> = [],
   // The layouts that were near no template, and the cells in their frames, one after another.
@@ -38,6 +38,9 @@ pub type Store {
   next_template_id: Size = layouts_per_template,
   unturned: [Unturned; 8],
 }
+
+// An entry's `template` counts from its run's first.
+type Run { entries: List<Entry> = [], first_template: Size }
 
 // This takes 20 bytes. If the changes don't fit here, `group` has their position in `spilled`, and
 // for a whole layout it has a position in `wholes`.
@@ -83,15 +86,33 @@ fn holding(position: Size) -> Group {
 
 pub fn Store.new(rules: Rules) -> Store { Store { unturned: unturned_kinds(rules) } }
 
-pub fn Store.count(self) -> Size { @entries.size }
+inline fn Store.entry(self, id: Size) -> read Entry { @runs[id / run_size].entries[id % run_size] }
 
-pub fn Store.check(self, id: Size) -> u32 { @entries[id].check }
+pub fn Store.check(self, id: Size) -> u32 { @entry(id).check }
 
 // Keeps the grid's layout under the next id.
 pub fn Store.add(edit self, grid: Grid, fingerprint: Fingerprint) {
-  if @count() % run_size == 0 { @first_templates.push(max(@templates.size - 1, 0)) }
-  changes = @describe(grid) else return @add_whole(grid, fingerprint)
+  if @count % run_size == 0 {
+    @runs.push(Run { first_template: max(@templates.size - 1, 0) })
+    if @count > 0 { @runs[@count / run_size].entries.reserve_exact(run_size) }
+  }
 
+  entry = if @describe(grid) is some(changes) {
+    @keep_changes(grid, fingerprint, changes)
+  } else {
+    @keep_whole(grid, fingerprint)
+  }
+
+  @runs[@count / run_size].entries.push(entry)
+  @count += 1
+}
+
+inline fn Store.keep_changes(
+  edit self,
+  grid: Grid,
+  fingerprint: Fingerprint,
+  changes: Changes,
+) -> Entry {
   var group = changes.groups[0]
   if changes.count > group_size {
     group = holding(@spilled.size)
@@ -99,21 +120,21 @@ pub fn Store.add(edit self, grid: Grid, fingerprint: Fingerprint) {
   }
 
   Frame { x, y, width, height } = grid.frame()
-  @entries.push(Entry {
+  Entry {
     ..Entry(group, changes.count, fingerprint),
-    template: u8(@templates.size - 1 - @first_templates[@count() / run_size]),
+    template: u8(@templates.size - 1 - @runs[@count / run_size].first_template),
     x: u8(x),
     y: u8(y),
     width: u8(width),
     height: u8(height),
-  })
+  }
 }
 
-fn Store.add_whole(edit self, grid: Grid, fingerprint: Fingerprint) {
-  @entries.push(Entry(holding(@wholes.size), kept_whole, fingerprint))
+fn Store.keep_whole(edit self, grid: Grid, fingerprint: Fingerprint) -> Entry {
   @wholes.push(Whole { first_cell: @whole_cells.size, frame: grid.frame() })
   pattern = grid.pattern()
   for y in 0..pattern.height { @whole_cells.extend(pattern.row(y)) }
+  Entry(holding(@wholes.size - 1), kept_whole, fingerprint)
 }
 
 // Returns how a grid differs from the latest template, which this may have just made.
@@ -122,12 +143,12 @@ inline fn Store.describe(edit self, grid: Grid) -> Changes? {
 
   changes = @changes_from_latest(grid)
   is_compact = changes is some(few) and few.count <= group_size
-  if is_compact or @count() < @next_template_id { return changes }
+  if is_compact or @count < @next_template_id { return changes }
 
   start =
     (if changes is none { @new_start(grid) } else { @earlier_start(grid) }) else return changes
   @templates.push(Template(grid, start))
-  @next_template_id = @count() + layouts_per_template
+  @next_template_id = @count + layouts_per_template
   @changes_from_latest(grid)
 }
 
@@ -150,7 +171,7 @@ fn Store.new_start(edit self, grid: Grid) -> List<Kind>? {
 // The latest template may have been made deep in the search. Where the grid differs from it without
 // a recent edit, the search has backtracked since. This returns the page that it went back to.
 fn Store.earlier_start(edit self, grid: Grid) -> List<Kind>? {
-  @next_template_id = @count() + layouts_per_template
+  @next_template_id = @count + layouts_per_template
   latest = @templates[@templates.size - 1].cells()
   var cells = copy grid.cells
   for cell in grid.recently_edited_cells() { cells[cell] = latest[cell] }
@@ -160,7 +181,7 @@ fn Store.earlier_start(edit self, grid: Grid) -> List<Kind>? {
 // Returns an allowed way to move the grid's layout onto a stored one, if there is one. The grid
 // must have the store's rules.
 pub simd fn Store.transform_to(self, id: Size, grid: Grid, fingerprint: Fingerprint) -> Transform? {
-  entry = @entries[id]
+  entry = @entry(id)
   if entry.check != check_of(fingerprint) { return none }
 
   (likely, frame) = (fingerprint.orientation.then_undo(entry.orientation()), grid.frame())
@@ -179,13 +200,13 @@ pub simd fn Store.transform_to(self, id: Size, grid: Grid, fingerprint: Fingerpr
 }
 
 inline fn Store.template(self, id: Size) -> read Template {
-  @templates[@first_templates[id / run_size] + @entries[id].template]
+  @templates[@runs[id / run_size].first_template + @entry(id).template]
 }
 
 inline fn Store.groups(self, id: Size) -> [Group] {
-  count = @entries[id].count()
-  if count <= group_size { return @entries[id].group[..] }
-  @spilled[@entries[id].position()..][..count.ceil_div(group_size)]
+  count = @entry(id).count()
+  if count <= group_size { return @entry(id).group[..] }
+  @spilled[@entry(id).position()..][..count.ceil_div(group_size)]
 }
 
 fn Store.transform_by_any_turn(self, id: Size, grid: Grid, likely: Orientation) -> Transform? {
@@ -199,7 +220,7 @@ fn Store.transform_by_any_turn(self, id: Size, grid: Grid, likely: Orientation) 
 
 // Calls a function with a stored layout's frame and the cells in it.
 fn Store.with_layout<T: Owned>(self, id: Size, use: fn(Frame, Pattern) -> T) -> T {
-  entry = @entries[id]
+  entry = @entry(id)
   if entry.count() == kept_whole {
     Whole { first_cell, frame } = @wholes[entry.position()]
     (width, height) = (frame.width, frame.height)
@@ -212,7 +233,7 @@ fn Store.with_layout<T: Owned>(self, id: Size, use: fn(Frame, Pattern) -> T) -> 
 
 // Whether an allowed turn takes every cell in the grid's frame to the same cell in a stored one.
 pub spec fn Store.is_confirmed(self, id: Size, grid: Grid, turn: Orientation) -> Bool {
-  id < @count()
+  id < @count
     and grid.rules.turns.has(turn)
     and @with_layout(id, (_, pattern) => is_turned(grid.rules.kinds, grid.pattern(), pattern, turn))
 }

@@ -67,7 +67,7 @@ test "a layout is kept whole just past the limits on changes and kinds" {
   var store = store_of(rules, [grid, grid])
   for x in 0..changes { grid.set(31 - x, 31, Kind(kind_count - 1)) }
   store.add(grid, colliding(grid))
-  expect (store.entries[2].count() == kept_whole) == (kind_count > 64 or changes > 30)
+  expect (store.entry(2).count() == kept_whole) == (kind_count > 64 or changes > 30)
   expect store.transform_to(2, grid, colliding(grid)) is not none
 }
 
@@ -80,5 +80,5 @@ test "a template that was made deep in a search gives way to the search's start"
     grid.undo_to(0)
   }
 
-  expect store.entries[100..].all(entry => entry.count() <= group_size)
+  expect store.runs[0].entries[100..].all(entry => entry.count() <= group_size)
 }
