@@ -38,9 +38,14 @@ pub data Transform { turn: Orientation, right: Int, down: Int }
 
 // Returns a grid of blank cells.
 pub fn Grid.new(take rules: Rules, width: Side, height: Side) -> Grid {
-  trail = Trail(rules, width, height)
-  cells = List.filled(width * height, blank)
-  Grid { rules, width, height, cells, trail, columns: Extent(width), rows: Extent(height) }
+  Grid.with_extents(
+    rules,
+    width,
+    height,
+    List.filled(width * height, blank),
+    Extent(width),
+    Extent(height),
+  )
 }
 
 // Returns a grid that starts with these cells, which go row by row from the top left. It has
@@ -48,12 +53,32 @@ pub fn Grid.new(take rules: Rules, width: Side, height: Side) -> Grid {
 pub fn Grid.of(take rules: Rules, width: Side, height: Side, cells: [Kind]) -> Grid {
   require cells.size == width * height, cells.all(kind => rules.kinds.has(kind))
 
-  var grid = Grid(rules, width, height)
+  Grid.with_cells(rules, width, height, cells)
+}
+
+fn Grid.with_cells(take rules: Rules, width: Side, height: Side, take cells: List<Kind>) -> Grid {
+  var columns = Extent(width), rows = Extent(height)
   for y in 0..height {
-    for x in 0..width { grid.overwrite(x, y, cells[y * width + x]) }
+    for x, kind in cells.chunk(y, width) {
+      if kind == blank { continue }
+      if rules.shifts.along_x { _ = columns.record(x, false, true) }
+      if rules.shifts.along_y { _ = rows.record(y, false, true) }
+    }
   }
 
-  grid
+  Grid.with_extents(rules, width, height, cells, columns, rows)
+}
+
+fn Grid.with_extents(
+  take rules: Rules,
+  width: Side,
+  height: Side,
+  take cells: List<Kind>,
+  take columns: Extent,
+  take rows: Extent,
+) -> Grid {
+  trail = Trail(rules, width, height, cells, frame_of(rules, width, height, columns, rows))
+  Grid { rules, width, height, cells, trail, columns, rows }
 }
 
 pub fn Grid.has_cell(self, x: Int, y: Int) -> Bool { 0 <= x < @width and 0 <= y < @height }
@@ -135,15 +160,15 @@ pub fn Grid.frame(self) -> Frame { @trail.frame(@depth) }
 // The rules needn't allow the turn. Use it to draw a layout in its fingerprint's orientation.
 pub fn Grid.turned(self, turn: Orientation) -> Grid {
   (width, height) = turn.dimensions(@width, @height)
-  var grid = Grid(@rules, width, height)
+  var cells = List.filled(@cells.size, blank)
   for y in 0..@height {
     for x in 0..@width {
       (to_x, to_y) = turn.position(x, y, @width, @height)
-      grid.overwrite(to_x, to_y, @rules.kinds.turned(@at(x, y), turn))
+      cells[to_y * width + to_x] = @rules.kinds.turned(@at(x, y), turn)
     }
   }
 
-  grid
+  Grid.with_cells(@rules, width, height, cells)
 }
 
 // Returns an allowed way to move this layout onto the other, or none if they aren't the same. A
@@ -220,8 +245,7 @@ fn Grid.undo_counted_edit(edit self) -> Bool {
   hint.no_inline()
 
   if @depth == 0 {
-    latest = @older_edits.pop() else return false
-    @overwrite(latest.cell % @width, latest.cell / @width, latest.previous)
+    @undo_older_edit(@older_edits.pop() else return false)
   } else {
     @undo_recent_edit()
     Edit { cell, previous, kind } = @recent_edits[@depth]
@@ -247,14 +271,13 @@ fn Grid.start_from_here(edit self) {
   (@depth, @counted_depth) = (0, 0)
 }
 
-// Changes a cell when there are no recent edits, and leaves nothing to undo.
-simd fn Grid.overwrite(edit self, x: Size, y: Size, kind: Kind) {
-  cell = y * @width + x
-  previous = replace(edit @cells[cell], kind)
-  if previous == kind { return }
-
-  new_frame = if @count(x, y, previous, kind) { some(@counted_frame()) } else { none }
-  @trail.step(0, 0, CellChange { x, y, cell, from: previous, to: kind }, new_frame)
+// There must be no recent edits.
+simd fn Grid.undo_older_edit(edit self, latest: Edit) {
+  Edit { cell, previous, kind } = latest
+  (x, y) = (cell % @width, cell / @width)
+  @cells[cell] = previous
+  new_frame = if @count(x, y, kind, previous) { some(@counted_frame()) } else { none }
+  @trail.step(0, 0, CellChange { x, y, cell, from: kind, to: previous }, new_frame)
 }
 
 // Brings the extents up to date.
@@ -277,8 +300,16 @@ inline fn Grid.count(edit self, x: Size, y: Size, from: Kind, to: Kind) -> ignor
   moved_across or moved_down
 }
 
-fn Grid.counted_frame(self) -> Frame {
-  (left, right) = if @rules.shifts.along_x { (@columns.start, @columns.end) } else { (0, @width) }
-  (top, bottom) = if @rules.shifts.along_y { (@rows.start, @rows.end) } else { (0, @height) }
+fn Grid.counted_frame(self) -> Frame { frame_of(@rules, @width, @height, @columns, @rows) }
+
+inline fn frame_of(
+  rules: Rules,
+  width: Side,
+  height: Side,
+  columns: Extent,
+  rows: Extent,
+) -> Frame {
+  (left, right) = if rules.shifts.along_x { (columns.start, columns.end) } else { (0, width) }
+  (top, bottom) = if rules.shifts.along_y { (rows.start, rows.end) } else { (0, height) }
   Frame { x: left, y: top, width: right - left, height: bottom - top }
 }

@@ -19,9 +19,9 @@ pub type Trail {
   tables: Frozen<Tables>,
   keys: Keys,
   method: Method,
-  states: [State; trail_size],
+  states: [State; trail_size] = [State {}; trail_size],
   // Most edits don't move the frame, so only those that do fill in the framing at their depth.
-  framings: [Framing; trail_size],
+  framings: [Framing; trail_size] = [Framing {}; trail_size],
 }
 
 // How the sums come to be the same wherever a layout is.
@@ -43,26 +43,37 @@ fn method_for(rules: Rules) -> Method {
 // A cell is named both by its position and by its index, since each is slow to get from the other.
 pub data CellChange { x: Size, y: Size, cell: Cell, from: Kind, to: Kind }
 
-type State { sums: Lanes, least: Least, framed_at: Depth }
+type State { sums: Lanes = zeros, least: Least = 0, framed_at: Depth = 0 }
 
 // `origin` is the cell whose weight is 1 in the first lane.
-type Framing { frame: Frame, anchors: Lanes = zeros, origin: Cell = 0 }
+type Framing {
+  frame: Frame = Frame { x: 0, y: 0, width: 0, height: 0 },
+  anchors: Lanes = zeros,
+  origin: Cell = 0,
+}
 
-// Returns a trail whose first state is that of a blank grid.
-pub simd fn Trail.new(rules: Rules, width: Side, height: Side) -> Trail {
-  tables = Frozen.of(Tables(rules, width, height))
-  frame = Frame {
-    x: 0,
-    y: 0,
-    width: if rules.shifts.along_x { 0 } else { width },
-    height: if rules.shifts.along_y { 0 } else { height },
+// Returns a trail whose first state has these cells, and this frame around them.
+pub simd fn Trail.new(
+  rules: Rules,
+  width: Side,
+  height: Side,
+  cells: [Kind],
+  frame: Frame,
+) -> Trail {
+  (tables, method) = (Frozen.of(Tables(rules, width, height)), method_for(rules))
+  (left, top) = if method == :follows_frame { (frame.x, frame.y) } else { (0, 0) }
+  var sums = if method == :fixed { tables.size_terms } else { zeros }
+  for y in frame.y..frame.y + frame.height {
+    for x in frame.x..frame.x + frame.width {
+      kind = cells[y * width + x]
+      if kind != blank { sums = tables.updated(sums, x - left, y - top, blank, kind) }
+    }
   }
 
-  method = method_for(rules)
-  sums = if method == :fixed { tables.size_terms } else { zeros }
-  states = [State { sums, least: tables.least(tables.size_terms), framed_at: 0 }; trail_size]
-  framings = [Framing { frame }; trail_size]
-  Trail { tables, keys: Keys(rules, width, height), method, states, framings }
+  var trail = Trail { tables, keys: Keys(rules, width, height), method }
+  trail.set_frame(0, frame)
+  trail.save(0, sums, 0)
+  trail
 }
 
 pub fn Trail.fingerprint(self, depth: Depth) -> Fingerprint { @states[depth].least.fingerprint() }
@@ -113,13 +124,17 @@ pub inline fn Trail.step(
 
   if new_frame is some(frame) {
     framed_at = after
-    edit framing = @framings[after]
-    framing.frame = frame
-    if @method == :anchored { framing.anchors = @tables.anchors(frame) }
-    if @method == :follows_frame { framing.origin = frame.y * @tables.dimensions().0 + frame.x }
+    @set_frame(after, frame)
   }
 
   @save(after, sums, framed_at)
+}
+
+inline fn Trail.set_frame(edit self, depth: Depth, frame: Frame) {
+  edit framing = @framings[depth]
+  framing.frame = frame
+  if @method == :anchored { framing.anchors = @tables.anchors(frame) }
+  if @method == :follows_frame { framing.origin = frame.y * @tables.dimensions().0 + frame.x }
 }
 
 inline fn Trail.changed(self, sums: Lanes, change: CellChange) -> Lanes {
@@ -163,6 +178,7 @@ pub fn Trail.count_toward_keys(edit self) { @keys.count_edit(@tables) }
 
 // Makes the state at this depth the first one.
 pub fn Trail.start_from(edit self, depth: Depth) {
-  @framings[0] = @framings[@states[depth].framed_at]
-  @states[0] = State { ..@states[depth], framed_at: 0 }
+  State { sums, least, framed_at } = @states[depth]
+  if framed_at != 0 { @framings[0] = @framings[framed_at] }
+  @states[0] = State { sums, least }
 }
