@@ -1,7 +1,5 @@
 // A grid of cells that keeps its own fingerprint current.
 
-import hint
-
 import ./extent { Extent }
 import ./kinds { Kind, blank }
 import ./orientation { Orientation, Side }
@@ -38,14 +36,9 @@ pub data Transform { turn: Orientation, right: Int, down: Int }
 
 // Returns a grid of blank cells.
 pub fn Grid.new(take rules: Rules, width: Side, height: Side) -> Grid {
-  Grid.with_extents(
-    rules,
-    width,
-    height,
-    List.filled(width * height, blank),
-    Extent(width),
-    Extent(height),
-  )
+  (columns, rows) = (Extent(width), Extent(height))
+  trail = Trail(rules, width, height, [], frame_of(rules, width, height, columns, rows))
+  Grid { rules, width, height, cells: List.filled(width * height, blank), trail, columns, rows }
 }
 
 // Returns a grid that starts with these cells, which go row by row from the top left. It has
@@ -66,17 +59,6 @@ fn Grid.with_cells(take rules: Rules, width: Side, height: Side, take cells: Lis
     }
   }
 
-  Grid.with_extents(rules, width, height, cells, columns, rows)
-}
-
-fn Grid.with_extents(
-  take rules: Rules,
-  width: Side,
-  height: Side,
-  take cells: List<Kind>,
-  take columns: Extent,
-  take rows: Extent,
-) -> Grid {
   trail = Trail(rules, width, height, cells, frame_of(rules, width, height, columns, rows))
   Grid { rules, width, height, cells, trail, columns, rows }
 }
@@ -94,8 +76,8 @@ pub fn Grid.at(self, x: Int, y: Int) -> Kind {
 pub inline fn Grid.set(edit self, x: Int, y: Int, kind: Kind) {
   require @has_cell(x, y), @rules.kinds.has(kind)
 
-  tested claim @cells.size == old @cells.size
-  tested claim every index, cell in @cells {
+  claim @cells.size == old @cells.size
+  claim every index, cell in @cells {
     cell == if index == y * @width + x { kind } else { (old @cells)[index] }
   }
 
@@ -105,12 +87,10 @@ pub inline fn Grid.set(edit self, x: Int, y: Int, kind: Kind) {
     before = @push_recent_edit(change)
     if @trail.step_quickly(before, change) { return }
   } else {
-    hint.cold_path()
     @retire_recent_edits()
     @push_recent_edit(change)
   }
 
-  hint.cold_path()
   @step_slowly(x, y)
 }
 
@@ -118,10 +98,7 @@ pub inline fn Grid.set(edit self, x: Int, y: Int, kind: Kind) {
 pub inline fn Grid.undo(edit self) -> ignorable Bool {
   claim never allocates
 
-  if @depth <= @counted_depth {
-    hint.cold_path()
-    return @undo_counted_edit()
-  }
+  if @depth <= @counted_depth { return @undo_counted_edit() }
 
   @undo_recent_edit()
   true
@@ -186,8 +163,9 @@ pub fn Grid.transform_to(self, other: Grid) -> Transform? {
 
 internal fn Grid.pattern(self) -> Pattern { Pattern.within(@cells, @width, @frame()) }
 
+// These are the cells of the last few edits, or maybe of none.
 internal fn Grid.recently_edited_cells(self) -> List<Size> {
-  @recent_edits[..@depth].map(e => e.cell)
+  @recent_edits[..@depth].map(recent => recent.cell)
 }
 
 // Adds the shift that puts this grid's frame on the target after a turn.
@@ -242,8 +220,6 @@ inline fn Grid.undo_recent_edit(edit self) {
 
 // Takes back an edit that the extents include, if there is one.
 fn Grid.undo_counted_edit(edit self) -> Bool {
-  hint.no_inline()
-
   if @depth == 0 {
     @undo_older_edit(@older_edits.pop() else return false)
   } else {
@@ -258,8 +234,6 @@ fn Grid.undo_counted_edit(edit self) -> Bool {
 
 // Makes room for more recent edits. An older one takes little space, but is slower to undo.
 fn Grid.retire_recent_edits(edit self) {
-  hint.no_inline()
-
   @older_edits.extend(@recent_edits[..@depth])
   @start_from_here()
 }
@@ -282,8 +256,6 @@ simd fn Grid.undo_older_edit(edit self, latest: Edit) {
 
 // Brings the extents up to date.
 fn Grid.count_recent_edits(edit self) {
-  hint.no_inline()
-
   for depth in @counted_depth..@depth {
     Edit { cell, previous, kind } = @recent_edits[depth]
     @count(cell % @width, cell / @width, previous, kind)

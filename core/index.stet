@@ -4,7 +4,6 @@
 // holds the next few, as a tag, above an id. When the table doubles, a tag's first bit moves into
 // the bucket's number, which frees the bit that the ids now need.
 
-import hint
 import masks
 
 const bucket_size = 16
@@ -70,8 +69,6 @@ inline fn Index.put(edit self, value: u64, id: Size) {
 }
 
 fn Index.put_in_overflow(edit self, value: u64, id: Size) {
-  hint.no_inline()
-
   @overflow.get_or_insert(value, []).push(id)
 }
 

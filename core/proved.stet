@@ -7,7 +7,7 @@ import ./kinds { Kind }
 pub fn set_then_undo(edit grid: Grid, x: Int, y: Int, kind: Kind) {
   require grid.has_cell(x, y), grid.rules.kinds.has(kind)
 
-  tested claim grid.is_at_same_point(old grid)
+  claim grid.is_at_same_point(old grid)
 
   grid.set(x, y, kind)
   grid.undo()

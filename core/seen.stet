@@ -1,6 +1,5 @@
 // Remembers the layouts that a search has tried.
 
-import hint
 import ./grid { Grid, Transform }
 import ./index { Index }
 import ./orientation { Orientation }
@@ -57,8 +56,6 @@ inline fn Seen.add_under(edit self, fingerprint: Fingerprint, grid: Grid) -> Sig
 }
 
 simd fn Seen.add_unguessed(edit self, fingerprint: Fingerprint, grid: Grid) -> Sighting {
-  hint.no_inline()
-
   if @find_in_index(fingerprint, grid) is some(found) {
     @neighbors.note_found(found.id, @store)
     return :duplicate(found)

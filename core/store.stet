@@ -3,8 +3,6 @@
 // A search's layouts mostly differ from its start in a few cells. So the store makes a template of
 // that start, and keeps just those cells. Which templates it makes affects only time and space.
 
-import hint
-
 import ./grid { Grid, Transform }
 import ./kinds { Kind }
 import ./orientation { Orientation }
@@ -195,7 +193,6 @@ pub simd fn Store.transform_to(self, id: Size, grid: Grid, fingerprint: Fingerpr
     }
   }
 
-  hint.cold_path()
   @transform_by_any_turn(id, grid, likely)
 }
 
@@ -210,8 +207,6 @@ inline fn Store.groups(self, id: Size) -> [Group] {
 }
 
 fn Store.transform_by_any_turn(self, id: Size, grid: Grid, likely: Orientation) -> Transform? {
-  hint.no_inline()
-
   @with_layout(id, (frame, pattern) => {
     find_turn(grid.rules, grid.pattern(), pattern, likely)
       .map(turn => grid.transform_onto(frame, turn))

@@ -1,6 +1,5 @@
 // A page that many layouts nearly match, so that each can be kept as the few cells that differ.
 
-import hint
 import masks
 
 import ./grid { Grid, Transform }
@@ -197,8 +196,6 @@ inline fn differences_at(a: [Kind], b: [Kind], at: Size) -> u64 {
 
 fn few_differences(a: [Kind], b: [Kind]) -> u64 {
   require a.size == b.size, a.size < 64
-
-  hint.no_inline()
 
   var mask: u64 = 0
   for cell, kind in a { mask |= u64(kind != b[cell]) << cell }

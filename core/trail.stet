@@ -52,7 +52,8 @@ type Framing {
   origin: Cell = 0,
 }
 
-// Returns a trail whose first state has these cells, and this frame around them.
+// Returns a trail whose first state has these cells, and this frame around them. A blank grid can
+// pass no cells, so that it isn't read.
 pub simd fn Trail.new(
   rules: Rules,
   width: Side,
@@ -63,9 +64,8 @@ pub simd fn Trail.new(
   (tables, method) = (Frozen.of(Tables(rules, width, height)), method_for(rules))
   (left, top) = if method == :follows_frame { (frame.x, frame.y) } else { (0, 0) }
   var sums = if method == :fixed { tables.size_terms } else { zeros }
-  for y in frame.y..frame.y + frame.height {
-    for x in frame.x..frame.x + frame.width {
-      kind = cells[y * width + x]
+  for y in 0..cells.size / width {
+    for x, kind in cells.chunk(y, width) {
       if kind != blank { sums = tables.updated(sums, x - left, y - top, blank, kind) }
     }
   }
