@@ -4,12 +4,13 @@ import ./extent { Extent }
 import ./kinds { Kind, blank }
 import ./orientation { Orientation, Side }
 import ./pattern { Pattern, find_turn }
-import ./rules { Rules }
+import ./rules { Rules, Summary }
 import ./trail { CellChange, Depth, Trail, trail_size }
 import ./zobrist { Fingerprint, Frame }
 
 pub type Grid {
   pub readonly rules: Rules,
+  internal readonly summary: Summary,
   pub readonly width: Side,
   pub readonly height: Side,
   // Row by row, from the top left.
@@ -38,7 +39,8 @@ pub data Transform { turn: Orientation, right: Int, down: Int }
 pub fn Grid.new(take rules: Rules, width: Side, height: Side) -> Grid {
   (columns, rows) = (Extent(width), Extent(height))
   trail = Trail(rules, width, height, [], frame_of(rules, width, height, columns, rows))
-  Grid { rules, width, height, cells: List.filled(width * height, blank), trail, columns, rows }
+  cells = List.filled(width * height, blank)
+  Grid { summary: Summary(rules), rules, width, height, cells, trail, columns, rows }
 }
 
 // Returns a grid that starts with these cells, which go row by row from the top left. It has
@@ -60,7 +62,7 @@ fn Grid.with_cells(take rules: Rules, width: Side, height: Side, take cells: Lis
   }
 
   trail = Trail(rules, width, height, cells, frame_of(rules, width, height, columns, rows))
-  Grid { rules, width, height, cells, trail, columns, rows }
+  Grid { summary: Summary(rules), rules, width, height, cells, trail, columns, rows }
 }
 
 pub fn Grid.has_cell(self, x: Int, y: Int) -> Bool { 0 <= x < @width and 0 <= y < @height }

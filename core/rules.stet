@@ -17,8 +17,6 @@ pub type Rules {
   pub readonly turns: List<Orientation>,
   pub readonly shifts: Shifts,
   pub readonly seed: u64,
-  // The kinds, turns and shifts in one word, with nothing lost. It's 0 if the kinds don't fit.
-  summary: u64,
 }
 
 // Whatever can be done by combining allowed moves is allowed too, or else "the same layout"
@@ -27,23 +25,23 @@ pub type Rules {
 pub fn Rules.new(take kinds: Kinds, turns: [Orientation], shifts: Shifts, seed: u64 = 0) -> Rules {
   allowed = combinations_of(turns)
   extends_shifts = shifts != :fixed and allowed.any(turn => turn.swaps_axes)
-  all_shifts = if extends_shifts { Shifts.both } else { shifts }
-  summary = summary_of(kinds, allowed, all_shifts)
-  Rules { kinds, turns: allowed, shifts: all_shifts, seed, summary }
+  Rules { kinds, turns: allowed, shifts: if extends_shifts { :both } else { shifts }, seed }
 }
 
-// Gives the same answer as `==`, but usually without comparing any lists.
-internal inline fn Rules.is_same_as(self, other: Rules) -> Bool {
-  (@summary == other.summary and @summary != 0 and @seed == other.seed) or self == other
-}
+// Rules in two words, with nothing lost, unless there are too many kinds. Then `bits` is 0.
+pub type Summary { bits: u64, seed: u64 }
 
-fn summary_of(kinds: Kinds, turns: [Orientation], shifts: Shifts) -> u64 {
-  if kinds.recipe == 0 { return 0 }
+pub fn Summary.new(rules: Rules) -> Summary {
+  if rules.kinds.recipe == 0 { return Summary { bits: 0, seed: rules.seed } }
 
   var turn_bits: u64 = 0
-  for turn in turns { turn_bits |= u64(1) << Int(turn) }
-  (kinds.recipe << 10) | (turn_bits << 2) | u64(Int(shifts))
+  for turn in rules.turns { turn_bits |= u64(1) << Int(turn) }
+  bits = (rules.kinds.recipe << 10) | (turn_bits << 2) | u64(Int(rules.shifts))
+  Summary { bits, seed: rules.seed }
 }
+
+// If this is true the rules are equal, and if it's false they still may be.
+pub inline fn Summary.proves_equal(self, other: Summary) -> Bool { self == other and @bits != 0 }
 
 fn combinations_of(turns: [Orientation]) -> List<Orientation> {
   tested claim result.has(:identity) and turns.all(turn => result.has(turn))

@@ -41,11 +41,16 @@ fn similar_rules(edit rng: random.Rng, shared_shapes: Int) -> Rules {
   Rules(kinds, [turn], [Shifts.fixed, :both][rng.below(2)], u64(rng.below(2)))
 }
 
-test "the quick comparison agrees with the full one, whether or not the kinds fit a summary" {
+test "summaries tell equal rules from unequal ones, as long as the kinds fit" {
   var rng = random.new(1)
   shared_shapes = each(0, 16, 17, 18)
   all = List.filled_by(30, _ => similar_rules(edit rng, shared_shapes))
   for a in all {
-    for b in all { expect a.is_same_as(b) == (a == b) }
+    fits = a.kinds.recipe != 0
+    for b in all {
+      expect Summary(a).proves_equal(Summary(b)) == (fits and a == b)
+    }
+
+    if shared_shapes <= 16 { expect fits }
   }
 }

@@ -2,9 +2,9 @@
 
 import ./grid { Grid, Transform }
 import ./index { Index }
-import ./orientation { Orientation }
 import ./neighbors { Neighbors }
-import ./rules { Rules }
+import ./orientation { Orientation }
+import ./rules { Rules, Summary }
 import ./store { Store, check_of }
 import ./zobrist { Fingerprint }
 
@@ -12,6 +12,7 @@ import ./zobrist { Fingerprint }
 // then compared cell by cell, so a collision costs time but never changes an answer.
 pub type Seen {
   pub readonly rules: Rules,
+  summary: Summary,
   index: Index = Index(),
   neighbors: Neighbors = Neighbors(),
   store: Store,
@@ -24,13 +25,15 @@ pub data Match { id: Size, transform: Transform }
 // A new layout comes with its id.
 pub type Sighting = new(Size) | duplicate(Match)
 
-pub fn Seen.new(take rules: Rules) -> Seen { Seen { store: Store(rules), rules } }
+pub fn Seen.new(take rules: Rules) -> Seen {
+  Seen { summary: Summary(rules), store: Store(rules), rules }
+}
 
 pub fn Seen.count(self) -> Size { @store.count }
 
 // Looks for a layout that's the same as the grid's.
 pub simd fn Seen.find(self, grid: Grid) -> Match? {
-  require @rules.is_same_as(grid.rules)
+  require @has_rules_of(grid)
 
   tested claim if result is some(found) { @is_confirmed(grid, found) }
 
@@ -39,11 +42,16 @@ pub simd fn Seen.find(self, grid: Grid) -> Match? {
 
 // Remembers the grid's layout, unless it's the same as one that's already here.
 pub simd fn Seen.add(edit self, grid: Grid) -> ignorable Sighting {
-  require @rules.is_same_as(grid.rules)
+  require @has_rules_of(grid)
 
   tested claim if result is :duplicate(found) { (old self).is_confirmed(grid, found) }
 
   @add_under(grid.fingerprint(), grid)
+}
+
+// This is `grid.rules == @rules`, but usually without comparing any lists.
+inline fn Seen.has_rules_of(self, grid: Grid) -> Bool {
+  @summary.proves_equal(grid.summary) or grid.rules == @rules
 }
 
 inline fn Seen.find_under(self, fingerprint: Fingerprint, grid: Grid) -> Match? {

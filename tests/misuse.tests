@@ -13,6 +13,7 @@ type Mistake =
   | forgotten_count
   | future_count
   | other_seed
+  | other_turns
 
 fn make(mistake: Mistake) {
   var grid = Grid(rules_of([], :fixed), 3, 2)
@@ -26,6 +27,7 @@ fn make(mistake: Mistake) {
     :forgotten_count => grid.undo_to(0)
     :future_count => grid.undo_to(2)
     :other_seed => _ = Seen(rules_of([], :fixed, 1)).find(grid)
+    :other_turns => _ = Seen(rules_of([:transpose], :fixed)).find(grid)
   }
 }
 
