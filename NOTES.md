@@ -18,4 +18,4 @@
 - A quarter turn or a diagonal flip is allowed on a grid that isn't square. With no shifts, it relates a 3 by 5 grid to a 5 by 3 one.
 - If several orientations give the fingerprint, the first in `Orientation.all` is reported.
 - Setting a cell to the kind that it already has counts as an edit, and an undo with nothing to take back returns false.
-- The same rules and seed give the same fingerprints in every run.
+- The same rules and seed give the same fingerprints in every run and every version, so a caller can save them.

@@ -43,7 +43,7 @@ demo/main.stet is a whole backtracking search for crossword layouts. Try it with
 | `grid.set(x, y, kind)`, `grid.at(x, y)` | Change and read a cell. (0, 0) is at the top left. |
 | `grid.fingerprint()` | Returns a u64 `value`, and the `orientation` that produced it. |
 | `grid.undo()`, `grid.undo_to(count)` | Take back one `set`, or all since `grid.edit_count()` returned that count. |
-| `grid.forget_history()` | Makes the edits permanent. Until then each takes 12 bytes. |
+| `grid.forget_history()` | Makes the edits permanent. Until then each takes 10 bytes. |
 | `grid.frame()`, `grid.turned(turn)` | Return the rectangle that the fingerprint describes, and a turned copy. |
 | `grid.transform_to(other)` | Returns the turn and shift that move one layout onto another, if there are any. |
 | `seen.add(grid)` | Returns `:new(id)`, or `:duplicate(found)` with the earlier layout's id and the transform onto it. `seen.find(grid)` only looks. |
@@ -55,30 +55,39 @@ demo/main.stet is a whole backtracking search for crossword layouts. Try it with
 - It's a panic to name a cell that's off the grid or a kind that isn't in its rules, to undo to a count that's out of reach, or to compare layouts with different rules.
 
 ## Speed
-A cell of kind k at (x, y) adds `value(k) * A^x * B^y`, modulo 2^61 - 1, to one sum for each orientation. One vector multiplication updates them all, and another cancels the layout's position. So `set`, `undo` and `fingerprint` never scan the grid. core/zobrist.stet has the details.
+A cell of kind k at (x, y) adds `value(k) * A^x * B^y`, modulo 2^61 - 1, to one sum for each allowed orientation, and a few vector instructions update them all. So `set`, `undo` and `fingerprint` never scan the grid. core/zobrist.stet has the details.
 
-These times are from bench/main.stet, with every symmetry allowed, on a shared Xeon with AVX-512. Some runs were twice as fast.
+The package is tuned for backtracking searches on pages of up to 32 by 32:
+- `set` works out the fingerprint, and up to 15 recent edits keep theirs, so undoing one only puts its cell back. An edit that's forgotten, or undone much later, can cost twice as much.
+- A small grid that's edited a lot makes a table of keys, of up to 512 KB. That takes one `set` some tens of microseconds.
+- `Seen` keeps a layout as the cells in which it differs from its search's start. One that's within five cells takes about 30 bytes. One that's up to 30 cells away takes 2 more bytes for each of them.
+- A layout that's near no other, or has a larger page or over 64 kinds, takes a byte for each cell in its frame, and about 70 more.
+
+bench/magazine.stet searches pages of 15 by 15, 21 by 21 and 17 by 25. At each size it takes 50 million steps, offers 10 million layouts and keeps a million. That takes about 1.5 s a size, and 33 MB at the peak.
+
+These times are from bench/main.stet, with every symmetry allowed. All are from a shared Xeon with AVX-512, where a busy spell can double them.
 
 | | 15 × 15 | 256 × 256 | 4096 × 4096 |
 |-|-:|-:|-:|
-| `set`, `fingerprint` and `undo` together | 51 ns | 52 ns | 69 ns |
-| The same, when each edit moves the frame | 97 ns | 110 ns | 150 ns |
-| Remembering a layout | 500 ns | 12 µs | 17 ms |
-| Confirming a duplicate | 98 ns | 2.9 µs | 1.4 ms |
-| Confirming a rotated duplicate | 330 ns | 68 µs | 120 ms |
-
-`Seen` keeps a byte for each cell in each layout's frame, and about 100 more for the layout.
+| `set`, `fingerprint` and `undo` together | 17 ns | 20 ns | 25 ns |
+| The same, when each edit moves the frame | 22 ns | 24 ns | 52 ns |
+| `set` and `forget_history` together | 34 ns | 29 ns | 42 ns |
+| Remembering a layout | 390 ns | 12 µs | 15 ms |
+| Confirming a duplicate | 44 ns | 1.8 µs | 1.2 ms |
+| Confirming a rotated duplicate | 44 ns | 55 µs | 110 ms |
 
 ## What's proved, and what's tested
 These are proved, for calls that return:
-- `Seen` reports a duplicate only if an allowed turn takes every cell in the grid's frame to the same cell in the stored copy, whatever the fingerprints are. Finding the frame, storing the copy and the table of how each kind turns are only tested.
 - `set` changes the cell that it names and no other, and an `undo` after it restores the cells and the history.
 - `undo` and `fingerprint` never allocate.
+- The cell by cell comparison that `transform_to` uses finds a turn exactly when an allowed one takes every cell in one frame to the same cell in the other. Finding the frames and the table of how each kind turns are only tested.
 - Turns combine and invert as they do on a real grid, and multiplying two numbers modulo 2^61 - 1 is exact.
 
 These are only tested, against a plain model on generated layouts, against counts from Burnside's lemma, and on large grids:
+- `Seen` reports a duplicate only if an allowed turn takes every cell in the grid's frame to the same cell in the stored layout, even when every fingerprint collides.
 - Layouts that are related by an allowed symmetry have equal fingerprints, and `Seen` recognizes them.
 - Any edits and undos give the same fingerprint as starting fresh.
 - The orientations and shifts that are reported are right, and the allowed turns are just the combinations of those that you chose.
+- Fingerprints, frames, ids and transforms are bit for bit those of the plain version in tests/plain.tests.
 
 That an edit's time hardly depends on the grid's size is only measured.
