@@ -2,7 +2,7 @@
 
 import random
 
-import gridprint { Grid, Kind, Orientation, Seen, Shifts, blank }
+import gridprint { Grid, Kind, Kinds, Orientation, Rules, Seen, Shape, Shifts, blank }
 
 import ./model { Choices, grid_of, picture, random_picture, random_relative, rules_of }
 import ./plain { Layout, PlainSeen }
@@ -69,8 +69,21 @@ test "related layouts get the plain ids and transforms" (choices: Choices) {
 }
 
 test "a search and its moved copies get the plain ids and transforms" (choices: Choices) {
-  rules = choices.rules()
-  var rng = random.new(choices.seed), seen = Seen(rules), expected = PlainSeen { rules }
+  compare_a_search(choices.rules())
+}
+
+// Past 17 shapes the rules have no summary, and past 64 kinds a layout has no template.
+test "so does a search with any shapes, up to as many as there's room for" (choices: Choices) {
+  var rng = random.new(choices.seed), kinds = Kinds()
+  for _ in 0..[1, 3, 17, 18, 200][rng.below(5)] {
+    _ = kinds.add(Shape.all[rng.below(Shape.all.size)]) catch _ { continue }
+  }
+
+  compare_a_search(Rules(kinds, [choices.first, choices.second], choices.shifts, choices.seed))
+}
+
+fn compare_a_search(rules: Rules) {
+  var rng = random.new(rules.seed), seen = Seen(rules), expected = PlainSeen { rules }
   var grid = random_start(edit rng, rules), tried = List<Layout>()
   for _ in 0..70 {
     search_step(edit rng, edit grid)

@@ -1,7 +1,7 @@
 import sim
 import tasks
 
-import gridprint { Grid, Seen, blank }
+import gridprint { Grid, Kind, Seen, blank }
 
 import ./model { rules_of }
 
@@ -22,7 +22,7 @@ fn make(mistake: Mistake) {
   match mistake {
     :past_row_end => _ = grid.at(3, 0)
     :negative_x => grid.set(-1, 1, blank)
-    :unknown_kind => grid.set(0, 0, 14)
+    :unknown_kind => grid.set(0, 0, Kind(grid.rules.kinds.count()))
     :too_many_cells => _ = Grid.of(grid.rules, 2, 2, grid.cells)
     :forgotten_count => grid.undo_to(0)
     :future_count => grid.undo_to(2)

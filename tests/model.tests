@@ -3,21 +3,35 @@
 
 import random
 
-import gridprint { Grid, Kind, Kinds, Orientation, Rules, Shifts, Transform, blank }
+import gridprint { Grid, Kind, Kinds, Orientation, Rules, Shape, Shifts, Transform, blank }
 
-// Blank, a picture space, four arrows, four bent arrows and those bent arrows' mirror images. The
-// next two lines have what each one becomes.
-pub const symbols = ".#>v<^abcdABCD"
-const rotated_symbols = ".#v<^>bcdaBCDA"
-const mirrored_symbols = ".#<v>^ADCBadcb"
+// Blank, and every form of all eight shapes. A capital is the mirror image of a bent arrow or a
+// zigzag, brackets are swirls, and digits are diagonal arrows, as on a keypad. The next two lines
+// have what each one becomes.
+pub const symbols = `.#>v<^abcdABCD-|/\()3179znZN`
+const rotated_symbols = `.#v<^>bcdaBCDA|-\/()1793nzNZ`
+const mirrored_symbols = `.#<v>^ADCBadcb-|\/)(1397ZNzn`
+
+// A shape's figure in each of its rotations, and then the same for a mirror image that's not among
+// those.
+table forms_of(shape: Shape) -> (Str, Str) {
+  :plain          => ("#", "")
+  :arrow          => (">v<^", "")
+  :bent_arrow     => ("abcd", "ABCD")
+  :bar            => ("-|", "")
+  :slash          => (`/\`, "")
+  :swirl          => ("(", ")")
+  :diagonal_arrow => ("3179", "")
+  :zigzag         => ("zn", "ZN")
+}
 
 pub type Picture = List<List<u8>>
 
 pub fn picture(rows: Str) -> Picture { rows.words().map(row => copy row.bytes) }
 
-fn translated(symbol: u8, replacements: Str) -> u8 {
-  replacements[symbols.bytes.find(symbol) else panic("an unknown symbol")]
-}
+fn number_of(symbol: u8) -> Size { symbols.bytes.find(symbol) else panic("an unknown symbol") }
+
+fn translated(symbol: u8, replacements: Str) -> u8 { replacements[number_of(symbol)] }
 
 fn rotated(rows: Picture) -> Picture {
   List.filled_by(rows[0].size, x => rows.reversed().map(row => translated(row[x], rotated_symbols)))
@@ -96,24 +110,28 @@ data Alphabet { kinds: Kinds, by_symbol: List<Kind> }
 const alphabet = make_alphabet()
 
 fn make_alphabet() -> Alphabet {
-  var kinds = Kinds()
-  (space, arrow, bent) = (kinds.add(:plain), kinds.add(:arrow), kinds.add(:bent_arrow)) catch _ {
-    panic("there's room for 14 kinds")
-  }
+  var kinds = Kinds(), by_symbol = List.filled(symbols.size, blank)
 
-  var by_symbol: List<Kind> = [blank, space]
-  for kind in [arrow, bent, kinds.turned(bent, :flip_left_right)] {
-    for turn in [Orientation.identity, :rotate_90, :rotate_180, :rotate_270] {
-      by_symbol.push(kinds.turned(kind, turn))
+  // The saved fingerprints in answers.tests need the first three to stay in this order.
+  for shape in [Shape.plain, :arrow, :bent_arrow, :bar, :slash, :swirl, :diagonal_arrow, :zigzag] {
+    figure = kinds.add(shape) catch _ { panic("there's room for 28 kinds") }
+    (upright, mirror_images) = forms_of(shape)
+    flipped = kinds.turned(figure, :flip_left_right)
+    for (kind, forms) in [(figure, upright), (flipped, mirror_images)] {
+      for quarters, symbol in forms.bytes {
+        by_symbol[number_of(symbol)] = kinds.turned(kind, Orientation.all[quarters])
+      }
     }
   }
 
   Alphabet { kinds, by_symbol }
 }
 
-pub fn kind_of(symbol: u8) -> Kind {
-  alphabet.by_symbol[symbols.bytes.find(symbol) else panic("an unknown symbol")]
+test "the symbols name every kind once" {
+  expect alphabet.by_symbol.sorted() == List.filled_by(alphabet.kinds.count(), kind => Kind(kind))
 }
+
+pub fn kind_of(symbol: u8) -> Kind { alphabet.by_symbol[number_of(symbol)] }
 
 pub fn rules_of(turns: [Orientation], shifts: Shifts, seed: u64 = 0) -> Rules {
   Rules(alphabet.kinds, turns, shifts, seed)
