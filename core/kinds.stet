@@ -1,5 +1,7 @@
 // The kinds of cell that a grid can hold, and what each becomes when the grid is turned.
 
+part proofs/kinds
+
 import ./orientation { Orientation }
 
 // Kinds are numbered in the order that they were added, after blank.
@@ -35,12 +37,47 @@ table is_unchanged(shape: Shape, turn: Orientation) -> Bool {
   _               | _                                        => false
 }
 
+// A shape's forms are numbered from 0, and `turned` says what each becomes in each orientation.
+type Forms { count: Size, turned: [[Form; 8]; 8] }
+  where 1 <= count <= 8, every form in 0..count { turns_consistently(turned, count, Form(form)) }
+
+type Form = Int where 0 <= it < 8
+
+fn turns_consistently(turned: [[Form; 8]; 8], count: Size, form: Form) -> Bool {
+  turned[form][0] == form and every first in 0..8 {
+    turned[form][first] < count and every second in 0..8 {
+      both = Orientation.all[first].then(Orientation.all[second])
+      turned[turned[form][first]][second] == turned[form][Int(both)]
+    }
+  }
+}
+
+// The build works these out, and so it's the build that tests their `where`.
+const shape_forms: List<Forms> = Shape.all.map(forms_of)
+
+fn forms_of(shape: Shape) -> Forms {
+  forms = Orientation.all.filter(turn => form_after(shape, turn) == turn)
+  var turned = [[Form(0); 8]; 8]
+  for number, form in forms {
+    for turn in Orientation.all {
+      turned[number][Int(turn)] =
+        forms.find(form_after(shape, form.then(turn))) else panic("every form is listed")
+    }
+  }
+
+  Forms { count: forms.size, turned }
+}
+
 pub type Kinds {
   // There's a row for each kind, which says what it becomes in each orientation.
   rows: List<[Kind; 8]>,
   // A 1, and then three bits for each shape that was added. It's 0 once they no longer fit.
   internal readonly recipe: Recipe = 1,
 }
+  claim 1 <= @rows.size <= max_kinds
+  claim every kind in 0..@rows.size { is_good_row(@rows, kind) }
+  // A recipe leaves nothing out.
+  claim @recipe == 0 or follows_recipe(@rows, @recipe)
 
 type Recipe = u64 where it < 1 << 54
 
@@ -65,20 +102,21 @@ pub fn Kinds.has(self, kind: Kind) -> Bool { Int(kind) < @rows.size }
 pub fn Kinds.add(edit self, shape: Shape) -> Kind fails TooManyKinds {
   claim if fails { identical(self, old self) }
 
-  forms = Orientation.all.filter(turn => form_after(shape, turn) == turn)
+  forms = shape_forms[Int(shape)]
   first = @rows.size
-  if first + forms.size > max_kinds { fail TooManyKinds {} }
+  if first + forms.count > max_kinds { fail TooManyKinds {} }
 
-  for form in forms {
+  spec before = @rows
+  for form in 0..forms.count {
+    invariant has_added(@rows, before, forms, form)
+
     var row = [blank; 8]
-    for turn in Orientation.all {
-      index = forms.find(form_after(shape, form.then(turn))) else panic("every form is listed")
-      row[Int(turn)] = Kind(first + index)
-    }
-
+    for turn in 0..8 { row[turn] = Kind(first + forms.turned[form][turn]) }
     @rows.push(row)
   }
 
+  proof added_rows_are_good(@rows, before, forms)
+  proof if @recipe != 0 { added_rows_follow_recipe(@rows, before, @recipe, shape) }
   @recipe = if 0 < @recipe < 1 << 51 { @recipe * 8 + u64(Int(shape)) } else { 0 }
   Kind(first)
 }
@@ -87,6 +125,9 @@ pub fn Kinds.add(edit self, shape: Shape) -> Kind fails TooManyKinds {
 pub fn Kinds.turned(self, kind: Kind, turn: Orientation) -> Kind {
   require @has(kind)
 
+  claim @has(result), (result == blank) == (kind == blank)
+  claim if turn == :identity { result == kind }
+
   @rows[Int(kind)][Int(turn)]
 }
 
@@ -94,4 +135,22 @@ pub fn Kinds.turned(self, kind: Kind, turn: Orientation) -> Kind {
 fn form_after(shape: Shape, turn: Orientation) -> Orientation {
   Orientation.all.first_where(form => is_unchanged(shape, turn.then(form.inverse())))
     else panic("a turn and its inverse change nothing")
+}
+
+// Turning a cell twice gives the kind that the combined orientation does.
+internal proof fn kinds_combine(kinds: Kinds, kind: Kind, first: Orientation, second: Orientation) {
+  require kinds.has(kind)
+
+  claim kinds.turned(kinds.turned(kind, first), second) == kinds.turned(kind, first.then(second))
+
+  prove is_good_row(kinds.rows, Int(kind))
+  prove Orientation.all[Int(first)] == first and Orientation.all[Int(second)] == second
+}
+
+internal proof fn recipe_decides_kinds(a: Kinds, b: Kinds) {
+  require a.recipe == b.recipe, a.recipe != 0
+
+  claim a == b
+
+  prove every kind in 0..a.rows.size { a.rows[kind] == b.rows[kind] }
 }
