@@ -1,11 +1,11 @@
 // A grid of cells that keeps its own fingerprint current.
 
-import ./extent { Extent }
+import ./history { History }
 import ./kinds { Kind, blank }
 import ./orientation { Orientation, Side }
 import ./pattern { Pattern, find_turn }
 import ./rules { Rules, Summary }
-import ./trail { CellChange, Depth, Trail, trail_size }
+import ./trail { CellChange }
 import ./zobrist { Fingerprint, Frame }
 
 pub type Grid {
@@ -17,30 +17,17 @@ pub type Grid {
   pub readonly cells: List<Kind>,
   // The edits up to this count can no longer be undone.
   pub readonly forgotten_edits: Size = 0,
-  // The history is the older edits, and then the first `depth` recent ones. The trail has the state
-  // before and after each recent one.
-  older_edits: List<Edit> = [],
-  recent_edits: [Edit; trail_size] = [Edit { cell: 0, previous: blank, kind: blank }; trail_size],
-  depth: Depth = 0,
-  trail: Trail,
-  // These are only needed when the frame shrinks, so they lag behind, at `counted_depth`. Each is
-  // only kept if shifts are allowed along its axis.
-  columns: Extent,
-  rows: Extent,
-  counted_depth: Depth = 0,
+  history: History,
 }
-
-type Edit { cell: Size, previous: Kind, kind: Kind }
 
 // A way to move a layout: turn its whole grid, and then shift the cells. A shift can be negative.
 pub data Transform { turn: Orientation, right: Int, down: Int }
 
 // Returns a grid of blank cells.
 pub fn Grid.new(take rules: Rules, width: Side, height: Side) -> Grid {
-  (columns, rows) = (Extent(width), Extent(height))
-  trail = Trail(rules, width, height, [], frame_of(rules, width, height, columns, rows))
+  history = History(rules, width, height, [])
   cells = List.filled(width * height, blank)
-  Grid { summary: Summary(rules), rules, width, height, cells, trail, columns, rows }
+  Grid { summary: Summary(rules), rules, width, height, cells, history }
 }
 
 // Returns a grid that starts with these cells, which go row by row from the top left. It has
@@ -52,17 +39,8 @@ pub fn Grid.of(take rules: Rules, width: Side, height: Side, cells: [Kind]) -> G
 }
 
 fn Grid.with_cells(take rules: Rules, width: Side, height: Side, take cells: List<Kind>) -> Grid {
-  var columns = Extent(width), rows = Extent(height)
-  for y in 0..height {
-    for x, kind in cells.chunk(y, width) {
-      if kind == blank { continue }
-      if rules.shifts.along_x { _ = columns.record(x, false, true) }
-      if rules.shifts.along_y { _ = rows.record(y, false, true) }
-    }
-  }
-
-  trail = Trail(rules, width, height, cells, frame_of(rules, width, height, columns, rows))
-  Grid { summary: Summary(rules), rules, width, height, cells, trail, columns, rows }
+  history = History(rules, width, height, cells)
+  Grid { summary: Summary(rules), rules, width, height, cells, history }
 }
 
 pub fn Grid.has_cell(self, x: Int, y: Int) -> Bool { 0 <= x < @width and 0 <= y < @height }
@@ -84,30 +62,20 @@ pub inline fn Grid.set(edit self, x: Int, y: Int, kind: Kind) {
   }
 
   cell = y * @width + x
-  change = CellChange { x, y, cell, from: replace(edit @cells[cell], kind), to: kind }
-  if @depth < trail_size - 1 {
-    before = @push_recent_edit(change)
-    if @trail.step_quickly(before, change) { return }
-  } else {
-    @retire_recent_edits()
-    @push_recent_edit(change)
-  }
-
-  @step_slowly(x, y)
+  @history.push(CellChange { x, y, cell, from: replace(edit @cells[cell], kind), to: kind })
 }
 
 // Takes back the latest edit, or returns false if there's none to take back.
 pub inline fn Grid.undo(edit self) -> ignorable Bool {
   claim never allocates
 
-  if @depth <= @counted_depth { return @undo_counted_edit() }
-
-  @undo_recent_edit()
+  latest = @history.pop() else return false
+  @cells[latest.cell] = latest.previous
   true
 }
 
 // Counts the edits that have been made and not undone.
-pub fn Grid.edit_count(self) -> Int { @forgotten_edits + @older_edits.size + @depth }
+pub fn Grid.edit_count(self) -> Int { @forgotten_edits + @history.size() }
 
 // Takes back edits until `edit_count` returns this count.
 pub fn Grid.undo_to(edit self, count: Int) {
@@ -120,8 +88,7 @@ pub fn Grid.undo_to(edit self, count: Int) {
 // The count goes on from where it was, so `undo_to` can't mistake an older count for a newer one.
 pub fn Grid.forget_history(edit self) {
   @forgotten_edits = @edit_count()
-  @older_edits.clear()
-  @start_from_here()
+  @history.clear()
 }
 
 // Returns the layout's fingerprint, and the orientation that produced it. If several did, as for a
@@ -129,11 +96,11 @@ pub fn Grid.forget_history(edit self) {
 pub fn Grid.fingerprint(self) -> Fingerprint {
   claim never allocates
 
-  @trail.fingerprint(@depth)
+  @history.fingerprint()
 }
 
 // Returns the part of the grid that the fingerprint describes.
-pub fn Grid.frame(self) -> Frame { @trail.frame(@depth) }
+pub fn Grid.frame(self) -> Frame { @history.frame() }
 
 // Returns a turned copy, whose directional cells have turned too, and which has nothing to undo.
 // The rules needn't allow the turn. Use it to draw a layout in its fingerprint's orientation.
@@ -166,9 +133,7 @@ pub fn Grid.transform_to(self, other: Grid) -> Transform? {
 internal fn Grid.pattern(self) -> Pattern { Pattern.within(@cells, @width, @frame()) }
 
 // These are the cells of the last few edits, or maybe of none.
-internal fn Grid.recently_edited_cells(self) -> List<Size> {
-  @recent_edits[..@depth].map(recent => recent.cell)
-}
+internal fn Grid.recently_edited_cells(self) -> List<Size> { @history.recent_cells() }
 
 // Adds the shift that puts this grid's frame on the target after a turn.
 internal inline fn Grid.transform_onto(self, target: Frame, turn: Orientation) -> Transform {
@@ -183,107 +148,5 @@ internal inline fn Grid.transform_onto(self, target: Frame, turn: Orientation) -
 
 // Whether two grids have the same cells, and the same edits to undo.
 internal spec fn Grid.is_at_same_point(self, other: Grid) -> Bool {
-  @cells == other.cells and @history() == other.history()
-}
-
-spec fn Grid.history(self) -> List<Edit> { @older_edits + @recent_edits[..@depth].list() }
-
-// Returns the depth before the edit.
-inline fn Grid.push_recent_edit(edit self, change: CellChange) -> ignorable Depth {
-  before = @depth
-  @recent_edits[before] = Edit { cell: change.cell, previous: change.from, kind: change.to }
-  @depth = before + 1
-  before
-}
-
-// Works out the frame and the sums that follow the latest edit, which was at (x, y).
-simd fn Grid.step_slowly(edit self, x: Size, y: Size) {
-  before = @depth - 1
-  Edit { cell, previous, kind } = @recent_edits[before]
-  frame = @trail.frame(before)
-  new_frame = if kind != blank {
-    if frame.has(x, y) { none } else { some(frame.covering(x, y)) }
-  } else if previous != blank and frame.has_on_edge(x, y) and @rules.shifts != :fixed {
-    @count_recent_edits()
-    some(@counted_frame())
-  } else {
-    none
-  }
-
-  @trail.step(before, @depth, CellChange { x, y, cell, from: previous, to: kind }, new_frame)
-  @trail.count_toward_keys()
-}
-
-inline fn Grid.undo_recent_edit(edit self) {
-  @depth -= 1
-  Edit { cell, previous, .. } = @recent_edits[@depth]
-  @cells[cell] = previous
-}
-
-// Takes back an edit that the extents include, if there is one.
-fn Grid.undo_counted_edit(edit self) -> Bool {
-  if @depth == 0 {
-    @undo_older_edit(@older_edits.pop() else return false)
-  } else {
-    @undo_recent_edit()
-    Edit { cell, previous, kind } = @recent_edits[@depth]
-    @count(cell % @width, cell / @width, kind, previous)
-    @counted_depth = @depth
-  }
-
-  true
-}
-
-// Makes room for more recent edits. An older one takes little space, but is slower to undo.
-fn Grid.retire_recent_edits(edit self) {
-  @older_edits.extend(@recent_edits[..@depth])
-  @start_from_here()
-}
-
-// Drops the recent edits, and keeps what they did.
-fn Grid.start_from_here(edit self) {
-  @count_recent_edits()
-  @trail.start_from(@depth)
-  (@depth, @counted_depth) = (0, 0)
-}
-
-// There must be no recent edits.
-simd fn Grid.undo_older_edit(edit self, latest: Edit) {
-  Edit { cell, previous, kind } = latest
-  (x, y) = (cell % @width, cell / @width)
-  @cells[cell] = previous
-  new_frame = if @count(x, y, kind, previous) { some(@counted_frame()) } else { none }
-  @trail.step(0, 0, CellChange { x, y, cell, from: kind, to: previous }, new_frame)
-}
-
-// Brings the extents up to date.
-fn Grid.count_recent_edits(edit self) {
-  for depth in @counted_depth..@depth {
-    Edit { cell, previous, kind } = @recent_edits[depth]
-    @count(cell % @width, cell / @width, previous, kind)
-  }
-
-  @counted_depth = @depth
-}
-
-// Records a change to a cell in the extents, and returns whether an edge moved.
-inline fn Grid.count(edit self, x: Size, y: Size, from: Kind, to: Kind) -> ignorable Bool {
-  (was_filled, is_filled) = (from != blank, to != blank)
-  moved_across = @rules.shifts.along_x and @columns.record(x, was_filled, is_filled)
-  moved_down = @rules.shifts.along_y and @rows.record(y, was_filled, is_filled)
-  moved_across or moved_down
-}
-
-fn Grid.counted_frame(self) -> Frame { frame_of(@rules, @width, @height, @columns, @rows) }
-
-inline fn frame_of(
-  rules: Rules,
-  width: Side,
-  height: Side,
-  columns: Extent,
-  rows: Extent,
-) -> Frame {
-  (left, right) = if rules.shifts.along_x { (columns.start, columns.end) } else { (0, width) }
-  (top, bottom) = if rules.shifts.along_y { (rows.start, rows.end) } else { (0, height) }
-  Frame { x: left, y: top, width: right - left, height: bottom - top }
+  @cells == other.cells and @history.edits() == other.history.edits()
 }
