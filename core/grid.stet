@@ -1,9 +1,11 @@
 // A grid of cells that keeps its own fingerprint current.
 
-import ./history { History }
+import ./history { History, edit_is_undone }
 import ./kinds { Kind, blank }
+import ./model/layout { Layout, fills_page }
 import ./orientation { Orientation, Side }
 import ./pattern { Pattern, find_turn }
+import ./proofs/cells { cell_at_position }
 import ./rules { Rules, Summary }
 import ./trail { CellChange }
 import ./zobrist { Fingerprint, Frame }
@@ -18,16 +20,28 @@ pub type Grid {
   // The edits up to this count can no longer be undone.
   pub readonly forgotten_edits: Size = 0,
   history: History,
+  internal readonly layout: ProofOnly<Layout>,
 }
+  claim @layout.is_on_page(@rules, @width, @height) and @layout.cells == @cells
+  claim @history.leads_to(@layout)
+  claim @summary == Summary(@rules)
+
+// Returns each layout that undo can go back to, oldest first, and then the present one.
+internal spec fn Grid.layouts(self) -> List<Layout> { @history.layouts() }
 
 // A way to move a layout: turn its whole grid, and then shift the cells. A shift can be negative.
 pub data Transform { turn: Orientation, right: Int, down: Int }
 
 // Returns a grid of blank cells.
 pub fn Grid.new(take rules: Rules, width: Side, height: Side) -> Grid {
-  history = History(rules, width, height, [])
+  claim result.layout.is_on_page(rules, width, height),
+    result.layout.is_blank(),
+    result.layouts().size == 1
+
   cells = List.filled(width * height, blank)
-  Grid { summary: Summary(rules), rules, width, height, cells, history }
+  layout: ProofOnly<Layout> = proof_only(Layout.of(rules, width, height, cells))
+  history = History(rules, width, height, [], layout)
+  Grid { summary: Summary(rules), rules, width, height, cells, history, layout }
 }
 
 // Returns a grid that starts with these cells, which go row by row from the top left. It has
@@ -35,18 +49,27 @@ pub fn Grid.new(take rules: Rules, width: Side, height: Side) -> Grid {
 pub fn Grid.of(take rules: Rules, width: Side, height: Side, cells: [Kind]) -> Grid {
   require cells.size == width * height, cells.all(kind => rules.kinds.has(kind))
 
+  claim result.layout == Layout.of(rules, width, height, cells), result.layouts().size == 1
+
   Grid.with_cells(rules, width, height, cells)
 }
 
 fn Grid.with_cells(take rules: Rules, width: Side, height: Side, take cells: List<Kind>) -> Grid {
-  history = History(rules, width, height, cells)
-  Grid { summary: Summary(rules), rules, width, height, cells, history }
+  proved require fills_page(cells, rules, width, height)
+
+  claim result.layout == Layout.of(rules, width, height, cells), result.layouts().size == 1
+
+  layout: ProofOnly<Layout> = proof_only(Layout.of(rules, width, height, cells))
+  history = History(rules, width, height, cells, layout)
+  Grid { summary: Summary(rules), rules, width, height, cells, history, layout }
 }
 
 pub fn Grid.has_cell(self, x: Int, y: Int) -> Bool { 0 <= x < @width and 0 <= y < @height }
 
 pub fn Grid.at(self, x: Int, y: Int) -> Kind {
   require @has_cell(x, y)
+
+  claim result == @layout.at(x, y)
 
   @cells[y * @width + x]
 }
@@ -61,34 +84,64 @@ pub inline fn Grid.set(edit self, x: Int, y: Int, kind: Kind) {
     cell == if index == y * @width + x { kind } else { (old @cells)[index] }
   }
 
+  claim @layout == (old @layout).with_cell(x, y, kind)
+  claim @layouts() == (old self).layouts() + [@layout]
+
   cell = y * @width + x
-  @history.push(CellChange { x, y, cell, from: replace(edit @cells[cell], kind), to: kind })
+  proof cell_at_position(@layout, x, y)
+  proof unfold @layout.with_cell(x, y, kind)
+  change = CellChange { x, y, cell, from: replace(edit @cells[cell], kind), to: kind }
+  @history.push(change, @layout)
+  @layout = proof_only(@layout.with_cell(x, y, kind))
 }
 
 // Takes back the latest edit, or returns false if there's none to take back.
 pub inline fn Grid.undo(edit self) -> ignorable Bool {
   claim never allocates
 
-  latest = @history.pop() else return false
+  claim result == ((old self).layouts().size > 1)
+  claim if result {
+    (old self).layouts() == @layouts() + [old @layout]
+  } else {
+    identical(self, old self)
+  }
+
+  latest = @history.pop(@layout) else return false
+  spec before = @history.layouts()[@history.size()]
+  proof edit_is_undone(latest, before, @layout)
+  @layout = proof_only(before)
   @cells[latest.cell] = latest.previous
   true
 }
 
 // Counts the edits that have been made and not undone.
-pub fn Grid.edit_count(self) -> Int { @forgotten_edits + @history.size() }
+pub fn Grid.edit_count(self) -> Int {
+  claim result == @forgotten_edits + @layouts().size - 1
+
+  @forgotten_edits + @history.size()
+}
 
 // Takes back edits until `edit_count` returns this count.
 pub fn Grid.undo_to(edit self, count: Int) {
   require @forgotten_edits <= count <= @edit_count()
 
-  for _ in count..@edit_count() { @undo() }
+  claim @layouts() == (old self).layouts()[..count - @forgotten_edits + 1]
+
+  spec layouts = @layouts()
+  for _done in 0..@edit_count() - count {
+    invariant @layouts() == layouts[..layouts.size - _done]
+
+    @undo()
+  }
 }
 
 // Makes the edits so far permanent, so that a search that never backtracks far doesn't fill memory.
 // The count goes on from where it was, so `undo_to` can't mistake an older count for a newer one.
 pub fn Grid.forget_history(edit self) {
+  claim @layouts() == [old @layout], @edit_count() == (old self).edit_count()
+
   @forgotten_edits = @edit_count()
-  @history.clear()
+  @history.clear(@layout)
 }
 
 // Returns the layout's fingerprint, and the orientation that produced it. If several did, as for a
@@ -100,7 +153,11 @@ pub fn Grid.fingerprint(self) -> Fingerprint {
 }
 
 // Returns the part of the grid that the fingerprint describes.
-pub fn Grid.frame(self) -> Frame { @history.frame() }
+pub fn Grid.frame(self) -> Frame {
+  claim @layout.has_frame(result)
+
+  @history.frame()
+}
 
 // Returns a turned copy, whose directional cells have turned too, and which has nothing to undo.
 // The rules needn't allow the turn. Use it to draw a layout in its fingerprint's orientation.
@@ -144,9 +201,4 @@ internal inline fn Grid.transform_onto(self, target: Frame, turn: Orientation) -
   down = if turn.reverses_y { @height - y - height } else { y }
   (left, top) = turn.dimensions(across, down)
   Transform { turn, right: target.x - left, down: target.y - top }
-}
-
-// Whether two grids have the same cells, and the same edits to undo.
-internal spec fn Grid.is_at_same_point(self, other: Grid) -> Bool {
-  @cells == other.cells and @history.edits() == other.history.edits()
 }

@@ -4,7 +4,9 @@
 
 import ./keys { Found, Keys }
 import ./kinds { Kind, blank }
+import ./model/layout { Layout }
 import ./orientation { Cell, Side }
+import ./proofs/frames { frame_after_edit }
 import ./residues { Lanes, multiply_add, zeros }
 import ./rules { Rules }
 import ./zobrist { Fingerprint, Frame, Least, Tables }
@@ -43,6 +45,19 @@ fn method_for(rules: Rules) -> Method {
 // A cell is named both by its position and by its index, since each is slow to get from the other.
 pub data CellChange { x: Size, y: Size, cell: Cell, from: Kind, to: Kind }
 
+pub spec fn CellChange.suits(self, layout: Layout) -> Bool {
+  layout.has_cell(@x, @y)
+    and @cell == @y * layout.width + @x
+    and layout.at(@x, @y) == @from
+    and layout.rules.kinds.has(@to)
+}
+
+pub spec fn CellChange.made_to(self, layout: Layout) -> Layout {
+  require @suits(layout)
+
+  layout.with_cell(@x, @y, @to)
+}
+
 type State { sums: Lanes = zeros, least: Least = 0, framed_at: Depth = 0 }
 
 // `origin` is the cell whose weight is 1 in the first lane.
@@ -50,6 +65,27 @@ type Framing {
   frame: Frame = Frame { x: 0, y: 0, width: 0, height: 0 },
   anchors: Lanes = zeros,
   origin: Cell = 0,
+}
+
+// Whether the state at this depth is that of a layout.
+pub spec fn Trail.holds(self, depth: Int, layout: Layout) -> Bool {
+  opaque
+
+  claim if result { 0 <= depth < trail_size and layout.has_frame(@frame(depth)) }
+
+  0 <= depth < trail_size
+    and @method == method_for(layout.rules)
+    and @states[depth].framed_at <= depth
+    and layout.has_frame(@frame(depth))
+}
+
+// Whether the states before this depth still hold what they did in an earlier trail.
+pub spec fn Trail.keeps(self, earlier: Trail, end: Int) -> Bool {
+  every depth in 0..end {
+    every layout: Layout {
+      if earlier.holds(depth, layout) { @holds(depth, layout) }
+    }
+  }
 }
 
 // Returns a trail whose first state has these cells, and this frame around them. A blank grid can
@@ -60,7 +96,14 @@ pub simd fn Trail.new(
   height: Side,
   cells: [Kind],
   frame: Frame,
+  layout: ProofOnly<Layout>,
 ) -> Trail {
+  proved require layout.is_on_page(rules, width, height),
+    layout.is_given_by(cells),
+    layout.has_frame(frame)
+
+  claim result.holds(0, layout)
+
   (tables, method) = (Frozen.of(Tables(rules, width, height)), method_for(rules))
   (left, top) = if method == :follows_frame { (frame.x, frame.y) } else { (0, 0) }
   var sums = if method == :fixed { tables.size_terms } else { zeros }
@@ -82,8 +125,17 @@ pub fn Trail.frame(self, depth: Depth) -> Frame { @framings[@states[depth].frame
 
 // Does what `step` does, if the grid has its keys and the frame surely stays where it is. Returns
 // whether it did.
-pub inline fn Trail.step_quickly(edit self, before: Depth, change: CellChange) -> Bool {
+pub inline fn Trail.step_quickly(
+  edit self,
+  before: Depth,
+  change: CellChange,
+  layout: ProofOnly<Layout>,
+) -> Bool {
   require before + 1 < trail_size
+  proved require @holds(before, layout), change.suits(layout)
+
+  claim @keeps(old self, before + 1)
+  claim if result { @holds(before + 1, change.made_to(layout)) }
 
   CellChange { x, y, cell, from, to } = change
   var weighted_cell = cell
@@ -95,6 +147,7 @@ pub inline fn Trail.step_quickly(edit self, before: Depth, change: CellChange) -
     weighted_cell -= framing.origin
   }
 
+  proof frame_after_edit(layout, @frame(before), x, y, to)
   found = @keys.find(weighted_cell, from, to) else return false
   @step_by_keys(before, found)
   true
@@ -114,7 +167,13 @@ pub inline fn Trail.step(
   after: Depth,
   change: CellChange,
   new_frame: Frame?,
+  layout: ProofOnly<Layout>,
 ) {
+  proved require before <= after, @holds(before, layout), change.suits(layout)
+  proved require change.made_to(layout).has_frame(new_frame else @frame(before))
+
+  claim @keeps(old self, after), @holds(after, change.made_to(layout))
+
   var framed_at = @states[before].framed_at
   sums = if @method == :follows_frame {
     @changed_in_frame(before, change, new_frame)
@@ -174,10 +233,18 @@ inline fn Trail.save(edit self, depth: Depth, sums: Lanes, framed_at: Depth) {
   @states[depth] = State { sums, least: @tables.least(anchored), framed_at }
 }
 
-pub fn Trail.count_toward_keys(edit self) { @keys.count_edit(@tables) }
+pub fn Trail.count_toward_keys(edit self) {
+  claim @keeps(old self, trail_size)
+
+  @keys.count_edit(@tables)
+}
 
 // Makes the state at this depth the first one.
 pub fn Trail.start_from(edit self, depth: Depth) {
+  claim every layout: Layout {
+    if (old self).holds(depth, layout) { @holds(0, layout) }
+  }
+
   State { sums, least, framed_at } = @states[depth]
   if framed_at != 0 { @framings[0] = @framings[framed_at] }
   @states[0] = State { sums, least }
