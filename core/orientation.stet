@@ -25,6 +25,12 @@ pub fn Orientation.position(self, x: Int, y: Int, width: Int, height: Int) -> (I
   if @swaps_axes { (down, across) } else { (across, down) }
 }
 
+// Returns what a step of this many cells to the right and down becomes when its grid is turned.
+internal spec fn Orientation.step(self, right: Int, down: Int) -> (Int, Int) {
+  (x, y) = (if @reverses_x { -right } else { right }, if @reverses_y { -down } else { down })
+  if @swaps_axes { (y, x) } else { (x, y) }
+}
+
 // Returns a grid's width and height after it's turned.
 pub fn Orientation.dimensions(self, width: Int, height: Int) -> (Int, Int) {
   if @swaps_axes { (height, width) } else { (width, height) }

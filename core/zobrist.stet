@@ -6,13 +6,10 @@
 // of its frame's top left corner, the anchor, cancels the shift. The least of the anchored sums is
 // then the same for every layout in a class, since an allowed turn only reorders them.
 
-import random
-
+import ./basis { Base, Basis }
 import ./kinds { Kind }
 import ./orientation { Orientation, Side }
-import ./residues {
-  Lanes, Residue, multiply, multiply_add, power, prime, progression, subtract, zeros,
-}
+import ./residues { Lanes, Residue, multiply, multiply_add, power, progression, subtract, zeros }
 import ./rules { Rules }
 
 pub data Fingerprint {
@@ -69,10 +66,8 @@ pub type Tables {
 type Axis { weights: List<Lanes>, inverse_weights: List<Lanes>, is_reversed: [Bool; 8] }
 
 pub fn Tables.new(rules: Rules, width: Side, height: Side) -> Tables {
-  var rng = random.new(rules.seed)
-  (across, down) = (Base(draw(edit rng)), Base(draw(edit rng)))
-  var values: List<Residue> = [0]
-  for _ in 1..rules.kinds.count() { values.push(draw(edit rng)) }
+  basis = Basis(rules)
+  (across, down, values) = (basis.across, basis.down, basis.values)
 
   var turns = [Orientation.identity; 8], orientations = [u64.max_value(); 8]
   for lane, turn in rules.turns { (turns[lane], orientations[lane]) = (turn, u64(Int(turn))) }
@@ -102,22 +97,12 @@ fn by_lane(turns: [Orientation; 8], value_of: fn(Orientation) -> Residue) -> Lan
   out
 }
 
-// Returns a random residue other than 0.
-fn draw(edit rng: random.Rng) -> Residue { u64(1 + rng.below(Int(prime) - 1)) }
-
 fn size_term(rules: Rules, width: Side, height: Side, turn: Orientation) -> Residue {
   fixed_width = if rules.shifts.along_x { 0 } else { width }
   fixed_height = if rules.shifts.along_y { 0 } else { height }
   (across, down) = turn.dimensions(fixed_width, fixed_height)
   u64((across << 32) + down)
 }
-
-// A or B.
-type Base { value: Residue, inverse: Residue }
-
-fn Base.new(value: Residue) -> Base { Base { value, inverse: residues.inverse(value) } }
-
-fn Base.inverted(self) -> Base { Base { value: @inverse, inverse: @value } }
 
 // A step along the axis multiplies a weight by `base`, or by `swapped_base` after a turn that swaps
 // the axes. The weight is 1 at the end that the turn puts first, so a frame that covers the whole
