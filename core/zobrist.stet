@@ -97,7 +97,7 @@ fn by_lane(turns: [Orientation; 8], value_of: fn(Orientation) -> Residue) -> Lan
   out
 }
 
-fn size_term(rules: Rules, width: Side, height: Side, turn: Orientation) -> Residue {
+pub fn size_term(rules: Rules, width: Side, height: Side, turn: Orientation) -> Residue {
   fixed_width = if rules.shifts.along_x { 0 } else { width }
   fixed_height = if rules.shifts.along_y { 0 } else { height }
   (across, down) = turn.dimensions(fixed_width, fixed_height)
@@ -196,7 +196,7 @@ pub inline fn Tables.least(self, anchored: Lanes) -> Least {
 
 // The least of eight numbers tends to be small, so this spreads it over all 64 bits. Each step can
 // be reversed, so it adds no collisions.
-fn scramble(n: u64) -> u64 {
+pub fn scramble(n: u64) -> u64 {
   product = n *% 0x9e37_79b9_7f4a_7c15
   product ^ (product >> 32)
 }
