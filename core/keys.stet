@@ -44,7 +44,7 @@ pub fn Keys.count_edit(edit self, tables: Tables) {
 }
 
 simd fn Keys.all_residues(self, tables: Tables) -> List<Residue> {
-  (width, height) = tables.dimensions()
+  (width, height) = (tables.width(), tables.height())
   var out = List.filled(width * height * @cell_stride + 8, Residue(0)), at = 0
   for y in 0..height {
     for x in 0..width {

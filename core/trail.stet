@@ -193,7 +193,7 @@ inline fn Trail.set_frame(edit self, depth: Depth, frame: Frame) {
   edit framing = @framings[depth]
   framing.frame = frame
   if @method == :anchored { framing.anchors = @tables.anchors(frame) }
-  if @method == :follows_frame { framing.origin = frame.y * @tables.dimensions().0 + frame.x }
+  if @method == :follows_frame { framing.origin = frame.y * @tables.width() + frame.x }
 }
 
 inline fn Trail.changed(self, sums: Lanes, change: CellChange) -> Lanes {
@@ -219,7 +219,7 @@ inline fn Trail.changed_in_frame(
   larger = if change.to == blank { first } else { last }
   (x, y) = (change.x - larger.x, change.y - larger.y)
   var sums = @tables.moved(@states[before].sums, first.x - larger.x, first.y - larger.y)
-  sums = @changed(sums, CellChange { ..change, x, y, cell: y * @tables.dimensions().0 + x })
+  sums = @changed(sums, CellChange { ..change, x, y, cell: y * @tables.width() + x })
   @tables.moved(sums, larger.x - last.x, larger.y - last.y)
 }
 

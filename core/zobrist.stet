@@ -6,10 +6,20 @@
 // of its frame's top left corner, the anchor, cancels the shift. The least of the anchored sums is
 // then the same for every layout in a class, since an allowed turn only reorders them.
 
-import ./basis { Base, Basis }
+part proofs/tables
+
+import ./basis { Base, Basis, next_power, weights_multiply }
 import ./kinds { Kind }
+import ./model/hashing { Point, corner_of, hash_of, is_fingerprint, sum_of, term }
+import ./model/layout { Layout }
 import ./orientation { Orientation, Side }
-import ./residues { Lanes, Residue, multiply, multiply_add, power, progression, subtract, zeros }
+import ./proofs/cells { index_of_position }
+import ./proofs/frames { empty_frame_is_blank }
+import ./proofs/sums { blank_sum, sum_after_edit, sum_after_move, term_after_move }
+import ./residues {
+  Lanes, Residue, minus, multiply, multiply_add, plus, power, products_distribute, products_regroup,
+  progression, subtract, times, zeros,
+}
 import ./rules { Rules }
 
 pub data Fingerprint {
@@ -61,16 +71,35 @@ pub type Tables {
   // The position of each lane's orientation in Orientation.all. A spare lane has every bit set, so
   // that it's never the least, whatever its sum is.
   orientations: [u64; 8],
+  pub readonly rules: ProofOnly<Rules>,
+  pub readonly basis: ProofOnly<Basis>,
 }
+  claim @basis == Basis(@rules) and @kind_count == @rules.kinds.count()
+  claim 1 <= @columns.weights.size <= 1 << 24 and 1 <= @rows.weights.size <= 1 << 24
+  claim every lane in 0..@rules.turns.size { @has_right_lane(lane) }
+  claim every lane in 0..8 {
+    @orientations[lane]
+      == if lane < @rules.turns.size { Int(@rules.turns[lane]) } else { (1 << 64) - 1 }
+  }
 
 type Axis { weights: List<Lanes>, inverse_weights: List<Lanes>, is_reversed: [Bool; 8] }
 
 pub fn Tables.new(rules: Rules, width: Side, height: Side) -> Tables {
+  claim result.rules == rules, result.width() == width, result.height() == height
+
   basis = Basis(rules)
   (across, down, values) = (basis.across, basis.down, basis.values)
 
   var turns = [Orientation.identity; 8], orientations = [u64.max_value(); 8]
-  for lane, turn in rules.turns { (turns[lane], orientations[lane]) = (turn, u64(Int(turn))) }
+  for lane, turn in rules.turns {
+    invariant every done in 0..lane {
+      turns[done] == rules.turns[done] and orientations[done] == Int(turns[done])
+    }
+
+    invariant every later in lane..8 { orientations[later] == u64.max_value() }
+
+    (turns[lane], orientations[lane]) = (turn, u64(Int(turn)))
+  }
 
   columns = Axis(width, across, down, turns, turn => turn.reverses_x)
   rows = Axis(height, down, across, turns, turn => turn.reverses_y)
@@ -79,19 +108,47 @@ pub fn Tables.new(rules: Rules, width: Side, height: Side) -> Tables {
   })
 
   is_keyed_by_column = width <= height
-  var line_keys = List<Lanes>()
-  for weight in if is_keyed_by_column { columns.weights } else { rows.weights } {
-    for value in turned_values { line_keys.push(multiply(value, weight)) }
-  }
-
+  line_keys =
+    products(turned_values, if is_keyed_by_column { columns.weights } else { rows.weights })
   size_terms = by_lane(turns, turn => size_term(rules, width, height, turn))
-  kind_count = values.size
-  Tables { columns, rows, line_keys, is_keyed_by_column, kind_count, size_terms, orientations }
+  Tables {
+    columns,
+    rows,
+    line_keys,
+    is_keyed_by_column,
+    kind_count: values.size,
+    size_terms,
+    orientations,
+    rules: proof_only(rules),
+    basis: proof_only(basis),
+  }
 }
 
-pub fn Tables.dimensions(self) -> (Size, Size) { (@columns.weights.size, @rows.weights.size) }
+pub fn Tables.width(self) -> Size { @columns.weights.size }
+pub fn Tables.height(self) -> Size { @rows.weights.size }
+
+// Returns every value times the first weight, then times the second, and so on.
+fn products(values: [Lanes], weights: [Lanes]) -> List<Lanes> {
+  claim are_products(result, values, weights), result.size == weights.size * values.size
+
+  var out = List<Lanes>()
+  for line, weight in weights {
+    invariant are_products(out, values, weights) and out.size == line * values.size
+
+    for kind, value in values {
+      invariant are_products(out, values, weights) and out.size == line * values.size + kind
+
+      proof index_of_position(kind, line, values.size, weights.size)
+      out.push(multiply(value, weight))
+    }
+  }
+
+  out
+}
 
 fn by_lane(turns: [Orientation; 8], value_of: fn(Orientation) -> Residue) -> Lanes {
+  claim every lane in 0..8 { result[lane] == value_of(turns[lane]) }
+
   var out = zeros
   for lane, turn in turns { out[lane] = value_of(turn) }
   out
@@ -114,6 +171,11 @@ fn Axis.new(
   turns: [Orientation; 8],
   reverses: fn(Orientation) -> Bool,
 ) -> Axis {
+  claim result.weights.size == lines, result.inverse_weights.size == lines
+  claim every lane, turn in turns {
+    result.has_powers(lane, if turn.swaps_axes { swapped_base } else { base }, reverses(turn))
+  }
+
   var is_reversed = [false; 8]
   for lane, turn in turns { is_reversed[lane] = reverses(turn) }
 
@@ -129,10 +191,20 @@ fn weights_along(
   turns: [Orientation; 8],
   is_reversed: [Bool; 8],
 ) -> List<Lanes> {
+  claim result.size == lines
+  claim every lane, turn in turns {
+    are_powers(result, lane, if turn.swaps_axes { swapped_base } else { base }, is_reversed[lane])
+  }
+
   straight = (base, power(base.value, u64(lines - 1)))
   swapped = (swapped_base, power(swapped_base.value, u64(lines - 1)))
   var first = zeros, ratio = zeros
   for lane, turn in turns {
+    invariant every done in 0..lane {
+      used = if turns[done].swaps_axes { swapped_base } else { base }
+      starts_powers(first[done], ratio[done], used, is_reversed[done], lines)
+    }
+
     (step, last) = if turn.swaps_axes { swapped } else { straight }
     (first[lane], ratio[lane]) = if is_reversed[lane] {
       (last, step.inverse)
@@ -141,11 +213,27 @@ fn weights_along(
     }
   }
 
-  progression(first, ratio, lines)
+  weights = progression(first, ratio, lines)
+  prove every lane, turn in turns {
+    are_powers(weights, lane, if turn.swaps_axes { swapped_base } else { base }, is_reversed[lane])
+  } by {
+    progression_has_powers(
+      weights,
+      lane,
+      ratio[lane],
+      if turn.swaps_axes { swapped_base } else { base },
+      is_reversed[lane],
+      lines,
+    )
+  }
+
+  weights
 }
 
 // Returns every sum after a change to one cell.
 pub inline fn Tables.updated(self, sums: Lanes, x: Size, y: Size, from: Kind, to: Kind) -> Lanes {
+  claim if @has_key(x, y, from) and @has_key(x, y, to) { @is_update(result, sums, x, y, from, to) }
+
   (line, weight) = if @is_keyed_by_column {
     (x, @rows.weights[y])
   } else {
@@ -154,12 +242,38 @@ pub inline fn Tables.updated(self, sums: Lanes, x: Size, y: Size, from: Kind, to
 
   first_key = line * @kind_count
   change = subtract(@line_keys[first_key + Int(to)], @line_keys[first_key + Int(from)])
+  prove every lane in 0..@rules.turns.size {
+    if @has_key(x, y, from) and @has_key(x, y, to) {
+      times(change[lane], weight[lane]) == minus(@key(lane, x, y, to), @key(lane, x, y, from))
+    }
+  } by {
+    line_key_makes_key(self, lane, x, y, from)
+    line_key_makes_key(self, lane, x, y, to)
+    products_distribute(
+      @line_keys[first_key + Int(to)][lane],
+      @line_keys[first_key + Int(from)][lane],
+      weight[lane],
+    )
+  }
+
   multiply_add(change, weight, sums)
 }
 
 // Returns the sums after every cell is shifted. No allowed turn may reverse an axis.
 pub inline fn Tables.moved(self, sums: Lanes, right: Int, down: Int) -> Lanes {
+  claim if never_reverses(@rules) { @is_move(result, sums, right, down) }
+
   if (right | down) == 0 { return sums }
+
+  prove every lane, turn in @rules.turns {
+    if never_reverses(@rules) and right.abs() < @width() and down.abs() < @height() {
+      times(@columns.factor(right)[lane], @rows.factor(down)[lane])
+        == @basis.weight(turn, right, down)
+    }
+  } by {
+    weights_at(self, lane, right.abs(), down.abs())
+    weights_multiply(@basis, turn, right, 0, 0, down)
+  }
 
   multiply_add(sums, multiply_add(@columns.factor(right), @rows.factor(down), zeros), zeros)
 }
@@ -170,9 +284,21 @@ inline fn Axis.factor(self, lines: Int) -> Lanes {
 
 // Returns the factors that move a frame's top left corner, in each orientation, to (0, 0).
 pub inline fn Tables.anchors(self, frame: Frame) -> Lanes {
+  claim @are_anchors(result, frame)
+
   if frame.width == 0 or frame.height == 0 { return zeros }
 
-  multiply_add(@columns.anchors(frame.x, frame.width), @rows.anchors(frame.y, frame.height), zeros)
+  (across, down) = (@columns.anchors(frame.x, frame.width), @rows.anchors(frame.y, frame.height))
+  prove every lane, turn in @rules.turns {
+    times(across[lane], down[lane]) == @anchor(turn, frame)
+  } by {
+    (corner, origin) = (corner_of(frame, turn), @origin(turn))
+    prove @has_right_lane(lane)
+    weights_at(self, lane, corner.x, corner.y)
+    weights_multiply(@basis, turn, origin.x - corner.x, 0, 0, origin.y - corner.y)
+  }
+
+  multiply_add(across, down, zeros)
 }
 
 inline fn Axis.anchors(self, start: Size, lines: Size) -> Lanes {
@@ -186,6 +312,8 @@ inline fn Axis.anchors(self, start: Size, lines: Size) -> Lanes {
 }
 
 pub inline fn Tables.least(self, anchored: Lanes) -> Least {
+  claim @is_least(result, anchored)
+
   var least = u64.max_value()
   for lane in 0..8 {
     least = min(least, (anchored[lane] << 3) | @orientations[lane])
