@@ -1,7 +1,9 @@
 // A grid of cells that keeps its own fingerprint current.
 
+import ./basis { Basis }
 import ./history { History, edit_is_undone }
 import ./kinds { Kind, blank }
+import ./model/hashing { is_fingerprint }
 import ./model/layout { Layout, fills_page }
 import ./orientation { Orientation, Side }
 import ./pattern { Pattern, find_turn }
@@ -148,6 +150,7 @@ pub fn Grid.forget_history(edit self) {
 // symmetric layout, it's the first of them in Orientation.all.
 pub fn Grid.fingerprint(self) -> Fingerprint {
   claim never allocates
+  claim is_fingerprint(result, Basis(@rules), @layout, @frame())
 
   @history.fingerprint()
 }

@@ -2,8 +2,10 @@
 //
 // A history has no access to its grid's cells once it's made, so it can't scan them.
 
+import ./basis { Basis }
 import ./census { Census, census_finds_frame }
 import ./kinds { Kind, blank }
+import ./model/hashing { is_fingerprint }
 import ./model/layout { Layout }
 import ./orientation { Side }
 import ./proofs/cells { cell_at_position, edit_reverses }
@@ -50,6 +52,9 @@ pub spec fn History.leads_to(self, layout: Layout) -> Bool {
   }
 
   claim if result { layout.has_frame(@frame()) }
+  claim if result {
+    is_fingerprint(@fingerprint(), Basis(layout.rules), layout, @frame())
+  }
 
   @has_recent_edits()
     and @has_older_edits()

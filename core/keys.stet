@@ -3,7 +3,7 @@
 // A grid only gets keys if they'd fit in a cache, and once it has had enough edits to pay for them.
 
 import ./kinds { Kind, blank }
-import ./orientation { Cell, Side }
+import ./orientation { Cell }
 import ./proofs/cells { index_of_position }
 import ./residues { Lanes, Residue, add, minus, plus, subtract, zeros }
 import ./rules { Rules }
@@ -57,13 +57,11 @@ spec fn numbered_key(tables: Tables, number: Int, lane: Int) -> Residue {
   tables.key(lane, cell % tables.width(), cell / tables.width(), Kind(kind))
 }
 
-pub fn Keys.new(rules: Rules, width: Side, height: Side) -> Keys {
-  claim every tables: Tables {
-    if tables.rules == rules { result.suit(tables) }
-  }
+pub fn Keys.new(rules: Rules, tables: Tables) -> Keys {
+  claim if tables.rules == rules { result.suit(tables) }
 
-  (lanes, kinds) = (rules.turns.size, rules.kinds.count())
-  count = width * height * kinds
+  (lanes, kinds) = (rules.turns.size, tables.kind_count)
+  count = tables.width() * tables.height() * kinds
   if count * lanes > max_residues { return Keys {} }
 
   // Making a key takes about half the time that it saves an edit.

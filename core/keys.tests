@@ -7,7 +7,7 @@ test "keys come when they're due, and change the sums as the tables do" {
     :both,
   )
   tables = Tables(rules, 3, 2)
-  var keys = Keys(rules, 3, 2)
+  var keys = Keys(rules, tables)
   for _ in 0..3 * 2 * 28 / 2 {
     expect keys.find(0, blank, blank) is none
     keys.count_edit(tables)
@@ -25,5 +25,6 @@ test "keys come when they're due, and change the sums as the tables do" {
 
 test "a large grid never waits for keys" {
   rules = rules_of(Orientation.all, :both)
-  expect Keys(rules, 17, 17).edits_to_wait > 0 and Keys(rules, 18, 17).edits_to_wait == 0
+  expect Keys(rules, Tables(rules, 17, 17)).edits_to_wait > 0
+  expect Keys(rules, Tables(rules, 18, 17)).edits_to_wait == 0
 }

@@ -2,14 +2,23 @@
 //
 // A search usually takes an edit back soon, and then finds the earlier state still here.
 
-import ./keys { Found, Keys }
+part proofs/trail
+
+import ./basis { Basis }
+import ./keys { Found, Keys, keys_update }
 import ./kinds { Kind, blank }
-import ./model/layout { Layout }
-import ./orientation { Cell, Side }
-import ./proofs/frames { frame_after_edit }
-import ./residues { Lanes, multiply_add, zeros }
+import ./model/hashing { Point, corner_of, hash_of, is_fingerprint, sum_of }
+import ./model/layout { Layout, is_inside }
+import ./orientation { Cell, Orientation, Side }
+import ./proofs/cells { built_from_blank, edit_reverses, next_cell_is_added }
+import ./proofs/frames { blank_outside_frame, empty_frame_is_blank, frame_after_edit, one_frame }
+import ./proofs/sums { blank_sum, sum_after_edit, sum_after_move }
+import ./residues { Lanes, Residue, minus, multiply_add, plus, products_regroup, times, zeros }
 import ./rules { Rules }
-import ./zobrist { Fingerprint, Frame, Least, Tables }
+import ./zobrist {
+  Fingerprint, Frame, Least, Tables, never_reverses, least_is_fingerprint, size_term,
+  size_terms_are_right,
+}
 
 pub const trail_size = 16
 
@@ -25,6 +34,8 @@ pub type Trail {
   // Most edits don't move the frame, so only those that do fill in the framing at their depth.
   framings: [Framing; trail_size] = [Framing {}; trail_size],
 }
+  claim @keys.suit(@tables)
+  claim @method == :follows_frame or every framing in @framings { framing.origin == 0 }
 
 // How the sums come to be the same wherever a layout is.
 type Method =
@@ -71,12 +82,14 @@ type Framing {
 pub spec fn Trail.holds(self, depth: Int, layout: Layout) -> Bool {
   opaque
 
-  claim if result { 0 <= depth < trail_size and layout.has_frame(@frame(depth)) }
+  claim if result {
+    0 <= depth < trail_size
+      and layout.has_frame(@frame(depth))
+      and is_fingerprint(@fingerprint(depth), Basis(layout.rules), layout, @frame(depth))
+  }
 
-  0 <= depth < trail_size
-    and @method == method_for(layout.rules)
-    and @states[depth].framed_at <= depth
-    and layout.has_frame(@frame(depth))
+  state = @states.get(depth) else return false
+  state.framed_at <= depth and state.is_of(layout, @framings[state.framed_at], @tables, @method)
 }
 
 // Whether the states before this depth still hold what they did in an earlier trail.
@@ -107,15 +120,37 @@ pub simd fn Trail.new(
   (tables, method) = (Frozen.of(Tables(rules, width, height)), method_for(rules))
   (left, top) = if method == :follows_frame { (frame.x, frame.y) } else { (0, 0) }
   var sums = if method == :fixed { tables.size_terms } else { zeros }
+  proof built_from_blank(layout)
+  proof blank_sums(tables, method, sums, layout.first_cells(0), frame)
   for y in 0..cells.size / width {
+    invariant are_sums(tables, method, sums, layout.first_cells(y * width), frame)
+
     for x, kind in cells.chunk(y, width) {
-      if kind != blank { sums = tables.updated(sums, x - left, y - top, blank, kind) }
+      invariant are_sums(tables, method, sums, layout.first_cells(y * width + x), frame)
+
+      proof next_cell_is_added(layout, x, y)
+      if kind == blank { continue }
+
+      spec before = sums
+      proof blank_outside_frame(layout, frame, x, y)
+      sums = tables.updated(sums, x - left, y - top, blank, kind)
+      proof sums_after_edit(
+        tables,
+        method,
+        before,
+        sums,
+        layout.first_cells(y * width + x),
+        frame,
+        x,
+        y,
+        kind,
+      )
     }
   }
 
-  var trail = Trail { tables, keys: Keys(rules, width, height), method }
+  var trail = Trail { keys: Keys(rules, tables), tables, method }
   trail.set_frame(0, frame)
-  trail.save(0, sums, 0)
+  trail.save(0, sums, 0, layout)
   trail
 }
 
@@ -149,14 +184,23 @@ pub inline fn Trail.step_quickly(
 
   proof frame_after_edit(layout, @frame(before), x, y, to)
   found = @keys.find(weighted_cell, from, to) else return false
-  @step_by_keys(before, found)
+  proof quick_step_is_right(self, before, change, weighted_cell, found, layout)
+  @step_by_keys(before, found, proof_only(change.made_to(layout)))
   true
 }
 
-simd fn Trail.step_by_keys(edit self, before: Depth, found: Found) {
+simd fn Trail.step_by_keys(edit self, before: Depth, found: Found, after: ProofOnly<Layout>) {
   require before + 1 < trail_size, @keys.has(found)
+  proved require @states[before].framed_at <= before
+  proved require @can_save(
+    @keys.updated(@states[before].sums, found),
+    @states[before].framed_at,
+    after,
+  )
 
-  @save(before + 1, @keys.updated(@states[before].sums, found), @states[before].framed_at)
+  claim @keeps(old self, before + 1), @holds(before + 1, after)
+
+  @save(before + 1, @keys.updated(@states[before].sums, found), @states[before].framed_at, after)
 }
 
 // Fills in the state at `after`, which is the one at `before` with a cell changed. The change may
@@ -174,11 +218,23 @@ pub inline fn Trail.step(
 
   claim @keeps(old self, after), @holds(after, change.made_to(layout))
 
+  proof state_can_be_saved(self, before, layout)
   var framed_at = @states[before].framed_at
   sums = if @method == :follows_frame {
-    @changed_in_frame(before, change, new_frame)
+    @changed_in_frame(before, change, new_frame, layout)
   } else {
-    @changed(@states[before].sums, change)
+    @changed(@states[before].sums, change, layout, proof_only(@frame(before)))
+  }
+
+  proof if @method != :follows_frame {
+    frame_is_ignored(
+      @tables,
+      @method,
+      sums,
+      change.made_to(layout),
+      @frame(before),
+      new_frame else @frame(before),
+    )
   }
 
   if new_frame is some(frame) {
@@ -186,23 +242,48 @@ pub inline fn Trail.step(
     @set_frame(after, frame)
   }
 
-  @save(after, sums, framed_at)
+  @save(after, sums, framed_at, proof_only(change.made_to(layout)))
 }
 
 inline fn Trail.set_frame(edit self, depth: Depth, frame: Frame) {
+  claim @framings[depth].frame == frame, @framings[depth].suits(@tables, @method)
+  claim every earlier in 0..depth { @framings[earlier] == (old @framings)[earlier] }
+
   edit framing = @framings[depth]
   framing.frame = frame
   if @method == :anchored { framing.anchors = @tables.anchors(frame) }
   if @method == :follows_frame { framing.origin = frame.y * @tables.width() + frame.x }
 }
 
-inline fn Trail.changed(self, sums: Lanes, change: CellChange) -> Lanes {
+// The change's position counts from the frame's corner if the sums follow the frame.
+inline fn Trail.changed(
+  self,
+  sums: Lanes,
+  change: CellChange,
+  layout: ProofOnly<Layout>,
+  frame: ProofOnly<Frame>,
+) -> Lanes {
+  spec page_x = change.x + offset_of(@method, frame).x
+  spec page_y = change.y + offset_of(@method, frame).y
+
+  proved require are_sums(@tables, @method, sums, layout, frame),
+    change.cell == change.y * layout.width + change.x
+  proved require layout.has_cell(page_x, page_y),
+    layout.at(page_x, page_y) == change.from,
+    layout.rules.kinds.has(change.to)
+
+  claim are_sums(@tables, @method, result, layout.with_cell(page_x, page_y, change.to), frame)
+
   CellChange { x, y, cell, from, to } = change
-  if @keys.find(cell, from, to) is some(found) {
+  after = if @keys.find(cell, from, to) is some(found) {
+    proof keys_update(@keys, @tables, sums, found, x, y, from, to)
     @keys.updated(sums, found)
   } else {
     @tables.updated(sums, x, y, from, to)
   }
+
+  proof sums_after_edit(@tables, @method, sums, after, layout, frame, page_x, page_y, to)
+  after
 }
 
 // Changes sums that follow the frame. Of the old frame and the new, only the larger has the cell.
@@ -211,26 +292,67 @@ inline fn Trail.changed_in_frame(
   before: Depth,
   change: CellChange,
   new_frame: Frame?,
+  layout: ProofOnly<Layout>,
 ) -> Lanes {
+  spec after = change.made_to(layout)
+
+  proved require @method == :follows_frame, layout.has_frame(@frame(before))
+  proved require are_sums(@tables, @method, @states[before].sums, layout, @frame(before))
+  proved require change.suits(layout), after.has_frame(new_frame else @frame(before))
+
+  claim are_sums(@tables, @method, result, after, new_frame else @frame(before))
+
+  proof larger_frame_has_cell(layout, change, @frame(before), new_frame else @frame(before))
   if change.from == change.to { return @states[before].sums }
 
   first = @frame(before)
   last = new_frame else first
   larger = if change.to == blank { first } else { last }
   (x, y) = (change.x - larger.x, change.y - larger.y)
-  var sums = @tables.moved(@states[before].sums, first.x - larger.x, first.y - larger.y)
-  sums = @changed(sums, CellChange { ..change, x, y, cell: y * @tables.width() + x })
-  @tables.moved(sums, larger.x - last.x, larger.y - last.y)
+  grown = @reframed(@states[before].sums, first, larger, layout)
+  in_frame = CellChange { ..change, x, y, cell: y * @tables.width() + x }
+  @reframed(@changed(grown, in_frame, layout, proof_only(larger)), larger, last, proof_only(after))
 }
 
-inline fn Trail.save(edit self, depth: Depth, sums: Lanes, framed_at: Depth) {
+// Makes sums that follow one frame follow another.
+inline fn Trail.reframed(
+  self,
+  sums: Lanes,
+  from: Frame,
+  to: Frame,
+  layout: ProofOnly<Layout>,
+) -> Lanes {
+  proved require @method == :follows_frame, are_sums(@tables, @method, sums, layout, from)
+
+  claim are_sums(@tables, @method, result, layout, to)
+
+  moved = @tables.moved(sums, from.x - to.x, from.y - to.y)
+  proof sums_after_move(@tables, sums, moved, layout, from, to)
+  moved
+}
+
+inline fn Trail.save(
+  edit self,
+  depth: Depth,
+  sums: Lanes,
+  framed_at: Depth,
+  layout: ProofOnly<Layout>,
+) {
+  proved require framed_at <= depth, @can_save(sums, framed_at, layout)
+
+  claim @holds(depth, layout)
+  claim every earlier in 0..depth { @states[earlier] == (old @states)[earlier] }
+
   anchored = if @method == :anchored {
     multiply_add(sums, @framings[framed_at].anchors, @tables.size_terms)
   } else {
     sums
   }
 
-  @states[depth] = State { sums, least: @tables.least(anchored), framed_at }
+  least = @tables.least(anchored)
+  proof anchored_sums_are_hashes(self, sums, framed_at, anchored, layout)
+  proof least_is_fingerprint(@tables, least, anchored, layout, @framings[framed_at].frame)
+  @states[depth] = State { sums, least, framed_at }
 }
 
 pub fn Trail.count_toward_keys(edit self) {

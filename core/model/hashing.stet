@@ -80,3 +80,15 @@ pub spec fn is_fingerprint(
       least < hash or (least == hash and Int(chosen) <= Int(turn))
     }
 }
+
+pub proof fn one_fingerprint(
+  a: Fingerprint,
+  b: Fingerprint,
+  basis: Basis,
+  layout: Layout,
+  frame: Frame,
+) {
+  require is_fingerprint(a, basis, layout, frame), is_fingerprint(b, basis, layout, frame)
+
+  claim a == b
+}

@@ -66,6 +66,8 @@ pub spec fn Tables.are_anchors(self, anchors: Lanes, frame: Frame) -> Bool {
 }
 
 pub spec fn Tables.rank(self, anchored: Lanes, lane: Int) -> u64 {
+  opaque
+
   require 0 <= lane < 8
 
   (anchored[lane] << 3) | @orientations[lane]
@@ -231,5 +233,47 @@ proof fn line_key_makes_key(tables: Tables, lane: Int, x: Int, y: Int, kind: Kin
     index_of_position(Int(kind), y, tables.kind_count, tables.height())
     prove tables.line_keys[index][lane] == term(basis, kinds, turn, kind, 0, down)
     term_after_move(basis, kinds, turn, kind, 0, down, right, 0)
+  }
+}
+
+pub proof fn size_terms_are_right(tables: Tables, lane: Int) {
+  require 0 <= lane < tables.rules.turns.size
+
+  claim tables.size_terms[lane]
+    == size_term(tables.rules, tables.width(), tables.height(), tables.rules.turns[lane])
+
+  prove tables.has_right_lane(lane)
+}
+
+pub proof fn least_is_fingerprint(
+  tables: Tables,
+  least: Least,
+  hashes: Lanes,
+  layout: Layout,
+  frame: Frame,
+) {
+  require layout.rules == tables.rules, tables.is_least(least, hashes)
+  require every lane, turn in tables.rules.turns {
+    hashes[lane] == hash_of(tables.basis, layout, frame, turn)
+  }
+
+  claim is_fingerprint(least.fingerprint(), tables.basis, layout, frame)
+
+  turns = tables.rules.turns
+  prove turns.has(:identity)
+  prove every lane in 0..8 {
+    tables.rank(hashes, lane)
+      == if lane < turns.size { hashes[lane] * 8 + Int(turns[lane]) } else { (1 << 64) - 1 }
+  }
+
+  unfold tables.is_least(least, hashes)
+  prove u64(least) <= tables.rank(hashes, 0)
+  prove every lane in 0..turns.size { u64(least) <= tables.rank(hashes, lane) }
+  prove every lane, turn in turns {
+    if u64(least) == tables.rank(hashes, lane) {
+      is_fingerprint(least.fingerprint(), tables.basis, layout, frame)
+    }
+  } by {
+    prove least.fingerprint().orientation == turn and u64(least) >> 3 == hashes[lane]
   }
 }
