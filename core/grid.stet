@@ -5,9 +5,11 @@ import ./history { History, edit_is_undone }
 import ./kinds { Kind, blank }
 import ./model/hashing { is_fingerprint }
 import ./model/layout { Layout, fills_page }
+import ./model/moves { is_same, moves_onto }
 import ./orientation { Orientation, Side }
-import ./pattern { Pattern, find_turn }
+import ./pattern { Pattern, find_turn, is_turned, page_shows_frame, patterns_match_as_frames_do }
 import ./proofs/cells { cell_at_position }
+import ./proofs/matches { Framed, match_is_move, move_is_match }
 import ./rules { Rules, Summary }
 import ./trail { CellChange }
 import ./zobrist { Fingerprint, Frame }
@@ -182,21 +184,65 @@ pub fn Grid.turned(self, turn: Orientation) -> Grid {
 pub fn Grid.transform_to(self, other: Grid) -> Transform? {
   require @rules == other.rules
 
+  claim if result is some(transform) { moves_onto(transform, @layout, other.layout) }
+
   (ours, theirs) = (@fingerprint(), other.fingerprint())
   if ours.value != theirs.value { return none }
 
   likely = ours.orientation.then_undo(theirs.orientation)
-  turn = try find_turn(@rules, @pattern(), other.pattern(), likely)
-  @transform_onto(other.frame(), turn)
+  @transform_by_cells(other.frame(), other.pattern(), likely, proof_only(other.framed()))
 }
 
-internal fn Grid.pattern(self) -> Pattern { Pattern.within(@cells, @width, @frame()) }
+// Compares the cells in this grid's frame with those in another layout's.
+internal inline fn Grid.transform_by_cells(
+  self,
+  frame: Frame,
+  pattern: Pattern,
+  likely: Orientation,
+  other: ProofOnly<Framed>,
+) -> Transform? {
+  proved require other.layout.rules == @rules, other.frame == frame, pattern.shows(other)
+
+  claim if result is some(found) {
+    moves_onto(found, @layout, other.layout)
+  } else {
+    not is_same(@layout, other.layout)
+  }
+
+  ours = @pattern()
+  prove every transform: Transform {
+    if moves_onto(transform, @layout, other.layout) {
+      is_turned(@rules.kinds, ours, pattern, transform.turn)
+    }
+  } by {
+    move_is_match(@framed(), other, transform)
+    patterns_match_as_frames_do(ours, pattern, @framed(), other, transform.turn)
+  }
+
+  turn = try find_turn(@rules, ours, pattern, likely)
+  transform = @transform_onto(frame, turn)
+  proof patterns_match_as_frames_do(ours, pattern, @framed(), other, turn)
+  proof match_is_move(@framed(), other, transform)
+  transform
+}
+
+internal spec fn Grid.framed(self) -> Framed { Framed.of(@layout, @frame()) }
+
+internal fn Grid.pattern(self) -> Pattern {
+  claim result.shows(@framed())
+
+  pattern = Pattern.within(@cells, @width, @frame())
+  proof page_shows_frame(@cells, @framed())
+  pattern
+}
 
 // These are the cells of the last few edits, or maybe of none.
 internal fn Grid.recently_edited_cells(self) -> List<Size> { @history.recent_cells() }
 
 // Adds the shift that puts this grid's frame on the target after a turn.
 internal inline fn Grid.transform_onto(self, target: Frame, turn: Orientation) -> Transform {
+  claim result.turn == turn, @framed().is_shifted_to(target, result)
+
   Frame { x, y, width, height } = @frame()
   if width == 0 or height == 0 { return Transform { turn, right: 0, down: 0 } }
 

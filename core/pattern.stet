@@ -2,6 +2,8 @@
 
 import ./kinds { Kind, Kinds }
 import ./orientation { Orientation }
+import ./proofs/cells { cell_at_position }
+import ./proofs/matches { Framed }
 import ./rules { Rules }
 import ./zobrist { Frame }
 
@@ -94,4 +96,72 @@ spec fn cell_matches(
     } else {
       kinds.has(kind) and found == kinds.turned(kind, turn)
     }
+}
+
+// Whether these are the cells in a layout's frame.
+pub spec fn Pattern.shows(self, framed: Framed) -> Bool {
+  @width == framed.frame.width
+    and @height == framed.frame.height
+    and has_rows(@cells, 0, @stride, framed, @height)
+}
+
+// Whether a list has a frame's first few rows, from `start` on and `stride` apart.
+pub spec fn has_rows(cells: [Kind], start: Int, stride: Int, framed: Framed, count: Int) -> Bool {
+  opaque
+
+  every y in 0..count {
+    every x in 0..framed.frame.width { has_cell(cells, start, stride, framed, x, y) }
+  }
+}
+
+pub spec fn has_cell(
+  cells: [Kind],
+  start: Int,
+  stride: Int,
+  framed: Framed,
+  x: Int,
+  y: Int,
+) -> Bool {
+  opaque
+
+  cells.get(start + y * stride + x) == framed.at(x, y)
+}
+
+pub proof fn page_shows_frame(page: [Kind], framed: Framed) {
+  require page == framed.layout.cells
+
+  claim Pattern.within(page, framed.layout.width, framed.frame).shows(framed)
+
+  pattern = Pattern.within(page, framed.layout.width, framed.frame)
+  prove every y in 0..pattern.height {
+    every x in 0..pattern.width { has_cell(pattern.cells, 0, pattern.stride, framed, x, y) }
+  } by {
+    cell_at_position(framed.layout, framed.frame.x + x, framed.frame.y + y)
+  }
+}
+
+pub proof fn patterns_match_as_frames_do(
+  from: Pattern,
+  to: Pattern,
+  ours: Framed,
+  theirs: Framed,
+  turn: Orientation,
+) {
+  spec kinds = ours.layout.rules.kinds
+
+  require from.shows(ours), to.shows(theirs)
+
+  claim is_turned(kinds, from, to, turn) == ours.matches(theirs, turn)
+
+  if ours.fits(theirs, turn) {
+    prove every y in 0..from.height {
+      every x in 0..from.width {
+        cell_matches(kinds, from, to, turn, x, y) == ours.matches_at(theirs, turn, x, y)
+      }
+    } by {
+      (to_x, to_y) = turn.position(x, y, from.width, from.height)
+      prove has_cell(from.cells, 0, from.stride, ours, x, y)
+      prove has_cell(to.cells, 0, to.stride, theirs, to_x, to_y)
+    }
+  }
 }
