@@ -8,8 +8,9 @@ import ./model/layout { Layout, fills_page }
 import ./model/moves { is_same, moves_onto }
 import ./orientation { Orientation, Side }
 import ./pattern { Pattern, find_turn, is_turned, page_shows_frame, patterns_match_as_frames_do }
-import ./proofs/cells { cell_at_position }
+import ./proofs/cells { cell_at_position, index_of_position }
 import ./proofs/matches { Framed, match_is_move, move_is_match }
+import ./proofs/symmetry { move_keeps_value }
 import ./rules { Rules, Summary }
 import ./trail { CellChange }
 import ./zobrist { Fingerprint, Frame }
@@ -167,16 +168,55 @@ pub fn Grid.frame(self) -> Frame {
 // Returns a turned copy, whose directional cells have turned too, and which has nothing to undo.
 // The rules needn't allow the turn. Use it to draw a layout in its fingerprint's orientation.
 pub fn Grid.turned(self, turn: Orientation) -> Grid {
+  claim result.rules == @rules, (result.width, result.height) == turn.dimensions(@width, @height)
+  claim every y in 0..@height {
+    every x in 0..@width { @is_turned_at(x, y, turn, result.cells) }
+  }
+
   (width, height) = turn.dimensions(@width, @height)
   var cells = List.filled(@cells.size, blank)
   for y in 0..@height {
+    invariant cells.size == @cells.size and every kind in cells { @rules.kinds.has(kind) }
+    invariant every row in 0..y {
+      every x in 0..@width { @is_turned_at(x, row, turn, cells) }
+    }
+
     for x in 0..@width {
+      invariant cells.size == @cells.size and every kind in cells { @rules.kinds.has(kind) }
+      invariant every row in 0..y + 1 {
+        every column in 0..@width {
+          if row < y or column < x { @is_turned_at(column, row, turn, cells) }
+        }
+      }
+
       (to_x, to_y) = turn.position(x, y, @width, @height)
+      spec before = cells
       cells[to_y * width + to_x] = @rules.kinds.turned(@at(x, y), turn)
+      prove every row in 0..y + 1 {
+        every column in 0..@width {
+          if row < y or column <= x { @is_turned_at(column, row, turn, cells) }
+        }
+      } by {
+        other = turn.position(column, row, @width, @height)
+        index_of_position(to_x, to_y, width, height)
+        index_of_position(other.0, other.1, width, height)
+        if row < y or column < x { prove @is_turned_at(column, row, turn, before) }
+      }
     }
   }
 
   Grid.with_cells(@rules, width, height, cells)
+}
+
+// Whether a turned page has this grid's cell (x, y), turned, where it belongs.
+spec fn Grid.is_turned_at(self, x: Int, y: Int, turn: Orientation, cells: [Kind]) -> Bool {
+  opaque
+
+  require @has_cell(x, y)
+
+  (to_x, to_y) = turn.position(x, y, @width, @height)
+  cells.get(to_y * turn.dimensions(@width, @height).0 + to_x)
+    == @rules.kinds.turned(@layout.at(x, y), turn)
 }
 
 // Returns an allowed way to move this layout onto the other, or none if they aren't the same. A
@@ -185,7 +225,9 @@ pub fn Grid.transform_to(self, other: Grid) -> Transform? {
   require @rules == other.rules
 
   claim if result is some(transform) { moves_onto(transform, @layout, other.layout) }
+  claim if result is none { not is_same(@layout, other.layout) }
 
+  proof same_layouts_have_equal_fingerprints(self, other)
   (ours, theirs) = (@fingerprint(), other.fingerprint())
   if ours.value != theirs.value { return none }
 
@@ -250,4 +292,22 @@ internal inline fn Grid.transform_onto(self, target: Frame, turn: Orientation) -
   down = if turn.reverses_y { @height - y - height } else { y }
   (left, top) = turn.dimensions(across, down)
   Transform { turn, right: target.x - left, down: target.y - top }
+}
+
+// Layouts that are related by an allowed rotation, reflection or shift have equal fingerprints.
+pub proof fn same_layouts_have_equal_fingerprints(a: Grid, b: Grid) {
+  claim if is_same(a.layout, b.layout) { a.fingerprint().value == b.fingerprint().value }
+
+  prove every transform: Transform {
+    if moves_onto(transform, a.layout, b.layout) { a.fingerprint().value == b.fingerprint().value }
+  } by {
+    move_keeps_value(
+      a.history.basis(),
+      a.framed(),
+      b.framed(),
+      transform,
+      a.fingerprint(),
+      b.fingerprint(),
+    )
+  }
 }

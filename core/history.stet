@@ -43,6 +43,8 @@ pub spec fn Edit.leads(self, before: Layout, after: Layout) -> Bool {
 // Returns each layout that can be returned to, and last the present one.
 pub spec fn History.layouts(self) -> List<Layout> { @older_layouts + @recent_layouts }
 
+pub spec fn History.basis(self) -> Basis { @trail.basis() }
+
 // Whether the edits lead from each layout to the next, and end at this one.
 pub spec fn History.leads_to(self, layout: Layout) -> Bool {
   opaque
@@ -53,7 +55,7 @@ pub spec fn History.leads_to(self, layout: Layout) -> Bool {
 
   claim if result { layout.has_frame(@frame()) }
   claim if result {
-    is_fingerprint(@fingerprint(), Basis(layout.rules), layout, @frame())
+    @basis() == Basis(layout.rules) and is_fingerprint(@fingerprint(), @basis(), layout, @frame())
   }
 
   @has_recent_edits()

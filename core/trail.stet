@@ -78,6 +78,8 @@ type Framing {
   origin: Cell = 0,
 }
 
+pub spec fn Trail.basis(self) -> Basis { @tables.basis }
+
 // Whether the state at this depth is that of a layout.
 pub spec fn Trail.holds(self, depth: Int, layout: Layout) -> Bool {
   opaque
@@ -85,7 +87,8 @@ pub spec fn Trail.holds(self, depth: Int, layout: Layout) -> Bool {
   claim if result {
     0 <= depth < trail_size
       and layout.has_frame(@frame(depth))
-      and is_fingerprint(@fingerprint(depth), Basis(layout.rules), layout, @frame(depth))
+      and @basis() == Basis(layout.rules)
+      and is_fingerprint(@fingerprint(depth), @basis(), layout, @frame(depth))
   }
 
   state = @states.get(depth) else return false
