@@ -1,10 +1,15 @@
 // A page that many layouts nearly match, so that each can be kept as the few cells that differ.
 
+part proofs/template
+
 import masks
 
+import ./differences { count_differences, differ_at, differences_at }
 import ./grid { Grid, Transform }
 import ./kinds { Kind, blank }
+import ./model/layout { Layout }
 import ./orientation { Orientation }
+import ./proofs/cells { cell_at_position, position_of_cell }
 import ./rules { Rules }
 
 // These are the most that a Change has room for. Other layouts are kept whole.
@@ -14,7 +19,14 @@ const max_kinds = 64
 // A cell of a layout that differs from its template: five bits each for x and y, then the kind.
 pub type Change = distinct u16
 
-fn Change.of(x: Size, y: Size, kind: Kind) -> Change { Change(x + (y << 5) + (Int(kind) << 10)) }
+fn Change.of(x: Size, y: Size, kind: Kind) -> Change {
+  claim if x < max_side and y < max_side {
+    result.x() == x and result.y() == y and result.kind() == kind
+  }
+
+  Change(x + (y << 5) + (Int(kind) << 10))
+}
+
 pub inline fn Change.x(self) -> Size { Int(self) & 31 }
 pub inline fn Change.y(self) -> Size { (Int(self) >> 5) & 31 }
 pub inline fn Change.kind(self) -> Kind { Kind(Int(self) >> 10) }
@@ -29,6 +41,50 @@ pub type Group = [Change; group_size]
 // The cells in which a layout differs from a template. Any room that's left in the last group holds
 // cells of the layout too, which aren't counted, so that every group takes the same steps to check.
 pub data Changes { groups: [Group; 6], count: Count }
+
+spec fn Change.cell(self, layout: Layout) -> Int {
+  opaque
+
+  @y() * layout.width + @x()
+}
+
+spec fn Change.is_in(self, layout: Layout) -> Bool {
+  opaque
+
+  layout.has_cell(@x(), @y()) and layout.at(@x(), @y()) == @kind()
+}
+
+spec fn numbered_change(groups: [Group], number: Int) -> Change {
+  require 0 <= number < groups.size * group_size
+
+  groups[number / group_size][number % group_size]
+}
+
+// Whether each change is a cell of the layout, and those that are counted are, in order, just the
+// cells before `end` in which it differs from the page.
+spec fn lists_changes(groups: [Group], count: Int, page: [Kind], layout: Layout, end: Int) -> Bool {
+  0 <= count <= groups.size * group_size
+    and (every group in groups {
+      every change in group { change.is_in(layout) }
+    })
+    and (every number in 0..count {
+      cell = numbered_change(groups, number).cell(layout)
+      cell < end
+        and differ_at(page, layout.cells, cell)
+        and every earlier in 0..number { numbered_change(groups, earlier).cell(layout) < cell }
+    })
+    and every cell in 0..end {
+      if differ_at(page, layout.cells, cell) {
+        any number in 0..count { numbered_change(groups, number).cell(layout) == cell }
+      }
+    }
+}
+
+pub spec fn are_changes(groups: [Group], count: Int, page: [Kind], layout: Layout) -> Bool {
+  opaque
+
+  page.size == layout.cells.size and lists_changes(groups, count, page, layout, page.size)
+}
 
 pub type Template {
   // For each allowed turn, this has the page that the turn takes to the template.
@@ -93,21 +149,62 @@ inline fn Form.fits(self, grid: Grid) -> Bool {
 pub simd fn changes_from(cells: [Kind], grid: Grid) -> Changes? {
   require cells.size == grid.cells.size
 
-  var groups = [[Change.of(0, 0, grid.cells[0]); group_size]; 6], count = 0
-  for at in 0..cells.size by 64 {
+  claim if can_have_template(grid) and result is some(changes) {
+    are_changes(changes.groups, changes.count, cells, grid.layout)
+  }
+
+  var groups = [[change_at(grid, 0); group_size]; 6], count = 0
+  for block in 0..cells.size.ceil_div(64) {
+    invariant if can_have_template(grid) {
+      lists_changes(groups, count, cells, grid.layout, block * 64)
+    }
+
+    at = block * 64
     var mask = differences_at(cells, grid.cells, at)
+    spec var end = at
     while mask != 0 {
+      invariant at <= end <= at + 64
+      invariant every bit in 0..64 {
+        has_bit(mask, bit) == (at + bit >= end and differ_at(cells, grid.cells, at + bit))
+      }
+
+      invariant if can_have_template(grid) { lists_changes(groups, count, cells, grid.layout, end) }
+
       if count == max_changes { return none }
-      cell = u32(at + masks.first_set_bit(mask))
-      change = Change.of(cell % u32(grid.width), cell / u32(grid.width), grid.cells[cell])
+      cell = at + masks.first_set_bit(mask)
+      change = change_at(grid, u32(cell))
+      spec before = groups
       if count % group_size == 0 { groups[count / group_size] = [change; group_size] }
       groups[count / group_size][count % group_size] = change
+      prove every skipped in end..cell { not differ_at(cells, grid.cells, skipped) } by {
+        prove not has_bit(mask, skipped - at)
+      }
+
+      proof if can_have_template(grid) {
+        change_is_listed(groups, before, count, cells, grid.layout, end, change)
+      }
+
       count += 1
       mask = masks.clear_first_set_bit(mask)
+      spec end = cell + 1
+    }
+
+    prove every skipped in end..at + 64 { not differ_at(cells, grid.cells, skipped) } by {
+      prove not has_bit(mask, skipped - at)
     }
   }
 
   Changes { groups, count }
+}
+
+inline fn change_at(grid: Grid, cell: u32) -> Change {
+  claim if can_have_template(grid) {
+    result.is_in(grid.layout) and result.cell(grid.layout) == cell
+  }
+
+  kind = grid.cells[cell]
+  proof position_of_cell(grid.layout, cell)
+  Change.of(cell % u32(grid.width), cell / u32(grid.width), kind)
 }
 
 // Returns the cells of the layout that has these changes.
@@ -169,35 +266,4 @@ pub inline fn Template.confirms(
   (ours, theirs) = (grid.cells[max(slide, 0)..], form.cells[max(-slide, 0)..])
   overlap = min(ours.size, theirs.size)
   count_differences(ours[..overlap], theirs[..overlap]) == count
-}
-
-inline fn count_differences(a: [Kind], b: [Kind]) -> Int {
-  require a.size == b.size
-
-  var count = 0, at: Size = 0
-  while at + 64 < a.size {
-    count += masks.bitmask_x64(cell => a[at + cell] != b[at + cell]).count_ones()
-    at += 64
-  }
-
-  count + differences_at(a, b, at).count_ones()
-}
-
-// Returns a bit for each of the next 64 cells, or as many as are left, which is set if they differ.
-inline fn differences_at(a: [Kind], b: [Kind], at: Size) -> u64 {
-  require at < a.size, a.size == b.size
-
-  if a.size < 64 { return few_differences(a, b) }
-
-  // The last block starts early, so that it can be read whole.
-  start = min(at, a.size - 64)
-  masks.bitmask_x64(cell => a[start + cell] != b[start + cell]) >> (at - start)
-}
-
-fn few_differences(a: [Kind], b: [Kind]) -> u64 {
-  require a.size == b.size, a.size < 64
-
-  var mask: u64 = 0
-  for cell, kind in a { mask |= u64(kind != b[cell]) << cell }
-  mask
 }
