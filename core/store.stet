@@ -82,7 +82,7 @@ fn holding(position: Size) -> Group {
   group
 }
 
-pub fn Store.new(rules: Rules) -> Store { Store { unturned: unturned_kinds(rules) } }
+pub fn Store.new(rules: Rules) -> Store { Store { unturned: unturned_kinds(rules.kinds) } }
 
 inline fn Store.entry(self, id: Size) -> read Entry { @runs[id / run_size].entries[id % run_size] }
 

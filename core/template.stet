@@ -4,13 +4,18 @@ part proofs/template
 
 import masks
 
-import ./differences { count_differences, differ_at, differences_at }
+import ./differences {
+  are_differences, count_differences, differ_at, differences_are_all_known, differences_at,
+  other_differences,
+}
 import ./grid { Grid, Transform }
-import ./kinds { Kind, blank }
+import ./kinds { Kind, Kinds, blank, kinds_combine }
+import ./model/hashing { Point }
 import ./model/layout { Layout }
+import ./model/moves { landing, moves_onto }
 import ./orientation { Orientation }
-import ./proofs/cells { cell_at_position, position_of_cell }
-import ./rules { Rules }
+import ./proofs/cells { cell_at_position, index_of_position, position_of_cell }
+import ./proofs/matches { Framed, match_is_move }
 
 // These are the most that a Change has room for. Other layouts are kept whole.
 const max_side = 32
@@ -89,7 +94,16 @@ pub spec fn are_changes(groups: [Group], count: Int, page: [Kind], layout: Layou
 pub type Template {
   // For each allowed turn, this has the page that the turn takes to the template.
   forms: [Form; 8],
+  pub readonly page: ProofOnly<Layout>,
 }
+  claim every turn: Orientation {
+    form = @forms[Int(turn)]
+    if @page.rules.turns.has(turn) {
+      form.is_turned(@page, turn.inverse())
+    } else {
+      form.width == 0
+    }
+  }
 
 type Form {
   cells: List<Kind> = [],
@@ -107,13 +121,33 @@ pub fn can_have_template(grid: Grid) -> Bool {
 // Makes a template of these cells, which fill a page of the same size as the grid.
 pub fn Template.new(grid: Grid, cells: [Kind]) -> Template {
   require can_have_template(grid), cells.size == grid.cells.size
+  require cells.all(kind => grid.rules.kinds.has(kind))
 
+  claim result.page.rules == grid.rules
+
+  spec page = Layout.of(grid.rules, grid.width, grid.height, cells)
   var forms = [Form {}; 8]
-  for turn in grid.rules.turns { forms[Int(turn)] = Form(grid, cells, turn.inverse()) }
-  Template { forms }
+  for done, turn in grid.rules.turns {
+    invariant every other: Orientation {
+      form = forms[Int(other)]
+      if grid.rules.turns[..done].has(other) {
+        form.is_turned(page, other.inverse())
+      } else {
+        form.width == 0
+      }
+    }
+
+    forms[Int(turn)] = Form(grid, cells, turn.inverse(), proof_only(page))
+  }
+
+  Template { forms, page: proof_only(page) }
 }
 
-fn Form.new(grid: Grid, cells: [Kind], turn: Orientation) -> Form {
+fn Form.new(grid: Grid, cells: [Kind], turn: Orientation, page: ProofOnly<Layout>) -> Form {
+  proved require page.is_on_page(grid.rules, grid.width, grid.height), page.cells == cells
+
+  claim result.is_turned(page, turn)
+
   (width, _) = turn.dimensions(grid.width, grid.height)
   (left, top) = turn.position(0, 0, grid.width, grid.height)
   (across, down) = turn.dimensions(1, width)
@@ -125,9 +159,17 @@ fn Form.new(grid: Grid, cells: [Kind], turn: Orientation) -> Form {
     down: i8(if turn.reverses_y { -down } else { down }),
   }
 
+  prove form.has_shape(page, turn)
   for y in 0..grid.height {
+    invariant form.has_shape(page, turn) and form.has_cells_before(0, y, page, turn)
+
     for x, kind in cells.chunk(y, grid.width) {
+      invariant form.has_shape(page, turn) and form.has_cells_before(x, y, page, turn)
+
+      spec before = form
       form.cells[form.origin + form.distance(x, y)] = grid.rules.kinds.turned(kind, turn)
+      proof cell_at_position(page, x, y)
+      proof cell_is_turned(form, before, page, turn, x, y)
     }
   }
 
@@ -136,10 +178,32 @@ fn Form.new(grid: Grid, cells: [Kind], turn: Orientation) -> Form {
 
 inline fn Form.distance(self, x: Int, y: Int) -> Int { x * @across + y * @down }
 
-pub fn Template.width(self) -> Size { @forms[0].width }
-pub fn Template.cells(self) -> [Kind] { @forms[0].cells }
+pub fn Template.width(self) -> Size {
+  claim result == @page.width
 
-pub fn Template.fits(self, grid: Grid) -> Bool { @forms[0].fits(grid) }
+  proof first_form_is_page(self)
+  @forms[0].width
+}
+
+pub fn Template.cells(self) -> [Kind] {
+  claim result == @page.cells
+
+  proof first_form_is_page(self)
+  @forms[0].cells
+}
+
+pub fn Template.fits(self, grid: Grid) -> Bool {
+  claim if result { @page.width == grid.width and @page.height == grid.height }
+
+  proof first_form_is_page(self)
+  @forms[0].fits(grid)
+}
+
+// Whether a layout is this template with these changes.
+pub spec fn Template.describes(self, layout: Layout, groups: [Group], count: Int) -> Bool {
+  layout.is_on_page(@page.rules, @page.width, @page.height)
+    and are_changes(groups, count, @page.cells, layout)
+}
 
 inline fn Form.fits(self, grid: Grid) -> Bool {
   @width == grid.width and @cells.size == grid.cells.size
@@ -209,9 +273,26 @@ inline fn change_at(grid: Grid, cell: u32) -> Change {
 
 // Returns the cells of the layout that has these changes.
 pub fn Template.changed(self, groups: [Group]) -> List<Kind> {
+  claim every layout: Layout {
+    every count in 0..=max_changes {
+      if @describes(layout, groups, count) { result == layout.cells }
+    }
+  }
+
   var cells = copy @cells()
-  for group in groups {
-    for change in group { cells[change.y() * @width() + change.x()] = change.kind() }
+  for number in 0..groups.size * group_size {
+    invariant has_changes(cells, @page, groups, number)
+
+    change = groups[number / group_size][number % group_size]
+    cells[change.y() * @width() + change.x()] = change.kind()
+  }
+
+  prove every layout: Layout {
+    every count in 0..=max_changes {
+      if @describes(layout, groups, count) { cells == layout.cells }
+    }
+  } by {
+    changes_rebuild_layout(self, cells, groups, count, layout)
   }
 
   cells
@@ -220,12 +301,27 @@ pub fn Template.changed(self, groups: [Group]) -> List<Kind> {
 // What each kind was before a turn.
 pub type Unturned = [Kind; max_kinds]
 
-pub fn unturned_kinds(rules: Rules) -> [Unturned; 8] {
+pub spec fn is_unturned(unturned: Unturned, kinds: Kinds, turn: Orientation) -> Bool {
+  opaque
+
+  every kind in 0..min(max_kinds, kinds.count()) {
+    unturned[kind] == kinds.turned(Kind(kind), turn.inverse())
+  }
+}
+
+pub fn unturned_kinds(kinds: Kinds) -> [Unturned; 8] {
+  claim every number, turn in Orientation.all { is_unturned(result[number], kinds, turn) }
+
   var out = [[blank; max_kinds]; 8]
-  for turn in rules.turns {
-    for kind in 0..min(max_kinds, rules.kinds.count()) {
-      out[Int(turn)][kind] = rules.kinds.turned(Kind(kind), turn.inverse())
+  for number, turn in Orientation.all {
+    invariant every done in 0..number { is_unturned(out[done], kinds, Orientation.all[done]) }
+
+    var unturned = [blank; max_kinds]
+    for kind in 0..min(max_kinds, kinds.count()) {
+      unturned[kind] = kinds.turned(Kind(kind), turn.inverse())
     }
+
+    out[number] = unturned
   }
 
   out
@@ -248,14 +344,27 @@ pub inline fn Template.confirms(
 ) -> Bool {
   require -max_side <= transform.right <= max_side, -max_side <= transform.down <= max_side
 
+  claim every stored: Framed {
+    if result and @can_confirm(grid, transform, groups, count, unturned, stored) {
+      moves_onto(transform, grid.layout, stored.layout)
+    }
+  }
+
   form = @forms[Int(transform.turn)]
   if not form.fits(grid) { return false }
 
   slide = -form.distance(transform.right, transform.down)
   origin = form.origin + slide
-  for group in groups {
+  for done, group in groups {
+    invariant every earlier in groups[..done] {
+      every change in earlier { form.finds(change, grid.cells, slide, unturned) }
+    }
+
     var wrong: u8 = 0
-    for change in group {
+    for checked, change in group {
+      invariant wrong != 0
+        or every earlier in 0..checked { form.finds(group[earlier], grid.cells, slide, unturned) }
+
       found = grid.cells.get(origin + form.distance(change.x(), change.y())) else return false
       wrong |= u8(found) ^ u8(unturned[Int(change.kind())])
     }
@@ -265,5 +374,33 @@ pub inline fn Template.confirms(
 
   (ours, theirs) = (grid.cells[max(slide, 0)..], form.cells[max(-slide, 0)..])
   overlap = min(ours.size, theirs.size)
-  count_differences(ours[..overlap], theirs[..overlap]) == count
+  if count_differences(ours[..overlap], theirs[..overlap]) != count { return false }
+
+  prove form.is_slid_with_changes(grid.cells, slide, groups, count, unturned)
+  prove every stored: Framed {
+    if @can_confirm(grid, transform, groups, count, unturned, stored) {
+      moves_onto(transform, grid.layout, stored.layout)
+    }
+  } by {
+    slid_form_is_move(self, grid.framed(), transform, groups, count, unturned, stored)
+  }
+
+  true
+}
+
+// What `confirms` relies on.
+pub spec fn Template.can_confirm(
+  self,
+  grid: Grid,
+  transform: Transform,
+  groups: [Group],
+  count: Int,
+  unturned: Unturned,
+  stored: Framed,
+) -> Bool {
+  grid.rules == @page.rules
+    and @describes(stored.layout, groups, count)
+    and is_unturned(unturned, grid.rules.kinds, transform.turn)
+    and grid.framed().fits(stored, transform.turn)
+    and grid.framed().is_shifted_to(stored.frame, transform)
 }

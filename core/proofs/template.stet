@@ -28,3 +28,401 @@ proof fn change_is_listed(
 
   claim lists_changes(groups, count + 1, page, layout, cell + 1)
 }
+
+spec fn Form.cell_for(self, x: Int, y: Int) -> Int { strided(@origin, @across, @down, x, y) }
+
+spec fn strided(origin: Int, across: Int, down: Int, x: Int, y: Int) -> Int {
+  opaque
+
+  origin + x * across + y * down
+}
+
+spec fn Form.has_shape(self, page: Layout, turn: Orientation) -> Bool {
+  @cells.size == page.cells.size
+    and @width == turn.dimensions(page.width, page.height).0
+    and are_strides(@origin, @across, @down, page, turn)
+}
+
+spec fn are_strides(origin: Int, across: Int, down: Int, page: Layout, turn: Orientation) -> Bool {
+  opaque
+
+  (width, _) = turn.dimensions(page.width, page.height)
+  (left, top) = turn.position(0, 0, page.width, page.height)
+  origin == top * width + left
+    and across == turn.step(1, 0).1 * width + turn.step(1, 0).0
+    and down == turn.step(0, 1).1 * width + turn.step(0, 1).0
+}
+
+spec fn Form.has_cells_before(
+  self,
+  end_x: Int,
+  end_y: Int,
+  page: Layout,
+  turn: Orientation,
+) -> Bool {
+  every y in 0..page.height {
+    every x in 0..page.width {
+      if y < end_y or (y == end_y and x < end_x) {
+        @cells.get(@cell_for(x, y)) == page.rules.kinds.turned(page.at(x, y), turn)
+      }
+    }
+  }
+}
+
+spec fn Form.is_turned(self, page: Layout, turn: Orientation) -> Bool {
+  opaque
+
+  claim if result { @has_shape(page, turn) }
+
+  @has_shape(page, turn) and @has_cells_before(0, page.height, page, turn)
+}
+
+proof fn cell_for_position(form: Form, page: Layout, turn: Orientation, x: Int, y: Int) {
+  spec target = turn.position(x, y, page.width, page.height)
+  spec cell = form.cell_for(x, y)
+
+  require form.has_shape(page, turn), page.has_cell(x, y)
+
+  claim cell == target.1 * form.width + target.0, 0 <= cell < form.cells.size
+  claim (cell % form.width, cell / form.width) == target
+
+  (width, height) = turn.dimensions(page.width, page.height)
+  prove cell == target.1 * form.width + target.0 by { cases turn }
+  prove page.cells.size == width * height
+  index_of_position(target.0, target.1, width, height)
+}
+
+proof fn cell_is_turned(form: Form, before: Form, page: Layout, turn: Orientation, x: Int, y: Int) {
+  require before.has_shape(page, turn),
+    before.has_cells_before(x, y, page, turn),
+    page.has_cell(x, y)
+  require (form.origin, form.across, form.down) == (before.origin, before.across, before.down)
+  require 0 <= before.cell_for(x, y) < before.cells.size
+  require form.cells == before.cells.with_item_at(
+    before.cell_for(x, y),
+    page.rules.kinds.turned(page.at(x, y), turn),
+  )
+
+  claim form.has_cells_before(x + 1, y, page, turn)
+
+  cell_for_position(before, page, turn, x, y)
+  prove every row in 0..page.height {
+    every column in 0..page.width {
+      before.cell_for(column, row) != before.cell_for(x, y) or (column, row) == (x, y)
+    }
+  } by {
+    cell_for_position(before, page, turn, column, row)
+  }
+}
+
+proof fn first_form_is_page(template: Template) {
+  claim template.forms[0].width == template.page.width,
+    template.forms[0].cells == template.page.cells
+
+  (form, page) = (template.forms[Int(Orientation.identity)], template.page)
+  prove page.rules.turns.has(:identity)
+  prove form.is_turned(page, :identity)
+  prove every cell in 0..page.cells.size { form.cells[cell] == page.cells[cell] } by {
+    position_of_cell(page, cell)
+    cell_for_position(form, page, :identity, cell % page.width, cell / page.width)
+  }
+}
+
+// Whether each cell has a kind that one of the first few changes gives it, or else the page's.
+spec fn has_changes(cells: [Kind], page: Layout, groups: [Group], count: Int) -> Bool {
+  cells.size == page.cells.size
+    and count <= groups.size * group_size
+    and every cell, kind in cells {
+      (any number in 0..count {
+        numbered_change(groups, number).cell(page) == cell
+          and numbered_change(groups, number).kind() == kind
+      })
+        or (kind == page.cells[cell]
+          and every number in 0..count { numbered_change(groups, number).cell(page) != cell })
+    }
+}
+
+proof fn changes_rebuild_layout(
+  template: Template,
+  cells: [Kind],
+  groups: [Group],
+  count: Int,
+  layout: Layout,
+) {
+  require template.describes(layout, groups, count),
+    has_changes(cells, template.page, groups, groups.size * group_size)
+
+  claim cells == layout.cells
+
+  unfold are_changes(groups, count, template.page.cells, layout)
+  prove every number in 0..groups.size * group_size {
+    change = numbered_change(groups, number)
+    change.cell(template.page) == change.cell(layout)
+      and layout.cells.get(change.cell(layout)) == change.kind()
+  } by {
+    prove numbered_change(groups, number).is_in(layout)
+    cell_at_position(
+      layout,
+      numbered_change(groups, number).x(),
+      numbered_change(groups, number).y(),
+    )
+  }
+
+  prove every cell, kind in cells { kind == layout.cells[cell] }
+}
+
+spec fn Form.finds(self, change: Change, cells: [Kind], slide: Int, unturned: Unturned) -> Bool {
+  opaque
+
+  cells.get(@cell_for(change.x(), change.y()) + slide) == unturned[Int(change.kind())]
+}
+
+// Returns the cells that still overlap another page's, once that has slid along by this many.
+spec fn overlap_of(cells: [Kind], slide: Int) -> [Kind] {
+  require -cells.size <= slide <= cells.size
+
+  cells[max(slide, 0)..cells.size + min(slide, 0)]
+}
+
+// What `confirms` tests.
+spec fn Form.is_slid_with_changes(
+  self,
+  cells: [Kind],
+  slide: Int,
+  groups: [Group],
+  count: Int,
+  unturned: Unturned,
+) -> Bool {
+  opaque
+
+  claim if result {
+    cells.size == @cells.size and -cells.size <= slide <= cells.size
+  }
+
+  cells.size == @cells.size
+    and -cells.size <= slide <= cells.size
+    and (every group in groups {
+      every change in group { @finds(change, cells, slide, unturned) }
+    })
+    and other_differences(
+      overlap_of(cells, slide),
+      overlap_of(@cells, -slide),
+      overlap_of(cells, slide).size,
+      [],
+    ) == count
+}
+
+// The changes account for all of the differences, so every cell in the overlap is the layout's.
+proof fn slid_form_has_cell(
+  form: Form,
+  page: Layout,
+  turn: Orientation,
+  cells: [Kind],
+  slide: Int,
+  groups: [Group],
+  count: Int,
+  unturned: Unturned,
+  layout: Layout,
+  x: Int,
+  y: Int,
+) {
+  require form.is_turned(page, turn.inverse()), is_unturned(unturned, page.rules.kinds, turn)
+  require layout.is_on_page(page.rules, page.width, page.height),
+    are_changes(groups, count, page.cells, layout)
+  require form.is_slid_with_changes(cells, slide, groups, count, unturned)
+  require page.has_cell(x, y), 0 <= form.cell_for(x, y) + slide < cells.size
+
+  claim cells[form.cell_for(x, y) + slide]
+    == page.rules.kinds.turned(layout.at(x, y), turn.inverse())
+
+  (kinds, back, skipped) = (page.rules.kinds, turn.inverse(), max(-slide, 0))
+  (ours, theirs) = (overlap_of(cells, slide), overlap_of(form.cells, -slide))
+  prove 0 <= count <= groups.size * group_size
+  known = changed_cells(form, groups, count, skipped)
+  prove every number in 0..count {
+    change = numbered_change(groups, number)
+    differ_at(ours, theirs, known[number])
+      and ours[known[number]] == kinds.turned(layout.at(change.x(), change.y()), back)
+  } by {
+    change = numbered_change(groups, number)
+    counted_change_differs(groups, count, page, layout, number)
+    form_has_cell(form, page, back, change.x(), change.y())
+    prove form.finds(change, cells, slide, unturned)
+    prove unturned[Int(change.kind())] == kinds.turned(change.kind(), back)
+    kinds_combine(kinds, change.kind(), back, turn)
+    kinds_combine(kinds, page.at(change.x(), change.y()), back, turn)
+  }
+
+  prove every number in 0..count {
+    every earlier in 0..number { known[earlier] != known[number] }
+  } by {
+    (first, second) = (numbered_change(groups, earlier), numbered_change(groups, number))
+    counted_change_differs(groups, count, page, layout, earlier)
+    counted_change_differs(groups, count, page, layout, number)
+    prove first.cell(layout) < second.cell(layout)
+    cell_for_position(form, page, back, first.x(), first.y())
+    cell_for_position(form, page, back, second.x(), second.y())
+  }
+
+  form_has_cell(form, page, back, x, y)
+  cell_for_position(form, page, back, x, y)
+  prove every number in 0..count {
+    change = numbered_change(groups, number)
+    (known[number] == form.cell_for(x, y) - skipped) == (change.x() == x and change.y() == y)
+  } by {
+    counted_change_differs(groups, count, page, layout, number)
+    cell_for_position(
+      form,
+      page,
+      back,
+      numbered_change(groups, number).x(),
+      numbered_change(groups, number).y(),
+    )
+  }
+
+  prove are_differences(ours, theirs, known)
+  differences_are_all_known(ours, theirs, known, form.cell_for(x, y) - skipped)
+  if not known.has(form.cell_for(x, y) - skipped) {
+    prove every number in 0..count { known[number] != form.cell_for(x, y) - skipped }
+    unlisted_cell_is_unchanged(groups, count, page, layout, x, y)
+  }
+}
+
+spec fn changed_cells(form: Form, groups: [Group], count: Int, skipped: Int) -> List<Int> {
+  opaque
+
+  require 0 <= count <= groups.size * group_size
+
+  claim result.size == count
+  claim every number in 0..count {
+    change = numbered_change(groups, number)
+    result[number] == form.cell_for(change.x(), change.y()) - skipped
+  }
+
+  if count == 0 { return [] }
+  last = numbered_change(groups, count - 1)
+  changed_cells(form, groups, count - 1, skipped) + [form.cell_for(last.x(), last.y()) - skipped]
+}
+
+proof fn form_has_cell(form: Form, page: Layout, turn: Orientation, x: Int, y: Int) {
+  require form.is_turned(page, turn), page.has_cell(x, y)
+
+  claim form.cells.get(form.cell_for(x, y)) == page.rules.kinds.turned(page.at(x, y), turn)
+}
+
+proof fn counted_change_differs(
+  groups: [Group],
+  count: Int,
+  page: Layout,
+  layout: Layout,
+  number: Int,
+) {
+  spec change = numbered_change(groups, number)
+
+  require layout.is_on_page(page.rules, page.width, page.height),
+    are_changes(groups, count, page.cells, layout)
+  require 0 <= number < count <= groups.size * group_size
+
+  claim page.has_cell(change.x(), change.y())
+  claim layout.at(change.x(), change.y()) == change.kind(),
+    page.at(change.x(), change.y()) != change.kind()
+
+  unfold are_changes(groups, count, page.cells, layout)
+  prove change.is_in(layout) and differ_at(page.cells, layout.cells, change.cell(layout))
+  cell_at_position(layout, change.x(), change.y())
+  cell_at_position(page, change.x(), change.y())
+}
+
+proof fn unlisted_cell_is_unchanged(
+  groups: [Group],
+  count: Int,
+  page: Layout,
+  layout: Layout,
+  x: Int,
+  y: Int,
+) {
+  require layout.is_on_page(page.rules, page.width, page.height),
+    are_changes(groups, count, page.cells, layout)
+  require count <= groups.size * group_size, page.has_cell(x, y)
+  require every number in 0..count {
+    numbered_change(groups, number).x() != x or numbered_change(groups, number).y() != y
+  }
+
+  claim layout.at(x, y) == page.at(x, y)
+
+  cell_at_position(layout, x, y)
+  cell_at_position(page, x, y)
+  prove every number in 0..count {
+    numbered_change(groups, number).cell(layout) != y * layout.width + x
+  } by {
+    counted_change_differs(groups, count, page, layout, number)
+    cell_at_position(
+      layout,
+      numbered_change(groups, number).x(),
+      numbered_change(groups, number).y(),
+    )
+  }
+
+  prove not differ_at(page.cells, layout.cells, y * layout.width + x)
+}
+
+proof fn slid_form_is_move(
+  template: Template,
+  grid: Framed,
+  transform: Transform,
+  groups: [Group],
+  count: Int,
+  unturned: Unturned,
+  stored: Framed,
+) {
+  spec turn = transform.turn
+  spec form = template.forms[Int(turn)]
+  spec slide = -(transform.right * form.across + transform.down * form.down)
+
+  require grid.layout.rules == template.page.rules, template.describes(stored.layout, groups, count)
+  require is_unturned(unturned, template.page.rules.kinds, turn), form.width == grid.layout.width
+  require grid.fits(stored, turn), grid.is_shifted_to(stored.frame, transform)
+  require form.is_slid_with_changes(grid.layout.cells, slide, groups, count, unturned)
+
+  claim moves_onto(transform, grid.layout, stored.layout)
+
+  (page, back, layout) = (template.page, turn.inverse(), grid.layout)
+  prove page.rules.turns.has(turn) and form.is_turned(page, back)
+  prove back.dimensions(page.width, page.height) == (layout.width, layout.height)
+  prove every y in 0..grid.frame.height {
+    every x in 0..grid.frame.width { grid.matches_at(stored, turn, x, y) }
+  } by {
+    cell = Point { x: grid.frame.x + x, y: grid.frame.y + y }
+    target = landing(transform, layout, cell)
+    prove page.has_cell(target.x, target.y)
+    slide_undoes_shift(form, page, layout, transform, cell)
+    cell_at_position(layout, cell.x, cell.y)
+    slid_form_has_cell(
+      form, page, turn, layout.cells, slide, groups, count, unturned, stored.layout, target.x,
+      target.y,
+    )
+    kinds_combine(page.rules.kinds, stored.layout.at(target.x, target.y), back, turn)
+  }
+
+  match_is_move(grid, stored, transform)
+}
+
+proof fn slide_undoes_shift(
+  form: Form,
+  page: Layout,
+  layout: Layout,
+  transform: Transform,
+  cell: Point,
+) {
+  spec target = landing(transform, layout, cell)
+
+  require form.has_shape(page, transform.turn.inverse())
+  require transform.turn.inverse().dimensions(page.width, page.height)
+    == (layout.width, layout.height)
+
+  claim form.cell_for(target.x, target.y)
+        - (transform.right * form.across + transform.down * form.down)
+      == cell.y * layout.width + cell.x by {
+    cases transform.turn
+  }
+}
