@@ -2,9 +2,11 @@
 
 import ./grid { Grid, Transform }
 import ./index { Index }
+import ./model/layout { Layout }
+import ./model/moves { moves_onto }
 import ./neighbors { Neighbors }
 import ./orientation { Orientation }
-import ./rules { Rules, Summary }
+import ./rules { Rules, Summary, summary_decides_rules }
 import ./store { Store, check_of }
 import ./zobrist { Fingerprint }
 
@@ -17,6 +19,10 @@ pub type Seen {
   neighbors: Neighbors = Neighbors(),
   store: Store,
 }
+  claim @summary == Summary(@rules), @store.is_valid(@rules)
+
+// Returns each id's layout, as it was when it was added.
+internal spec fn Seen.layouts(self) -> List<Layout> { @store.grids.map(grid => grid.layout) }
 
 // Ids count from 0, in the order that layouts were added. The transform moves the grid that was
 // looked up onto the layout with this id, as it was when it was added.
@@ -26,16 +32,23 @@ pub data Match { id: Size, transform: Transform }
 pub type Sighting = new(Size) | duplicate(Match)
 
 pub fn Seen.new(take rules: Rules) -> Seen {
+  claim result.layouts().is_empty()
+
   Seen { summary: Summary(rules), store: Store(rules), rules }
 }
 
-pub fn Seen.count(self) -> Size { @store.count }
+pub fn Seen.count(self) -> Size {
+  claim result == @layouts().size
+
+  @store.count
+}
 
 // Looks for a layout that's the same as the grid's.
 pub simd fn Seen.find(self, grid: Grid) -> Match? {
   require @has_rules_of(grid)
 
-  tested claim if result is some(found) { @is_confirmed(grid, found) }
+  claim terminates
+  claim if result is some(found) { @is_confirmed(grid, found) }
 
   @find_under(grid.fingerprint(), grid)
 }
@@ -44,13 +57,23 @@ pub simd fn Seen.find(self, grid: Grid) -> Match? {
 pub simd fn Seen.add(edit self, grid: Grid) -> ignorable Sighting {
   require @has_rules_of(grid)
 
-  tested claim if result is :duplicate(found) { (old self).is_confirmed(grid, found) }
+  claim terminates
+  claim if result is :duplicate(found) {
+    @is_confirmed(grid, found) and @layouts() == (old self).layouts()
+  }
+
+  claim if result is :new(id) {
+    id == (old self).count() and @layouts() == (old self).layouts() + [grid.layout]
+  }
 
   @add_under(grid.fingerprint(), grid)
 }
 
 // This is `grid.rules == @rules`, but usually without comparing any lists.
 inline fn Seen.has_rules_of(self, grid: Grid) -> Bool {
+  claim result == (grid.rules == @rules)
+
+  proof summary_decides_rules(@rules, grid.rules)
   @summary.proves_equal(grid.summary) or grid.rules == @rules
 }
 
@@ -64,6 +87,16 @@ inline fn Seen.add_under(edit self, fingerprint: Fingerprint, grid: Grid) -> Sig
 }
 
 simd fn Seen.add_unguessed(edit self, fingerprint: Fingerprint, grid: Grid) -> Sighting {
+  proved require grid.rules == @rules
+
+  claim if result is :duplicate(found) {
+    @is_confirmed(grid, found) and @layouts() == (old self).layouts()
+  }
+
+  claim if result is :new(id) {
+    id == (old self).count() and @layouts() == (old self).layouts() + [grid.layout]
+  }
+
   if @find_in_index(fingerprint, grid) is some(found) {
     @neighbors.note_found(found.id, @store)
     return :duplicate(found)
@@ -88,6 +121,7 @@ inline fn Seen.match_with(self, id: Size, fingerprint: Fingerprint, grid: Grid) 
   Match { id, transform: try @store.transform_to(id, grid, fingerprint) }
 }
 
+// Whether the match's transform moves the grid's layout onto the one that was added under its id.
 spec fn Seen.is_confirmed(self, grid: Grid, found: Match) -> Bool {
-  @store.is_confirmed(found.id, grid, found.transform.turn)
+  @layouts().get(found.id) is some(layout) and moves_onto(found.transform, grid.layout, layout)
 }

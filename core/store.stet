@@ -3,14 +3,18 @@
 // A search's layouts mostly differ from its start in a few cells. So the store makes a template of
 // that start, and keeps just those cells. Which templates it makes affects only time and space.
 
+part proofs/store
+
 import ./grid { Grid, Transform }
 import ./kinds { Kind }
+import ./model/moves { is_same, moves_onto }
 import ./orientation { Orientation }
-import ./pattern { Pattern, find_turn, is_turned }
+import ./pattern { Pattern, has_cell, has_rows, page_shows_frame }
+import ./proofs/matches { Framed }
 import ./rules { Rules }
 import ./template {
-  Change, Changes, Group, Template, Unturned, can_have_template, changes_from, group_size,
-  unturned_kinds,
+  Change, Changes, Group, Template, Unturned, can_have_template, changes_from, first_groups_suffice,
+  group_size, is_unturned, unturned_kinds,
 }
 import ./zobrist { Fingerprint, Frame }
 
@@ -35,6 +39,22 @@ pub type Store {
   // No template is made before this id.
   next_template_id: Size = layouts_per_template,
   unturned: [Unturned; 8],
+  // Each id's grid, as it was when it was added.
+  pub readonly grids: ProofOnly<List<Grid>> = proof_only([]),
+}
+
+// Whether each entry stands for the layout of its grid, and all of those have these rules.
+pub spec fn Store.is_valid(self, rules: Rules) -> Bool {
+  opaque
+
+  claim if result { @grids.size == @count }
+
+  @grids.size == @count
+    and are_runs(@runs, @count)
+    and @has_rules(rules)
+    and every id, grid in @grids {
+      grid.rules == rules and @keeps(grid.framed(), @entry(id), @runs[id / run_size].first_template)
+    }
 }
 
 // An entry's `template` counts from its run's first.
@@ -71,18 +91,26 @@ inline fn Entry.orientation(self) -> Orientation { Orientation.all[@count_and_or
 inline fn Entry.frame(self) -> Frame { Frame { x: @x, y: @y, width: @width, height: @height } }
 
 inline fn Entry.position(self) -> Size {
+  claim result == position_in(@group[0])
+
   var position = 0
   for part in 0..4 { position += Int(@group[0][part]) << (16 * part) }
   position
 }
 
 fn holding(position: Size) -> Group {
+  claim position_in(result) == position
+
   var group = [Change(0); group_size]
   for part in 0..4 { group[part] = Change(u16.wrap(position >> (16 * part))) }
   group
 }
 
-pub fn Store.new(rules: Rules) -> Store { Store { unturned: unturned_kinds(rules.kinds) } }
+pub fn Store.new(rules: Rules) -> Store {
+  claim result.is_valid(rules), result.count == 0
+
+  Store { unturned: unturned_kinds(rules.kinds) }
+}
 
 inline fn Store.entry(self, id: Size) -> read Entry { @runs[id / run_size].entries[id % run_size] }
 
@@ -90,6 +118,15 @@ pub fn Store.check(self, id: Size) -> u32 { @entry(id).check }
 
 // Keeps the grid's layout under the next id.
 pub fn Store.add(edit self, grid: Grid, fingerprint: Fingerprint) {
+  proved require @is_valid(grid.rules)
+
+  claim @is_valid(grid.rules), identical(@grids, old @grids + [grid])
+  claim every id in 0..@count {
+    @check(id) == if id == old @count { check_of(fingerprint) } else { (old self).check(id) }
+  }
+
+  spec before = self
+  proof unfold @is_valid(grid.rules)
   if @count % run_size == 0 {
     @runs.push(Run { first_template: max(@templates.size - 1, 0) })
     if @count > 0 { @runs[@count / run_size].entries.reserve_exact(run_size) }
@@ -103,6 +140,19 @@ pub fn Store.add(edit self, grid: Grid, fingerprint: Fingerprint) {
 
   @runs[@count / run_size].entries.push(entry)
   @count += 1
+  prove every id in 0..before.count {
+    @keeps(before.grids[id].framed(), before.entry(id), before.runs[id / run_size].first_template)
+  } by {
+    growing_keeps_layout(
+      self,
+      before,
+      before.grids[id].framed(),
+      before.entry(id),
+      before.runs[id / run_size].first_template,
+    )
+  }
+
+  @grids = proof_only(@grids + [grid])
 }
 
 inline fn Store.keep_changes(
@@ -111,6 +161,19 @@ inline fn Store.keep_changes(
   fingerprint: Fingerprint,
   changes: Changes,
 ) -> Entry {
+  proved require @latest_describes(grid, changes)
+
+  claim @has_grown_from(old self)
+  claim @keeps(grid.framed(), result, @runs[@count / run_size].first_template)
+
+  spec page = @templates[@templates.size - 1].page
+  proof first_groups_suffice(
+    changes.groups,
+    changes.count,
+    page.cells,
+    grid.layout,
+    max(changes.count.ceil_div(group_size), 1),
+  )
   var group = changes.groups[0]
   if changes.count > group_size {
     group = holding(@spilled.size)
@@ -129,14 +192,31 @@ inline fn Store.keep_changes(
 }
 
 fn Store.keep_whole(edit self, grid: Grid, fingerprint: Fingerprint) -> Entry {
+  claim @has_grown_from(old self), is_whole(grid.framed(), result, @wholes, @whole_cells)
+
+  spec start = @whole_cells.size
   @wholes.push(Whole { first_cell: @whole_cells.size, frame: grid.frame() })
   pattern = grid.pattern()
-  for y in 0..pattern.height { @whole_cells.extend(pattern.row(y)) }
+  for y in 0..pattern.height {
+    invariant (old @whole_cells).is_prefix_of(@whole_cells)
+    invariant @whole_cells.size == start + y * pattern.width
+    invariant has_rows(@whole_cells, start, pattern.width, grid.framed(), y)
+
+    row = pattern.row(y)
+    proof row_is_added(@whole_cells, start, pattern, grid.framed(), y, row)
+    @whole_cells.extend(row)
+  }
+
   Entry(holding(@wholes.size - 1), kept_whole, fingerprint)
 }
 
 // Returns how a grid differs from the latest template, which this may have just made.
 inline fn Store.describe(edit self, grid: Grid) -> Changes? {
+  proved require @has_rules(grid.rules)
+
+  claim @has_rules(grid.rules), @has_grown_from(old self)
+  claim if result is some(found) { @latest_describes(grid, found) }
+
   if not can_have_template(grid) { return none }
 
   changes = @changes_from_latest(grid)
@@ -179,7 +259,16 @@ fn Store.earlier_start(edit self, grid: Grid) -> List<Kind>? {
 // Returns an allowed way to move the grid's layout onto a stored one, if there is one. The grid
 // must have the store's rules.
 pub simd fn Store.transform_to(self, id: Size, grid: Grid, fingerprint: Fingerprint) -> Transform? {
+  proved require @is_valid(grid.rules)
+
+  claim id < @count
+  claim if result is some(found) { moves_onto(found, grid.layout, @grids[id].layout) }
+  claim if result is none and @check(id) == check_of(fingerprint) {
+    not is_same(grid.layout, @grids[id].layout)
+  }
+
   entry = @entry(id)
+  proof entry_is_kept(self, grid.rules, id)
   if entry.check != check_of(fingerprint) { return none }
 
   (likely, frame) = (fingerprint.orientation.then_undo(entry.orientation()), grid.frame())
@@ -188,9 +277,17 @@ pub simd fn Store.transform_to(self, id: Size, grid: Grid, fingerprint: Fingerpr
       and likely.dimensions(frame.width, frame.height) == (Int(entry.width), Int(entry.height)) {
     transform = grid.transform_onto(entry.frame(), likely)
     unturned = @unturned[Int(likely)]
-    if @template(id).confirms(grid, transform, @groups(id), entry.count(), unturned) {
-      return transform
-    }
+    template = @template(id)
+    groups = @groups(id)
+    prove template.can_confirm(
+      grid,
+      transform,
+      groups,
+      entry.count(),
+      unturned,
+      @grids[id].framed(),
+    )
+    if template.confirms(grid, transform, groups, entry.count(), unturned) { return transform }
   }
 
   @transform_by_any_turn(id, grid, likely)
@@ -207,28 +304,29 @@ inline fn Store.groups(self, id: Size) -> [Group] {
 }
 
 fn Store.transform_by_any_turn(self, id: Size, grid: Grid, likely: Orientation) -> Transform? {
-  @with_layout(id, (frame, pattern) => {
-    find_turn(grid.rules, grid.pattern(), pattern, likely)
-      .map(turn => grid.transform_onto(frame, turn))
-  })
-}
+  proved require @is_valid(grid.rules), id < @count
 
-// Calls a function with a stored layout's frame and the cells in it.
-fn Store.with_layout<T: Owned>(self, id: Size, use: fn(Frame, Pattern) -> T) -> T {
+  claim if result is some(found) {
+    moves_onto(found, grid.layout, @grids[id].layout)
+  } else {
+    not is_same(grid.layout, @grids[id].layout)
+  }
+
   entry = @entry(id)
+  spec stored = @grids[id].framed()
+  proof entry_is_kept(self, grid.rules, id)
   if entry.count() == kept_whole {
     Whole { first_cell, frame } = @wholes[entry.position()]
     (width, height) = (frame.width, frame.height)
-    return use(frame, Pattern { cells: @whole_cells[first_cell..], stride: width, width, height })
+    whole = Pattern { cells: @whole_cells[first_cell..], stride: width, width, height }
+    proof whole_is_shown(stored, entry, @wholes, @whole_cells)
+    return grid.transform_by_cells(frame, whole, likely, proof_only(stored))
   }
 
   cells = @template(id).changed(@groups(id))
-  use(entry.frame(), Pattern.within(cells, @template(id).width(), entry.frame()))
-}
-
-// Whether an allowed turn takes every cell in the grid's frame to the same cell in a stored one.
-pub spec fn Store.is_confirmed(self, id: Size, grid: Grid, turn: Orientation) -> Bool {
-  id < @count
-    and grid.rules.turns.has(turn)
-    and @with_layout(id, (_, pattern) => is_turned(grid.rules.kinds, grid.pattern(), pattern, turn))
+  prove @template(id).describes(stored.layout, @groups(id), entry.count())
+    and entry.frame() == stored.frame
+  pattern = Pattern.within(cells, @template(id).width(), entry.frame())
+  proof page_shows_frame(cells, stored)
+  grid.transform_by_cells(entry.frame(), pattern, likely, proof_only(stored))
 }

@@ -404,3 +404,23 @@ pub spec fn Template.can_confirm(
     and grid.framed().fits(stored, transform.turn)
     and grid.framed().is_shifted_to(stored.frame, transform)
 }
+
+// The groups after those that are counted can be dropped.
+pub proof fn first_groups_suffice(
+  groups: [Group],
+  count: Int,
+  page: [Kind],
+  layout: Layout,
+  kept: Int,
+) {
+  require are_changes(groups, count, page, layout),
+    0 <= kept <= groups.size,
+    count <= kept * group_size
+
+  claim are_changes(groups[..kept], count, page, layout)
+
+  unfold are_changes(groups, count, page, layout)
+  prove every number in 0..count {
+    numbered_change(groups[..kept], number) == numbered_change(groups, number)
+  }
+}

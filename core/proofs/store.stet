@@ -1,0 +1,158 @@
+// What a store's entries stand for, and why adding one leaves the others alone.
+
+part of store
+
+spec fn are_runs(runs: [Run], count: Int) -> Bool {
+  runs.size == count.ceil_div(run_size)
+    and every number, run in runs { run.entries.size == min(run_size, count - number * run_size) }
+}
+
+spec fn Store.has_rules(self, rules: Rules) -> Bool {
+  (every template in @templates { template.page.rules == rules })
+    and every number, turn in Orientation.all { is_unturned(@unturned[number], rules.kinds, turn) }
+}
+
+spec fn position_in(group: Group) -> Int {
+  Int(group[0]) + (Int(group[1]) << 16) + (Int(group[2]) << 32) + (Int(group[3]) << 48)
+}
+
+spec fn Store.keeps(self, framed: Framed, entry: Entry, first_template: Int) -> Bool {
+  if entry.count() == kept_whole { return is_whole(framed, entry, @wholes, @whole_cells) }
+
+  template = @templates.get(first_template + entry.template) else return false
+  is_changed(framed, entry, template, @spilled)
+}
+
+spec fn is_whole(framed: Framed, entry: Entry, wholes: [Whole], cells: [Kind]) -> Bool {
+  opaque
+
+  claim if result { entry.count() == kept_whole }
+
+  whole = wholes.get(position_in(entry.group[0])) else return false
+  entry.count() == kept_whole
+    and whole.frame == framed.frame
+    and whole.first_cell <= cells.size
+    and has_rows(cells, whole.first_cell, whole.frame.width, framed, whole.frame.height)
+}
+
+spec fn is_changed(framed: Framed, entry: Entry, template: Template, spilled: [Group]) -> Bool {
+  opaque
+
+  if entry.frame() != framed.frame { return false }
+  if entry.count() <= group_size {
+    return template.describes(framed.layout, entry.group, entry.count())
+  }
+
+  first = position_in(entry.group[0])
+  end = first + entry.count().ceil_div(group_size)
+  end <= spilled.size and template.describes(framed.layout, spilled[first..end], entry.count())
+}
+
+spec fn Store.latest_describes(self, grid: Grid, changes: Changes) -> Bool {
+  @templates.last() is some(latest) and latest.describes(grid.layout, changes.groups, changes.count)
+}
+
+spec fn Store.has_grown_from(self, earlier: Store) -> Bool {
+  earlier.templates.is_prefix_of(@templates)
+    and earlier.spilled.is_prefix_of(@spilled)
+    and earlier.wholes.is_prefix_of(@wholes)
+    and earlier.whole_cells.is_prefix_of(@whole_cells)
+}
+
+proof fn growing_keeps_layout(
+  store: Store,
+  earlier: Store,
+  framed: Framed,
+  entry: Entry,
+  first_template: Int,
+) {
+  require store.has_grown_from(earlier), earlier.keeps(framed, entry, first_template)
+
+  claim store.keeps(framed, entry, first_template)
+
+  first = position_in(entry.group[0])
+  if entry.count() == kept_whole {
+    unfold is_whole(framed, entry, earlier.wholes, earlier.whole_cells)
+    growing_keeps_rows(
+      store.whole_cells,
+      earlier.whole_cells,
+      earlier.wholes[first].first_cell,
+      framed,
+      framed.frame.height,
+    )
+  } else if entry.count() > group_size {
+    end = first + entry.count().ceil_div(group_size)
+    prove end <= earlier.spilled.size and store.spilled[first..end] == earlier.spilled[first..end]
+  }
+}
+
+proof fn growing_keeps_rows(
+  cells: [Kind],
+  earlier: [Kind],
+  start: Int,
+  framed: Framed,
+  count: Int,
+) {
+  require earlier.is_prefix_of(cells), has_rows(earlier, start, framed.frame.width, framed, count)
+
+  claim has_rows(cells, start, framed.frame.width, framed, count)
+
+  prove every y in 0..count {
+    every x in 0..framed.frame.width { has_cell(cells, start, framed.frame.width, framed, x, y) }
+  } by {
+    prove has_cell(earlier, start, framed.frame.width, framed, x, y)
+  }
+}
+
+proof fn row_is_added(
+  cells: [Kind],
+  start: Int,
+  pattern: Pattern,
+  framed: Framed,
+  y: Int,
+  row: [Kind],
+) {
+  require pattern.shows(framed), 0 <= y < pattern.height, cells.size == start + y * pattern.width
+  require has_rows(cells, start, pattern.width, framed, y), row.size == pattern.width
+  require every x, kind in row { pattern.cells.get(y * pattern.stride + x) == kind }
+
+  claim has_rows(cells + row, start, pattern.width, framed, y + 1)
+
+  growing_keeps_rows(cells + row, cells, start, framed, y)
+  prove every x in 0..pattern.width {
+    has_cell(cells + row, start, pattern.width, framed, x, y)
+  } by {
+    prove has_cell(pattern.cells, 0, pattern.stride, framed, x, y)
+    prove row[x] == framed.at(x, y)
+  }
+}
+
+proof fn entry_is_kept(store: Store, rules: Rules, id: Size) {
+  require store.is_valid(rules),
+    id / run_size < store.runs.size,
+    id % run_size < store.runs[id / run_size].entries.size
+
+  claim id < store.count, store.has_rules(rules), store.grids[id].rules == rules
+  claim store.keeps(
+    store.grids[id].framed(),
+    store.entry(id),
+    store.runs[id / run_size].first_template,
+  )
+}
+
+proof fn whole_is_shown(framed: Framed, entry: Entry, wholes: [Whole], cells: [Kind]) {
+  require is_whole(framed, entry, wholes, cells)
+
+  claim wholes.get(position_in(entry.group[0])) is some(whole)
+    and whole.frame == framed.frame
+    and whole.first_cell <= cells.size
+    and has_rows(cells[whole.first_cell..], 0, framed.frame.width, framed, framed.frame.height)
+
+  unfold is_whole(framed, entry, wholes, cells)
+  (start, width) = (wholes[position_in(entry.group[0])].first_cell, framed.frame.width)
+  prove every y in 0..framed.frame.height {
+    every x in 0..width { has_cell(cells[start..], 0, width, framed, x, y) }
+  } by {
+    prove has_cell(cells, start, width, framed, x, y)
+  }
+}
