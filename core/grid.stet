@@ -1,5 +1,7 @@
 // A grid of cells that keeps its own fingerprint current.
 
+import cost
+
 import ./basis { Basis }
 import ./history { History, edit_is_undone }
 import ./kinds { Kind, blank }
@@ -30,6 +32,9 @@ pub type Grid {
   claim @layout.is_on_page(@rules, @width, @height) and @layout.cells == @cells
   claim @history.leads_to(@layout)
   claim @summary == Summary(@rules)
+  claim every method { (old self).awaits_keys() or not @awaits_keys() }
+
+spec fn Grid.awaits_keys(self) -> Bool { @history.steps_owed() > 0 }
 
 // Returns each layout that undo can go back to, oldest first, and then the present one.
 internal spec fn Grid.layouts(self) -> List<Layout> { @history.layouts() }
@@ -84,6 +89,10 @@ pub fn Grid.at(self, x: Int, y: Int) -> Kind {
 pub inline fn Grid.set(edit self, x: Int, y: Int, kind: Kind) {
   require @has_cell(x, y), @rules.kinds.has(kind)
 
+  // One edit in a small grid's life makes its keys.
+  claim cost.steps()
+    <= 300 + if (old self).awaits_keys() and not @awaits_keys() { 600_000 } else { 0 }
+
   claim @cells.size == old @cells.size
   claim every index, cell in @cells {
     cell == if index == y * @width + x { kind } else { (old @cells)[index] }
@@ -103,6 +112,7 @@ pub inline fn Grid.set(edit self, x: Int, y: Int, kind: Kind) {
 // Takes back the latest edit, or returns false if there's none to take back.
 pub inline fn Grid.undo(edit self) -> ignorable Bool {
   claim never allocates
+  claim cost.steps() <= 20
 
   claim result == ((old self).layouts().size > 1)
   claim if result {
@@ -153,6 +163,7 @@ pub fn Grid.forget_history(edit self) {
 // symmetric layout, it's the first of them in Orientation.all.
 pub fn Grid.fingerprint(self) -> Fingerprint {
   claim never allocates
+  claim cost.steps() <= 0
   claim is_fingerprint(result, Basis(@rules), @layout, @frame())
 
   @history.fingerprint()

@@ -2,6 +2,8 @@
 //
 // A history has no access to its grid's cells once it's made, so it can't scan them.
 
+import cost
+
 import ./basis { Basis }
 import ./census { Census, census_finds_frame }
 import ./kinds { Kind, blank }
@@ -42,6 +44,8 @@ pub spec fn Edit.leads(self, before: Layout, after: Layout) -> Bool {
 
 // Returns each layout that can be returned to, and last the present one.
 pub spec fn History.layouts(self) -> List<Layout> { @older_layouts + @recent_layouts }
+
+pub spec fn History.steps_owed(self) -> Int { @trail.steps_owed() }
 
 pub spec fn History.basis(self) -> Basis { @trail.basis() }
 
@@ -122,6 +126,8 @@ pub fn History.recent_cells(self) -> List<Size> {
 pub inline fn History.push(edit self, change: CellChange, layout: ProofOnly<Layout>) {
   proved require @leads_to(layout), change.suits(layout)
 
+  claim cost.steps() <= 300 + (old self).steps_owed() - @steps_owed()
+  claim @steps_owed() <= (old self).steps_owed()
   claim @leads_to(change.made_to(layout))
   claim @layouts() == (old self).layouts() + [change.made_to(layout)]
 
@@ -194,6 +200,8 @@ simd fn History.step_slowly(edit self, x: Size, y: Size) {
   proved require (x, y) == @position(@recent_edits[@depth - 1].cell)
 
   claim @has_recent_edits(), @has_states(@depth + 1)
+  claim cost.steps() <= 17 * (@depth - old @counted_depth) + (old self).steps_owed() - @steps_owed()
+  claim @steps_owed() <= (old self).steps_owed()
 
   before = @depth - 1
   Edit { cell, previous, kind } = @recent_edits[before]

@@ -2,6 +2,8 @@
 //
 // A grid only gets keys if they'd fit in a cache, and once it has had enough edits to pay for them.
 
+import cost
+
 import ./kinds { Kind, blank }
 import ./orientation { Cell }
 import ./proofs/cells { index_of_position }
@@ -11,6 +13,8 @@ import ./zobrist { Tables }
 
 // These take 512 KB.
 const max_residues = 1 << 16
+
+const max_making_steps = 600_000
 
 type Stride = Int where 0 <= it <= 256 * 8
 
@@ -36,6 +40,7 @@ pub spec fn Keys.suit(self, tables: Tables) -> Bool {
 
   @kind_stride == tables.rules.turns.size
     and @cell_stride == tables.kind_count * @kind_stride
+    and tables.width() * tables.height() * @cell_stride <= max_residues
     and (@residues.is_empty()
       or are_keys(@residues, tables, tables.width() * tables.height() * tables.kind_count))
 }
@@ -68,39 +73,50 @@ pub fn Keys.new(rules: Rules, tables: Tables) -> Keys {
   Keys { kind_stride: lanes, cell_stride: kinds * lanes, edits_to_wait: count.ceil_div(2) }
 }
 
+// Returns a limit on the work of making the keys, or 0 if that's done or never will be.
+pub spec fn Keys.steps_owed(self) -> Int {
+  if @edits_to_wait > 0 { max_making_steps } else { 0 }
+}
+
 // Counts an edit, and makes the keys when they're due.
 pub fn Keys.count_edit(edit self, tables: Tables) {
-  claim if (old self).suit(tables) { @suit(tables) }
+  proved require @suit(tables)
+
+  claim @suit(tables), cost.steps() <= (old self).steps_owed() - @steps_owed()
 
   if @edits_to_wait == 0 { return }
+  if @edits_to_wait == 1 { @residues = Frozen.of(@all_residues(tables)) }
   @edits_to_wait -= 1
-  if @edits_to_wait == 0 { @residues = Frozen.of(@all_residues(tables)) }
 }
 
 simd fn Keys.all_residues(self, tables: Tables) -> List<Residue> {
-  claim if @kind_stride == tables.rules.turns.size {
-    are_keys(result, tables, tables.width() * tables.height() * tables.kind_count)
-  }
+  proved require @suit(tables), @edits_to_wait > 0
+
+  claim are_keys(result, tables, tables.width() * tables.height() * tables.kind_count)
+  claim cost.steps() <= max_making_steps
 
   (width, height, kinds) = (tables.width(), tables.height(), tables.kind_count)
   var out = List.filled(width * height * @cell_stride + 8, Residue(0)), number = 0
-  spec has_lanes = @kind_stride == tables.rules.turns.size
+  prove @kind_stride == tables.rules.turns.size and @kind_stride >= 1
+  prove height
+    <= width * height
+    <= width * height * kinds
+    <= width * height * @cell_stride
+    <= max_residues
   for y in 0..height {
-    invariant number == y * width * kinds and if has_lanes { are_keys(out, tables, number) }
+    invariant number == y * width * kinds and are_keys(out, tables, number)
 
     for x in 0..width {
-      invariant number == (y * width + x) * kinds and if has_lanes { are_keys(out, tables, number) }
+      invariant number == (y * width + x) * kinds and are_keys(out, tables, number)
 
       for kind in 0..kinds {
         invariant number == (y * width + x) * kinds + kind
-        invariant if has_lanes { are_keys(out, tables, number) }
+        invariant are_keys(out, tables, number)
 
         (at, key) = (number * @kind_stride, tables.updated(zeros, x, y, blank, Kind(kind)))
         spec before = out
         out[at..at + 8].copy_from(key)
-        proof if has_lanes {
-          key_is_added(out, before, tables, key, x, y, Kind(kind), number)
-        }
+        proof key_is_added(out, before, tables, key, x, y, Kind(kind), number)
 
         number += 1
       }

@@ -4,6 +4,8 @@
 
 part proofs/trail
 
+import cost
+
 import ./basis { Basis }
 import ./keys { Found, Keys, keys_update }
 import ./kinds { Kind, blank }
@@ -77,6 +79,8 @@ type Framing {
   anchors: Lanes = zeros,
   origin: Cell = 0,
 }
+
+pub spec fn Trail.steps_owed(self) -> Int { @keys.steps_owed() }
 
 pub spec fn Trail.basis(self) -> Basis { @tables.basis }
 
@@ -359,7 +363,7 @@ inline fn Trail.save(
 }
 
 pub fn Trail.count_toward_keys(edit self) {
-  claim @keeps(old self, trail_size)
+  claim @keeps(old self, trail_size), cost.steps() <= (old self).steps_owed() - @steps_owed()
 
   @keys.count_edit(@tables)
 }
