@@ -7,7 +7,7 @@ import ./history { History, edit_is_undone }
 import ./kinds { Kind, blank }
 import ./model/hashing { is_fingerprint }
 import ./model/layout { Layout, fills_page }
-import ./model/moves { is_same, moves_onto }
+import ./model/moves { is_same_layout, moves_onto }
 import ./orientation { Orientation, Side }
 import ./pattern { Pattern, find_turn, is_turned, page_shows_frame, patterns_match_as_frames_do }
 import ./proofs/cells { cell_at_position, index_of_position }
@@ -236,7 +236,7 @@ pub fn Grid.transform_to(self, other: Grid) -> Transform? {
   require @rules == other.rules
 
   claim if result is some(transform) { moves_onto(transform, @layout, other.layout) }
-  claim if result is none { not is_same(@layout, other.layout) }
+  claim if result is none { not is_same_layout(@layout, other.layout) }
 
   proof same_layouts_have_equal_fingerprints(self, other)
   (ours, theirs) = (@fingerprint(), other.fingerprint())
@@ -259,7 +259,7 @@ internal inline fn Grid.transform_by_cells(
   claim if result is some(found) {
     moves_onto(found, @layout, other.layout)
   } else {
-    not is_same(@layout, other.layout)
+    not is_same_layout(@layout, other.layout)
   }
 
   ours = @pattern()
@@ -307,7 +307,7 @@ internal inline fn Grid.transform_onto(self, target: Frame, turn: Orientation) -
 
 // Layouts that are related by an allowed rotation, reflection or shift have equal fingerprints.
 pub proof fn same_layouts_have_equal_fingerprints(a: Grid, b: Grid) {
-  claim if is_same(a.layout, b.layout) { a.fingerprint().value == b.fingerprint().value }
+  claim if is_same_layout(a.layout, b.layout) { a.fingerprint().value == b.fingerprint().value }
 
   prove every transform: Transform {
     if moves_onto(transform, a.layout, b.layout) { a.fingerprint().value == b.fingerprint().value }

@@ -1,12 +1,8 @@
 import random
 
-fn Index.candidates(self, value: u64) -> List<Size> {
-  var ids = List<Size>()
-  _ = @find<Size>(value, id => {
-    ids.push(id)
-    none
-  })
-
+fn Index.ids_to_try(self, value: u64) -> List<Size> {
+  var ids = copy @overflow_of(value), candidates = @candidates(value)
+  while candidates.next() is some(id) { ids.push(id) }
   ids
 }
 
@@ -18,7 +14,7 @@ test "every id is found once under its own fingerprint" (seed: u64, max_bits: Bi
   for value in values { index.add(value) }
 
   for id, value in values {
-    ids = index.candidates(value)
+    ids = index.ids_to_try(value)
     expect ids.count(other => other == id) == 1 and ids.all(other => other < index.count)
   }
 }
@@ -27,6 +23,6 @@ test "other ids are seldom suggested" {
   var rng = random.new(1), index = Index()
   values = List.filled_by(1000, _ => rng.next())
   for value in values { index.add(value) }
-  expect values.sum(value => index.candidates(value).size) == 1000
+  expect values.sum(value => index.ids_to_try(value).size) == 1000
   expect index.buckets.size == 128
 }

@@ -1,9 +1,9 @@
 // Remembers the layouts that a search has tried.
 
-import ./grid { Grid, Transform }
+import ./grid { Grid, Transform, same_layouts_have_equal_fingerprints }
 import ./index { Index }
 import ./model/layout { Layout }
-import ./model/moves { moves_onto }
+import ./model/moves { is_same_layout, moves_onto }
 import ./neighbors { Neighbors }
 import ./orientation { Orientation }
 import ./rules { Rules, Summary, summary_decides_rules }
@@ -20,6 +20,10 @@ pub type Seen {
   store: Store,
 }
   claim @summary == Summary(@rules), @store.is_valid(@rules)
+  claim @index.is_valid(), @index.count == @store.count
+  claim every id, grid in @store.grids {
+    @index.has(grid.fingerprint().value, id) and @store.check(id) == check_of(grid.fingerprint())
+  }
 
 // Returns each id's layout, as it was when it was added.
 internal spec fn Seen.layouts(self) -> List<Layout> { @store.grids.map(grid => grid.layout) }
@@ -48,7 +52,7 @@ pub simd fn Seen.find(self, grid: Grid) -> Match? {
   require @has_rules_of(grid)
 
   claim terminates
-  claim if result is some(found) { @is_confirmed(grid, found) }
+  claim @is_answer(grid, result)
 
   @find_under(grid.fingerprint(), grid)
 }
@@ -65,6 +69,8 @@ pub simd fn Seen.add(edit self, grid: Grid) -> ignorable Sighting {
   claim if result is :new(id) {
     id == (old self).count() and @layouts() == (old self).layouts() + [grid.layout]
   }
+
+  claim if result is :new(_) { not (old self).has_tried(grid) }
 
   @add_under(grid.fingerprint(), grid)
 }
@@ -87,7 +93,7 @@ inline fn Seen.add_under(edit self, fingerprint: Fingerprint, grid: Grid) -> Sig
 }
 
 simd fn Seen.add_unguessed(edit self, fingerprint: Fingerprint, grid: Grid) -> Sighting {
-  proved require grid.rules == @rules
+  proved require grid.rules == @rules, fingerprint == grid.fingerprint()
 
   claim if result is :duplicate(found) {
     @is_confirmed(grid, found) and @layouts() == (old self).layouts()
@@ -96,6 +102,8 @@ simd fn Seen.add_unguessed(edit self, fingerprint: Fingerprint, grid: Grid) -> S
   claim if result is :new(id) {
     id == (old self).count() and @layouts() == (old self).layouts() + [grid.layout]
   }
+
+  claim if result is :new(_) { not (old self).has_tried(grid) }
 
   if @find_in_index(fingerprint, grid) is some(found) {
     @neighbors.note_found(found.id, @store)
@@ -114,7 +122,43 @@ inline fn Seen.find_by_guess(self, fingerprint: Fingerprint, grid: Grid) -> Matc
 }
 
 inline fn Seen.find_in_index(self, fingerprint: Fingerprint, grid: Grid) -> Match? {
-  @index.find(fingerprint.value, id => @match_with(id, fingerprint, grid))
+  proved require grid.rules == @rules, fingerprint == grid.fingerprint()
+
+  claim @is_answer(grid, result)
+
+  prove every earlier in @store.grids {
+    if is_same_layout(grid.layout, earlier.layout) {
+      earlier.fingerprint().value == fingerprint.value
+    }
+  } by {
+    same_layouts_have_equal_fingerprints(grid, earlier)
+  }
+
+  var candidates = @index.candidates(fingerprint.value)
+  loop {
+    invariant every id, earlier in @store.grids {
+      if is_same_layout(grid.layout, earlier.layout) {
+        candidates.has(id) or @index.overflow_of(fingerprint.value).has(id)
+      }
+    }
+
+    decreases candidates.slots
+
+    id = candidates.next() else break
+    if @match_with(id, fingerprint, grid) is some(found) { return found }
+  }
+
+  overflow = @index.overflow_of(fingerprint.value)
+  for count, id in overflow {
+    invariant every done in 0..count {
+      @store.grids.get(overflow[done]) is some(earlier)
+        and not is_same_layout(grid.layout, earlier.layout)
+    }
+
+    if @match_with(id, fingerprint, grid) is some(found) { return found }
+  }
+
+  none
 }
 
 inline fn Seen.match_with(self, id: Size, fingerprint: Fingerprint, grid: Grid) -> Match? {
@@ -124,4 +168,13 @@ inline fn Seen.match_with(self, id: Size, fingerprint: Fingerprint, grid: Grid) 
 // Whether the match's transform moves the grid's layout onto the one that was added under its id.
 spec fn Seen.is_confirmed(self, grid: Grid, found: Match) -> Bool {
   @layouts().get(found.id) is some(layout) and moves_onto(found.transform, grid.layout, layout)
+}
+
+// Whether any allowed transform moves the grid's layout onto one that was added.
+spec fn Seen.has_tried(self, grid: Grid) -> Bool {
+  any layout in @layouts() { is_same_layout(grid.layout, layout) }
+}
+
+spec fn Seen.is_answer(self, grid: Grid, answer: Match?) -> Bool {
+  if answer is some(found) { @is_confirmed(grid, found) } else { not @has_tried(grid) }
 }

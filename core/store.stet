@@ -7,7 +7,7 @@ part proofs/store
 
 import ./grid { Grid, Transform }
 import ./kinds { Kind }
-import ./model/moves { is_same, moves_onto }
+import ./model/moves { is_same_layout, moves_onto }
 import ./orientation { Orientation }
 import ./pattern { Pattern, has_cell, has_rows, page_shows_frame }
 import ./proofs/matches { Framed }
@@ -264,7 +264,7 @@ pub simd fn Store.transform_to(self, id: Size, grid: Grid, fingerprint: Fingerpr
   claim id < @count
   claim if result is some(found) { moves_onto(found, grid.layout, @grids[id].layout) }
   claim if result is none and @check(id) == check_of(fingerprint) {
-    not is_same(grid.layout, @grids[id].layout)
+    not is_same_layout(grid.layout, @grids[id].layout)
   }
 
   entry = @entry(id)
@@ -309,7 +309,7 @@ fn Store.transform_by_any_turn(self, id: Size, grid: Grid, likely: Orientation) 
   claim if result is some(found) {
     moves_onto(found, grid.layout, @grids[id].layout)
   } else {
-    not is_same(grid.layout, @grids[id].layout)
+    not is_same_layout(grid.layout, @grids[id].layout)
   }
 
   entry = @entry(id)

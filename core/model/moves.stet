@@ -42,6 +42,6 @@ pub spec fn moves_onto(transform: Transform, from: Layout, to: Layout) -> Bool {
   is_allowed(transform, from, to) and every cell: Point { carries_cell(transform, from, to, cell) }
 }
 
-pub spec fn is_same(from: Layout, to: Layout) -> Bool {
+pub spec fn is_same_layout(from: Layout, to: Layout) -> Bool {
   any transform: Transform { moves_onto(transform, from, to) }
 }
