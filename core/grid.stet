@@ -30,7 +30,7 @@ pub type Grid {
   internal readonly layout: ProofOnly<Layout>,
 }
   claim @layout.is_on_page(@rules, @width, @height) and @layout.cells == @cells
-  claim @history.leads_to(@layout)
+  claim @history.leads_to(@layout), @history.layouts().last() == @layout
   claim @summary == Summary(@rules)
   claim every method { (old self).awaits_keys() or not @awaits_keys() }
 

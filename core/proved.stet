@@ -5,6 +5,7 @@ import ./grid { Grid }
 import ./kinds { Kind }
 import ./model/hashing { one_fingerprint }
 import ./proofs/frames { one_frame }
+import ./seen { Seen }
 
 // Whatever edits and undos led to two grids, they agree if their rules and cells do.
 pub proof fn only_cells_matter(a: Grid, b: Grid) {
@@ -26,17 +27,55 @@ pub fn is_same_as_starting_fresh(grid: Grid) -> Bool {
   grid.fingerprint() == fresh.fingerprint() and grid.frame() == fresh.frame()
 }
 
-// An undo restores the history as well as the cells, so the same holds of nested edits and undos.
+// Whether a grid is just as it was, and has the same layouts to go back to.
+spec fn is_restored(grid: Grid, before: Grid) -> Bool {
+  grid.cells == before.cells
+    and grid.fingerprint() == before.fingerprint()
+    and grid.frame() == before.frame()
+    and grid.layouts() == before.layouts()
+    and grid.forgotten_edits == before.forgotten_edits
+}
+
 pub fn set_then_undo(edit grid: Grid, x: Int, y: Int, kind: Kind) {
   require grid.has_cell(x, y), grid.rules.kinds.has(kind)
 
-  claim grid.cells == old grid.cells, grid.layouts() == (old grid).layouts()
-  claim grid.fingerprint() == (old grid).fingerprint(), grid.frame() == (old grid).frame()
-  claim grid.edit_count() == (old grid).edit_count()
+  claim is_restored(grid, old grid)
 
   spec before = grid
   grid.set(x, y, kind)
   grid.undo()
   prove grid.layouts() == before.layouts()
   proof only_cells_matter(grid, before)
+}
+
+// The same holds of any number of edits, whether or not the trail still has their states.
+pub fn set_many_then_undo(edit grid: Grid, edits: [(Int, Int, Kind)]) {
+  claim is_restored(grid, old grid)
+
+  spec before = grid
+  count = grid.edit_count()
+  for (x, y, kind) in edits {
+    invariant before.layouts().is_prefix_of(grid.layouts())
+
+    grid.set(x, y, kind)
+  }
+
+  grid.undo_to(count)
+  prove grid.layouts() == before.layouts()
+  proof only_cells_matter(grid, before)
+}
+
+// A layout that was added is still recognized, turned or moved, whatever has been added since.
+pub fn is_still_recognized(edit seen: Seen, grid: Grid, others: [Grid], moved: Grid) -> Bool {
+  claim result
+
+  if moved.transform_to(grid) is none { return true }
+  :new(_id) = seen.add(grid) else return true
+  for other in others {
+    invariant seen.layouts().get(_id) == grid.layout
+
+    seen.add(other)
+  }
+
+  seen.find(moved) is not none
 }

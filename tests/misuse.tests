@@ -1,7 +1,7 @@
 import sim
 import tasks
 
-import gridprint { Grid, Kind, Seen, blank }
+import gridprint { Grid, Kind, Kinds, Rules, Seen, Shape, blank }
 
 import ./model { rules_of }
 
@@ -14,6 +14,23 @@ type Mistake =
   | future_count
   | other_seed
   | other_turns
+  | other_shifts
+  | other_kinds
+  | other_kinds_without_summary
+  | transform_to_other_rules
+
+fn rules_ending_in(shape: Shape, plain_kinds: Int) -> Rules {
+  var kinds = Kinds()
+  for _ in 0..plain_kinds { _ = kinds.add(:plain) }
+  _ = kinds.add(shape)
+  Rules(kinds, [], :fixed)
+}
+
+// Bars and slashes have as many forms as each other.
+fn find_slash_among_bars(plain_kinds: Int) {
+  grid = Grid(rules_ending_in(:slash, plain_kinds), 1, 1)
+  _ = Seen(rules_ending_in(:bar, plain_kinds)).find(grid)
+}
 
 fn make(mistake: Mistake) {
   var grid = Grid(rules_of([], :fixed), 3, 2)
@@ -28,6 +45,10 @@ fn make(mistake: Mistake) {
     :future_count => grid.undo_to(2)
     :other_seed => _ = Seen(rules_of([], :fixed, 1)).find(grid)
     :other_turns => _ = Seen(rules_of([:transpose], :fixed)).find(grid)
+    :other_shifts => _ = Seen(rules_of([], :vertical)).find(grid)
+    :other_kinds => find_slash_among_bars(0)
+    :other_kinds_without_summary => find_slash_among_bars(20)
+    :transform_to_other_rules => _ = grid.transform_to(Grid(rules_of([], :both), 3, 2))
   }
 }
 
