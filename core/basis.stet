@@ -69,9 +69,6 @@ pub proof fn next_power(base: Base, exponent: Int) {
 
   products_regroup(base.power(exponent), base.value, base.inverse)
   products_regroup(base.power(exponent + 1), base.inverse, base.value)
-  products_regroup(base.value, base.inverse, 1)
-  unfold base.power(exponent)
-  unfold base.power(exponent + 1)
 }
 
 proof fn powers_multiply(base: Base, first: Int, second: Int) {
@@ -84,13 +81,10 @@ proof fn powers_multiply(base: Base, first: Int, second: Int) {
     next_power(base, first)
     next_power(base, second - 1)
     products_regroup(base.power(first), base.value, base.power(second - 1))
-    products_regroup(base.value, base.power(second - 1), 1)
   } else if second < 0 {
     powers_multiply(base, first - 1, second + 1)
     next_power(base, first - 1)
-    next_power(base, second)
     products_regroup(base.power(first), base.inverse, base.power(second + 1))
-    products_regroup(base.inverse, base.power(second + 1), 1)
   }
 }
 
@@ -108,14 +102,11 @@ pub proof fn weights_multiply(
 
   (first, second) = (turn.step(x, y), turn.step(right, down))
   powers_multiply(basis.across, first.0, second.0)
-  powers_multiply(basis.down, first.1, second.1)
+  powers_multiply(basis.down, first.1, second.1)  // The same goes for the other axis.
   products_swap(
     basis.across.power(first.0),
     basis.down.power(first.1),
     basis.across.power(second.0),
     basis.down.power(second.1),
   )
-  unfold basis.weight(turn, x, y)
-  unfold basis.weight(turn, right, down)
-  unfold basis.weight(turn, x + right, y + down)
 }

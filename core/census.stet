@@ -5,7 +5,7 @@ import ./kinds { Kind, blank }
 import ./model/layout { Layout, Lines }
 import ./orientation { Side }
 import ./proofs/cells { built_from_blank, next_cell_is_added }
-import ./proofs/frames { blank_line, count_after_edit, filled_count }
+import ./proofs/frames { count_after_edit, filled_count }
 import ./rules { Shifts }
 import ./zobrist { Frame }
 
@@ -56,10 +56,8 @@ pub fn Census.new(
   var census = Census { shifts, width, height, columns: Extent(width), rows: Extent(height) }
   proof built_from_blank(layout)
   proof counts_nothing(census.columns, layout.first_cells(0), :columns)
-  proof counts_nothing(census.rows, layout.first_cells(0), :rows)
+  proof counts_nothing(census.rows, layout.first_cells(0), :rows)  // The same goes for the rows.
   for y in 0..cells.size / width {
-    invariant census.is_of(layout.first_cells(y * width))
-
     for x, kind in cells.chunk(y, width) {
       invariant census.is_of(layout.first_cells(y * width + x))
 
@@ -123,9 +121,8 @@ pub proof fn census_finds_frame(census: Census, layout: Layout) {
 
   claim layout.has_frame(census.frame())
 
-  unfold census.is_of(layout)
   extent_is_span(census.columns, layout, :columns)
-  extent_is_span(census.rows, layout, :rows)
+  extent_is_span(census.rows, layout, :rows)  // The same goes for the rows.
 }
 
 proof fn extent_is_span(extent: Extent, layout: Layout, lines: Lines) {
@@ -143,8 +140,4 @@ proof fn counts_nothing(extent: Extent, layout: Layout, lines: Lines) {
   require every count in extent.filled_counts { count == 0 }
 
   claim counts(extent, layout, lines)
-
-  prove every line in 0..layout.line_count(lines) { filled_count(layout, lines, line) == 0 } by {
-    blank_line(layout, lines, line)
-  }
 }

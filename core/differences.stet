@@ -47,7 +47,6 @@ pub inline fn differences_at(a: [Kind], b: [Kind], at: Size) -> u64 {
   // The last block starts early, so that it can be read whole.
   start = min(at, a.size - 64)
   mask = masks.bitmask_x64(cell => a[start + cell] != b[start + cell])
-  proof shift_moves_bits(mask, at - start)
   mask >> (at - start)
 }
 
@@ -57,19 +56,8 @@ fn few_differences(a: [Kind], b: [Kind]) -> u64 {
   claim every bit in 0..64 { has_bit(result, bit) == differ_at(a, b, bit) }
 
   var mask: u64 = 0
-  for cell, kind in a {
-    invariant every bit in 0..64 { has_bit(mask, bit) == (bit < cell and differ_at(a, b, bit)) }
-
-    mask |= u64(kind != b[cell]) << cell
-  }
-
+  for cell, kind in a { mask |= u64(kind != b[cell]) << cell }
   mask
-}
-
-proof fn shift_moves_bits(mask: u64, shift: Int) {
-  require 0 <= shift < 64
-
-  claim every bit in 0..64 { has_bit(mask >> shift, bit) == has_bit(mask, bit + shift) }
 }
 
 proof fn ones_count_differences(mask: u64, a: [Kind], b: [Kind], at: Int, count: Int) {
@@ -85,7 +73,6 @@ proof fn ones_count_differences(mask: u64, a: [Kind], b: [Kind], at: Int, count:
 
   ones_by_first_bit(mask)
   if count > 0 {
-    shift_moves_bits(mask, 1)
     ones_count_differences(mask >> 1, a, b, at + 1, count - 1)
     prove other_differences(a, b, at + 1, [])
       == other_differences(a, b, at, []) + Int(differ_at(a, b, at))
@@ -105,7 +92,6 @@ pub proof fn differences_are_all_known(a: [Kind], b: [Kind], known: [Int], cell:
 
   known_differences_count(a, b, known)
   if differ_at(a, b, cell) { prove range_list(0, a.size)[cell] == cell }
-  count_range(range_list(0, a.size), other => differ_at(a, b, other) and not known.has(other))
 }
 
 pub spec fn are_differences(a: [Kind], b: [Kind], cells: [Int]) -> Bool {
@@ -123,7 +109,6 @@ proof fn known_differences_count(a: [Kind], b: [Kind], known: [Int]) {
   if known.last() is some(last) {
     rest = known[..known.size - 1]
     known_differences_count(a, b, rest)
-    prove known == rest + [last] and not rest.has(last)
     count_differs_at(
       range_list(0, a.size),
       last,

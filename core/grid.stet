@@ -10,7 +10,7 @@ import ./model/layout { Layout, fills_page }
 import ./model/moves { is_same_layout, moves_onto }
 import ./orientation { Orientation, Side }
 import ./pattern { Pattern, find_turn, is_turned, page_shows_frame, patterns_match_as_frames_do }
-import ./proofs/cells { cell_at_position, index_of_position }
+import ./proofs/cells { index_of_position }
 import ./proofs/matches { Framed, match_is_move, move_is_match }
 import ./proofs/symmetry { move_keeps_value }
 import ./rules { Rules, Summary }
@@ -102,8 +102,6 @@ pub inline fn Grid.set(edit self, x: Int, y: Int, kind: Kind) {
   claim @layouts() == (old self).layouts() + [@layout]
 
   cell = y * @width + x
-  proof cell_at_position(@layout, x, y)
-  proof unfold @layout.with_cell(x, y, kind)
   change = CellChange { x, y, cell, from: replace(edit @cells[cell], kind), to: kind }
   @history.push(change, @layout)
   @layout = proof_only(@layout.with_cell(x, y, kind))
@@ -142,12 +140,7 @@ pub fn Grid.undo_to(edit self, count: Int) {
 
   claim @layouts() == (old self).layouts()[..count - @forgotten_edits + 1]
 
-  spec layouts = @layouts()
-  for _done in 0..@edit_count() - count {
-    invariant @layouts() == layouts[..layouts.size - _done]
-
-    @undo()
-  }
+  for _ in count..@edit_count() { @undo() }
 }
 
 // Makes the edits so far permanent, so that a search that never backtracks far doesn't fill memory.
@@ -193,7 +186,6 @@ pub fn Grid.turned(self, turn: Orientation) -> Grid {
     }
 
     for x in 0..@width {
-      invariant cells.size == @cells.size and every kind in cells { @rules.kinds.has(kind) }
       invariant every row in 0..y + 1 {
         every column in 0..@width {
           if row < y or column < x { @is_turned_at(column, row, turn, cells) }
@@ -274,7 +266,6 @@ internal inline fn Grid.transform_by_cells(
 
   turn = try find_turn(@rules, ours, pattern, likely)
   transform = @transform_onto(frame, turn)
-  proof patterns_match_as_frames_do(ours, pattern, @framed(), other, turn)
   proof match_is_move(@framed(), other, transform)
   transform
 }

@@ -10,8 +10,8 @@ import ./kinds { Kind, blank }
 import ./model/hashing { is_fingerprint }
 import ./model/layout { Layout }
 import ./orientation { Side }
-import ./proofs/cells { cell_at_position, edit_reverses }
-import ./proofs/frames { frame_after_edit, one_frame }
+import ./proofs/cells { cell_at_position }
+import ./proofs/frames { frame_after_edit }
 import ./rules { Rules }
 import ./trail { CellChange, Depth, Trail, trail_size }
 import ./zobrist { Fingerprint, Frame }
@@ -152,7 +152,6 @@ pub inline fn History.pop(edit self, layout: ProofOnly<Layout>) -> Edit? {
 
   if @depth <= @counted_depth { return @pop_counted_edit(layout) }
 
-  proof unfold @leads_to(layout)
   @recent_layouts = proof_only(@recent_layouts[..@depth])
   @depth -= 1
   @recent_edits[@depth]
@@ -170,7 +169,6 @@ pub fn History.clear(edit self, layout: ProofOnly<Layout>) {
 
   claim @leads_to(layout), @size() == 0
 
-  proof unfold @leads_to(layout)
   @older_edits.clear()
   @older_layouts = proof_only([])
   @start_from_here()
@@ -187,7 +185,6 @@ inline fn History.push_recent_edit(edit self, change: CellChange) -> ignorable D
   claim @recent_layouts == old @recent_layouts + [change.made_to((old @recent_layouts)[result])]
 
   before = @depth
-  proof cell_at_position(@recent_layouts[before], change.x, change.y)
   @recent_edits[before] = Edit { cell: change.cell, previous: change.from, kind: change.to }
   @recent_layouts = proof_only(@recent_layouts + [change.made_to(@recent_layouts[before])])
   @depth = before + 1
@@ -255,7 +252,6 @@ simd fn History.pop_older_edit(edit self, layout: ProofOnly<Layout>) -> Edit? {
   proof {
     unfold @leads_to(layout)
     census_finds_frame(@census, layout)
-    one_frame(layout, @census.frame(), @frame())
   }
 
   latest = try @older_edits.pop()
@@ -327,8 +323,4 @@ pub proof fn edit_is_undone(latest: Edit, before: Layout, after: Layout) {
     latest.cell == y * after.width + x
   claim latest.cell < after.cells.size
     and before.cells == after.cells.with_item_at(latest.cell, latest.previous)
-
-  edit_reverses(before, after, x, y, latest.previous, latest.kind)
-  cell_at_position(after, x, y)
-  unfold after.with_cell(x, y, latest.previous)
 }

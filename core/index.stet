@@ -157,7 +157,6 @@ simd fn Index.grow(edit self) {
   old_size = @buckets.size
   @buckets.grow_by(old_size, [0; bucket_size])
   for number in reverse 0..old_size {
-    invariant @buckets.size == 2 * old_size
     invariant every other in 0..number { @buckets[other] == before.buckets[other] }
     invariant every half in 2 * number..2 * old_size {
       is_half(@buckets[half], half % 2, before.buckets[half / 2], @bits)
@@ -190,12 +189,6 @@ fn Index.put_all(edit self, overflow: Map<u64, List<Size>>) {
   }
 
   for value, ids in overflow {
-    invariant if (old self).is_valid() {
-      @is_valid() and @has_all_of(old self) and every done, done_ids in overflow {
-        _rest.has(done) or every id in done_ids { @has(done, id) }
-      }
-    }
-
     spec before = self
     for count, id in ids {
       invariant if before.is_valid() {

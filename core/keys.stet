@@ -97,21 +97,16 @@ simd fn Keys.all_residues(self, tables: Tables) -> List<Residue> {
 
   (width, height, kinds) = (tables.width(), tables.height(), tables.kind_count)
   var out = List.filled(width * height * @cell_stride + 8, Residue(0)), number = 0
-  prove @kind_stride == tables.rules.turns.size and @kind_stride >= 1
   prove height
     <= width * height
     <= width * height * kinds
     <= width * height * @cell_stride
     <= max_residues
   for y in 0..height {
-    invariant number == y * width * kinds and are_keys(out, tables, number)
-
     for x in 0..width {
-      invariant number == (y * width + x) * kinds and are_keys(out, tables, number)
-
       for kind in 0..kinds {
-        invariant number == (y * width + x) * kinds + kind
-        invariant are_keys(out, tables, number)
+        // A key's spare lanes only overwrite those that are still to be made.
+        invariant number == (y * width + x) * kinds + kind and are_keys(out, tables, number)
 
         (at, key) = (number * @kind_stride, tables.updated(zeros, x, y, blank, Kind(kind)))
         spec before = out
@@ -198,7 +193,6 @@ proof fn key_is_listed(keys: Keys, tables: Tables, x: Int, y: Int, kind: Kind, l
   claim keys.residues.get(at) == tables.key(lane, x, y, kind)
 
   number = (y * tables.width() + x) * tables.kind_count + Int(kind)
-  unfold keys.suit(tables)
   key_has_number(tables, x, y, kind, lane)
   index_of_position(
     lane,
@@ -206,7 +200,6 @@ proof fn key_is_listed(keys: Keys, tables: Tables, x: Int, y: Int, kind: Kind, l
     keys.kind_stride,
     tables.width() * tables.height() * tables.kind_count,
   )
-  prove at == number * keys.kind_stride + lane
 }
 
 proof fn key_has_number(tables: Tables, x: Int, y: Int, kind: Kind, lane: Int) {
@@ -216,14 +209,6 @@ proof fn key_has_number(tables: Tables, x: Int, y: Int, kind: Kind, lane: Int) {
 
   claim 0 <= number < tables.width() * tables.height() * tables.kind_count
     and numbered_key(tables, number, lane) == tables.key(lane, x, y, kind)
-
-  index_of_position(x, y, tables.width(), tables.height())
-  index_of_position(
-    Int(kind),
-    y * tables.width() + x,
-    tables.kind_count,
-    tables.width() * tables.height(),
-  )
 }
 
 proof fn key_is_added(
@@ -252,6 +237,5 @@ proof fn key_is_added(
     after[at] == numbered_key(tables, at / lanes, at % lanes)
   } by {
     key_has_number(tables, x, y, kind, at - first)
-    index_of_position(at - first, number, lanes, number + 1)
   }
 }

@@ -143,7 +143,6 @@ internal proof fn kinds_combine(kinds: Kinds, kind: Kind, first: Orientation, se
 
   claim kinds.turned(kinds.turned(kind, first), second) == kinds.turned(kind, first.then(second))
 
-  prove is_good_row(kinds.rows, Int(kind))
   prove Orientation.all[Int(first)] == first and Orientation.all[Int(second)] == second
 }
 
@@ -151,6 +150,4 @@ internal proof fn recipe_decides_kinds(a: Kinds, b: Kinds) {
   require a.recipe == b.recipe, a.recipe != 0
 
   claim a == b
-
-  prove every kind in 0..a.rows.size { a.rows[kind] == b.rows[kind] }
 }

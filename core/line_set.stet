@@ -28,12 +28,9 @@ pub fn LineSet.new(lines: Side) -> LineSet {
   var levels: List<List<u64>> = [List.filled(words, u64(0))]
   while words > 1 {
     invariant 1 <= levels.size <= 4 and 1 <= words <= 1 << (24 - 6 * levels.size)
-    invariant levels[levels.size - 1].size == words
     invariant every level in levels {
       every word in level { word == 0 }
     }
-
-    invariant every number in 1..levels.size { levels[number - 1].size <= levels[number].size * 64 }
 
     words = words.ceil_div(64)
     levels.push(List.filled(words, u64(0)))
@@ -48,9 +45,6 @@ pub fn LineSet.toggle(edit self, line: Size) {
 
   var index = line
   for number in 0..@levels.size {
-    invariant @levels.size == old @levels.size
-    invariant every other in 0..@levels.size { @levels[other].size == (old @levels)[other].size }
-    invariant every later in number..@levels.size { @levels[later] == (old @levels)[later] }
     invariant every done in 1..number { summarizes(@levels[done], @levels[done - 1]) }
     invariant if number == 0 {
       index == line
@@ -77,10 +71,6 @@ inline fn toggle_bit(edit level: List<u64>, index: Size) -> Bool {
 
   before = level[index / 64]
   after = before ^ (u64(1) << (index % 64))
-  prove every bit in 0..64 {
-    has_bit(after, bit) == (has_bit(before, bit) != (bit == index % 64))
-  }
-
   level[index / 64] = after
   before == 0 or after == 0
 }
@@ -109,7 +99,6 @@ pub fn LineSet.ends(self) -> (Size, Size)? {
       has_ends(@levels[number], first, last)
     }
 
-    prove if number + 1 < @levels.size { summarizes(@levels[number + 1], level) }
     if level[first] == 0 {
       proof is_empty_below(self, number)
       return none
@@ -141,7 +130,7 @@ proof fn ends_of_words(level: [u64], first: Int, last: Int) {
     last * 64 + level[last].bit_width() - 1,
   )
 
-  ends_of_word(level[first])
+  ends_of_word(level[first])  // Each end of the level is that end of its word.
   ends_of_word(level[last])
 }
 
@@ -159,9 +148,5 @@ proof fn is_empty_below(set: LineSet, number: Int) {
 
   claim every word in set.levels[0] { word == 0 }
 
-  if number > 0 {
-    prove summarizes(set.levels[number], set.levels[number - 1])
-    prove every word in 0..set.levels[number - 1].size { not is_used(set.levels[number - 1], word) }
-    is_empty_below(set, number - 1)
-  }
+  if number > 0 { is_empty_below(set, number - 1) }
 }

@@ -2,7 +2,6 @@
 
 import ./kinds { Kind, Kinds }
 import ./orientation { Orientation }
-import ./proofs/cells { cell_at_position }
 import ./proofs/matches { Framed }
 import ./rules { Rules }
 import ./zobrist { Frame }
@@ -44,14 +43,12 @@ fn turns_into(kinds: Kinds, from: Pattern, to: Pattern, turn: Orientation) -> Bo
   distance = if turn.swaps_axes { to.stride } else { 1 }
   step = if turn.reverses_x { -distance } else { distance }
   for y in 0..from.height {
-    invariant every done in 0..y {
-      every x in 0..from.width { cell_matches(kinds, from, to, turn, x, done) }
-    }
-
     (to_x, to_y) = turn.position(0, y, from.width, from.height)
     var at = to_y * to.stride + to_x
     for x, kind in from.row(y) {
       invariant at == to_y * to.stride + to_x + x * step
+
+      // The row has matched so far.
       invariant every done in 0..x { cell_matches(kinds, from, to, turn, done, y) }
 
       if kinds.turned(kind, turn) != to.cells[at] { return false }
@@ -131,13 +128,6 @@ pub proof fn page_shows_frame(page: [Kind], framed: Framed) {
   require page == framed.layout.cells
 
   claim Pattern.within(page, framed.layout.width, framed.frame).shows(framed)
-
-  pattern = Pattern.within(page, framed.layout.width, framed.frame)
-  prove every y in 0..pattern.height {
-    every x in 0..pattern.width { has_cell(pattern.cells, 0, pattern.stride, framed, x, y) }
-  } by {
-    cell_at_position(framed.layout, framed.frame.x + x, framed.frame.y + y)
-  }
 }
 
 pub proof fn patterns_match_as_frames_do(

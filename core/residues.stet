@@ -137,11 +137,6 @@ pub proof fn products_regroup(a: Residue, b: Residue, c: Residue) {
 
 pub proof fn products_swap(a: Residue, b: Residue, c: Residue, d: Residue) {
   claim times(times(a, b), times(c, d)) == times(times(a, c), times(b, d))
-
-  products_regroup(a, b, times(c, d))
-  products_regroup(b, c, d)
-  products_regroup(c, b, d)
-  products_regroup(a, c, times(b, d))
 }
 
 pub proof fn products_distribute(a: Residue, b: Residue, factor: Residue) {

@@ -65,13 +65,7 @@ fn bits_of(turns: [Orientation]) -> u64 {
   claim every turn: Orientation { has_bit(result, Int(turn)) == turns.has(turn) }
 
   var bits: u64 = 0
-  for done, turn in turns {
-    invariant bits < 256
-    invariant every other: Orientation { has_bit(bits, Int(other)) == turns[..done].has(other) }
-
-    bits |= u64(1) << Int(turn)
-  }
-
+  for turn in turns { bits |= u64(1) << Int(turn) }
   bits
 }
 
@@ -86,8 +80,6 @@ pub proof fn summary_decides_rules(a: Rules, b: Rules) {
     prove a.kinds.recipe == b.kinds.recipe and a.kinds.recipe != 0
     prove bits_of(a.turns) == bits_of(b.turns) and a.shifts == b.shifts
     recipe_decides_kinds(a.kinds, b.kinds)
-    unfold is_in_order(a.turns)
-    unfold is_in_order(b.turns)
     filter_same(Orientation.all, turn => a.turns.has(turn), turn => b.turns.has(turn))
   }
 }
@@ -101,10 +93,6 @@ pub proof fn allowed_turns_combine(rules: Rules, first: Orientation, second: Ori
   }
 
   unfold is_group(rules.turns)
-  if rules.turns.has(first) {
-    prove rules.turns.has(first.then(first))
-    prove first.inverse() == first.then(first).then(first) by { cases first }
-  }
 }
 
 // Whether a group has the chosen turns, and only those others that any such group has.
@@ -124,7 +112,6 @@ fn combinations_of(turns: [Orientation]) -> List<Orientation> {
   var reached = [Orientation.identity].list()
   for done, turn in turns {
     invariant reached.has(:identity) and has_all(reached, turns[..done])
-    invariant every other in reached { other == :identity or turns.has(other) }
 
     reached.push_unique(turn)
   }
@@ -139,9 +126,7 @@ fn combinations_of(turns: [Orientation]) -> List<Orientation> {
   }
 
   sorted = Orientation.all.filter(turn => reached.has(turn))
-  prove every turn: Orientation { sorted.has(turn) == reached.has(turn) } by {
-    prove Orientation.all[Int(turn)] == turn
-  }
+  prove every turn: Orientation { sorted.has(turn) == reached.has(turn) }
 
   proof filter_same(Orientation.all, turn => reached.has(turn), turn => sorted.has(turn))
   sorted

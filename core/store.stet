@@ -9,7 +9,7 @@ import ./grid { Grid, Transform }
 import ./kinds { Kind }
 import ./model/moves { is_same_layout, moves_onto }
 import ./orientation { Orientation }
-import ./pattern { Pattern, has_cell, has_rows, page_shows_frame }
+import ./pattern { Pattern, has_rows, page_shows_frame }
 import ./proofs/matches { Framed }
 import ./rules { Rules }
 import ./template {
@@ -277,17 +277,9 @@ pub simd fn Store.transform_to(self, id: Size, grid: Grid, fingerprint: Fingerpr
       and likely.dimensions(frame.width, frame.height) == (Int(entry.width), Int(entry.height)) {
     transform = grid.transform_onto(entry.frame(), likely)
     unturned = @unturned[Int(likely)]
-    template = @template(id)
-    groups = @groups(id)
-    prove template.can_confirm(
-      grid,
-      transform,
-      groups,
-      entry.count(),
-      unturned,
-      @grids[id].framed(),
-    )
-    if template.confirms(grid, transform, groups, entry.count(), unturned) { return transform }
+    if @template(id).confirms(grid, transform, @groups(id), entry.count(), unturned) {
+      return transform
+    }
   }
 
   @transform_by_any_turn(id, grid, likely)

@@ -5,8 +5,7 @@ part proofs/template
 import masks
 
 import ./differences {
-  are_differences, count_differences, differ_at, differences_are_all_known, differences_at,
-  other_differences,
+  count_differences, differ_at, differences_are_all_known, differences_at, other_differences,
 }
 import ./grid { Grid, Transform }
 import ./kinds { Kind, Kinds, blank, kinds_combine }
@@ -14,7 +13,7 @@ import ./model/hashing { Point }
 import ./model/layout { Layout }
 import ./model/moves { landing, moves_onto }
 import ./orientation { Orientation }
-import ./proofs/cells { cell_at_position, index_of_position, position_of_cell }
+import ./proofs/cells { cell_at_position, position_of_cell }
 import ./proofs/matches { Framed, match_is_move }
 
 // These are the most that a Change has room for. Other layouts are kept whole.
@@ -159,16 +158,12 @@ fn Form.new(grid: Grid, cells: [Kind], turn: Orientation, page: ProofOnly<Layout
     down: i8(if turn.reverses_y { -down } else { down }),
   }
 
-  prove form.has_shape(page, turn)
   for y in 0..grid.height {
-    invariant form.has_shape(page, turn) and form.has_cells_before(0, y, page, turn)
-
     for x, kind in cells.chunk(y, grid.width) {
       invariant form.has_shape(page, turn) and form.has_cells_before(x, y, page, turn)
 
       spec before = form
       form.cells[form.origin + form.distance(x, y)] = grid.rules.kinds.turned(kind, turn)
-      proof cell_at_position(page, x, y)
       proof cell_is_turned(form, before, page, turn, x, y)
     }
   }
@@ -181,7 +176,6 @@ inline fn Form.distance(self, x: Int, y: Int) -> Int { x * @across + y * @down }
 pub fn Template.width(self) -> Size {
   claim result == @page.width
 
-  proof first_form_is_page(self)
   @forms[0].width
 }
 
@@ -240,9 +234,7 @@ pub simd fn changes_from(cells: [Kind], grid: Grid) -> Changes? {
       spec before = groups
       if count % group_size == 0 { groups[count / group_size] = [change; group_size] }
       groups[count / group_size][count % group_size] = change
-      prove every skipped in end..cell { not differ_at(cells, grid.cells, skipped) } by {
-        prove not has_bit(mask, skipped - at)
-      }
+      prove every skipped in end..cell { not differ_at(cells, grid.cells, skipped) }
 
       proof if can_have_template(grid) {
         change_is_listed(groups, before, count, cells, grid.layout, end, change)
@@ -251,10 +243,6 @@ pub simd fn changes_from(cells: [Kind], grid: Grid) -> Changes? {
       count += 1
       mask = masks.clear_first_set_bit(mask)
       spec end = cell + 1
-    }
-
-    prove every skipped in end..at + 64 { not differ_at(cells, grid.cells, skipped) } by {
-      prove not has_bit(mask, skipped - at)
     }
   }
 
@@ -314,8 +302,6 @@ pub fn unturned_kinds(kinds: Kinds) -> [Unturned; 8] {
 
   var out = [[blank; max_kinds]; 8]
   for number, turn in Orientation.all {
-    invariant every done in 0..number { is_unturned(out[done], kinds, Orientation.all[done]) }
-
     var unturned = [blank; max_kinds]
     for kind in 0..min(max_kinds, kinds.count()) {
       unturned[kind] = kinds.turned(Kind(kind), turn.inverse())
@@ -376,7 +362,6 @@ pub inline fn Template.confirms(
   overlap = min(ours.size, theirs.size)
   if count_differences(ours[..overlap], theirs[..overlap]) != count { return false }
 
-  prove form.is_slid_with_changes(grid.cells, slide, groups, count, unturned)
   prove every stored: Framed {
     if @can_confirm(grid, transform, groups, count, unturned, stored) {
       moves_onto(transform, grid.layout, stored.layout)
@@ -419,7 +404,6 @@ pub proof fn first_groups_suffice(
 
   claim are_changes(groups[..kept], count, page, layout)
 
-  unfold are_changes(groups, count, page, layout)
   prove every number in 0..count {
     numbered_change(groups[..kept], number) == numbered_change(groups, number)
   }

@@ -13,14 +13,11 @@ import ./model/hashing { Point, corner_of, hash_of, is_fingerprint, sum_of }
 import ./model/layout { Layout, is_inside }
 import ./orientation { Cell, Orientation, Side }
 import ./proofs/cells { built_from_blank, edit_reverses, next_cell_is_added }
-import ./proofs/frames { blank_outside_frame, empty_frame_is_blank, frame_after_edit, one_frame }
+import ./proofs/frames { blank_outside_frame, empty_frame_is_blank, frame_after_edit }
 import ./proofs/sums { blank_sum, sum_after_edit, sum_after_move }
-import ./residues { Lanes, Residue, minus, multiply_add, plus, products_regroup, times, zeros }
+import ./residues { Lanes, Residue, minus, multiply_add, plus, times, zeros }
 import ./rules { Rules }
-import ./zobrist {
-  Fingerprint, Frame, Least, Tables, never_reverses, least_is_fingerprint, size_term,
-  size_terms_are_right,
-}
+import ./zobrist { Fingerprint, Frame, Least, Tables, never_reverses, least_is_fingerprint }
 
 pub const trail_size = 16
 
@@ -231,17 +228,6 @@ pub inline fn Trail.step(
     @changed_in_frame(before, change, new_frame, layout)
   } else {
     @changed(@states[before].sums, change, layout, proof_only(@frame(before)))
-  }
-
-  proof if @method != :follows_frame {
-    frame_is_ignored(
-      @tables,
-      @method,
-      sums,
-      change.made_to(layout),
-      @frame(before),
-      new_frame else @frame(before),
-    )
   }
 
   if new_frame is some(frame) {

@@ -10,15 +10,14 @@ part proofs/tables
 
 import ./basis { Base, Basis, next_power, weights_multiply }
 import ./kinds { Kind }
-import ./model/hashing { Point, corner_of, hash_of, is_fingerprint, sum_of, term }
+import ./model/hashing { Point, corner_of, hash_of, is_fingerprint, term }
 import ./model/layout { Layout }
 import ./orientation { Orientation, Side }
 import ./proofs/cells { index_of_position }
-import ./proofs/frames { empty_frame_is_blank }
-import ./proofs/sums { blank_sum, sum_after_edit, sum_after_move, term_after_move }
+import ./proofs/sums { term_after_move }
 import ./residues {
-  Lanes, Residue, minus, multiply, multiply_add, plus, power, products_distribute, products_regroup,
-  progression, subtract, times, zeros,
+  Lanes, Residue, minus, multiply, multiply_add, plus, power, products_distribute, progression,
+  subtract, times, zeros,
 }
 import ./rules { Rules }
 
@@ -135,12 +134,7 @@ fn products(values: [Lanes], weights: [Lanes]) -> List<Lanes> {
   for line, weight in weights {
     invariant are_products(out, values, weights) and out.size == line * values.size
 
-    for kind, value in values {
-      invariant are_products(out, values, weights) and out.size == line * values.size + kind
-
-      proof index_of_position(kind, line, values.size, weights.size)
-      out.push(multiply(value, weight))
-    }
+    for value in values { out.push(multiply(value, weight)) }
   }
 
   out
@@ -200,11 +194,6 @@ fn weights_along(
   swapped = (swapped_base, power(swapped_base.value, u64(lines - 1)))
   var first = zeros, ratio = zeros
   for lane, turn in turns {
-    invariant every done in 0..lane {
-      used = if turns[done].swaps_axes { swapped_base } else { base }
-      starts_powers(first[done], ratio[done], used, is_reversed[done], lines)
-    }
-
     (step, last) = if turn.swaps_axes { swapped } else { straight }
     (first[lane], ratio[lane]) = if is_reversed[lane] {
       (last, step.inverse)
@@ -248,7 +237,7 @@ pub inline fn Tables.updated(self, sums: Lanes, x: Size, y: Size, from: Kind, to
     }
   } by {
     line_key_makes_key(self, lane, x, y, from)
-    line_key_makes_key(self, lane, x, y, to)
+    line_key_makes_key(self, lane, x, y, to)  // The two keys share a weight.
     products_distribute(
       @line_keys[first_key + Int(to)][lane],
       @line_keys[first_key + Int(from)][lane],

@@ -3,44 +3,18 @@
 import ../kinds { Kind, blank }
 import ../model/layout { Layout, Lines, is_inside }
 import ../zobrist { Frame }
-import ./cells { blank_everywhere, edit_changes_one_cell, position_of_cell }
+import ./cells { position_of_cell }
 
 pub proof fn one_frame(layout: Layout, a: Frame, b: Frame) {
   require layout.has_frame(a), layout.has_frame(b)
 
   claim a == b
-
-  one_span(layout, :columns, a.x, a.width, b.x, b.width)
-  one_span(layout, :rows, a.y, a.height, b.y, b.height)
-}
-
-proof fn one_span(
-  layout: Layout,
-  lines: Lines,
-  start: Int,
-  count: Int,
-  other_start: Int,
-  other_count: Int,
-) {
-  require layout.has_span(lines, start, count), layout.has_span(lines, other_start, other_count)
-
-  claim start == other_start, count == other_count
-}
-
-pub proof fn filled_cell_occupies(layout: Layout, x: Int, y: Int) {
-  require layout.at(x, y) != blank
-
-  claim layout.is_occupied(:columns, x), layout.is_occupied(:rows, y)
-
-  prove layout.in_line(:columns, x, y) != blank and layout.in_line(:rows, y, x) != blank
 }
 
 pub proof fn blank_outside_frame(layout: Layout, frame: Frame, x: Int, y: Int) {
   require layout.has_frame(frame)
 
   claim is_inside(frame, x, y) or layout.at(x, y) == blank
-
-  if layout.at(x, y) != blank { filled_cell_occupies(layout, x, y) }
 }
 
 pub proof fn empty_frame_is_blank(layout: Layout, frame: Frame) {
@@ -50,7 +24,6 @@ pub proof fn empty_frame_is_blank(layout: Layout, frame: Frame) {
 
   prove every cell in 0..layout.cells.size { layout.cells[cell] == blank } by {
     position_of_cell(layout, cell)
-    blank_outside_frame(layout, frame, cell % layout.width, cell / layout.width)
   }
 
   blank_line(layout, :columns, frame.x)
@@ -72,13 +45,6 @@ pub proof fn blank_line(layout: Layout, lines: Lines, line: Int) {
   require layout.is_blank()
 
   claim filled_count(layout, lines, line) == 0, not layout.is_occupied(lines, line)
-
-  prove every place in 0..layout.line_length(lines) {
-    layout.in_line(lines, line, place) == blank
-  } by {
-    blank_everywhere(layout, line, place)
-    blank_everywhere(layout, place, line)
-  }
 }
 
 pub proof fn count_after_edit(layout: Layout, x: Int, y: Int, kind: Kind, lines: Lines, line: Int) {
@@ -95,9 +61,6 @@ pub proof fn count_after_edit(layout: Layout, x: Int, y: Int, kind: Kind, lines:
   prove every place in 0..layout.line_length(lines) {
     after.in_line(lines, line, place)
       == if line == edited and place == at { kind } else { layout.in_line(lines, line, place) }
-  } by {
-    edit_changes_one_cell(layout, x, y, kind, line, place)
-    edit_changes_one_cell(layout, x, y, kind, place, line)
   }
 
   count_differs_at(
@@ -106,8 +69,6 @@ pub proof fn count_after_edit(layout: Layout, x: Int, y: Int, kind: Kind, lines:
     place => layout.in_line(lines, line, place) != blank,
     place => after.in_line(lines, line, place) != blank,
   )
-  unfold filled_count(layout, lines, line)
-  unfold filled_count(after, lines, line)
 }
 
 // Filling a cell stretches the frame to cover it. Clearing one can only move an edge that it's on.
@@ -156,6 +117,4 @@ proof fn span_after_edit(
   }
 
   count_after_edit(layout, x, y, kind, lines, edited)
-  if layout.at(x, y) != blank { filled_cell_occupies(layout, x, y) }
-  unfold layout.has_span(lines, start, count)
 }

@@ -72,6 +72,4 @@ proof fn added_rows_follow_recipe(
   require recipe > 0, follows_recipe(before, recipe), has_added(rows, before, forms, forms.count)
 
   claim follows_recipe(rows, recipe * 8 + Int(shape))
-
-  prove (recipe * 8 + Int(shape)) / 8 == recipe and (recipe * 8 + Int(shape)) % 8 == Int(shape)
 }

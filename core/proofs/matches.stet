@@ -7,7 +7,7 @@ import ../model/layout { Layout, Lines, is_inside }
 import ../model/moves { carries_cell, is_allowed, landing, moves_onto }
 import ../orientation { Orientation }
 import ../zobrist { Frame }
-import ./frames { blank_outside_frame, filled_cell_occupies }
+import ./frames { blank_outside_frame }
 
 // A layout with its frame, in which positions count from the frame's corner.
 pub spec type Framed { pub readonly layout: Layout, pub readonly frame: Frame }
@@ -69,10 +69,11 @@ pub proof fn match_is_move(from: Framed, to: Framed, transform: Transform) {
 
   prove is_allowed(transform, from.layout, to.layout)
   prove every cell: Point { carries_cell(transform, from.layout, to.layout, cell) } by {
-    target = landing(transform, from.layout, cell)
     blank_outside_frame(from.layout, from.frame, cell.x, cell.y)
+
+    // A cell outside one frame lands outside the other, where it's blank too.
+    target = landing(transform, from.layout, cell)
     blank_outside_frame(to.layout, to.frame, target.x, target.y)
-    prove is_inside(from.frame, cell.x, cell.y) == is_inside(to.frame, target.x, target.y)
     if is_inside(from.frame, cell.x, cell.y) {
       prove from.matches_at(to, transform.turn, cell.x - from.frame.x, cell.y - from.frame.y)
     }
@@ -86,7 +87,6 @@ pub proof fn move_is_match(from: Framed, to: Framed, transform: Transform) {
 
   span_is_carried(from, to, transform, :columns)
   span_is_carried(from, to, transform, :rows)
-  prove from.fits(to, transform.turn) and (from.is_empty() or from.lands_on(to.frame, transform))
   prove every y in 0..from.frame.height {
     every x in 0..from.frame.width { from.matches_at(to, transform.turn, x, y) }
   } by {
@@ -104,8 +104,6 @@ pub proof fn cell_is_carried(transform: Transform, from: Layout, to: Layout, cel
 
   claim to.at(target.x, target.y)
     == from.rules.kinds.turned(from.at(cell.x, cell.y), transform.turn)
-
-  prove carries_cell(transform, from, to, cell)
 }
 
 spec fn turned_lines(turn: Orientation, lines: Lines) -> Lines {
@@ -170,10 +168,7 @@ proof fn filled_cell_is_carried(
   claim from.is_occupied(lines, line), to.is_occupied(turned, to_line)
 
   cell = if lines == :columns { Point { x: line, y: place } } else { Point { x: place, y: line } }
-  target = landing(transform, from, cell)
   cell_is_carried(transform, from, to, cell)
-  filled_cell_occupies(from, cell.x, cell.y)
-  filled_cell_occupies(to, target.x, target.y)
 }
 
 spec fn span_of(frame: Frame, lines: Lines) -> (Int, Int) {
@@ -209,7 +204,5 @@ proof fn span_is_carried(from: Framed, to: Framed, transform: Transform, lines: 
       lines,
       source_line(transform, layout, lines, theirs.0 + theirs.1 - 1),
     )
-    unfold layout.has_span(lines, ours.0, ours.1)
-    unfold to.layout.has_span(turned, theirs.0, theirs.1)
   }
 }

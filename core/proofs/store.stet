@@ -72,7 +72,6 @@ proof fn growing_keeps_layout(
 
   first = position_in(entry.group[0])
   if entry.count() == kept_whole {
-    unfold is_whole(framed, entry, earlier.wholes, earlier.whole_cells)
     growing_keeps_rows(
       store.whole_cells,
       earlier.whole_cells,
@@ -80,9 +79,6 @@ proof fn growing_keeps_layout(
       framed,
       framed.frame.height,
     )
-  } else if entry.count() > group_size {
-    end = first + entry.count().ceil_div(group_size)
-    prove end <= earlier.spilled.size and store.spilled[first..end] == earlier.spilled[first..end]
   }
 }
 
@@ -96,12 +92,6 @@ proof fn growing_keeps_rows(
   require earlier.is_prefix_of(cells), has_rows(earlier, start, framed.frame.width, framed, count)
 
   claim has_rows(cells, start, framed.frame.width, framed, count)
-
-  prove every y in 0..count {
-    every x in 0..framed.frame.width { has_cell(cells, start, framed.frame.width, framed, x, y) }
-  } by {
-    prove has_cell(earlier, start, framed.frame.width, framed, x, y)
-  }
 }
 
 proof fn row_is_added(
@@ -119,12 +109,6 @@ proof fn row_is_added(
   claim has_rows(cells + row, start, pattern.width, framed, y + 1)
 
   growing_keeps_rows(cells + row, cells, start, framed, y)
-  prove every x in 0..pattern.width {
-    has_cell(cells + row, start, pattern.width, framed, x, y)
-  } by {
-    prove has_cell(pattern.cells, 0, pattern.stride, framed, x, y)
-    prove row[x] == framed.at(x, y)
-  }
 }
 
 proof fn entry_is_kept(store: Store, rules: Rules, id: Size) {
@@ -149,10 +133,4 @@ proof fn whole_is_shown(framed: Framed, entry: Entry, wholes: [Whole], cells: [K
     and has_rows(cells[whole.first_cell..], 0, framed.frame.width, framed, framed.frame.height)
 
   unfold is_whole(framed, entry, wholes, cells)
-  (start, width) = (wholes[position_in(entry.group[0])].first_cell, framed.frame.width)
-  prove every y in 0..framed.frame.height {
-    every x in 0..width { has_cell(cells[start..], 0, width, framed, x, y) }
-  } by {
-    prove has_cell(cells, start, width, framed, x, y)
-  }
 }

@@ -1,15 +1,12 @@
 // How a layout's sum changes with an edit, or with its origin.
 
 import ../basis { Basis, weights_multiply }
-import ../kinds { Kind, Kinds, blank }
+import ../kinds { Kind, Kinds }
 import ../model/hashing { Point, cell_term, sum_of, term }
 import ../model/layout { Layout }
 import ../orientation { Orientation }
 import ../residues { minus, plus, products_distribute, products_regroup, times }
-import ./cells {
-  blank_everywhere, built_from_blank, cell_at_position, edit_changes_one_cell, next_cell_is_added,
-  position_of_cell,
-}
+import ./cells { cell_at_position, edit_changes_one_cell, next_cell_is_added }
 
 pub proof fn blank_sum(basis: Basis, layout: Layout, turn: Orientation, origin: Point) {
   require layout.is_blank()
@@ -17,11 +14,7 @@ pub proof fn blank_sum(basis: Basis, layout: Layout, turn: Orientation, origin: 
   claim sum_of(basis, layout, turn, origin) == 0
 
   cells = range_list(0, layout.cells.size)
-  prove every cell in cells { cell_term(basis, layout, turn, origin, cell) == 0 } by {
-    blank_everywhere(layout, cell % layout.width, cell / layout.width)
-  }
-
-  sum_bounds(cells, cell => cell_term(basis, layout, turn, origin, cell), 0, 0)
+  prove every cell in cells { cell_term(basis, layout, turn, origin, cell) == 0 }
 }
 
 pub proof fn sum_after_edit(
@@ -44,16 +37,6 @@ pub proof fn sum_after_edit(
   (after, edited) = (layout.with_cell(x, y, kind), y * layout.width + x)
   cell_at_position(layout, x, y)
   edit_changes_one_cell(layout, x, y, kind, x, y)
-  prove after.cells.size == layout.cells.size
-  prove cell_term(basis, layout, turn, origin, edited) == removed
-  prove cell_term(basis, after, turn, origin, edited) == added
-  prove every cell in 0..layout.cells.size {
-    cell == edited
-      or cell_term(basis, layout, turn, origin, cell) == cell_term(basis, after, turn, origin, cell)
-  } by {
-    position_of_cell(layout, cell)
-    edit_changes_one_cell(layout, x, y, kind, cell % layout.width, cell / layout.width)
-  }
 
   sum_differs_at(
     range_list(0, layout.cells.size),
@@ -74,7 +57,6 @@ pub proof fn sum_after_move(
   claim times(sum_of(basis, layout, turn, from), basis.weight(turn, from.x - to.x, from.y - to.y))
     == sum_of(basis, layout, turn, to)
 
-  built_from_blank(layout)
   part_after_move(basis, layout, turn, from, to, layout.cells.size)
 }
 
@@ -96,13 +78,10 @@ proof fn part_after_move(
 
   products_regroup(factor, 0, 0)
   if count == 0 {
-    built_from_blank(layout)
     blank_sum(basis, layout.first_cells(0), turn, from)
-    blank_sum(basis, layout.first_cells(0), turn, to)
   } else {
     (x, y, before) =
       ((count - 1) % layout.width, (count - 1) / layout.width, layout.first_cells(count - 1))
-    position_of_cell(layout, count - 1)
     next_cell_is_added(layout, x, y)
     part_after_move(basis, layout, turn, from, to, count - 1)
     sum_after_edit(basis, before, turn, from, x, y, layout.at(x, y))
@@ -144,6 +123,4 @@ pub proof fn term_after_move(
     basis.weight(turn, x, y),
     basis.weight(turn, right, down),
   )
-  unfold term(basis, kinds, turn, kind, x, y)
-  unfold term(basis, kinds, turn, kind, x + right, y + down)
 }

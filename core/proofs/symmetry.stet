@@ -11,9 +11,7 @@ import ../model/moves { carries_cell, landing, moves_onto }
 import ../orientation { Orientation }
 import ../rules { allowed_turns_combine }
 import ../zobrist { Fingerprint, size_term }
-import ./cells {
-  cell_at_position, edit_changes_one_cell, edit_reverses, position_of_cell, blank_everywhere,
-}
+import ./cells { edit_changes_one_cell, edit_reverses }
 import ./frames { empty_frame_is_blank }
 import ./matches { Framed, cell_is_carried, move_is_match }
 import ./sums { blank_sum, sum_after_edit }
@@ -33,13 +31,10 @@ pub proof fn move_keeps_value(
   claim ours.value == theirs.value
 
   (rules, back) = (from.layout.rules, transform.turn.inverse())
-  unfold is_fingerprint(ours, basis, from.layout, from.frame)
-  unfold is_fingerprint(theirs, basis, to.layout, to.frame)
   allowed_turns_combine(rules, transform.turn, theirs.orientation)
   allowed_turns_combine(rules, back, ours.orientation)
   move_keeps_hash(basis, from, to, transform, theirs.orientation)
   move_keeps_hash(basis, from, to, transform, back.then(ours.orientation))
-  prove transform.turn.then(back.then(ours.orientation)) == ours.orientation
 }
 
 proof fn move_keeps_hash(
@@ -60,12 +55,12 @@ proof fn move_keeps_hash(
   prove size_term(rules, to.layout.width, to.layout.height, turn)
     == size_term(rules, from.layout.width, from.layout.height, both)
   if from.is_empty() {
+    // Both layouts are blank, so both sums are 0.
     empty_frame_is_blank(from.layout, from.frame)
     empty_frame_is_blank(to.layout, to.frame)
     blank_sum(basis, from.layout, both, corner)
     blank_sum(basis, to.layout, turn, corner_of(to.frame, turn))
   } else {
-    prove landing(transform, from.layout, corner) == corner_of(to.frame, turn)
     move_keeps_sum(basis, from.layout, to.layout, transform, turn, corner, from.layout.cells.size)
   }
 }
@@ -91,30 +86,24 @@ proof fn move_keeps_sum(
   claim sum_of(basis, to, turn, to_origin) == sum_of(basis, from, both, origin)
 
   if end == 0 {
-    prove from.is_blank()
     blank_moves_to_blank(from, to, transform)
     blank_sum(basis, from, both, origin)
-    blank_sum(basis, to, turn, to_origin)
   } else if from.cells[end - 1] == blank {
     move_keeps_sum(basis, from, to, transform, turn, origin, end - 1)
   } else {
     cell = Point { x: (end - 1) % from.width, y: (end - 1) / from.width }
     target = landing(transform, from, cell)
     (kind, turned) = (from.at(cell.x, cell.y), to.at(target.x, target.y))
-    position_of_cell(from, end - 1)
     cell_is_carried(transform, from, to, cell)
     (from_rest, to_rest) =
       (from.with_cell(cell.x, cell.y, blank), to.with_cell(target.x, target.y, blank))
     move_survives_clearing(from, to, transform, cell)
-    prove from_rest.cells == from.cells.with_item_at(end - 1, blank)
     move_keeps_sum(basis, from_rest, to_rest, transform, turn, origin, end - 1)
 
     edit_reverses(from, from_rest, cell.x, cell.y, kind, blank)
     edit_reverses(to, to_rest, target.x, target.y, turned, blank)
     sum_after_edit(basis, from_rest, both, origin, cell.x, cell.y, kind)
     sum_after_edit(basis, to_rest, turn, to_origin, target.x, target.y, turned)
-    prove (target.x - to_origin.x, target.y - to_origin.y)
-      == transform.turn.step(cell.x - origin.x, cell.y - origin.y)
     terms_combine(
       basis,
       from.rules.kinds,
@@ -144,8 +133,6 @@ proof fn terms_combine(
     == term(basis, kinds, first.then(second), kind, right, down)
 
   kinds_combine(kinds, kind, first, second)
-  prove second.step(step.0, step.1) == first.then(second).step(right, down)
-  prove basis.weight(second, step.0, step.1) == basis.weight(first.then(second), right, down)
 }
 
 proof fn move_survives_clearing(from: Layout, to: Layout, transform: Transform, cell: Point) {
@@ -164,10 +151,8 @@ proof fn move_survives_clearing(from: Layout, to: Layout, transform: Transform, 
   (from_rest, to_rest) =
     (from.with_cell(cell.x, cell.y, blank), to.with_cell(target.x, target.y, blank))
   prove every other: Point { carries_cell(transform, from_rest, to_rest, other) } by {
-    other_target = landing(transform, from, other)
     cell_is_carried(transform, from, to, other)
     edit_changes_one_cell(from, cell.x, cell.y, blank, other.x, other.y)
-    edit_changes_one_cell(to, target.x, target.y, blank, other_target.x, other_target.y)
   }
 }
 
@@ -179,8 +164,6 @@ proof fn blank_moves_to_blank(from: Layout, to: Layout, transform: Transform) {
   corner = landing(transform, from, Point { x: 0, y: 0 })
   prove every cell in 0..to.cells.size { to.cells[cell] == blank } by {
     (x, y) = transform.turn.inverse().step(cell % to.width - corner.x, cell / to.width - corner.y)
-    position_of_cell(to, cell)
     cell_is_carried(transform, from, to, Point { x, y })
-    blank_everywhere(from, x, y)
   }
 }

@@ -224,25 +224,13 @@ proof fn line_key_makes_key(tables: Tables, lane: Int, x: Int, y: Int, kind: Kin
   weights_at(tables, lane, x, y)
   prove tables.has_right_lane(lane)
   unfold tables.has_right_lane(lane)
-  unfold tables.key(lane, x, y, kind)
   if tables.is_keyed_by_column {
     index_of_position(Int(kind), x, tables.kind_count, tables.width())
     prove tables.line_keys[index][lane] == term(basis, kinds, turn, kind, right, 0)
     term_after_move(basis, kinds, turn, kind, right, 0, 0, down)
   } else {
-    index_of_position(Int(kind), y, tables.kind_count, tables.height())
-    prove tables.line_keys[index][lane] == term(basis, kinds, turn, kind, 0, down)
     term_after_move(basis, kinds, turn, kind, 0, down, right, 0)
   }
-}
-
-pub proof fn size_terms_are_right(tables: Tables, lane: Int) {
-  require 0 <= lane < tables.rules.turns.size
-
-  claim tables.size_terms[lane]
-    == size_term(tables.rules, tables.width(), tables.height(), tables.rules.turns[lane])
-
-  prove tables.has_right_lane(lane)
 }
 
 pub proof fn least_is_fingerprint(
@@ -267,13 +255,4 @@ pub proof fn least_is_fingerprint(
   }
 
   unfold tables.is_least(least, hashes)
-  prove u64(least) <= tables.rank(hashes, 0)
-  prove every lane in 0..turns.size { u64(least) <= tables.rank(hashes, lane) }
-  prove every lane, turn in turns {
-    if u64(least) == tables.rank(hashes, lane) {
-      is_fingerprint(least.fingerprint(), tables.basis, layout, frame)
-    }
-  } by {
-    prove least.fingerprint().orientation == turn and u64(least) >> 3 == hashes[lane]
-  }
 }

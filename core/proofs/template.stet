@@ -86,10 +86,7 @@ proof fn cell_for_position(form: Form, page: Layout, turn: Orientation, x: Int, 
   claim cell == target.1 * form.width + target.0, 0 <= cell < form.cells.size
   claim (cell % form.width, cell / form.width) == target
 
-  (width, height) = turn.dimensions(page.width, page.height)
-  prove cell == target.1 * form.width + target.0 by { cases turn }
-  prove page.cells.size == width * height
-  index_of_position(target.0, target.1, width, height)
+  prove cell == target.1 * form.width + target.0
 }
 
 proof fn cell_is_turned(form: Form, before: Form, page: Layout, turn: Orientation, x: Int, y: Int) {
@@ -160,15 +157,12 @@ proof fn changes_rebuild_layout(
     change.cell(template.page) == change.cell(layout)
       and layout.cells.get(change.cell(layout)) == change.kind()
   } by {
-    prove numbered_change(groups, number).is_in(layout)
     cell_at_position(
       layout,
       numbered_change(groups, number).x(),
       numbered_change(groups, number).y(),
     )
   }
-
-  prove every cell, kind in cells { kind == layout.cells[cell] }
 }
 
 spec fn Form.finds(self, change: Change, cells: [Kind], slide: Int, unturned: Unturned) -> Bool {
@@ -237,7 +231,6 @@ proof fn slid_form_has_cell(
 
   (kinds, back, skipped) = (page.rules.kinds, turn.inverse(), max(-slide, 0))
   (ours, theirs) = (overlap_of(cells, slide), overlap_of(form.cells, -slide))
-  prove 0 <= count <= groups.size * group_size
   known = changed_cells(form, groups, count, skipped)
   prove every number in 0..count {
     change = numbered_change(groups, number)
@@ -246,9 +239,7 @@ proof fn slid_form_has_cell(
   } by {
     change = numbered_change(groups, number)
     counted_change_differs(groups, count, page, layout, number)
-    form_has_cell(form, page, back, change.x(), change.y())
     prove form.finds(change, cells, slide, unturned)
-    prove unturned[Int(change.kind())] == kinds.turned(change.kind(), back)
     kinds_combine(kinds, change.kind(), back, turn)
     kinds_combine(kinds, page.at(change.x(), change.y()), back, turn)
   }
@@ -259,18 +250,15 @@ proof fn slid_form_has_cell(
     (first, second) = (numbered_change(groups, earlier), numbered_change(groups, number))
     counted_change_differs(groups, count, page, layout, earlier)
     counted_change_differs(groups, count, page, layout, number)
-    prove first.cell(layout) < second.cell(layout)
     cell_for_position(form, page, back, first.x(), first.y())
     cell_for_position(form, page, back, second.x(), second.y())
   }
 
-  form_has_cell(form, page, back, x, y)
   cell_for_position(form, page, back, x, y)
   prove every number in 0..count {
     change = numbered_change(groups, number)
     (known[number] == form.cell_for(x, y) - skipped) == (change.x() == x and change.y() == y)
   } by {
-    counted_change_differs(groups, count, page, layout, number)
     cell_for_position(
       form,
       page,
@@ -280,10 +268,8 @@ proof fn slid_form_has_cell(
     )
   }
 
-  prove are_differences(ours, theirs, known)
   differences_are_all_known(ours, theirs, known, form.cell_for(x, y) - skipped)
   if not known.has(form.cell_for(x, y) - skipped) {
-    prove every number in 0..count { known[number] != form.cell_for(x, y) - skipped }
     unlisted_cell_is_unchanged(groups, count, page, layout, x, y)
   }
 }
@@ -304,12 +290,6 @@ spec fn changed_cells(form: Form, groups: [Group], count: Int, skipped: Int) -> 
   changed_cells(form, groups, count - 1, skipped) + [form.cell_for(last.x(), last.y()) - skipped]
 }
 
-proof fn form_has_cell(form: Form, page: Layout, turn: Orientation, x: Int, y: Int) {
-  require form.is_turned(page, turn), page.has_cell(x, y)
-
-  claim form.cells.get(form.cell_for(x, y)) == page.rules.kinds.turned(page.at(x, y), turn)
-}
-
 proof fn counted_change_differs(
   groups: [Group],
   count: Int,
@@ -328,9 +308,6 @@ proof fn counted_change_differs(
     page.at(change.x(), change.y()) != change.kind()
 
   unfold are_changes(groups, count, page.cells, layout)
-  prove change.is_in(layout) and differ_at(page.cells, layout.cells, change.cell(layout))
-  cell_at_position(layout, change.x(), change.y())
-  cell_at_position(page, change.x(), change.y())
 }
 
 proof fn unlisted_cell_is_unchanged(
@@ -350,20 +327,11 @@ proof fn unlisted_cell_is_unchanged(
 
   claim layout.at(x, y) == page.at(x, y)
 
-  cell_at_position(layout, x, y)
-  cell_at_position(page, x, y)
   prove every number in 0..count {
     numbered_change(groups, number).cell(layout) != y * layout.width + x
   } by {
     counted_change_differs(groups, count, page, layout, number)
-    cell_at_position(
-      layout,
-      numbered_change(groups, number).x(),
-      numbered_change(groups, number).y(),
-    )
   }
-
-  prove not differ_at(page.cells, layout.cells, y * layout.width + x)
 }
 
 proof fn slid_form_is_move(
@@ -387,7 +355,6 @@ proof fn slid_form_is_move(
   claim moves_onto(transform, grid.layout, stored.layout)
 
   (page, back, layout) = (template.page, turn.inverse(), grid.layout)
-  prove page.rules.turns.has(turn) and form.is_turned(page, back)
   prove back.dimensions(page.width, page.height) == (layout.width, layout.height)
   prove every y in 0..grid.frame.height {
     every x in 0..grid.frame.width { grid.matches_at(stored, turn, x, y) }
@@ -421,8 +388,6 @@ proof fn slide_undoes_shift(
     == (layout.width, layout.height)
 
   claim form.cell_for(target.x, target.y)
-        - (transform.right * form.across + transform.down * form.down)
-      == cell.y * layout.width + cell.x by {
-    cases transform.turn
-  }
+      - (transform.right * form.across + transform.down * form.down)
+    == cell.y * layout.width + cell.x
 }

@@ -110,8 +110,6 @@ proof fn sums_after_edit(
   claim are_sums(tables, method, after, layout.with_cell(x, y, kind), frame)
 
   (across, down) = (x - offset.x, y - offset.y)
-  unfold are_sums(tables, method, before, layout, frame)
-  unfold tables.is_update(after, before, across, down, layout.at(x, y), kind)
   prove every lane, turn in tables.rules.turns {
     sum = sum_of(
       tables.basis,
@@ -125,8 +123,6 @@ proof fn sums_after_edit(
     change =
       minus(tables.key(lane, across, down, kind), tables.key(lane, across, down, layout.at(x, y)))
     sum_after_edit(tables.basis, layout, turn, origin, x, y, kind)
-    unfold tables.key(lane, across, down, kind)
-    unfold tables.key(lane, across, down, layout.at(x, y))
     sums_regroup(change, sum_of(tables.basis, layout, turn, origin), tables.size_terms[lane])
   }
 }
@@ -161,19 +157,6 @@ proof fn sums_after_move(
   }
 }
 
-proof fn frame_is_ignored(
-  tables: Tables,
-  method: Method,
-  sums: Lanes,
-  layout: Layout,
-  frame: Frame,
-  other: Frame,
-) {
-  require method != :follows_frame, are_sums(tables, method, sums, layout, frame)
-
-  claim are_sums(tables, method, sums, layout, other)
-}
-
 proof fn larger_frame_has_cell(layout: Layout, change: CellChange, first: Frame, last: Frame) {
   require change.suits(layout), layout.has_frame(first), change.made_to(layout).has_frame(last)
 
@@ -185,8 +168,6 @@ proof fn larger_frame_has_cell(layout: Layout, change: CellChange, first: Frame,
 
   edit_reverses(layout, change.made_to(layout), change.x, change.y, change.from, change.to)
   blank_outside_frame(layout, first, change.x, change.y)
-  blank_outside_frame(change.made_to(layout), last, change.x, change.y)
-  if change.from == change.to { one_frame(layout, first, last) }
 }
 
 proof fn quick_step_is_right(
@@ -260,15 +241,11 @@ proof fn anchored_sums_are_hashes(
   } by {
     (origin, corner) =
       (origin_of(tables, trail.method, framing.frame, turn), corner_of(framing.frame, turn))
-    size_terms_are_right(tables, lane)
-    unfold are_sums(tables, trail.method, sums, layout, framing.frame)
     if trail.method != :anchored {
-      prove origin == corner
+      prove origin == corner  // So these sums need no anchors.
     } else if framing.frame.width == 0 or framing.frame.height == 0 {
       empty_frame_is_blank(layout, framing.frame)
       blank_sum(tables.basis, layout, turn, origin)
-      blank_sum(tables.basis, layout, turn, corner)
-      products_regroup(framing.anchors[lane], 0, 0)
     } else {
       sum_after_move(tables.basis, layout, turn, origin, corner)
       unfold tables.are_anchors(framing.anchors, framing.frame)
