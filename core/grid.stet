@@ -1,9 +1,9 @@
 // A grid of cells that keeps its own fingerprint current.
 
-import cost
-
 import ./basis { Basis }
+import ./census { Census }
 import ./history { History, edit_is_undone }
+import ./keys { Keys }
 import ./kinds { Kind, blank }
 import ./model/hashing { is_fingerprint }
 import ./model/layout { Layout, fills_page }
@@ -14,7 +14,7 @@ import ./proofs/cells { index_of_position }
 import ./proofs/matches { Framed, match_is_move, move_is_match }
 import ./proofs/symmetry { move_keeps_value }
 import ./rules { Rules, Summary }
-import ./trail { CellChange }
+import ./trail { CellChange, Trail }
 import ./zobrist { Fingerprint, Frame }
 
 pub type Grid {
@@ -34,7 +34,7 @@ pub type Grid {
   claim @summary == Summary(@rules)
   claim every method { (old self).awaits_keys() or not @awaits_keys() }
 
-spec fn Grid.awaits_keys(self) -> Bool { @history.steps_owed() > 0 }
+spec fn Grid.awaits_keys(self) -> Bool { @history.awaits_keys() }
 
 // Returns each layout that undo can go back to, oldest first, and then the present one.
 internal spec fn Grid.layouts(self) -> List<Layout> { @history.layouts() }
@@ -89,9 +89,14 @@ pub fn Grid.at(self, x: Int, y: Int) -> Kind {
 pub inline fn Grid.set(edit self, x: Int, y: Int, kind: Kind) {
   require @has_cell(x, y), @rules.kinds.has(kind)
 
+  // Its work is a step of the sums, and a few updates of the census.
+  claim Census.record.calls.size <= 16, Trail.step.calls.size <= 1
+  claim never uses Census.new
+  claim never uses Trail.new
+
   // One edit in a small grid's life makes its keys.
-  claim cost.steps()
-    <= 300 + if (old self).awaits_keys() and not @awaits_keys() { 600_000 } else { 0 }
+  claim Keys.all_residues.calls.size <= 1
+  claim if not (old self).awaits_keys() or @awaits_keys() { Keys.all_residues never called }
 
   claim @cells.size == old @cells.size
   claim every index, cell in @cells {
@@ -110,7 +115,7 @@ pub inline fn Grid.set(edit self, x: Int, y: Int, kind: Kind) {
 // Takes back the latest edit, or returns false if there's none to take back.
 pub inline fn Grid.undo(edit self) -> ignorable Bool {
   claim never allocates
-  claim cost.steps() <= 20
+  claim Census.record.calls.size <= 1, Trail.step.calls.size <= 1
 
   claim result == ((old self).layouts().size > 1)
   claim if result {
@@ -156,7 +161,6 @@ pub fn Grid.forget_history(edit self) {
 // symmetric layout, it's the first of them in Orientation.all.
 pub fn Grid.fingerprint(self) -> Fingerprint {
   claim never allocates
-  claim cost.steps() <= 0
   claim is_fingerprint(result, Basis(@rules), @layout, @frame())
 
   @history.fingerprint()

@@ -2,8 +2,6 @@
 //
 // A history has no access to its grid's cells once it's made, so it can't scan them.
 
-import cost
-
 import ./basis { Basis }
 import ./census { Census, census_finds_frame }
 import ./kinds { Kind, blank }
@@ -45,7 +43,7 @@ pub spec fn Edit.leads(self, before: Layout, after: Layout) -> Bool {
 // Returns each layout that can be returned to, and last the present one.
 pub spec fn History.layouts(self) -> List<Layout> { @older_layouts + @recent_layouts }
 
-pub spec fn History.steps_owed(self) -> Int { @trail.steps_owed() }
+pub spec fn History.awaits_keys(self) -> Bool { @trail.awaits_keys() }
 
 pub spec fn History.basis(self) -> Basis { @trail.basis() }
 
@@ -126,8 +124,7 @@ pub fn History.recent_cells(self) -> List<Size> {
 pub inline fn History.push(edit self, change: CellChange, layout: ProofOnly<Layout>) {
   proved require @leads_to(layout), change.suits(layout)
 
-  claim cost.steps() <= 300 + (old self).steps_owed() - @steps_owed()
-  claim @steps_owed() <= (old self).steps_owed()
+  claim (old self).awaits_keys() or not @awaits_keys()
   claim @leads_to(change.made_to(layout))
   claim @layouts() == (old self).layouts() + [change.made_to(layout)]
 
@@ -197,8 +194,7 @@ simd fn History.step_slowly(edit self, x: Size, y: Size) {
   proved require (x, y) == @position(@recent_edits[@depth - 1].cell)
 
   claim @has_recent_edits(), @has_states(@depth + 1)
-  claim cost.steps() <= 17 * (@depth - old @counted_depth) + (old self).steps_owed() - @steps_owed()
-  claim @steps_owed() <= (old self).steps_owed()
+  claim (old self).awaits_keys() or not @awaits_keys()
 
   before = @depth - 1
   Edit { cell, previous, kind } = @recent_edits[before]

@@ -2,8 +2,6 @@
 //
 // A grid only gets keys if they'd fit in a cache, and once it has had enough edits to pay for them.
 
-import cost
-
 import ./kinds { Kind, blank }
 import ./orientation { Cell }
 import ./proofs/cells { index_of_position }
@@ -13,8 +11,6 @@ import ./zobrist { Tables }
 
 // These take 512 KB.
 const max_residues = 1 << 16
-
-const max_making_steps = 600_000
 
 type Stride = Int where 0 <= it <= 256 * 8
 
@@ -73,16 +69,13 @@ pub fn Keys.new(rules: Rules, tables: Tables) -> Keys {
   Keys { kind_stride: lanes, cell_stride: kinds * lanes, edits_to_wait: count.ceil_div(2) }
 }
 
-// Returns a limit on the work of making the keys, or 0 if that's done or never will be.
-pub spec fn Keys.steps_owed(self) -> Int {
-  if @edits_to_wait > 0 { max_making_steps } else { 0 }
-}
+pub spec fn Keys.are_awaited(self) -> Bool { @edits_to_wait > 0 }
 
 // Counts an edit, and makes the keys when they're due.
 pub fn Keys.count_edit(edit self, tables: Tables) {
   proved require @suit(tables)
 
-  claim @suit(tables), cost.steps() <= (old self).steps_owed() - @steps_owed()
+  claim @suit(tables), (old self).are_awaited() or not @are_awaited()
 
   if @edits_to_wait == 0 { return }
   if @edits_to_wait == 1 { @residues = Frozen.of(@all_residues(tables)) }
@@ -93,15 +86,10 @@ simd fn Keys.all_residues(self, tables: Tables) -> List<Residue> {
   proved require @suit(tables), @edits_to_wait > 0
 
   claim are_keys(result, tables, tables.width() * tables.height() * tables.kind_count)
-  claim cost.steps() <= max_making_steps
+  claim result.size <= max_residues + 8
 
   (width, height, kinds) = (tables.width(), tables.height(), tables.kind_count)
   var out = List.filled(width * height * @cell_stride + 8, Residue(0)), number = 0
-  prove height
-    <= width * height
-    <= width * height * kinds
-    <= width * height * @cell_stride
-    <= max_residues
   for y in 0..height {
     for x in 0..width {
       for kind in 0..kinds {

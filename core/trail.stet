@@ -4,8 +4,6 @@
 
 part proofs/trail
 
-import cost
-
 import ./basis { Basis }
 import ./keys { Found, Keys, keys_update }
 import ./kinds { Kind, blank }
@@ -77,7 +75,7 @@ type Framing {
   origin: Cell = 0,
 }
 
-pub spec fn Trail.steps_owed(self) -> Int { @keys.steps_owed() }
+pub spec fn Trail.awaits_keys(self) -> Bool { @keys.are_awaited() }
 
 pub spec fn Trail.basis(self) -> Basis { @tables.basis }
 
@@ -349,7 +347,7 @@ inline fn Trail.save(
 }
 
 pub fn Trail.count_toward_keys(edit self) {
-  claim @keeps(old self, trail_size), cost.steps() <= (old self).steps_owed() - @steps_owed()
+  claim @keeps(old self, trail_size), (old self).awaits_keys() or not @awaits_keys()
 
   @keys.count_edit(@tables)
 }
