@@ -41,7 +41,7 @@ spec fn counts(extent: Extent, layout: Layout, lines: Lines) -> Bool {
 }
 
 // A blank grid can pass no cells, so that it isn't read.
-pub fn Census.new(
+internal fn Census.new(
   shifts: Shifts,
   width: Side,
   height: Side,
@@ -72,7 +72,7 @@ pub fn Census.new(
 }
 
 // Records a change to a cell, and returns whether an edge of the frame moved.
-pub inline fn Census.record(
+internal inline fn Census.record(
   edit self,
   x: Size,
   y: Size,

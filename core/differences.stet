@@ -36,7 +36,7 @@ pub inline fn count_differences(a: [Kind], b: [Kind]) -> Int {
 }
 
 // Returns a bit for each of the next 64 cells, or as many as are left, which is set if they differ.
-pub inline fn differences_at(a: [Kind], b: [Kind], at: Size) -> u64 {
+internal inline fn differences_at(a: [Kind], b: [Kind], at: Size) -> u64 {
   require at < a.size, a.size == b.size
   proved require at % 64 == 0
 

@@ -92,7 +92,7 @@ spec fn History.has_states(self, count: Int) -> Bool {
 }
 
 // A blank grid can pass no cells, so that it isn't read.
-pub fn History.new(
+internal fn History.new(
   rules: Rules,
   width: Side,
   height: Side,
@@ -121,7 +121,7 @@ pub fn History.recent_cells(self) -> List<Size> {
   @recent_edits[..@depth].map(recent => recent.cell)
 }
 
-pub inline fn History.push(edit self, change: CellChange, layout: ProofOnly<Layout>) {
+internal inline fn History.push(edit self, change: CellChange, layout: ProofOnly<Layout>) {
   proved require @leads_to(layout), change.suits(layout)
 
   claim (old self).awaits_keys() or not @awaits_keys()
@@ -142,7 +142,7 @@ pub inline fn History.push(edit self, change: CellChange, layout: ProofOnly<Layo
 }
 
 // Takes back the latest edit and returns it, if there is one.
-pub inline fn History.pop(edit self, layout: ProofOnly<Layout>) -> Edit? {
+internal inline fn History.pop(edit self, layout: ProofOnly<Layout>) -> Edit? {
   proved require @leads_to(layout)
 
   claim @has_undone(old self, result, layout)
@@ -161,7 +161,7 @@ pub spec fn History.has_undone(self, earlier: History, undone: Edit?, layout: La
 }
 
 // Drops every edit, and keeps what they did.
-pub fn History.clear(edit self, layout: ProofOnly<Layout>) {
+internal fn History.clear(edit self, layout: ProofOnly<Layout>) {
   proved require @leads_to(layout)
 
   claim @leads_to(layout), @size() == 0

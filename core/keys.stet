@@ -72,7 +72,7 @@ pub fn Keys.new(rules: Rules, tables: Tables) -> Keys {
 pub spec fn Keys.are_awaited(self) -> Bool { @edits_to_wait > 0 }
 
 // Counts an edit, and makes the keys when they're due.
-pub fn Keys.count_edit(edit self, tables: Tables) {
+internal fn Keys.count_edit(edit self, tables: Tables) {
   proved require @suit(tables)
 
   claim @suit(tables), (old self).are_awaited() or not @are_awaited()

@@ -117,7 +117,7 @@ inline fn Store.entry(self, id: Size) -> read Entry { @runs[id / run_size].entri
 pub fn Store.check(self, id: Size) -> u32 { @entry(id).check }
 
 // Keeps the grid's layout under the next id.
-pub fn Store.add(edit self, grid: Grid, fingerprint: Fingerprint) {
+internal fn Store.add(edit self, grid: Grid, fingerprint: Fingerprint) {
   proved require @is_valid(grid.rules)
 
   claim @is_valid(grid.rules), identical(@grids, old @grids + [grid])
@@ -258,7 +258,12 @@ fn Store.earlier_start(edit self, grid: Grid) -> List<Kind>? {
 
 // Returns an allowed way to move the grid's layout onto a stored one, if there is one. The grid
 // must have the store's rules.
-pub simd fn Store.transform_to(self, id: Size, grid: Grid, fingerprint: Fingerprint) -> Transform? {
+internal simd fn Store.transform_to(
+  self,
+  id: Size,
+  grid: Grid,
+  fingerprint: Fingerprint,
+) -> Transform? {
   proved require @is_valid(grid.rules)
 
   claim id < @count

@@ -105,7 +105,7 @@ pub spec fn Trail.keeps(self, earlier: Trail, end: Int) -> Bool {
 
 // Returns a trail whose first state has these cells, and this frame around them. A blank grid can
 // pass no cells, so that it isn't read.
-pub simd fn Trail.new(
+internal simd fn Trail.new(
   rules: Rules,
   width: Side,
   height: Side,
@@ -162,7 +162,7 @@ pub fn Trail.frame(self, depth: Depth) -> Frame { @framings[@states[depth].frame
 
 // Does what `step` does, if the grid has its keys and the frame surely stays where it is. Returns
 // whether it did.
-pub inline fn Trail.step_quickly(
+internal inline fn Trail.step_quickly(
   edit self,
   before: Depth,
   change: CellChange,
@@ -207,7 +207,7 @@ simd fn Trail.step_by_keys(edit self, before: Depth, found: Found, after: ProofO
 
 // Fills in the state at `after`, which is the one at `before` with a cell changed. The change may
 // have moved the frame.
-pub inline fn Trail.step(
+internal inline fn Trail.step(
   edit self,
   before: Depth,
   after: Depth,
