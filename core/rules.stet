@@ -116,12 +116,16 @@ fn combinations_of(turns: [Orientation]) -> List<Orientation> {
     reached.push_unique(turn)
   }
 
-  while missing_combination(reached) is some(turn) {
+  // Each round reaches one more orientation, until there are no more to reach.
+  for _round in 0..Orientation.all.size {
     invariant reached.has(:identity) and has_all(reached, turns)
+    invariant count_distinct(reached) > _round
     invariant every other: List<Orientation> {
       if is_group(other) and has_all(other, turns) { has_all(other, reached) }
     }
 
+    turn = missing_combination(reached) else break
+    proof new_turn_counts(reached, turn)
     reached.push(turn)
   }
 
@@ -135,7 +139,7 @@ fn combinations_of(turns: [Orientation]) -> List<Orientation> {
 fn missing_combination(turns: [Orientation]) -> Orientation? {
   claim if result is none and turns.has(:identity) { is_group(turns) }
   claim if result is some(turn) {
-    any first in turns {
+    not turns.has(turn) and any first in turns {
       any second in turns { turn == first.then(second) }
     }
   }
@@ -147,4 +151,25 @@ fn missing_combination(turns: [Orientation]) -> Orientation? {
   }
 
   none
+}
+
+spec fn count_distinct(turns: [Orientation]) -> Int {
+  opaque
+
+  claim result <= 8, result > 0 or not turns.has(:identity)
+
+  Orientation.all.count(turn => turns.has(turn))
+}
+
+proof fn new_turn_counts(turns: [Orientation], added: Orientation) {
+  require not turns.has(added)
+
+  claim count_distinct(turns + [added]) == count_distinct(turns) + 1
+
+  count_differs_at(
+    Orientation.all,
+    Int(added),
+    turn => turns.has(turn),
+    turn => (turns + [added]).has(turn),
+  )
 }
