@@ -77,17 +77,22 @@ These times are from bench/main.stet, with every symmetry allowed. All are from 
 | Confirming a rotated duplicate | 44 ns | 55 µs | 110 ms |
 
 ## What's proved, and what's tested
-These are proved, for calls that return:
-- `set` changes the cell that it names and no other, and an `undo` after it restores the cells and the history.
-- `undo` and `fingerprint` never allocate.
-- The cell by cell comparison that `transform_to` uses finds a turn exactly when an allowed one takes every cell in one frame to the same cell in the other. Finding the frames and the table of how each kind turns are only tested.
-- Turns combine and invert as they do on a real grid, and multiplying two numbers modulo 2^61 - 1 is exact.
+Two layouts are *the same* if an allowed turn and shift takes every cell of one to that cell, turned, in the other. core/model/ has this definition, and those of a frame and a fingerprint. The claims are on `Grid`, `Seen` and `Rules`, and in core/proved.stet.
 
-These are only tested, against a plain model on generated layouts, against counts from Burnside's lemma, and on large grids:
-- `Seen` reports a duplicate only if an allowed turn takes every cell in the grid's frame to the same cell in the stored layout, even when every fingerprint collides.
-- Layouts that are related by an allowed symmetry have equal fingerprints, and `Seen` recognizes them.
-- Any edits and undos give the same fingerprint as starting fresh.
-- The orientations and shifts that are reported are right, and the allowed turns are just the combinations of those that you chose.
-- Fingerprints, frames, ids and transforms are bit for bit those of the plain version in tests/plain.tests.
+These are proved, for any rules and any size of grid:
+- **Symmetry.** Layouts that are the same have equal fingerprint values.
+- **Edits.** After any edits and undos, a grid has the fingerprint, orientation and frame of a fresh grid with its cells. The orientation is an allowed one, and is the first that gives the value. Along an axis with shifts, the frame runs from the first filled line to the last.
+- **Undo.** `set` changes the cell that it names and no other. `undo` and `undo_to` restore the cells, the fingerprint, the frame and the layouts that are left to go back to, however many edits they take back.
+- **Comparing.** `transform_to` returns a transform exactly when two layouts are the same, and its turn and shift move the first onto the second. `turned` puts each cell, turned, where it belongs.
+- **Duplicates.** `Seen.find` and `Seen.add` report a duplicate exactly when the same layout was added before, whichever fingerprints collide. The transform moves the grid onto the layout that was added under that id, and later adds leave that layout alone. Both calls always end.
+- **Rules.** The allowed turns are just the combinations of those that you chose. Turning a kind twice gives what the combined turn does, and only blank turns into blank. The quick test by which `Seen` accepts a grid passes exactly when their rules are equal.
+- **Work.** `undo` and `fingerprint` never allocate. `set` updates the counts of filled cells at most 16 times, and `undo` at most once. No grid makes its table of keys twice.
 
-That an edit's time hardly depends on the grid's size is only measured.
+This is where the proofs stop:
+- They cover the calls that return, and assume that the package's functions that they name return too. That a valid call doesn't panic, and that a caller's mistake does, are only tested.
+- That each shape turns as its picture does, so that → becomes ↓, is only tested, against drawings of all eight.
+- That `set`, `undo` and `fingerprint` never scan the grid is only tested, since the claims on work count calls and not loops. test/edit_times.stet times five patterns of edits on large, wide and tall grids, and fails if any takes over 8 times as long as on 4 by 4. The times under Speed are only measured.
+- That 2^61 - 1 is prime isn't proved. The two inverses that rely on it are checked whenever a grid is made.
+- That different layouts seldom share a fingerprint, and that a seed gives the same values in every version, are only tested.
+
+The tests also compare whole grids, with all eight shapes, against a model that turns pictures, and bit for bit against the plain version in tests/plain.tests. Others check counts from Burnside's lemma, and long searches on large grids.
