@@ -142,8 +142,6 @@ internal proof fn kinds_combine(kinds: Kinds, kind: Kind, first: Orientation, se
   require kinds.has(kind)
 
   claim kinds.turned(kinds.turned(kind, first), second) == kinds.turned(kind, first.then(second))
-
-  prove Orientation.all[Int(first)] == first and Orientation.all[Int(second)] == second
 }
 
 internal proof fn recipe_decides_kinds(a: Kinds, b: Kinds) {

@@ -45,7 +45,6 @@ pub fn LineSet.toggle(edit self, line: Size) {
 
   var index = line
   for number in 0..@levels.size {
-    invariant every done in 1..number { summarizes(@levels[done], @levels[done - 1]) }
     invariant if number == 0 {
       index == line
     } else {

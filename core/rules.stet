@@ -91,8 +91,6 @@ pub proof fn allowed_turns_combine(rules: Rules, first: Orientation, second: Ori
   claim if rules.turns.has(first) and rules.turns.has(second) {
     rules.turns.has(first.then(second))
   }
-
-  unfold is_group(rules.turns)
 }
 
 // Whether a group has the chosen turns, and only those others that any such group has.

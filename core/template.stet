@@ -234,7 +234,6 @@ pub simd fn changes_from(cells: [Kind], grid: Grid) -> Changes? {
       spec before = groups
       if count % group_size == 0 { groups[count / group_size] = [change; group_size] }
       groups[count / group_size][count % group_size] = change
-      prove every skipped in end..cell { not differ_at(cells, grid.cells, skipped) }
 
       proof if can_have_template(grid) {
         change_is_listed(groups, before, count, cells, grid.layout, end, change)

@@ -220,7 +220,6 @@ internal inline fn Trail.step(
 
   claim @keeps(old self, after), @holds(after, change.made_to(layout))
 
-  proof state_can_be_saved(self, before, layout)
   var framed_at = @states[before].framed_at
   sums = if @method == :follows_frame {
     @changed_in_frame(before, change, new_frame, layout)

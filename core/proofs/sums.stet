@@ -76,7 +76,6 @@ proof fn part_after_move(
   claim times(sum_of(basis, layout.first_cells(count), turn, from), factor)
     == sum_of(basis, layout.first_cells(count), turn, to)
 
-  products_regroup(factor, 0, 0)
   if count == 0 {
     blank_sum(basis, layout.first_cells(0), turn, from)
   } else {

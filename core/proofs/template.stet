@@ -306,8 +306,6 @@ proof fn counted_change_differs(
   claim page.has_cell(change.x(), change.y())
   claim layout.at(change.x(), change.y()) == change.kind(),
     page.at(change.x(), change.y()) != change.kind()
-
-  unfold are_changes(groups, count, page.cells, layout)
 }
 
 proof fn unlisted_cell_is_unchanged(
@@ -329,8 +327,6 @@ proof fn unlisted_cell_is_unchanged(
 
   prove every number in 0..count {
     numbered_change(groups, number).cell(layout) != y * layout.width + x
-  } by {
-    counted_change_differs(groups, count, page, layout, number)
   }
 }
 
@@ -355,13 +351,11 @@ proof fn slid_form_is_move(
   claim moves_onto(transform, grid.layout, stored.layout)
 
   (page, back, layout) = (template.page, turn.inverse(), grid.layout)
-  prove back.dimensions(page.width, page.height) == (layout.width, layout.height)
   prove every y in 0..grid.frame.height {
     every x in 0..grid.frame.width { grid.matches_at(stored, turn, x, y) }
   } by {
     cell = Point { x: grid.frame.x + x, y: grid.frame.y + y }
     target = landing(transform, layout, cell)
-    prove page.has_cell(target.x, target.y)
     slide_undoes_shift(form, page, layout, transform, cell)
     cell_at_position(layout, cell.x, cell.y)
     slid_form_has_cell(
