@@ -84,10 +84,16 @@ inline fn Seen.has_rules_of(self, grid: Grid) -> Bool {
 }
 
 inline fn Seen.find_under(self, fingerprint: Fingerprint, grid: Grid) -> Match? {
+  proved require grid.rules == @rules, fingerprint == grid.fingerprint()
+
+  claim @is_answer(grid, result)
+
   @find_by_guess(fingerprint, grid) else @find_in_index(fingerprint, grid)
 }
 
 inline fn Seen.add_under(edit self, fingerprint: Fingerprint, grid: Grid) -> Sighting {
+  proved require grid.rules == @rules, fingerprint == grid.fingerprint()
+
   if @find_by_guess(fingerprint, grid) is some(found) { return :duplicate(found) }
   @add_unguessed(fingerprint, grid)
 }
@@ -118,6 +124,10 @@ simd fn Seen.add_unguessed(edit self, fingerprint: Fingerprint, grid: Grid) -> S
 }
 
 inline fn Seen.find_by_guess(self, fingerprint: Fingerprint, grid: Grid) -> Match? {
+  proved require grid.rules == @rules
+
+  claim if result is some(found) { @is_confirmed(grid, found) }
+
   @match_with(try @neighbors.guess(check_of(fingerprint), @store), fingerprint, grid)
 }
 
@@ -162,6 +172,8 @@ inline fn Seen.find_in_index(self, fingerprint: Fingerprint, grid: Grid) -> Matc
 }
 
 inline fn Seen.match_with(self, id: Size, fingerprint: Fingerprint, grid: Grid) -> Match? {
+  proved require grid.rules == @rules
+
   Match { id, transform: try @store.transform_to(id, grid, fingerprint) }
 }
 
