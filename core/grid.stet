@@ -15,7 +15,7 @@ import ./proofs/matches { Framed, match_is_move, move_is_match }
 import ./proofs/symmetry { move_keeps_value }
 import ./rules { Rules, Summary }
 import ./trail { CellChange, Trail }
-import ./zobrist { Fingerprint, Frame }
+import ./zobrist { Fingerprint, Frame, Tables }
 
 pub type Grid {
   pub readonly rules: Rules,
@@ -91,6 +91,7 @@ pub inline fn Grid.set(edit self, x: Int, y: Int, kind: Kind) {
 
   // Its work is a step of the sums, and a few updates of the census.
   claim Census.record.calls.size <= 16, Trail.step.calls.size <= 1
+  claim Tables.updated.calls.size <= 1
   claim never uses Census.new
   claim never uses Trail.new
 

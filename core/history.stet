@@ -193,6 +193,7 @@ simd fn History.step_slowly(edit self, x: Size, y: Size) {
   proved require @depth > 0, @has_recent_edits(), @has_states(@depth)
   proved require (x, y) == @position(@recent_edits[@depth - 1].cell)
 
+  claim never allocates
   claim @has_recent_edits(), @has_states(@depth + 1)
   claim (old self).awaits_keys() or not @awaits_keys()
 

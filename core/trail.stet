@@ -171,6 +171,7 @@ internal inline fn Trail.step_quickly(
   require before + 1 < trail_size
   proved require @holds(before, layout), change.suits(layout)
 
+  claim never allocates
   claim @keeps(old self, before + 1)
   claim if result { @holds(before + 1, change.made_to(layout)) }
 

@@ -4,7 +4,7 @@ import tasks
 
 import gridprint { Grid, Orientation }
 
-import ./model { kind_of, rules_of }
+import ./model { Choices, kind_of, rules_of }
 
 // Makes copies of a grid and edits each once. It's stopped if they take over 20 KB apiece.
 fn branch_within_limit(grid: Grid, count: Size) {
@@ -23,4 +23,19 @@ test "the copies of a grid that has been edited a lot stay small" {
   }
 
   branch_within_limit(grid, 100)
+}
+
+type SmallSide = Int where 4 <= it <= 7
+
+test "copies stay small after any number of edits" (
+  choices: Choices,
+  width: SmallSide,
+  height: SmallSide,
+) {
+  var grid = Grid(choices.rules(), width, height)
+  for number in 0..grid.cells.size * grid.rules.kinds.count() {
+    branch_within_limit(grid, 4)
+    grid.set(number % width, number / width % height, kind_of('>'))
+    if number % 3 == 0 { grid.forget_history() } else { grid.undo() }
+  }
 }
