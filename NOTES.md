@@ -10,7 +10,7 @@
 4. A layout that I have tried is always recognized, however it has been turned or moved within the rules.
 5. Undo puts back exactly what was there: the cells, the fingerprint and the frame.
 6. The orientation that comes with a fingerprint is an allowed one, and is the one that produced it.
-7. Changing a cell, undoing that and reading the fingerprint never scan the grid.
+7. Changing a cell, undoing that and reading the fingerprint never scan the grid, or make a table for it.
 8. A duplicate's transform moves my grid onto the layout that was added under its id, whatever has been added since.
 
 ## Other rules

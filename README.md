@@ -59,11 +59,10 @@ A cell of kind k at (x, y) adds `value(k) * A^x * B^y`, modulo 2^61 - 1, to one 
 
 The package is tuned for backtracking searches on pages of up to 32 by 32:
 - `set` works out the fingerprint, and up to 15 recent edits keep theirs, so undoing one only puts its cell back. An edit that's forgotten, or undone much later, can cost twice as much.
-- A small grid that's edited a lot makes a table of keys, of up to 512 KB. That takes one `set` some tens of microseconds.
 - `Seen` keeps a layout as the cells in which it differs from its search's start. One that's within five cells takes about 30 bytes. One that's up to 30 cells away takes 2 more bytes for each of them.
 - A layout that's near no other, or has a larger page or over 64 kinds, takes a byte for each cell in its frame, and about 70 more.
 
-bench/magazine.stet searches pages of 15 by 15, 21 by 21 and 17 by 25. At each size it takes 50 million steps, offers 10 million layouts and keeps a million. That takes about 1.5 s a size, and 33 MB at the peak.
+bench/magazine.stet searches pages of 15 by 15, 21 by 21 and 17 by 25. At each size it takes 50 million steps, offers 10 million layouts and keeps a million. That takes about 2.5 s a size in a busy spell, and 33 MB at the peak.
 
 These times are from bench/main.stet, with every symmetry allowed. All are from a shared Xeon with AVX-512, where a busy spell can double them.
 
@@ -86,7 +85,7 @@ These are proved, for any rules and any size of grid:
 - **Comparing.** `transform_to` returns a transform exactly when two layouts are the same, and its turn and shift move the first onto the second. `turned` puts each cell, turned, where it belongs.
 - **Duplicates.** `Seen.find` and `Seen.add` report a duplicate exactly when the same layout was added before, whichever fingerprints collide. The transform moves the grid onto the layout that was added under that id, and later adds leave that layout alone. Both calls always end.
 - **Rules.** The allowed turns are just the combinations of those that you chose. Turning a kind twice gives what the combined turn does, and only blank turns into blank. The quick test by which `Seen` accepts a grid passes exactly when their rules are equal.
-- **Work.** `undo` and `fingerprint` never allocate. `set` updates the counts of filled cells at most 16 times, and `undo` at most once. No grid makes its table of keys twice.
+- **Work.** `undo` and `fingerprint` never allocate, and nor does the step by which `set` works out its frame and sums. `set` adds one cell's change to the sums at most once. It updates the counts of filled cells at most 16 times, and `undo` at most once.
 
 This is where the proofs stop:
 - They cover the calls that return, and assume that the package's functions that they name return too. That a valid call doesn't panic, and that a caller's mistake does, are only tested.

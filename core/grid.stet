@@ -3,7 +3,6 @@
 import ./basis { Basis }
 import ./census { Census }
 import ./history { History, edit_is_undone }
-import ./keys { Keys }
 import ./kinds { Kind, blank }
 import ./model/hashing { is_fingerprint }
 import ./model/layout { Layout, fills_page }
@@ -32,9 +31,6 @@ pub type Grid {
   claim @layout.is_on_page(@rules, @width, @height) and @layout.cells == @cells
   claim @history.leads_to(@layout), @history.layouts().last() == @layout
   claim @summary == Summary(@rules)
-  claim every method { (old self).awaits_keys() or not @awaits_keys() }
-
-spec fn Grid.awaits_keys(self) -> Bool { @history.awaits_keys() }
 
 // Returns each layout that undo can go back to, oldest first, and then the present one.
 internal spec fn Grid.layouts(self) -> List<Layout> { @history.layouts() }
@@ -90,14 +86,9 @@ pub inline fn Grid.set(edit self, x: Int, y: Int, kind: Kind) {
   require @has_cell(x, y), @rules.kinds.has(kind)
 
   // Its work is a step of the sums, and a few updates of the census.
-  claim Census.record.calls.size <= 16, Trail.step.calls.size <= 1
-  claim Tables.updated.calls.size <= 1
+  claim Census.record.calls.size <= 16, Trail.step.calls.size <= 1, Tables.updated.calls.size <= 1
   claim never uses Census.new
   claim never uses Trail.new
-
-  // One edit in a small grid's life makes its keys.
-  claim Keys.all_residues.calls.size <= 1
-  claim if not (old self).awaits_keys() or @awaits_keys() { Keys.all_residues never called }
 
   claim @cells.size == old @cells.size
   claim every index, cell in @cells {

@@ -12,7 +12,7 @@ import ./proofs/cells { cell_at_position }
 import ./proofs/frames { frame_after_edit }
 import ./rules { Rules }
 import ./trail { CellChange, Depth, Trail, trail_size }
-import ./zobrist { Fingerprint, Frame }
+import ./zobrist { Fingerprint, Frame, Tables }
 
 pub type History {
   // The history is the older edits, and then the first `depth` recent ones. The trail has the state
@@ -42,8 +42,6 @@ pub spec fn Edit.leads(self, before: Layout, after: Layout) -> Bool {
 
 // Returns each layout that can be returned to, and last the present one.
 pub spec fn History.layouts(self) -> List<Layout> { @older_layouts + @recent_layouts }
-
-pub spec fn History.awaits_keys(self) -> Bool { @trail.awaits_keys() }
 
 pub spec fn History.basis(self) -> Basis { @trail.basis() }
 
@@ -124,7 +122,6 @@ pub fn History.recent_cells(self) -> List<Size> {
 internal inline fn History.push(edit self, change: CellChange, layout: ProofOnly<Layout>) {
   proved require @leads_to(layout), change.suits(layout)
 
-  claim (old self).awaits_keys() or not @awaits_keys()
   claim @leads_to(change.made_to(layout))
   claim @layouts() == (old self).layouts() + [change.made_to(layout)]
 
@@ -194,8 +191,9 @@ simd fn History.step_slowly(edit self, x: Size, y: Size) {
   proved require (x, y) == @position(@recent_edits[@depth - 1].cell)
 
   claim never allocates
+  claim Census.record.calls.size <= old @depth
+  claim Trail.step.calls.size <= 1, Tables.updated.calls.size <= 1
   claim @has_recent_edits(), @has_states(@depth + 1)
-  claim (old self).awaits_keys() or not @awaits_keys()
 
   before = @depth - 1
   Edit { cell, previous, kind } = @recent_edits[before]
@@ -215,7 +213,6 @@ simd fn History.step_slowly(edit self, x: Size, y: Size) {
 
   change = CellChange { x, y, cell, from: previous, to: kind }
   @trail.step(before, @depth, change, new_frame, proof_only(layout))
-  @trail.count_toward_keys()
 }
 
 inline fn History.position(self, cell: Size) -> (Size, Size) {
@@ -270,6 +267,7 @@ simd fn History.pop_older_edit(edit self, layout: ProofOnly<Layout>) -> Edit? {
 fn History.retire_recent_edits(edit self) {
   proved require @has_recent_edits(), @has_older_edits(), @has_states(@depth + 1)
 
+  claim Census.record.calls.size <= old @depth
   claim @has_recent_edits(), @has_older_edits(), @has_states(1), @depth == 0
   claim @layouts() == (old self).layouts(), @recent_layouts == [(old @recent_layouts)[old @depth]]
 
@@ -295,6 +293,7 @@ fn History.start_from_here(edit self) {
 fn History.count_recent_edits(edit self) {
   proved require @has_recent_edits()
 
+  claim Census.record.calls.size <= old @depth
   claim @has_recent_edits(), @counted_depth == @depth
 
   for depth in @counted_depth..@depth {

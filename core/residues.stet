@@ -69,18 +69,7 @@ pub simd fn multiply(a: Lanes, b: Lanes) -> Lanes {
   multiply_add(a, b, zeros)
 }
 
-// In these two, the wrong candidate is the larger, because it's either too big or has wrapped.
-pub inline fn add(a: Lanes, b: Lanes) -> Lanes {
-  claim every lane in 0..8 { result[lane] == plus(a[lane], b[lane]) }
-
-  var out = zeros
-  for lane in 0..8 {
-    out[lane] = min(a[lane] + b[lane], (a[lane] + b[lane]) -% prime)
-  }
-
-  out
-}
-
+// The wrong candidate is the larger, because it's either too big or has wrapped.
 pub inline fn subtract(a: Lanes, b: Lanes) -> Lanes {
   claim every lane in 0..8 { result[lane] == minus(a[lane], b[lane]) }
 

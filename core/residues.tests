@@ -7,7 +7,6 @@ fn expect_exact(a: Lanes, b: Lanes, c: Lanes) {
   for lane in 0..8 {
     expect i128(sums[lane]) == (i128(a[lane]) * i128(b[lane]) + i128(c[lane])) % i128(prime)
     expect (differences[lane] + b[lane]) % prime == a[lane]
-    expect add(a, b)[lane] == (a[lane] + b[lane]) % prime
   }
 }
 

@@ -5,7 +5,6 @@
 part proofs/trail
 
 import ./basis { Basis }
-import ./keys { Found, Keys, keys_update }
 import ./kinds { Kind, blank }
 import ./model/hashing { Point, corner_of, hash_of, is_fingerprint, sum_of }
 import ./model/layout { Layout, is_inside }
@@ -25,14 +24,11 @@ pub type Depth = Int where 0 <= it < trail_size
 pub type Trail {
   // Copies of a grid share these.
   tables: Frozen<Tables>,
-  keys: Keys,
   method: Method,
   states: [State; trail_size] = [State {}; trail_size],
   // Most edits don't move the frame, so only those that do fill in the framing at their depth.
   framings: [Framing; trail_size] = [Framing {}; trail_size],
 }
-  claim @keys.suit(@tables)
-  claim @method == :follows_frame or every framing in @framings { framing.origin == 0 }
 
 // How the sums come to be the same wherever a layout is.
 type Method =
@@ -68,14 +64,7 @@ pub spec fn CellChange.made_to(self, layout: Layout) -> Layout {
 
 type State { sums: Lanes = zeros, least: Least = 0, framed_at: Depth = 0 }
 
-// `origin` is the cell whose weight is 1 in the first lane.
-type Framing {
-  frame: Frame = Frame { x: 0, y: 0, width: 0, height: 0 },
-  anchors: Lanes = zeros,
-  origin: Cell = 0,
-}
-
-pub spec fn Trail.awaits_keys(self) -> Bool { @keys.are_awaited() }
+type Framing { frame: Frame = Frame { x: 0, y: 0, width: 0, height: 0 }, anchors: Lanes = zeros }
 
 pub spec fn Trail.basis(self) -> Basis { @tables.basis }
 
@@ -150,7 +139,7 @@ internal simd fn Trail.new(
     }
   }
 
-  var trail = Trail { keys: Keys(rules, tables), tables, method }
+  var trail = Trail { tables, method }
   trail.set_frame(0, frame)
   trail.save(0, sums, 0, layout)
   trail
@@ -160,8 +149,7 @@ pub fn Trail.fingerprint(self, depth: Depth) -> Fingerprint { @states[depth].lea
 
 pub fn Trail.frame(self, depth: Depth) -> Frame { @framings[@states[depth].framed_at].frame }
 
-// Does what `step` does, if the grid has its keys and the frame surely stays where it is. Returns
-// whether it did.
+// Does what `step` does, if the frame surely stays where it is. Returns whether it did.
 internal inline fn Trail.step_quickly(
   edit self,
   before: Depth,
@@ -172,38 +160,41 @@ internal inline fn Trail.step_quickly(
   proved require @holds(before, layout), change.suits(layout)
 
   claim never allocates
+  claim Tables.updated.calls.size <= 1, result or Tables.updated.calls.size == 0
   claim @keeps(old self, before + 1)
   claim if result { @holds(before + 1, change.made_to(layout)) }
 
-  CellChange { x, y, cell, from, to } = change
-  var weighted_cell = cell
+  CellChange { x, y, from, to, .. } = change
   if @method != :fixed {
     // This is one test of `to == blank and from != blank`, whose halves are hard to predict.
     clears = ((Int(to) - 1) & -Int(from)) < 0
-    framing = @framings[@states[before].framed_at]
-    if clears or not framing.frame.has(x, y) { return false }
-    weighted_cell -= framing.origin
+    if clears or not @frame(before).has(x, y) { return false }
   }
 
   proof frame_after_edit(layout, @frame(before), x, y, to)
-  found = @keys.find(weighted_cell, from, to) else return false
-  proof quick_step_is_right(self, before, change, weighted_cell, found, layout)
-  @step_by_keys(before, found, proof_only(change.made_to(layout)))
+  @step_inside_frame(before, x, y, from, to, layout)
   true
 }
 
-simd fn Trail.step_by_keys(edit self, before: Depth, found: Found, after: ProofOnly<Layout>) {
-  require before + 1 < trail_size, @keys.has(found)
-  proved require @states[before].framed_at <= before
-  proved require @can_save(
-    @keys.updated(@states[before].sums, found),
-    @states[before].framed_at,
-    after,
-  )
+simd fn Trail.step_inside_frame(
+  edit self,
+  before: Depth,
+  x: Size,
+  y: Size,
+  from: Kind,
+  to: Kind,
+  layout: ProofOnly<Layout>,
+) {
+  require before + 1 < trail_size
+  proved require @holds(before, layout)
+  proved require layout.has_cell(x, y), layout.at(x, y) == from, layout.rules.kinds.has(to)
+  proved require layout.with_cell(x, y, to).has_frame(@frame(before))
 
-  claim @keeps(old self, before + 1), @holds(before + 1, after)
+  claim @keeps(old self, before + 1), @holds(before + 1, layout.with_cell(x, y, to))
 
-  @save(before + 1, @keys.updated(@states[before].sums, found), @states[before].framed_at, after)
+  proof state_can_be_saved(self, before, layout)
+  sums = @changed(@states[before].sums, @frame(before), x, y, from, to, layout)
+  @save(before + 1, sums, @states[before].framed_at, proof_only(layout.with_cell(x, y, to)))
 }
 
 // Fills in the state at `after`, which is the one at `before` with a cell changed. The change may
@@ -219,13 +210,15 @@ internal inline fn Trail.step(
   proved require before <= after, @holds(before, layout), change.suits(layout)
   proved require change.made_to(layout).has_frame(new_frame else @frame(before))
 
+  claim Tables.updated.calls.size <= 1
   claim @keeps(old self, after), @holds(after, change.made_to(layout))
 
   var framed_at = @states[before].framed_at
   sums = if @method == :follows_frame {
     @changed_in_frame(before, change, new_frame, layout)
   } else {
-    @changed(@states[before].sums, change, layout, proof_only(@frame(before)))
+    CellChange { x, y, from, to, .. } = change
+    @changed(@states[before].sums, @frame(before), x, y, from, to, layout)
   }
 
   if new_frame is some(frame) {
@@ -243,37 +236,27 @@ inline fn Trail.set_frame(edit self, depth: Depth, frame: Frame) {
   edit framing = @framings[depth]
   framing.frame = frame
   if @method == :anchored { framing.anchors = @tables.anchors(frame) }
-  if @method == :follows_frame { framing.origin = frame.y * @tables.width() + frame.x }
 }
 
-// The change's position counts from the frame's corner if the sums follow the frame.
+// The cell is weighted from the frame's corner if the sums follow the frame.
 inline fn Trail.changed(
   self,
   sums: Lanes,
-  change: CellChange,
+  frame: Frame,
+  x: Size,
+  y: Size,
+  from: Kind,
+  to: Kind,
   layout: ProofOnly<Layout>,
-  frame: ProofOnly<Frame>,
 ) -> Lanes {
-  spec page_x = change.x + offset_of(@method, frame).x
-  spec page_y = change.y + offset_of(@method, frame).y
+  proved require are_sums(@tables, @method, sums, layout, frame)
+  proved require layout.has_cell(x, y), layout.at(x, y) == from, layout.rules.kinds.has(to)
 
-  proved require are_sums(@tables, @method, sums, layout, frame),
-    change.cell == change.y * layout.width + change.x
-  proved require layout.has_cell(page_x, page_y),
-    layout.at(page_x, page_y) == change.from,
-    layout.rules.kinds.has(change.to)
+  claim are_sums(@tables, @method, result, layout.with_cell(x, y, to), frame)
 
-  claim are_sums(@tables, @method, result, layout.with_cell(page_x, page_y, change.to), frame)
-
-  CellChange { x, y, cell, from, to } = change
-  after = if @keys.find(cell, from, to) is some(found) {
-    proof keys_update(@keys, @tables, sums, found, x, y, from, to)
-    @keys.updated(sums, found)
-  } else {
-    @tables.updated(sums, x, y, from, to)
-  }
-
-  proof sums_after_edit(@tables, @method, sums, after, layout, frame, page_x, page_y, to)
+  (left, top) = if @method == :follows_frame { (frame.x, frame.y) } else { (0, 0) }
+  after = @tables.updated(sums, x - left, y - top, from, to)
+  proof sums_after_edit(@tables, @method, sums, after, layout, frame, x, y, to)
   after
 }
 
@@ -299,10 +282,9 @@ inline fn Trail.changed_in_frame(
   first = @frame(before)
   last = new_frame else first
   larger = if change.to == blank { first } else { last }
-  (x, y) = (change.x - larger.x, change.y - larger.y)
   grown = @reframed(@states[before].sums, first, larger, layout)
-  in_frame = CellChange { ..change, x, y, cell: y * @tables.width() + x }
-  @reframed(@changed(grown, in_frame, layout, proof_only(larger)), larger, last, proof_only(after))
+  changed = @changed(grown, larger, change.x, change.y, change.from, change.to, layout)
+  @reframed(changed, larger, last, proof_only(after))
 }
 
 // Makes sums that follow one frame follow another.
@@ -344,12 +326,6 @@ inline fn Trail.save(
   proof anchored_sums_are_hashes(self, sums, framed_at, anchored, layout)
   proof least_is_fingerprint(@tables, least, anchored, layout, @framings[framed_at].frame)
   @states[depth] = State { sums, least, framed_at }
-}
-
-pub fn Trail.count_toward_keys(edit self) {
-  claim @keeps(old self, trail_size), (old self).awaits_keys() or not @awaits_keys()
-
-  @keys.count_edit(@tables)
 }
 
 // Makes the state at this depth the first one.

@@ -8,7 +8,6 @@ const picture: Kind = 1
 // column, makes some size here over 30 times as slow.
 const max_slowdown = 8.0
 
-// Only the first of these is small enough to get keys, and then only if no turn is allowed.
 const large_sizes = [(180, 180), (2000, 2000), (200_000, 4), (4, 200_000)]
 
 // Each of these takes another path through `set` and `undo`.
@@ -41,12 +40,6 @@ fn best_seconds(rules: Rules, width: Side, height: Side) -> List<F64> {
   var grid = Grid(rules, width, height)
   grid.set(0, 0, picture)
   grid.set(width - 1, 0, picture)
-
-  // This is enough for the grid to make its keys, if it ever will.
-  if width * height < 40_000 {
-    for _ in 0..40_000 { _ = run(edit grid, :inside_frame) }
-  }
-
   Exercise.all.map(exercise => {
     expected = run(edit grid, exercise)
     var best = F64.infinity()

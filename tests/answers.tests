@@ -20,21 +20,11 @@ test stored_value {
 
 const sizes = [(1, 1), (1, 7), (3, 2), (5, 5), (9, 8), (32, 3), (2, 33), (70, 2)]
 
-// Makes and undoes enough edits for the grid to get its keys.
-fn earn_keys(edit grid: Grid) {
-  for _ in 0..grid.cells.size * grid.rules.kinds.count() / 2 {
-    grid.set(0, 0, grid.at(0, 0))
-    grid.undo()
-  }
-}
-
 test "edits and undos give the plain fingerprint and frame" (choices: Choices) {
   var rng = random.new(choices.seed)
   (rules, (width, height)) = (choices.rules(), sizes[rng.below(sizes.size)])
   var grid = Grid(rules, width, height), edits = List<(Int, Int, Kind)>()
-  round_for_keys = rng.below(8)
-  for round in 0..8 {
-    if round == round_for_keys { earn_keys(edit grid) }
+  for _ in 0..8 {
     for _ in 0..rng.below(if rng.chance(0.2) { 40 } else { 4 }) {
       // Going back to an earlier cell often blanks one that's on the frame's edge.
       (x, y, _) = if rng.chance(0.4) and rng.choice(edits) is some(earlier) {

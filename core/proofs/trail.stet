@@ -18,11 +18,7 @@ spec fn State.is_of(
 }
 
 spec fn Framing.suits(self, tables: Tables, method: Method) -> Bool {
-  match method {
-    :fixed => true
-    :follows_frame => @origin == @frame.y * tables.width() + @frame.x
-    :anchored => tables.are_anchors(@anchors, @frame)
-  }
+  method != :anchored or tables.are_anchors(@anchors, @frame)
 }
 
 spec fn Trail.can_save(self, sums: Lanes, framed_at: Depth, layout: Layout) -> Bool {
@@ -168,52 +164,6 @@ proof fn larger_frame_has_cell(layout: Layout, change: CellChange, first: Frame,
 
   edit_reverses(layout, change.made_to(layout), change.x, change.y, change.from, change.to)
   blank_outside_frame(layout, first, change.x, change.y)
-}
-
-proof fn quick_step_is_right(
-  trail: Trail,
-  depth: Depth,
-  change: CellChange,
-  cell: Int,
-  found: Found,
-  layout: Layout,
-) {
-  spec state = trail.states[depth]
-  spec framing = trail.framings[state.framed_at]
-
-  require trail.holds(depth, layout),
-    change.suits(layout),
-    change.made_to(layout).has_frame(framing.frame)
-  require trail.keys.has_found(found, cell, change.from, change.to)
-  require if trail.method == :fixed {
-    cell == change.cell
-  } else {
-    cell == change.cell - framing.origin and is_inside(framing.frame, change.x, change.y)
-  }
-
-  claim state.framed_at <= depth
-  claim trail.can_save(
-    trail.keys.updated(state.sums, found),
-    state.framed_at,
-    change.made_to(layout),
-  )
-
-  (offset, sums) = (offset_of(trail.method, framing.frame), trail.keys.updated(state.sums, found))
-  state_can_be_saved(trail, depth, layout)
-  keys_update(
-    trail.keys,
-    trail.tables,
-    state.sums,
-    found,
-    change.x - offset.x,
-    change.y - offset.y,
-    change.from,
-    change.to,
-  )
-  sums_after_edit(
-    trail.tables, trail.method, state.sums, sums, layout, framing.frame, change.x, change.y,
-    change.to,
-  )
 }
 
 proof fn anchored_sums_are_hashes(
