@@ -4,9 +4,9 @@ import ./basis { Basis }
 import ./census { Census }
 import ./history { History, edit_is_undone }
 import ./kinds { Kind, blank }
-import ./model/hashing { is_fingerprint }
+import ./model/hashing { Point, is_fingerprint }
 import ./model/layout { Layout, fills_page }
-import ./model/moves { is_same_layout, moves_onto }
+import ./model/moves { carries_cell, is_same_layout, moves_onto }
 import ./orientation { Orientation, Side }
 import ./pattern { Pattern, find_turn, is_turned, page_shows_frame, patterns_match_as_frames_do }
 import ./proofs/cells { index_of_position }
@@ -173,6 +173,10 @@ pub fn Grid.turned(self, turn: Orientation) -> Grid {
     every x in 0..@width { @is_turned_at(x, y, turn, result.cells) }
   }
 
+  claim if @rules.turns.has(turn) { is_same_layout(@layout, result.layout) } by {
+    turned_page_is_same(self, result.layout, turn)
+  }
+
   (width, height) = turn.dimensions(@width, @height)
   var cells = List.filled(@cells.size, blank)
   for y in 0..@height {
@@ -216,6 +220,25 @@ spec fn Grid.is_turned_at(self, x: Int, y: Int, turn: Orientation, cells: [Kind]
   (to_x, to_y) = turn.position(x, y, @width, @height)
   cells.get(to_y * turn.dimensions(@width, @height).0 + to_x)
     == @rules.kinds.turned(@layout.at(x, y), turn)
+}
+
+proof fn turned_page_is_same(grid: Grid, turned: Layout, turn: Orientation) {
+  require grid.rules.turns.has(turn), turned.rules == grid.rules
+  require (turned.width, turned.height) == turn.dimensions(grid.width, grid.height)
+  require every y in 0..grid.height {
+    every x in 0..grid.width { grid.is_turned_at(x, y, turn, turned.cells) }
+  }
+
+  claim is_same_layout(grid.layout, turned)
+
+  transform = Transform { turn, right: 0, down: 0 }
+  prove every cell: Point { carries_cell(transform, grid.layout, turned, cell) } by {
+    if grid.layout.has_cell(cell.x, cell.y) {
+      prove grid.is_turned_at(cell.x, cell.y, turn, turned.cells)
+    }
+  }
+
+  prove moves_onto(transform, grid.layout, turned)
 }
 
 // Returns an allowed way to move this layout onto the other, or none if they aren't the same. A

@@ -4,8 +4,11 @@ import ./basis { Basis }
 import ./grid { Grid }
 import ./kinds { Kind }
 import ./model/hashing { one_fingerprint }
+import ./model/moves { is_same_layout }
+import ./proofs/equivalence { sameness_is_an_equivalence }
 import ./proofs/frames { one_frame }
 import ./seen { Seen }
+import ./orientation { Orientation }
 
 // Whatever edits and undos led to two grids, they agree if their rules and cells do.
 pub proof fn only_cells_matter(a: Grid, b: Grid) {
@@ -63,14 +66,43 @@ pub fn set_many_then_undo(edit grid: Grid, edits: [(Int, Int, Kind)]) {
   proof only_cells_matter(grid, before)
 }
 
-// A layout that was added is still recognized, turned or moved, whatever has been added since.
+// A layout that was offered is still recognized, turned or moved, whatever has been added since.
+// That holds even if it was a duplicate itself, and so wasn't kept.
 pub fn is_still_recognized(edit seen: Seen, grid: Grid, others: [Grid], moved: Grid) -> Bool {
   claim result
 
   if moved.transform_to(grid) is none { return true }
-  :new(_id) = seen.add(grid) else return true
+  is_found_later(edit seen, grid, others, moved)
+}
+
+// So is the very same grid, and each allowed turn of it.
+pub fn is_recognized_when_turned(
+  edit seen: Seen,
+  grid: Grid,
+  others: [Grid],
+  turn: Orientation,
+) -> Bool {
+  require grid.rules.turns.has(turn)
+
+  claim result
+
+  turned = grid.turned(turn)
+  proof sameness_is_an_equivalence(grid.framed(), turned.framed(), grid.framed())
+  is_found_later(edit seen, grid, others, turned)
+}
+
+fn is_found_later(edit seen: Seen, grid: Grid, others: [Grid], moved: Grid) -> Bool {
+  claim if is_same_layout(moved.layout, grid.layout) { result }
+
+  _id = match seen.add(grid) {
+    :new(id) => id
+    :duplicate(found) => found.id
+  }
+
+  spec kept = seen.framed(_id)
+  proof sameness_is_an_equivalence(moved.framed(), grid.framed(), kept)
   for other in others {
-    invariant seen.layouts().get(_id) == grid.layout
+    invariant seen.layouts().get(_id) == kept.layout
 
     seen.add(other)
   }

@@ -6,6 +6,7 @@ import ./model/layout { Layout }
 import ./model/moves { is_same_layout, moves_onto }
 import ./neighbors { Neighbors }
 import ./orientation { Orientation }
+import ./proofs/matches { Framed }
 import ./rules { Rules, Summary, summary_decides_rules }
 import ./store { Store, check_of }
 import ./zobrist { Fingerprint }
@@ -27,6 +28,12 @@ pub type Seen {
 
 // Returns each id's layout, as it was when it was added.
 internal spec fn Seen.layouts(self) -> List<Layout> { @store.grids.map(grid => grid.layout) }
+
+internal spec fn Seen.framed(self, id: Int) -> Framed {
+  require 0 <= id < @layouts().size
+
+  @store.grids[id].framed()
+}
 
 // Ids count from 0, in the order that layouts were added. The transform moves the grid that was
 // looked up onto the layout with this id, as it was when it was added.
