@@ -81,10 +81,11 @@ Two layouts are *the same* if an allowed turn and shift takes every cell of one 
 These are proved, for any rules and any size of grid:
 - **Symmetry.** Layouts that are the same have equal fingerprint values. A layout is the same as itself, and as what `turned` makes of it with an allowed turn. Being the same goes both ways, and two layouts that are the same as a third are the same as each other.
 - **Edits.** After any edits and undos, a grid has the fingerprint, orientation and frame of a fresh grid with its cells. The orientation is an allowed one, and is the first that gives the value. Along an axis with shifts, the frame runs from the first filled line to the last.
-- **Undo.** `set` changes the cell that it names and no other. `undo` and `undo_to` restore the cells, the fingerprint, the frame and the layouts that are left to go back to, however many edits they take back.
+- **Undo.** `set` changes the cell that it names and no other. `undo` and `undo_to` restore the cells, the fingerprint, the frame and the layouts that are left to go back to, however many edits they take back. `edit_count` starts at 0, and each `set` adds 1.
 - **Comparing.** `transform_to` returns a transform exactly when two layouts are the same, and its turn and shift move the first onto the second. `turned` puts each cell, turned, where it belongs.
 - **Duplicates.** `Seen.find` and `Seen.add` report a duplicate exactly when the same layout was added before, whichever fingerprints collide. The transform moves the grid onto the layout that was added under that id, and later adds leave that layout alone. A layout that `add` called a duplicate is recognized from then on too, however it's turned or moved. Both calls always end.
-- **Rules.** The allowed turns are just the combinations of those that you chose. Turning a kind twice gives what the combined turn does, and only blank turns into blank. The quick test by which `Seen` accepts a grid passes exactly when their rules are equal.
+- **Kinds.** `add` fails only if there's no room. Its forms are all new, and the earlier kinds turn as they did. A turn changes the kind that it returns exactly when the table of shapes in core/kinds.stet says so. Turning a kind twice gives what the combined turn does, and only blank turns into blank.
+- **Rules.** The allowed turns are just the combinations of those that you chose. The quick test by which `Seen` accepts a grid passes exactly when their rules are equal.
 - **Work.** `undo` and `fingerprint` never allocate, and nor does the step by which `set` works out its frame and sums. `set` adds one cell's change to the sums at most once. It updates the counts of filled cells at most 16 times, and `undo` at most once.
 
 This is where the proofs stop:

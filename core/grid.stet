@@ -43,6 +43,7 @@ pub fn Grid.new(take rules: Rules, width: Side, height: Side) -> Grid {
   claim result.layout.is_on_page(rules, width, height),
     result.layout.is_blank(),
     result.layouts().size == 1
+  claim result.edit_count() == 0
 
   cells = List.filled(width * height, blank)
   layout: ProofOnly<Layout> = proof_only(Layout.of(rules, width, height, cells))
@@ -56,6 +57,7 @@ pub fn Grid.of(take rules: Rules, width: Side, height: Side, cells: [Kind]) -> G
   require cells.size == width * height, cells.all(kind => rules.kinds.has(kind))
 
   claim result.layout == Layout.of(rules, width, height, cells), result.layouts().size == 1
+  claim result.edit_count() == 0
 
   Grid.with_cells(rules, width, height, cells)
 }
@@ -64,6 +66,7 @@ fn Grid.with_cells(take rules: Rules, width: Side, height: Side, take cells: Lis
   proved require fills_page(cells, rules, width, height)
 
   claim result.layout == Layout.of(rules, width, height, cells), result.layouts().size == 1
+  claim result.edit_count() == 0
 
   layout: ProofOnly<Layout> = proof_only(Layout.of(rules, width, height, cells))
   history = History(rules, width, height, cells, layout)
@@ -97,6 +100,7 @@ pub inline fn Grid.set(edit self, x: Int, y: Int, kind: Kind) {
 
   claim @layout == (old @layout).with_cell(x, y, kind)
   claim @layouts() == (old self).layouts() + [@layout]
+  claim @edit_count() == (old self).edit_count() + 1
 
   cell = y * @width + x
   change = CellChange { x, y, cell, from: replace(edit @cells[cell], kind), to: kind }
@@ -135,7 +139,7 @@ pub fn Grid.edit_count(self) -> Int {
 pub fn Grid.undo_to(edit self, count: Int) {
   require @forgotten_edits <= count <= @edit_count()
 
-  claim @layouts() == (old self).layouts()[..count - @forgotten_edits + 1]
+  claim @layouts() == (old self).layouts()[..count - @forgotten_edits + 1], @edit_count() == count
 
   for _ in count..@edit_count() { @undo() }
 }
@@ -169,6 +173,7 @@ pub fn Grid.frame(self) -> Frame {
 // The rules needn't allow the turn. Use it to draw a layout in its fingerprint's orientation.
 pub fn Grid.turned(self, turn: Orientation) -> Grid {
   claim result.rules == @rules, (result.width, result.height) == turn.dimensions(@width, @height)
+  claim result.edit_count() == 0
   claim every y in 0..@height {
     every x in 0..@width { @is_turned_at(x, y, turn, result.cells) }
   }

@@ -100,7 +100,21 @@ pub fn Kinds.has(self, kind: Kind) -> Bool { Int(kind) < @rows.size }
 // Adds a kind for each form of a shape, and returns the one that's drawn beside it in Shape.
 // `turned` gives the others. Since callers never write the rows, the rows can't disagree.
 pub fn Kinds.add(edit self, shape: Shape) -> Kind fails TooManyKinds {
+  claim fails == (old @rows.size + shape_forms[Int(shape)].count > max_kinds)
   claim if fails { identical(self, old self) }
+
+  // The earlier kinds turn as they did, and none of the new forms is one of them.
+  claim (old @rows).is_prefix_of(@rows)
+  claim if succeeds {
+    @has(result) and every turn: Orientation { not (old self).has(@turned(result, turn)) }
+  }
+
+  // A turn gives another kind exactly when it changes the figure.
+  claim if succeeds {
+    @has(result) and every turn: Orientation {
+      (@turned(result, turn) == result) == is_unchanged(shape, turn)
+    }
+  }
 
   forms = shape_forms[Int(shape)]
   first = @rows.size

@@ -43,7 +43,7 @@ pub data Match { id: Size, transform: Transform }
 pub type Sighting = new(Size) | duplicate(Match)
 
 pub fn Seen.new(take rules: Rules) -> Seen {
-  claim result.layouts().is_empty()
+  claim result.rules == rules, result.layouts().is_empty()
 
   Seen { summary: Summary(rules), store: Store(rules), rules }
 }
