@@ -2,6 +2,8 @@
 
 ## Open questions
 - **Should a shift wrap around the edges?** The spec doesn't say. A magazine's page doesn't wrap, so a shift here slides all the filled cells together, and has to keep them on the grid.
+- **Should `Seen` stay compact for searches unlike the magazine's?** The spec sets no limit on memory. On a page of 32 by 32, a layout takes about 30 bytes in a search that's five edits deep. It takes about 300 if each comes from `Grid.of`, and about 1,000 if each is 20 unrelated edits from the start. Guessing the start from the cells that most layouts share could mend both, with more state in the set.
+- **Should callers be able to compare rules?** Comparing layouts with different rules is a panic, but `==` on `Rules` only works inside the package, so a caller can't test for that first. Declaring `Kinds is Equal` would allow it.
 
 ## Rules that always hold
 1. Layouts that are related by an allowed rotation, reflection or shift have equal fingerprints, with directional cells turned along with the grid.

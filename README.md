@@ -50,7 +50,8 @@ demo/main.stet is a whole backtracking search for crossword layouts. Try it with
 
 - The turns are `:rotate_90` (clockwise), `:rotate_180`, `:rotate_270`, `:flip_left_right`, `:flip_up_down`, `:transpose` and `:anti_transpose`, or `Orientation.all`. Any combination of allowed moves is allowed too.
 - A shift slides all the cells that aren't blank together. It doesn't wrap around an edge.
-- A fingerprint has up to 61 bits of information, so different layouts can share one, though rarely. `Seen` and `transform_to` confirm each match cell by cell. It isn't a cryptographic hash.
+- A fingerprint has up to 61 bits of information, so different layouts can share one, though rarely. `Seen` and `transform_to` confirm each match cell by cell. It isn't a cryptographic hash, and someone who knows the seed can make a collision.
+- Turning layouts that are the same by their own orientations makes them look alike, unless two views of the layout collide in that way.
 - A cell takes one byte, so `add` fails beyond 256 kinds, counting each form and blank. A side can be from 1 to 2^24 cells.
 - It's a panic to name a cell that's off the grid or a kind that isn't in its rules, to undo to a count that's out of reach, or to compare layouts with different rules.
 
@@ -59,8 +60,10 @@ A cell of kind k at (x, y) adds `value(k) * A^x * B^y`, modulo 2^61 - 1, to one 
 
 The package is tuned for backtracking searches on pages of up to 32 by 32:
 - `set` works out the fingerprint, and up to 15 recent edits keep theirs, so undoing one only puts its cell back. An edit that's forgotten, or undone much later, can cost twice as much.
-- `Seen` keeps a layout as the cells in which it differs from its search's start. One that's within five cells takes about 30 bytes. One that's up to 30 cells away takes 2 more bytes for each of them.
-- A layout that's near no other, or has a larger page or over 64 kinds, takes a byte for each cell in its frame, and about 70 more.
+- A grid has tables of 128 bytes for each row and column, and 64 for each kind on each line of its shorter side. A copy shares them, and takes about 4 KB beside its cells and older edits. So to branch, copy a grid and don't make a new one.
+- `Seen` keeps a layout as the cells in which it differs from a template, which is its guess at the search's start. One that's within five cells takes about 30 bytes. One that's up to 30 cells away takes 2 more bytes for each of them.
+- It guesses from a grid's recent edits. If a search wanders, or makes each layout with `Grid.of`, new templates can add a quarter of a page to each layout's cost.
+- A layout that's near no template, or has a larger page or over 64 kinds, takes a byte for each cell in its frame, and about 70 more. A search only gets a template once two new layouts in a row are within 30 cells of each other.
 
 bench/magazine.stet searches pages of 15 by 15, 21 by 21 and 17 by 25. At each size it takes 50 million steps, offers 10 million layouts and keeps a million. That takes about 2.5 s a size in a busy spell, and 33 MB at the peak.
 
@@ -91,8 +94,8 @@ These are proved, for any rules and any size of grid:
 This is where the proofs stop:
 - They cover the calls that return, and assume that the package's functions that they name return too. That a valid call doesn't panic, and that a caller's mistake does, are only tested.
 - That each shape turns as its picture does, so that → becomes ↓, is only tested, against drawings of all eight.
-- That `set`, `undo` and `fingerprint` never scan the grid is only tested, since the claims on work count calls and not loops. test/edit_times.stet times five patterns of edits on large, wide and tall grids, and fails if any takes over 8 times as long as on 4 by 4. The times under Speed are only measured.
+- That `set`, `undo` and `fingerprint` never scan the grid is only tested, since the claims on work count calls and not loops. test/edit_times.stet times five patterns of edits on large, wide and tall grids, and fails if any takes over 8 times as long as on 4 by 4. It can miss a scan that comes once in thousands of edits. The times under Speed are only measured.
 - That 2^61 - 1 is prime isn't proved. The two inverses that rely on it are checked whenever a grid is made.
 - That different layouts seldom share a fingerprint, and that a seed gives the same values in every version, are only tested.
 
-The tests also compare whole grids, with all eight shapes, against a model that turns pictures, and bit for bit against the plain version in tests/plain.tests. Others check counts from Burnside's lemma, and long searches on large grids.
+The tests also compare whole grids, with all eight shapes, against a model that turns pictures, and bit for bit against the plain version in tests/plain.tests. Others check counts from Burnside's lemma, long searches on large grids, searches that share a set across sizes of page, and the memory that copies of a grid take.

@@ -24,7 +24,8 @@ import ./rules { Rules }
 pub data Fingerprint {
   // Equal for layouts that are the same under the rules. Any of its bits can index a hash table.
   value: u64,
-  // Turning layouts that are the same by their own orientations makes them look alike.
+  // Turning layouts that are the same by their own orientations makes them look alike, unless two
+  // different views of the layout have hashes that collide. `transform_to` is always right.
   orientation: Orientation,
 }
 
