@@ -242,8 +242,6 @@ proof fn turned_page_is_same(grid: Grid, turned: Layout, turn: Orientation) {
       prove grid.is_turned_at(cell.x, cell.y, turn, turned.cells)
     }
   }
-
-  prove moves_onto(transform, grid.layout, turned)
 }
 
 // Returns an allowed way to move this layout onto the other, or none if they aren't the same. A

@@ -16,8 +16,9 @@ pub proof fn sameness_is_an_equivalence(a: Framed, b: Framed, c: Framed) {
     is_same_layout(a.layout, c.layout)
   }
 
-  allowed_turns_combine(b.layout.rules, :identity, :identity)
   match_is_same(b, b, :identity)
+
+  // Each of these goes from moves to matching frames, reverses or combines those, and goes back.
   prove every first: Transform {
     if moves_onto(first, a.layout, b.layout) { is_same_layout(b.layout, a.layout) }
   } by {
