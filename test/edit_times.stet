@@ -4,11 +4,12 @@ import gridprint { Grid, Kind, Kinds, Orientation, Rules, Shifts, Side, blank }
 
 const picture: Kind = 1
 
-// Timings on a busy machine vary by a factor of 2 or 3. A scan of the cells, or even of one row or
-// column, makes some size here over 30 times as slow.
+// Best times on a busy machine vary by a factor of 2 or 3. A scan of the cells, or even of one row
+// or column, makes some size here over 30 times as slow.
 const max_slowdown = 8.0
 
-const large_sizes = [(180, 180), (2000, 2000), (200_000, 4), (4, 200_000)]
+// The others are compared with the first.
+const sizes = [(4, 4), (180, 180), (2000, 2000), (200_000, 4), (4, 200_000)]
 
 // Each of these takes another path through `set` and `undo`.
 type Exercise = inside_frame | growing_frame | shrinking_frame | long_run | forgetting
@@ -35,32 +36,46 @@ fn run(edit grid: Grid, exercise: Exercise) -> u64 {
   value
 }
 
-// Returns each exercise's best time in several tries, so that a pause doesn't count.
-fn best_seconds(rules: Rules, width: Side, height: Side) -> List<F64> {
+// A grid, with the value that each exercise gives on it and that exercise's best time so far.
+type Trial { grid: Grid, values: List<u64>, best_seconds: List<F64> }
+
+fn Trial.new(rules: Rules, width: Side, height: Side) -> Trial {
   var grid = Grid(rules, width, height)
   grid.set(0, 0, picture)
   grid.set(width - 1, 0, picture)
-  Exercise.all.map(exercise => {
-    expected = run(edit grid, exercise)
-    var best = F64.infinity()
-    for _ in 0..15 {
-      start = Clock.monotonic()
-      var rounds = 0
-      while Clock.monotonic() - start < 1ms {
-        for _ in 0..50 {
-          if run(edit grid, exercise) != expected { panic("the same edits gave another value") }
+  values = Exercise.all.map(exercise => run(edit grid, exercise))
+  Trial { grid, values, best_seconds: List.filled(values.size, F64.infinity()) }
+}
+
+fn Trial.time_each_exercise(edit self) {
+  for number, exercise in Exercise.all {
+    start = Clock.monotonic()
+    var rounds = 0
+    while rounds == 0 or Clock.monotonic() - start < 1ms {
+      for _ in 0..50 {
+        if run(edit @grid, exercise) != @values[number] {
+          panic("the same edits gave another value")
         }
-
-        rounds += 50
       }
 
-      if rounds > 0 {
-        best = min(best, (Clock.monotonic() - start).float_seconds() / F64(rounds))
-      }
+      rounds += 50
     }
 
-    best
-  })
+    seconds = (Clock.monotonic() - start).float_seconds() / F64(rounds)
+    @best_seconds[number] = min(@best_seconds[number], seconds)
+  }
+}
+
+// The sizes take turns, so that each one's tries are spread over the whole run. A shared machine
+// can be ten times as slow for a spell, which would spoil all of a size's tries if they came
+// together.
+fn timed_trials(rules: Rules) -> List<Trial> {
+  var trials = sizes.map(((width, height)) => Trial(rules, width, height))
+  for _ in 0..15 {
+    for edit trial in trials { trial.time_each_exercise() }
+  }
+
+  trials
 }
 
 fn main() -> u8 {
@@ -72,11 +87,11 @@ fn main() -> u8 {
     (:identity, :vertical),
     (:rotate_90, :both),
   ] {
-    rules = Rules(copy kinds, [turn], shifts)
-    small = best_seconds(rules, 4, 4)
-    for (width, height) in large_sizes {
-      for number, seconds in best_seconds(rules, width, height) {
-        slowdown = seconds / small[number]
+    trials = timed_trials(Rules(copy kinds, [turn], shifts))
+    for trial in trials[1..] {
+      (width, height) = (trial.grid.width, trial.grid.height)
+      for number, seconds in trial.best_seconds {
+        slowdown = seconds / trials[0].best_seconds[number]
         worst = max(worst, slowdown)
         if slowdown > max_slowdown {
           Log.line(
