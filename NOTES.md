@@ -1,9 +1,7 @@
 # Notes
 
 ## Open questions
-- **Should a shift wrap around the edges?** The spec doesn't say. A magazine's page doesn't wrap, so a shift here slides all the filled cells together, and has to keep them on the grid.
-- **Should `Seen` stay compact for searches unlike the magazine's?** The spec sets no limit on memory. On a page of 32 by 32, a layout takes about 30 bytes in a search that's five edits deep. It takes about 300 if each comes from `Grid.of`, and about 1,000 if each is 20 unrelated edits from the start. Guessing the start from the cells that most layouts share could mend both, with more state in the set.
-- **Should callers be able to compare rules?** Comparing layouts with different rules is a panic, but `==` on `Rules` only works inside the package, so a caller can't test for that first. Declaring `Kinds is Equal` would allow it.
+None.
 
 ## Rules that always hold
 1. Layouts that are related by an allowed rotation, reflection or shift have equal fingerprints, with directional cells turned along with the grid.
@@ -14,6 +12,12 @@
 6. The orientation that comes with a fingerprint is an allowed one, and is the one that produced it.
 7. Changing a cell, undoing that and reading the fingerprint never scan the grid, or make a table for it.
 8. A duplicate's transform moves my grid onto the layout that was added under its id, whatever has been added since.
+9. A set that I saved and loaded gives back the same layouts under the same ids, and recognizes exactly what it did before.
+10. The layout that I get back is the one that I added, whatever has been added, merged or loaded since.
+11. A merge loses no layout, keeps none twice, and changes no id that I already had.
+12. A set's bytes depend only on its rules and on each id's layout. What any version has saved loads in every later one.
+13. No bytes, even forged ones, make loading panic or hang, or give a set that holds the same layout twice. Any one changed byte is refused as damage.
+14. The same rules and seed give the same fingerprints in every run and every version.
 
 ## Other rules
 - Shifts along one axis extend to both if an allowed turn swaps the axes.
@@ -21,4 +25,6 @@
 - A quarter turn or a diagonal flip is allowed on a grid that isn't square. With no shifts, it relates a 3 by 5 grid to a 5 by 3 one.
 - If several orientations give the fingerprint, the first in `Orientation.all` is reported.
 - Setting a cell to the kind that it already has counts as an edit, and an undo with nothing to take back returns false.
-- The same rules and seed give the same fingerprints in every run and every version, so a caller can save them.
+- Bytes that no set would have saved are damaged, even if their checksum is right and the rules don't fit either. So are bytes in a later version's format.
+- A set that was loaded with more kinds has the new rules. It saves them, and only merges with a set that has them too.
+- For the magazine benchmark's searches, the bytes are no larger than the set is in memory, and a loaded or merged set takes at most twice the memory of one that was searched for. Other searches needn't be compact.
