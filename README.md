@@ -47,6 +47,7 @@ demo/main.stet is a whole backtracking search for crossword layouts. Try it with
 | `grid.frame()`, `grid.turned(turn)` | Return the rectangle that the fingerprint describes, and a turned copy. |
 | `grid.transform_to(other)` | Returns the turn and shift that move one layout onto another, if there are any. |
 | `seen.add(grid)` | Returns `:new(id)`, or `:duplicate(found)` with the earlier layout's id and the transform onto it. `seen.find(grid)` only looks. |
+| `seen.get(id)` | Returns the layout as it was added, in a grid with nothing to undo, or none if the set never gave that id. |
 
 - The turns are `:rotate_90` (clockwise), `:rotate_180`, `:rotate_270`, `:flip_left_right`, `:flip_up_down`, `:transpose` and `:anti_transpose`, or `Orientation.all`. Any combination of allowed moves is allowed too.
 - A shift slides all the cells that aren't blank together. It doesn't wrap around an edge.
@@ -63,7 +64,7 @@ The package is tuned for backtracking searches on pages of up to 32 by 32:
 - A grid has tables of 128 bytes for each row and column, and 64 for each kind on each line of its shorter side. A copy shares them, and takes about 4 KB beside its cells and older edits. So to branch, copy a grid and don't make a new one.
 - `Seen` keeps a layout as the cells in which it differs from a template, which is its guess at the search's start. One that's within five cells takes about 30 bytes. One that's up to 30 cells away takes 2 more bytes for each of them.
 - It guesses from a grid's recent edits. If a search wanders, or makes each layout with `Grid.of`, new templates can add a quarter of a page to each layout's cost.
-- A layout that's near no template, or has a larger page or over 64 kinds, takes a byte for each cell in its frame, and about 70 more. A search only gets a template once two new layouts in a row are within 30 cells of each other.
+- A layout that's near no template, or has a larger page or over 64 kinds, takes a byte for each cell in its frame, and about 80 more. A search only gets a template once two new layouts in a row are within 30 cells of each other.
 
 bench/magazine.stet searches pages of 15 by 15, 21 by 21 and 17 by 25. At each size it takes 50 million steps, offers 10 million layouts and keeps a million. That takes about 2.5 s a size in a busy spell, and 33 MB at the peak.
 

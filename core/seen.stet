@@ -54,6 +54,14 @@ pub fn Seen.count(self) -> Size {
   @store.count
 }
 
+// Returns the layout that was added under an id, on its own size of page and with nothing to undo.
+pub fn Seen.get(self, id: Int) -> Grid? {
+  if not (0 <= id < @count()) { return none }
+
+  page = @store.page(id)
+  Grid.of(@rules, page.width, page.height, page.cells)
+}
+
 // Looks for a layout that's the same as the grid's.
 pub simd fn Seen.find(self, grid: Grid) -> Match? {
   require @has_rules_of(grid)

@@ -6,9 +6,10 @@
 part proofs/store
 
 import ./grid { Grid, Transform }
-import ./kinds { Kind }
+import ./kinds { Kind, blank }
 import ./model/moves { is_same_layout, moves_onto }
 import ./orientation { Orientation }
+import ./page { Page }
 import ./pattern { Pattern, has_rows, page_shows_frame }
 import ./proofs/matches { Framed }
 import ./rules { Rules }
@@ -77,7 +78,7 @@ type Entry {
 
 const kept_whole = 31
 
-type Whole { first_cell: Size, frame: Frame }
+type Whole { first_cell: Size, frame: Frame, page_width: u32, page_height: u32 }
 
 fn Entry.new(group: Group, count: Size, fingerprint: Fingerprint) -> Entry {
   count_and_orientation = u8(count * 8 + Int(fingerprint.orientation))
@@ -195,7 +196,14 @@ fn Store.keep_whole(edit self, grid: Grid, fingerprint: Fingerprint) -> Entry {
   claim @has_grown_from(old self), is_whole(grid.framed(), result, @wholes, @whole_cells)
 
   spec start = @whole_cells.size
-  @wholes.push(Whole { first_cell: @whole_cells.size, frame: grid.frame() })
+  (page_width, page_height) = (u32(grid.width), u32(grid.height))
+  @wholes.push(Whole {
+    first_cell: @whole_cells.size,
+    frame: grid.frame(),
+    page_width,
+    page_height,
+  })
+
   pattern = grid.pattern()
   for y in 0..pattern.height {
     invariant (old @whole_cells).is_prefix_of(@whole_cells)
@@ -256,6 +264,28 @@ fn Store.earlier_start(edit self, grid: Grid) -> List<Kind>? {
   if cells == latest { none } else { cells }
 }
 
+// Returns a layout as it was added.
+pub fn Store.page(self, id: Size) -> Page {
+  entry = @entry(id)
+  if entry.count() == kept_whole { return @wholes[entry.position()].page(@whole_cells) }
+
+  template = @template(id)
+  cells = template.changed(@groups(id))
+  Page { width: template.width(), height: cells.size / template.width(), cells }
+}
+
+// Everything outside the frame is blank.
+fn Whole.page(self, whole_cells: [Kind]) -> Page {
+  (width, height) = (Int(@page_width), Int(@page_height))
+  var cells = List.filled(width * height, blank)
+  for y in 0..@frame.height {
+    row = whole_cells[@first_cell + y * @frame.width..][..@frame.width]
+    cells[(@frame.y + y) * width + @frame.x..][..@frame.width].copy_from(row)
+  }
+
+  Page { width, height, cells }
+}
+
 // Returns an allowed way to move the grid's layout onto a stored one, if there is one. The grid
 // must have the store's rules.
 internal simd fn Store.transform_to(
@@ -313,7 +343,7 @@ fn Store.transform_by_any_turn(self, id: Size, grid: Grid, likely: Orientation) 
   spec stored = @grids[id].framed()
   proof entry_is_kept(self, grid.rules, id)
   if entry.count() == kept_whole {
-    Whole { first_cell, frame } = @wholes[entry.position()]
+    Whole { first_cell, frame, .. } = @wholes[entry.position()]
     (width, height) = (frame.width, frame.height)
     whole = Pattern { cells: @whole_cells[first_cell..], stride: width, width, height }
     proof whole_is_shown(stored, entry, @wholes, @whole_cells)

@@ -10,16 +10,7 @@ const shortest_answer = 3
 // A clue square, and the direction that its answer runs in. Blank cells are for letters.
 data Clue { kind: Kind, step_x: Int, step_y: Int }
 
-type Search {
-  picture: Kind,
-  across: Clue,
-  down: Clue,
-  page: Grid,
-  seen: Seen,
-  // There's a drawing for each id in `seen`.
-  drawings: List<List<Text>> = [],
-  duplicates: Int = 0,
-}
+type Search { picture: Kind, across: Clue, down: Clue, page: Grid, seen: Seen, duplicates: Int = 0 }
 
 fn Search.new() -> Search {
   var kinds = Kinds()
@@ -77,24 +68,22 @@ fn Search.has_room_for(self, clue: Clue) -> Bool {
 }
 
 fn Search.record_layout(edit self) {
-  match @seen.add(@page) {
-    :new(_) => @drawings.push(@drawing())
-    :duplicate(found) => {
-      if @duplicates == 0 { @show_duplicate(found) }
-      @duplicates += 1
-    }
+  if @seen.add(@page) is :duplicate(found) {
+    if @duplicates == 0 { @show_duplicate(found) }
+    @duplicates += 1
   }
 }
 
 fn Search.show_duplicate(self, found: Match) {
   move = found.transform
+  earlier = @drawing(@seen.get(found.id) else panic("a duplicate's id is in the set"))
   Console.print("The first duplicate, beside layout {found.id}:")
-  for y, row in @drawing() { Console.print("  {row}    {@drawings[found.id][y]}") }
+  for y, row in @drawing(@page) { Console.print("  {row}    {earlier[y]}") }
   Console.print("They match after {move.turn} and a shift by ({move.right}, {move.down}).")
 }
 
-fn Search.drawing(self) -> List<Text> {
-  @page.cells.chunks(page_size).map(row => row.map(kind => @symbol(kind)).join(" "))
+fn Search.drawing(self, page: Grid) -> List<Text> {
+  page.cells.chunks(page_size).map(row => row.map(kind => @symbol(kind)).join(" "))
 }
 
 fn Search.symbol(self, kind: Kind) -> Text {

@@ -1,0 +1,12 @@
+// A layout's cells, without the tables that a grid has.
+
+import ./kinds { Kind }
+import ./model/layout { Layout }
+import ./orientation { Side }
+
+// The cells go row by row, from the top left.
+pub data Page { width: Side, height: Side, cells: List<Kind> }
+
+pub spec fn Page.shows(self, layout: Layout) -> Bool {
+  @width == layout.width and @height == layout.height and @cells == layout.cells
+}

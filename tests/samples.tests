@@ -1,0 +1,72 @@
+// The sets that the tests of archives share.
+
+import random
+
+import gridprint { Grid, Kind, Kinds, Match, Orientation, Rules, Seen, Shape, Sighting, Transform }
+
+import ./model { grid_of, picture }
+import ./plain { Layout }
+import ./searches { random_start, search_step }
+
+pub fn kinds_of(shapes: [Shape]) -> Kinds {
+  var kinds = Kinds()
+  for shape in shapes {
+    _ = kinds.add(shape) catch _ { panic("there's room for the shapes") }
+  }
+
+  kinds
+}
+
+// The model's alphabet starts with these kinds, so its pictures suit them.
+pub fn usual_rules(seed: u64 = 0) -> Rules {
+  Rules(kinds_of([:plain, :arrow]), [:rotate_90], :both, seed)
+}
+
+// Only A and B are the same.
+pub table Sample | rows: Str {
+  a              | "#>... ..... ..... ..... ....."
+  b              | "....... ...#... ...v... ......."
+  c              | "....... ..#.... ....... ....v.."
+  d              | "... ..."
+  e              | "..... ..... ..#.. ..... ....."
+}
+
+pub fn Sample.grid(self, rules: Rules = usual_rules()) -> Grid { grid_of(rules, picture(@rows)) }
+
+pub fn b_repeats_a() -> Sighting {
+  :duplicate(Match { id: 0, transform: Transform { turn: :rotate_270, right: -1, down: -3 } })
+}
+
+pub fn set_of(samples: [Sample]) -> Seen {
+  var seen = Seen(usual_rules())
+  for sample in samples { seen.add(sample.grid()) }
+  seen
+}
+
+// Returns what the set gives back under each id.
+pub fn layouts_of(seen: Seen) -> List<Layout> {
+  List.filled_by(seen.count(), id => Layout.of(seen.get(id) else panic("an id is missing")))
+}
+
+// These are on both sides of the limits on a template, and one has no blank cell.
+pub fn grids_of_every_size() -> List<Grid> {
+  rules = Rules(kinds_of(List.filled(255, Shape.plain)), [:rotate_90], :both)
+  var long = Grid(rules, 300, 2)
+  long.set(299, 1, 1)
+  full = Grid.of(rules, 40, 33, List.filled_by(40 * 33, cell => Kind(1 + cell % 255)))
+  [Grid.of(rules, 1, 1, [255]), full, long]
+}
+
+// Runs a few searches on pages of several sizes. Returns their set, and a copy of each new layout.
+pub fn searched(edit rng: random.Rng, rules: Rules) -> (Seen, List<Layout>) {
+  var seen = Seen(rules), kept = List<Layout>()
+  for _ in 0..rng.below(4) {
+    var grid = random_start(edit rng, rules)
+    for _ in 0..rng.below(80) {
+      search_step(edit rng, edit grid)
+      if seen.add(grid) is :new(_) { kept.push(Layout.of(grid)) }
+    }
+  }
+
+  (seen, kept)
+}
