@@ -48,6 +48,7 @@ demo/main.stet is a whole backtracking search for crossword layouts. Try it with
 | `grid.transform_to(other)` | Returns the turn and shift that move one layout onto another, if there are any. |
 | `seen.add(grid)` | Returns `:new(id)`, or `:duplicate(found)` with the earlier layout's id and the transform onto it. `seen.find(grid)` only looks. |
 | `seen.get(id)` | Returns the layout as it was added, in a grid with nothing to undo, or none if the set never gave that id. |
+| `seen.merge(other)` | Adds the other set's layouts in the order of their ids, and returns what `add` answered for each. It fails with `Refusal.other_rules`, and changes nothing, unless their rules are equal. |
 
 - The turns are `:rotate_90` (clockwise), `:rotate_180`, `:rotate_270`, `:flip_left_right`, `:flip_up_down`, `:transpose` and `:anti_transpose`, or `Orientation.all`. Any combination of allowed moves is allowed too.
 - A shift slides all the cells that aren't blank together. It doesn't wrap around an edge.

@@ -56,3 +56,6 @@ pub type Sighting = seen.Sighting
 
 // Which layout a grid repeats, and how it was moved.
 pub type Match = seen.Match
+
+// Why a set wasn't loaded or merged.
+pub type Refusal = seen.Refusal

@@ -6,7 +6,7 @@
 
 import random
 
-import gridprint { Grid, Kind, Kinds, Orientation, Rules, Seen, Shifts, Side, Transform }
+import gridprint { Grid, Kind, Kinds, Orientation, Rules, Seen, Side, Transform }
 
 const grids_per_size = 280
 const search_depth = 5
@@ -16,9 +16,9 @@ const steps_per_offer = 5
 const picture: Kind = 1
 const first_clue = 2
 
-table Source | searches_per_start: Int | edit_count: Int {
-  repeats    | 10                      | 4096
-  orders     | 2                       | 17
+pub table Source | searches_per_start: Int | edit_count: Int {
+  repeats        | 10                      | 4096
+  orders         | 2                       | 17
 }
 
 data Edit { x: Int, y: Int, kind: Kind }
@@ -26,8 +26,8 @@ data Edit { x: Int, y: Int, kind: Kind }
 // The edits that set a page up, and those that its search chooses among.
 data Plan { start: List<Edit>, choices: List<Edit>, seed: u64 }
 
-type Search {
-  seen: Seen,
+pub type Search {
+  pub readonly seen: Seen,
   rng: random.Rng = random.new(0),
   steps: Int = 0,
   unmoved: Int = 0,
@@ -100,17 +100,27 @@ fn Search.offer(edit self, grid: Grid) {
 
 fn Search.record(edit self, answer: u64) { @checksum = @checksum.rotate_left(5) +% answer }
 
-fn time_size(
-  kinds: Kinds,
-  width: Side,
-  height: Side,
-  turns: [Orientation],
-  shifts: Shifts,
-  source: Source,
-) {
-  began = Clock.monotonic()
-  rules = Rules(kinds, turns, shifts)
-  margin = if shifts == :fixed { 0 } else { 2 }
+// A size of page, and the rules that the magazine has for it.
+pub data Format { width: Side, height: Side, rules: Rules }
+
+pub fn formats() -> List<Format> {
+  var kinds = Kinds()
+  _ = (kinds.add(:plain), kinds.add(:arrow), kinds.add(:bent_arrow))
+  [
+    Format { width: 15, height: 15, rules: Rules(kinds, Orientation.all, :both) },
+    Format { width: 21, height: 21, rules: Rules(kinds, [:transpose], :both) },
+    Format {
+      width: 17,
+      height: 25,
+      rules: Rules(kinds, [:flip_left_right, :flip_up_down], :fixed),
+    },
+  ]
+}
+
+pub fn run_search(format: Format, source: Source) -> Search {
+  Format { width, height, rules } = format
+  kinds = rules.kinds
+  margin = if rules.shifts == :fixed { 0 } else { 2 }
   (used_width, used_height) = (width - margin, height - margin)
   var rng = random.new(width), search = Search { seen: Seen(rules) }
   starts = grids_per_size / source.searches_per_start
@@ -138,8 +148,14 @@ fn time_size(
     }
   }
 
+  search
+}
+
+fn time_search(format: Format, source: Source) {
+  began = Clock.monotonic()
+  search = run_search(format, source)
   Console.print(
-    "{width} by {height}: {search.steps} steps, {search.seen.count()} kept, {search.unmoved} as first seen, {search.moved} turned or moved, checksum {search.checksum.hex(16)}"
+    "{format.width} by {format.height}: {search.steps} steps, {search.seen.count()} kept, {search.unmoved} as first seen, {search.moved} turned or moved, checksum {search.checksum.hex(16)}"
   )
   Log.line("{(Clock.monotonic() - began).ms()} ms")
 }
@@ -150,10 +166,6 @@ fn main() -> u8 {
     return 2
   }
 
-  var kinds = Kinds()
-  _ = (kinds.add(:plain), kinds.add(:arrow), kinds.add(:bent_arrow))
-  time_size(kinds, 15, 15, Orientation.all, :both, source)
-  time_size(kinds, 21, 21, [:transpose], :both, source)
-  time_size(kinds, 17, 25, [:flip_left_right, :flip_up_down], :fixed, source)
+  for format in formats() { time_search(format, source) }
   0
 }

@@ -35,6 +35,19 @@ pub inline fn count_differences(a: [Kind], b: [Kind]) -> Int {
   count + last.count_ones()
 }
 
+// Returns the first cell in which the lists differ, from `start` on, or else their size.
+pub simd fn next_difference(a: [Kind], b: [Kind], start: Size) -> Size {
+  require start <= a.size, a.size == b.size
+
+  for block in start / 64..a.size.ceil_div(64) {
+    from = max(start, block * 64)
+    mask = differences_at(a, b, block * 64) >> (from - block * 64)
+    if mask != 0 { return from + masks.first_set_bit(mask) }
+  }
+
+  a.size
+}
+
 // Returns a bit for each of the next 64 cells, or as many as are left, which is set if they differ.
 internal inline fn differences_at(a: [Kind], b: [Kind], at: Size) -> u64 {
   require at < a.size, a.size == b.size

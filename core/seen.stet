@@ -7,6 +7,7 @@ import ./model/moves { is_same_layout, moves_onto }
 import ./neighbors { Neighbors }
 import ./orientation { Orientation }
 import ./proofs/matches { Framed }
+import ./replay { Replay }
 import ./rules { Rules, Summary, summary_decides_rules }
 import ./store { Store, check_of }
 import ./zobrist { Fingerprint }
@@ -41,6 +42,18 @@ pub data Match { id: Size, transform: Transform }
 
 // A new layout comes with its id.
 pub type Sighting = new(Size) | duplicate(Match)
+
+// Why a set wasn't loaded or merged.
+pub type Refusal = damaged | other_rules
+
+Refusal is Shown {
+  fn text(self) -> Text {
+    match self {
+      :damaged => "the bytes aren't a saved set of layouts, or have been damaged"
+      :other_rules => "the layouts were kept under other rules"
+    }
+  }
+}
 
 pub fn Seen.new(take rules: Rules) -> Seen {
   claim result.rules == rules, result.layouts().is_empty()
@@ -88,6 +101,20 @@ pub simd fn Seen.add(edit self, grid: Grid) -> ignorable Sighting {
   claim if result is :new(_) { not (old self).has_tried(grid) }
 
   @add_under(grid.fingerprint(), grid)
+}
+
+// Adds each of the other set's layouts in the order of their ids, and returns what `add` answered.
+pub fn Seen.merge(edit self, other: Seen) -> ignorable List<Sighting> fails Refusal {
+  if other.rules != @rules { fail :other_rules }
+
+  var replay = Replay(@rules), answers = List<Sighting>()
+  answers.reserve(other.count())
+  for id in 0..other.count() {
+    replay.show(other.store.page(id))
+    answers.push(@add(replay.grid))
+  }
+
+  answers
 }
 
 // This is `grid.rules == @rules`, but usually without comparing any lists.

@@ -1,0 +1,86 @@
+// Checks the archives of the magazine benchmark's searches, and prints their sizes and times.
+//
+// It only takes the first size of page, unless its argument is "all". Each measurement of memory
+// ends with a task being stopped, which is logged.
+
+import tasks
+
+import gridprint { Seen }
+
+import ../bench/magazine { Format, Source, formats, run_search }
+
+const memory_limit = 256 << 20
+const ballast_size = 1 << 16
+
+type Tally { bytes: Int = 0 }
+
+fn Tally.add(edit self, bytes: Int) { @bytes += bytes }
+fn Tally.total(self) -> Int { @bytes }
+
+shared port Ballast = Tally { add, total }
+
+// Returns the memory that a set holds, by seeing how much more can be taken under a limit.
+fn memory_of(make: concurrent fn() -> Seen) -> Int {
+  with Ballast = Tally {} {
+    _ = tasks.isolated(limits: tasks.Limits { memory: memory_limit }, () => {
+      seen = make()
+      var ballast = List<List<u8>>()
+      for _ in 0..memory_limit / ballast_size {
+        ballast.push(List.filled(ballast_size, u8(0)))
+        Ballast.add(ballast_size)
+      }
+
+      seen.count() + ballast.size
+    }) catch tasks.StopReport { reason: :memory, .. } {
+      return memory_limit - Ballast.total()
+    }
+  }
+
+  panic("the measurement wasn't stopped by its limit")
+}
+
+fn merged(other: Seen) -> Seen {
+  var seen = Seen(other.rules)
+  seen.merge(other) catch _ { panic("a set with the same rules was refused") }
+  seen
+}
+
+fn timed<T>(name: Str, work: fn() -> T) -> T {
+  began = Clock.monotonic()
+  done = work()
+  Console.print("  {name} takes {(Clock.monotonic() - began).ms()} ms")
+  done
+}
+
+fn show_size(name: Str, bytes: Int) {
+  Console.print("  {name} takes {(F64(bytes) / 1e6).to_fixed(1)} MB")
+}
+
+fn check_copy(name: Str, original: Seen, memory: Int, make: concurrent fn() -> Seen) {
+  seen = timed("making the {name} set", make)
+  if seen.count() != original.count() { panic("a copy has another number of layouts") }
+  for id in 0..seen.count() by 97 {
+    grid = original.get(id) else panic("an id is missing")
+    if seen.get(id)?.cells != grid.cells { panic("a copy gave another layout back") }
+    if seen.find(grid)?.id != id { panic("a copy didn't recognize a layout") }
+  }
+
+  copy_memory = memory_of(make)
+  show_size("the {name} set", copy_memory)
+  if copy_memory > 2 * memory { panic("a copy takes over twice the memory") }
+}
+
+fn check_search(format: Format, source: Source) {
+  seen = run_search(format, source).seen
+  Console.print("{format.width} by {format.height}, {source}: {seen.count()} layouts")
+  memory = memory_of(() => run_search(format, source).seen)
+  show_size("the set", memory)
+  check_copy("merged", seen, memory, () => merged(seen))
+}
+
+fn main() {
+  chosen = if Env.args().first() == "all" { formats().size } else { 1 }
+  for format in formats().first_items(chosen) {
+    for source in Source.all { check_search(format, source) }
+  }
+}

@@ -1,0 +1,87 @@
+import random
+
+import gridprint { Grid, Kind, Refusal, Rules, Seen, Sighting }
+
+import ./model { Choices, rules_of }
+import ./plain { Layout, PlainSeen }
+import ./samples {
+  Sample, b_repeats_a, grids_of_every_size, kinds_of, layouts_of, searched, set_of, usual_rules,
+}
+import ./searches { moved_at_random }
+
+fn id_of(answer: Sighting) -> Int {
+  match answer {
+    :new(id) => id
+    :duplicate(found) => found.id
+  }
+}
+
+test "a merge answers for each of the other set's ids, and keeps the old ones" {
+  var seen = set_of([:a, :b, :c, :d])
+  other = set_of([:e, :b])
+  expect seen.merge(other) == [:new(3), b_repeats_a()]
+  expect layouts_of(seen) == [Sample.a, :c, :d, :e].map(sample => Layout.of(sample.grid()))
+  expect layouts_of(other) == [Sample.e, :b].map(sample => Layout.of(sample.grid()))
+
+  again = seen.merge(other)
+  expect again.all(answer => answer is :duplicate(_)) and again.map(id_of) == [3, 0]
+  expect seen.count() == 4
+}
+
+test "a set with other rules is refused, even if it's empty" {
+  kinds = usual_rules().kinds
+  rules = each(
+    usual_rules(seed: 1),
+    Rules(kinds, [:rotate_180], :both),
+    Rules(kinds, [:rotate_90], :fixed),
+    Rules(kinds_of([:plain]), [:rotate_90], :both),
+    Rules(kinds_of([:plain, :arrow, :plain]), [:rotate_90], :both),
+  )
+  var seen = set_of([:a, :c]), other = Seen(rules)
+  if each(false, true) { other.add(Sample.e.grid(rules)) }
+  expect seen.merge(other) fails Refusal.other_rules
+  expect layouts_of(seen) == layouts_of(set_of([:a, :c]))
+}
+
+test "a set can take in itself, and pages of any size" {
+  grids = grids_of_every_size()
+  var other = Seen(grids[0].rules), seen = Seen(grids[0].rules)
+  for grid in grids { other.add(grid) }
+  expect seen.merge(other) == [:new(0), :new(1), :new(2)]
+  expect seen.merge(seen).map(id_of) == [0, 1, 2]
+  expect layouts_of(seen) == grids.map(grid => Layout.of(grid))
+}
+
+test "a merge gives the plain version's answers" (choices: Choices) {
+  rules = choices.rules()
+  var rng = random.new(choices.seed), expected = PlainSeen { rules }
+  var (seen, ours) = searched(edit rng, rules)
+  var (other, theirs) = searched(edit rng, rules)
+  for layout in ours.last_items(10) {
+    moved = moved_at_random(edit rng, layout, rules)
+    if other.add(moved) is :new(_) { theirs.push(Layout.of(moved)) }
+  }
+
+  for layout in ours { _ = expected.add(layout) }
+  expect seen.merge(other) == theirs.map(layout => expected.add(layout))
+  expect layouts_of(seen) == expected.layouts.map(((_, layout)) => layout)
+}
+
+// A merge changes its guess at the search's start every 128 layouts, or after a large jump.
+test "a long search that wanders and jumps is merged whole" {
+  rules = rules_of([], :fixed)
+  side = each(9, 33)
+  var rng = random.new(side), grid = Grid(rules, side, side), other = Seen(rules)
+  for step in 0..600 {
+    for _ in 0..if step % 250 == 0 { 60 } else { 1 + rng.below(3) } {
+      grid.set(rng.below(side), rng.below(side), Kind(rng.below(rules.kinds.count())))
+    }
+
+    other.add(grid)
+    if rng.chance(0.1) { grid.forget_history() } else { grid.undo_to(grid.forgotten_edits) }
+  }
+
+  var seen = Seen(rules)
+  seen.merge(other)
+  expect layouts_of(seen) == layouts_of(other)
+}
