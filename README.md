@@ -48,6 +48,7 @@ demo/main.stet is a whole backtracking search for crossword layouts. Try it with
 | `grid.transform_to(other)` | Returns the turn and shift that move one layout onto another, if there are any. |
 | `seen.add(grid)` | Returns `:new(id)`, or `:duplicate(found)` with the earlier layout's id and the transform onto it. `seen.find(grid)` only looks. |
 | `seen.get(id)` | Returns the layout as it was added, in a grid with nothing to undo, or none if the set never gave that id. |
+| `seen.save()` | Returns the set as bytes, which depend only on its rules and on each id's layout. |
 | `seen.merge(other)` | Adds the other set's layouts in the order of their ids, and returns what `add` answered for each. It fails with `Refusal.other_rules`, and changes nothing, unless their rules are equal. |
 
 - The turns are `:rotate_90` (clockwise), `:rotate_180`, `:rotate_270`, `:flip_left_right`, `:flip_up_down`, `:transpose` and `:anti_transpose`, or `Orientation.all`. Any combination of allowed moves is allowed too.
@@ -56,6 +57,27 @@ demo/main.stet is a whole backtracking search for crossword layouts. Try it with
 - Turning layouts that are the same by their own orientations makes them look alike, unless two views of the layout collide in that way.
 - A cell takes one byte, so `add` fails beyond 256 kinds, counting each form and blank. A side can be from 1 to 2^24 cells.
 - It's a panic to name a cell that's off the grid or a kind that isn't in its rules, to undo to a count that's out of reach, or to compare layouts with different rules.
+
+## The format of a saved set
+What this version saves will load in every later one. Numbers are unsigned, with the lowest byte first.
+
+| Bytes | What they hold |
+|-:|-|
+| 10 | `gridprint` in ASCII, and then the format's version, which is 1. |
+| 1 | A bit for each allowed turn, combinations included. From the lowest, they're identity, rotate_90, rotate_180, rotate_270, flip_left_right, flip_up_down, transpose and anti_transpose. |
+| 1 | The allowed shifts: 0 for fixed, 1 for horizontal, 2 for vertical and 3 for both. It's 0 or 3 if a turn swaps the axes. |
+| 8 | The seed. |
+| 1 | The number of shapes. |
+| 1 each | The shapes, in the order that they were added. From 0, they're plain, bar, slash, swirl, arrow, diagonal_arrow, zigzag and bent_arrow. |
+| 8 | The number of layouts. |
+| | The layouts, in the order of their ids. No two are the same under the rules. |
+| 4 | The CRC-32 of all the earlier bytes, as in gzip and PNG. |
+
+A layout's cells go row by row from the top left, and it's written in one of two ways:
+- **Whole,** if it's the first, or its page isn't the size of the one before. That's a 0, four bytes each for the width and the height, and a byte for each cell's kind.
+- **As changes** to the one before, otherwise. That's a 1, and then pairs of bytes, up to the page's last cell. A pair has a number of unchanged cells to skip, and the kind of the cell after them. It skips as many as it can, but at most 255, and never the last cell.
+
+Kind 0 is blank, and each shape's forms take the next numbers. They're in the order that the turns above first make them from the figure under Calls, so an arrow's are →, ↓, ← and ↑.
 
 ## Speed
 A cell of kind k at (x, y) adds `value(k) * A^x * B^y`, modulo 2^61 - 1, to one sum for each allowed orientation, and a few vector instructions update them all. So `set`, `undo` and `fingerprint` never scan the grid. core/zobrist.stet has the details.

@@ -71,6 +71,8 @@ fn forms_of(shape: Shape) -> Forms {
 pub type Kinds {
   // There's a row for each kind, which says what it becomes in each orientation.
   rows: List<[Kind; 8]>,
+  // In the order that they were added.
+  internal readonly shapes: List<Shape> = [],
   // A 1, and then three bits for each shape that was added. It's 0 once they no longer fit.
   internal readonly recipe: Recipe = 1,
 }
@@ -131,6 +133,7 @@ pub fn Kinds.add(edit self, shape: Shape) -> Kind fails TooManyKinds {
 
   proof added_rows_are_good(@rows, before, forms)
   proof if @recipe != 0 { added_rows_follow_recipe(@rows, before, @recipe, shape) }
+  @shapes.push(shape)
   @recipe = if 0 < @recipe < 1 << 51 { @recipe * 8 + u64(Int(shape)) } else { 0 }
   Kind(first)
 }

@@ -60,7 +60,7 @@ pub fn Summary.new(rules: Rules) -> Summary {
   Summary { bits, seed: rules.seed }
 }
 
-fn bits_of(turns: [Orientation]) -> u64 {
+internal fn bits_of(turns: [Orientation]) -> u64 {
   claim result < 256
   claim every turn: Orientation { has_bit(result, Int(turn)) == turns.has(turn) }
 

@@ -1,11 +1,13 @@
 // Remembers the layouts that a search has tried.
 
+import ./archive
 import ./grid { Grid, Transform, same_layouts_have_equal_fingerprints }
 import ./index { Index }
 import ./model/layout { Layout }
 import ./model/moves { is_same_layout, moves_onto }
 import ./neighbors { Neighbors }
 import ./orientation { Orientation }
+import ./page { Page }
 import ./proofs/matches { Framed }
 import ./replay { Replay }
 import ./rules { Rules, Summary, summary_decides_rules }
@@ -115,6 +117,19 @@ pub fn Seen.merge(edit self, other: Seen) -> ignorable List<Sighting> fails Refu
   }
 
   answers
+}
+
+// Returns bytes for `Seen.load`. They depend only on the rules and on each id's layout.
+pub fn Seen.save(self) -> List<u8> {
+  var out = archive.header(@rules, @count()), previous: Page? = none
+  for id in 0..@count() {
+    page = @store.page(id)
+    archive.put_page(edit out, previous, page)
+    previous = page
+  }
+
+  archive.seal(edit out)
+  out
 }
 
 // This is `grid.rules == @rules`, but usually without comparing any lists.

@@ -58,7 +58,7 @@ fn show_size(name: Str, bytes: Int) {
 
 fn check_copy(name: Str, original: Seen, memory: Int, make: concurrent fn() -> Seen) {
   seen = timed("making the {name} set", make)
-  if seen.count() != original.count() { panic("a copy has another number of layouts") }
+  if seen.save() != original.save() { panic("a copy saves other bytes") }
   for id in 0..seen.count() by 97 {
     grid = original.get(id) else panic("an id is missing")
     if seen.get(id)?.cells != grid.cells { panic("a copy gave another layout back") }
@@ -75,6 +75,9 @@ fn check_search(format: Format, source: Source) {
   Console.print("{format.width} by {format.height}, {source}: {seen.count()} layouts")
   memory = memory_of(() => run_search(format, source).seen)
   show_size("the set", memory)
+  bytes = timed("saving", () => seen.save())
+  show_size("the archive", bytes.size)
+  if bytes.size > memory { panic("the archive is larger than the set") }
   check_copy("merged", seen, memory, () => merged(seen))
 }
 
