@@ -49,6 +49,7 @@ demo/main.stet is a whole backtracking search for crossword layouts. Try it with
 | `seen.add(grid)` | Returns `:new(id)`, or `:duplicate(found)` with the earlier layout's id and the transform onto it. `seen.find(grid)` only looks. |
 | `seen.get(id)` | Returns the layout as it was added, in a grid with nothing to undo, or none if the set never gave that id. |
 | `seen.save()` | Returns the set as bytes, which depend only on its rules and on each id's layout. |
+| `Seen.load(rules, bytes)` | Returns a set with these rules, and the saved layouts under their old ids. It fails with `Refusal.damaged` if the bytes aren't just what a set saved. Otherwise it fails with `Refusal.other_rules` unless the rules are the saved ones, perhaps with more kinds after those. |
 | `seen.merge(other)` | Adds the other set's layouts in the order of their ids, and returns what `add` answered for each. It fails with `Refusal.other_rules`, and changes nothing, unless their rules are equal. |
 
 - The turns are `:rotate_90` (clockwise), `:rotate_180`, `:rotate_270`, `:flip_left_right`, `:flip_up_down`, `:transpose` and `:anti_transpose`, or `Orientation.all`. Any combination of allowed moves is allowed too.

@@ -2,11 +2,13 @@
 // the cases of Orientation, Shifts and Shape, which are saved by position, must stay in order.
 
 import crc
+import cursor { Cursor }
 
 import ./differences { next_difference }
-import ./kinds { Kind }
+import ./kinds { Kind, Kinds, Shape }
+import ./orientation { Orientation, Side }
 import ./page { Page }
-import ./rules { Rules, bits_of }
+import ./rules { Rules, Shifts, bits_of }
 
 // The last byte is the format's version.
 const signature: [u8; 10] = ['g', 'r', 'i', 'd', 'p', 'r', 'i', 'n', 't', 1]
@@ -16,6 +18,8 @@ const whole_tag = 0
 const changes_tag = 1
 
 const max_skip = 255
+
+// ## Writing
 
 // Returns the start of an archive that has this many layouts.
 pub fn header(rules: Rules, count: Size) -> List<u8> {
@@ -56,3 +60,76 @@ fn put_changes(edit out: List<u8>, before: [Kind], after: [Kind]) {
 
 // Ends an archive with its checksum.
 pub fn seal(edit out: List<u8>) { out.put_le32(crc.crc32(0, out)) }
+
+// ## Reading
+// A reader accepts only what its writer would have written, so a set has just one archive.
+
+pub data Malformed {}
+
+// Returns the bytes before the checksum, if it's right.
+pub fn unsealed(bytes: [u8]) -> [u8] fails Malformed {
+  checksum = bytes.le32(bytes.size - 4) else fail Malformed {}
+  body = bytes[..bytes.size - 4]
+  if crc.crc32(0, body) != checksum { fail Malformed {} }
+  body
+}
+
+// Returns the saved rules, and the number of layouts.
+pub fn read_header(edit input: Cursor) -> (Rules, Size) {
+  start = input.rest
+  _ = input.bytes(signature.size)
+  turn_bits = input.u8()
+  turns = Orientation.all.filter(turn => (turn_bits >> Int(turn)) & 1 == 1)
+  shifts = Shifts.all.get(input.u8()) else fail Malformed {}
+  seed = input.le64()
+  shape_count = input.u8()
+  rules = Rules(read_kinds(input.bytes(shape_count)), turns, shifts, seed)
+  count = Size.of(input.le64()) else fail Malformed {}
+
+  // This checks the signature, and that the turns and shifts included all their combinations.
+  if not start.starts_with(header(rules, count)) { fail Malformed {} }
+  (rules, count)
+}
+
+fn read_kinds(shapes: [u8]) -> Kinds fails Malformed {
+  var kinds = Kinds()
+  for number in shapes {
+    shape = Shape.all.get(number) else fail Malformed {}
+    _ = kinds.add(shape) catch _ { fail Malformed {} }
+  }
+
+  kinds
+}
+
+pub fn read_page(edit input: Cursor, kinds: Kinds, previous: Page?) -> Page {
+  tag = input.u8()
+  if tag == changes_tag and previous is some(before) {
+    return Page { ..before, cells: read_changes(edit input, kinds, before.cells) }
+  }
+
+  if tag != whole_tag { fail Malformed {} }
+  width = Side.of(input.le32()) else fail Malformed {}
+  height = Side.of(input.le32()) else fail Malformed {}
+  if previous is some(before) and before.width == width and before.height == height {
+    fail Malformed {}
+  }
+
+  cells = input.bytes(width * height).map(byte => Kind(byte))
+  if not cells.all(kind => kinds.has(kind)) { fail Malformed {} }
+  Page { width, height, cells }
+}
+
+fn read_changes(edit input: Cursor, kinds: Kinds, before: [Kind]) -> List<Kind> {
+  var cells = copy before, at: Size = 0
+  while at < cells.size {
+    cell = at + input.u8()
+    kind = Kind(input.u8())
+    end = min(at + max_skip, cells.size - 1)
+    if cell > end or not kinds.has(kind) { fail Malformed {} }
+    if cell < end and kind == cells[cell] { fail Malformed {} }
+    cells[cell] = kind
+    at = cell + 1
+  }
+
+  cells
+}

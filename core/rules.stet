@@ -50,6 +50,15 @@ pub fn Rules.new(take kinds: Kinds, turns: [Orientation], shifts: Shifts, seed: 
   Rules { kinds, turns: allowed, shifts: if extends_shifts { :both } else { shifts }, seed }
 }
 
+// Whether these are the earlier rules, apart from any kinds that were added after theirs.
+internal fn Rules.extends(self, earlier: Rules) -> Bool {
+  shapes = earlier.kinds.shapes
+  @turns == earlier.turns
+    and @shifts == earlier.shifts
+    and @seed == earlier.seed
+    and @kinds.shapes.first_items(shapes.size) == shapes
+}
+
 // Rules in two words, with nothing lost, unless there are too many kinds. Then `bits` is 0.
 pub type Summary { bits: u64, seed: u64 }
 

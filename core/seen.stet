@@ -1,6 +1,8 @@
 // Remembers the layouts that a search has tried.
 
-import ./archive
+import cursor
+
+import ./archive { Malformed }
 import ./grid { Grid, Transform, same_layouts_have_equal_fingerprints }
 import ./index { Index }
 import ./model/layout { Layout }
@@ -130,6 +132,31 @@ pub fn Seen.save(self) -> List<u8> {
 
   archive.seal(edit out)
   out
+}
+
+// Returns a set with these rules, and with the saved layouts under their old ids. The rules have to
+// be the saved ones, except that they may have more kinds after those.
+pub fn Seen.load(rules: Rules, bytes: [u8]) -> Seen fails Refusal {
+  seen = read_set(rules, bytes) catch _ { fail :damaged }
+  if seen.rules != rules { fail :other_rules }
+  seen
+}
+
+// If the rules don't fit, this uses the saved ones, since damage has to be reported first.
+fn read_set(rules: Rules, bytes: [u8]) -> Seen {
+  var input = cursor.new(archive.unsealed(bytes))
+  (saved, count) = archive.read_header(edit input)
+  var seen = Seen(if rules.extends(saved) { rules } else { saved })
+  var replay = Replay(seen.rules), previous: Page? = none
+  for _ in 0..count {
+    page = archive.read_page(edit input, saved.kinds, previous)
+    replay.show(page)
+    if seen.add(replay.grid) is :duplicate(_) { fail Malformed {} }
+    previous = page
+  }
+
+  if not input.is_at_end() { fail Malformed {} }
+  seen
 }
 
 // This is `grid.rules == @rules`, but usually without comparing any lists.

@@ -5,7 +5,7 @@
 
 import tasks
 
-import gridprint { Seen }
+import gridprint { Rules, Seen }
 
 import ../bench/magazine { Format, Source, formats, run_search }
 
@@ -37,6 +37,10 @@ fn memory_of(make: concurrent fn() -> Seen) -> Int {
   }
 
   panic("the measurement wasn't stopped by its limit")
+}
+
+fn loaded(rules: Rules, bytes: [u8]) -> Seen {
+  Seen.load(rules, bytes) catch _ { panic("a saved set was refused") }
 }
 
 fn merged(other: Seen) -> Seen {
@@ -78,6 +82,7 @@ fn check_search(format: Format, source: Source) {
   bytes = timed("saving", () => seen.save())
   show_size("the archive", bytes.size)
   if bytes.size > memory { panic("the archive is larger than the set") }
+  check_copy("loaded", seen, memory, () => loaded(format.rules, bytes))
   check_copy("merged", seen, memory, () => merged(seen))
 }
 
