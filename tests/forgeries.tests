@@ -1,0 +1,86 @@
+// Bytes whose checksum is right, but which no set saved.
+
+import random
+
+import gridprint { Refusal, Rules, Seen, Shape }
+
+import ./format { first_version, from_hex, plain_archive, plain_header, sealed }
+import ./plain { Layout, PlainSeen }
+import ./samples { Sample, kinds_of, layouts_of, usual_rules }
+
+const shapes = [Shape.plain, :arrow]
+
+// Damage comes first, whether the rules are the saved ones, have more kinds or don't fit.
+fn expect_damaged(bytes: [u8]) {
+  more_kinds = Rules(kinds_of([:plain, :arrow, :bent_arrow]), [:rotate_90], :both)
+  for rules in [usual_rules(), more_kinds, usual_rules(seed: 1)] {
+    expect Seen.load(rules, bytes) fails Refusal.damaged
+  }
+}
+
+fn forged(count: u64, layouts: Str) -> List<u8> {
+  sealed(plain_header(usual_rules(), shapes, count) + from_hex(layouts))
+}
+
+// The forgeries below are made from these two layouts.
+expect Seen.load(usual_rules(), forged(2, "00 02000000 01000000 0100  01 0105")).count() == 2
+
+test "a layout can't be there twice, turned or not" {
+  samples = [Sample.a, :c, each(Sample.a, :b, :c)]
+  expect_damaged(plain_archive(usual_rules(), shapes, samples.map(one => Layout.of(one.grid()))))
+}
+
+test "a layout has to be written as a set would write it" {
+  (count, layouts) = each(
+    (1, "01 0105"),  // There's nothing to change.
+    (1, "02 02000000 01000000 0100"),
+    (1, "00 02000000 01000000 0106"),  // The saved rules have no kind 6.
+    (2, "00 02000000 01000000 0100  01 0106"),
+    (2, "00 02000000 01000000 0100  01 0205"),       // This skips the last cell.
+    (2, "00 02000000 01000000 0100  01 0001 0005"),  // This could have skipped a cell.
+    (2, "00 02000000 01000000 0100  01 0002"),
+    (2, "00 02000000 01000000 0100  00 02000000 01000000 0105"),
+    (1, "00 02000000 01000000 0100  01 0105"),
+    (3, "00 02000000 01000000 0100  01 0105"),
+  )
+  expect_damaged(forged(u64(count), layouts))
+}
+
+test "a few bytes can't ask for a huge page or a huge set" {
+  side = each("00000000", "00000100", "00000001", "01000001", "ffffffff")
+  expect_damaged(forged(1, "00 {side} {side} 01"))
+  expect_damaged(forged(each(u64(1) << 40, u64.max_value()), "00 01000000 01000000 01"))
+}
+
+test "the signature and the rules have to be ones that a set could have" {
+  (at, byte) =
+    each<(Int, u8)>((0, 'G'), (9, 2), (10, 0), (10, 3), (10, 14), (11, 1), (11, 4), (22, 8))
+  var body = plain_header(usual_rules(), shapes, 0)
+  body[at] = byte
+  expect_damaged(sealed(body))
+}
+
+test "there can't be more kinds than there's room for" {
+  expect_damaged(sealed(plain_header(usual_rules(), List.filled(32, Shape.bent_arrow), 0)))
+}
+
+test "a forgery only loads if a set could have saved it" (seed: u64) {
+  var rng = random.new(seed)
+  for _ in 0..50 {
+    var body = first_version()
+    body.truncate(body.size - 4)
+    for _ in 0..1 + rng.below(3) {
+      (at, byte) = (rng.below(body.size), u8(rng.below(if rng.chance(0.8) { 7 } else { 256 })))
+      match rng.below(8) {
+        0 => body.insert(at, byte)
+        1 => _ = body.remove(at)
+        else => body[at] = byte
+      }
+    }
+
+    seen = Seen.load(usual_rules(), sealed(body)) catch _ { continue }
+    expect seen.save() == sealed(body)
+    var plain = PlainSeen { rules: seen.rules }
+    for id, layout in layouts_of(seen) { expect plain.add(layout) == :new(id) }
+  }
+}
