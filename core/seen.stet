@@ -3,6 +3,7 @@
 import cursor
 
 import ./archive { Malformed }
+import ./digest { digest }
 import ./grid { Grid, Transform, same_layouts_have_equal_fingerprints }
 import ./index { Index }
 import ./model/layout { Layout }
@@ -22,6 +23,9 @@ pub type Seen {
   pub readonly rules: Rules,
   summary: Summary,
   index: Index = Index(),
+  // The fingerprints that overflowed the index twice, as in a forged archive. Their later layouts
+  // are filed by their digests, so that each isn't compared with all the others.
+  crowded: Set<u64> = Set(),
   neighbors: Neighbors = Neighbors(),
   store: Store,
 }
@@ -201,7 +205,9 @@ simd fn Seen.add_unguessed(edit self, fingerprint: Fingerprint, grid: Grid) -> S
   }
 
   id = @count()
-  @index.add(fingerprint.value)
+  value = fingerprint.value
+  if not @index.overflow_of(value).is_empty() { @crowded.add(value) }
+  @index.add(if @crowded.has(value) { digest(grid, :identity) } else { value })
   @neighbors.note_added(id, check_of(fingerprint))
   @store.add(grid, fingerprint)
   :new(id)
@@ -228,11 +234,29 @@ inline fn Seen.find_in_index(self, fingerprint: Fingerprint, grid: Grid) -> Matc
     same_layouts_have_equal_fingerprints(grid, earlier)
   }
 
-  var candidates = @index.candidates(fingerprint.value)
+  if @find_filed(fingerprint.value, fingerprint, grid) is some(found) { return found }
+  if @crowded.has(fingerprint.value) { @find_by_digest(fingerprint, grid) } else { none }
+}
+
+fn Seen.find_by_digest(self, fingerprint: Fingerprint, grid: Grid) -> Match? {
+  proved require grid.rules == @rules, fingerprint == grid.fingerprint()
+
+  for turn in @rules.turns {
+    if @find_filed(digest(grid, turn), fingerprint, grid) is some(found) { return found }
+  }
+
+  none
+}
+
+// Looks among the layouts that the index has under this key.
+inline fn Seen.find_filed(self, key: u64, fingerprint: Fingerprint, grid: Grid) -> Match? {
+  proved require grid.rules == @rules, fingerprint == grid.fingerprint()
+
+  var candidates = @index.candidates(key)
   loop {
     invariant every id, earlier in @store.grids {
       if is_same_layout(grid.layout, earlier.layout) {
-        candidates.has(id) or @index.overflow_of(fingerprint.value).has(id)
+        candidates.has(id) or @index.overflow_of(key).has(id)
       }
     }
 
@@ -242,7 +266,7 @@ inline fn Seen.find_in_index(self, fingerprint: Fingerprint, grid: Grid) -> Matc
     if @match_with(id, fingerprint, grid) is some(found) { return found }
   }
 
-  overflow = @index.overflow_of(fingerprint.value)
+  overflow = @index.overflow_of(key)
   for count, id in overflow {
     invariant every done in 0..count {
       @store.grids.get(overflow[done]) is some(earlier)

@@ -42,6 +42,24 @@ test "the answers are the same if every fingerprint collides" (choices: Choices)
   compare_with_a_list(choices, (edit seen, grid) => seen.add_under(collision, grid))
 }
 
+test "they're also the same once so many collide that digests take over" (choices: Choices) {
+  rules = choices.rules()
+  collision = Fingerprint { value: 7, orientation: :identity }
+  var rng = random.new(choices.seed), seen = Seen(rules), expected = Seen(rules)
+  var tried = List<Picture>()
+  while tried.size < 40 { tried.push(random_picture(edit rng)) }
+  relatives = tried.map(layout => random_relative(edit rng, layout))
+  for layout in tried + relatives {
+    grid = grid_of(rules, layout)
+    match (seen.add_under(collision, grid), expected.add(grid)) {
+      (:duplicate(found), :duplicate(wanted)) => expect found.id == wanted.id
+      (answer, wanted) => expect answer == wanted
+    }
+  }
+
+  expect seen.crowded.has(7) == (seen.count() > 17) and seen.index.overflow_of(7).size <= 1
+}
+
 test "a layout is remembered after its grid has changed, and looking adds nothing" {
   rules = rules_of([:flip_left_right], :both)
   var seen = Seen(rules), grid = grid_of(rules, picture("#>. ..."))
