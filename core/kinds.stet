@@ -78,8 +78,9 @@ pub type Kinds {
 }
   claim 1 <= @rows.size <= max_kinds
   claim every kind in 0..@rows.size { is_good_row(@rows, kind) }
-  // A recipe leaves nothing out.
-  claim @recipe == 0 or follows_recipe(@rows, @recipe)
+  // The shapes leave nothing out, and nor does a recipe.
+  claim follows_shapes(@rows, @shapes), @shapes.size < @rows.size
+  claim @recipe == 0 or @shapes == shapes_in(@recipe)
 
 type Recipe = u64 where it < 1 << 54
 
@@ -103,7 +104,7 @@ pub fn Kinds.has(self, kind: Kind) -> Bool { Int(kind) < @rows.size }
 // `turned` gives the others. Since callers never write the rows, the rows can't disagree.
 pub fn Kinds.add(edit self, shape: Shape) -> Kind fails TooManyKinds {
   claim fails == (old @rows.size + shape_forms[Int(shape)].count > max_kinds)
-  claim if fails { identical(self, old self) }
+  claim if fails { identical(self, old self) } else { @shapes == old @shapes + [shape] }
 
   // The earlier kinds turn as they did, and none of the new forms is one of them.
   claim (old @rows).is_prefix_of(@rows)
@@ -132,7 +133,7 @@ pub fn Kinds.add(edit self, shape: Shape) -> Kind fails TooManyKinds {
   }
 
   proof added_rows_are_good(@rows, before, forms)
-  proof if @recipe != 0 { added_rows_follow_recipe(@rows, before, @recipe, shape) }
+  proof added_rows_follow_shapes(@rows, before, @shapes, shape)
   @shapes.push(shape)
   @recipe = if 0 < @recipe < 1 << 51 { @recipe * 8 + u64(Int(shape)) } else { 0 }
   Kind(first)

@@ -3,7 +3,7 @@
 import cursor
 
 import ./archive { Malformed }
-import ./digest { digest }
+import ./digest { digest, digest_of, move_keeps_digest }
 import ./grid { Grid, Transform, same_layouts_have_equal_fingerprints }
 import ./index { Index }
 import ./model/layout { Layout }
@@ -32,8 +32,14 @@ pub type Seen {
   claim @summary == Summary(@rules), @store.is_valid(@rules)
   claim @index.is_valid(), @index.count == @store.count
   claim every id, grid in @store.grids {
-    @index.has(grid.fingerprint().value, id) and @store.check(id) == check_of(grid.fingerprint())
+    is_filed(grid, id, @index, @crowded) and @store.check(id) == check_of(grid.fingerprint())
   }
+
+spec fn is_filed(grid: Grid, id: Size, index: Index, crowded: Set<u64>) -> Bool {
+  value = grid.fingerprint().value
+  index.has(value, id)
+    or (crowded.has(value) and index.has(digest_of(grid.framed(), :identity), id))
+}
 
 // Returns each id's layout, as it was when it was added.
 internal spec fn Seen.layouts(self) -> List<Layout> { @store.grids.map(grid => grid.layout) }
@@ -241,8 +247,30 @@ inline fn Seen.find_in_index(self, fingerprint: Fingerprint, grid: Grid) -> Matc
 fn Seen.find_by_digest(self, fingerprint: Fingerprint, grid: Grid) -> Match? {
   proved require grid.rules == @rules, fingerprint == grid.fingerprint()
 
-  for turn in @rules.turns {
+  claim if result is some(found) { @is_confirmed(grid, found) }
+  claim if result is none {
+    every id, earlier in @store.grids {
+      not (is_same_layout(grid.layout, earlier.layout)
+        and @index.has(digest_of(earlier.framed(), :identity), id))
+    }
+  }
+
+  for count, turn in @rules.turns {
+    invariant every tried in @rules.turns[..count] {
+      @has_none_under(digest_of(grid.framed(), tried), grid)
+    }
+
     if @find_filed(digest(grid, turn), fingerprint, grid) is some(found) { return found }
+  }
+
+  prove every id, earlier in @store.grids {
+    every transform: Transform {
+      if moves_onto(transform, grid.layout, earlier.layout) {
+        not @index.has(digest_of(earlier.framed(), :identity), id)
+      }
+    }
+  } by {
+    move_keeps_digest(grid.framed(), earlier.framed(), transform)
   }
 
   none
@@ -252,10 +280,20 @@ fn Seen.find_by_digest(self, fingerprint: Fingerprint, grid: Grid) -> Match? {
 inline fn Seen.find_filed(self, key: u64, fingerprint: Fingerprint, grid: Grid) -> Match? {
   proved require grid.rules == @rules, fingerprint == grid.fingerprint()
 
+  claim if result is some(found) { @is_confirmed(grid, found) } else { @has_none_under(key, grid) }
+
+  prove every earlier in @store.grids {
+    if is_same_layout(grid.layout, earlier.layout) {
+      earlier.fingerprint().value == fingerprint.value
+    }
+  } by {
+    same_layouts_have_equal_fingerprints(grid, earlier)
+  }
+
   var candidates = @index.candidates(key)
   loop {
     invariant every id, earlier in @store.grids {
-      if is_same_layout(grid.layout, earlier.layout) {
+      if is_same_layout(grid.layout, earlier.layout) and @index.has(key, id) {
         candidates.has(id) or @index.overflow_of(key).has(id)
       }
     }
@@ -293,6 +331,13 @@ spec fn Seen.is_confirmed(self, grid: Grid, found: Match) -> Bool {
 // Whether any allowed transform moves the grid's layout onto one that was added.
 spec fn Seen.has_tried(self, grid: Grid) -> Bool {
   any layout in @layouts() { is_same_layout(grid.layout, layout) }
+}
+
+// Whether none of the layouts that the index has under a key is the same as the grid's.
+spec fn Seen.has_none_under(self, key: u64, grid: Grid) -> Bool {
+  every id, earlier in @store.grids {
+    not (@index.has(key, id) and is_same_layout(grid.layout, earlier.layout))
+  }
 }
 
 spec fn Seen.is_answer(self, grid: Grid, answer: Match?) -> Bool {

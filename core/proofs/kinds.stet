@@ -12,26 +12,32 @@ spec fn is_good_row(rows: [[Kind; 8]], kind: Int) -> Bool {
   }
 }
 
-spec fn count_by_recipe(recipe: Int) -> Int {
-  if recipe < 8 { 1 } else { count_by_recipe(recipe / 8) + shape_forms[recipe % 8].count }
+spec fn shapes_in(recipe: Int) -> List<Shape> {
+  if recipe < 8 { [] } else { shapes_in(recipe / 8) + [Shape.all[recipe % 8]] }
 }
 
-spec fn turned_by_recipe(recipe: Int, kind: Int, turn: Int) -> Int {
+spec fn count_by_shapes(shapes: [Shape]) -> Int {
+  last = shapes.last() else return 1
+  count_by_shapes(shapes[..shapes.size - 1]) + shape_forms[Int(last)].count
+}
+
+spec fn turned_by_shapes(shapes: [Shape], kind: Int, turn: Int) -> Int {
   require 0 <= turn < 8
 
-  if recipe < 8 { return 0 }
-  first = count_by_recipe(recipe / 8)
+  last = shapes.last() else return 0
+  earlier = shapes[..shapes.size - 1]
+  first = count_by_shapes(earlier)
   if first <= kind < first + 8 {
-    first + shape_forms[recipe % 8].turned[kind - first][turn]
+    first + shape_forms[Int(last)].turned[kind - first][turn]
   } else {
-    turned_by_recipe(recipe / 8, kind, turn)
+    turned_by_shapes(earlier, kind, turn)
   }
 }
 
-spec fn follows_recipe(rows: [[Kind; 8]], recipe: Int) -> Bool {
-  rows.size == count_by_recipe(recipe) and every kind in 0..rows.size {
+spec fn follows_shapes(rows: [[Kind; 8]], shapes: [Shape]) -> Bool {
+  rows.size == count_by_shapes(shapes) and every kind in 0..rows.size {
     every turn in 0..8 {
-      Int(rows[kind][turn]) == turned_by_recipe(recipe, kind, turn)
+      Int(rows[kind][turn]) == turned_by_shapes(shapes, kind, turn)
     }
   }
 }
@@ -61,15 +67,15 @@ proof fn added_rows_are_good(rows: [[Kind; 8]], before: [[Kind; 8]], forms: Form
   }
 }
 
-proof fn added_rows_follow_recipe(
+proof fn added_rows_follow_shapes(
   rows: [[Kind; 8]],
   before: [[Kind; 8]],
-  recipe: Int,
+  shapes: [Shape],
   shape: Shape,
 ) {
   spec forms = shape_forms[Int(shape)]
 
-  require recipe > 0, follows_recipe(before, recipe), has_added(rows, before, forms, forms.count)
+  require follows_shapes(before, shapes), has_added(rows, before, forms, forms.count)
 
-  claim follows_recipe(rows, recipe * 8 + Int(shape))
+  claim follows_shapes(rows, shapes + [shape])
 }
