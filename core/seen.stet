@@ -83,10 +83,24 @@ pub fn Seen.count(self) -> Size {
 
 // Returns the layout that was added under an id, on its own size of page and with nothing to undo.
 pub fn Seen.get(self, id: Int) -> Grid? {
+  claim (result is none) == (id < 0 or id >= @count())
+  claim if result is some(grid) {
+    grid.layout == @layouts()[id] and grid.rules == @rules and grid.edit_count() == 0
+  }
+
   if not (0 <= id < @count()) { return none }
 
-  page = @store.page(id)
+  page = @page(id)
   Grid.of(@rules, page.width, page.height, page.cells)
+}
+
+fn Seen.page(self, id: Size) -> Page {
+  require id < @count()
+
+  claim result.shows(@layouts()[id]), @layouts()[id].rules == @rules
+
+  proof unfold @store.is_valid(@rules)
+  @store.page(id)
 }
 
 // Looks for a layout that's the same as the grid's.
@@ -124,7 +138,7 @@ pub fn Seen.merge(edit self, other: Seen) -> ignorable List<Sighting> fails Refu
   var replay = Replay(@rules), answers = List<Sighting>()
   answers.reserve(other.count())
   for id in 0..other.count() {
-    replay.show(other.store.page(id))
+    replay.show(other.page(id))
     answers.push(@add(replay.grid))
   }
 
@@ -135,7 +149,7 @@ pub fn Seen.merge(edit self, other: Seen) -> ignorable List<Sighting> fails Refu
 pub fn Seen.save(self) -> List<u8> {
   var out = archive.header(@rules, @count()), previous: Page? = none
   for id in 0..@count() {
-    page = @store.page(id)
+    page = @page(id)
     archive.put_page(edit out, previous, page)
     previous = page
   }

@@ -10,7 +10,9 @@ import ./kinds { Kind, blank }
 import ./model/moves { is_same_layout, moves_onto }
 import ./orientation { Orientation }
 import ./page { Page }
-import ./pattern { Pattern, has_rows, page_shows_frame }
+import ./pattern { Pattern, has_cell, has_rows, page_shows_frame }
+import ./proofs/cells { built_from_blank, cell_at_position, position_of_cell }
+import ./proofs/frames { blank_outside_frame }
 import ./proofs/matches { Framed }
 import ./rules { Rules }
 import ./template {
@@ -265,24 +267,50 @@ fn Store.earlier_start(edit self, grid: Grid) -> List<Kind>? {
 }
 
 // Returns a layout as it was added.
-pub fn Store.page(self, id: Size) -> Page {
+internal fn Store.page(self, id: Size) -> Page {
+  proved require id < @grids.size, @is_valid(@grids[id].rules)
+
+  claim result.shows(@grids[id].layout)
+
   entry = @entry(id)
-  if entry.count() == kept_whole { return @wholes[entry.position()].page(@whole_cells) }
+  spec stored = @grids[id].framed()
+  proof entry_is_kept(self, @grids[id].rules, id)
+  if entry.count() == kept_whole {
+    proof unfold is_whole(stored, entry, @wholes, @whole_cells)
+    return @wholes[entry.position()].page(@whole_cells, proof_only(stored))
+  }
 
   template = @template(id)
   cells = template.changed(@groups(id))
+  prove template.describes(stored.layout, @groups(id), entry.count())
+  proof built_from_blank(stored.layout)
   Page { width: template.width(), height: cells.size / template.width(), cells }
 }
 
 // Everything outside the frame is blank.
-fn Whole.page(self, whole_cells: [Kind]) -> Page {
+fn Whole.page(self, whole_cells: [Kind], stored: ProofOnly<Framed>) -> Page {
+  proved require @is_of(stored, whole_cells)
+
+  claim result.shows(stored.layout)
+
   (width, height) = (Int(@page_width), Int(@page_height))
   var cells = List.filled(width * height, blank)
+  proof blank_above_frame(stored)
   for y in 0..@frame.height {
+    invariant has_rows_above(cells, stored, @frame.y + y)
+
     row = whole_cells[@first_cell + y * @frame.width..][..@frame.width]
-    cells[(@frame.y + y) * width + @frame.x..][..@frame.width].copy_from(row)
+    spec before = cells
+    start = (@frame.y + y) * width + @frame.x
+    cells[start..start + row.size].copy_from(row)
+    prove every x in 0..row.size { row[x] == stored.at(x, y) } by {
+      prove has_cell(whole_cells, @first_cell, @frame.width, stored, x, y)
+    }
+
+    proof row_is_put_back(cells, before, stored, y, row)
   }
 
+  proof blank_below_frame(cells, stored)
   Page { width, height, cells }
 }
 

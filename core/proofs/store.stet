@@ -29,10 +29,15 @@ spec fn is_whole(framed: Framed, entry: Entry, wholes: [Whole], cells: [Kind]) -
   claim if result { entry.count() == kept_whole }
 
   whole = wholes.get(position_in(entry.group[0])) else return false
-  entry.count() == kept_whole
-    and whole.frame == framed.frame
-    and whole.first_cell <= cells.size
-    and has_rows(cells, whole.first_cell, whole.frame.width, framed, whole.frame.height)
+  entry.count() == kept_whole and whole.is_of(framed, cells)
+}
+
+spec fn Whole.is_of(self, framed: Framed, cells: [Kind]) -> Bool {
+  @frame == framed.frame
+    and @page_width == framed.layout.width
+    and @page_height == framed.layout.height
+    and @first_cell <= cells.size
+    and has_rows(cells, @first_cell, @frame.width, framed, @frame.height)
 }
 
 spec fn is_changed(framed: Framed, entry: Entry, template: Template, spilled: [Group]) -> Bool {
@@ -133,4 +138,67 @@ proof fn whole_is_shown(framed: Framed, entry: Entry, wholes: [Whole], cells: [K
     and has_rows(cells[whole.first_cell..], 0, framed.frame.width, framed, framed.frame.height)
 
   unfold is_whole(framed, entry, wholes, cells)
+}
+
+// Whether these are a layout's cells in the rows above `end`, and are blank in the rest.
+spec fn has_rows_above(cells: [Kind], stored: Framed, end: Int) -> Bool {
+  opaque
+
+  layout = stored.layout
+  cells.size == layout.cells.size and every cell, kind in cells {
+    kind == if cell / layout.width < end { layout.cells[cell] } else { blank }
+  }
+}
+
+proof fn blank_above_frame(stored: Framed) {
+  spec layout = stored.layout
+
+  claim has_rows_above(List.filled(layout.width * layout.height, blank), stored, stored.frame.y)
+
+  built_from_blank(layout)
+  prove every cell, kind in layout.cells {
+    if cell / layout.width < stored.frame.y { kind == blank }
+  } by {
+    position_of_cell(layout, cell)
+    blank_outside_frame(layout, stored.frame, cell % layout.width, cell / layout.width)
+  }
+}
+
+proof fn row_is_put_back(cells: [Kind], before: [Kind], stored: Framed, y: Int, row: [Kind]) {
+  spec layout = stored.layout
+  spec start = (stored.frame.y + y) * layout.width + stored.frame.x
+
+  require 0 <= y < stored.frame.height, has_rows_above(before, stored, stored.frame.y + y)
+  require row.size == stored.frame.width, every x in 0..row.size { row[x] == stored.at(x, y) }
+  require cells.size == before.size,
+    every cell, kind in cells {
+      kind == if start <= cell < start + row.size { row[cell - start] } else { before[cell] }
+    }
+
+  claim has_rows_above(cells, stored, stored.frame.y + y + 1)
+
+  unfold has_rows_above(before, stored, stored.frame.y + y)
+  prove every cell, kind in cells {
+    kind == if cell / layout.width <= stored.frame.y + y { layout.cells[cell] } else { blank }
+  } by {
+    position_of_cell(layout, cell)
+    blank_outside_frame(layout, stored.frame, cell % layout.width, cell / layout.width)
+    if start <= cell < start + row.size {
+      cell_at_position(layout, stored.frame.x + cell - start, stored.frame.y + y)
+    }
+  }
+}
+
+proof fn blank_below_frame(cells: [Kind], stored: Framed) {
+  spec layout = stored.layout
+
+  require has_rows_above(cells, stored, stored.frame.y + stored.frame.height)
+
+  claim cells == layout.cells
+
+  unfold has_rows_above(cells, stored, stored.frame.y + stored.frame.height)
+  prove every cell, kind in cells { kind == layout.cells[cell] } by {
+    position_of_cell(layout, cell)
+    blank_outside_frame(layout, stored.frame, cell % layout.width, cell / layout.width)
+  }
 }
