@@ -39,9 +39,18 @@ pub inline fn count_differences(a: [Kind], b: [Kind]) -> Int {
 pub simd fn next_difference(a: [Kind], b: [Kind], start: Size) -> Size {
   require start <= a.size, a.size == b.size
 
+  claim start <= result <= a.size, result == a.size or a[result] != b[result]
+  claim every cell in start..result { a[cell] == b[cell] }
+
   for block in start / 64..a.size.ceil_div(64) {
+    invariant every cell in start..block * 64 { not differ_at(a, b, cell) }
+
     from = max(start, block * 64)
     mask = differences_at(a, b, block * 64) >> (from - block * 64)
+    prove every cell in from..from + 64 {
+      has_bit(mask, cell - from) == (cell < block * 64 + 64 and differ_at(a, b, cell))
+    }
+
     if mask != 0 { return from + masks.first_set_bit(mask) }
   }
 

@@ -20,10 +20,17 @@ pub type Replay {
   tallies: List<u8> = [0],
 }
 
-pub fn Replay.new(take rules: Rules) -> Replay { Replay { grid: Grid(rules, 1, 1) } }
+pub fn Replay.new(take rules: Rules) -> Replay {
+  claim result.grid.rules == rules
+
+  Replay { grid: Grid(rules, 1, 1) }
+}
 
 // Gives the grid this page's size and cells.
 pub fn Replay.show(edit self, page: Page) {
+  claim terminates
+  claim @grid.rules == old @grid.rules, page.shows(@grid.layout)
+
   if page.width != @grid.width or page.height != @grid.height {
     self = Replay {
       grid: Grid.of(@grid.rules, page.width, page.height, page.cells),
@@ -40,6 +47,11 @@ pub fn Replay.show(edit self, page: Page) {
   is_new_start = count_differences(@grid.cells, page.cells) > max_changes
   var cell = next_difference(@grid.cells, page.cells, 0)
   while cell < page.cells.size {
+    invariant @grid.layout.is_on_page(old @grid.rules, page.width, page.height)
+    invariant @grid.cells.size == page.cells.size and cell <= page.cells.size
+    invariant every done in 0..cell { @grid.cells[done] == page.cells[done] }
+    decreases page.cells.size - cell
+
     @grid.set(cell % page.width, cell / page.width, page.cells[cell])
     if is_new_start { @grid.forget_history() } else { @tallies[cell] += 1 }
     cell = next_difference(@grid.cells, page.cells, cell + 1)

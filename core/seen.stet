@@ -7,6 +7,7 @@ import ./digest { digest, digest_of, move_keeps_digest }
 import ./grid { Grid, Transform, same_layouts_have_equal_fingerprints }
 import ./index { Index }
 import ./model/layout { Layout }
+import ./model/merging { is_merge, merge_goes_on }
 import ./model/moves { is_same_layout, moves_onto }
 import ./neighbors { Neighbors }
 import ./orientation { Orientation }
@@ -34,6 +35,13 @@ pub type Seen {
   claim every id, grid in @store.grids {
     is_filed(grid, id, @index, @crowded) and @store.check(id) == check_of(grid.fingerprint())
   }
+  claim has_no_repeats(@layouts())
+
+spec fn has_no_repeats(layouts: [Layout]) -> Bool {
+  every id, layout in layouts {
+    every earlier in 0..id { not is_same_layout(layout, layouts[earlier]) }
+  }
+}
 
 spec fn is_filed(grid: Grid, id: Size, index: Index, crowded: Set<u64>) -> Bool {
   value = grid.fingerprint().value
@@ -133,13 +141,28 @@ pub simd fn Seen.add(edit self, grid: Grid) -> ignorable Sighting {
 
 // Adds each of the other set's layouts in the order of their ids, and returns what `add` answered.
 pub fn Seen.merge(edit self, other: Seen) -> ignorable List<Sighting> fails Refusal {
+  claim terminates
+  claim fails == (other.rules != old @rules)
+  claim if fails {
+    identical(self, old self)
+  } else {
+    result.size == other.count()
+      and is_merge(result, (old self).layouts(), other.layouts(), @layouts())
+  }
+
   if other.rules != @rules { fail :other_rules }
 
   var replay = Replay(@rules), answers = List<Sighting>()
   answers.reserve(other.count())
   for id in 0..other.count() {
+    invariant answers.size == id and replay.grid.rules == @rules
+    invariant is_merge(answers, (old self).layouts(), other.layouts(), @layouts())
+
     replay.show(other.page(id))
-    answers.push(@add(replay.grid))
+    spec before = @layouts()
+    answer = @add(replay.grid)
+    proof merge_goes_on(answers, answer, (old self).layouts(), other.layouts(), before, @layouts())
+    answers.push(answer)
   }
 
   answers
