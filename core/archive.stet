@@ -6,6 +6,7 @@ import cursor { Cursor }
 
 import ./differences { next_difference }
 import ./kinds { Kind, Kinds, Shape }
+import ./model/format { changes_bytes, header_bytes, page_bytes, skip_from, with_checksum }
 import ./orientation { Orientation, Side }
 import ./page { Page }
 import ./rules { Rules, Shifts, bits_of }
@@ -23,6 +24,8 @@ const max_skip = 255
 
 // Returns the start of an archive that has this many layouts.
 pub fn header(rules: Rules, count: Size) -> List<u8> {
+  claim result == header_bytes(rules, count)
+
   var out = signature.list()
   out.extend([u8(bits_of(rules.turns)), u8(Int(rules.shifts))])
   out.put_le64(rules.seed)
@@ -35,6 +38,8 @@ pub fn header(rules: Rules, count: Size) -> List<u8> {
 // Even a blank page is written whole if its size is new, and two bytes of changes only cover 256
 // cells. So a few forged bytes can't ask for a huge page, or for many large ones.
 pub fn put_page(edit out: List<u8>, previous: Page?, page: Page) {
+  claim out == old out + page_bytes(previous, page)
+
   if previous is some(before) and before.width == page.width and before.height == page.height {
     out.push(changes_tag)
     put_changes(edit out, before.cells, page.cells)
@@ -49,17 +54,26 @@ pub fn put_page(edit out: List<u8>, previous: Page?, page: Page) {
 
 // Each pair of bytes skips some unchanged cells, and gives the kind of the next one.
 fn put_changes(edit out: List<u8>, before: [Kind], after: [Kind]) {
+  claim out == old out + changes_bytes(before, after, 0)
+
   var at: Size = 0
   while at < after.size {
+    invariant out + changes_bytes(before, after, at) == old out + changes_bytes(before, after, 0)
+
     end = min(at + max_skip, after.size - 1)
     skip = next_difference(before[at..end], after[at..end], 0)
+    prove skip == skip_from(before, after, at, max_skip)
     out.extend([u8(skip), u8(after[at + skip])])
     at += skip + 1
   }
 }
 
 // Ends an archive with its checksum.
-pub fn seal(edit out: List<u8>) { out.put_le32(crc.crc32(0, out)) }
+pub fn seal(edit out: List<u8>) {
+  claim out == with_checksum(old out)
+
+  out.put_le32(crc.crc32(0, out))
+}
 
 // ## Reading
 // A reader accepts only what its writer would have written, so a set has just one archive.

@@ -10,3 +10,7 @@ pub data Page { width: Side, height: Side, cells: List<Kind> }
 pub spec fn Page.shows(self, layout: Layout) -> Bool {
   @width == layout.width and @height == layout.height and @cells == layout.cells
 }
+
+pub spec fn page_of(layout: Layout) -> Page {
+  Page { width: layout.width, height: layout.height, cells: layout.cells }
+}

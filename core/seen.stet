@@ -6,12 +6,13 @@ import ./archive { Malformed }
 import ./digest { digest, digest_of, move_keeps_digest }
 import ./grid { Grid, Transform, same_layouts_have_equal_fingerprints }
 import ./index { Index }
+import ./model/format { archive_bytes, header_bytes, pages_bytes }
 import ./model/layout { Layout }
 import ./model/merging { is_merge, merge_goes_on }
 import ./model/moves { is_same_layout, moves_onto }
 import ./neighbors { Neighbors }
 import ./orientation { Orientation }
-import ./page { Page }
+import ./page { Page, page_of }
 import ./proofs/matches { Framed }
 import ./replay { Replay }
 import ./rules { Rules, Summary, summary_decides_rules }
@@ -51,6 +52,8 @@ spec fn is_filed(grid: Grid, id: Size, index: Index, crowded: Set<u64>) -> Bool 
 
 // Returns each id's layout, as it was when it was added.
 internal spec fn Seen.layouts(self) -> List<Layout> { @store.grids.map(grid => grid.layout) }
+
+spec fn Seen.pages(self) -> List<Page> { @layouts().map(page_of) }
 
 internal spec fn Seen.framed(self, id: Int) -> Framed {
   require 0 <= id < @layouts().size
@@ -170,8 +173,14 @@ pub fn Seen.merge(edit self, other: Seen) -> ignorable List<Sighting> fails Refu
 
 // Returns bytes for `Seen.load`. They depend only on the rules and on each id's layout.
 pub fn Seen.save(self) -> List<u8> {
+  claim result == archive_bytes(@rules, @pages())
+
   var out = archive.header(@rules, @count()), previous: Page? = none
   for id in 0..@count() {
+    invariant previous == @pages().get(id - 1)
+    invariant out + pages_bytes(@pages(), id)
+      == header_bytes(@rules, @count()) + pages_bytes(@pages(), 0)
+
     page = @page(id)
     archive.put_page(edit out, previous, page)
     previous = page
