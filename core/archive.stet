@@ -5,11 +5,14 @@ import crc
 import cursor { Cursor }
 
 import ./differences { next_difference }
-import ./kinds { Kind, Kinds, Shape }
-import ./model/format { changes_bytes, header_bytes, page_bytes, skip_from, with_checksum }
+import ./kinds { Kind, Kinds, Shape, shapes_rebuild_kinds }
+import ./model/format {
+  changes_bytes, has_checksum, has_fields, header_bytes, header_has_fields, page_bytes, skip_from,
+  with_checksum,
+}
 import ./orientation { Orientation, Side }
 import ./page { Page }
-import ./rules { Rules, Shifts, bits_of }
+import ./rules { Rules, Shifts, bits_of, parts_rebuild_rules }
 
 // The last byte is the format's version.
 const signature: [u8; 10] = ['g', 'r', 'i', 'd', 'p', 'r', 'i', 'n', 't', 1]
@@ -38,7 +41,7 @@ pub fn header(rules: Rules, count: Size) -> List<u8> {
 // Even a blank page is written whole if its size is new, and two bytes of changes only cover 256
 // cells. So a few forged bytes can't ask for a huge page, or for many large ones.
 pub fn put_page(edit out: List<u8>, previous: Page?, page: Page) {
-  claim out == old out + page_bytes(previous, page)
+  claim out == old out + page_bytes(previous, page), out.size > old out.size
 
   if previous is some(before) and before.width == page.width and before.height == page.height {
     out.push(changes_tag)
@@ -82,6 +85,12 @@ pub data Malformed {}
 
 // Returns the bytes before the checksum, if it's right.
 pub fn unsealed(bytes: [u8]) -> [u8] fails Malformed {
+  claim never panics
+  claim succeeds == has_checksum(bytes)
+  claim every body: List<u8> {
+    if bytes == with_checksum(body) { succeeds and result == body }
+  }
+
   checksum = bytes.le32(bytes.size - 4) else fail Malformed {}
   body = bytes[..bytes.size - 4]
   if crc.crc32(0, body) != checksum { fail Malformed {} }
@@ -90,7 +99,28 @@ pub fn unsealed(bytes: [u8]) -> [u8] fails Malformed {
 
 // Returns the saved rules, and the number of layouts.
 pub fn read_header(edit input: Cursor) -> (Rules, Size) {
+  claim never panics
+  claim every rules: Rules {
+    every count: Size {
+      if (old input.rest).starts_with(header_bytes(rules, count)) {
+        succeeds
+          and result == (rules, count)
+          and old input.rest == header_bytes(rules, count) + input.rest
+      }
+    }
+  }
+
   start = input.rest
+  prove every original: Rules {
+    every original_count: Size {
+      if start.starts_with(header_bytes(original, original_count)) {
+        has_fields(start, original, original_count)
+      }
+    }
+  } by {
+    header_has_fields(start, original, original_count)
+  }
+
   _ = input.bytes(signature.size)
   turn_bits = input.u8()
   turns = Orientation.all.filter(turn => (turn_bits >> Int(turn)) & 1 == 1)
@@ -101,21 +131,65 @@ pub fn read_header(edit input: Cursor) -> (Rules, Size) {
   count = Size.of(input.le64()) else fail Malformed {}
 
   // This checks the signature, and that the turns and shifts included all their combinations.
+  prove every original: Rules {
+    every original_count: Size {
+      if start.starts_with(header_bytes(original, original_count)) {
+        rules == original and count == original_count
+      }
+    }
+  } by {
+    parts_rebuild_rules(rules, turns, original)
+  }
+
   if not start.starts_with(header(rules, count)) { fail Malformed {} }
   (rules, count)
 }
 
 fn read_kinds(shapes: [u8]) -> Kinds fails Malformed {
+  claim every saved: Kinds {
+    if shapes == saved.shapes.map(shape => u8(Int(shape))) { succeeds and result == saved }
+  }
+
   var kinds = Kinds()
-  for number in shapes {
+  for done, number in shapes {
+    invariant every saved: Kinds {
+      if shapes == saved.shapes.map(shape => u8(Int(shape))) {
+        kinds.shapes == saved.shapes[..done]
+      }
+    }
+
+    prove every saved: Kinds {
+      if shapes == saved.shapes.map(shape => u8(Int(shape))) {
+        kinds.has_room_for(saved.shapes[done])
+      }
+    } by {
+      shapes_rebuild_kinds(kinds, saved)
+    }
+
     shape = Shape.all.get(number) else fail Malformed {}
     _ = kinds.add(shape) catch _ { fail Malformed {} }
+  }
+
+  prove every saved: Kinds {
+    if kinds.shapes == saved.shapes { kinds == saved }
+  } by {
+    shapes_rebuild_kinds(kinds, saved)
   }
 
   kinds
 }
 
-pub fn read_page(edit input: Cursor, kinds: Kinds, previous: Page?) -> Page {
+internal fn read_page(edit input: Cursor, kinds: Kinds, previous: Page?) -> Page {
+  proved require if previous is some(before) { before.suits(kinds) }
+
+  claim never panics
+  claim if succeeds { result.suits(kinds) }
+  claim every page: Page {
+    if page.suits(kinds) and (old input.rest).starts_with(page_bytes(previous, page)) {
+      succeeds and result == page and old input.rest == page_bytes(previous, page) + input.rest
+    }
+  }
+
   tag = input.u8()
   if tag == changes_tag and previous is some(before) {
     return Page { ..before, cells: read_changes(edit input, kinds, before.cells) }
@@ -134,8 +208,34 @@ pub fn read_page(edit input: Cursor, kinds: Kinds, previous: Page?) -> Page {
 }
 
 fn read_changes(edit input: Cursor, kinds: Kinds, before: [Kind]) -> List<Kind> {
+  proved require every kind in before { kinds.has(kind) }
+
+  claim never panics
+  claim if succeeds {
+    result.size == before.size and every kind in result { kinds.has(kind) }
+  }
+
+  claim every after: List<Kind> {
+    if has_changes(old input.rest, kinds, before, after) {
+      succeeds
+        and result == after
+        and old input.rest == changes_bytes(before, after, 0) + input.rest
+    }
+  }
+
   var cells = copy before, at: Size = 0
   while at < cells.size {
+    invariant at <= cells.size == before.size and every kind in cells { kinds.has(kind) }
+    invariant every cell in at..cells.size { cells[cell] == before[cell] }
+    invariant every after: List<Kind> {
+      if has_changes(old input.rest, kinds, before, after) {
+        cells[..at] == after[..at]
+          and input.rest
+            == changes_bytes(before, after, at)
+              + (old input.rest)[changes_bytes(before, after, 0).size..]
+      }
+    }
+
     cell = at + input.u8()
     kind = Kind(input.u8())
     end = min(at + max_skip, cells.size - 1)
@@ -146,4 +246,11 @@ fn read_changes(edit input: Cursor, kinds: Kinds, before: [Kind]) -> List<Kind> 
   }
 
   cells
+}
+
+// Whether the bytes start with the changes that make one page's cells into another's.
+spec fn has_changes(bytes: [u8], kinds: Kinds, before: [Kind], after: [Kind]) -> Bool {
+  after.size == before.size
+    and (every kind in after { kinds.has(kind) })
+    and bytes.starts_with(changes_bytes(before, after, 0))
 }

@@ -80,7 +80,7 @@ pub type Kinds {
   claim every kind in 0..@rows.size { is_good_row(@rows, kind) }
   // The shapes leave nothing out, and nor does a recipe.
   claim follows_shapes(@rows, @shapes), @shapes.size < @rows.size
-  claim @recipe == 0 or @shapes == shapes_in(@recipe)
+  claim @recipe == recipe_of(@shapes), @recipe == 0 or @shapes == shapes_in(@recipe)
 
 type Recipe = u64 where it < 1 << 54
 
@@ -99,6 +99,10 @@ pub fn Kinds.new() -> Kinds { Kinds { rows: [[blank; 8]] } }
 pub fn Kinds.count(self) -> Size { @rows.size }
 
 pub fn Kinds.has(self, kind: Kind) -> Bool { Int(kind) < @rows.size }
+
+internal spec fn Kinds.has_room_for(self, shape: Shape) -> Bool {
+  @rows.size + shape_forms[Int(shape)].count <= max_kinds
+}
 
 // Adds a kind for each form of a shape, and returns the one that's drawn beside it in Shape.
 // `turned` gives the others. Since callers never write the rows, the rows can't disagree.
@@ -166,4 +170,17 @@ internal proof fn recipe_decides_kinds(a: Kinds, b: Kinds) {
   require a.recipe == b.recipe, a.recipe != 0
 
   claim a == b
+}
+
+// Adding a set's shapes again, in order, never runs out of room, and gives the same set.
+internal proof fn shapes_rebuild_kinds(kinds: Kinds, original: Kinds) {
+  claim if kinds.shapes == original.shapes { kinds == original }
+  claim if kinds.shapes.is_prefix_of(original.shapes)
+      and original.shapes.get(kinds.shapes.size) is some(next) {
+    kinds.has_room_for(next)
+  }
+
+  if kinds.shapes.size < original.shapes.size {
+    first_shapes_count_less(original.shapes, kinds.shapes.size + 1)
+  }
 }

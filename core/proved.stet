@@ -3,11 +3,13 @@
 import ./basis { Basis }
 import ./grid { Grid }
 import ./kinds { Kind }
+import ./model/format { change_spoils_checksum, header_bytes, is_archive, pages_bytes }
 import ./model/hashing { one_fingerprint }
 import ./model/moves { is_same_layout }
 import ./proofs/equivalence { sameness_is_an_equivalence }
 import ./proofs/frames { one_frame }
-import ./seen { Seen }
+import ./rules { Rules }
+import ./seen { Refusal, Seen }
 import ./orientation { Orientation }
 
 // Whatever edits and undos led to two grids, they agree if their rules and cells do.
@@ -108,4 +110,41 @@ fn is_found_later(edit seen: Seen, grid: Grid, others: [Grid], moved: Grid) -> B
   }
 
   seen.find(moved) is not none
+}
+
+// No two of a set's ids have the same layout, however the set was made.
+pub proof fn ids_have_different_layouts(seen: Seen, first: Size, second: Size) {
+  require first < seen.count(), second < seen.count(), first != second
+
+  claim not is_same_layout(seen.layouts()[first], seen.layouts()[second])
+
+  sameness_is_an_equivalence(seen.framed(first), seen.framed(second), seen.framed(first))
+}
+
+// A set that was saved and loaded gives back the same layouts under the same ids, recognizes just
+// what it did, and saves the same bytes again.
+pub fn survives_saving(seen: Seen, id: Int, grid: Grid) -> ProofOnly<Bool> {
+  claim succeeds and result
+
+  bytes = seen.save()
+  prove is_archive(bytes, seen.rules, seen.layouts())
+  loaded = Seen.load(seen.rules, bytes)
+  (_ours, _theirs) = (seen.get(id), loaded.get(id))
+  is_alike = (seen.find(grid) is none) == (loaded.find(grid) is none) and loaded.save() == bytes
+  proof_only(is_alike and _ours?.layout == _theirs?.layout)
+}
+
+// Any one changed byte is refused as damage, whatever the rules.
+pub fn load_with_a_changed_byte(seen: Seen, rules: Rules, at: Size, byte: u8) -> Seen {
+  claim fails Refusal.damaged
+
+  var bytes = seen.save()
+  if bytes[at] == byte { panic("the byte has to change") }
+  proof change_spoils_checksum(
+    header_bytes(seen.rules, seen.count()) + pages_bytes(seen.layouts(), 0),
+    at,
+    byte,
+  )
+  bytes[at] = byte
+  Seen.load(rules, bytes)
 }

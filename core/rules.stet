@@ -93,6 +93,18 @@ pub proof fn summary_decides_rules(a: Rules, b: Rules) {
   }
 }
 
+// Choosing the turns that some rules allow gives just those turns again.
+internal proof fn parts_rebuild_rules(rules: Rules, chosen: [Orientation], original: Rules) {
+  require is_least_group(rules.turns, chosen)
+  require every turn: Orientation { chosen.has(turn) == original.turns.has(turn) }
+
+  claim rules.turns == original.turns
+
+  prove has_all(original.turns, rules.turns)
+
+  filter_same(Orientation.all, turn => rules.turns.has(turn), turn => original.turns.has(turn))
+}
+
 // Allowed turns can be combined and undone.
 pub proof fn allowed_turns_combine(rules: Rules, first: Orientation, second: Orientation) {
   claim rules.turns.has(:identity)

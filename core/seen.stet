@@ -1,15 +1,19 @@
 // Remembers the layouts that a search has tried.
 
+part saving
+
 import cursor
 
 import ./archive { Malformed }
 import ./digest { digest, digest_of, move_keeps_digest }
 import ./grid { Grid, Transform, same_layouts_have_equal_fingerprints }
 import ./index { Index }
-import ./model/format { archive_bytes, header_bytes, pages_bytes }
+import ./model/format {
+  has_checksum, header_bytes, is_archive, page_before, page_bytes, pages_bytes,
+}
 import ./model/layout { Layout }
 import ./model/merging { is_merge, merge_goes_on }
-import ./model/moves { is_same_layout, moves_onto }
+import ./model/moves { has_no_repeats, is_same_layout, moves_onto }
 import ./neighbors { Neighbors }
 import ./orientation { Orientation }
 import ./page { Page, page_of }
@@ -38,12 +42,6 @@ pub type Seen {
   }
   claim has_no_repeats(@layouts())
 
-spec fn has_no_repeats(layouts: [Layout]) -> Bool {
-  every id, layout in layouts {
-    every earlier in 0..id { not is_same_layout(layout, layouts[earlier]) }
-  }
-}
-
 spec fn is_filed(grid: Grid, id: Size, index: Index, crowded: Set<u64>) -> Bool {
   value = grid.fingerprint().value
   index.has(value, id)
@@ -52,8 +50,6 @@ spec fn is_filed(grid: Grid, id: Size, index: Index, crowded: Set<u64>) -> Bool 
 
 // Returns each id's layout, as it was when it was added.
 internal spec fn Seen.layouts(self) -> List<Layout> { @store.grids.map(grid => grid.layout) }
-
-spec fn Seen.pages(self) -> List<Page> { @layouts().map(page_of) }
 
 internal spec fn Seen.framed(self, id: Int) -> Framed {
   require 0 <= id < @layouts().size
@@ -169,50 +165,6 @@ pub fn Seen.merge(edit self, other: Seen) -> ignorable List<Sighting> fails Refu
   }
 
   answers
-}
-
-// Returns bytes for `Seen.load`. They depend only on the rules and on each id's layout.
-pub fn Seen.save(self) -> List<u8> {
-  claim result == archive_bytes(@rules, @pages())
-
-  var out = archive.header(@rules, @count()), previous: Page? = none
-  for id in 0..@count() {
-    invariant previous == @pages().get(id - 1)
-    invariant out + pages_bytes(@pages(), id)
-      == header_bytes(@rules, @count()) + pages_bytes(@pages(), 0)
-
-    page = @page(id)
-    archive.put_page(edit out, previous, page)
-    previous = page
-  }
-
-  archive.seal(edit out)
-  out
-}
-
-// Returns a set with these rules, and with the saved layouts under their old ids. The rules have to
-// be the saved ones, except that they may have more kinds after those.
-pub fn Seen.load(rules: Rules, bytes: [u8]) -> Seen fails Refusal {
-  seen = read_set(rules, bytes) catch _ { fail :damaged }
-  if seen.rules != rules { fail :other_rules }
-  seen
-}
-
-// If the rules don't fit, this uses the saved ones, since damage has to be reported first.
-fn read_set(rules: Rules, bytes: [u8]) -> Seen {
-  var input = cursor.new(archive.unsealed(bytes))
-  (saved, count) = archive.read_header(edit input)
-  var seen = Seen(if rules.extends(saved) { rules } else { saved })
-  var replay = Replay(seen.rules), previous: Page? = none
-  for _ in 0..count {
-    page = archive.read_page(edit input, saved.kinds, previous)
-    replay.show(page)
-    if seen.add(replay.grid) is :duplicate(_) { fail Malformed {} }
-    previous = page
-  }
-
-  if not input.is_at_end() { fail Malformed {} }
-  seen
 }
 
 // This is `grid.rules == @rules`, but usually without comparing any lists.

@@ -3,13 +3,19 @@
 import crc
 
 import ../kinds { Kind }
-import ../page { Page }
+import ../page { Page, page_of }
 import ../rules { Rules, bits_of }
+import ./layout { Layout }
+import ./moves { has_no_repeats }
 
-pub spec fn archive_bytes(rules: Rules, pages: [Page]) -> List<u8> {
-  require pages.size <= 1 << 56
+// Whether these are the bytes of a set that has these rules and layouts.
+pub spec fn is_archive(bytes: [u8], rules: Rules, layouts: [Layout]) -> Bool {
+  opaque
 
-  with_checksum(header_bytes(rules, pages.size) + pages_bytes(pages, 0))
+  layouts.size <= 1 << 56
+    and (every layout in layouts { layout.rules == rules })
+    and has_no_repeats(layouts)
+    and bytes == with_checksum(header_bytes(rules, layouts.size) + pages_bytes(layouts, 0))
 }
 
 pub spec fn header_bytes(rules: Rules, count: Size) -> List<u8> {
@@ -24,13 +30,37 @@ pub spec fn header_bytes(rules: Rules, count: Size) -> List<u8> {
     + u64(count).le_bytes()
 }
 
-// Returns the bytes of the pages from this id on.
-pub spec fn pages_bytes(pages: [Page], id: Int) -> List<u8> {
-  decreases pages.size - id
-
-  page = pages.get(id) else return []
-  page_bytes(pages.get(id - 1), page) + pages_bytes(pages, id + 1)
+// Whether each part of a header is where a reader looks for it.
+pub spec fn has_fields(bytes: [u8], rules: Rules, count: Size) -> Bool {
+  shapes = rules.kinds.shapes
+  end = 29 + shapes.size
+  header_bytes(rules, count).size == end
+    and bytes.size >= end
+    and bytes[10] == bits_of(rules.turns)
+    and bytes[11] == Int(rules.shifts)
+    and bytes.le64(12) == rules.seed
+    and bytes[20] == shapes.size
+    and bytes[21..end - 8] == shapes.map(shape => u8(Int(shape)))
+    and bytes.le64(end - 8) == u64(count)
 }
+
+pub proof fn header_has_fields(bytes: [u8], rules: Rules, count: Size) {
+  require bytes.starts_with(header_bytes(rules, count))
+
+  claim has_fields(bytes, rules, count)
+
+  unfold header_bytes(rules, count)
+}
+
+// Returns the bytes of the layouts from this id on.
+pub spec fn pages_bytes(layouts: [Layout], id: Int) -> List<u8> {
+  decreases layouts.size - id
+
+  layout = layouts.get(id) else return []
+  page_bytes(page_before(layouts, id), page_of(layout)) + pages_bytes(layouts, id + 1)
+}
+
+pub spec fn page_before(layouts: [Layout], id: Int) -> Page? { page_of(try layouts.get(id - 1)) }
 
 pub spec fn page_bytes(previous: Page?, page: Page) -> List<u8> {
   opaque
@@ -68,3 +98,24 @@ pub spec fn skip_from(before: [Kind], after: [Kind], at: Int, limit: Int) -> Int
 }
 
 pub spec fn with_checksum(body: [u8]) -> List<u8> { body + crc.crc32_of(0, body).le_bytes() }
+
+pub spec fn has_checksum(bytes: [u8]) -> Bool {
+  bytes.size >= 4 and bytes.le32(bytes.size - 4) == crc.crc32_of(0, bytes[..bytes.size - 4])
+}
+
+// Changing any one byte of an archive spoils its checksum.
+pub proof fn change_spoils_checksum(body: [u8], at: Int, byte: u8) {
+  spec bytes = with_checksum(body)
+
+  require 0 <= at < bytes.size, byte != bytes[at]
+
+  claim not has_checksum(bytes.with_item_at(at, byte))
+
+  changed = bytes.with_item_at(at, byte)
+  if at < body.size {
+    crc.crc32_shows_change(0, body, at, byte)
+    prove changed[..body.size] == body.with_item_at(at, byte)
+  } else {
+    prove changed[..body.size] == body
+  }
+}

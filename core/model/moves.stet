@@ -45,3 +45,9 @@ pub spec fn moves_onto(transform: Transform, from: Layout, to: Layout) -> Bool {
 pub spec fn is_same_layout(from: Layout, to: Layout) -> Bool {
   any transform: Transform { moves_onto(transform, from, to) }
 }
+
+pub spec fn has_no_repeats(layouts: [Layout]) -> Bool {
+  every id, layout in layouts {
+    every earlier in 0..id { not is_same_layout(layout, layouts[earlier]) }
+  }
+}

@@ -16,6 +16,12 @@ spec fn shapes_in(recipe: Int) -> List<Shape> {
   if recipe < 8 { [] } else { shapes_in(recipe / 8) + [Shape.all[recipe % 8]] }
 }
 
+spec fn recipe_of(shapes: [Shape]) -> Int {
+  last = shapes.last() else return 1
+  earlier = recipe_of(shapes[..shapes.size - 1])
+  if 0 < earlier < 1 << 51 { earlier * 8 + Int(last) } else { 0 }
+}
+
 spec fn count_by_shapes(shapes: [Shape]) -> Int {
   last = shapes.last() else return 1
   count_by_shapes(shapes[..shapes.size - 1]) + shape_forms[Int(last)].count
@@ -78,4 +84,13 @@ proof fn added_rows_follow_shapes(
   require follows_shapes(before, shapes), has_added(rows, before, forms, forms.count)
 
   claim follows_shapes(rows, shapes + [shape])
+}
+
+proof fn first_shapes_count_less(shapes: [Shape], count: Int) {
+  require 0 <= count <= shapes.size
+  decreases shapes.size
+
+  claim count_by_shapes(shapes[..count]) <= count_by_shapes(shapes)
+
+  if count < shapes.size { first_shapes_count_less(shapes[..shapes.size - 1], count) }
 }
