@@ -102,12 +102,35 @@ fn check_thue_morse_tilings() {
   if values[0] == values[1] { panic("a Thue-Morse tiling collides with its negative") }
 }
 
+// The layouts go from a lone cell in the far corner to a page that's nearly full.
+fn check_large_archive(width: Side, height: Side) {
+  rules = rules_of(Orientation.all, :both)
+  var rng = random.new(width), grid = Grid(rules, width, height), seen = Seen(rules)
+  var pages = List<List<Kind>>()
+  grid.set(width - 1, height - 1, picture)
+  for edits in [0, 3, 2 * width * height, 1] {
+    for _ in 0..edits {
+      grid.set(rng.below(width), rng.below(height), Kind(1 + rng.below(13)))
+    }
+
+    grid.forget_history()
+    if seen.add(grid) is :new(_) { pages.push(grid.cells) }
+  }
+
+  var merged = Seen(rules)
+  merged.merge(Seen.load(rules, seen.save()))
+  for id, cells in pages {
+    if merged.get(id)?.cells != cells { panic("a large page didn't come back as it was added") }
+  }
+}
+
 fn main() {
   check_every_small_layout()
   for (width, height) in [(15, 15), (1000, 700), (3, 70_000)] { check_long_search(width, height) }
   check_repeated_searches(15, 15, Orientation.all, :both)
   check_repeated_searches(21, 21, [:transpose], :both)
   check_repeated_searches(17, 25, [:flip_left_right, :flip_up_down], :fixed)
+  for (width, height) in [(2000, 1500), (1, 300_000)] { check_large_archive(width, height) }
   check_long_shift()
   check_thue_morse_tilings()
 }

@@ -75,10 +75,16 @@ fn check_searches(edit rng: random.Rng, rules: Rules) {
     samples.push(copy grid)
   }
 
+  var merged = Seen(rules)
+  merged.merge(Seen.load(rules, seen.save()))
+  if merged.save() != seen.save() { panic("loading and merging changed a set's layouts") }
   for sample in samples {
     moved = moved_at_random(edit rng, sample)
     found = seen.find(moved) else panic("a moved layout wasn't recognized")
     if ids.get(sample.fingerprint().value) != found.id { panic("a moved layout got another id") }
+    if merged.find(moved) != found { panic("a loaded and merged set gave another answer") }
+    kept = merged.get(found.id) else panic("a duplicate's id has no layout")
+    if moved.transform_to(kept) != found.transform { panic("another layout came back") }
     if moved.transform_to(sample) is none { panic("a moved layout can't be moved back") }
   }
 }
