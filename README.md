@@ -33,6 +33,44 @@ fn main() {
 
 demo/main.stet is a whole backtracking search for crossword layouts. Try it with `stet run demo/main.stet`.
 
+## A week's job
+A set can be saved as bytes, so that next week's search doesn't offer a layout again. The package touches no files itself.
+
+```stet
+import io
+
+import local/gridprint { Grid, Kinds, Rules, Seen }
+
+const archive: Path = "layouts.gridprint"
+
+// Only a missing file starts a new archive. Any other failure ends the job, and leaves the file be.
+fn load_archive(rules: Rules) -> Seen {
+  bytes = io.read(archive) catch io.Error { reason: :missing, .. } { return Seen(rules) }
+  Seen.load(rules, bytes)
+}
+
+fn main() {
+  var kinds = Kinds()
+  picture = kinds.add(:plain)
+  clue = kinds.add(:arrow)  // Add next year's kinds after these.
+  rules = Rules(kinds, turns: [:transpose], shifts: :both)
+  var seen = load_archive(rules), grid = Grid(rules, 15, 15)
+
+  // Find seven layouts that no earlier week had.
+  wanted = seen.count() + 7
+  grid.set(0, 0, picture)
+  for cell in 1..15 * 15 {
+    if seen.count() == wanted { break }
+    (x, y) = (cell % 15, cell / 15)
+    grid.set(x, y, clue)
+    if seen.add(grid) is :new(id) { Console.print("layout {id} has its clue at ({x}, {y})") }
+    grid.undo()
+  }
+
+  io.save(archive, seen.save())
+}
+```
+
 ## Calls
 | Call | What it does |
 |-|-|
@@ -54,9 +92,10 @@ demo/main.stet is a whole backtracking search for crossword layouts. Try it with
 
 - The turns are `:rotate_90` (clockwise), `:rotate_180`, `:rotate_270`, `:flip_left_right`, `:flip_up_down`, `:transpose` and `:anti_transpose`, or `Orientation.all`. Any combination of allowed moves is allowed too.
 - A shift slides all the cells that aren't blank together. It doesn't wrap around an edge.
-- A fingerprint has up to 61 bits of information, so different layouts can share one, though rarely. `Seen` and `transform_to` confirm each match cell by cell. It isn't a cryptographic hash, and someone who knows the seed can make a collision.
+- A fingerprint has up to 61 bits of information, so different layouts can share one, though rarely. `Seen` and `transform_to` confirm each match cell by cell. It isn't a cryptographic hash, and someone who knows the seed can make a collision. A set files the layouts of a crowded fingerprint by SHA-256, so that doesn't stall it.
 - Turning layouts that are the same by their own orientations makes them look alike, unless two views of the layout collide in that way.
 - A cell takes one byte, so `add` fails beyond 256 kinds, counting each form and blank. A side can be from 1 to 2^24 cells.
+- A saved set's checksum catches accidents. It doesn't stop someone from writing a sound archive of other layouts.
 - It's a panic to name a cell that's off the grid or a kind that isn't in its rules, to undo to a count that's out of reach, or to compare layouts with different rules.
 
 ## The format of a saved set
@@ -103,8 +142,24 @@ These times are from bench/main.stet, with every symmetry allowed. All are from 
 | Confirming a duplicate | 44 ns | 1.8 µs | 1.2 ms |
 | Confirming a rotated duplicate | 44 ns | 55 µs | 110 ms |
 
+### Archives
+These are for the sets that bench/magazine.stet makes, in both of its modes, and come from test/archives.stet with the argument `all`. The merge is into an empty set, and gives one of the same size as loading does. Its answers aren't counted. The times are the least of two runs on the same machine.
+
+| Search | Layouts | In memory | Saved | Loaded or merged | To save | To load | To merge |
+|-|-:|-:|-:|-:|-:|-:|-:|
+| 15 × 15, repeats | 973,942 | 29.6 MB | 7.9 MB | 30.4 MB | 0.12 s | 0.46 s | 0.48 s |
+| 15 × 15, orders | 868,644 | 29.7 MB | 7.8 MB | 36.6 MB | 0.11 s | 0.40 s | 0.43 s |
+| 21 × 21, repeats | 974,281 | 28.8 MB | 8.7 MB | 30.1 MB | 0.17 s | 0.65 s | 0.81 s |
+| 21 × 21, orders | 934,922 | 30.8 MB | 9.1 MB | 35.5 MB | 0.18 s | 0.70 s | 0.63 s |
+| 17 × 25, repeats | 974,394 | 29.6 MB | 8.7 MB | 30.5 MB | 0.12 s | 0.51 s | 0.47 s |
+| 17 × 25, orders | 865,773 | 29.0 MB | 8.4 MB | 36.3 MB | 0.16 s | 0.64 s | 0.45 s |
+
+- A layout is saved in about 9 bytes if it's a few cells from the one before. It takes 2 bytes for each cell that differs, and up to 2 for every 256 that don't. One whose page has another size takes a byte for each cell, even if it's blank.
+- So loading takes time and memory in proportion to the bytes, even forged ones. At worst a byte stands for 128 cells, or for a row or a column of a grid's tables.
+- `get` makes a new grid, as `Grid.of` does. `merge` and `load` reuse one while the page's size stays the same.
+
 ## What's proved, and what's tested
-Two layouts are *the same* if an allowed turn and shift takes every cell of one to that cell, turned, in the other. core/model/ has this definition, and those of a frame and a fingerprint. The claims are on `Grid`, `Seen` and `Rules`, and in core/proved.stet.
+Two layouts are *the same* if an allowed turn and shift takes every cell of one to that cell, turned, in the other. core/model/ has this definition, and those of a frame, a fingerprint, a merge and an archive. The claims are on `Grid`, `Seen` and `Rules`, and in core/proved.stet.
 
 These are proved, for any rules and any size of grid:
 - **Symmetry.** Layouts that are the same have equal fingerprint values. A layout is the same as itself, and as what `turned` makes of it with an allowed turn. Being the same goes both ways, and two layouts that are the same as a third are the same as each other.
@@ -112,15 +167,21 @@ These are proved, for any rules and any size of grid:
 - **Undo.** `set` changes the cell that it names and no other. `undo` and `undo_to` restore the cells, the fingerprint, the frame and the layouts that are left to go back to, however many edits they take back. `edit_count` starts at 0, and each `set` adds 1.
 - **Comparing.** `transform_to` returns a transform exactly when two layouts are the same, and its turn and shift move the first onto the second. `turned` puts each cell, turned, where it belongs.
 - **Duplicates.** `Seen.find` and `Seen.add` report a duplicate exactly when the same layout was added before, whichever fingerprints collide. The transform moves the grid onto the layout that was added under that id, and later adds leave that layout alone. A layout that `add` called a duplicate is recognized from then on too, however it's turned or moved. Both calls always end.
+- **Getting back.** `get` returns a grid for just the ids that the set gave. It has the set's rules, an edit count of 0, and the page and cells that were added under that id.
+- **No repeats.** No two of a set's ids have the same layout, whether it was searched for, merged or loaded from any bytes.
+- **Merging.** `merge` fails exactly when the rules differ, and then changes nothing. Otherwise the old ids keep their layouts, and each of the other's, in order, either gets the next id or is a duplicate whose transform moves it onto one that's already there. Nothing else is added.
+- **Saving and loading.** The bytes depend only on the rules and on each id's layout. Loading them under the same rules succeeds, and gives a set that has the same layouts under the same ids, recognizes just what the first did, and saves the same bytes. With any one byte changed, they're refused as damaged, under any rules. A loaded set has the caller's rules. `load` and `merge` always end, and reading the checksum, the rules and the cells never panics.
 - **Kinds.** `add` fails only if there's no room. Its forms are all new, and the earlier kinds turn as they did. A turn changes the kind that it returns exactly when the table of shapes in core/kinds.stet says so. Turning a kind twice gives what the combined turn does, and only blank turns into blank.
 - **Rules.** The allowed turns are just the combinations of those that you chose. The quick test by which `Seen` accepts a grid passes exactly when their rules are equal.
 - **Work.** `undo` and `fingerprint` never allocate, and nor does the step by which `set` works out its frame and sums. `set` adds one cell's change to the sums at most once. It updates the counts of filled cells at most 16 times, and `undo` at most once.
 
 This is where the proofs stop:
 - They cover the calls that return, and assume that the package's functions that they name return too. That a valid call doesn't panic, and that a caller's mistake does, are only tested.
+- So it's only tested that adding the layouts that `load` has read doesn't panic, and that it's quick. test/collisions.stet loads 65,536 layouts that share a fingerprint.
+- These are only tested too: loading under rules with more kinds; which rules are refused; that bytes which were cut short, added to or forged are damaged; that the bytes are as this page describes them; and that where several transforms would do, a merge or a loaded set reports the one that `add` would have.
 - That each shape turns as its picture does, so that → becomes ↓, is only tested, against drawings of all eight.
 - That `set`, `undo` and `fingerprint` never scan the grid is only tested, since the claims on work count calls and not loops. test/edit_times.stet times five patterns of edits on large, wide and tall grids, and fails if any takes over 8 times as long as on 4 by 4. It can miss a scan that comes once in thousands of edits. The times under Speed are only measured.
 - That 2^61 - 1 is prime isn't proved. The two inverses that rely on it are checked whenever a grid is made.
 - That different layouts seldom share a fingerprint, and that a seed gives the same values in every version, are only tested.
 
-The tests also compare whole grids, with all eight shapes, against a model that turns pictures, and bit for bit against the plain version in tests/plain.tests. Others check counts from Burnside's lemma, long searches on large grids, searches that share a set across sizes of page, and the memory that copies of a grid take.
+The tests also compare whole grids, with all eight shapes, against a model that turns pictures, and bit for bit against the plain version in tests/plain.tests. Others check counts from Burnside's lemma, long searches on large grids, searches that share a set across sizes of page, and the memory that copies of a grid take. Archives are compared with a plain writer, and with bytes from the first version that were worked out by hand. test/archives.stet checks the sizes of the saved, loaded and merged sets for the 15 by 15 searches.
