@@ -7,7 +7,7 @@ import cursor { Cursor }
 import ./differences { next_difference }
 import ./kinds { Kind, Kinds, Shape, shapes_rebuild_kinds }
 import ./model/format {
-  changes_bytes, has_checksum, has_fields, header_bytes, header_has_fields, page_bytes, skip_from,
+  changes_bytes, has_checksum, has_fields, header_bytes, header_has_fields, page_bytes,
   with_checksum,
 }
 import ./orientation { Orientation, Side }
@@ -61,11 +61,11 @@ fn put_changes(edit out: List<u8>, before: [Kind], after: [Kind]) {
 
   var at: Size = 0
   while at < after.size {
+    // What's written and what's left to write make up the changes.
     invariant out + changes_bytes(before, after, at) == old out + changes_bytes(before, after, 0)
 
     end = min(at + max_skip, after.size - 1)
     skip = next_difference(before[at..end], after[at..end], 0)
-    prove skip == skip_from(before, after, at, max_skip)
     out.extend([u8(skip), u8(after[at + skip])])
     at += skip + 1
   }
@@ -172,8 +172,6 @@ fn read_kinds(shapes: [u8]) -> Kinds fails Malformed {
 
   prove every saved: Kinds {
     if kinds.shapes == saved.shapes { kinds == saved }
-  } by {
-    shapes_rebuild_kinds(kinds, saved)
   }
 
   kinds
@@ -225,7 +223,6 @@ fn read_changes(edit input: Cursor, kinds: Kinds, before: [Kind]) -> List<Kind> 
 
   var cells = copy before, at: Size = 0
   while at < cells.size {
-    invariant at <= cells.size == before.size and every kind in cells { kinds.has(kind) }
     invariant every cell in at..cells.size { cells[cell] == before[cell] }
     invariant every after: List<Kind> {
       if has_changes(old input.rest, kinds, before, after) {

@@ -47,10 +47,6 @@ pub simd fn next_difference(a: [Kind], b: [Kind], start: Size) -> Size {
 
     from = max(start, block * 64)
     mask = differences_at(a, b, block * 64) >> (from - block * 64)
-    prove every cell in from..from + 64 {
-      has_bit(mask, cell - from) == (cell < block * 64 + 64 and differ_at(a, b, cell))
-    }
-
     if mask != 0 { return from + masks.first_set_bit(mask) }
   }
 

@@ -47,8 +47,6 @@ pub fn Replay.show(edit self, page: Page) {
   is_new_start = count_differences(@grid.cells, page.cells) > max_changes
   var cell = next_difference(@grid.cells, page.cells, 0)
   while cell < page.cells.size {
-    invariant @grid.layout.is_on_page(old @grid.rules, page.width, page.height)
-    invariant @grid.cells.size == page.cells.size and cell <= page.cells.size
     invariant every done in 0..cell { @grid.cells[done] == page.cells[done] }
     decreases page.cells.size - cell
 

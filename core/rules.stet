@@ -100,8 +100,6 @@ internal proof fn parts_rebuild_rules(rules: Rules, chosen: [Orientation], origi
 
   claim rules.turns == original.turns
 
-  prove has_all(original.turns, rules.turns)
-
   filter_same(Orientation.all, turn => rules.turns.has(turn), turn => original.turns.has(turn))
 }
 

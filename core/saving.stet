@@ -6,7 +6,6 @@ part of seen
 pub fn Seen.save(self) -> List<u8> {
   claim is_archive(result, @rules, @layouts()), result.size >= @count()
 
-  proof unfold @store.is_valid(@rules)
   var out = archive.header(@rules, @count()), previous: Page? = none
   for id in 0..@count() {
     invariant previous == page_before(@layouts(), id) and out.size >= id

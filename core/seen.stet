@@ -106,7 +106,6 @@ fn Seen.page(self, id: Size) -> Page {
 
   claim result.shows(@layouts()[id]), @layouts()[id].rules == @rules
 
-  proof unfold @store.is_valid(@rules)
   @store.page(id)
 }
 
@@ -154,8 +153,9 @@ pub fn Seen.merge(edit self, other: Seen) -> ignorable List<Sighting> fails Refu
   var replay = Replay(@rules), answers = List<Sighting>()
   answers.reserve(other.count())
   for id in 0..other.count() {
-    invariant answers.size == id and replay.grid.rules == @rules
-    invariant is_merge(answers, (old self).layouts(), other.layouts(), @layouts())
+    // The layouts so far have been merged.
+    invariant answers.size == id
+      and is_merge(answers, (old self).layouts(), other.layouts(), @layouts())
 
     replay.show(other.page(id))
     spec before = @layouts()

@@ -11,7 +11,7 @@ import ./model/moves { is_same_layout, moves_onto }
 import ./orientation { Orientation }
 import ./page { Page }
 import ./pattern { Pattern, has_cell, has_rows, page_shows_frame }
-import ./proofs/cells { built_from_blank, cell_at_position, position_of_cell }
+import ./proofs/cells { built_from_blank, position_of_cell }
 import ./proofs/frames { blank_outside_frame }
 import ./proofs/matches { Framed }
 import ./rules { Rules }
@@ -297,6 +297,7 @@ fn Whole.page(self, whole_cells: [Kind], stored: ProofOnly<Framed>) -> Page {
   var cells = List.filled(width * height, blank)
   proof blank_above_frame(stored)
   for y in 0..@frame.height {
+    // The page is finished down to this row.
     invariant has_rows_above(cells, stored, @frame.y + y)
 
     row = whole_cells[@first_cell + y * @frame.width..][..@frame.width]

@@ -48,8 +48,6 @@ pub proof fn header_has_fields(bytes: [u8], rules: Rules, count: Size) {
   require bytes.starts_with(header_bytes(rules, count))
 
   claim has_fields(bytes, rules, count)
-
-  unfold header_bytes(rules, count)
 }
 
 // Returns the bytes of the layouts from this id on.
@@ -111,11 +109,5 @@ pub proof fn change_spoils_checksum(body: [u8], at: Int, byte: u8) {
 
   claim not has_checksum(bytes.with_item_at(at, byte))
 
-  changed = bytes.with_item_at(at, byte)
-  if at < body.size {
-    crc.crc32_shows_change(0, body, at, byte)
-    prove changed[..body.size] == body.with_item_at(at, byte)
-  } else {
-    prove changed[..body.size] == body
-  }
+  if at < body.size { crc.crc32_shows_change(0, body, at, byte) }
 }

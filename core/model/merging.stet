@@ -52,10 +52,4 @@ pub proof fn merge_goes_on(
   require before.is_prefix_of(after), after.size == before.size + Int(answer is :new(_))
 
   claim is_merge(answers + [answer], ours, theirs, after)
-
-  prove every id in 0..=answers.size {
-    count_new(answers + [answer], id) == count_new(answers, id)
-  } by {
-    prove (answers + [answer])[..id] == answers[..id]
-  }
 }

@@ -155,11 +155,9 @@ proof fn blank_above_frame(stored: Framed) {
 
   claim has_rows_above(List.filled(layout.width * layout.height, blank), stored, stored.frame.y)
 
-  built_from_blank(layout)
   prove every cell, kind in layout.cells {
     if cell / layout.width < stored.frame.y { kind == blank }
   } by {
-    position_of_cell(layout, cell)
     blank_outside_frame(layout, stored.frame, cell % layout.width, cell / layout.width)
   }
 }
@@ -177,15 +175,10 @@ proof fn row_is_put_back(cells: [Kind], before: [Kind], stored: Framed, y: Int, 
 
   claim has_rows_above(cells, stored, stored.frame.y + y + 1)
 
-  unfold has_rows_above(before, stored, stored.frame.y + y)
   prove every cell, kind in cells {
     kind == if cell / layout.width <= stored.frame.y + y { layout.cells[cell] } else { blank }
   } by {
     position_of_cell(layout, cell)
-    blank_outside_frame(layout, stored.frame, cell % layout.width, cell / layout.width)
-    if start <= cell < start + row.size {
-      cell_at_position(layout, stored.frame.x + cell - start, stored.frame.y + y)
-    }
   }
 }
 
@@ -196,9 +189,7 @@ proof fn blank_below_frame(cells: [Kind], stored: Framed) {
 
   claim cells == layout.cells
 
-  unfold has_rows_above(cells, stored, stored.frame.y + stored.frame.height)
   prove every cell, kind in cells { kind == layout.cells[cell] } by {
     position_of_cell(layout, cell)
-    blank_outside_frame(layout, stored.frame, cell % layout.width, cell / layout.width)
   }
 }
