@@ -143,7 +143,7 @@ These times are from bench/main.stet, with every symmetry allowed. All are from 
 | Confirming a rotated duplicate | 44 ns | 55 µs | 110 ms |
 
 ### Archives
-These are for the sets that bench/magazine.stet makes, in both of its modes, and come from test/archives.stet with the argument `all`. The merge is into an empty set, and gives one of the same size as loading does. Its answers aren't counted. The times are the least of two runs on the same machine.
+These are for the sets that bench/magazine.stet makes, in both of its modes, and come from test/archives.stet with the argument `full`. The merge is into an empty set, and gives one of the same size as loading does. Its answers aren't counted. The times are the least of two runs on the same machine.
 
 | Search | Layouts | In memory | Saved | Loaded or merged | To save | To load | To merge |
 |-|-:|-:|-:|-:|-:|-:|-:|
@@ -154,7 +154,7 @@ These are for the sets that bench/magazine.stet makes, in both of its modes, and
 | 17 × 25, repeats | 974,394 | 29.6 MB | 8.7 MB | 30.5 MB | 0.12 s | 0.51 s | 0.47 s |
 | 17 × 25, orders | 865,773 | 29.0 MB | 8.4 MB | 36.3 MB | 0.16 s | 0.64 s | 0.45 s |
 
-- A layout is saved in about 9 bytes if it's a few cells from the one before. It takes 2 bytes for each cell that differs, and up to 2 for every 256 that don't. One whose page has another size takes a byte for each cell, even if it's blank.
+- A layout is saved in about 9 bytes if it's a few cells from the one before. It takes 2 bytes for each cell that differs, and about 2 for every 256 that don't. One whose page has another size takes a byte for each cell, even if it's blank.
 - So loading takes time and memory in proportion to the bytes, even forged ones. At worst a byte stands for 128 cells, or for a row or a column of a grid's tables.
 - `get` makes a new grid, as `Grid.of` does. `merge` and `load` reuse one while the page's size stays the same.
 
@@ -184,4 +184,4 @@ This is where the proofs stop:
 - That 2^61 - 1 is prime isn't proved. The two inverses that rely on it are checked whenever a grid is made.
 - That different layouts seldom share a fingerprint, and that a seed gives the same values in every version, are only tested.
 
-The tests also compare whole grids, with all eight shapes, against a model that turns pictures, and bit for bit against the plain version in tests/plain.tests. Others check counts from Burnside's lemma, long searches on large grids, searches that share a set across sizes of page, and the memory that copies of a grid take. Archives are compared with a plain writer, and with bytes from the first version that were worked out by hand. test/archives.stet checks the sizes of the saved, loaded and merged sets for the 15 by 15 searches.
+The tests also compare whole grids, with all eight shapes, against a model that turns pictures, and bit for bit against the plain version in tests/plain.tests. Others check counts from Burnside's lemma, long searches on large grids, searches that share a set across sizes of page, and the memory that copies of a grid take. Archives are compared with a plain writer, and with bytes from the first version that were worked out by hand. test/archives.stet checks the sizes of the saved, loaded and merged sets for shortened runs of the magazine's searches.

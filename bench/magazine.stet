@@ -8,7 +8,7 @@ import random
 
 import gridprint { Grid, Kind, Kinds, Orientation, Rules, Seen, Side, Transform }
 
-const grids_per_size = 280
+pub const grids_per_size = 280
 const search_depth = 5
 const branches = 11
 const steps_per_offer = 5
@@ -117,13 +117,13 @@ pub fn formats() -> List<Format> {
   ]
 }
 
-pub fn run_search(format: Format, source: Source) -> Search {
+pub fn run_search(format: Format, source: Source, grids: Int = grids_per_size) -> Search {
   Format { width, height, rules } = format
   kinds = rules.kinds
   margin = if rules.shifts == :fixed { 0 } else { 2 }
   (used_width, used_height) = (width - margin, height - margin)
   var rng = random.new(width), search = Search { seen: Seen(rules) }
-  starts = grids_per_size / source.searches_per_start
+  starts = grids / source.searches_per_start
   plans = List.filled_by(starts, _ => random_plan(edit rng, rules, used_width, used_height, source))
 
   for round in 0..source.searches_per_start {

@@ -1,13 +1,13 @@
 // Checks the archives of the magazine benchmark's searches, and prints their sizes and times.
 //
-// It only takes the first size of page, unless its argument is "all". Each measurement of memory
-// ends with a task being stopped, which is logged.
+// The searches are shortened, unless the argument is "full", which needs an optimized build. Each
+// measurement of memory ends with a task being stopped, which is logged.
 
 import tasks
 
 import gridprint { Rules, Seen }
 
-import ../bench/magazine { Format, Source, formats, run_search }
+import ../bench/magazine { Format, Source, formats, grids_per_size, run_search }
 
 const memory_limit = 256 << 20
 const ballast_size = 1 << 16
@@ -74,10 +74,10 @@ fn check_copy(name: Str, original: Seen, memory: Int, make: concurrent fn() -> S
   if copy_memory > 2 * memory { panic("a copy takes over twice the memory") }
 }
 
-fn check_search(format: Format, source: Source) {
-  seen = run_search(format, source).seen
+fn check_search(format: Format, source: Source, grids: Int) {
+  seen = run_search(format, source, grids).seen
   Console.print("{format.width} by {format.height}, {source}: {seen.count()} layouts")
-  memory = memory_of(() => run_search(format, source).seen)
+  memory = memory_of(() => run_search(format, source, grids).seen)
   show_size("the set", memory)
   bytes = timed("saving", () => seen.save())
   show_size("the archive", bytes.size)
@@ -87,8 +87,8 @@ fn check_search(format: Format, source: Source) {
 }
 
 fn main() {
-  chosen = if Env.args().first() == "all" { formats().size } else { 1 }
-  for format in formats().first_items(chosen) {
-    for source in Source.all { check_search(format, source) }
+  grids = if Env.args().first() == "full" { grids_per_size } else { 10 }
+  for format in formats() {
+    for source in Source.all { check_search(format, source, grids) }
   }
 }
