@@ -1,7 +1,7 @@
 # Notes
 
 ## Open questions
-None.
+**What should loading do if wider rules make two saved layouts the same,** as when an archive has a layout and its mirror image, and mirrors are now allowed? The ticket doesn't say. Dropping one would lose a layout and change ids (rules 9 and 10), and keeping both would hold a layout twice (rule 13). So that load is refused as other rules, and the archive still loads under its own. A large archive may well have such a pair, and then the only way on is still to add its layouts to a fresh set. If that's too slow, it would take a new call that tells the caller each layout's new id, as `merge` does.
 
 ## Rules that always hold
 1. Layouts that are related by an allowed rotation, reflection or shift have equal fingerprints, with directional cells turned along with the grid.
@@ -12,12 +12,14 @@ None.
 6. The orientation that comes with a fingerprint is an allowed one, and is the one that produced it.
 7. Changing a cell, undoing that and reading the fingerprint never scan the grid, or make a table for it.
 8. A duplicate's transform moves my grid onto the layout that was added under its id, whatever has been added since.
-9. A set that I saved and loaded gives back the same layouts under the same ids, and recognizes exactly what it did before.
+9. A set that I saved and loaded gives back the same layouts under the same ids. With the same turns and shifts, it recognizes exactly what it did before.
 10. The layout that I get back is the one that I added, whatever has been added, merged or loaded since.
 11. A merge loses no layout, keeps none twice, and changes no id that I already had.
 12. A set's bytes depend only on its rules and on each id's layout. What any version has saved loads in every later one.
 13. No bytes, even forged ones, make loading panic or hang, or give a set that holds the same layout twice. Any one changed byte is refused as damage.
 14. The same rules and seed give the same fingerprints in every run and every version.
+15. A set that I loaded under wider rules recognizes each saved layout, however it has been turned or moved within those rules.
+16. Whatever loaded before wider rules were accepted still loads, with the same answers.
 
 ## Other rules
 - Shifts along one axis extend to both if an allowed turn swaps the axes.
@@ -26,5 +28,6 @@ None.
 - If several orientations give the fingerprint, the first in `Orientation.all` is reported.
 - Setting a cell to the kind that it already has counts as an edit, and an undo with nothing to take back returns false.
 - Bytes that no set would have saved are damaged, even if their checksum is right and the rules don't fit either. So are bytes in a later version's format.
-- A set that was loaded with more kinds has the new rules. It saves them, and only merges with a set that has them too.
+- A set that was loaded with more kinds, turns or shifts is like any other set with the new rules. It saves them, and only merges with a set that has them too.
+- A load under wider rules takes about as long as loading the same layouts saved under those rules.
 - For the magazine benchmark's searches, the bytes are no larger than the set is in memory, and a loaded or merged set takes at most twice the memory of one that was searched for. Other searches needn't be compact.
