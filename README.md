@@ -87,7 +87,7 @@ fn main() {
 | `seen.add(grid)` | Returns `:new(id)`, or `:duplicate(found)` with the earlier layout's id and the transform onto it. `seen.find(grid)` only looks. |
 | `seen.get(id)` | Returns the layout as it was added, in a grid with nothing to undo, or none if the set never gave that id. |
 | `seen.save()` | Returns the set as bytes, which depend only on its rules and on each id's layout. |
-| `Seen.load(rules, bytes)` | Returns a set with these rules, and the saved layouts under their old ids. It fails with `Refusal.damaged` if the bytes aren't just what a set saved. Otherwise it fails with `Refusal.other_rules` unless the rules are the saved ones, perhaps with more kinds after those. |
+| `Seen.load(rules, bytes)` | Returns a set with these rules, and the saved layouts under their old ids. It fails with `Refusal.damaged` if the bytes aren't just what a set saved. Otherwise it fails with `Refusal.other_rules` unless the rules fit, as the next section describes. |
 | `seen.merge(other)` | Adds the other set's layouts in the order of their ids, and returns what `add` answered for each. It fails with `Refusal.other_rules`, and changes nothing, unless their rules are equal. |
 
 - The turns are `:rotate_90` (clockwise), `:rotate_180`, `:rotate_270`, `:flip_left_right`, `:flip_up_down`, `:transpose` and `:anti_transpose`, or `Orientation.all`. Any combination of allowed moves is allowed too.
@@ -97,6 +97,17 @@ fn main() {
 - A cell takes one byte, so `add` fails beyond 256 kinds, counting each form and blank. A side can be from 1 to 2^24 cells.
 - A saved set's checksum catches accidents. It doesn't stop someone from writing a sound archive of other layouts.
 - It's a panic to name a cell that's off the grid or a kind that isn't in its rules, to undo to a count that's out of reach, or to compare layouts with different rules.
+
+## Which rules an archive loads under
+An archive loads under the rules that it was saved with, and under any others that meet all of these:
+- They have the same seed.
+- They have the saved kinds in the same order, and perhaps more after those.
+- They allow every saved turn, and shifts along every saved axis. They're *wider* if they allow something more. What counts is what they allow, combinations included, so transposing with vertical shifts covers horizontal shifts too.
+- They don't make two of the saved layouts the same, as allowing mirrors does if the archive has both a layout and its mirror image. A set can't hold both, and dropping one would lose it and change the later ids.
+
+The loaded set has your rules, and is like any other set with them. It saves them, so those bytes don't load under the old ones.
+
+If wider rules are refused because two layouts would be the same, load the archive under its own rules. Then `get` each layout, make it again with `Grid.of`, and `add` it to a fresh set, which tells you its new id or the one that it repeats.
 
 ## The format of a saved set
 What this version saves will load in every later one. Numbers are unsigned, with the lowest byte first.

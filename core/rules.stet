@@ -50,11 +50,13 @@ pub fn Rules.new(take kinds: Kinds, turns: [Orientation], shifts: Shifts, seed: 
   Rules { kinds, turns: allowed, shifts: if extends_shifts { :both } else { shifts }, seed }
 }
 
-// Whether these are the earlier rules, apart from any kinds that were added after theirs.
+// Whether these are the earlier rules, apart from any more turns or shifts that they allow, and any
+// kinds that were added after theirs.
 internal fn Rules.extends(self, earlier: Rules) -> Bool {
   shapes = earlier.kinds.shapes
-  @turns == earlier.turns
-    and @shifts == earlier.shifts
+  earlier.turns.all(turn => @turns.has(turn))
+    and (@shifts.along_x or not earlier.shifts.along_x)
+    and (@shifts.along_y or not earlier.shifts.along_y)
     and @seed == earlier.seed
     and @kinds.shapes.first_items(shapes.size) == shapes
 }

@@ -22,7 +22,8 @@ pub fn Seen.save(self) -> List<u8> {
 }
 
 // Returns a set with these rules, and with the saved layouts under their old ids. The rules have to
-// be the saved ones, except that they may have more kinds after those.
+// be the saved ones, except that they may allow more turns and shifts, and have more kinds after
+// those. They're refused if they make two saved layouts the same, since one would lose its id.
 pub fn Seen.load(rules: Rules, bytes: [u8]) -> Seen fails Refusal {
   claim terminates
   claim if succeeds { result.rules == rules }
@@ -47,41 +48,24 @@ fn read_set(rules: Rules, bytes: [u8]) -> Seen {
 
   var input = cursor.new(archive.unsealed(bytes))
   (saved, count) = archive.read_header(edit input)
-  var seen = Seen(if rules.extends(saved) { rules } else { saved })
-  var replay = Replay(seen.rules), previous: Page? = none
-  for id in 0..count {
+  if rules.extends(saved) and read_layouts(rules, saved.kinds, count, input.rest) is some(seen) {
+    return seen
+  }
+
+  // A repeat is only damage if it's one under the saved rules.
+  read_layouts(saved, saved.kinds, count, input.rest) else fail Malformed {}
+}
+
+// Returns none on reaching a layout that these rules make the same as an earlier one.
+fn read_layouts(rules: Rules, saved_kinds: Kinds, count: Size, bytes: [u8]) -> Seen? {
+  var input = cursor.new(bytes), seen = Seen(rules), replay = Replay(rules), previous: Page? = none
+  for _id in 0..count {
     invariant replay.grid.rules == seen.rules
-    invariant if previous is some(before) { before.suits(saved.kinds) }
-    invariant every layouts: List<Layout> {
-      if is_archive(bytes, rules, layouts) {
-        saved == rules
-          and seen.rules == rules
-          and count == layouts.size
-          and seen.layouts() == layouts[..id]
-          and previous == page_before(layouts, id)
-          and input.rest == pages_bytes(layouts, id)
-      }
-    }
+    invariant if previous is some(before) { before.suits(saved_kinds) }
 
-    prove every layouts: List<Layout> {
-      if is_archive(bytes, rules, layouts) {
-        page_of(layouts[id]).suits(saved.kinds)
-          and input.rest
-            == page_bytes(previous, page_of(layouts[id])) + pages_bytes(layouts, id + 1)
-      }
-    }
-
-    page = archive.read_page(edit input, saved.kinds, previous)
+    page = archive.read_page(edit input, saved_kinds, previous)
     replay.show(page)
-    prove every layouts: List<Layout> {
-      if is_archive(bytes, rules, layouts) {
-        replay.grid.layout == layouts[id] and not seen.has_tried(replay.grid)
-      }
-    } by {
-      prove page == page_of(layouts[id])
-    }
-
-    if seen.add(replay.grid) is :duplicate(_) { fail Malformed {} }
+    if seen.add(replay.grid) is :duplicate(_) { return none }
     previous = page
   }
 

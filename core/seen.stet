@@ -8,6 +8,7 @@ import ./archive { Malformed }
 import ./digest { digest, digest_of, move_keeps_digest }
 import ./grid { Grid, Transform, same_layouts_have_equal_fingerprints }
 import ./index { Index }
+import ./kinds { Kinds }
 import ./model/format {
   has_checksum, header_bytes, is_archive, page_before, page_bytes, pages_bytes,
 }

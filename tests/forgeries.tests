@@ -2,7 +2,7 @@
 
 import random
 
-import gridprint { Refusal, Rules, Seen, Shape }
+import gridprint { Orientation, Refusal, Rules, Seen, Shape, Shifts }
 
 import ./format { first_version, from_hex, plain_archive, plain_header, sealed }
 import ./plain { Layout, PlainSeen }
@@ -10,10 +10,12 @@ import ./samples { Sample, kinds_of, layouts_of, usual_rules }
 
 const shapes = [Shape.plain, :arrow]
 
-// Damage comes first, whether the rules are the saved ones, have more kinds or don't fit.
+// Damage comes first, whether the rules are the saved ones, have more kinds, are wider or don't
+// fit.
 fn expect_damaged(bytes: [u8]) {
   more_kinds = Rules(kinds_of([:plain, :arrow, :bent_arrow]), [:rotate_90], :both)
-  for rules in [usual_rules(), more_kinds, usual_rules(seed: 1)] {
+  wider = Rules(usual_rules().kinds, Orientation.all, :both)
+  for rules in [usual_rules(), more_kinds, wider, usual_rules(seed: 1)] {
     expect Seen.load(rules, bytes) fails Refusal.damaged
   }
 }
@@ -64,6 +66,12 @@ test "there can't be more kinds than there's room for" {
   expect_damaged(sealed(plain_header(usual_rules(), List.filled(32, Shape.bent_arrow), 0)))
 }
 
+// A forgery that takes away turns or shifts can be a sound archive of narrower rules.
+fn rules_named_by(header: [u8]) -> Rules {
+  turns = usual_rules().turns.filter(turn => (header[10] >> Int(turn)) & 1 == 1)
+  Rules(usual_rules().kinds, turns, Shifts.all[header[11]])
+}
+
 test "a forgery only loads if a set could have saved it" (seed: u64) {
   var rng = random.new(seed)
   for _ in 0..50 {
@@ -79,7 +87,8 @@ test "a forgery only loads if a set could have saved it" (seed: u64) {
     }
 
     seen = Seen.load(usual_rules(), sealed(body)) catch _ { continue }
-    expect seen.save() == sealed(body)
+    expect sealed(body) == plain_archive(rules_named_by(body), shapes, layouts_of(seen))
+    expect seen.save() == plain_archive(usual_rules(), shapes, layouts_of(seen))
     var plain = PlainSeen { rules: seen.rules }
     for id, layout in layouts_of(seen) { expect plain.add(layout) == :new(id) }
   }

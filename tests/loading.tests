@@ -62,7 +62,7 @@ test "any other rules are refused" {
   kinds = usual_rules().kinds
   rules = each(
     Rules(kinds, [:rotate_180], :both),
-    Rules(kinds, Orientation.all, :both),
+    Rules(kinds, [:flip_left_right, :flip_up_down], :both),
     Rules(kinds, [:rotate_90], :fixed),
     usual_rules(seed: 1),
     Rules(kinds_of([:arrow, :plain]), [:rotate_90], :both),
