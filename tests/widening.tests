@@ -1,11 +1,16 @@
 // Loading under rules that allow more turns or shifts than the saved ones.
 
+import random
+
 import gridprint { Grid, Match, Orientation, Refusal, Rules, Seen, Shape, Shifts, Transform }
 
 import ./format { plain_archive, sealed }
-import ./model { grid_of, picture }
+import ./model {
+  Choices, Picture, grid_of, is_same, picture, random_picture, random_relative, rules_of, turned,
+}
 import ./plain { Layout }
 import ./samples { kinds_of, layouts_of }
+import ./searches { moved_at_random }
 
 const shapes = [Shape.plain, :arrow]
 
@@ -146,4 +151,74 @@ test "damage is reported even if it comes after two layouts that would be the sa
     sealed(body[..body.size - 1]),
   )
   expect Seen.load(with_mirrors(), forged) fails Refusal.damaged
+}
+
+// Returns each different choice of turns and shifts.
+fn every_choice_of_moves() -> List<Rules> {
+  var all = List<Rules>()
+  for first in Orientation.all {
+    for second in Orientation.all {
+      for shifts in Shifts.all { all.push_unique(allowing([first, second], shifts)) }
+    }
+  }
+
+  all
+}
+
+test "an archive loads just when every move that was a repeat still is one" {
+  // A bent arrow has no symmetry, so no two moves give the same picture.
+  start = picture("a. ..")
+  moved =
+    [picture(".a .."), picture(".. a.")].list() + Orientation.all.map(turn => turned(start, turn))
+
+  // Five groups of turns have four choices of shifts, and the five that swap the axes have two.
+  all = every_choice_of_moves()
+  expect all.size == 5 * 4 + 5 * 2
+  for before in all {
+    bytes = set_under(before).save()
+    for after in all {
+      if moved.all(rows => is_same(start, rows, after) or not is_same(start, rows, before)) {
+        expect Seen.load(after, bytes).save() == set_under(after).save()
+      } else {
+        expect Seen.load(after, bytes) fails Refusal.other_rules
+      }
+    }
+  }
+}
+
+test "wider rules give a set like a fresh one, unless the model finds a repeat" (
+  choices: Choices,
+  extra_turn: Orientation,
+  gains_shifts: Bool,
+) {
+  narrow = choices.rules()
+  shifts = if gains_shifts { Shifts.both } else { narrow.shifts }
+  wide = rules_of(narrow.turns + [extra_turn], shifts, narrow.seed)
+  var rng = random.new(choices.seed), original = Seen(narrow), kept = List<Picture>()
+  for _ in 0..rng.below(8) {
+    rows = match rng.choice(kept) {
+      some(earlier) if rng.chance(0.4) => random_relative(edit rng, earlier)
+      else => random_picture(edit rng)
+    }
+
+    if original.add(grid_of(narrow, rows)) is :new(_) { kept.push(rows) }
+  }
+
+  var fresh = Seen(wide)
+  for id, rows in kept {
+    if kept[..id].any(earlier => is_same(rows, earlier, wide)) {
+      expect Seen.load(wide, original.save()) fails Refusal.other_rules
+      return
+    }
+
+    fresh.add(grid_of(wide, rows))
+  }
+
+  var loaded = Seen.load(wide, original.save())
+  expect layouts_of(loaded) == layouts_of(original) and loaded.save() == fresh.save()
+  for id, layout in layouts_of(original) {
+    expect loaded.find(moved_at_random(edit rng, layout, wide))?.id == id
+    relative = grid_of(wide, random_relative(edit rng, kept[id]))
+    expect loaded.add(relative) == fresh.add(relative)
+  }
 }
