@@ -3,6 +3,7 @@
 // The searches are shortened, unless the argument is "full", which needs an optimized build. Each
 // measurement of memory ends with a task being stopped, which is logged.
 
+import crc
 import tasks
 
 import gridprint { Rules, Seen }
@@ -41,6 +42,14 @@ fn memory_of(make: concurrent fn() -> Seen) -> Int {
 
 fn loaded(rules: Rules, bytes: [u8]) -> Seen {
   Seen.load(rules, bytes) catch _ { panic("a saved set was refused") }
+}
+
+// Returns the archive that the same layouts have under rules with no turns or shifts.
+fn without_moves(bytes: [u8]) -> List<u8> {
+  var out = copy bytes[..bytes.size - 4]
+  out[10..12].copy_from([1, 0])
+  out.put_le32(crc.crc32(0, out))
+  out
 }
 
 fn merged(other: Seen) -> Seen {
@@ -83,6 +92,8 @@ fn check_search(format: Format, source: Source, grids: Int) {
   show_size("the archive", bytes.size)
   if bytes.size > memory { panic("the archive is larger than the set") }
   check_copy("loaded", seen, memory, () => loaded(format.rules, bytes))
+  narrow_bytes = without_moves(bytes)
+  check_copy("widened", seen, memory, () => loaded(format.rules, narrow_bytes))
   check_copy("merged", seen, memory, () => merged(seen))
 }
 
