@@ -134,6 +134,26 @@ pub fn survives_saving(seen: Seen, id: Int, grid: Grid) -> ProofOnly<Bool> {
   proof_only(is_alike and _ours?.layout == _theirs?.layout)
 }
 
+// Whatever rules a set was loaded under, a saved layout keeps its page and its id, and is
+// recognized however it's turned or moved within those rules.
+pub fn survives_widening(seen: Seen, rules: Rules, id: Int, moved: Grid) -> Bool {
+  claim if succeeds { result }
+
+  bytes = seen.save()
+  prove is_archive(bytes, seen.rules, seen.layouts())
+  loaded = Seen.load(rules, bytes)
+  if loaded.count() != seen.count() { return false }
+  original = seen.get(id) else return true
+  remade = Grid.of(rules, original.width, original.height, original.cells)
+  prove loaded.layouts()[id] == remade.layout
+  if moved.transform_to(remade) is none { return true }
+  found = loaded.find(moved) else return false
+  proof sameness_is_an_equivalence(loaded.framed(found.id), moved.framed(), loaded.framed(id))
+  proof sameness_is_an_equivalence(moved.framed(), loaded.framed(found.id), moved.framed())
+  proof if found.id != id { ids_have_different_layouts(loaded, found.id, id) }
+  found.id == id
+}
+
 // Any one changed byte is refused as damage, whatever the rules.
 pub fn load_with_a_changed_byte(seen: Seen, rules: Rules, at: Size, byte: u8) -> Seen {
   claim fails Refusal.damaged

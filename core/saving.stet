@@ -32,43 +32,123 @@ pub fn Seen.load(rules: Rules, bytes: [u8]) -> Seen fails Refusal {
     if is_archive(bytes, rules, layouts) { succeeds and result.layouts() == layouts }
   }
 
+  claim every saved: Rules {
+    every layouts: List<Layout> {
+      if is_archive(bytes, saved, layouts) {
+        if can_load(rules, saved, layouts) {
+          succeeds and result.layouts() == all_under(layouts, rules)
+        } else {
+          fails Refusal.other_rules
+        }
+      }
+    }
+  }
+
+  prove every layouts: List<Layout> {
+    if is_archive(bytes, rules, layouts) {
+      all_under(layouts, rules) == layouts and can_load(rules, rules, layouts)
+    }
+  }
+
   seen = read_set(rules, bytes) catch _ { fail :damaged }
-  if seen.rules != rules { fail :other_rules }
-  seen
+  seen else fail :other_rules
 }
 
-// If the rules don't fit, this uses the saved ones, since damage has to be reported first.
-fn read_set(rules: Rules, bytes: [u8]) -> Seen {
+spec fn can_load(rules: Rules, saved: Rules, layouts: [Layout]) -> Bool {
+  rules.extends(saved) and has_no_repeats(all_under(layouts, rules))
+}
+
+// Returns none if the bytes are sound, but the rules don't fit.
+fn read_set(rules: Rules, bytes: [u8]) -> Seen? {
   claim if succeeds { has_checksum(bytes) }
-  claim every layouts: List<Layout> {
-    if is_archive(bytes, rules, layouts) {
-      succeeds and result.rules == rules and result.layouts() == layouts
+  claim if succeeds and result is some(seen) { seen.rules == rules }
+
+  // A load that succeeds reads the layouts once, even if the rules are wider.
+  claim if succeeds and result is not none { read_layouts.calls.size == 1 }
+
+  claim every saved: Rules {
+    every layouts: List<Layout> {
+      if is_archive(bytes, saved, layouts) {
+        succeeds
+          and (result is not none) == can_load(rules, saved, layouts)
+          and if result is some(seen) { seen.layouts() == all_under(layouts, rules) }
+      }
     }
   }
 
   var input = cursor.new(archive.unsealed(bytes))
   (saved, count) = archive.read_header(edit input)
+  prove every original: Rules {
+    every layouts: List<Layout> {
+      if is_archive(bytes, original, layouts) {
+        saved == original
+          and are_pages(input.rest, saved.kinds, count, layouts)
+          and all_under(layouts, saved) == layouts
+      }
+    }
+  }
+
   if rules.extends(saved) and read_layouts(rules, saved.kinds, count, input.rest) is some(seen) {
     return seen
   }
 
-  // A repeat is only damage if it's one under the saved rules.
-  read_layouts(saved, saved.kinds, count, input.rest) else fail Malformed {}
+  // Damage has to be reported first, and a repeat is only damage if it's one under the saved rules.
+  if read_layouts(saved, saved.kinds, count, input.rest) is none { fail Malformed {} }
+  none
 }
 
 // Returns none on reaching a layout that these rules make the same as an earlier one.
 fn read_layouts(rules: Rules, saved_kinds: Kinds, count: Size, bytes: [u8]) -> Seen? {
+  claim if succeeds and result is some(seen) { seen.rules == rules }
+  claim every layouts: List<Layout> {
+    if are_pages(bytes, saved_kinds, count, layouts) {
+      succeeds
+        and (result is not none) == has_no_repeats(all_under(layouts, rules))
+        and if result is some(seen) { seen.layouts() == all_under(layouts, rules) }
+    }
+  }
+
   var input = cursor.new(bytes), seen = Seen(rules), replay = Replay(rules), previous: Page? = none
-  for _id in 0..count {
-    invariant replay.grid.rules == seen.rules
+  for id in 0..count {
+    invariant replay.grid.rules == rules and seen.rules == rules
     invariant if previous is some(before) { before.suits(saved_kinds) }
+    invariant every layouts: List<Layout> {
+      if are_pages(bytes, saved_kinds, count, layouts) {
+        seen.layouts() == all_under(layouts, rules)[..id]
+          and previous == page_before(layouts, id)
+          and input.rest == pages_bytes(layouts, id)
+      }
+    }
+
+    prove every layouts: List<Layout> {
+      if are_pages(bytes, saved_kinds, count, layouts) {
+        page_of(layouts[id]).suits(saved_kinds)
+          and input.rest
+            == page_bytes(previous, page_of(layouts[id])) + pages_bytes(layouts, id + 1)
+      }
+    }
 
     page = archive.read_page(edit input, saved_kinds, previous)
     replay.show(page)
+    prove every layouts: List<Layout> {
+      if are_pages(bytes, saved_kinds, count, layouts) {
+        replay.grid.layout == all_under(layouts, rules)[id]
+      }
+    } by {
+      prove page == page_of(layouts[id])
+    }
+
     if seen.add(replay.grid) is :duplicate(_) { return none }
     previous = page
   }
 
   if not input.is_at_end() { fail Malformed {} }
   seen
+}
+
+// Whether these bytes are the part of an archive that has its layouts.
+spec fn are_pages(bytes: [u8], kinds: Kinds, count: Size, layouts: [Layout]) -> Bool {
+  layouts.size == count
+    and (every layout in layouts { layout.rules.kinds == kinds })
+    and bytes == pages_bytes(layouts, 0)
 }

@@ -12,7 +12,7 @@ import ./kinds { Kinds }
 import ./model/format {
   has_checksum, header_bytes, is_archive, page_before, page_bytes, pages_bytes,
 }
-import ./model/layout { Layout }
+import ./model/layout { Layout, all_under }
 import ./model/merging { is_merge, merge_goes_on }
 import ./model/moves { has_no_repeats, is_same_layout, moves_onto }
 import ./neighbors { Neighbors }

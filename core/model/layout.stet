@@ -26,6 +26,15 @@ pub spec fn Layout.of(rules: Rules, width: Int, height: Int, cells: [Kind]) -> L
   Layout { rules, width, height, cells }
 }
 
+// Returns the same page under other rules, provided that they have its kinds.
+pub spec fn Layout.under(self, rules: Rules) -> Layout {
+  if fills_page(@cells, rules, @width, @height) { Layout { ..self, rules } } else { self }
+}
+
+pub spec fn all_under(layouts: [Layout], rules: Rules) -> List<Layout> {
+  layouts.map(layout => layout.under(rules))
+}
+
 pub spec fn Layout.is_on_page(self, rules: Rules, width: Int, height: Int) -> Bool {
   @rules == rules and @width == width and @height == height
 }
