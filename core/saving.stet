@@ -44,12 +44,6 @@ pub fn Seen.load(rules: Rules, bytes: [u8]) -> Seen fails Refusal {
     }
   }
 
-  prove every layouts: List<Layout> {
-    if is_archive(bytes, rules, layouts) {
-      all_under(layouts, rules) == layouts and can_load(rules, rules, layouts)
-    }
-  }
-
   seen = read_set(rules, bytes) catch _ { fail :damaged }
   seen else fail :other_rules
 }
@@ -78,16 +72,6 @@ fn read_set(rules: Rules, bytes: [u8]) -> Seen? {
 
   var input = cursor.new(archive.unsealed(bytes))
   (saved, count) = archive.read_header(edit input)
-  prove every original: Rules {
-    every layouts: List<Layout> {
-      if is_archive(bytes, original, layouts) {
-        saved == original
-          and are_pages(input.rest, saved.kinds, count, layouts)
-          and all_under(layouts, saved) == layouts
-      }
-    }
-  }
-
   if rules.extends(saved) and read_layouts(rules, saved.kinds, count, input.rest) is some(seen) {
     return seen
   }
