@@ -165,6 +165,7 @@ These are for the sets that bench/magazine.stet makes, in both of its modes, and
 | 17 × 25, repeats | 974,394 | 29.6 MB | 8.7 MB | 30.5 MB | 0.12 s | 0.51 s | 0.47 s |
 | 17 × 25, orders | 865,773 | 29.0 MB | 8.4 MB | 36.3 MB | 0.16 s | 0.64 s | 0.45 s |
 
+- Loading under wider rules takes about the same time and memory. Saved with no turns or shifts, these six sets loaded under the search's rules within 15% of the time that their own bytes took in that run. If wider rules are refused for making two layouts the same, the layouts are read up to twice, so that damage is reported first.
 - A layout is saved in about 9 bytes if it's a few cells from the one before. It takes 2 bytes for each cell that differs, and about 2 for every 256 that don't. One whose page has another size takes a byte for each cell, even if it's blank.
 - So loading takes time and memory in proportion to the bytes, even forged ones. At worst a byte stands for 128 cells, or for a row or a column of a grid's tables.
 - `get` makes a new grid, as `Grid.of` does. `merge` and `load` reuse one while the page's size stays the same.
@@ -182,6 +183,7 @@ These are proved, for any rules and any size of grid:
 - **No repeats.** No two of a set's ids have the same layout, whether it was searched for, merged or loaded from any bytes.
 - **Merging.** `merge` fails exactly when the rules differ, and then changes nothing. Otherwise the old ids keep their layouts, and each of the other's, in order, either gets the next id or is a duplicate whose transform moves it onto one that's already there. Nothing else is added.
 - **Saving and loading.** The bytes depend only on the rules and on each id's layout. Loading them under the same rules succeeds, and gives a set that has the same layouts under the same ids, recognizes just what the first did, and saves the same bytes. With any one byte changed, they're refused as damaged, under any rules. A loaded set has the caller's rules. `load` and `merge` always end, and reading the checksum, the rules and the cells never panics.
+- **Wider rules and more kinds.** A saved set's bytes load exactly when the caller's rules pass the comparison with the saved ones, and make no two of its layouts the same. Otherwise they're refused as other rules. Each id then has the page and cells that it had, and that layout is found under that id, however it's turned or moved within the new rules. A load that succeeds reads the layouts once.
 - **Kinds.** `add` fails only if there's no room. Its forms are all new, and the earlier kinds turn as they did. A turn changes the kind that it returns exactly when the table of shapes in core/kinds.stet says so. Turning a kind twice gives what the combined turn does, and only blank turns into blank.
 - **Rules.** The allowed turns are just the combinations of those that you chose. The quick test by which `Seen` accepts a grid passes exactly when their rules are equal.
 - **Work.** `undo` and `fingerprint` never allocate, and nor does the step by which `set` works out its frame and sums. `set` adds one cell's change to the sums at most once. It updates the counts of filled cells at most 16 times, and `undo` at most once.
@@ -189,10 +191,11 @@ These are proved, for any rules and any size of grid:
 This is where the proofs stop:
 - They cover the calls that return, and assume that the package's functions that they name return too. That a valid call doesn't panic, and that a caller's mistake does, are only tested.
 - So it's only tested that adding the layouts that `load` has read doesn't panic, and that it's quick. test/collisions.stet loads 65,536 layouts that share a fingerprint.
-- These are only tested too: loading under rules with more kinds; which rules are refused; that bytes which were cut short, added to or forged are damaged; that the bytes are as this page describes them; and that where several transforms would do, a merge or a loaded set reports the one that `add` would have.
+- That the comparison of rules asks just what this page says of the seed, the kinds, the turns and the shifts is only tested. The tests try every pair of the 30 choices of turns and shifts.
+- These are only tested too: that more kinds alone never make two saved layouts the same, or change an answer; that bytes which were cut short, added to or forged are damaged; that the bytes are as this page describes them; and that where several transforms would do, a merge or a loaded set reports the one that `add` would have.
 - That each shape turns as its picture does, so that → becomes ↓, is only tested, against drawings of all eight.
 - That `set`, `undo` and `fingerprint` never scan the grid is only tested, since the claims on work count calls and not loops. test/edit_times.stet times five patterns of edits on large, wide and tall grids, and fails if any takes over 8 times as long as on 4 by 4. It can miss a scan that comes once in thousands of edits. The times under Speed are only measured.
 - That 2^61 - 1 is prime isn't proved. The two inverses that rely on it are checked whenever a grid is made.
 - That different layouts seldom share a fingerprint, and that a seed gives the same values in every version, are only tested.
 
-The tests also compare whole grids, with all eight shapes, against a model that turns pictures, and bit for bit against the plain version in tests/plain.tests. Others check counts from Burnside's lemma, long searches on large grids, searches that share a set across sizes of page, and the memory that copies of a grid take. Archives are compared with a plain writer, and with bytes from the first version that were worked out by hand. test/archives.stet checks the sizes of the saved, loaded and merged sets for shortened runs of the magazine's searches.
+The tests also compare whole grids, with all eight shapes, against a model that turns pictures, and bit for bit against the plain version in tests/plain.tests. Others check counts from Burnside's lemma, long searches on large grids, searches that share a set across sizes of page, and the memory that copies of a grid take. Archives are compared with a plain writer, and with bytes from the first version that were worked out by hand. test/archives.stet checks the sizes of the saved, loaded and merged sets for shortened runs of the magazine's searches, and of the same sets loaded from narrower rules.
