@@ -165,7 +165,7 @@ These are for the sets that bench/magazine.stet makes, in both of its modes, and
 | 17 × 25, repeats | 974,394 | 29.6 MB | 8.7 MB | 30.5 MB | 0.12 s | 0.51 s | 0.47 s |
 | 17 × 25, orders | 865,773 | 29.0 MB | 8.4 MB | 36.3 MB | 0.16 s | 0.64 s | 0.45 s |
 
-- Loading under wider rules takes about the same time and memory. Saved with no turns or shifts, these six sets loaded under the search's rules within 15% of the time that their own bytes took in that run. If wider rules are refused for making two layouts the same, the layouts are read up to twice, so that damage is reported first.
+- Loading under wider rules takes about the same time and memory. Saved with no turns or shifts, these six sets loaded under the search's rules in 0.5 to 0.8 s, where their own bytes took 0.4 to 0.8 s in the same two runs. If wider rules are refused for making two layouts the same, the layouts are read up to twice, so that damage is reported first.
 - A layout is saved in about 9 bytes if it's a few cells from the one before. It takes 2 bytes for each cell that differs, and about 2 for every 256 that don't. One whose page has another size takes a byte for each cell, even if it's blank.
 - So loading takes time and memory in proportion to the bytes, even forged ones. At worst a byte stands for 128 cells, or for a row or a column of a grid's tables.
 - `get` makes a new grid, as `Grid.of` does. `merge` and `load` reuse one while the page's size stays the same.
