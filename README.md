@@ -101,7 +101,7 @@ fn main() {
 ## Which rules an archive loads under
 An archive loads under the rules that it was saved with, and under any others that meet all of these:
 - They have the same seed.
-- They have the saved kinds in the same order, and perhaps more after those.
+- They have the saved kinds in the same order, and perhaps more after those. Only the shapes are compared, so if two kinds of one shape trade places, the archive still loads and its cells change their meaning.
 - They allow every saved turn, and shifts along every saved axis. They're *wider* if they allow something more. What counts is what they allow, combinations included, so transposing with vertical shifts covers horizontal shifts too.
 - They don't make two of the saved layouts the same, as allowing mirrors does if the archive has both a layout and its mirror image. A set can't hold both, and dropping one would lose it and change the later ids.
 
@@ -176,24 +176,25 @@ Two layouts are *the same* if an allowed turn and shift takes every cell of one 
 These are proved, for any rules and any size of grid:
 - **Symmetry.** Layouts that are the same have equal fingerprint values. A layout is the same as itself, and as what `turned` makes of it with an allowed turn. Being the same goes both ways, and two layouts that are the same as a third are the same as each other.
 - **Edits.** After any edits and undos, a grid has the fingerprint, orientation and frame of a fresh grid with its cells. The orientation is an allowed one, and is the first that gives the value. Along an axis with shifts, the frame runs from the first filled line to the last.
-- **Undo.** `set` changes the cell that it names and no other. `undo` and `undo_to` restore the cells, the fingerprint, the frame and the layouts that are left to go back to, however many edits they take back. `edit_count` starts at 0, and each `set` adds 1.
+- **Undo.** `set` changes the cell that it names and no other. `undo` and `undo_to` restore the cells, the fingerprint and the frame, however many edits they take back, and earlier edits can still be undone. `edit_count` starts at 0, and each `set` adds 1.
 - **Comparing.** `transform_to` returns a transform exactly when two layouts are the same, and its turn and shift move the first onto the second. `turned` puts each cell, turned, where it belongs.
 - **Duplicates.** `Seen.find` and `Seen.add` report a duplicate exactly when the same layout was added before, whichever fingerprints collide. The transform moves the grid onto the layout that was added under that id, and later adds leave that layout alone. A layout that `add` called a duplicate is recognized from then on too, however it's turned or moved. Both calls always end.
 - **Getting back.** `get` returns a grid for just the ids that the set gave. It has the set's rules, an edit count of 0, and the page and cells that were added under that id.
 - **No repeats.** No two of a set's ids have the same layout, whether it was searched for, merged or loaded from any bytes.
-- **Merging.** `merge` fails exactly when the rules differ, and then changes nothing. Otherwise the old ids keep their layouts, and each of the other's, in order, either gets the next id or is a duplicate whose transform moves it onto one that's already there. Nothing else is added.
-- **Saving and loading.** The bytes depend only on the rules and on each id's layout. Loading them under the same rules succeeds, and gives a set that has the same layouts under the same ids, recognizes just what the first did, and saves the same bytes. With any one byte changed, they're refused as damaged, under any rules. A loaded set has the caller's rules. `load` and `merge` always end, and reading the checksum, the rules and the cells never panics.
-- **Wider rules and more kinds.** A saved set's bytes load exactly when the caller's rules pass the comparison with the saved ones, and make no two of its layouts the same. Otherwise they're refused as other rules. Each id then has the page and cells that it had, and that layout is found under that id, however it's turned or moved within the new rules. A load that succeeds reads the layouts once.
-- **Kinds.** `add` fails only if there's no room. Its forms are all new, and the earlier kinds turn as they did. A turn changes the kind that it returns exactly when the table of shapes in core/kinds.stet says so. Turning a kind twice gives what the combined turn does, and only blank turns into blank.
-- **Rules.** The allowed turns are just the combinations of those that you chose. The quick test by which `Seen` accepts a grid passes exactly when their rules are equal.
-- **Work.** `undo` and `fingerprint` never allocate, and nor does the step by which `set` works out its frame and sums. `set` adds one cell's change to the sums at most once. It updates the counts of filled cells at most 16 times, and `undo` at most once.
+- **Merging.** `merge` always ends. It fails exactly when the rules differ, and then changes nothing. Otherwise the old ids keep their layouts, and each of the other's, in order, either gets the next id or is a duplicate whose transform moves it onto one that's already there. Nothing else is added.
+- **Saving and loading.** The bytes depend only on the rules and on each id's layout. Loading them under the same rules succeeds, and gives a set that has the same layouts under the same ids, recognizes just what the first did, and saves the same bytes.
+- **Damage.** Saved bytes with any one byte changed are refused as damaged, under any rules. `load` always ends, whatever bytes it's given.
+- **Wider rules and more kinds.** If an archive loads, the set has your rules, and each id has the page and cells that it had. That layout is found under that id, however it's turned or moved within your rules. An undamaged archive is refused only if `load` finds that your rules don't fit it, or that they make two saved layouts the same. Either way, the reason is other rules. A load that succeeds reads the layouts once.
+- **Kinds.** `kinds.add` fails only if there's no room. Its forms are all new, and the earlier kinds turn as they did. Turning a kind twice gives what the combined turn does, and only blank turns into blank.
+- **Rules.** The allowed turns are just the combinations of those that you chose. `Seen.add` and `Seen.find` check a grid's rules on every call, and the check passes exactly when they're the set's.
+- **Work.** `undo` and `fingerprint` never allocate memory. `set` may, as its history grows, but not to work out the new frame and fingerprint. It hashes at most one cell.
 
 This is where the proofs stop:
-- They cover the calls that return, and assume that the package's functions that they name return too. That a valid call doesn't panic, and that a caller's mistake does, are only tested.
-- So it's only tested that adding the layouts that `load` has read doesn't panic, and that it's quick. test/collisions.stet loads 65,536 layouts that share a fingerprint.
-- That the comparison of rules asks just what this page says of the seed, the kinds, the turns and the shifts is only tested. The tests try every pair of the 30 choices of turns and shifts.
+- Most don't rule out a panic. They cover the calls that return, and assume that the package's functions that they name return too. That a valid call doesn't panic, and that a caller's mistake does, are only tested.
+- `load` is proved not to panic as it reads the checksum, the rules and the cells. That it then builds the set quickly, and without a panic, is only tested. test/collisions.stet loads 65,536 layouts that share a fingerprint.
+- Which rules fit an archive, beyond its own, is only tested. So it isn't proved that wider rules or more kinds are accepted, or that another seed, other kinds or fewer moves are refused. The tests try every pair of the 30 choices of turns and shifts.
 - These are only tested too: that more kinds alone never make two saved layouts the same, or change an answer; that bytes which were cut short, added to or forged are damaged; that the bytes are as this page describes them; and that where several transforms would do, a merge or a loaded set reports the one that `add` would have.
-- That each shape turns as its picture does, so that → becomes ↓, is only tested, against drawings of all eight.
+- That each turn does what its name says, so that `:rotate_90` is clockwise, is only tested. So is that each shape turns as its picture does, so that → becomes ↓, against drawings of all eight.
 - That `set`, `undo` and `fingerprint` never scan the grid is only tested, since the claims on work count calls and not loops. test/edit_times.stet times five patterns of edits on large, wide and tall grids, and fails if any takes over 8 times as long as on 4 by 4. It can miss a scan that comes once in thousands of edits. The times under Speed are only measured.
 - That 2^61 - 1 is prime isn't proved. The two inverses that rely on it are checked whenever a grid is made.
 - That different layouts seldom share a fingerprint, and that a seed gives the same values in every version, are only tested.
