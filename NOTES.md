@@ -20,6 +20,7 @@
 14. The same rules and seed give the same fingerprints in every run and every version.
 15. A set that I loaded under wider rules recognizes each saved layout, however it has been turned or moved within those rules.
 16. Whatever loaded before wider rules were accepted still loads, with the same answers.
+17. If a run of the README's week's job ends without an error, each layout that it printed is in the archive under the printed id, and no other such run printed it.
 
 ## Other rules
 - Shifts along one axis extend to both if an allowed turn swaps the axes.

@@ -50,6 +50,10 @@ fn load_archive(rules: Rules) -> Seen {
 }
 
 fn main() {
+  // Runs take turns from loading to saving, or one would overwrite another's layouts. The lock ends
+  // with the run, even if that's killed. It has its own file, since saving replaces the archive's.
+  _lock = io.lock("{archive}.lock")
+
   var kinds = Kinds()
   picture = kinds.add(:plain)
   clue = kinds.add(:arrow)  // Add next year's kinds after these.
@@ -70,6 +74,8 @@ fn main() {
   io.save(archive, seen.save())
 }
 ```
+
+A run that starts during another waits for it, so any other job that saves this archive has to take the same lock. The lock's file stays, and never needs clearing up. Only use what a run printed if it ended without an error. This job is also demo/week.stet.
 
 ## Calls
 | Call | What it does |
@@ -199,4 +205,4 @@ This is where the proofs stop:
 - That 2^61 - 1 is prime isn't proved. The two inverses that rely on it are checked whenever a grid is made.
 - That different layouts seldom share a fingerprint, and that a seed gives the same values in every version, are only tested.
 
-The tests also compare whole grids, with all eight shapes, against a model that turns pictures, and bit for bit against the plain version in tests/plain.tests. Others check counts from Burnside's lemma, long searches on large grids, searches that share a set across sizes of page, and the memory that copies of a grid take. Archives are compared with a plain writer, and with bytes from the first version that were worked out by hand. test/archives.stet checks the sizes of the saved, loaded and merged sets for shortened runs of the magazine's searches, and of the same sets loaded from narrower rules.
+The tests also compare whole grids, with all eight shapes, against a model that turns pictures, and bit for bit against the plain version in tests/plain.tests. Others check counts from Burnside's lemma, long searches on large grids, searches that share a set across sizes of page, and the memory that copies of a grid take. Archives are compared with a plain writer, and with bytes from the first version that were worked out by hand. test/archives.stet checks the sizes of the saved, loaded and merged sets for shortened runs of the magazine's searches, and of the same sets loaded from narrower rules. The week's job is tested on a simulated disk, with a second run, a kill or a power cut at each of its file operations.

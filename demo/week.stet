@@ -11,6 +11,10 @@ fn load_archive(rules: Rules) -> Seen {
 }
 
 fn main() {
+  // Runs take turns from loading to saving, or one would overwrite another's layouts. The lock ends
+  // with the run, even if that's killed. It has its own file, since saving replaces the archive's.
+  _lock = io.lock("{archive}.lock")
+
   var kinds = Kinds()
   picture = kinds.add(:plain)
   clue = kinds.add(:arrow)  // Add next year's kinds after these.
