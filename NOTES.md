@@ -1,7 +1,7 @@
 # Notes
 
 ## Open questions
-**What should loading do if wider rules make two saved layouts the same,** as when an archive has a layout and its mirror image, and mirrors are now allowed? The ticket doesn't say. Dropping one would lose a layout and change ids (rules 9 and 10), and keeping both would hold a layout twice (rule 13). So that load is refused as other rules, and the archive still loads under its own. A large archive may well have such a pair, and then the only way on is still to add its layouts to a fresh set. If that's too slow, it would take a new call that tells the caller each layout's new id, as `merge` does.
+None.
 
 ## Rules that always hold
 1. Layouts that are related by an allowed rotation, reflection or shift have equal fingerprints, with directional cells turned along with the grid.
