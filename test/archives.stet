@@ -4,45 +4,11 @@
 // measurement of memory ends with a task being stopped, which is logged.
 
 import crc
-import tasks
 
 import gridprint { Rules, Seen }
 
 import ../bench/magazine { Format, Source, formats, grids_per_size, run_search }
-
-const memory_limit = 256 << 20
-const ballast_size = 1 << 16
-
-type Tally { bytes: Int = 0 }
-
-fn Tally.add(edit self, bytes: Int) { @bytes += bytes }
-fn Tally.total(self) -> Int { @bytes }
-
-shared port Ballast = Tally { add, total }
-
-// Returns the memory that a set holds, by seeing how much more can be taken under a limit.
-fn memory_of(make: concurrent fn() -> Seen) -> Int {
-  with Ballast = Tally {} {
-    _ = tasks.isolated(limits: tasks.Limits { memory: memory_limit }, () => {
-      seen = make()
-      var ballast = List<List<u8>>()
-      for _ in 0..memory_limit / ballast_size {
-        ballast.push(List.filled(ballast_size, u8(0)))
-        Ballast.add(ballast_size)
-      }
-
-      seen.count() + ballast.size
-    }) catch tasks.StopReport { reason: :memory, .. } {
-      return memory_limit - Ballast.total()
-    }
-  }
-
-  panic("the measurement wasn't stopped by its limit")
-}
-
-fn loaded(rules: Rules, bytes: [u8]) -> Seen {
-  Seen.load(rules, bytes) catch _ { panic("a saved set was refused") }
-}
+import ./measuring { loaded, memory_of, merged, show_size }
 
 // Returns the archive that the same layouts have under rules with no turns or shifts.
 fn without_moves(bytes: [u8]) -> List<u8> {
@@ -52,21 +18,11 @@ fn without_moves(bytes: [u8]) -> List<u8> {
   out
 }
 
-fn merged(other: Seen) -> Seen {
-  var seen = Seen(other.rules)
-  seen.merge(other) catch _ { panic("a set with the same rules was refused") }
-  seen
-}
-
 fn timed<T>(name: Str, work: fn() -> T) -> T {
   began = Clock.monotonic()
   done = work()
   Console.print("  {name} takes {(Clock.monotonic() - began).ms()} ms")
   done
-}
-
-fn show_size(name: Str, bytes: Int) {
-  Console.print("  {name} takes {(F64(bytes) / 1e6).to_fixed(1)} MB")
 }
 
 fn check_copy(name: Str, original: Seen, memory: Int, make: concurrent fn() -> Seen) {

@@ -2,6 +2,7 @@ import random
 
 import gridprint { Grid, Kind, Orientation, Refusal, Rules, Seen, Sighting }
 
+import ../test/plain_searches { kinds_up_to, rules_with }
 import ./format { first_version }
 import ./model { Choices }
 import ./plain { Layout }
@@ -117,4 +118,25 @@ test "a loaded search has the same layouts, and gives the same answers" (choices
     moved = moved_at_random(edit rng, layout, rules)
     expect loaded.add(moved) == seen.add(moved)
   }
+}
+
+test "a shape may have forms on both sides of the 64th kind" {
+  original = plain_searches.searched(rules_with(14), 21, 100)
+  var kinds = kinds_up_to(60)
+  bent = kinds.add(:bent_arrow)
+  rules = Rules(kinds, Orientation.all, :both)
+  var seen = Seen.load(rules, original.save())
+  expect layouts_of(seen) == layouts_of(original)
+
+  first = try seen.get(0)
+  var changed = copy first
+  changed.set(10, 10, bent)
+  expect seen.add(changed) == :new(100)
+  if each(false, true) { seen = Seen.load(rules, seen.save()) }
+  for turn in Orientation.all {
+    expect seen.add(changed.turned(turn)) is :duplicate(found) and found.id == 100
+  }
+
+  expect seen.add(first) is :duplicate(again) and again.id == 0
+  expect seen.get(100)?.cells == changed.cells
 }
