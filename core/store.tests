@@ -1,6 +1,6 @@
 import random
 
-import ./kinds { Kinds }
+import ./kinds { Kinds, Shape }
 import ../tests/model { Choices, rules_of }
 import ../tests/plain { Layout }
 import ../tests/searches { moved_at_random, random_edit, random_start, search_step }
@@ -81,4 +81,23 @@ test "a template that was made deep in a search gives way to the search's start"
   }
 
   expect store.runs[0].entries[100..].all(entry => entry.count() <= group_size)
+}
+
+test "kinds that no layout uses don't change how any is kept" (choices: Choices, added: u8) {
+  rules = choices.rules()
+  var kinds = copy rules.kinds, rng = random.new(choices.seed)
+  for _ in 0..added {
+    _ = kinds.add(Shape.all[rng.below(8)]) catch _ { break }
+  }
+
+  more_rules = Rules(kinds, rules.turns, rules.shifts, rules.seed)
+  var grid = random_start(edit rng, rules), grids = List<Grid>()
+  for _ in 0..40 {
+    search_step(edit rng, edit grid)
+    grids.push(Grid.of(rules, grid.width, grid.height, grid.cells))
+  }
+
+  store = store_of(rules, grids)
+  other = store_of(more_rules, grids.map(g => Grid.of(more_rules, g.width, g.height, g.cells)))
+  expect other.runs == store.runs and other.templates.size == store.templates.size
 }
