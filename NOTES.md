@@ -32,3 +32,4 @@ None.
 - A set that was loaded with more kinds, turns or shifts is like any other set with the new rules. It saves them, and only merges with a set that has them too.
 - A load under wider rules takes about as long as loading the same layouts saved under those rules.
 - For the magazine benchmark's searches, the bytes are no larger than the set is in memory, and a loaded or merged set takes at most twice the memory of one that was searched for. Other searches needn't be compact.
+- Kinds that no layout uses add at most half to the memory of a large set, whether it was searched for or loaded.

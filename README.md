@@ -56,7 +56,7 @@ fn main() {
 
   var kinds = Kinds()
   picture = kinds.add(:plain)
-  clue = kinds.add(:arrow)  // Add next year's kinds after these.
+  clue = kinds.add(:arrow)  // Add next year's kinds after these. The first 64 are compact.
   rules = Rules(kinds, turns: [:transpose], shifts: :both)
   var seen = load_archive(rules), grid = Grid(rules, 15, 15)
 
@@ -107,7 +107,7 @@ A run that starts during another waits for it, so any other job that saves this 
 ## Which rules an archive loads under
 An archive loads under the rules that it was saved with, and under any others that meet all of these:
 - They have the same seed.
-- They have the saved kinds in the same order, and perhaps more after those. Only the shapes are compared, so if two kinds of one shape trade places, the archive still loads and its cells change their meaning.
+- They have the saved kinds in the same order, and perhaps more after those. Only the shapes are compared, so if two kinds of one shape trade places, the archive still loads and its cells change their meaning. Kinds that no layout uses don't make its layouts take more memory. But only the first 64, counting blank and each form, are kept compactly: a layout that uses a later one can take a byte for each cell in its frame, and about 80 more.
 - They allow every saved turn, and shifts along every saved axis. They're *wider* if they allow something more. What counts is what they allow, combinations included, so transposing with vertical shifts covers horizontal shifts too.
 - They don't make two of the saved layouts the same, as allowing mirrors does if the archive has both a layout and its mirror image. A set can't hold both, and dropping one would lose it and change the later ids.
 
@@ -144,7 +144,7 @@ The package is tuned for backtracking searches on pages of up to 32 by 32:
 - A grid has tables of 128 bytes for each row and column, and 64 for each kind on each line of its shorter side. A copy shares them, and takes about 4 KB beside its cells and older edits. So to branch, copy a grid and don't make a new one.
 - `Seen` keeps a layout as the cells in which it differs from a template, which is its guess at the search's start. One that's within five cells takes about 30 bytes. One that's up to 30 cells away takes 2 more bytes for each of them.
 - It guesses from a grid's recent edits. If a search wanders, or makes each layout with `Grid.of`, new templates can add a quarter of a page to each layout's cost.
-- A layout that's near no template, or has a larger page or over 64 kinds, takes a byte for each cell in its frame, and about 80 more. A search only gets a template once two new layouts in a row are within 30 cells of each other.
+- A layout that's near no template, or has a larger page, takes a byte for each cell in its frame, and about 80 more. So can one that uses a kind after the 64th. A search only gets a template once two new layouts in a row are within 30 cells of each other.
 
 bench/magazine.stet searches pages of 15 by 15, 21 by 21 and 17 by 25. At each size it takes 50 million steps, offers 10 million layouts and keeps a million. That takes about 2.5 s a size in a busy spell, and 33 MB at the peak.
 
@@ -205,4 +205,4 @@ This is where the proofs stop:
 - That 2^61 - 1 is prime isn't proved. The two inverses that rely on it are checked whenever a grid is made.
 - That different layouts seldom share a fingerprint, and that a seed gives the same values in every version, are only tested.
 
-The tests also compare whole grids, with all eight shapes, against a model that turns pictures, and bit for bit against the plain version in tests/plain.tests. Others check counts from Burnside's lemma, long searches on large grids, searches that share a set across sizes of page, and the memory that copies of a grid take. Archives are compared with a plain writer, and with bytes from the first version that were worked out by hand. test/archives.stet checks the sizes of the saved, loaded and merged sets for shortened runs of the magazine's searches, and of the same sets loaded from narrower rules. The week's job is tested on a simulated disk, with a second run, a kill or a power cut at each of its file operations.
+The tests also compare whole grids, with all eight shapes, against a model that turns pictures, and bit for bit against the plain version in tests/plain.tests. Others check counts from Burnside's lemma, long searches on large grids, searches that share a set across sizes of page, and the memory that copies of a grid take. Archives are compared with a plain writer, and with bytes from the first version that were worked out by hand. test/archives.stet checks the sizes of the saved, loaded and merged sets for shortened runs of the magazine's searches, and of the same sets loaded from narrower rules. test/unused_kinds.stet checks a set's memory with 65 and 256 kinds. The week's job is tested on a simulated disk, with a second run, a kill or a power cut at each of its file operations.

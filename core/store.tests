@@ -71,6 +71,23 @@ test "a layout is kept whole just past the limits on changes and kinds" {
   expect store.transform_to(2, grid, colliding(grid)) is not none
 }
 
+test "a later kind is kept, whether it's in a template, in a change or in the first cell" {
+  var kinds = Kinds()
+  for _ in 1..60 { _ = kinds.add(:plain) }
+  bent = kinds.add(:bent_arrow)
+  rules = Rules(kinds, Orientation.all, :both)
+  var grid = Grid(rules, 3, 3)
+  grid.set(each(0, 1), 0, Kind(each(1, 63, 64, 67)))
+  var store = store_of(rules, [grid, grid])
+  grid.set(each(0, 1, 2), 0, kinds.turned(bent, each(Orientation.all)))
+  store.add(grid, colliding(grid))
+  expect store.page(2).cells == grid.cells
+  for turn in Orientation.all {
+    turned = grid.turned(turn)
+    expect store.transform_to(2, turned, colliding(turned)) == turned.transform_to(grid)
+  }
+}
+
 test "a template that was made deep in a search gives way to the search's start" {
   rules = rules_of([], :fixed)
   var rng = random.new(1), grid = Grid(rules, 9, 9), store = Store(rules)

@@ -16,7 +16,8 @@ import ./orientation { Orientation }
 import ./proofs/cells { cell_at_position, position_of_cell }
 import ./proofs/matches { Framed, match_is_move }
 
-// These are the most that a Change has room for. Other layouts are kept whole.
+// These are the most that a Change has room for. A layout is kept whole if its page is larger, or
+// if one of its changes would need a later kind. The rules and a template may have any kinds.
 const max_side = 32
 const max_kinds = 64
 
@@ -113,9 +114,7 @@ type Form {
   down: i8 = 0,
 }
 
-pub fn can_have_template(grid: Grid) -> Bool {
-  grid.width <= max_side and grid.height <= max_side and grid.rules.kinds.count() <= max_kinds
-}
+pub fn can_have_template(grid: Grid) -> Bool { grid.width <= max_side and grid.height <= max_side }
 
 // Makes a template of these cells, which fill a page of the same size as the grid.
 pub fn Template.new(grid: Grid, cells: [Kind]) -> Template {
@@ -203,7 +202,8 @@ inline fn Form.fits(self, grid: Grid) -> Bool {
   @width == grid.width and @cells.size == grid.cells.size
 }
 
-// Returns how a grid differs from a page of the same size, or none if it's in too many cells.
+// Returns how a grid differs from a page of the same size, or none if it's in too many cells, or a
+// Change has no room for one of their kinds.
 pub simd fn changes_from(cells: [Kind], grid: Grid) -> Changes? {
   require cells.size == grid.cells.size
 
@@ -211,7 +211,7 @@ pub simd fn changes_from(cells: [Kind], grid: Grid) -> Changes? {
     are_changes(changes.groups, changes.count, cells, grid.layout)
   }
 
-  var groups = [[change_at(grid, 0); group_size]; 6], count = 0
+  var groups = [[try change_at(grid, 0); group_size]; 6], count = 0
   for block in 0..cells.size.ceil_div(64) {
     invariant if can_have_template(grid) {
       lists_changes(groups, count, cells, grid.layout, block * 64)
@@ -230,7 +230,7 @@ pub simd fn changes_from(cells: [Kind], grid: Grid) -> Changes? {
 
       if count == max_changes { return none }
       cell = at + masks.first_set_bit(mask)
-      change = change_at(grid, u32(cell))
+      change = try change_at(grid, u32(cell))
       spec before = groups
       if count % group_size == 0 { groups[count / group_size] = [change; group_size] }
       groups[count / group_size][count % group_size] = change
@@ -248,12 +248,14 @@ pub simd fn changes_from(cells: [Kind], grid: Grid) -> Changes? {
   Changes { groups, count }
 }
 
-inline fn change_at(grid: Grid, cell: u32) -> Change {
-  claim if can_have_template(grid) {
-    result.is_in(grid.layout) and result.cell(grid.layout) == cell
+inline fn change_at(grid: Grid, cell: u32) -> Change? {
+  claim if can_have_template(grid) and result is some(change) {
+    change.is_in(grid.layout) and change.cell(grid.layout) == cell
   }
 
   kind = grid.cells[cell]
+  if Int(kind) >= max_kinds { return none }
+
   proof position_of_cell(grid.layout, cell)
   Change.of(cell % u32(grid.width), cell / u32(grid.width), kind)
 }

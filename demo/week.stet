@@ -17,7 +17,7 @@ fn main() {
 
   var kinds = Kinds()
   picture = kinds.add(:plain)
-  clue = kinds.add(:arrow)  // Add next year's kinds after these.
+  clue = kinds.add(:arrow)  // Add next year's kinds after these. The first 64 are compact.
   rules = Rules(kinds, turns: [:transpose], shifts: :both)
   var seen = load_archive(rules), grid = Grid(rules, 15, 15)
 
