@@ -3,9 +3,10 @@
 //
 // The searches are shortened, unless the argument is "full", which needs an optimized build.
 
+import random
 import tasks
 
-import gridprint { Grid, Rules, Seen, Side }
+import gridprint { Grid, Kind, Rules, Seen, Side }
 
 import ./measuring { loaded, merged }
 import ./plain_searches { Search, kinds_up_to, picture, rules_with }
@@ -72,17 +73,29 @@ fn check_turns(kind_count: Int, sizes: [(Side, Side)], turns: Int, layouts: Int)
   check_time("merging", apart.to_merge, in_turn.to_merge)
 }
 
-fn check_thousand_sizes() {
+// However many sizes there are, and however long their turns, the order mustn't cost much more.
+fn check_random_turns(edit rng: random.Rng, size_count: Int) {
+  var sizes = List<(Side, Side)>()
+  while sizes.size < size_count { sizes.push_unique((rng.between(8, 40), rng.between(6, 40))) }
+  layouts = rng.between(1, 3)
+  check_turns(rng.between(14, 256), sizes, 6000 / (size_count * layouts), layouts)
+}
+
+// Each round has a page of every size, with another kind in its first cell.
+fn check_thousand_sizes(rounds: Int) {
   rules = Rules(kinds_up_to(254), [], :fixed)
   var seen = Seen(rules)
-  for id in 0..1024 {
-    var grid = Grid(rules, id % 32 + 1, id / 32 + 1)
-    grid.set(0, 0, picture)
+  for id in 0..1024 * rounds {
+    var grid = Grid(rules, id % 32 + 1, id / 32 % 32 + 1)
+    grid.set(0, 0, Kind(Int(picture) + id / 1024))
     seen.add(grid)
   }
 
   bytes = seen.save()
-  if seen.count() != 1024 or bytes.size != 288_276 { panic("a thousand sizes saved other bytes") }
+  if seen.count() != 1024 * rounds or (rounds == 1 and bytes.size != 288_276) {
+    panic("a thousand sizes saved other bytes")
+  }
+
   for remade in [loaded(rules, bytes), merged(seen)] {
     if remade.save() != bytes { panic("a page didn't come back under its id") }
   }
@@ -94,5 +107,9 @@ fn main() {
     check_turns(kind_count, [(15, 15), (21, 21), (17, 25)], turns, 1)
   }
 
-  tasks.isolated(limits: tasks.Limits { memory: 26_000_000 }, () => check_thousand_sizes())
+  var rng = random.new(0)
+  for size_count in [2, 9, 40, 150] { check_random_turns(edit rng, size_count) }
+  for rounds in [1, 3] {
+    tasks.isolated(limits: tasks.Limits { memory: 26_000_000 }, () => check_thousand_sizes(rounds))
+  }
 }
