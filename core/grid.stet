@@ -47,7 +47,7 @@ pub fn Grid.new(take rules: Rules, width: Side, height: Side) -> Grid {
 
   cells = List.filled(width * height, blank)
   layout: ProofOnly<Layout> = proof_only(Layout.of(rules, width, height, cells))
-  history = History(rules, width, height, [], layout)
+  history = History(rules, width, height, [], Frozen.of(Tables(rules, width, height)), layout)
   Grid { summary: Summary(rules), rules, width, height, cells, history, layout }
 }
 
@@ -59,17 +59,26 @@ pub fn Grid.of(take rules: Rules, width: Side, height: Side, cells: [Kind]) -> G
   claim result.layout == Layout.of(rules, width, height, cells), result.layouts().size == 1
   claim result.edit_count() == 0
 
-  Grid.with_cells(rules, width, height, cells)
+  tables = Frozen.of(Tables(rules, width, height))
+  Grid.with_tables(rules, width, height, cells, tables)
 }
 
-fn Grid.with_cells(take rules: Rules, width: Side, height: Side, take cells: List<Kind>) -> Grid {
+// The tables may be larger than the grid, so that grids of several sizes can share them.
+internal fn Grid.with_tables(
+  take rules: Rules,
+  width: Side,
+  height: Side,
+  take cells: List<Kind>,
+  take tables: Frozen<Tables>,
+) -> Grid {
   proved require fills_page(cells, rules, width, height)
+  proved require tables.rules == rules, width <= tables.width(), height <= tables.height()
 
   claim result.layout == Layout.of(rules, width, height, cells), result.layouts().size == 1
   claim result.edit_count() == 0
 
   layout: ProofOnly<Layout> = proof_only(Layout.of(rules, width, height, cells))
-  history = History(rules, width, height, cells, layout)
+  history = History(rules, width, height, cells, tables, layout)
   Grid { summary: Summary(rules), rules, width, height, cells, history, layout }
 }
 
@@ -213,7 +222,7 @@ pub fn Grid.turned(self, turn: Orientation) -> Grid {
     }
   }
 
-  Grid.with_cells(@rules, width, height, cells)
+  Grid.with_tables(@rules, width, height, cells, Frozen.of(Tables(@rules, width, height)))
 }
 
 // Whether a turned page has this grid's cell (x, y), turned, where it belongs.

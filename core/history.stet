@@ -95,15 +95,17 @@ internal fn History.new(
   width: Side,
   height: Side,
   cells: [Kind],
+  take tables: Frozen<Tables>,
   layout: ProofOnly<Layout>,
 ) -> History {
   proved require layout.is_on_page(rules, width, height), layout.is_given_by(cells)
+  proved require tables.serve(layout)
 
   claim result.leads_to(layout), result.size() == 0
 
   census = Census(rules.shifts, width, height, cells, layout)
   proof census_finds_frame(census, layout)
-  trail = Trail(rules, width, height, cells, census.frame(), layout)
+  trail = Trail(rules, width, height, cells, census.frame(), tables, layout)
   History { trail, census, recent_layouts: proof_only([layout]) }
 }
 

@@ -14,7 +14,10 @@ import ./proofs/frames { blank_outside_frame, empty_frame_is_blank, frame_after_
 import ./proofs/sums { blank_sum, sum_after_edit, sum_after_move }
 import ./residues { Lanes, Residue, minus, multiply_add, plus, times, zeros }
 import ./rules { Rules }
-import ./zobrist { Fingerprint, Frame, Least, Tables, never_reverses, least_is_fingerprint }
+import ./zobrist {
+  Fingerprint, Frame, Least, Tables, are_size_terms, least_is_fingerprint, never_reverses,
+  size_term,
+}
 
 pub const trail_size = 16
 
@@ -22,8 +25,9 @@ pub const trail_size = 16
 pub type Depth = Int where 0 <= it < trail_size
 
 pub type Trail {
-  // Copies of a grid share these.
+  // Copies of a grid share these, and so may grids of other sizes.
   tables: Frozen<Tables>,
+  size_terms: Lanes,
   method: Method,
   states: [State; trail_size] = [State {}; trail_size],
   // Most edits don't move the frame, so only those that do fill in the framing at their depth.
@@ -32,7 +36,8 @@ pub type Trail {
 
 // How the sums come to be the same wherever a layout is.
 type Method =
-  // There are no shifts. The sums have the size terms in them from the start.
+  // There are no shifts, and the tables are just the grid's size. The sums have the size terms in
+  // them from the start.
   | fixed
   // No turn reverses an axis, so every lane has the same anchor. Cells are weighted as if the frame
   // were at the top left, and the sums only need multiplying when that corner moves.
@@ -40,8 +45,8 @@ type Method =
   // The sums are multiplied by their anchors after every edit.
   | anchored
 
-fn method_for(rules: Rules) -> Method {
-  if rules.shifts == :fixed { return :fixed }
+fn method_for(rules: Rules, fills_tables: Bool) -> Method {
+  if rules.shifts == :fixed and fills_tables { return :fixed }
   has_reversal = rules.turns.any(turn => turn.reverses_x or turn.reverses_y)
   if rules.shifts == :both and not has_reversal { :follows_frame } else { :anchored }
 }
@@ -80,7 +85,9 @@ pub spec fn Trail.holds(self, depth: Int, layout: Layout) -> Bool {
   }
 
   state = @states.get(depth) else return false
-  state.framed_at <= depth and state.is_of(layout, @framings[state.framed_at], @tables, @method)
+  state.framed_at <= depth
+    and state.is_of(layout, @framings[state.framed_at], @tables, @method)
+    and @has_size_of(layout)
 }
 
 // Whether the states before this depth still hold what they did in an earlier trail.
@@ -100,19 +107,22 @@ internal simd fn Trail.new(
   height: Side,
   cells: [Kind],
   frame: Frame,
+  take tables: Frozen<Tables>,
   layout: ProofOnly<Layout>,
 ) -> Trail {
   proved require layout.is_on_page(rules, width, height),
+    tables.serve(layout),
     layout.is_given_by(cells),
     layout.has_frame(frame)
 
   claim result.holds(0, layout)
 
-  (tables, method) = (Frozen.of(Tables(rules, width, height)), method_for(rules))
+  method = method_for(rules, tables.width() == width and tables.height() == height)
+  size_terms = zobrist.size_terms(rules, width, height)
   (left, top) = if method == :follows_frame { (frame.x, frame.y) } else { (0, 0) }
-  var sums = if method == :fixed { tables.size_terms } else { zeros }
+  var sums = if method == :fixed { size_terms } else { zeros }
   proof built_from_blank(layout)
-  proof blank_sums(tables, method, sums, layout.first_cells(0), frame)
+  proof blank_sums(tables, method, size_terms, sums, layout.first_cells(0), frame)
   for y in 0..cells.size / width {
     invariant are_sums(tables, method, sums, layout.first_cells(y * width), frame)
 
@@ -139,7 +149,7 @@ internal simd fn Trail.new(
     }
   }
 
-  var trail = Trail { tables, method }
+  var trail = Trail { tables, size_terms, method }
   trail.set_frame(0, frame)
   trail.save(0, sums, 0, layout)
   trail
@@ -317,7 +327,7 @@ inline fn Trail.save(
   claim every earlier in 0..depth { @states[earlier] == (old @states)[earlier] }
 
   anchored = if @method == :anchored {
-    multiply_add(sums, @framings[framed_at].anchors, @tables.size_terms)
+    multiply_add(sums, @framings[framed_at].anchors, @size_terms)
   } else {
     sums
   }

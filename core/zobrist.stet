@@ -57,7 +57,7 @@ pub fn Least.fingerprint(self) -> Fingerprint {
   Fingerprint { value: scramble(u64(self) >> 3), orientation: Orientation.all[Int(u64(self) & 7)] }
 }
 
-// Everything here depends only on a grid's rules and size.
+// These serve any grid that has their rules, and is no wider or taller than they are.
 pub type Tables {
   columns: Axis,
   rows: Axis,
@@ -66,8 +66,6 @@ pub type Tables {
   line_keys: List<Lanes>,
   is_keyed_by_column: Bool,
   pub readonly kind_count: Size,
-  // Tells grids of different sizes apart, along the axes where no shift is allowed.
-  pub readonly size_terms: Lanes,
   // The position of each lane's orientation in Orientation.all. A spare lane has every bit set, so
   // that it's never the least, whatever its sum is.
   orientations: [u64; 8],
@@ -110,14 +108,12 @@ pub fn Tables.new(rules: Rules, width: Side, height: Side) -> Tables {
   is_keyed_by_column = width <= height
   line_keys =
     products(turned_values, if is_keyed_by_column { columns.weights } else { rows.weights })
-  size_terms = by_lane(turns, turn => size_term(rules, width, height, turn))
   Tables {
     columns,
     rows,
     line_keys,
     is_keyed_by_column,
     kind_count: values.size,
-    size_terms,
     orientations,
     rules: proof_only(rules),
     basis: proof_only(basis),
@@ -149,6 +145,22 @@ fn by_lane(turns: [Orientation; 8], value_of: fn(Orientation) -> Residue) -> Lan
   out
 }
 
+// These tell grids of different sizes apart, along the axes where no shift is allowed.
+pub fn size_terms(rules: Rules, width: Side, height: Side) -> Lanes {
+  claim are_size_terms(result, rules, width, height)
+
+  var out = zeros
+  for lane, turn in rules.turns {
+    invariant every done in 0..lane {
+      out[done] == size_term(rules, width, height, rules.turns[done])
+    }
+
+    out[lane] = size_term(rules, width, height, turn)
+  }
+
+  out
+}
+
 pub fn size_term(rules: Rules, width: Side, height: Side, turn: Orientation) -> Residue {
   fixed_width = if rules.shifts.along_x { 0 } else { width }
   fixed_height = if rules.shifts.along_y { 0 } else { height }
@@ -157,8 +169,8 @@ pub fn size_term(rules: Rules, width: Side, height: Side, turn: Orientation) -> 
 }
 
 // A step along the axis multiplies a weight by `base`, or by `swapped_base` after a turn that swaps
-// the axes. The weight is 1 at the end that the turn puts first, so a frame that covers the whole
-// grid needs no anchor.
+// the axes. The weight is 1 at the end that the turn puts first, so a frame that covers all of
+// the tables needs no anchor.
 fn Axis.new(
   lines: Side,
   base: Base,

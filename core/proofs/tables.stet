@@ -10,6 +10,16 @@ pub spec fn Tables.origin(self, turn: Orientation) -> Point {
   }
 }
 
+pub spec fn Tables.serve(self, layout: Layout) -> Bool {
+  @rules == layout.rules and layout.width <= @width() and layout.height <= @height()
+}
+
+pub spec fn are_size_terms(terms: Lanes, rules: Rules, width: Side, height: Side) -> Bool {
+  opaque
+
+  every lane, turn in rules.turns { terms[lane] == size_term(rules, width, height, turn) }
+}
+
 pub spec fn Tables.has_key(self, x: Int, y: Int, kind: Kind) -> Bool {
   0 <= x < @width() and 0 <= y < @height() and Int(kind) < @kind_count
 }
@@ -99,7 +109,6 @@ spec fn Tables.has_right_lane(self, lane: Int) -> Bool {
     and @kind_count == @rules.kinds.count()
     and @columns.has_powers(lane, across, turn.reverses_x)
     and @rows.has_powers(lane, down, turn.reverses_y)
-    and @size_terms[lane] == size_term(@rules, width, height, turn)
     and @line_keys.size == weights.size * @kind_count
     and every index, key in @line_keys {
       value = @basis.value(@rules.kinds.turned(Kind(index % @kind_count), turn))

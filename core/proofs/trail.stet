@@ -21,11 +21,16 @@ spec fn Framing.suits(self, tables: Tables, method: Method) -> Bool {
   method != :anchored or tables.are_anchors(@anchors, @frame)
 }
 
+spec fn Trail.has_size_of(self, layout: Layout) -> Bool {
+  are_size_terms(@size_terms, layout.rules, layout.width, layout.height)
+}
+
 spec fn Trail.can_save(self, sums: Lanes, framed_at: Depth, layout: Layout) -> Bool {
   framing = @framings[framed_at]
   layout.has_frame(framing.frame)
     and framing.suits(@tables, @method)
     and are_sums(@tables, @method, sums, layout, framing.frame)
+    and @has_size_of(layout)
 }
 
 // Returns the cell that's weighted as if it were at the top left.
@@ -52,13 +57,19 @@ spec fn are_sums(
 
   are_for(tables, method, layout) and every lane, turn in tables.rules.turns {
     sum = sum_of(tables.basis, layout, turn, origin_of(tables, method, frame, turn))
-    sums[lane] == if method == :fixed { plus(sum, tables.size_terms[lane]) } else { sum }
+    sums[lane] == if method == :fixed { plus(sum, size_term_of(layout, turn)) } else { sum }
   }
 }
 
+spec fn size_term_of(layout: Layout, turn: Orientation) -> Residue {
+  size_term(layout.rules, layout.width, layout.height, turn)
+}
+
 spec fn are_for(tables: Tables, method: Method, layout: Layout) -> Bool {
-  layout.is_on_page(tables.rules, tables.width(), tables.height()) and match method {
+  tables.serve(layout) and match method {
     :fixed => layout.rules.shifts == :fixed
+      and layout.width == tables.width()
+      and layout.height == tables.height()
     :follows_frame => layout.rules.shifts == :both and never_reverses(layout.rules)
     :anchored => true
   }
@@ -72,9 +83,17 @@ proof fn state_can_be_saved(trail: Trail, depth: Depth, layout: Layout) {
   claim state.framed_at <= depth, trail.can_save(state.sums, state.framed_at, layout)
 }
 
-proof fn blank_sums(tables: Tables, method: Method, sums: Lanes, layout: Layout, frame: Frame) {
+proof fn blank_sums(
+  tables: Tables,
+  method: Method,
+  size_terms: Lanes,
+  sums: Lanes,
+  layout: Layout,
+  frame: Frame,
+) {
   require are_for(tables, method, layout), layout.is_blank()
-  require sums == if method == :fixed { tables.size_terms } else { zeros }
+  require are_size_terms(size_terms, layout.rules, layout.width, layout.height)
+  require sums == if method == :fixed { size_terms } else { zeros }
 
   claim are_sums(tables, method, sums, layout, frame)
 
@@ -113,13 +132,13 @@ proof fn sums_after_edit(
       turn,
       origin_of(tables, method, frame, turn),
     )
-    after[lane] == if method == :fixed { plus(sum, tables.size_terms[lane]) } else { sum }
+    after[lane] == if method == :fixed { plus(sum, size_term_of(layout, turn)) } else { sum }
   } by {
     origin = origin_of(tables, method, frame, turn)
     change =
       minus(tables.key(lane, across, down, kind), tables.key(lane, across, down, layout.at(x, y)))
     sum_after_edit(tables.basis, layout, turn, origin, x, y, kind)
-    sums_regroup(change, sum_of(tables.basis, layout, turn, origin), tables.size_terms[lane])
+    sums_regroup(change, sum_of(tables.basis, layout, turn, origin), size_term_of(layout, turn))
   }
 }
 
@@ -180,7 +199,7 @@ proof fn anchored_sums_are_hashes(
   require every lane in 0..8 {
     anchored[lane]
       == if trail.method == :anchored {
-        plus(times(sums[lane], framing.anchors[lane]), tables.size_terms[lane])
+        plus(times(sums[lane], framing.anchors[lane]), trail.size_terms[lane])
       } else {
         sums[lane]
       }
