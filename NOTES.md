@@ -1,7 +1,7 @@
 # Notes
 
 ## Open questions
-None.
+**Should searches that take turns on one size of page load and merge quickly too?** The ticket on mixed pages only has different sizes, so that's what is quick. Two searches of 21 by 21 from different starts, taking turns, need about 10 s for a million layouts, and not 1 s. The README advises against it. Mending it would mean guessing several starts for each size.
 
 ## Rules that always hold
 1. Layouts that are related by an allowed rotation, reflection or shift have equal fingerprints, with directional cells turned along with the grid.
@@ -33,3 +33,4 @@ None.
 - A load under wider rules takes about as long as loading the same layouts saved under those rules.
 - For the magazine benchmark's searches, the bytes are no larger than the set is in memory, and a loaded or merged set takes at most twice the memory of one that was searched for. Other searches needn't be compact.
 - Kinds that no layout uses add at most half to the memory of a large set, whether it was searched for or loaded.
+- A set whose searches took turns on different sizes of page loads and merges in at most five times as long as if they came one after another.

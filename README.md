@@ -173,8 +173,10 @@ These are for the sets that bench/magazine.stet makes, in both of its modes, and
 
 - Loading under wider rules takes about the same time and memory. Saved with no turns or shifts, these six sets loaded under the search's rules in 0.5 to 0.8 s, where their own bytes took 0.4 to 0.8 s in the same two runs. If wider rules are refused for making two layouts the same, the layouts are read up to twice, so that damage is reported first.
 - A layout is saved in about 9 bytes if it's a few cells from the one before. It takes 2 bytes for each cell that differs, and about 2 for every 256 that don't. One whose page has another size takes a byte for each cell, even if it's blank.
-- So loading takes time and memory in proportion to the bytes, even forged ones. At worst a byte stands for 128 cells, or for a row or a column of a grid's tables.
-- `get` makes a new grid, as `Grid.of` does. `merge` and `load` reuse one while the page's size stays the same.
+- So keep a page's layouts together, and don't let searches take turns in one set. A million layouts from 15 by 15, 21 by 21 and 17 by 25 save as 373 MB if those take turns, and 19 MB if they come one after another. In turn they're also kept whole in memory, and take up to twice as long to load or merge. Searches that run side by side can each have a set, and be merged afterward.
+- Turns between different starts on one size of page cost more. Each layout is then about 150 changes from the one before on 21 by 21, and a million take 300 MB, and about 10 s to load or merge.
+- Loading takes time and memory in proportion to the bytes, even forged ones. At worst a byte stands for 128 cells, or for a row or a column of a grid's tables.
+- `get` makes a new grid, as `Grid.of` does. `merge` and `load` reuse one while the page's size stays the same. Until they return, they also keep one for each size that comes back, which takes about 7 KB and 2 bytes a cell, since those grids share their tables.
 
 ## What's proved, and what's tested
 Two layouts are *the same* if an allowed turn and shift takes every cell of one to that cell, turned, in the other. core/model/ has this definition, and those of a frame, a fingerprint, a merge and an archive. The claims are on `Grid`, `Seen` and `Rules`, and in core/proved.stet.
@@ -205,4 +207,4 @@ This is where the proofs stop:
 - That 2^61 - 1 is prime isn't proved. The two inverses that rely on it are checked whenever a grid is made.
 - That different layouts seldom share a fingerprint, and that a seed gives the same values in every version, are only tested.
 
-The tests also compare whole grids, with all eight shapes, against a model that turns pictures, and bit for bit against the plain version in tests/plain.tests. Others check counts from Burnside's lemma, long searches on large grids, searches that share a set across sizes of page, and the memory that copies of a grid take. Archives are compared with a plain writer, and with bytes from the first version that were worked out by hand. test/archives.stet checks the sizes of the saved, loaded and merged sets for shortened runs of the magazine's searches, and of the same sets loaded from narrower rules. test/unused_kinds.stet checks a set's memory with 65 and 256 kinds. The week's job is tested on a simulated disk, with a second run, a kill or a power cut at each of its file operations.
+The tests also compare whole grids, with all eight shapes, against a model that turns pictures, and bit for bit against the plain version in tests/plain.tests. Others check counts from Burnside's lemma, long searches on large grids, searches that share a set across sizes of page, and the memory that copies of a grid take. Archives are compared with a plain writer, and with bytes from the first version that were worked out by hand. test/archives.stet checks the sizes of the saved, loaded and merged sets for shortened runs of the magazine's searches, and of the same sets loaded from narrower rules. test/unused_kinds.stet checks a set's memory with 65 and 256 kinds. test/pages_in_turn.stet times loading and merging for up to 150 sizes that take turns, and limits the memory for a thousand. The week's job is tested on a simulated disk, with a second run, a kill or a power cut at each of its file operations.

@@ -94,7 +94,7 @@ fn read_layouts(rules: Rules, saved_kinds: Kinds, count: Size, bytes: [u8]) -> S
 
   var input = cursor.new(bytes), seen = Seen(rules), replay = Replay(rules), previous: Page? = none
   for id in 0..count {
-    invariant replay.grid.rules == rules and seen.rules == rules
+    invariant replay.rules == rules and seen.rules == rules
     invariant if previous is some(before) { before.suits(saved_kinds) }
     invariant every layouts: List<Layout> {
       if are_pages(bytes, saved_kinds, count, layouts) {
@@ -116,13 +116,13 @@ fn read_layouts(rules: Rules, saved_kinds: Kinds, count: Size, bytes: [u8]) -> S
     replay.show(page)
     prove every layouts: List<Layout> {
       if are_pages(bytes, saved_kinds, count, layouts) {
-        replay.grid.layout == all_under(layouts, rules)[id]
+        replay.grid().layout == all_under(layouts, rules)[id]
       }
     } by {
       prove page == page_of(layouts[id])
     }
 
-    if seen.add(replay.grid) is :duplicate(_) { return none }
+    if seen.add(replay.grid()) is :duplicate(_) { return none }
     previous = page
   }
 

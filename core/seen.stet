@@ -160,7 +160,7 @@ pub fn Seen.merge(edit self, other: Seen) -> ignorable List<Sighting> fails Refu
 
     replay.show(other.page(id))
     spec before = @layouts()
-    answer = @add(replay.grid)
+    answer = @add(replay.grid())
     proof merge_goes_on(answers, answer, (old self).layouts(), other.layouts(), before, @layouts())
     answers.push(answer)
   }
