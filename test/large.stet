@@ -1,8 +1,9 @@
 // Checks the built package on inputs that are too large for ordinary tests.
 
 import random
+import tasks
 
-import gridprint { Grid, Kind, Kinds, Orientation, Rules, Seen, Shifts, Side, blank }
+import gridprint { Grid, Kind, Kinds, Orientation, Rules, Seen, Shifts, Side, Sighting, blank }
 
 const picture: Kind = 1
 
@@ -124,6 +125,28 @@ fn check_large_archive(width: Side, height: Side) {
   }
 }
 
+// Each layout has up to four cells within an 8 by 8 square.
+fn check_small_layouts_merge_quickly() {
+  rules = rules_of(Orientation.all, :both)
+  var rng = random.new(0), grid = Grid(rules, 4096, 4096), other = Seen(rules)
+  while other.count() < 20_000 {
+    (left, top) = (rng.below(4089), rng.below(4089))
+    for _ in 0..4 {
+      grid.set(left + rng.below(8), top + rng.below(8), Kind(rng.below(14)))
+    }
+
+    other.add(grid)
+    grid.undo_to(0)
+  }
+
+  answers = tasks.isolated(limits: tasks.Limits { cpu: :total(1s) }, () => {
+    var seen = Seen(rules)
+    seen.merge(other)
+  })
+
+  if answers != List.filled_by(20_000, id => Sighting.new(id)) { panic("a merge changed an id") }
+}
+
 fn main() {
   check_every_small_layout()
   for (width, height) in [(15, 15), (1000, 700), (3, 70_000)] { check_long_search(width, height) }
@@ -131,6 +154,7 @@ fn main() {
   check_repeated_searches(21, 21, [:transpose], :both)
   check_repeated_searches(17, 25, [:flip_left_right, :flip_up_down], :fixed)
   for (width, height) in [(2000, 1500), (1, 300_000)] { check_large_archive(width, height) }
+  check_small_layouts_merge_quickly()
   check_long_shift()
   check_thue_morse_tilings()
 }

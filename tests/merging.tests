@@ -2,6 +2,7 @@ import random
 
 import gridprint { Grid, Kind, Refusal, Rules, Seen, Sighting }
 
+import ../test/plain_searches { picture, rules_with }
 import ./model { Choices, rules_of }
 import ./plain { Layout, PlainSeen }
 import ./samples {
@@ -50,6 +51,24 @@ test "a set can take in itself, and pages of any size" {
   expect seen.merge(other) == [:new(0), :new(1), :new(2)]
   expect seen.merge(seen).map(id_of) == [0, 1, 2]
   expect layouts_of(seen) == grids.map(grid => Layout.of(grid))
+}
+
+test "a large page's layouts keep their page, and their place on it" {
+  (rules, right) = (rules_with(14), Kind(2))
+  var corner = Grid(rules, 4096, 4096), pair = Grid(rules, 4096, 4096)
+  corner.set(4095, 4095, picture)
+  pair.set(0, 0, picture)
+  pair.set(1, 0, right)
+  var other = Seen(rules), seen = Seen(rules)
+  other.add(corner)
+  other.add(pair)
+  seen.add(Grid.of(rules, 1, 1, [picture]))
+
+  repeat = seen.add(corner)
+  expect repeat is :duplicate(found) and found.id == 0
+  expect seen.merge(other) == [repeat, :new(1)]
+  kept = seen.get(1) else panic("an id is missing")
+  expect (kept.width, kept.height) == (4096, 4096) and kept.cells == pair.cells
 }
 
 test "a merge gives the plain version's answers" (choices: Choices) {
