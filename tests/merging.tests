@@ -1,4 +1,5 @@
 import random
+import tasks
 
 import gridprint { Grid, Kind, Refusal, Rules, Seen, Sighting }
 
@@ -84,6 +85,35 @@ test "a merge gives the plain version's answers" (choices: Choices) {
   for layout in ours { _ = expected.add(layout) }
   expect seen.merge(other) == theirs.map(layout => expected.add(layout))
   expect layouts_of(seen) == expected.layouts.map(((_, layout)) => layout)
+}
+
+type LargeSide = Int where 200 <= it <= 300
+
+// Nothing can work through a whole page, or a grid's tables for it, without the memory for one.
+test "a merge of large pages only needs memory for their frames" (
+  choices: Choices,
+  width: LargeSide,
+  height: LargeSide,
+) {
+  rules = choices.rules()
+  var rng = random.new(choices.seed), other = Seen(rules), frame_cells = 0
+  for (across, down) in [(width, height), (height + 1, width), (width, height)] {
+    var grid = Grid(rules, across, down)
+    (left, top) = (rng.below(across - 2), rng.below(down - 2))
+    for _ in 0..rng.below(4) {
+      grid.set(left + rng.below(3), top + rng.below(3), Kind(rng.below(6)))
+    }
+
+    other.add(grid)
+    frame_cells += grid.frame().width * grid.frame().height
+  }
+
+  tasks.isolated(limits: tasks.Limits { memory: 30_000 + 4 * frame_cells }, () => {
+    var seen = Seen(rules)
+    ids = List.filled_by(other.count(), id => id)
+    expect seen.merge(other) == ids.map(id => Sighting.new(id))
+    expect seen.merge(other).map(id_of) == ids
+  })
 }
 
 // A merge changes its guess at the search's start every 128 layouts, or after a large jump.
