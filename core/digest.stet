@@ -3,33 +3,35 @@
 
 import sha256
 
-import ./grid { Grid, Transform }
+import ./grid { Transform }
 import ./kinds { Kind }
 import ./model/moves { moves_onto }
 import ./orientation { Orientation }
+import ./pattern { has_cell }
 import ./proofs/matches { Framed, move_is_match }
+import ./view { View }
 
-// Hashes the cells in the grid's frame, as they'd be after a turn.
-pub fn digest(grid: Grid, turn: Orientation) -> u64 {
-  claim result == digest_of(grid.framed(), turn)
+// Hashes the cells in a layout's frame, as they'd be after a turn.
+pub fn digest(view: View, turn: Orientation) -> u64 {
+  claim result == digest_of(view.source.framed(), turn)
 
-  (width, height) = turn.dimensions(grid.frame().width, grid.frame().height)
-  hash(width, height, turned_frame(grid, turn))
+  (width, height) = turn.dimensions(view.frame.width, view.frame.height)
+  hash(width, height, turned_frame(view, turn))
 }
 
-fn turned_frame(grid: Grid, turn: Orientation) -> List<Kind> {
-  claim result == turned_cells(grid.framed(), turn)
+fn turned_frame(view: View, turn: Orientation) -> List<Kind> {
+  claim result == turned_cells(view.source.framed(), turn)
 
-  frame = grid.frame()
-  (width, height) = turn.dimensions(frame.width, frame.height)
+  (width, height) = turn.dimensions(view.frame.width, view.frame.height)
   back = turn.inverse()
   var cells = List<Kind>()
   for cell in 0..width * height {
     invariant cells.size == cell
-    invariant every done, kind in cells { kind == turned_cell(grid.framed(), turn, done) }
+    invariant every done, kind in cells { kind == turned_cell(view.source.framed(), turn, done) }
 
     (x, y) = back.position(cell % width, cell / width, width, height)
-    cells.push(grid.rules.kinds.turned(grid.at(frame.x + x, frame.y + y), turn))
+    prove has_cell(view.pattern.cells, 0, view.pattern.stride, view.source.framed(), x, y)
+    cells.push(view.rules.kinds.turned(view.pattern.row(y)[x], turn))
   }
 
   cells

@@ -8,12 +8,13 @@ import ./model/hashing { Point, is_fingerprint }
 import ./model/layout { Layout, fills_page }
 import ./model/moves { carries_cell, is_same_layout, moves_onto }
 import ./orientation { Orientation, Side }
-import ./pattern { Pattern, find_turn, is_turned, page_shows_frame, patterns_match_as_frames_do }
+import ./pattern { Pattern, page_shows_frame }
 import ./proofs/cells { index_of_position }
-import ./proofs/matches { Framed, match_is_move, move_is_match }
+import ./proofs/matches { Framed }
 import ./proofs/symmetry { move_keeps_value }
 import ./rules { Rules, Summary }
 import ./trail { CellChange, Trail }
+import ./view { View }
 import ./zobrist { Fingerprint, Frame, Tables }
 
 pub type Grid {
@@ -266,39 +267,8 @@ pub fn Grid.transform_to(self, other: Grid) -> Transform? {
   if ours.value != theirs.value { return none }
 
   likely = ours.orientation.then_undo(theirs.orientation)
-  @transform_by_cells(other.frame(), other.pattern(), likely, proof_only(other.framed()))
-}
-
-// Compares the cells in this grid's frame with those in another layout's.
-internal inline fn Grid.transform_by_cells(
-  self,
-  frame: Frame,
-  pattern: Pattern,
-  likely: Orientation,
-  other: ProofOnly<Framed>,
-) -> Transform? {
-  proved require other.layout.rules == @rules, other.frame == frame, pattern.shows(other)
-
-  claim if result is some(found) {
-    moves_onto(found, @layout, other.layout)
-  } else {
-    not is_same_layout(@layout, other.layout)
-  }
-
-  ours = @pattern()
-  prove every transform: Transform {
-    if moves_onto(transform, @layout, other.layout) {
-      is_turned(@rules.kinds, ours, pattern, transform.turn)
-    }
-  } by {
-    move_is_match(@framed(), other, transform)
-    patterns_match_as_frames_do(ours, pattern, @framed(), other, transform.turn)
-  }
-
-  turn = try find_turn(@rules, ours, pattern, likely)
-  transform = @transform_onto(frame, turn)
-  proof match_is_move(@framed(), other, transform)
-  transform
+  View.of(self, ours)
+    .transform_by_cells(other.frame(), other.pattern(), likely, proof_only(other.framed()))
 }
 
 internal spec fn Grid.framed(self) -> Framed { Framed.of(@layout, @frame()) }
@@ -313,19 +283,6 @@ internal fn Grid.pattern(self) -> Pattern {
 
 // These are the cells of the last few edits, or maybe of none.
 internal fn Grid.recently_edited_cells(self) -> List<Size> { @history.recent_cells() }
-
-// Adds the shift that puts this grid's frame on the target after a turn.
-internal inline fn Grid.transform_onto(self, target: Frame, turn: Orientation) -> Transform {
-  claim result.turn == turn, @framed().is_shifted_to(target, result)
-
-  Frame { x, y, width, height } = @frame()
-  if width == 0 or height == 0 { return Transform { turn, right: 0, down: 0 } }
-
-  across = if turn.reverses_x { @width - x - width } else { x }
-  down = if turn.reverses_y { @height - y - height } else { y }
-  (left, top) = turn.dimensions(across, down)
-  Transform { turn, right: target.x - left, down: target.y - top }
-}
 
 // Layouts that are related by an allowed rotation, reflection or shift have equal fingerprints.
 pub proof fn same_layouts_have_equal_fingerprints(a: Grid, b: Grid) {

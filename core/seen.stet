@@ -22,7 +22,7 @@ import ./proofs/matches { Framed }
 import ./replay { Replay }
 import ./rules { Rules, Summary, summary_decides_rules }
 import ./store { Store, check_of }
-import ./zobrist { Fingerprint }
+import ./view { View }
 
 // A set that holds one layout from each class. A fingerprint only finds the candidates, and each is
 // then compared cell by cell, so a collision costs time but never changes an answer.
@@ -117,7 +117,8 @@ pub simd fn Seen.find(self, grid: Grid) -> Match? {
   claim terminates
   claim @is_answer(grid, result)
 
-  @find_under(grid.fingerprint(), grid)
+  view = View.of(grid, grid.fingerprint())
+  @find_by_guess(view) else @find_in_index(view)
 }
 
 // Remembers the grid's layout, unless it's the same as one that's already here.
@@ -135,7 +136,7 @@ pub simd fn Seen.add(edit self, grid: Grid) -> ignorable Sighting {
 
   claim if result is :new(_) { not (old self).has_tried(grid) }
 
-  @add_under(grid.fingerprint(), grid)
+  @add_view(View.of(grid, grid.fingerprint()))
 }
 
 // Adds each of the other set's layouts in the order of their ids, and returns what `add` answered.
@@ -176,123 +177,119 @@ inline fn Seen.has_rules_of(self, grid: Grid) -> Bool {
   @summary.proves_equal(grid.summary) or grid.rules == @rules
 }
 
-inline fn Seen.find_under(self, fingerprint: Fingerprint, grid: Grid) -> Match? {
-  proved require grid.rules == @rules, fingerprint == grid.fingerprint()
+inline fn Seen.add_view(edit self, view: View) -> Sighting {
+  proved require view.rules == @rules
 
-  claim @is_answer(grid, result)
-
-  @find_by_guess(fingerprint, grid) else @find_in_index(fingerprint, grid)
+  if @find_by_guess(view) is some(found) { return :duplicate(found) }
+  @add_unguessed(view)
 }
 
-inline fn Seen.add_under(edit self, fingerprint: Fingerprint, grid: Grid) -> Sighting {
-  proved require grid.rules == @rules, fingerprint == grid.fingerprint()
-
-  if @find_by_guess(fingerprint, grid) is some(found) { return :duplicate(found) }
-  @add_unguessed(fingerprint, grid)
-}
-
-simd fn Seen.add_unguessed(edit self, fingerprint: Fingerprint, grid: Grid) -> Sighting {
-  proved require grid.rules == @rules, fingerprint == grid.fingerprint()
+simd fn Seen.add_unguessed(edit self, view: View) -> Sighting {
+  proved require view.rules == @rules
 
   claim if result is :duplicate(found) {
-    @is_confirmed(grid, found) and @layouts() == (old self).layouts()
+    @is_confirmed(view.source, found) and @layouts() == (old self).layouts()
   }
 
   claim if result is :new(id) {
-    id == (old self).count() and @layouts() == (old self).layouts() + [grid.layout]
+    id == (old self).count() and @layouts() == (old self).layouts() + [view.source.layout]
   }
 
-  claim if result is :new(_) { not (old self).has_tried(grid) }
+  claim if result is :new(_) { not (old self).has_tried(view.source) }
 
-  if @find_in_index(fingerprint, grid) is some(found) {
+  if @find_in_index(view) is some(found) {
     @neighbors.note_found(found.id, @store)
     return :duplicate(found)
   }
 
   id = @count()
-  value = fingerprint.value
+  value = view.fingerprint.value
   if not @index.overflow_of(value).is_empty() { @crowded.add(value) }
-  @index.add(if @crowded.has(value) { digest(grid, :identity) } else { value })
-  @neighbors.note_added(id, check_of(fingerprint))
-  @store.add(grid, fingerprint)
+  @index.add(if @crowded.has(value) { digest(view, :identity) } else { value })
+  @neighbors.note_added(id, check_of(view.fingerprint))
+  @store.add(view)
   :new(id)
 }
 
-inline fn Seen.find_by_guess(self, fingerprint: Fingerprint, grid: Grid) -> Match? {
-  proved require grid.rules == @rules
+inline fn Seen.find_by_guess(self, view: View) -> Match? {
+  proved require view.rules == @rules
 
-  claim if result is some(found) { @is_confirmed(grid, found) }
+  claim if result is some(found) { @is_confirmed(view.source, found) }
 
-  @match_with(try @neighbors.guess(check_of(fingerprint), @store), fingerprint, grid)
+  @match_with(try @neighbors.guess(check_of(view.fingerprint), @store), view)
 }
 
-inline fn Seen.find_in_index(self, fingerprint: Fingerprint, grid: Grid) -> Match? {
-  proved require grid.rules == @rules, fingerprint == grid.fingerprint()
+inline fn Seen.find_in_index(self, view: View) -> Match? {
+  proved require view.rules == @rules
 
-  claim @is_answer(grid, result)
+  claim @is_answer(view.source, result)
 
   prove every earlier in @store.grids {
-    if is_same_layout(grid.layout, earlier.layout) {
-      earlier.fingerprint().value == fingerprint.value
+    if is_same_layout(view.source.layout, earlier.layout) {
+      earlier.fingerprint().value == view.fingerprint.value
     }
   } by {
-    same_layouts_have_equal_fingerprints(grid, earlier)
+    same_layouts_have_equal_fingerprints(view.source, earlier)
   }
 
-  if @find_filed(fingerprint.value, fingerprint, grid) is some(found) { return found }
-  if @crowded.has(fingerprint.value) { @find_by_digest(fingerprint, grid) } else { none }
+  if @find_filed(view.fingerprint.value, view) is some(found) { return found }
+  if @crowded.has(view.fingerprint.value) { @find_by_digest(view) } else { none }
 }
 
-fn Seen.find_by_digest(self, fingerprint: Fingerprint, grid: Grid) -> Match? {
-  proved require grid.rules == @rules, fingerprint == grid.fingerprint()
+fn Seen.find_by_digest(self, view: View) -> Match? {
+  proved require view.rules == @rules
 
-  claim if result is some(found) { @is_confirmed(grid, found) }
+  claim if result is some(found) { @is_confirmed(view.source, found) }
   claim if result is none {
     every id, earlier in @store.grids {
-      not (is_same_layout(grid.layout, earlier.layout)
+      not (is_same_layout(view.source.layout, earlier.layout)
         and @index.has(digest_of(earlier.framed(), :identity), id))
     }
   }
 
   for count, turn in @rules.turns {
     invariant every tried in @rules.turns[..count] {
-      @has_none_under(digest_of(grid.framed(), tried), grid)
+      @has_none_under(digest_of(view.source.framed(), tried), view.source)
     }
 
-    if @find_filed(digest(grid, turn), fingerprint, grid) is some(found) { return found }
+    if @find_filed(digest(view, turn), view) is some(found) { return found }
   }
 
   prove every id, earlier in @store.grids {
     every transform: Transform {
-      if moves_onto(transform, grid.layout, earlier.layout) {
+      if moves_onto(transform, view.source.layout, earlier.layout) {
         not @index.has(digest_of(earlier.framed(), :identity), id)
       }
     }
   } by {
-    move_keeps_digest(grid.framed(), earlier.framed(), transform)
+    move_keeps_digest(view.source.framed(), earlier.framed(), transform)
   }
 
   none
 }
 
 // Looks among the layouts that the index has under this key.
-inline fn Seen.find_filed(self, key: u64, fingerprint: Fingerprint, grid: Grid) -> Match? {
-  proved require grid.rules == @rules, fingerprint == grid.fingerprint()
+inline fn Seen.find_filed(self, key: u64, view: View) -> Match? {
+  proved require view.rules == @rules
 
-  claim if result is some(found) { @is_confirmed(grid, found) } else { @has_none_under(key, grid) }
+  claim if result is some(found) {
+    @is_confirmed(view.source, found)
+  } else {
+    @has_none_under(key, view.source)
+  }
 
   prove every earlier in @store.grids {
-    if is_same_layout(grid.layout, earlier.layout) {
-      earlier.fingerprint().value == fingerprint.value
+    if is_same_layout(view.source.layout, earlier.layout) {
+      earlier.fingerprint().value == view.fingerprint.value
     }
   } by {
-    same_layouts_have_equal_fingerprints(grid, earlier)
+    same_layouts_have_equal_fingerprints(view.source, earlier)
   }
 
   var candidates = @index.candidates(key)
   loop {
     invariant every id, earlier in @store.grids {
-      if is_same_layout(grid.layout, earlier.layout) and @index.has(key, id) {
+      if is_same_layout(view.source.layout, earlier.layout) and @index.has(key, id) {
         candidates.has(id) or @index.overflow_of(key).has(id)
       }
     }
@@ -300,26 +297,26 @@ inline fn Seen.find_filed(self, key: u64, fingerprint: Fingerprint, grid: Grid) 
     decreases candidates.slots
 
     id = candidates.next() else break
-    if @match_with(id, fingerprint, grid) is some(found) { return found }
+    if @match_with(id, view) is some(found) { return found }
   }
 
   overflow = @index.overflow_of(key)
   for count, id in overflow {
     invariant every done in 0..count {
       @store.grids.get(overflow[done]) is some(earlier)
-        and not is_same_layout(grid.layout, earlier.layout)
+        and not is_same_layout(view.source.layout, earlier.layout)
     }
 
-    if @match_with(id, fingerprint, grid) is some(found) { return found }
+    if @match_with(id, view) is some(found) { return found }
   }
 
   none
 }
 
-inline fn Seen.match_with(self, id: Size, fingerprint: Fingerprint, grid: Grid) -> Match? {
-  proved require grid.rules == @rules
+inline fn Seen.match_with(self, id: Size, view: View) -> Match? {
+  proved require view.rules == @rules
 
-  Match { id, transform: try @store.transform_to(id, grid, fingerprint) }
+  Match { id, transform: try @store.transform_to(id, view) }
 }
 
 // Whether the match's transform moves the grid's layout onto the one that was added under its id.

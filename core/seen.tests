@@ -1,6 +1,7 @@
 import random
 
 import ./rules { Shifts }
+import ./zobrist { Fingerprint }
 import ../tests/model {
   Choices, Picture, carries, grid_of, is_same, kind_of, picture, random_picture, random_relative,
   rules_of,
@@ -39,7 +40,7 @@ test "a layout is a duplicate exactly when it's the same as an earlier one" (cho
 
 test "the answers are the same if every fingerprint collides" (choices: Choices) {
   collision = Fingerprint { value: 7, orientation: :identity }
-  compare_with_a_list(choices, (edit seen, grid) => seen.add_under(collision, grid))
+  compare_with_a_list(choices, (edit seen, grid) => seen.add_view(View.of(grid, collision)))
 }
 
 test "they're also the same once so many collide that digests take over" (choices: Choices) {
@@ -51,7 +52,7 @@ test "they're also the same once so many collide that digests take over" (choice
   relatives = tried.map(layout => random_relative(edit rng, layout))
   for layout in tried + relatives {
     grid = grid_of(rules, layout)
-    match (seen.add_under(collision, grid), expected.add(grid)) {
+    match (seen.add_view(View.of(grid, collision)), expected.add(grid)) {
       (:duplicate(found), :duplicate(wanted)) => expect found.id == wanted.id
       (answer, wanted) => expect answer == wanted
     }

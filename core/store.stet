@@ -19,6 +19,7 @@ import ./template {
   Change, Changes, Group, Template, Unturned, can_have_template, changes_from, first_groups_suffice,
   group_size, is_unturned, unturned_kinds,
 }
+import ./view { View }
 import ./zobrist { Fingerprint, Frame }
 
 // A template takes the space of up to eight pages, so at most one is made for this many layouts.
@@ -119,30 +120,31 @@ inline fn Store.entry(self, id: Size) -> read Entry { @runs[id / run_size].entri
 
 pub fn Store.check(self, id: Size) -> u32 { @entry(id).check }
 
-// Keeps the grid's layout under the next id.
-internal fn Store.add(edit self, grid: Grid, fingerprint: Fingerprint) {
-  proved require @is_valid(grid.rules)
+// Keeps a layout under the next id.
+internal fn Store.add(edit self, view: View) {
+  proved require @is_valid(view.rules)
 
-  claim @is_valid(grid.rules), identical(@grids, old @grids + [grid])
+  claim @is_valid(view.rules), identical(@grids, old @grids + [view.source])
   claim every id in 0..@count {
-    @check(id) == if id == old @count { check_of(fingerprint) } else { (old self).check(id) }
+    @check(id) == if id == old @count { check_of(view.fingerprint) } else { (old self).check(id) }
   }
 
   spec before = self
-  proof unfold @is_valid(grid.rules)
+  proof unfold @is_valid(view.rules)
   if @count % run_size == 0 {
     @runs.push(Run { first_template: max(@templates.size - 1, 0) })
     if @count > 0 { @runs[@count / run_size].entries.reserve_exact(run_size) }
   }
 
-  entry = if @describe(grid) is some(changes) {
-    @keep_changes(grid, fingerprint, changes)
+  entry = if view.grid is some(grid) and @describe(grid) is some(changes) {
+    @keep_changes(grid, view.fingerprint, changes)
   } else {
-    @keep_whole(grid, fingerprint)
+    @keep_whole(view)
   }
 
   @runs[@count / run_size].entries.push(entry)
   @count += 1
+  prove every id in 0..before.count { @entry(id) == before.entry(id) }
   prove every id in 0..before.count {
     @keeps(before.grids[id].framed(), before.entry(id), before.runs[id / run_size].first_template)
   } by {
@@ -155,7 +157,7 @@ internal fn Store.add(edit self, grid: Grid, fingerprint: Fingerprint) {
     )
   }
 
-  @grids = proof_only(@grids + [grid])
+  @grids = proof_only(@grids + [view.source])
 }
 
 inline fn Store.keep_changes(
@@ -166,7 +168,7 @@ inline fn Store.keep_changes(
 ) -> Entry {
   proved require @latest_describes(grid, changes)
 
-  claim @has_grown_from(old self)
+  claim @has_grown_from(old self), result.check == check_of(fingerprint)
   claim @keeps(grid.framed(), result, @runs[@count / run_size].first_template)
 
   spec page = @templates[@templates.size - 1].page
@@ -194,30 +196,26 @@ inline fn Store.keep_changes(
   }
 }
 
-fn Store.keep_whole(edit self, grid: Grid, fingerprint: Fingerprint) -> Entry {
-  claim @has_grown_from(old self), is_whole(grid.framed(), result, @wholes, @whole_cells)
+fn Store.keep_whole(edit self, view: View) -> Entry {
+  claim @has_grown_from(old self), is_whole(view.source.framed(), result, @wholes, @whole_cells)
+  claim result.check == check_of(view.fingerprint)
 
   spec start = @whole_cells.size
-  (page_width, page_height) = (u32(grid.width), u32(grid.height))
-  @wholes.push(Whole {
-    first_cell: @whole_cells.size,
-    frame: grid.frame(),
-    page_width,
-    page_height,
-  })
+  (page_width, page_height) = (u32(view.page_width), u32(view.page_height))
+  @wholes.push(Whole { first_cell: @whole_cells.size, frame: view.frame, page_width, page_height })
 
-  pattern = grid.pattern()
+  pattern = view.pattern
   for y in 0..pattern.height {
     invariant (old @whole_cells).is_prefix_of(@whole_cells)
     invariant @whole_cells.size == start + y * pattern.width
-    invariant has_rows(@whole_cells, start, pattern.width, grid.framed(), y)
+    invariant has_rows(@whole_cells, start, pattern.width, view.source.framed(), y)
 
     row = pattern.row(y)
-    proof row_is_added(@whole_cells, start, pattern, grid.framed(), y, row)
+    proof row_is_added(@whole_cells, start, pattern, view.source.framed(), y, row)
     @whole_cells.extend(row)
   }
 
-  Entry(holding(@wholes.size - 1), kept_whole, fingerprint)
+  Entry(holding(@wholes.size - 1), kept_whole, view.fingerprint)
 }
 
 // Returns how a grid differs from the latest template, which this may have just made.
@@ -315,38 +313,34 @@ fn Whole.page(self, whole_cells: [Kind], stored: ProofOnly<Framed>) -> Page {
   Page { width, height, cells }
 }
 
-// Returns an allowed way to move the grid's layout onto a stored one, if there is one. The grid
-// must have the store's rules.
-internal simd fn Store.transform_to(
-  self,
-  id: Size,
-  grid: Grid,
-  fingerprint: Fingerprint,
-) -> Transform? {
-  proved require @is_valid(grid.rules)
+// Returns an allowed way to move a layout onto a stored one, if there is one. It must have the
+// store's rules.
+internal simd fn Store.transform_to(self, id: Size, view: View) -> Transform? {
+  proved require @is_valid(view.rules)
 
   claim id < @count
-  claim if result is some(found) { moves_onto(found, grid.layout, @grids[id].layout) }
-  claim if result is none and @check(id) == check_of(fingerprint) {
-    not is_same_layout(grid.layout, @grids[id].layout)
+  claim if result is some(found) { moves_onto(found, view.source.layout, @grids[id].layout) }
+  claim if result is none and @check(id) == check_of(view.fingerprint) {
+    not is_same_layout(view.source.layout, @grids[id].layout)
   }
 
   entry = @entry(id)
-  proof entry_is_kept(self, grid.rules, id)
-  if entry.check != check_of(fingerprint) { return none }
+  proof entry_is_kept(self, view.rules, id)
+  if entry.check != check_of(view.fingerprint) { return none }
 
-  (likely, frame) = (fingerprint.orientation.then_undo(entry.orientation()), grid.frame())
+  (likely, frame) = (view.fingerprint.orientation.then_undo(entry.orientation()), view.frame)
   if entry.count() != kept_whole
+      and view.grid is some(grid)
       and can_have_template(grid)
       and likely.dimensions(frame.width, frame.height) == (Int(entry.width), Int(entry.height)) {
-    transform = grid.transform_onto(entry.frame(), likely)
+    transform = view.transform_onto(entry.frame(), likely)
     unturned = @unturned[Int(likely)]
     if @template(id).confirms(grid, transform, @groups(id), entry.count(), unturned) {
       return transform
     }
   }
 
-  @transform_by_any_turn(id, grid, likely)
+  @transform_by_any_turn(id, view, likely)
 }
 
 inline fn Store.template(self, id: Size) -> read Template {
@@ -359,24 +353,24 @@ inline fn Store.groups(self, id: Size) -> [Group] {
   @spilled[@entry(id).position()..][..count.ceil_div(group_size)]
 }
 
-fn Store.transform_by_any_turn(self, id: Size, grid: Grid, likely: Orientation) -> Transform? {
-  proved require @is_valid(grid.rules), id < @count
+fn Store.transform_by_any_turn(self, id: Size, view: View, likely: Orientation) -> Transform? {
+  proved require @is_valid(view.rules), id < @count
 
   claim if result is some(found) {
-    moves_onto(found, grid.layout, @grids[id].layout)
+    moves_onto(found, view.source.layout, @grids[id].layout)
   } else {
-    not is_same_layout(grid.layout, @grids[id].layout)
+    not is_same_layout(view.source.layout, @grids[id].layout)
   }
 
   entry = @entry(id)
   spec stored = @grids[id].framed()
-  proof entry_is_kept(self, grid.rules, id)
+  proof entry_is_kept(self, view.rules, id)
   if entry.count() == kept_whole {
     Whole { first_cell, frame, .. } = @wholes[entry.position()]
     (width, height) = (frame.width, frame.height)
     whole = Pattern { cells: @whole_cells[first_cell..], stride: width, width, height }
     proof whole_is_shown(stored, entry, @wholes, @whole_cells)
-    return grid.transform_by_cells(frame, whole, likely, proof_only(stored))
+    return view.transform_by_cells(frame, whole, likely, proof_only(stored))
   }
 
   cells = @template(id).changed(@groups(id))
@@ -384,5 +378,5 @@ fn Store.transform_by_any_turn(self, id: Size, grid: Grid, likely: Orientation) 
     and entry.frame() == stored.frame
   pattern = Pattern.within(cells, @template(id).width(), entry.frame())
   proof page_shows_frame(cells, stored)
-  grid.transform_by_cells(entry.frame(), pattern, likely, proof_only(stored))
+  view.transform_by_cells(entry.frame(), pattern, likely, proof_only(stored))
 }

@@ -6,7 +6,9 @@ import ../tests/plain { Layout }
 import ../tests/searches { moved_at_random, random_edit, random_start, search_step }
 
 // Real fingerprints would turn every near miss away before its cells were compared.
-fn colliding(grid: Grid) -> Fingerprint { Fingerprint { ..grid.fingerprint(), value: 7 } }
+fn colliding(grid: Grid) -> View {
+  View.of(grid, Fingerprint { ..grid.fingerprint(), value: 7 })
+}
 
 test "cells alone tell a stored layout from one that's nearly the same" (choices: Choices) {
   rules = choices.rules()
@@ -15,7 +17,7 @@ test "cells alone tell a stored layout from one that's nearly the same" (choices
   store.next_template_id = 0
   for _ in 0..40 {
     search_step(edit rng, edit grid)
-    store.add(grid, colliding(grid))
+    store.add(colliding(grid))
     stored.push(Layout.of(grid))
   }
 
@@ -24,17 +26,17 @@ test "cells alone tell a stored layout from one that's nearly the same" (choices
     var moved = moved_at_random(edit rng, stored[id], rules)
 
     // This suggests the turn that would have been right before the edits.
-    fingerprint = colliding(moved)
+    fingerprint = colliding(moved).fingerprint
     for _ in 0..rng.below(3) { random_edit(edit rng, edit moved) }
     expected = Layout.of(moved).transform_to(fingerprint.orientation, stored[id], rules)
-    expect store.transform_to(id, moved, fingerprint) == expected
+    expect store.transform_to(id, View.of(moved, fingerprint)) == expected
   }
 }
 
 fn store_of(rules: Rules, grids: [Grid]) -> Store {
   var store = Store(rules)
   store.next_template_id = 0
-  for grid in grids { store.add(grid, colliding(grid)) }
+  for grid in grids { store.add(colliding(grid)) }
   store
 }
 
@@ -43,10 +45,10 @@ test "no cell of a page goes unchecked" {
   (width, height) = each((7, 9), (8, 8), (13, 5), (16, 8), (13, 11))
   var grid = Grid(rules, width, height)
   store = store_of(rules, [grid, grid])
-  expect store.templates.size == 1 and store.transform_to(1, grid, colliding(grid)) is not none
+  expect store.templates.size == 1 and store.transform_to(1, colliding(grid)) is not none
   for cell in 0..width * height {
     grid.set(cell % width, cell / width, 1)
-    expect store.transform_to(1, grid, colliding(grid)) is none
+    expect store.transform_to(1, colliding(grid)) is none
     grid.undo()
   }
 }
@@ -54,8 +56,8 @@ test "no cell of a page goes unchecked" {
 test "a cell that a shift would push off the page still counts" {
   rules = rules_of([], :both)
   (stored, part) = (Grid.of(rules, 1, 3, [1, 0, 1]), Grid.of(rules, 1, 3, [0, 1, 0]))
-  expect store_of(rules, [stored, stored]).transform_to(1, part, colliding(part)) is none
-  expect store_of(rules, [part, part]).transform_to(1, stored, colliding(stored)) is none
+  expect store_of(rules, [stored, stored]).transform_to(1, colliding(part)) is none
+  expect store_of(rules, [part, part]).transform_to(1, colliding(stored)) is none
 }
 
 test "a layout is kept whole just past the limits on changes and kinds" {
@@ -66,9 +68,9 @@ test "a layout is kept whole just past the limits on changes and kinds" {
   var grid = Grid(rules, 32, 32)
   var store = store_of(rules, [grid, grid])
   for x in 0..changes { grid.set(31 - x, 31, Kind(kind_count - 1)) }
-  store.add(grid, colliding(grid))
+  store.add(colliding(grid))
   expect (store.entry(2).count() == kept_whole) == (kind_count > 64 or changes > 30)
-  expect store.transform_to(2, grid, colliding(grid)) is not none
+  expect store.transform_to(2, colliding(grid)) is not none
 }
 
 test "a later kind is kept, whether it's in a template, in a change or in the first cell" {
@@ -80,11 +82,11 @@ test "a later kind is kept, whether it's in a template, in a change or in the fi
   grid.set(each(0, 1), 0, Kind(each(1, 63, 64, 67)))
   var store = store_of(rules, [grid, grid])
   grid.set(each(0, 1, 2), 0, kinds.turned(bent, each(Orientation.all)))
-  store.add(grid, colliding(grid))
+  store.add(colliding(grid))
   expect store.page(2).cells == grid.cells
   for turn in Orientation.all {
     turned = grid.turned(turn)
-    expect store.transform_to(2, turned, colliding(turned)) == turned.transform_to(grid)
+    expect store.transform_to(2, colliding(turned)) == turned.transform_to(grid)
   }
 }
 
@@ -93,7 +95,7 @@ test "a template that was made deep in a search gives way to the search's start"
   var rng = random.new(1), grid = Grid(rules, 9, 9), store = Store(rules)
   for _ in 0..120 {
     for _ in 0..group_size { random_edit(edit rng, edit grid) }
-    store.add(grid, colliding(grid))
+    store.add(colliding(grid))
     grid.undo_to(0)
   }
 
