@@ -34,3 +34,4 @@
 - For the magazine benchmark's searches, the bytes are no larger than the set is in memory, and a loaded or merged set takes at most twice the memory of one that was searched for. Other searches needn't be compact.
 - Kinds that no layout uses add at most half to the memory of a large set, whether it was searched for or loaded.
 - A set whose searches took turns on different sizes of page loads and merges in at most five times as long as if they came one after another.
+- Merging small layouts on a large page costs their frames and not their pages, so 20,000 on 4096 by 4096 take under a second.

@@ -107,7 +107,7 @@ A run that starts during another waits for it, so any other job that saves this 
 ## Which rules an archive loads under
 An archive loads under the rules that it was saved with, and under any others that meet all of these:
 - They have the same seed.
-- They have the saved kinds in the same order, and perhaps more after those. Only the shapes are compared, so if two kinds of one shape trade places, the archive still loads and its cells change their meaning. Kinds that no layout uses don't make its layouts take more memory. But only the first 64, counting blank and each form, are kept compactly: a layout that uses a later one can take a byte for each cell in its frame, and about 80 more.
+- They have the saved kinds in the same order, and perhaps more after those. Only the shapes are compared, so if two kinds of one shape trade places, the archive still loads and its cells change their meaning. Kinds that no layout uses don't make its layouts take more memory. But only the first 64, counting blank and each form, are kept compactly: a layout that uses a later one can take a byte for each cell in its frame, and about 90 more.
 - They allow every saved turn, and shifts along every saved axis. They're *wider* if they allow something more. What counts is what they allow, combinations included, so transposing with vertical shifts covers horizontal shifts too.
 - They don't make two of the saved layouts the same, as allowing mirrors does if the archive has both a layout and its mirror image. A set can't hold both, and dropping one would lose it and change the later ids.
 
@@ -144,7 +144,7 @@ The package is tuned for backtracking searches on pages of up to 32 by 32:
 - A grid has tables of 128 bytes for each row and column, and 64 for each kind on each line of its shorter side. A copy shares them, and takes about 4 KB beside its cells and older edits. So to branch, copy a grid and don't make a new one.
 - `Seen` keeps a layout as the cells in which it differs from a template, which is its guess at the search's start. One that's within five cells takes about 30 bytes. One that's up to 30 cells away takes 2 more bytes for each of them.
 - It guesses from a grid's recent edits. If a search wanders, or makes each layout with `Grid.of`, new templates can add a quarter of a page to each layout's cost.
-- A layout that's near no template, or has a larger page, takes a byte for each cell in its frame, and about 80 more. So can one that uses a kind after the 64th. A search only gets a template once two new layouts in a row are within 30 cells of each other.
+- A layout that's near no template, or has a larger page, takes a byte for each cell in its frame, and about 90 more. So can one that uses a kind after the 64th. A search only gets a template once two new layouts in a row are within 30 cells of each other.
 
 bench/magazine.stet searches pages of 15 by 15, 21 by 21 and 17 by 25. At each size it takes 50 million steps, offers 10 million layouts and keeps a million. That takes about 2.5 s a size in a busy spell, and 33 MB at the peak.
 
@@ -165,18 +165,20 @@ These are for the sets that bench/magazine.stet makes, in both of its modes, and
 | Search | Layouts | In memory | Saved | Loaded or merged | To save | To load | To merge |
 |-|-:|-:|-:|-:|-:|-:|-:|
 | 15 × 15, repeats | 973,942 | 29.6 MB | 7.9 MB | 30.4 MB | 0.12 s | 0.46 s | 0.48 s |
-| 15 × 15, orders | 868,644 | 29.7 MB | 7.8 MB | 36.6 MB | 0.11 s | 0.40 s | 0.43 s |
+| 15 × 15, orders | 868,644 | 29.8 MB | 7.8 MB | 36.8 MB | 0.11 s | 0.40 s | 0.43 s |
 | 21 × 21, repeats | 974,281 | 28.8 MB | 8.7 MB | 30.1 MB | 0.17 s | 0.65 s | 0.81 s |
-| 21 × 21, orders | 934,922 | 30.8 MB | 9.1 MB | 35.5 MB | 0.18 s | 0.70 s | 0.63 s |
+| 21 × 21, orders | 934,922 | 30.8 MB | 9.1 MB | 35.6 MB | 0.18 s | 0.70 s | 0.63 s |
 | 17 × 25, repeats | 974,394 | 29.6 MB | 8.7 MB | 30.5 MB | 0.12 s | 0.51 s | 0.47 s |
-| 17 × 25, orders | 865,773 | 29.0 MB | 8.4 MB | 36.3 MB | 0.16 s | 0.64 s | 0.45 s |
+| 17 × 25, orders | 865,773 | 29.0 MB | 8.4 MB | 36.4 MB | 0.16 s | 0.64 s | 0.45 s |
 
 - Loading under wider rules takes about the same time and memory. Saved with no turns or shifts, these six sets loaded under the search's rules in 0.5 to 0.8 s, where their own bytes took 0.4 to 0.8 s in the same two runs. If wider rules are refused for making two layouts the same, the layouts are read up to twice, so that damage is reported first.
 - A layout is saved in about 9 bytes if it's a few cells from the one before. It takes 2 bytes for each cell that differs, and about 2 for every 256 that don't. One whose page has another size takes a byte for each cell, even if it's blank.
 - So keep a page's layouts together, and don't let searches take turns in one set. A million layouts from 15 by 15, 21 by 21 and 17 by 25 save as 373 MB if those take turns, and 19 MB if they come one after another. In turn they're also kept whole in memory, and take up to twice as long to load or merge. Searches that run side by side can each have a set, and be merged afterward.
 - Turns between different starts on one size of page cost more. Each layout is then about 150 changes from the one before on 21 by 21, and a million take 300 MB, and about 10 s to load or merge.
-- Loading takes time and memory in proportion to the bytes, even forged ones. At worst a byte stands for 128 cells, or for a row or a column of a grid's tables.
-- `get` makes a new grid, as `Grid.of` does. `merge` and `load` reuse one while the page's size stays the same. Until they return, they also keep one for each size that comes back, which takes about 7 KB and 2 bytes a cell, since those grids share their tables.
+- Saving and loading cost a whole page for each layout, however few of its cells are filled. On 4096 by 4096, that's at least 131 KB and several milliseconds each, and `get` takes longer still.
+- Merging a layout whose page is over 32 cells wide or tall only costs its frame, as adding it does. On 4096 by 4096, 20,000 layouts of up to four cells merge in under 0.01 s. Along an axis with no shifts, the frame covers the whole page.
+- Loading takes time and memory in proportion to the bytes, even forged ones. At worst a byte stands for 128 cells, or for two rows or columns of a grid's tables.
+- `get` makes a new grid, as `Grid.of` does. `load`, and `merge` for pages of up to 32 by 32, reuse one while the page's size stays the same. Until they return, they also keep one for each size that comes back, which takes about 7 KB and 2 bytes a cell, besides the tables that those grids share.
 
 ## What's proved, and what's tested
 Two layouts are *the same* if an allowed turn and shift takes every cell of one to that cell, turned, in the other. core/model/ has this definition, and those of a frame, a fingerprint, a merge and an archive. The claims are on `Grid`, `Seen` and `Rules`, and in core/proved.stet.
@@ -207,4 +209,4 @@ This is where the proofs stop:
 - That 2^61 - 1 is prime isn't proved. The two inverses that rely on it are checked whenever a grid is made.
 - That different layouts seldom share a fingerprint, and that a seed gives the same values in every version, are only tested.
 
-The tests also compare whole grids, with all eight shapes, against a model that turns pictures, and bit for bit against the plain version in tests/plain.tests. Others check counts from Burnside's lemma, long searches on large grids, searches that share a set across sizes of page, and the memory that copies of a grid take. Archives are compared with a plain writer, and with bytes from the first version that were worked out by hand. test/archives.stet checks the sizes of the saved, loaded and merged sets for shortened runs of the magazine's searches, and of the same sets loaded from narrower rules. test/unused_kinds.stet checks a set's memory with 65 and 256 kinds. test/pages_in_turn.stet times loading and merging for up to 150 sizes that take turns, and limits the memory for a thousand. The week's job is tested on a simulated disk, with a second run, a kill or a power cut at each of its file operations.
+The tests also compare whole grids, with all eight shapes, against a model that turns pictures, and bit for bit against the plain version in tests/plain.tests. Others check counts from Burnside's lemma, long searches on large grids, searches that share a set across sizes of page, and the memory that copies of a grid take. Archives are compared with a plain writer, and with bytes from the first version that were worked out by hand. test/archives.stet checks the sizes of the saved, loaded and merged sets for shortened runs of the magazine's searches, and of the same sets loaded from narrower rules. test/unused_kinds.stet checks a set's memory with 65 and 256 kinds. test/pages_in_turn.stet times loading and merging for up to 150 sizes that take turns, and limits the memory for a thousand. test/large.stet times a merge on 4096 by 4096. The week's job is tested on a simulated disk, with a second run, a kill or a power cut at each of its file operations.

@@ -159,9 +159,17 @@ pub fn Seen.merge(edit self, other: Seen) -> ignorable List<Sighting> fails Refu
     invariant answers.size == id
       and is_merge(answers, (old self).layouts(), other.layouts(), @layouts())
 
-    replay.show(other.page(id))
     spec before = @layouts()
-    answer = @add(replay.grid())
+
+    // A large page may be nearly all blank, so it's never filled in. A small one is replayed, so
+    // that this set can give it a template.
+    answer = if other.store.view_if_large(id, other.rules) is some(view) {
+      @add_view(view)
+    } else {
+      replay.show(other.page(id))
+      @add(replay.grid())
+    }
+
     proof merge_goes_on(answers, answer, (old self).layouts(), other.layouts(), before, @layouts())
     answers.push(answer)
   }

@@ -61,6 +61,27 @@ test "they're also the same once so many collide that digests take over" (choice
   expect seen.crowded.has(7) == (seen.count() > 17) and seen.index.overflow_of(7).size <= 1
 }
 
+test "a merge of large pages finds its duplicates by their digests too" {
+  rules = rules_of(Orientation.all, :both)
+  collision = Fingerprint { value: 7, orientation: :identity }
+  var seen = Seen(rules), other = Seen(rules)
+  for length in 1..40 {
+    var grid = Grid(rules, 40, 3)
+    grid.set(0, 1, kind_of('>'))
+    grid.set(length, 2, kind_of('#'))
+    _ = other.add_view(View.of(grid, collision))
+    if length <= 30 {
+      _ = seen.add_view(View.of(grid.turned(:rotate_90), collision))
+    }
+  }
+
+  transform = Transform { turn: :rotate_90, right: 0, down: 0 }
+  expect seen.crowded.has(7)
+  for id, answer in seen.merge(other) {
+    expect answer == if id < 30 { :duplicate(Match { id, transform }) } else { :new(id) }
+  }
+}
+
 test "a layout is remembered after its grid has changed, and looking adds nothing" {
   rules = rules_of([:flip_left_right], :both)
   var seen = Seen(rules), grid = grid_of(rules, picture("#>. ..."))

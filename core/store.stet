@@ -17,7 +17,7 @@ import ./proofs/matches { Framed }
 import ./rules { Rules }
 import ./template {
   Change, Changes, Group, Template, Unturned, can_have_template, changes_from, first_groups_suffice,
-  group_size, is_unturned, unturned_kinds,
+  group_size, is_small_page, is_unturned, unturned_kinds,
 }
 import ./view { View }
 import ./zobrist { Fingerprint, Frame }
@@ -57,7 +57,7 @@ pub spec fn Store.is_valid(self, rules: Rules) -> Bool {
     and are_runs(@runs, @count)
     and @has_rules(rules)
     and every id, grid in @grids {
-      grid.rules == rules and @keeps(grid.framed(), @entry(id), @runs[id / run_size].first_template)
+      grid.rules == rules and @keeps(grid, @entry(id), @runs[id / run_size].first_template)
     }
 }
 
@@ -81,7 +81,8 @@ type Entry {
 
 const kept_whole = 31
 
-type Whole { first_cell: Size, frame: Frame, page_width: u32, page_height: u32 }
+// `value` is the fingerprint's, so that a merge needn't work it out again.
+type Whole { first_cell: Size, frame: Frame, page_width: u32, page_height: u32, value: u64 }
 
 fn Entry.new(group: Group, count: Size, fingerprint: Fingerprint) -> Entry {
   count_and_orientation = u8(count * 8 + Int(fingerprint.orientation))
@@ -146,12 +147,12 @@ internal fn Store.add(edit self, view: View) {
   @count += 1
   prove every id in 0..before.count { @entry(id) == before.entry(id) }
   prove every id in 0..before.count {
-    @keeps(before.grids[id].framed(), before.entry(id), before.runs[id / run_size].first_template)
+    @keeps(before.grids[id], before.entry(id), before.runs[id / run_size].first_template)
   } by {
     growing_keeps_layout(
       self,
       before,
-      before.grids[id].framed(),
+      before.grids[id],
       before.entry(id),
       before.runs[id / run_size].first_template,
     )
@@ -169,7 +170,7 @@ inline fn Store.keep_changes(
   proved require @latest_describes(grid, changes)
 
   claim @has_grown_from(old self), result.check == check_of(fingerprint)
-  claim @keeps(grid.framed(), result, @runs[@count / run_size].first_template)
+  claim @keeps(grid, result, @runs[@count / run_size].first_template)
 
   spec page = @templates[@templates.size - 1].page
   proof first_groups_suffice(
@@ -197,12 +198,18 @@ inline fn Store.keep_changes(
 }
 
 fn Store.keep_whole(edit self, view: View) -> Entry {
-  claim @has_grown_from(old self), is_whole(view.source.framed(), result, @wholes, @whole_cells)
+  claim @has_grown_from(old self), is_whole(view.source, result, @wholes, @whole_cells)
   claim result.check == check_of(view.fingerprint)
 
   spec start = @whole_cells.size
   (page_width, page_height) = (u32(view.page_width), u32(view.page_height))
-  @wholes.push(Whole { first_cell: @whole_cells.size, frame: view.frame, page_width, page_height })
+  @wholes.push(Whole {
+    first_cell: @whole_cells.size,
+    frame: view.frame,
+    page_width,
+    page_height,
+    value: view.fingerprint.value,
+  })
 
   pattern = view.pattern
   for y in 0..pattern.height {
@@ -274,7 +281,7 @@ internal fn Store.page(self, id: Size) -> Page {
   spec stored = @grids[id].framed()
   proof entry_is_kept(self, @grids[id].rules, id)
   if entry.count() == kept_whole {
-    proof unfold is_whole(stored, entry, @wholes, @whole_cells)
+    proof unfold is_whole(@grids[id], entry, @wholes, @whole_cells)
     return @wholes[entry.position()].page(@whole_cells, proof_only(stored))
   }
 
@@ -283,6 +290,46 @@ internal fn Store.page(self, id: Size) -> Page {
   prove template.describes(stored.layout, @groups(id), entry.count())
   proof built_from_blank(stored.layout)
   Page { width: template.width(), height: cells.size / template.width(), cells }
+}
+
+// Returns a layout as it's kept, if its page is too large for any set to give it a template.
+internal fn Store.view_if_large(self, id: Size, rules: Rules) -> View? {
+  proved require @is_valid(rules), id < @count
+
+  claim if result is some(view) { identical(view.source, @grids[id]) and view.rules == rules }
+
+  entry = @entry(id)
+  proof entry_is_kept(self, rules, id)
+  if entry.count() != kept_whole { return none }
+
+  whole = @wholes[entry.position()]
+  if is_small_page(whole.page_width, whole.page_height) { return none }
+
+  proof {
+    unfold is_whole(@grids[id], entry, @wholes, @whole_cells)
+    whole_is_shown(@grids[id], entry, @wholes, @whole_cells)
+  }
+
+  View.without_grid(
+    rules,
+    whole.page_width,
+    whole.page_height,
+    whole.frame,
+    whole.pattern(@whole_cells),
+    whole.fingerprint(entry),
+    proof_only(@grids[id]),
+  )
+}
+
+fn Whole.fingerprint(self, entry: Entry) -> Fingerprint {
+  Fingerprint { value: @value, orientation: entry.orientation() }
+}
+
+fn Whole.pattern(self, whole_cells: [Kind]) -> Pattern {
+  from whole_cells
+
+  Frame { width, height, .. } = @frame
+  Pattern { cells: whole_cells[@first_cell..], stride: width, width, height }
 }
 
 // Everything outside the frame is blank.
@@ -366,11 +413,14 @@ fn Store.transform_by_any_turn(self, id: Size, view: View, likely: Orientation) 
   spec stored = @grids[id].framed()
   proof entry_is_kept(self, view.rules, id)
   if entry.count() == kept_whole {
-    Whole { first_cell, frame, .. } = @wholes[entry.position()]
-    (width, height) = (frame.width, frame.height)
-    whole = Pattern { cells: @whole_cells[first_cell..], stride: width, width, height }
-    proof whole_is_shown(stored, entry, @wholes, @whole_cells)
-    return view.transform_by_cells(frame, whole, likely, proof_only(stored))
+    whole = @wholes[entry.position()]
+    proof whole_is_shown(@grids[id], entry, @wholes, @whole_cells)
+    return view.transform_by_cells(
+      whole.frame,
+      whole.pattern(@whole_cells),
+      likely,
+      proof_only(stored),
+    )
   }
 
   cells = @template(id).changed(@groups(id))

@@ -114,7 +114,9 @@ type Form {
   down: i8 = 0,
 }
 
-pub fn can_have_template(grid: Grid) -> Bool { grid.width <= max_side and grid.height <= max_side }
+pub fn is_small_page(width: Size, height: Size) -> Bool { width <= max_side and height <= max_side }
+
+pub fn can_have_template(grid: Grid) -> Bool { is_small_page(grid.width, grid.height) }
 
 // Makes a template of these cells, which fill a page of the same size as the grid.
 pub fn Template.new(grid: Grid, cells: [Kind]) -> Template {

@@ -42,6 +42,25 @@ internal inline fn View.of(grid: Grid, fingerprint: Fingerprint) -> View {
   }
 }
 
+// Returns a view of a layout that was kept, whose grid is gone.
+internal fn View.without_grid(
+  rules: Rules,
+  page_width: Side,
+  page_height: Side,
+  frame: Frame,
+  pattern: Pattern,
+  fingerprint: Fingerprint,
+  source: ProofOnly<Grid>,
+) -> View {
+  proved require source.layout.is_on_page(rules, page_width, page_height)
+  proved require frame == source.frame(), pattern.shows(source.framed())
+  proved require fingerprint == source.fingerprint()
+
+  claim identical(result.source, source)
+
+  View { rules, page_width, page_height, frame, pattern, fingerprint, grid: none, source }
+}
+
 // Compares the cells in this layout's frame with those in another's.
 internal inline fn View.transform_by_cells(
   self,

@@ -16,20 +16,22 @@ spec fn position_in(group: Group) -> Int {
   Int(group[0]) + (Int(group[1]) << 16) + (Int(group[2]) << 32) + (Int(group[3]) << 48)
 }
 
-spec fn Store.keeps(self, framed: Framed, entry: Entry, first_template: Int) -> Bool {
-  if entry.count() == kept_whole { return is_whole(framed, entry, @wholes, @whole_cells) }
+spec fn Store.keeps(self, grid: Grid, entry: Entry, first_template: Int) -> Bool {
+  if entry.count() == kept_whole { return is_whole(grid, entry, @wholes, @whole_cells) }
 
   template = @templates.get(first_template + entry.template) else return false
-  is_changed(framed, entry, template, @spilled)
+  is_changed(grid.framed(), entry, template, @spilled)
 }
 
-spec fn is_whole(framed: Framed, entry: Entry, wholes: [Whole], cells: [Kind]) -> Bool {
+spec fn is_whole(grid: Grid, entry: Entry, wholes: [Whole], cells: [Kind]) -> Bool {
   opaque
 
   claim if result { entry.count() == kept_whole }
 
   whole = wholes.get(position_in(entry.group[0])) else return false
-  entry.count() == kept_whole and whole.is_of(framed, cells)
+  entry.count() == kept_whole
+    and whole.is_of(grid.framed(), cells)
+    and whole.fingerprint(entry) == grid.fingerprint()
 }
 
 spec fn Whole.is_of(self, framed: Framed, cells: [Kind]) -> Bool {
@@ -67,13 +69,13 @@ spec fn Store.has_grown_from(self, earlier: Store) -> Bool {
 proof fn growing_keeps_layout(
   store: Store,
   earlier: Store,
-  framed: Framed,
+  grid: Grid,
   entry: Entry,
   first_template: Int,
 ) {
-  require store.has_grown_from(earlier), earlier.keeps(framed, entry, first_template)
+  require store.has_grown_from(earlier), earlier.keeps(grid, entry, first_template)
 
-  claim store.keeps(framed, entry, first_template)
+  claim store.keeps(grid, entry, first_template)
 
   first = position_in(entry.group[0])
   if entry.count() == kept_whole {
@@ -81,8 +83,8 @@ proof fn growing_keeps_layout(
       store.whole_cells,
       earlier.whole_cells,
       earlier.wholes[first].first_cell,
-      framed,
-      framed.frame.height,
+      grid.framed(),
+      grid.frame().height,
     )
   }
 }
@@ -122,22 +124,20 @@ proof fn entry_is_kept(store: Store, rules: Rules, id: Size) {
     id % run_size < store.runs[id / run_size].entries.size
 
   claim id < store.count, store.has_rules(rules), store.grids[id].rules == rules
-  claim store.keeps(
-    store.grids[id].framed(),
-    store.entry(id),
-    store.runs[id / run_size].first_template,
-  )
+  claim store.keeps(store.grids[id], store.entry(id), store.runs[id / run_size].first_template)
 }
 
-proof fn whole_is_shown(framed: Framed, entry: Entry, wholes: [Whole], cells: [Kind]) {
-  require is_whole(framed, entry, wholes, cells)
+proof fn whole_is_shown(grid: Grid, entry: Entry, wholes: [Whole], cells: [Kind]) {
+  spec framed = grid.framed()
+
+  require is_whole(grid, entry, wholes, cells)
 
   claim wholes.get(position_in(entry.group[0])) is some(whole)
     and whole.frame == framed.frame
     and whole.first_cell <= cells.size
     and has_rows(cells[whole.first_cell..], 0, framed.frame.width, framed, framed.frame.height)
 
-  unfold is_whole(framed, entry, wholes, cells)
+  unfold is_whole(grid, entry, wholes, cells)
 }
 
 // Whether these are a layout's cells in the rows above `end`, and are blank in the rest.
