@@ -196,9 +196,6 @@ pub fn Grid.turned(self, turn: Orientation) -> Grid {
   var cells = List.filled(@cells.size, blank)
   for y in 0..@height {
     invariant cells.size == @cells.size and every kind in cells { @rules.kinds.has(kind) }
-    invariant every row in 0..y {
-      every x in 0..@width { @is_turned_at(x, row, turn, cells) }
-    }
 
     for x in 0..@width {
       invariant every row in 0..y + 1 {

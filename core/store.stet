@@ -213,6 +213,7 @@ fn Store.keep_whole(edit self, view: View) -> Entry {
 
   pattern = view.pattern
   for y in 0..pattern.height {
+    // The rows so far follow the earlier layouts' cells.
     invariant (old @whole_cells).is_prefix_of(@whole_cells)
     invariant @whole_cells.size == start + y * pattern.width
     invariant has_rows(@whole_cells, start, pattern.width, view.source.framed(), y)

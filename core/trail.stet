@@ -133,7 +133,6 @@ internal simd fn Trail.new(
       if kind == blank { continue }
 
       spec before = sums
-      proof blank_outside_frame(layout, frame, x, y)
       sums = tables.updated(sums, x - left, y - top, blank, kind)
       proof sums_after_edit(
         tables,

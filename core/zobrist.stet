@@ -150,13 +150,7 @@ pub fn size_terms(rules: Rules, width: Side, height: Side) -> Lanes {
   claim are_size_terms(result, rules, width, height)
 
   var out = zeros
-  for lane, turn in rules.turns {
-    invariant every done in 0..lane {
-      out[done] == size_term(rules, width, height, rules.turns[done])
-    }
-
-    out[lane] = size_term(rules, width, height, turn)
-  }
+  for lane, turn in rules.turns { out[lane] = size_term(rules, width, height, turn) }
 
   out
 }

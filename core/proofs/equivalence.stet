@@ -25,7 +25,7 @@ pub proof fn sameness_is_an_equivalence(a: Framed, b: Framed, c: Framed) {
     move_is_match(a, b, first)
     allowed_turns_combine(a.layout.rules, first.turn, first.turn)
     match_reverses(a, b, first.turn)
-    match_is_same(b, a, first.turn.inverse())
+    match_is_same(b, a, first.turn.inverse())  // The opposite turn goes back.
   }
 
   prove every first: Transform {
@@ -35,6 +35,7 @@ pub proof fn sameness_is_an_equivalence(a: Framed, b: Framed, c: Framed) {
       }
     }
   } by {
+    // Each move is a match of frames, and two matches make one.
     move_is_match(a, b, first)
     move_is_match(b, c, second)
     allowed_turns_combine(a.layout.rules, first.turn, second.turn)

@@ -67,6 +67,7 @@ pub proof fn match_is_move(from: Framed, to: Framed, transform: Transform) {
 
   claim moves_onto(transform, from.layout, to.layout)
 
+  // A move has to be allowed, and to carry every cell.
   prove is_allowed(transform, from.layout, to.layout)
   prove every cell: Point { carries_cell(transform, from.layout, to.layout, cell) } by {
     blank_outside_frame(from.layout, from.frame, cell.x, cell.y)

@@ -52,6 +52,8 @@ proof fn move_keeps_hash(
 
   (rules, corner) = (from.layout.rules, corner_of(from.frame, both))
   move_is_match(from, to, transform)
+
+  // The size terms agree, which leaves the sums.
   prove size_term(rules, to.layout.width, to.layout.height, turn)
     == size_term(rules, from.layout.width, from.layout.height, both)
   if from.is_empty() {
