@@ -42,6 +42,7 @@ import io
 import local/gridprint { Grid, Kinds, Rules, Seen }
 
 const archive: Path = "layouts.gridprint"
+const archive_lock: Path = "layouts.gridprint.lock"
 
 // Only a missing file starts a new archive. Any other failure ends the job, and leaves the file be.
 fn load_archive(rules: Rules) -> Seen {
@@ -52,7 +53,7 @@ fn load_archive(rules: Rules) -> Seen {
 fn main() {
   // Runs take turns from loading to saving, or one would overwrite another's layouts. The lock ends
   // with the run, even if that's killed. It has its own file, since saving replaces the archive's.
-  _lock = io.lock("{archive}.lock")
+  _lock = io.lock(archive_lock)
 
   var kinds = Kinds()
   picture = kinds.add(:plain)
@@ -75,7 +76,7 @@ fn main() {
 }
 ```
 
-A run that starts during another waits for it, so any other job that saves this archive has to take the same lock. The lock's file stays, and never needs clearing up. Only use what a run printed if it ended without an error. This job is also demo/week.stet.
+A run that starts during another waits for it, so any other job that saves this archive has to take the same lock. The lock's file stays, and never needs clearing up. If your package.stet limits the program, its `may edit` line has to name both files. Only use what a run printed if it ended without an error. This job is also demo/week.stet.
 
 ## Calls
 | Call | What it does |

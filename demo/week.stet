@@ -3,6 +3,7 @@ import io
 import gridprint { Grid, Kinds, Rules, Seen }
 
 const archive: Path = "layouts.gridprint"
+const archive_lock: Path = "layouts.gridprint.lock"
 
 // Only a missing file starts a new archive. Any other failure ends the job, and leaves the file be.
 fn load_archive(rules: Rules) -> Seen {
@@ -13,7 +14,7 @@ fn load_archive(rules: Rules) -> Seen {
 fn main() {
   // Runs take turns from loading to saving, or one would overwrite another's layouts. The lock ends
   // with the run, even if that's killed. It has its own file, since saving replaces the archive's.
-  _lock = io.lock("{archive}.lock")
+  _lock = io.lock(archive_lock)
 
   var kinds = Kinds()
   picture = kinds.add(:plain)
