@@ -25,6 +25,16 @@ fn week(number: Int) -> CommandResult {
   CommandResult { stdout }
 }
 
+test "a job that has run out of layouts prints nothing, and leaves the archive as it was" {
+  with_job(() => {
+    for number in 0..32 { expect run_command("") == week(number) }
+    expect week(31).stdout.ends_with("layout 223 has its clue at (14, 14)\n")
+    saved = read_file_bytes("layouts.gridprint") else panic("the job saved nothing")
+    expect run_command("") == CommandResult { stdout: "" }
+    expect read_file_bytes("layouts.gridprint") == saved
+  })
+}
+
 test "runs that start together give what they would have one after another" {
   with_job(() => {
     runs = simulate(only: [], () => tasks.map_index(2, _ => run_command("")))
