@@ -1,7 +1,7 @@
 import random
 
-import ../tests/model { Choices }
-import ../tests/searches { random_start, search_step }
+import ../test/helpers/model { Choices }
+import ../test/helpers/searches { random_start, search_step }
 
 type Spare = Int where 0 <= it <= 9
 

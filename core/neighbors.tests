@@ -2,7 +2,7 @@ import ./grid { Grid }
 import ./kinds { Kind }
 import ./store { check_of }
 import ./view { View }
-import ../tests/model { rules_of }
+import ../test/helpers/model { rules_of }
 
 test "finding one layout brings in those around it, unless the search is jumping about" {
   rules = rules_of([], :fixed)

@@ -2,7 +2,7 @@ import random
 
 import ./rules { Shifts }
 import ./zobrist { Fingerprint }
-import ../tests/model {
+import ../test/helpers/model {
   Choices, Picture, carries, grid_of, is_same, kind_of, picture, random_picture, random_relative,
   rules_of,
 }

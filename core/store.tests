@@ -1,9 +1,9 @@
 import random
 
 import ./kinds { Kinds, Shape }
-import ../tests/model { Choices, rules_of }
-import ../tests/plain { Layout }
-import ../tests/searches { moved_at_random, random_edit, random_start, search_step }
+import ../test/helpers/model { Choices, rules_of }
+import ../test/helpers/plain { Layout }
+import ../test/helpers/searches { moved_at_random, random_edit, random_start, search_step }
 
 // Real fingerprints would turn every near miss away before its cells were compared.
 fn colliding(grid: Grid) -> View {

@@ -8,7 +8,7 @@ import crc
 import gridprint { Rules, Seen }
 
 import ../bench/magazine { Format, Source, formats, grids_per_size, run_search }
-import ./measuring { loaded, memory_of, merged, show_size }
+import ./helpers/measuring { loaded, memory_of, merged, show_size }
 
 // Returns the archive that the same layouts have under rules with no turns or shifts.
 fn without_moves(bytes: [u8]) -> List<u8> {

@@ -8,8 +8,8 @@ import tasks
 
 import gridprint { Grid, Kind, Rules, Seen, Side }
 
-import ./measuring { loaded, merged }
-import ./plain_searches { Search, kinds_up_to, picture, rules_with }
+import ./helpers/measuring { loaded, merged }
+import ./helpers/plain_searches { Search, kinds_up_to, picture, rules_with }
 
 const max_slowdown = 5.0
 

@@ -4,8 +4,8 @@
 
 import gridprint { Seen }
 
-import ./measuring { loaded, memory_of, show_size }
-import ./plain_searches { rules_with, searched }
+import ./helpers/measuring { loaded, memory_of, show_size }
+import ./helpers/plain_searches { rules_with, searched }
 
 fn check_memory(name: Str, make: concurrent fn(Int) -> Seen) {
   usual = memory_of(() => make(14))

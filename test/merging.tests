@@ -3,13 +3,13 @@ import tasks
 
 import gridprint { Grid, Kind, Refusal, Rules, Seen, Sighting }
 
-import ../test/plain_searches { picture, rules_with }
-import ./model { Choices, rules_of }
-import ./plain { Layout, PlainSeen }
-import ./samples {
+import ../test/helpers/plain_searches { picture, rules_with }
+import ../test/helpers/model { Choices, rules_of }
+import ../test/helpers/plain { Layout, PlainSeen }
+import ../test/helpers/samples {
   Sample, b_repeats_a, grids_of_every_size, kinds_of, layouts_of, searched, set_of, usual_rules,
 }
-import ./searches { moved_at_random }
+import ../test/helpers/searches { moved_at_random }
 
 fn id_of(answer: Sighting) -> Int {
   match answer {

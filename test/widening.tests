@@ -4,13 +4,13 @@ import random
 
 import gridprint { Grid, Match, Orientation, Refusal, Rules, Seen, Shape, Shifts, Transform }
 
-import ./format { plain_archive, sealed }
-import ./model {
+import ../test/helpers/format { plain_archive, sealed }
+import ../test/helpers/model {
   Choices, Picture, grid_of, is_same, picture, random_picture, random_relative, rules_of, turned,
 }
-import ./plain { Layout }
-import ./samples { kinds_of, layouts_of }
-import ./searches { moved_at_random }
+import ../test/helpers/plain { Layout }
+import ../test/helpers/samples { kinds_of, layouts_of }
+import ../test/helpers/searches { moved_at_random }
 
 const shapes = [Shape.plain, :arrow]
 

@@ -2,14 +2,14 @@ import random
 
 import gridprint { Grid, Kind, Orientation, Refusal, Rules, Seen, Sighting }
 
-import ../test/plain_searches { kinds_up_to, rules_with }
-import ./format { first_version }
-import ./model { Choices }
-import ./plain { Layout }
-import ./samples {
+import ../test/helpers/plain_searches { kinds_up_to, rules_with }
+import ../test/helpers/format { first_version }
+import ../test/helpers/model { Choices }
+import ../test/helpers/plain { Layout }
+import ../test/helpers/samples {
   Sample, b_repeats_a, grids_of_every_size, kinds_of, layouts_of, searched, set_of, usual_rules,
 }
-import ./searches { moved_at_random }
+import ../test/helpers/searches { moved_at_random }
 
 fn saved() -> List<u8> { set_of([:a, :b, :c, :d]).save() }
 

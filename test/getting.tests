@@ -2,9 +2,9 @@ import random
 
 import gridprint { Seen }
 
-import ./model { Choices, kind_of }
-import ./plain { Layout }
-import ./samples {
+import ../test/helpers/model { Choices, kind_of }
+import ../test/helpers/plain { Layout }
+import ../test/helpers/samples {
   Sample, b_repeats_a, grids_of_every_size, layouts_of, searched, set_of, usual_rules,
 }
 

@@ -4,9 +4,9 @@ import random
 
 import gridprint { Orientation, Refusal, Rules, Seen, Shape, Shifts }
 
-import ./format { first_version, from_hex, plain_archive, plain_header, sealed }
-import ./plain { Layout, PlainSeen }
-import ./samples { Sample, kinds_of, layouts_of, usual_rules }
+import ../test/helpers/format { first_version, from_hex, plain_archive, plain_header, sealed }
+import ../test/helpers/plain { Layout, PlainSeen }
+import ../test/helpers/samples { Sample, kinds_of, layouts_of, usual_rules }
 
 const shapes = [Shape.plain, :arrow]
 

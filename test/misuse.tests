@@ -3,7 +3,7 @@ import tasks
 
 import gridprint { Grid, Kind, Kinds, Rules, Seen, Shape, blank }
 
-import ./model { rules_of }
+import ../test/helpers/model { rules_of }
 
 type Mistake =
   | past_row_end

@@ -2,9 +2,9 @@ import random
 
 import gridprint { Grid, Rules, Seen, Shape, blank }
 
-import ./format { first_version, plain_archive }
-import ./model { Choices, kind_of }
-import ./samples { Sample, kinds_of, layouts_of, searched, set_of, usual_rules }
+import ../test/helpers/format { first_version, plain_archive }
+import ../test/helpers/model { Choices, kind_of }
+import ../test/helpers/samples { Sample, kinds_of, layouts_of, searched, set_of, usual_rules }
 
 expect set_of([:a, :e, :c, :d]).save() == first_version()
 

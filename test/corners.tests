@@ -4,9 +4,9 @@ import gridprint {
   Grid, Kind, Match, Orientation, Refusal, Rules, Seen, Shifts, Sighting, Transform, blank,
 }
 
-import ./model { grid_of, picture }
-import ./plain { Layout }
-import ./samples { kinds_of, layouts_of }
+import ../test/helpers/model { grid_of, picture }
+import ../test/helpers/plain { Layout }
+import ../test/helpers/samples { kinds_of, layouts_of }
 
 fn picture_rules(turns: [Orientation], shifts: Shifts) -> Rules {
   Rules(kinds_of([:plain]), turns, shifts)
