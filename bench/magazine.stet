@@ -8,12 +8,13 @@ import random
 
 import gridprint { Grid, Kind, Kinds, Orientation, Rules, Seen, Side, Transform }
 
+import ../test/helpers/kinds { magazine_rules, picture_kind }
+
 pub const grids_per_size = 280
 const search_depth = 5
 const branches = 11
 const steps_per_offer = 5
 
-const picture: Kind = 1
 const first_clue = 2
 
 pub table Source | searches_per_start: Int | edit_count: Int {
@@ -49,7 +50,7 @@ fn random_plan(
     (across, down) = (rng.between(2, 6), rng.between(2, 6))
     (left, top) = (rng.between(0, width - across), rng.between(0, height - down))
     for y in top..top + down {
-      for x in left..left + across { start.push(Edit { x, y, kind: picture }) }
+      for x in left..left + across { start.push(Edit { x, y, kind: picture_kind }) }
     }
   }
 
@@ -104,15 +105,13 @@ fn Search.record(edit self, answer: u64) { @checksum = @checksum.rotate_left(5) 
 pub data Format { width: Side, height: Side, rules: Rules }
 
 pub fn formats() -> List<Format> {
-  var kinds = Kinds()
-  _ = (kinds.add(:plain), kinds.add(:arrow), kinds.add(:bent_arrow))
   [
-    Format { width: 15, height: 15, rules: Rules(kinds, Orientation.all, :both) },
-    Format { width: 21, height: 21, rules: Rules(kinds, [:transpose], :both) },
+    Format { width: 15, height: 15, rules: magazine_rules(Orientation.all, :both) },
+    Format { width: 21, height: 21, rules: magazine_rules([:transpose], :both) },
     Format {
       width: 17,
       height: 25,
-      rules: Rules(kinds, [:flip_left_right, :flip_up_down], :fixed),
+      rules: magazine_rules([:flip_left_right, :flip_up_down], :fixed),
     },
   ]
 }

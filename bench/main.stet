@@ -2,7 +2,9 @@
 
 import random
 
-import gridprint { Grid, Kind, Kinds, Orientation, Rules, Seen, Side }
+import gridprint { Grid, Kind, Orientation, Rules, Seen, Side }
+
+import ../test/helpers/kinds { magazine_rules }
 
 const edit_rounds = 5_000_000
 const change_count = 4096
@@ -72,8 +74,6 @@ fn change_for_good(edit grid: Grid, change: Change) {
 }
 
 fn main() {
-  var kinds = Kinds()
-  _ = (kinds.add(:plain), kinds.add(:arrow), kinds.add(:bent_arrow))
-  rules = Rules(kinds, Orientation.all, :both)
+  rules = magazine_rules(Orientation.all, :both)
   for side in [15, 256, 4096] { time_grid(rules, side) }
 }

@@ -4,11 +4,9 @@ import random
 
 import gridprint { Grid, Kind, Kinds, Orientation, Rules, Seen, Shape, Shifts, blank }
 
-import ../test/helpers/model {
-  Choices, grid_of, picture, random_picture, random_relative, rules_of,
-}
-import ../test/helpers/plain { Layout, PlainSeen }
-import ../test/helpers/searches { moved_at_random, random_start, search_step }
+import ./helpers/model { Choices, grid_of, picture, random_picture, random_relative, rules_of }
+import ./helpers/plain { Layout, PlainSeen }
+import ./helpers/searches { moved_at_random, random_start, search_step }
 
 fn stored_value(shifts: Shifts, seed: u64) -> u64 {
   grid_of(rules_of(Orientation.all, shifts, seed), picture("#>. ..a ...")).fingerprint().value

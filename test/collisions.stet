@@ -3,7 +3,9 @@
 
 import tasks
 
-import gridprint { Grid, Kind, Kinds, Rules, Seen }
+import gridprint { Grid, Kind, Rules, Seen }
+
+import ./helpers/kinds { magazine_rules }
 
 // These have the same sum under seed 0, so each row of a page can be either.
 const rows: [[Kind; 16]; 2] = [
@@ -20,9 +22,7 @@ fn colliding_grid(rules: Rules, number: Int) -> Grid {
 }
 
 fn check_collisions() {
-  var kinds = Kinds()
-  _ = (kinds.add(:plain), kinds.add(:arrow), kinds.add(:bent_arrow))
-  rules = Rules(kinds, [], :fixed)
+  rules = magazine_rules([], :fixed)
   shared_fingerprint = colliding_grid(rules, 0).fingerprint()
   var seen = Seen(rules)
   for number in 0..1 << height {

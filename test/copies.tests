@@ -4,7 +4,7 @@ import tasks
 
 import gridprint { Grid, Orientation }
 
-import ../test/helpers/model { Choices, kind_of, rules_of }
+import ./helpers/model { Choices, kind_of, rules_of }
 
 // Makes copies of a grid and edits each once. It's stopped if they take over 20 KB apiece.
 fn branch_within_limit(grid: Grid, count: Size) {

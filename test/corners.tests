@@ -1,12 +1,13 @@
 // Small sets whose answers are worked out in full, for the less usual paths of loading and merging.
 
 import gridprint {
-  Grid, Kind, Match, Orientation, Refusal, Rules, Seen, Shifts, Sighting, Transform, blank,
+  Grid, Match, Orientation, Refusal, Rules, Seen, Shifts, Sighting, Transform, blank,
 }
 
-import ../test/helpers/model { grid_of, picture }
-import ../test/helpers/plain { Layout }
-import ../test/helpers/samples { kinds_of, layouts_of }
+import ./helpers/kinds { kinds_of, picture_kind }
+import ./helpers/model { grid_of, picture }
+import ./helpers/plain { Layout }
+import ./helpers/samples { layouts_of }
 
 fn picture_rules(turns: [Orientation], shifts: Shifts) -> Rules {
   Rules(kinds_of([:plain]), turns, shifts)
@@ -43,7 +44,7 @@ test "two starts may take turns on one size of page" {
   rules = picture_rules([], :fixed)
   var seen = Seen(rules), pool = Seen(rules)
   for cell in 0..64 {
-    for number, (there, elsewhere) in [(Kind(1), blank), (blank, Kind(1))] {
+    for number, (there, elsewhere) in [(picture_kind, blank), (blank, picture_kind)] {
       cells = List.filled_by(64, other => if other == cell { there } else { elsewhere })
       expect seen.add(Grid.of(rules, 8, 8, cells)) == :new(2 * cell + number)
     }
@@ -58,8 +59,8 @@ test "two starts may take turns on one size of page" {
 test "a merge finds a duplicate on the other side of 32 cells" {
   rules = picture_rules([], :both)
   var small = Grid(rules, 32, 1), large = Grid(rules, 33, 1)
-  small.set(0, 0, 1)
-  large.set(32, 0, 1)
+  small.set(0, 0, picture_kind)
+  large.set(32, 0, picture_kind)
   (ours, theirs, right) = each((small, large, -32), (large, small, 32))
   var seen = set_of_one(ours)
   expect seen.merge(set_of_one(theirs)) == [:duplicate(unturned_match(0, right))]

@@ -1,8 +1,8 @@
 // Checks that edits, undos and fingerprints don't scan the grid, by timing them at several sizes.
 
-import gridprint { Grid, Kind, Kinds, Orientation, Rules, Shifts, Side, blank }
+import gridprint { Grid, Orientation, Rules, Shifts, Side, blank }
 
-const picture: Kind = 1
+import ./helpers/kinds { kinds_of, picture_kind }
 
 // Best times on a busy machine vary by a factor of 2 or 3. A scan of the cells, or even of one row
 // or column, makes some size here over 30 times as slow.
@@ -18,15 +18,15 @@ type Exercise = inside_frame | growing_frame | shrinking_frame | long_run | forg
 fn run(edit grid: Grid, exercise: Exercise) -> u64 {
   (right, bottom, start) = (grid.width - 1, grid.height - 1, grid.edit_count())
   match exercise {
-    :inside_frame => grid.set(right / 2, 0, picture)
-    :growing_frame => grid.set(right, bottom, picture)
+    :inside_frame => grid.set(right / 2, 0, picture_kind)
+    :growing_frame => grid.set(right, bottom, picture_kind)
     :shrinking_frame | :long_run => for _ in 0..if exercise == :long_run { 12 } else { 1 } {
-      grid.set(right, bottom, picture)
+      grid.set(right, bottom, picture_kind)
       grid.set(right, 0, blank)
       grid.set(right, bottom, blank)
     }
     :forgetting => {
-      grid.set(0, 0, picture)
+      grid.set(0, 0, picture_kind)
       grid.forget_history()
     }
   }
@@ -41,8 +41,8 @@ type Trial { grid: Grid, values: List<u64>, best_seconds: List<F64> }
 
 fn Trial.new(rules: Rules, width: Side, height: Side) -> Trial {
   var grid = Grid(rules, width, height)
-  grid.set(0, 0, picture)
-  grid.set(width - 1, 0, picture)
+  grid.set(0, 0, picture_kind)
+  grid.set(width - 1, 0, picture_kind)
   values = Exercise.all.map(exercise => run(edit grid, exercise))
   Trial { grid, values, best_seconds: List.filled(values.size, F64.infinity()) }
 }
@@ -79,15 +79,14 @@ fn timed_trials(rules: Rules) -> List<Trial> {
 }
 
 fn main() -> u8 {
-  var kinds = Kinds(), worst = 0.0
-  _ = kinds.add(:plain)
+  var worst = 0.0
   for (turn, shifts) in [
     (Orientation.identity, Shifts.fixed),
     (:identity, :both),
     (:identity, :vertical),
     (:rotate_90, :both),
   ] {
-    trials = timed_trials(Rules(copy kinds, [turn], shifts))
+    trials = timed_trials(Rules(kinds_of([:plain]), [turn], shifts))
     for trial in trials[1..] {
       (width, height) = (trial.grid.width, trial.grid.height)
       for number, seconds in trial.best_seconds {

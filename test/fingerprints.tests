@@ -2,7 +2,7 @@ import random
 
 import gridprint { Grid, Orientation, Shifts }
 
-import ../test/helpers/model {
+import ./helpers/model {
   Choices, grid_of, is_same, is_shift_of, kind_of, picture, random_picture, rules_of, shifted,
   turned,
 }

@@ -4,16 +4,17 @@ import random
 
 import gridprint { Orientation, Refusal, Rules, Seen, Shape, Shifts }
 
-import ../test/helpers/format { first_version, from_hex, plain_archive, plain_header, sealed }
-import ../test/helpers/plain { Layout, PlainSeen }
-import ../test/helpers/samples { Sample, kinds_of, layouts_of, usual_rules }
+import ./helpers/format { first_version, from_hex, plain_archive, plain_header, sealed }
+import ./helpers/kinds { magazine_rules }
+import ./helpers/plain { Layout, PlainSeen }
+import ./helpers/samples { Sample, layouts_of, usual_rules }
 
 const shapes = [Shape.plain, :arrow]
 
 // Damage comes first, whether the rules are the saved ones, have more kinds, are wider or don't
 // fit.
 fn expect_damaged(bytes: [u8]) {
-  more_kinds = Rules(kinds_of([:plain, :arrow, :bent_arrow]), [:rotate_90], :both)
+  more_kinds = magazine_rules([:rotate_90], :both)
   wider = Rules(usual_rules().kinds, Orientation.all, :both)
   for rules in [usual_rules(), more_kinds, wider, usual_rules(seed: 1)] {
     expect Seen.load(rules, bytes) fails Refusal.damaged

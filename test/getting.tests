@@ -2,10 +2,10 @@ import random
 
 import gridprint { Seen }
 
-import ../test/helpers/model { Choices, kind_of }
-import ../test/helpers/plain { Layout }
-import ../test/helpers/samples {
-  Sample, b_repeats_a, grids_of_every_size, layouts_of, searched, set_of, usual_rules,
+import ./helpers/model { Choices, kind_of }
+import ./helpers/plain { Layout }
+import ./helpers/samples {
+  Sample, b_repeats_a, grids_of_every_size, layouts_of, random_set, set_of, usual_rules,
 }
 
 test "an id gives its layout as it was added, with nothing to undo" {
@@ -41,6 +41,6 @@ test "a page of any size comes back" {
 
 test "every layout of a search comes back, whatever was added later" (choices: Choices) {
   var rng = random.new(choices.seed)
-  (seen, kept) = searched(edit rng, choices.rules())
+  (seen, kept) = random_set(edit rng, choices.rules())
   expect layouts_of(seen) == kept
 }

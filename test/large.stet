@@ -3,23 +3,17 @@
 import random
 import tasks
 
-import gridprint { Grid, Kind, Kinds, Orientation, Rules, Seen, Shifts, Side, Sighting, blank }
+import gridprint { Grid, Kind, Orientation, Seen, Shifts, Side, Sighting, blank }
 
-const picture: Kind = 1
-
-fn rules_of(turns: [Orientation], shifts: Shifts) -> Rules {
-  var kinds = Kinds()
-  _ = (kinds.add(:plain), kinds.add(:arrow), kinds.add(:bent_arrow))
-  Rules(kinds, turns, shifts)
-}
+import ./helpers/kinds { magazine_rules, picture_kind }
 
 // Burnside's lemma gives 8,548 classes among the 65,536 ways to fill cells of a 4 by 4 grid.
 fn check_every_small_layout() {
-  rules = rules_of(Orientation.all, :fixed)
+  rules = magazine_rules(Orientation.all, :fixed)
   var grid = Grid(rules, 4, 4), seen = Seen(rules), values = Set<u64>()
   for mask in 0..1 << 16 {
     for cell in 0..16 {
-      if ((mask >> cell) & 1) == 1 { grid.set(cell % 4, cell / 4, picture) }
+      if ((mask >> cell) & 1) == 1 { grid.set(cell % 4, cell / 4, picture_kind) }
     }
 
     seen.add(grid)
@@ -32,7 +26,7 @@ fn check_every_small_layout() {
 }
 
 fn check_long_search(width: Side, height: Side) {
-  rules = rules_of(Orientation.all, :both)
+  rules = magazine_rules(Orientation.all, :both)
   var rng = random.new(width), grid = Grid(rules, width, height)
   empty = grid.fingerprint()
   for _ in 0..500_000 {
@@ -55,7 +49,7 @@ fn check_long_search(width: Side, height: Side) {
 
 // Offers 200,000 layouts near a few starts, and then offers each again, turned and moved.
 fn check_repeated_searches(width: Side, height: Side, turns: [Orientation], shifts: Shifts) {
-  rules = rules_of(turns, shifts)
+  rules = magazine_rules(turns, shifts)
   margin = Int(shifts == :both)
   var seen = Seen(rules), ids = Map<u64, Int>()
   for round in 0..2 {
@@ -84,10 +78,10 @@ fn check_repeated_searches(width: Side, height: Side, turns: [Orientation], shif
 }
 
 fn check_long_shift() {
-  rules = rules_of(Orientation.all, :both)
-  small = Grid.of(rules, 2, 1, [picture, 6])
+  rules = magazine_rules(Orientation.all, :both)
+  small = Grid.of(rules, 2, 1, [picture_kind, 6])
   var long = Grid(rules, 300_000, 3)
-  long.set(0, 0, picture)
+  long.set(0, 0, picture_kind)
   for x in 0..2 { long.set(299_998 + x, 2, small.at(x, 0)) }
   long.set(0, 0, blank)
   if long.fingerprint() != small.fingerprint() { panic("a long shift changed the fingerprint") }
@@ -97,7 +91,7 @@ fn check_long_shift() {
 fn check_thue_morse_tilings() {
   values = [0, 1].map(parity => {
     cells = List.filled_by(256 * 256, cell => Kind((cell.count_ones() + parity) % 2))
-    Grid.of(rules_of([], :fixed), 256, 256, cells).fingerprint().value
+    Grid.of(magazine_rules([], :fixed), 256, 256, cells).fingerprint().value
   })
 
   if values[0] == values[1] { panic("a Thue-Morse tiling collides with its negative") }
@@ -105,10 +99,10 @@ fn check_thue_morse_tilings() {
 
 // The layouts go from a lone cell in the far corner to a page that's nearly full.
 fn check_large_archive(width: Side, height: Side) {
-  rules = rules_of(Orientation.all, :both)
+  rules = magazine_rules(Orientation.all, :both)
   var rng = random.new(width), grid = Grid(rules, width, height), seen = Seen(rules)
   var pages = List<List<Kind>>()
-  grid.set(width - 1, height - 1, picture)
+  grid.set(width - 1, height - 1, picture_kind)
   for edits in [0, 3, 2 * width * height, 1] {
     for _ in 0..edits {
       grid.set(rng.below(width), rng.below(height), Kind(1 + rng.below(13)))
@@ -127,7 +121,7 @@ fn check_large_archive(width: Side, height: Side) {
 
 // Each layout has up to four cells within an 8 by 8 square.
 fn check_small_layouts_merge_quickly() {
-  rules = rules_of(Orientation.all, :both)
+  rules = magazine_rules(Orientation.all, :both)
   var rng = random.new(0), grid = Grid(rules, 4096, 4096), other = Seen(rules)
   while other.count() < 20_000 {
     (left, top) = (rng.below(4089), rng.below(4089))

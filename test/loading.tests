@@ -2,14 +2,15 @@ import random
 
 import gridprint { Grid, Kind, Orientation, Refusal, Rules, Seen, Sighting }
 
-import ../test/helpers/plain_searches { kinds_up_to, rules_with }
-import ../test/helpers/format { first_version }
-import ../test/helpers/model { Choices }
-import ../test/helpers/plain { Layout }
-import ../test/helpers/samples {
-  Sample, b_repeats_a, grids_of_every_size, kinds_of, layouts_of, searched, set_of, usual_rules,
+import ./helpers/format { first_version }
+import ./helpers/four_edits { four_edit_set }
+import ./helpers/kinds { kinds_of, magazine_kinds, magazine_rules }
+import ./helpers/model { Choices }
+import ./helpers/plain { Layout }
+import ./helpers/samples {
+  Sample, b_repeats_a, grids_of_every_size, layouts_of, random_set, set_of, usual_rules,
 }
-import ../test/helpers/searches { moved_at_random }
+import ./helpers/searches { moved_at_random }
 
 fn saved() -> List<u8> { set_of([:a, :b, :c, :d]).save() }
 
@@ -109,11 +110,11 @@ test "a page of any size is loaded" {
 test "a loaded search has the same layouts, and gives the same answers" (choices: Choices) {
   rules = choices.rules()
   var rng = random.new(choices.seed)
-  var (seen, kept) = searched(edit rng, rules)
+  var (seen, kept) = random_set(edit rng, rules)
   var loaded = Seen.load(rules, seen.save())
   expect layouts_of(loaded) == kept and loaded.save() == seen.save()
 
-  (_, others) = searched(edit rng, rules)
+  (_, others) = random_set(edit rng, rules)
   for layout in kept.last_items(10) + others.last_items(10) {
     moved = moved_at_random(edit rng, layout, rules)
     expect loaded.add(moved) == seen.add(moved)
@@ -121,8 +122,8 @@ test "a loaded search has the same layouts, and gives the same answers" (choices
 }
 
 test "a shape may have forms on both sides of the 64th kind" {
-  original = plain_searches.searched(rules_with(14), 21, 100)
-  var kinds = kinds_up_to(60)
+  original = four_edit_set(magazine_rules(), 21, 100)
+  var kinds = magazine_kinds(60)
   bent = kinds.add(:bent_arrow)
   rules = Rules(kinds, Orientation.all, :both)
   var seen = Seen.load(rules, original.save())

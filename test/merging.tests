@@ -3,13 +3,13 @@ import tasks
 
 import gridprint { Grid, Kind, Refusal, Rules, Seen, Sighting }
 
-import ../test/helpers/plain_searches { picture, rules_with }
-import ../test/helpers/model { Choices, rules_of }
-import ../test/helpers/plain { Layout, PlainSeen }
-import ../test/helpers/samples {
-  Sample, b_repeats_a, grids_of_every_size, kinds_of, layouts_of, searched, set_of, usual_rules,
+import ./helpers/kinds { kinds_of, magazine_rules, picture_kind }
+import ./helpers/model { Choices, rules_of }
+import ./helpers/plain { Layout, PlainSeen }
+import ./helpers/samples {
+  Sample, b_repeats_a, grids_of_every_size, layouts_of, random_set, set_of, usual_rules,
 }
-import ../test/helpers/searches { moved_at_random }
+import ./helpers/searches { moved_at_random }
 
 fn id_of(answer: Sighting) -> Int {
   match answer {
@@ -55,15 +55,15 @@ test "a set can take in itself, and pages of any size" {
 }
 
 test "a large page's layouts keep their page, and their place on it" {
-  (rules, right) = (rules_with(14), Kind(2))
+  (rules, right) = (magazine_rules(), Kind(2))
   var corner = Grid(rules, 4096, 4096), pair = Grid(rules, 4096, 4096)
-  corner.set(4095, 4095, picture)
-  pair.set(0, 0, picture)
+  corner.set(4095, 4095, picture_kind)
+  pair.set(0, 0, picture_kind)
   pair.set(1, 0, right)
   var other = Seen(rules), seen = Seen(rules)
   other.add(corner)
   other.add(pair)
-  seen.add(Grid.of(rules, 1, 1, [picture]))
+  seen.add(Grid.of(rules, 1, 1, [picture_kind]))
 
   repeat = seen.add(corner)
   expect repeat is :duplicate(found) and found.id == 0
@@ -75,8 +75,8 @@ test "a large page's layouts keep their page, and their place on it" {
 test "a merge gives the plain version's answers" (choices: Choices) {
   rules = choices.rules()
   var rng = random.new(choices.seed), expected = PlainSeen { rules }
-  var (seen, ours) = searched(edit rng, rules)
-  var (other, theirs) = searched(edit rng, rules)
+  var (seen, ours) = random_set(edit rng, rules)
+  var (other, theirs) = random_set(edit rng, rules)
   for layout in ours.last_items(10) {
     moved = moved_at_random(edit rng, layout, rules)
     if other.add(moved) is :new(_) { theirs.push(Layout.of(moved)) }

@@ -1,9 +1,10 @@
 import sim
 import tasks
 
-import gridprint { Grid, Kind, Kinds, Rules, Seen, Shape, blank }
+import gridprint { Grid, Kind, Rules, Seen, Shape, blank }
 
-import ../test/helpers/model { rules_of }
+import ./helpers/kinds { kinds_of }
+import ./helpers/model { rules_of }
 
 type Mistake =
   | past_row_end
@@ -20,10 +21,7 @@ type Mistake =
   | transform_to_other_rules
 
 fn rules_ending_in(shape: Shape, plain_kinds: Int) -> Rules {
-  var kinds = Kinds()
-  for _ in 0..plain_kinds { _ = kinds.add(:plain) }
-  _ = kinds.add(shape)
-  Rules(kinds, [], :fixed)
+  Rules(kinds_of(List.filled(plain_kinds, Shape.plain) + [shape]), [], :fixed)
 }
 
 // Bars and slashes have as many forms as each other.

@@ -8,14 +8,16 @@ import tasks
 
 import gridprint { Grid, Kind, Rules, Seen, Side }
 
+import ./helpers/four_edits { FourEditSearch }
+import ./helpers/kinds { magazine_rules, picture_kind }
 import ./helpers/measuring { loaded, merged }
-import ./helpers/plain_searches { Search, kinds_up_to, picture, rules_with }
 
 const max_slowdown = 5.0
 
 // The searches take turns, and offer this many layouts in each.
 fn searched_in_turns(rules: Rules, sizes: [(Side, Side)], turns: Int, layouts: Int) -> Seen {
-  var searches = sizes.map(((width, height)) => Search(rules, width, height)), seen = Seen(rules)
+  var searches = sizes.map(((width, height)) => FourEditSearch(rules, width, height))
+  var seen = Seen(rules)
   for _ in 0..turns {
     for edit search in searches { search.offer(edit seen, layouts) }
   }
@@ -56,7 +58,7 @@ fn check_time(name: Str, apart: Duration, in_turn: Duration) {
 }
 
 fn check_turns(kind_count: Int, sizes: [(Side, Side)], turns: Int, layouts: Int) {
-  rules = rules_with(kind_count)
+  rules = magazine_rules(kind_count: kind_count)
   var apart = Trial(searched_in_turns(rules, sizes, 1, turns * layouts))
   var in_turn = Trial(searched_in_turns(rules, sizes, turns, layouts))
   Console.print(
@@ -83,11 +85,11 @@ fn check_random_turns(edit rng: random.Rng, size_count: Int) {
 
 // Each round has a page of every size, with another kind in its first cell.
 fn check_thousand_sizes(rounds: Int) {
-  rules = Rules(kinds_up_to(254), [], :fixed)
+  rules = magazine_rules([], :fixed, kind_count: 254)
   var seen = Seen(rules)
   for id in 0..1024 * rounds {
     var grid = Grid(rules, id % 32 + 1, id / 32 % 32 + 1)
-    grid.set(0, 0, Kind(Int(picture) + id / 1024))
+    grid.set(0, 0, Kind(Int(picture_kind) + id / 1024))
     seen.add(grid)
   }
 

@@ -2,9 +2,10 @@ import random
 
 import gridprint { Grid, Rules, Seen, Shape, blank }
 
-import ../test/helpers/format { first_version, plain_archive }
-import ../test/helpers/model { Choices, kind_of }
-import ../test/helpers/samples { Sample, kinds_of, layouts_of, searched, set_of, usual_rules }
+import ./helpers/format { first_version, plain_archive }
+import ./helpers/kinds { kinds_of }
+import ./helpers/model { Choices, kind_of }
+import ./helpers/samples { Sample, layouts_of, random_set, set_of, usual_rules }
 
 expect set_of([:a, :e, :c, :d]).save() == first_version()
 
@@ -38,7 +39,7 @@ test "a search saves as the plain writer would write it" (choices: Choices) {
   var rng = random.new(choices.seed)
   shapes = List.filled_by(rng.below(25), _ => Shape.all[rng.below(8)])
   rules = Rules(kinds_of(shapes), [choices.first, choices.second], choices.shifts, choices.seed)
-  (seen, kept) = searched(edit rng, rules)
+  (seen, kept) = random_set(edit rng, rules)
   expect seen.save() == plain_archive(rules, shapes, kept)
   expect layouts_of(seen) == kept
 }

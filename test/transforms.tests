@@ -2,7 +2,7 @@ import random
 
 import gridprint { Orientation, Transform }
 
-import ../test/helpers/model {
+import ./helpers/model {
   Choices, carries, grid_of, is_same, picture, random_picture, random_relative, rules_of, turned,
 }
 

@@ -1,6 +1,6 @@
 import gridprint { Grid, Kind, Orientation, blank }
 
-import ../test/helpers/model { Choices, grid_of, kind_of, picture, rules_of, symbols }
+import ./helpers/model { Choices, grid_of, kind_of, picture, rules_of, symbols }
 
 type Step = set(u8, u8) | clear(u8) | undo | undo_several(u8) | forget
 type SmallSide = Int where 1 <= it <= 4

@@ -4,8 +4,9 @@
 
 import gridprint { Seen }
 
+import ./helpers/four_edits { four_edit_set }
+import ./helpers/kinds { magazine_rules }
 import ./helpers/measuring { loaded, memory_of, show_size }
-import ./helpers/plain_searches { rules_with, searched }
 
 fn check_memory(name: Str, make: concurrent fn(Int) -> Seen) {
   usual = memory_of(() => make(14))
@@ -19,12 +20,18 @@ fn check_memory(name: Str, make: concurrent fn(Int) -> Seen) {
 
 fn main() {
   count = if Env.args().first() == "full" { 1_000_000 } else { 30_000 }
-  original = searched(rules_with(14), 21, count)
+  original = four_edit_set(magazine_rules(), 21, count)
   bytes = original.save()
-  check_memory("the loaded set", kind_count => loaded(rules_with(kind_count), bytes))
-  check_memory("the searched set", kind_count => searched(rules_with(kind_count), 21, count))
+  check_memory(
+    "the loaded set",
+    kind_count => loaded(magazine_rules(kind_count: kind_count), bytes),
+  )
+  check_memory(
+    "the searched set",
+    kind_count => four_edit_set(magazine_rules(kind_count: kind_count), 21, count),
+  )
   for kind_count in [65, 256] {
-    seen = loaded(rules_with(kind_count), bytes)
+    seen = loaded(magazine_rules(kind_count: kind_count), bytes)
     for id in 0..original.count() by 97 {
       if seen.get(id)?.cells != original.get(id)?.cells { panic("another layout came back") }
     }

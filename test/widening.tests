@@ -4,13 +4,14 @@ import random
 
 import gridprint { Grid, Match, Orientation, Refusal, Rules, Seen, Shape, Shifts, Transform }
 
-import ../test/helpers/format { plain_archive, sealed }
-import ../test/helpers/model {
+import ./helpers/format { plain_archive, sealed }
+import ./helpers/kinds { kinds_of, magazine_rules }
+import ./helpers/model {
   Choices, Picture, grid_of, is_same, picture, random_picture, random_relative, rules_of, turned,
 }
-import ../test/helpers/plain { Layout }
-import ../test/helpers/samples { kinds_of, layouts_of }
-import ../test/helpers/searches { moved_at_random }
+import ./helpers/plain { Layout }
+import ./helpers/samples { layouts_of }
+import ./helpers/searches { moved_at_random }
 
 const shapes = [Shape.plain, :arrow]
 
@@ -21,10 +22,7 @@ fn allowing(turns: [Orientation], shifts: Shifts, seed: u64 = 0) -> Rules {
 fn old_rules() -> Rules { allowing([:transpose], :fixed) }
 fn with_mirrors() -> Rules { allowing([:transpose, :flip_left_right], :fixed) }
 fn with_shifts() -> Rules { allowing([:transpose], :both) }
-
-fn with_everything() -> Rules {
-  Rules(kinds_of([:plain, :arrow, :bent_arrow]), Orientation.all, :both)
-}
+fn with_everything() -> Rules { magazine_rules(Orientation.all, :both) }
 
 // M is A's mirror image, and N is A transposed and moved. Under the old rules, they all differ.
 table Example | rows: Str {

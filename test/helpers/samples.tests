@@ -2,20 +2,12 @@
 
 import random
 
-import gridprint { Grid, Kind, Kinds, Match, Orientation, Rules, Seen, Shape, Sighting, Transform }
+import gridprint { Grid, Kind, Match, Orientation, Rules, Seen, Shape, Sighting, Transform }
 
+import ./kinds { kinds_of }
 import ./model { grid_of, picture }
 import ./plain { Layout }
 import ./searches { random_start, search_step }
-
-pub fn kinds_of(shapes: [Shape]) -> Kinds {
-  var kinds = Kinds()
-  for shape in shapes {
-    _ = kinds.add(shape) catch _ { panic("there's room for the shapes") }
-  }
-
-  kinds
-}
 
 // The model's alphabet starts with these kinds, so its pictures suit them.
 pub fn usual_rules(seed: u64 = 0) -> Rules {
@@ -58,7 +50,7 @@ pub fn grids_of_every_size() -> List<Grid> {
 }
 
 // Runs a few searches on pages of several sizes. Returns their set, and a copy of each new layout.
-pub fn searched(edit rng: random.Rng, rules: Rules) -> (Seen, List<Layout>) {
+pub fn random_set(edit rng: random.Rng, rules: Rules) -> (Seen, List<Layout>) {
   var seen = Seen(rules), kept = List<Layout>()
   for _ in 0..rng.below(4) {
     var grid = random_start(edit rng, rules)
