@@ -1,13 +1,11 @@
 // Small sets whose answers are worked out in full, for the less usual paths of loading and merging.
 
-import gridprint {
-  Grid, Match, Orientation, Refusal, Rules, Seen, Shifts, Sighting, Transform, blank,
-}
+import gridprint { Grid, Match, Orientation, Refusal, Rules, Seen, Shifts, Sighting, blank }
 
 import ./helpers/kinds { kinds_of, picture_kind }
 import ./helpers/model { grid_of, picture }
 import ./helpers/plain { Layout }
-import ./helpers/samples { layouts_of }
+import ./helpers/samples { layouts_of, match_of }
 
 fn picture_rules(turns: [Orientation], shifts: Shifts) -> Rules {
   Rules(kinds_of([:plain]), turns, shifts)
@@ -17,10 +15,6 @@ fn set_of_one(grid: Grid) -> Seen {
   var seen = Seen(grid.rules)
   expect seen.add(grid) == :new(0)
   seen
-}
-
-fn unturned_match(id: Size, right: Int = 0) -> Match {
-  Match { id, transform: Transform { turn: :identity, right, down: 0 } }
 }
 
 test "sizes that come back keep their ids through a load and a merge" {
@@ -34,7 +28,7 @@ test "sizes that come back keep their ids through a load and a merge" {
 
   pool.merge(seen)
   for remade in [Seen.load(rules, seen.save()), pool] {
-    for id, grid in grids { expect remade.find(grid) == unturned_match(id) }
+    for id, grid in grids { expect remade.find(grid) == match_of(id, :identity) }
   }
 
   expect Seen.load(picture_rules([:transpose], :fixed), seen.save()) fails Refusal.other_rules
@@ -63,7 +57,7 @@ test "a merge finds a duplicate on the other side of 32 cells" {
   large.set(32, 0, picture_kind)
   (ours, theirs, right) = each((small, large, -32), (large, small, 32))
   var seen = set_of_one(ours)
-  expect seen.merge(set_of_one(theirs)) == [:duplicate(unturned_match(0, right))]
+  expect seen.merge(set_of_one(theirs)) == [:duplicate(match_of(0, :identity, right))]
 }
 
 test "a large blank page can be merged, and so can an empty set" {
@@ -71,7 +65,7 @@ test "a large blank page can be merged, and so can an empty set" {
   page = Grid(rules, 40, 40)
   var large = set_of_one(page), pool = Seen(rules), small = set_of_one(Grid(rules, 1, 1))
   expect pool.merge(large) == [:new(0)] and layouts_of(pool) == [Layout.of(page)]
-  expect small.merge(large) == [:duplicate(unturned_match(0))]
+  expect small.merge(large) == [:duplicate(match_of(0, :identity))]
 
   var sets = [large, pool, small]
   for edit seen in sets {

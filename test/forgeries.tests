@@ -7,9 +7,7 @@ import gridprint { Orientation, Refusal, Rules, Seen, Shape, Shifts }
 import ./helpers/format { first_version, from_hex, plain_archive, plain_header, sealed }
 import ./helpers/kinds { magazine_rules }
 import ./helpers/plain { Layout, PlainSeen }
-import ./helpers/samples { Sample, layouts_of, usual_rules }
-
-const shapes = [Shape.plain, :arrow]
+import ./helpers/samples { Sample, layouts_of, sample_shapes, usual_rules }
 
 // Damage comes first, whether the rules are the saved ones, have more kinds, are wider or don't
 // fit.
@@ -22,7 +20,7 @@ fn expect_damaged(bytes: [u8]) {
 }
 
 fn forged(count: u64, layouts: Str) -> List<u8> {
-  sealed(plain_header(usual_rules(), shapes, count) + from_hex(layouts))
+  sealed(plain_header(usual_rules(), sample_shapes, count) + from_hex(layouts))
 }
 
 // The forgeries below are made from these two layouts.
@@ -30,7 +28,9 @@ expect Seen.load(usual_rules(), forged(2, "00 02000000 01000000 0100  01 0105"))
 
 test "a layout can't be there twice, turned or not" {
   samples = [Sample.a, :c, each(Sample.a, :b, :c)]
-  expect_damaged(plain_archive(usual_rules(), shapes, samples.map(one => Layout.of(one.grid()))))
+  expect_damaged(
+    plain_archive(usual_rules(), sample_shapes, samples.map(one => Layout.of(one.grid())))
+  )
 }
 
 test "a layout has to be written as a set would write it" {
@@ -58,7 +58,7 @@ test "a few bytes can't ask for a huge page or a huge set" {
 test "the signature and the rules have to be ones that a set could have" {
   (at, byte) =
     each<(Int, u8)>((0, 'G'), (9, 2), (10, 0), (10, 3), (10, 14), (11, 1), (11, 4), (22, 8))
-  var body = plain_header(usual_rules(), shapes, 0)
+  var body = plain_header(usual_rules(), sample_shapes, 0)
   body[at] = byte
   expect_damaged(sealed(body))
 }
@@ -88,8 +88,8 @@ test "a forgery only loads if a set could have saved it" (seed: u64) {
     }
 
     seen = Seen.load(usual_rules(), sealed(body)) catch _ { continue }
-    expect sealed(body) == plain_archive(rules_named_by(body), shapes, layouts_of(seen))
-    expect seen.save() == plain_archive(usual_rules(), shapes, layouts_of(seen))
+    expect sealed(body) == plain_archive(rules_named_by(body), sample_shapes, layouts_of(seen))
+    expect seen.save() == plain_archive(usual_rules(), sample_shapes, layouts_of(seen))
     var plain = PlainSeen { rules: seen.rules }
     for id, layout in layouts_of(seen) { expect plain.add(layout) == :new(id) }
   }

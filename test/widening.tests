@@ -2,7 +2,7 @@
 
 import random
 
-import gridprint { Grid, Match, Orientation, Refusal, Rules, Seen, Shape, Shifts, Transform }
+import gridprint { Grid, Match, Orientation, Refusal, Rules, Seen, Shifts }
 
 import ./helpers/format { plain_archive, sealed }
 import ./helpers/kinds { kinds_of, magazine_rules }
@@ -10,100 +10,76 @@ import ./helpers/model {
   Choices, Picture, grid_of, is_same, picture, random_picture, random_relative, rules_of, turned,
 }
 import ./helpers/plain { Layout }
-import ./helpers/samples { layouts_of }
+import ./helpers/samples { Sample, layouts_of, match_of, sample_rules, sample_shapes, set_of }
 import ./helpers/searches { moved_at_random }
 
-const shapes = [Shape.plain, :arrow]
-
-fn allowing(turns: [Orientation], shifts: Shifts, seed: u64 = 0) -> Rules {
-  Rules(kinds_of(shapes), turns, shifts, seed)
-}
-
-fn old_rules() -> Rules { allowing([:transpose], :fixed) }
-fn with_mirrors() -> Rules { allowing([:transpose, :flip_left_right], :fixed) }
-fn with_shifts() -> Rules { allowing([:transpose], :both) }
+// Under the old rules, all of the samples differ.
+fn old_rules() -> Rules { sample_rules([:transpose], :fixed) }
+fn with_mirrors() -> Rules { sample_rules([:transpose, :flip_left_right], :fixed) }
+fn with_shifts() -> Rules { sample_rules([:transpose], :both) }
 fn with_everything() -> Rules { magazine_rules(Orientation.all, :both) }
 
-// M is A's mirror image, and N is A transposed and moved. Under the old rules, they all differ.
-table Example | rows: Str {
-  a           | "#>... ..... ..... ..... ....."
-  b           | "..... .##.. .v... ..... ....."
-  c           | "....... ...#... ....... ......."
-  m           | "...<# ..... ..... ..... ....."
-  n           | "....... ...#... ...v... ......."
-}
+const archived = [Sample.a, :f, :g]
 
-fn Example.grid(self, rules: Rules) -> Grid { grid_of(rules, picture(@rows)) }
-
-fn set_under(rules: Rules, examples: [Example] = [:a, :b, :c]) -> Seen {
-  var seen = Seen(rules)
-  for example in examples { seen.add(example.grid(rules)) }
-  seen
-}
-
-fn saved() -> List<u8> { set_under(old_rules()).save() }
-
-fn match_of(id: Size, turn: Orientation, right: Int = 0, down: Int = 0) -> Match {
-  Match { id, transform: Transform { turn, right, down } }
-}
+fn saved() -> List<u8> { set_of(archived, old_rules()).save() }
 
 test "mirrors can become repeats" {
   rules = with_mirrors()
   var seen = Seen.load(rules, saved())
   expect seen.rules == rules and seen.count() == 3
-  for id, example in [Example.a, :b, :c] {
-    (grid, fresh) = (seen.get(id) else panic("an id is missing"), example.grid(rules))
+  for id, sample in archived {
+    (grid, fresh) = (seen.get(id) else panic("an id is missing"), sample.grid(rules))
     expect grid.rules == rules and Layout.of(grid) == Layout.of(fresh)
     expect grid.fingerprint() == fresh.fingerprint()
   }
 
-  expect seen.add(Example.m.grid(rules)) == :duplicate(match_of(0, :flip_left_right))
-  expect seen.find(Example.n.grid(rules)) is none
+  expect seen.add(Sample.m.grid(rules)) == :duplicate(match_of(0, :flip_left_right))
+  expect seen.find(Sample.b.grid(rules)) is none
 }
 
 test "the old rules still find neither the mirrored layout nor the moved one" {
-  expect Seen.load(old_rules(), saved()).find(each(Example.m, :n).grid(old_rules())) is none
+  expect Seen.load(old_rules(), saved()).find(each(Sample.m, :b).grid(old_rules())) is none
 }
 
 test "moved layouts can become repeats" {
   rules = with_shifts()
   var seen = Seen.load(rules, saved())
-  expect seen.add(Example.n.grid(rules)) == :duplicate(match_of(0, :transpose, -1, -3))
+  expect seen.add(Sample.b.grid(rules)) == :duplicate(match_of(0, :transpose, -1, -3))
   expect seen.add(grid_of(rules, picture("#"))) is :duplicate(Match { id: 2, .. })
-  expect seen.add(Example.m.grid(rules)) == :new(3)
+  expect seen.add(Sample.m.grid(rules)) == :new(3)
 }
 
 test "the rules can gain turns, shifts and kinds at once" {
   rules = with_everything()
   var seen = Seen.load(rules, saved())
-  expect seen.add(Example.m.grid(rules)) is :duplicate(Match { id: 0, .. })
-  expect seen.add(Example.n.grid(rules)) is :duplicate(Match { id: 0, .. })
+  expect seen.add(Sample.m.grid(rules)) is :duplicate(Match { id: 0, .. })
+  expect seen.add(Sample.b.grid(rules)) is :duplicate(Match { id: 0, .. })
   expect seen.add(grid_of(rules, picture("a"))) == :new(3)
 }
 
 test "a set saves the wider rules that it was loaded under" {
   bytes = Seen.load(with_mirrors(), saved()).save()
-  expect bytes == set_under(with_mirrors()).save()
+  expect bytes == set_of(archived, with_mirrors()).save()
   expect Seen.load(each(with_mirrors(), with_everything()), bytes).count() == 3
   expect Seen.load(old_rules(), bytes) fails Refusal.other_rules
 }
 
 test "rules that give anything up are refused, whatever they gain" {
   rules = each(
-    allowing([], :both),
-    allowing([:rotate_90], :both),
-    allowing(Orientation.all, :fixed, seed: 1),
+    sample_rules([], :both),
+    sample_rules([:rotate_90], :both),
+    sample_rules(Orientation.all, :fixed, seed: 1),
     Rules(kinds_of([:plain]), Orientation.all, :fixed),
   )
   expect Seen.load(rules, saved()) fails Refusal.other_rules
 }
 
 test "each saved axis has to be kept, if only by a combination" {
-  bytes = set_under(allowing([], :horizontal), [:a]).save()
-  expect Seen.load(allowing([], :both), bytes).count() == 1
-  expect Seen.load(allowing([:transpose], :vertical), bytes).count() == 1
-  expect Seen.load(allowing([], :vertical), bytes) fails Refusal.other_rules
-  expect Seen.load(allowing(Orientation.all, :fixed), bytes) fails Refusal.other_rules
+  bytes = set_of([:a], sample_rules([], :horizontal)).save()
+  expect Seen.load(sample_rules([], :both), bytes).count() == 1
+  expect Seen.load(sample_rules([:transpose], :vertical), bytes).count() == 1
+  expect Seen.load(sample_rules([], :vertical), bytes) fails Refusal.other_rules
+  expect Seen.load(sample_rules(Orientation.all, :fixed), bytes) fails Refusal.other_rules
 }
 
 test "a changed byte is damage under wider rules too" {
@@ -119,7 +95,7 @@ test "a changed byte is damage under wider rules too" {
 
 test "merging still needs equal rules" {
   var seen = Seen.load(with_mirrors(), saved())
-  expect seen.merge(set_under(old_rules())) fails Refusal.other_rules
+  expect seen.merge(set_of(archived, old_rules())) fails Refusal.other_rules
   expect seen.merge(Seen.load(with_mirrors(), saved())) == [
     :duplicate(match_of(0, :identity)),
     :duplicate(match_of(1, :identity)),
@@ -129,8 +105,8 @@ test "merging still needs equal rules" {
 
 test "wider rules are refused if they make two saved layouts the same" {
   (repeat, merging, harmless) =
-    each((Example.m, with_mirrors(), with_shifts()), (Example.n, with_shifts(), with_mirrors()))
-  original = set_under(old_rules(), each([Example.a, repeat, :b], [Example.a, :b, repeat]))
+    each((Sample.m, with_mirrors(), with_shifts()), (Sample.b, with_shifts(), with_mirrors()))
+  original = set_of(each([Sample.a, repeat, :f], [Sample.a, :f, repeat]), old_rules())
   expect Seen.load(merging, original.save()) fails Refusal.other_rules
   for rules in [old_rules(), harmless] {
     expect layouts_of(Seen.load(rules, original.save())) == layouts_of(original)
@@ -138,13 +114,13 @@ test "wider rules are refused if they make two saved layouts the same" {
 }
 
 test "damage is reported even if it comes after two layouts that would be the same" {
-  layouts = [Example.a, :m, :b, :b].map(example => Layout.of(example.grid(old_rules())))
-  sound = plain_archive(old_rules(), shapes, layouts[..3])
+  layouts = [Sample.a, :m, :f, :f].map(sample => Layout.of(sample.grid(old_rules())))
+  sound = plain_archive(old_rules(), sample_shapes, layouts[..3])
   expect Seen.load(with_mirrors(), sound) fails Refusal.other_rules
 
   body = sound[..sound.size - 4]
   forged = each(
-    plain_archive(old_rules(), shapes, layouts),
+    plain_archive(old_rules(), sample_shapes, layouts),
     sealed(body + [0]),
     sealed(body[..body.size - 1]),
   )
@@ -156,7 +132,7 @@ fn every_choice_of_moves() -> List<Rules> {
   var all = List<Rules>()
   for first in Orientation.all {
     for second in Orientation.all {
-      for shifts in Shifts.all { all.push_unique(allowing([first, second], shifts)) }
+      for shifts in Shifts.all { all.push_unique(sample_rules([first, second], shifts)) }
     }
   }
 
@@ -173,10 +149,10 @@ test "an archive loads just when every move that was a repeat still is one" {
   all = every_choice_of_moves()
   expect all.size == 5 * 4 + 5 * 2
   for before in all {
-    bytes = set_under(before).save()
+    bytes = set_of(archived, before).save()
     for after in all {
       if moved.all(rows => is_same(start, rows, after) or not is_same(start, rows, before)) {
-        expect Seen.load(after, bytes).save() == set_under(after).save()
+        expect Seen.load(after, bytes).save() == set_of(archived, after).save()
       } else {
         expect Seen.load(after, bytes) fails Refusal.other_rules
       }

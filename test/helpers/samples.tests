@@ -2,36 +2,46 @@
 
 import random
 
-import gridprint { Grid, Kind, Match, Orientation, Rules, Seen, Shape, Sighting, Transform }
+import gridprint { Grid, Kind, Match, Orientation, Rules, Seen, Shape, Shifts, Sighting, Transform }
 
 import ./kinds { kinds_of }
 import ./model { grid_of, picture }
 import ./plain { Layout }
 import ./searches { random_start, search_step }
 
-// The model's alphabet starts with these kinds, so its pictures suit them.
-pub fn usual_rules(seed: u64 = 0) -> Rules {
-  Rules(kinds_of([:plain, :arrow]), [:rotate_90], :both, seed)
+// The model's alphabet starts with these, so its pictures suit them.
+pub const sample_shapes = [Shape.plain, :arrow]
+
+pub fn sample_rules(turns: [Orientation], shifts: Shifts, seed: u64 = 0) -> Rules {
+  Rules(kinds_of(sample_shapes), turns, shifts, seed)
 }
 
-// Only A and B are the same.
+pub fn usual_rules(seed: u64 = 0) -> Rules { sample_rules([:rotate_90], :both, seed) }
+
+// B is A turned or transposed, and then moved. M is A's mirror image, and G is E on another page.
+// The rest are unrelated.
 pub table Sample | rows: Str {
   a              | "#>... ..... ..... ..... ....."
   b              | "....... ...#... ...v... ......."
   c              | "....... ..#.... ....... ....v.."
   d              | "... ..."
   e              | "..... ..... ..#.. ..... ....."
+  f              | "..... .##.. .v... ..... ....."
+  g              | "....... ...#... ....... ......."
+  m              | "...<# ..... ..... ..... ....."
 }
 
 pub fn Sample.grid(self, rules: Rules = usual_rules()) -> Grid { grid_of(rules, picture(@rows)) }
 
-pub fn b_repeats_a() -> Sighting {
-  :duplicate(Match { id: 0, transform: Transform { turn: :rotate_270, right: -1, down: -3 } })
+pub fn match_of(id: Size, turn: Orientation, right: Int = 0, down: Int = 0) -> Match {
+  Match { id, transform: Transform { turn, right, down } }
 }
 
-pub fn set_of(samples: [Sample]) -> Seen {
-  var seen = Seen(usual_rules())
-  for sample in samples { seen.add(sample.grid()) }
+pub fn b_repeats_a() -> Sighting { :duplicate(match_of(0, :rotate_270, -1, -3)) }
+
+pub fn set_of(samples: [Sample], rules: Rules = usual_rules()) -> Seen {
+  var seen = Seen(rules)
+  for sample in samples { seen.add(sample.grid(rules)) }
   seen
 }
 
