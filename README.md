@@ -210,4 +210,4 @@ This is where the proofs stop:
 - That 2^61 - 1 is prime isn't proved. The two inverses that rely on it are checked whenever a grid is made.
 - That different layouts seldom share a fingerprint, and that a seed gives the same values in every version, are only tested.
 
-The tests also compare whole grids, with all eight shapes, against a model that turns pictures, and bit for bit against the plain version in test/helpers/plain.tests. Others check counts from Burnside's lemma, long searches on large grids, searches that share a set across sizes of page, and the memory that copies of a grid take. Archives are compared with a plain writer, and with bytes from the first version that were worked out by hand. test/archives.stet checks the sizes of the saved, loaded and merged sets for shortened runs of the magazine's searches, and of the same sets loaded from narrower rules. test/unused_kinds.stet checks a set's memory with 65 and 256 kinds. test/pages_in_turn.stet times loading and merging for up to 150 sizes that take turns, and limits the memory for a thousand. test/large.stet times a merge on 4096 by 4096. The week's job is tested on a simulated disk, with a second run, a kill or a power cut at each of its file operations.
+The tests also compare whole grids, with all eight shapes, against a model that turns pictures, and bit for bit against the plain version in test/helpers/plain.stet. Others check counts from Burnside's lemma, long searches on large grids, searches that share a set across sizes of page, and the memory that copies of a grid take. Archives are compared with a plain writer, and with bytes from the first version that were worked out by hand. test/archives.stet checks the sizes of the saved, loaded and merged sets for shortened runs of the magazine's searches, and of the same sets loaded from narrower rules. test/unused_kinds.stet checks a set's memory with 65 and 256 kinds. test/pages_in_turn.stet times loading and merging for up to 150 sizes that take turns, and limits the memory for a thousand. test/large.stet times a merge on 4096 by 4096. The week's job is tested on a simulated disk, with a second run, a kill or a power cut at each of its file operations.

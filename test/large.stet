@@ -5,6 +5,7 @@ import tasks
 
 import gridprint { Grid, Kind, Orientation, Seen, Shifts, Side, Sighting, blank }
 
+import ./helpers/checked_set { CheckedSet }
 import ./helpers/kinds { magazine_rules, picture_kind }
 
 // Burnside's lemma gives 8,548 classes among the 65,536 ways to fill cells of a 4 by 4 grid.
@@ -51,7 +52,7 @@ fn check_long_search(width: Side, height: Side) {
 fn check_repeated_searches(width: Side, height: Side, turns: [Orientation], shifts: Shifts) {
   rules = magazine_rules(turns, shifts)
   margin = Int(shifts == :both)
-  var seen = Seen(rules), ids = Map<u64, Int>()
+  var checked = CheckedSet(rules)
   for round in 0..2 {
     for page in 0..20 {
       turn = rules.turns[round * page % rules.turns.size]
@@ -63,14 +64,8 @@ fn check_repeated_searches(width: Side, height: Side, turns: [Orientation], shif
         grid.set(to_x + shift, to_y, rules.kinds.turned(Kind(rng.below(14)), turn))
         if step < 50 { continue }
 
-        known = ids.size
-        id = ids.get_or_insert(grid.fingerprint().value, known)
-        is_right = match seen.add(grid) {
-          :new(new_id) => round == 0 and id == known and new_id == id
-          :duplicate(found) => id < known and found.id == id
-        }
-
-        if not is_right { panic("the set disagrees with a map of fingerprints") }
+        answer = checked.add(grid)
+        if round > 0 and answer is :new(_) { panic("a turned and moved layout wasn't recognized") }
         while grid.edit_count() > 50 and rng.chance(0.55) { grid.undo() }
       }
     }
