@@ -3,6 +3,7 @@
 
 pub module
 
+import ./core/frame
 import ./core/grid
 import ./core/kinds
 import ./core/orientation
@@ -43,7 +44,7 @@ pub type Grid = grid.Grid
 pub type Fingerprint = zobrist.Fingerprint
 
 // The part of a grid that its fingerprint describes.
-pub type Frame = zobrist.Frame
+pub type Frame = frame.Frame
 
 // A turn and a shift that move one layout onto another.
 pub type Transform = grid.Transform

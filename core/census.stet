@@ -1,13 +1,13 @@
 // Counts the filled cells in each column and row, which tells it where a layout's frame is.
 
 import ./extent { Extent }
+import ./frame { Frame }
 import ./kinds { Kind, blank }
 import ./model/layout { Layout, Lines }
 import ./orientation { Side }
 import ./proofs/cells { built_from_blank, next_cell_is_added }
 import ./proofs/frames { count_after_edit, filled_count }
 import ./rules { Shifts }
-import ./zobrist { Frame }
 
 pub type Census {
   pub readonly shifts: Shifts,

@@ -16,7 +16,7 @@ pub fn digest(view: View, turn: Orientation) -> u64 {
   claim result == digest_of(view.source.framed(), turn)
 
   (width, height) = turn.dimensions(view.frame.width, view.frame.height)
-  hash(width, height, turned_frame(view, turn))
+  sha256_cells(width, height, turned_frame(view, turn))
 }
 
 fn turned_frame(view: View, turn: Orientation) -> List<Kind> {
@@ -37,8 +37,8 @@ fn turned_frame(view: View, turn: Orientation) -> List<Kind> {
   cells
 }
 
-fn hash(width: Size, height: Size, cells: [Kind]) -> u64 {
-  claim result == hash_of(width, height, cells)
+fn sha256_cells(width: Size, height: Size, cells: [Kind]) -> u64 {
+  claim result == sha256_of_cells(width, height, cells)
 
   var bytes = cells.map(kind => u8(kind))
   bytes.extend(u64(width).le_bytes())
@@ -46,7 +46,7 @@ fn hash(width: Size, height: Size, cells: [Kind]) -> u64 {
   sha256.sha256(bytes).load_le64(0)
 }
 
-spec fn hash_of(width: Size, height: Size, cells: [Kind]) -> u64 {
+spec fn sha256_of_cells(width: Size, height: Size, cells: [Kind]) -> u64 {
   opaque
 
   bytes = cells.map(kind => u8(kind)) + u64(width).le_bytes() + u64(height).le_bytes()
@@ -57,7 +57,7 @@ pub spec fn digest_of(framed: Framed, turn: Orientation) -> u64 {
   opaque
 
   (width, height) = turn.dimensions(framed.frame.width, framed.frame.height)
-  hash_of(width, height, turned_cells(framed, turn))
+  sha256_of_cells(width, height, turned_cells(framed, turn))
 }
 
 spec fn turned_cells(framed: Framed, turn: Orientation) -> List<Kind> {

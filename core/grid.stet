@@ -2,6 +2,7 @@
 
 import ./basis { Basis }
 import ./census { Census }
+import ./frame { Frame }
 import ./history { History, edit_is_undone }
 import ./kinds { Kind, blank }
 import ./model/hashing { Point, is_fingerprint }
@@ -15,7 +16,7 @@ import ./proofs/symmetry { move_keeps_value }
 import ./rules { Rules, Summary }
 import ./trail { CellChange, Trail }
 import ./view { View }
-import ./zobrist { Fingerprint, Frame, Tables }
+import ./zobrist { Fingerprint, Tables }
 
 pub type Grid {
   pub readonly rules: Rules,

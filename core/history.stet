@@ -4,6 +4,7 @@
 
 import ./basis { Basis }
 import ./census { Census, census_finds_frame }
+import ./frame { Frame }
 import ./kinds { Kind, blank }
 import ./model/hashing { is_fingerprint }
 import ./model/layout { Layout }
@@ -12,7 +13,7 @@ import ./proofs/cells { cell_at_position }
 import ./proofs/frames { frame_after_edit }
 import ./rules { Rules }
 import ./trail { CellChange, Depth, Trail, trail_size }
-import ./zobrist { Fingerprint, Frame, Tables }
+import ./zobrist { Fingerprint, Tables }
 
 pub type History {
   // The history is the older edits, and then the first `depth` recent ones. The trail has the state

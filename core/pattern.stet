@@ -1,10 +1,10 @@
 // Compares two layouts cell by cell.
 
+import ./frame { Frame }
 import ./kinds { Kind, Kinds }
 import ./orientation { Orientation }
 import ./proofs/matches { Framed }
 import ./rules { Rules }
-import ./zobrist { Frame }
 
 // The cells in a layout's frame, borrowed from wherever they're kept. Its rows are `stride` apart.
 pub data Pattern { cells: [Kind], stride: Size, width: Size, height: Size }

@@ -5,6 +5,7 @@
 
 part proofs/store
 
+import ./frame { Frame }
 import ./grid { Grid, Transform }
 import ./kinds { Kind, blank }
 import ./model/moves { is_same_layout, moves_onto }
@@ -16,11 +17,11 @@ import ./proofs/frames { blank_outside_frame }
 import ./proofs/matches { Framed }
 import ./rules { Rules }
 import ./template {
-  Change, Changes, Group, Template, Unturned, can_have_template, changes_from, first_groups_suffice,
-  group_size, is_small_page, is_unturned, unturned_kinds,
+  Change, Changes, Group, Template, Unturned, changes_from, first_groups_suffice, group_size,
+  is_small_page, is_unturned, unturned_kinds,
 }
 import ./view { View }
-import ./zobrist { Fingerprint, Frame }
+import ./zobrist { Fingerprint }
 
 // A template takes the space of up to eight pages, so at most one is made for this many layouts.
 const layouts_per_template = 32
@@ -233,7 +234,7 @@ inline fn Store.describe(edit self, grid: Grid) -> Changes? {
   claim @has_rules(grid.rules), @has_grown_from(old self)
   claim if result is some(found) { @latest_describes(grid, found) }
 
-  if not can_have_template(grid) { return none }
+  if not is_small_page(grid.width, grid.height) { return none }
 
   changes = @changes_from_latest(grid)
   is_compact = changes is some(few) and few.count <= group_size
@@ -379,7 +380,7 @@ internal simd fn Store.transform_to(self, id: Size, view: View) -> Transform? {
   (likely, frame) = (view.fingerprint.orientation.then_undo(entry.orientation()), view.frame)
   if entry.count() != kept_whole
       and view.grid is some(grid)
-      and can_have_template(grid)
+      and is_small_page(grid.width, grid.height)
       and likely.dimensions(frame.width, frame.height) == (Int(entry.width), Int(entry.height)) {
     transform = view.transform_onto(entry.frame(), likely)
     unturned = @unturned[Int(likely)]

@@ -19,7 +19,7 @@ import ./proofs/matches { Framed, match_is_move }
 // These are the most that a Change has room for. A layout is kept whole if its page is larger, or
 // if one of its changes would need a later kind. The rules and a template may have any kinds.
 const max_side = 32
-const max_kinds = 64
+const compact_kind_count = 64
 
 // A cell of a layout that differs from its template: five bits each for x and y, then the kind.
 pub type Change = distinct u16
@@ -93,57 +93,61 @@ pub spec fn are_changes(groups: [Group], count: Int, page: [Kind], layout: Layou
 
 pub type Template {
   // For each allowed turn, this has the page that the turn takes to the template.
-  forms: [Form; 8],
+  turned_pages: [TurnedPage; 8],
   pub readonly page: ProofOnly<Layout>,
 }
   claim every turn: Orientation {
-    form = @forms[Int(turn)]
+    turned = @turned_pages[Int(turn)]
     if @page.rules.turns.has(turn) {
-      form.is_turned(@page, turn.inverse())
+      turned.is_turned(@page, turn.inverse())
     } else {
-      form.width == 0
+      turned.width == 0
     }
   }
 
-type Form {
+type TurnedPage {
   cells: List<Kind> = [],
   width: u8 = 0,
-  // The template's cell (x, y) is this form's cell `origin + x * across + y * down`.
+  // The template's cell (x, y) is this page's cell `origin + x * across + y * down`.
   origin: u16 = 0,
   across: i8 = 0,
   down: i8 = 0,
 }
 
+// Only a small page can have a template.
 pub fn is_small_page(width: Size, height: Size) -> Bool { width <= max_side and height <= max_side }
-
-pub fn can_have_template(grid: Grid) -> Bool { is_small_page(grid.width, grid.height) }
 
 // Makes a template of these cells, which fill a page of the same size as the grid.
 pub fn Template.new(grid: Grid, cells: [Kind]) -> Template {
-  require can_have_template(grid), cells.size == grid.cells.size
+  require is_small_page(grid.width, grid.height), cells.size == grid.cells.size
   require cells.all(kind => grid.rules.kinds.has(kind))
 
   claim result.page.rules == grid.rules
 
   spec page = Layout.of(grid.rules, grid.width, grid.height, cells)
-  var forms = [Form {}; 8]
+  var turned_pages = [TurnedPage {}; 8]
   for done, turn in grid.rules.turns {
     invariant every other: Orientation {
-      form = forms[Int(other)]
+      turned = turned_pages[Int(other)]
       if grid.rules.turns[..done].has(other) {
-        form.is_turned(page, other.inverse())
+        turned.is_turned(page, other.inverse())
       } else {
-        form.width == 0
+        turned.width == 0
       }
     }
 
-    forms[Int(turn)] = Form(grid, cells, turn.inverse(), proof_only(page))
+    turned_pages[Int(turn)] = TurnedPage(grid, cells, turn.inverse(), proof_only(page))
   }
 
-  Template { forms, page: proof_only(page) }
+  Template { turned_pages, page: proof_only(page) }
 }
 
-fn Form.new(grid: Grid, cells: [Kind], turn: Orientation, page: ProofOnly<Layout>) -> Form {
+fn TurnedPage.new(
+  grid: Grid,
+  cells: [Kind],
+  turn: Orientation,
+  page: ProofOnly<Layout>,
+) -> TurnedPage {
   proved require page.is_on_page(grid.rules, grid.width, grid.height), page.cells == cells
 
   claim result.is_turned(page, turn)
@@ -151,7 +155,7 @@ fn Form.new(grid: Grid, cells: [Kind], turn: Orientation, page: ProofOnly<Layout
   (width, _) = turn.dimensions(grid.width, grid.height)
   (left, top) = turn.position(0, 0, grid.width, grid.height)
   (across, down) = turn.dimensions(1, width)
-  var form = Form {
+  var turned = TurnedPage {
     cells: List.filled(cells.size, blank),
     width: u8(width),
     origin: u16(top * width + left),
@@ -161,37 +165,37 @@ fn Form.new(grid: Grid, cells: [Kind], turn: Orientation, page: ProofOnly<Layout
 
   for y in 0..grid.height {
     for x, kind in cells.chunk(y, grid.width) {
-      invariant form.has_shape(page, turn) and form.has_cells_before(x, y, page, turn)
+      invariant turned.has_shape(page, turn) and turned.has_cells_before(x, y, page, turn)
 
-      spec before = form
-      form.cells[form.origin + form.distance(x, y)] = grid.rules.kinds.turned(kind, turn)
-      proof cell_is_turned(form, before, page, turn, x, y)
+      spec before = turned
+      turned.cells[turned.origin + turned.distance(x, y)] = grid.rules.kinds.turned(kind, turn)
+      proof cell_is_turned(turned, before, page, turn, x, y)
     }
   }
 
-  form
+  turned
 }
 
-inline fn Form.distance(self, x: Int, y: Int) -> Int { x * @across + y * @down }
+inline fn TurnedPage.distance(self, x: Int, y: Int) -> Int { x * @across + y * @down }
 
 pub fn Template.width(self) -> Size {
   claim result == @page.width
 
-  @forms[0].width
+  @turned_pages[0].width
 }
 
 pub fn Template.cells(self) -> [Kind] {
   claim result == @page.cells
 
-  proof first_form_is_page(self)
-  @forms[0].cells
+  proof identity_keeps_page(self)
+  @turned_pages[0].cells
 }
 
 pub fn Template.fits(self, grid: Grid) -> Bool {
   claim if result { @page.width == grid.width and @page.height == grid.height }
 
-  proof first_form_is_page(self)
-  @forms[0].fits(grid)
+  proof identity_keeps_page(self)
+  @turned_pages[0].fits(grid)
 }
 
 // Whether a layout is this template with these changes.
@@ -200,7 +204,7 @@ pub spec fn Template.describes(self, layout: Layout, groups: [Group], count: Int
     and are_changes(groups, count, @page.cells, layout)
 }
 
-inline fn Form.fits(self, grid: Grid) -> Bool {
+inline fn TurnedPage.fits(self, grid: Grid) -> Bool {
   @width == grid.width and @cells.size == grid.cells.size
 }
 
@@ -209,13 +213,13 @@ inline fn Form.fits(self, grid: Grid) -> Bool {
 pub simd fn changes_from(cells: [Kind], grid: Grid) -> Changes? {
   require cells.size == grid.cells.size
 
-  claim if can_have_template(grid) and result is some(changes) {
+  claim if is_small_page(grid.width, grid.height) and result is some(changes) {
     are_changes(changes.groups, changes.count, cells, grid.layout)
   }
 
   var groups = [[try change_at(grid, 0); group_size]; 6], count = 0
   for block in 0..cells.size.ceil_div(64) {
-    invariant if can_have_template(grid) {
+    invariant if is_small_page(grid.width, grid.height) {
       lists_changes(groups, count, cells, grid.layout, block * 64)
     }
 
@@ -228,7 +232,9 @@ pub simd fn changes_from(cells: [Kind], grid: Grid) -> Changes? {
         has_bit(mask, bit) == (at + bit >= end and differ_at(cells, grid.cells, at + bit))
       }
 
-      invariant if can_have_template(grid) { lists_changes(groups, count, cells, grid.layout, end) }
+      invariant if is_small_page(grid.width, grid.height) {
+        lists_changes(groups, count, cells, grid.layout, end)
+      }
 
       if count == max_changes { return none }
       cell = at + masks.first_set_bit(mask)
@@ -237,7 +243,7 @@ pub simd fn changes_from(cells: [Kind], grid: Grid) -> Changes? {
       if count % group_size == 0 { groups[count / group_size] = [change; group_size] }
       groups[count / group_size][count % group_size] = change
 
-      proof if can_have_template(grid) {
+      proof if is_small_page(grid.width, grid.height) {
         change_is_listed(groups, before, count, cells, grid.layout, end, change)
       }
 
@@ -251,12 +257,12 @@ pub simd fn changes_from(cells: [Kind], grid: Grid) -> Changes? {
 }
 
 inline fn change_at(grid: Grid, cell: u32) -> Change? {
-  claim if can_have_template(grid) and result is some(change) {
+  claim if is_small_page(grid.width, grid.height) and result is some(change) {
     change.is_in(grid.layout) and change.cell(grid.layout) == cell
   }
 
   kind = grid.cells[cell]
-  if Int(kind) >= max_kinds { return none }
+  if Int(kind) >= compact_kind_count { return none }
 
   proof position_of_cell(grid.layout, cell)
   Change.of(cell % u32(grid.width), cell / u32(grid.width), kind)
@@ -290,12 +296,12 @@ pub fn Template.changed(self, groups: [Group]) -> List<Kind> {
 }
 
 // What each kind was before a turn.
-pub type Unturned = [Kind; max_kinds]
+pub type Unturned = [Kind; compact_kind_count]
 
 pub spec fn is_unturned(unturned: Unturned, kinds: Kinds, turn: Orientation) -> Bool {
   opaque
 
-  every kind in 0..min(max_kinds, kinds.count()) {
+  every kind in 0..min(compact_kind_count, kinds.count()) {
     unturned[kind] == kinds.turned(Kind(kind), turn.inverse())
   }
 }
@@ -303,10 +309,10 @@ pub spec fn is_unturned(unturned: Unturned, kinds: Kinds, turn: Orientation) -> 
 pub fn unturned_kinds(kinds: Kinds) -> [Unturned; 8] {
   claim every number, turn in Orientation.all { is_unturned(result[number], kinds, turn) }
 
-  var out = [[blank; max_kinds]; 8]
+  var out = [[blank; compact_kind_count]; 8]
   for number, turn in Orientation.all {
-    var unturned = [blank; max_kinds]
-    for kind in 0..min(max_kinds, kinds.count()) {
+    var unturned = [blank; compact_kind_count]
+    for kind in 0..min(compact_kind_count, kinds.count()) {
       unturned[kind] = kinds.turned(Kind(kind), turn.inverse())
     }
 
@@ -339,29 +345,29 @@ pub inline fn Template.confirms(
     }
   }
 
-  form = @forms[Int(transform.turn)]
-  if not form.fits(grid) { return false }
+  turned = @turned_pages[Int(transform.turn)]
+  if not turned.fits(grid) { return false }
 
-  slide = -form.distance(transform.right, transform.down)
-  origin = form.origin + slide
+  slide = -turned.distance(transform.right, transform.down)
+  origin = turned.origin + slide
   for done, group in groups {
     invariant every earlier in groups[..done] {
-      every change in earlier { form.finds(change, grid.cells, slide, unturned) }
+      every change in earlier { turned.finds(change, grid.cells, slide, unturned) }
     }
 
     var wrong: u8 = 0
     for checked, change in group {
       invariant wrong != 0
-        or every earlier in 0..checked { form.finds(group[earlier], grid.cells, slide, unturned) }
+        or every earlier in 0..checked { turned.finds(group[earlier], grid.cells, slide, unturned) }
 
-      found = grid.cells.get(origin + form.distance(change.x(), change.y())) else return false
+      found = grid.cells.get(origin + turned.distance(change.x(), change.y())) else return false
       wrong |= u8(found) ^ u8(unturned[Int(change.kind())])
     }
 
     if wrong != 0 { return false }
   }
 
-  (ours, theirs) = (grid.cells[max(slide, 0)..], form.cells[max(-slide, 0)..])
+  (ours, theirs) = (grid.cells[max(slide, 0)..], turned.cells[max(-slide, 0)..])
   overlap = min(ours.size, theirs.size)
   if count_differences(ours[..overlap], theirs[..overlap]) != count { return false }
 
@@ -370,7 +376,7 @@ pub inline fn Template.confirms(
       moves_onto(transform, grid.layout, stored.layout)
     }
   } by {
-    slid_form_is_move(self, grid.framed(), transform, groups, count, unturned, stored)
+    slid_page_is_move(self, grid.framed(), transform, groups, count, unturned, stored)
   }
 
   true

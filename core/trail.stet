@@ -5,6 +5,7 @@
 part proofs/trail
 
 import ./basis { Basis }
+import ./frame { Frame }
 import ./kinds { Kind, blank }
 import ./model/hashing { Point, corner_of, hash_of, is_fingerprint, sum_of }
 import ./model/layout { Layout, is_inside }
@@ -15,8 +16,7 @@ import ./proofs/sums { blank_sum, sum_after_edit, sum_after_move }
 import ./residues { Lanes, Residue, minus, multiply_add, plus, times, zeros }
 import ./rules { Rules }
 import ./zobrist {
-  Fingerprint, Frame, Least, Tables, are_size_terms, least_is_fingerprint, never_reverses,
-  size_term,
+  Fingerprint, Least, Tables, are_size_terms, least_is_fingerprint, never_reverses, size_term,
 }
 
 pub const trail_size = 16

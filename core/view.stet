@@ -1,12 +1,13 @@
 // What a set needs of a layout to look it up and keep it. That's its frame, and not its whole page.
 
+import ./frame { Frame }
 import ./grid { Grid, Transform }
 import ./model/moves { is_same_layout, moves_onto }
 import ./orientation { Orientation, Side }
 import ./pattern { Pattern, find_turn, is_turned, patterns_match_as_frames_do }
 import ./proofs/matches { Framed, match_is_move, move_is_match }
 import ./rules { Rules }
-import ./zobrist { Fingerprint, Frame }
+import ./zobrist { Fingerprint }
 
 pub type View {
   pub readonly rules: read Rules,

@@ -62,7 +62,7 @@ test "a search and its moved copies get the plain ids and transforms" (choices: 
   compare_a_search(choices.rules())
 }
 
-// Past 17 shapes the rules have no summary, and past 64 kinds a layout has no template.
+// Past 17 shapes the rules have no summary, and a change has no room for a kind past the 64th.
 test "so does a search with any shapes, up to as many as there's room for" (choices: Choices) {
   var rng = random.new(choices.seed), kinds = Kinds()
   for _ in 0..[1, 3, 17, 18, 200][rng.below(5)] {

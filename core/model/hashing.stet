@@ -1,10 +1,11 @@
 // What claims mean by a layout's fingerprint. It's worked out from the cells alone.
 
 import ../basis { Basis }
+import ../frame { Frame }
 import ../kinds { Kind, Kinds }
 import ../orientation { Orientation }
 import ../residues { Residue, plus, prime, times }
-import ../zobrist { Fingerprint, Frame, scramble, size_term }
+import ../zobrist { Fingerprint, scramble, size_term }
 import ./layout { Layout }
 
 pub spec data Point { x: Int, y: Int }

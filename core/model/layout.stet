@@ -1,8 +1,8 @@
 // What claims mean by a layout, by an edit and by a frame. None of this is built.
 
+import ../frame { Frame }
 import ../kinds { Kind, blank }
 import ../rules { Rules }
-import ../zobrist { Frame }
 
 // The cells of a page, row by row, and the rules that they're under.
 pub spec type Layout {

@@ -1,8 +1,8 @@
 // What a frame says about a layout's cells, and what an edit does to it.
 
+import ../frame { Frame }
 import ../kinds { Kind, blank }
 import ../model/layout { Layout, Lines, is_inside }
-import ../zobrist { Frame }
 import ./cells { position_of_cell }
 
 pub proof fn one_frame(layout: Layout, a: Frame, b: Frame) {

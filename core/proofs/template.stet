@@ -29,7 +29,7 @@ proof fn change_is_listed(
   claim lists_changes(groups, count + 1, page, layout, cell + 1)
 }
 
-spec fn Form.cell_for(self, x: Int, y: Int) -> Int { strided(@origin, @across, @down, x, y) }
+spec fn TurnedPage.cell_for(self, x: Int, y: Int) -> Int { strided(@origin, @across, @down, x, y) }
 
 spec fn strided(origin: Int, across: Int, down: Int, x: Int, y: Int) -> Int {
   opaque
@@ -37,7 +37,7 @@ spec fn strided(origin: Int, across: Int, down: Int, x: Int, y: Int) -> Int {
   origin + x * across + y * down
 }
 
-spec fn Form.has_shape(self, page: Layout, turn: Orientation) -> Bool {
+spec fn TurnedPage.has_shape(self, page: Layout, turn: Orientation) -> Bool {
   @cells.size == page.cells.size
     and @width == turn.dimensions(page.width, page.height).0
     and are_strides(@origin, @across, @down, page, turn)
@@ -53,7 +53,7 @@ spec fn are_strides(origin: Int, across: Int, down: Int, page: Layout, turn: Ori
     and down == turn.step(0, 1).1 * width + turn.step(0, 1).0
 }
 
-spec fn Form.has_cells_before(
+spec fn TurnedPage.has_cells_before(
   self,
   end_x: Int,
   end_y: Int,
@@ -69,7 +69,7 @@ spec fn Form.has_cells_before(
   }
 }
 
-spec fn Form.is_turned(self, page: Layout, turn: Orientation) -> Bool {
+spec fn TurnedPage.is_turned(self, page: Layout, turn: Orientation) -> Bool {
   opaque
 
   claim if result { @has_shape(page, turn) }
@@ -77,30 +77,37 @@ spec fn Form.is_turned(self, page: Layout, turn: Orientation) -> Bool {
   @has_shape(page, turn) and @has_cells_before(0, page.height, page, turn)
 }
 
-proof fn cell_for_position(form: Form, page: Layout, turn: Orientation, x: Int, y: Int) {
+proof fn cell_for_position(turned: TurnedPage, page: Layout, turn: Orientation, x: Int, y: Int) {
   spec target = turn.position(x, y, page.width, page.height)
-  spec cell = form.cell_for(x, y)
+  spec cell = turned.cell_for(x, y)
 
-  require form.has_shape(page, turn), page.has_cell(x, y)
+  require turned.has_shape(page, turn), page.has_cell(x, y)
 
-  claim cell == target.1 * form.width + target.0, 0 <= cell < form.cells.size
-  claim (cell % form.width, cell / form.width) == target
+  claim cell == target.1 * turned.width + target.0, 0 <= cell < turned.cells.size
+  claim (cell % turned.width, cell / turned.width) == target
 
-  prove cell == target.1 * form.width + target.0
+  prove cell == target.1 * turned.width + target.0
 }
 
-proof fn cell_is_turned(form: Form, before: Form, page: Layout, turn: Orientation, x: Int, y: Int) {
+proof fn cell_is_turned(
+  turned: TurnedPage,
+  before: TurnedPage,
+  page: Layout,
+  turn: Orientation,
+  x: Int,
+  y: Int,
+) {
   require before.has_shape(page, turn),
     before.has_cells_before(x, y, page, turn),
     page.has_cell(x, y)
-  require (form.origin, form.across, form.down) == (before.origin, before.across, before.down)
+  require (turned.origin, turned.across, turned.down) == (before.origin, before.across, before.down)
   require 0 <= before.cell_for(x, y) < before.cells.size
-  require form.cells == before.cells.with_item_at(
+  require turned.cells == before.cells.with_item_at(
     before.cell_for(x, y),
     page.rules.kinds.turned(page.at(x, y), turn),
   )
 
-  claim form.has_cells_before(x + 1, y, page, turn)
+  claim turned.has_cells_before(x + 1, y, page, turn)
 
   cell_for_position(before, page, turn, x, y)
   prove every row in 0..page.height {
@@ -112,16 +119,16 @@ proof fn cell_is_turned(form: Form, before: Form, page: Layout, turn: Orientatio
   }
 }
 
-proof fn first_form_is_page(template: Template) {
-  claim template.forms[0].width == template.page.width,
-    template.forms[0].cells == template.page.cells
+proof fn identity_keeps_page(template: Template) {
+  claim template.turned_pages[0].width == template.page.width,
+    template.turned_pages[0].cells == template.page.cells
 
-  (form, page) = (template.forms[Int(Orientation.identity)], template.page)
+  (turned, page) = (template.turned_pages[Int(Orientation.identity)], template.page)
   prove page.rules.turns.has(:identity)
-  prove form.is_turned(page, :identity)
-  prove every cell in 0..page.cells.size { form.cells[cell] == page.cells[cell] } by {
+  prove turned.is_turned(page, :identity)
+  prove every cell in 0..page.cells.size { turned.cells[cell] == page.cells[cell] } by {
     position_of_cell(page, cell)
-    cell_for_position(form, page, :identity, cell % page.width, cell / page.width)
+    cell_for_position(turned, page, :identity, cell % page.width, cell / page.width)
   }
 }
 
@@ -165,7 +172,13 @@ proof fn changes_rebuild_layout(
   }
 }
 
-spec fn Form.finds(self, change: Change, cells: [Kind], slide: Int, unturned: Unturned) -> Bool {
+spec fn TurnedPage.finds(
+  self,
+  change: Change,
+  cells: [Kind],
+  slide: Int,
+  unturned: Unturned,
+) -> Bool {
   opaque
 
   cells.get(@cell_for(change.x(), change.y()) + slide) == unturned[Int(change.kind())]
@@ -179,7 +192,7 @@ spec fn overlap_of(cells: [Kind], slide: Int) -> [Kind] {
 }
 
 // What `confirms` tests.
-spec fn Form.is_slid_with_changes(
+spec fn TurnedPage.is_slid_with_changes(
   self,
   cells: [Kind],
   slide: Int,
@@ -207,8 +220,8 @@ spec fn Form.is_slid_with_changes(
 }
 
 // The changes account for all of the differences, so every cell in the overlap is the layout's.
-proof fn slid_form_has_cell(
-  form: Form,
+proof fn slid_page_has_cell(
+  turned: TurnedPage,
   page: Layout,
   turn: Orientation,
   cells: [Kind],
@@ -220,18 +233,18 @@ proof fn slid_form_has_cell(
   x: Int,
   y: Int,
 ) {
-  require form.is_turned(page, turn.inverse()), is_unturned(unturned, page.rules.kinds, turn)
+  require turned.is_turned(page, turn.inverse()), is_unturned(unturned, page.rules.kinds, turn)
   require layout.is_on_page(page.rules, page.width, page.height),
     are_changes(groups, count, page.cells, layout)
-  require form.is_slid_with_changes(cells, slide, groups, count, unturned)
-  require page.has_cell(x, y), 0 <= form.cell_for(x, y) + slide < cells.size
+  require turned.is_slid_with_changes(cells, slide, groups, count, unturned)
+  require page.has_cell(x, y), 0 <= turned.cell_for(x, y) + slide < cells.size
 
-  claim cells[form.cell_for(x, y) + slide]
+  claim cells[turned.cell_for(x, y) + slide]
     == page.rules.kinds.turned(layout.at(x, y), turn.inverse())
 
   (kinds, back, skipped) = (page.rules.kinds, turn.inverse(), max(-slide, 0))
-  (ours, theirs) = (overlap_of(cells, slide), overlap_of(form.cells, -slide))
-  known = changed_cells(form, groups, count, skipped)
+  (ours, theirs) = (overlap_of(cells, slide), overlap_of(turned.cells, -slide))
+  known = changed_cells(turned, groups, count, skipped)
   prove every number in 0..count {
     change = numbered_change(groups, number)
     differ_at(ours, theirs, known[number])
@@ -239,7 +252,7 @@ proof fn slid_form_has_cell(
   } by {
     change = numbered_change(groups, number)
     counted_change_differs(groups, count, page, layout, number)
-    prove form.finds(change, cells, slide, unturned)
+    prove turned.finds(change, cells, slide, unturned)
     kinds_combine(kinds, change.kind(), back, turn)
     kinds_combine(kinds, page.at(change.x(), change.y()), back, turn)
   }
@@ -250,17 +263,17 @@ proof fn slid_form_has_cell(
     (first, second) = (numbered_change(groups, earlier), numbered_change(groups, number))
     counted_change_differs(groups, count, page, layout, earlier)
     counted_change_differs(groups, count, page, layout, number)
-    cell_for_position(form, page, back, first.x(), first.y())
-    cell_for_position(form, page, back, second.x(), second.y())
+    cell_for_position(turned, page, back, first.x(), first.y())
+    cell_for_position(turned, page, back, second.x(), second.y())
   }
 
-  cell_for_position(form, page, back, x, y)
+  cell_for_position(turned, page, back, x, y)
   prove every number in 0..count {
     change = numbered_change(groups, number)
-    (known[number] == form.cell_for(x, y) - skipped) == (change.x() == x and change.y() == y)
+    (known[number] == turned.cell_for(x, y) - skipped) == (change.x() == x and change.y() == y)
   } by {
     cell_for_position(
-      form,
+      turned,
       page,
       back,
       numbered_change(groups, number).x(),
@@ -268,13 +281,13 @@ proof fn slid_form_has_cell(
     )
   }
 
-  differences_are_all_known(ours, theirs, known, form.cell_for(x, y) - skipped)
-  if not known.has(form.cell_for(x, y) - skipped) {
+  differences_are_all_known(ours, theirs, known, turned.cell_for(x, y) - skipped)
+  if not known.has(turned.cell_for(x, y) - skipped) {
     unlisted_cell_is_unchanged(groups, count, page, layout, x, y)
   }
 }
 
-spec fn changed_cells(form: Form, groups: [Group], count: Int, skipped: Int) -> List<Int> {
+spec fn changed_cells(turned: TurnedPage, groups: [Group], count: Int, skipped: Int) -> List<Int> {
   opaque
 
   require 0 <= count <= groups.size * group_size
@@ -282,12 +295,13 @@ spec fn changed_cells(form: Form, groups: [Group], count: Int, skipped: Int) -> 
   claim result.size == count
   claim every number in 0..count {
     change = numbered_change(groups, number)
-    result[number] == form.cell_for(change.x(), change.y()) - skipped
+    result[number] == turned.cell_for(change.x(), change.y()) - skipped
   }
 
   if count == 0 { return [] }
   last = numbered_change(groups, count - 1)
-  changed_cells(form, groups, count - 1, skipped) + [form.cell_for(last.x(), last.y()) - skipped]
+  changed_cells(turned, groups, count - 1, skipped)
+    + [turned.cell_for(last.x(), last.y()) - skipped]
 }
 
 proof fn counted_change_differs(
@@ -330,7 +344,7 @@ proof fn unlisted_cell_is_unchanged(
   }
 }
 
-proof fn slid_form_is_move(
+proof fn slid_page_is_move(
   template: Template,
   grid: Framed,
   transform: Transform,
@@ -340,13 +354,13 @@ proof fn slid_form_is_move(
   stored: Framed,
 ) {
   spec turn = transform.turn
-  spec form = template.forms[Int(turn)]
-  spec slide = -(transform.right * form.across + transform.down * form.down)
+  spec turned = template.turned_pages[Int(turn)]
+  spec slide = -(transform.right * turned.across + transform.down * turned.down)
 
   require grid.layout.rules == template.page.rules, template.describes(stored.layout, groups, count)
-  require is_unturned(unturned, template.page.rules.kinds, turn), form.width == grid.layout.width
+  require is_unturned(unturned, template.page.rules.kinds, turn), turned.width == grid.layout.width
   require grid.fits(stored, turn), grid.is_shifted_to(stored.frame, transform)
-  require form.is_slid_with_changes(grid.layout.cells, slide, groups, count, unturned)
+  require turned.is_slid_with_changes(grid.layout.cells, slide, groups, count, unturned)
 
   claim moves_onto(transform, grid.layout, stored.layout)
 
@@ -356,10 +370,10 @@ proof fn slid_form_is_move(
   } by {
     cell = Point { x: grid.frame.x + x, y: grid.frame.y + y }
     target = landing(transform, layout, cell)
-    slide_undoes_shift(form, page, layout, transform, cell)
+    slide_undoes_shift(turned, page, layout, transform, cell)
     cell_at_position(layout, cell.x, cell.y)
-    slid_form_has_cell(
-      form, page, turn, layout.cells, slide, groups, count, unturned, stored.layout, target.x,
+    slid_page_has_cell(
+      turned, page, turn, layout.cells, slide, groups, count, unturned, stored.layout, target.x,
       target.y,
     )
     kinds_combine(page.rules.kinds, stored.layout.at(target.x, target.y), back, turn)
@@ -369,7 +383,7 @@ proof fn slid_form_is_move(
 }
 
 proof fn slide_undoes_shift(
-  form: Form,
+  turned: TurnedPage,
   page: Layout,
   layout: Layout,
   transform: Transform,
@@ -377,11 +391,11 @@ proof fn slide_undoes_shift(
 ) {
   spec target = landing(transform, layout, cell)
 
-  require form.has_shape(page, transform.turn.inverse())
+  require turned.has_shape(page, transform.turn.inverse())
   require transform.turn.inverse().dimensions(page.width, page.height)
     == (layout.width, layout.height)
 
-  claim form.cell_for(target.x, target.y)
-      - (transform.right * form.across + transform.down * form.down)
+  claim turned.cell_for(target.x, target.y)
+      - (transform.right * turned.across + transform.down * turned.down)
     == cell.y * layout.width + cell.x
 }
