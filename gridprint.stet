@@ -9,6 +9,7 @@ import ./core/kinds
 import ./core/orientation
 import ./core/rules
 import ./core/seen
+import ./core/transform
 import ./core/zobrist
 
 // One of the eight ways to rotate or reflect a grid.
@@ -47,7 +48,7 @@ pub type Fingerprint = zobrist.Fingerprint
 pub type Frame = frame.Frame
 
 // A turn and a shift that move one layout onto another.
-pub type Transform = grid.Transform
+pub type Transform = transform.Transform
 
 // The layouts that a search has tried.
 pub type Seen = seen.Seen

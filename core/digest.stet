@@ -3,35 +3,35 @@
 
 import sha256
 
-import ./grid { Transform }
+import ./cutout { Cutout }
 import ./kinds { Kind }
 import ./model/moves { moves_onto }
 import ./orientation { Orientation }
 import ./pattern { has_cell }
 import ./proofs/matches { Framed, move_is_match }
-import ./view { View }
+import ./transform { Transform }
 
 // Hashes the cells in a layout's frame, as they'd be after a turn.
-pub fn digest(view: View, turn: Orientation) -> u64 {
-  claim result == digest_of(view.source.framed(), turn)
+pub fn digest(cutout: Cutout, turn: Orientation) -> u64 {
+  claim result == digest_of(cutout.framed, turn)
 
-  (width, height) = turn.dimensions(view.frame.width, view.frame.height)
-  sha256_cells(width, height, turned_frame(view, turn))
+  (width, height) = turn.dimensions(cutout.frame.width, cutout.frame.height)
+  sha256_cells(width, height, turned_frame(cutout, turn))
 }
 
-fn turned_frame(view: View, turn: Orientation) -> List<Kind> {
-  claim result == turned_cells(view.source.framed(), turn)
+fn turned_frame(cutout: Cutout, turn: Orientation) -> List<Kind> {
+  claim result == turned_cells(cutout.framed, turn)
 
-  (width, height) = turn.dimensions(view.frame.width, view.frame.height)
+  (width, height) = turn.dimensions(cutout.frame.width, cutout.frame.height)
   back = turn.inverse()
   var cells = List<Kind>()
   for cell in 0..width * height {
     invariant cells.size == cell
-    invariant every done, kind in cells { kind == turned_cell(view.source.framed(), turn, done) }
+    invariant every done, kind in cells { kind == turned_cell(cutout.framed, turn, done) }
 
     (x, y) = back.position(cell % width, cell / width, width, height)
-    prove has_cell(view.pattern.cells, 0, view.pattern.stride, view.source.framed(), x, y)
-    cells.push(view.rules.kinds.turned(view.pattern.row(y)[x], turn))
+    prove has_cell(cutout.pattern.cells, 0, cutout.pattern.stride, cutout.framed, x, y)
+    cells.push(cutout.rules.kinds.turned(cutout.pattern.row(y)[x], turn))
   }
 
   cells

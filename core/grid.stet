@@ -2,6 +2,7 @@
 
 import ./basis { Basis }
 import ./census { Census }
+import ./cutout { Cutout }
 import ./frame { Frame }
 import ./history { History, edit_is_undone }
 import ./kinds { Kind, blank }
@@ -15,7 +16,7 @@ import ./proofs/matches { Framed }
 import ./proofs/symmetry { move_keeps_value }
 import ./rules { Rules, Summary }
 import ./trail { CellChange, Trail }
-import ./view { View }
+import ./transform { Transform }
 import ./zobrist { Fingerprint, Tables }
 
 pub type Grid {
@@ -36,9 +37,6 @@ pub type Grid {
 
 // Returns each layout that undo can go back to, oldest first, and then the present one.
 internal spec fn Grid.layouts(self) -> List<Layout> { @history.layouts() }
-
-// A way to move a layout: turn its whole grid, and then shift the cells. A shift can be negative.
-pub data Transform { turn: Orientation, right: Int, down: Int }
 
 // Returns a grid of blank cells.
 pub fn Grid.new(take rules: Rules, width: Side, height: Side) -> Grid {
@@ -264,19 +262,18 @@ pub fn Grid.transform_to(self, other: Grid) -> Transform? {
   (ours, theirs) = (@fingerprint(), other.fingerprint())
   if ours.value != theirs.value { return none }
 
-  likely = ours.orientation.then_undo(theirs.orientation)
-  View.of(self, ours)
-    .transform_by_cells(other.frame(), other.pattern(), likely, proof_only(other.framed()))
+  @cutout().transform_to(other.cutout(), ours.orientation.then_undo(theirs.orientation))
 }
 
 internal spec fn Grid.framed(self) -> Framed { Framed.of(@layout, @frame()) }
 
-internal fn Grid.pattern(self) -> Pattern {
-  claim result.shows(@framed())
+internal inline fn Grid.cutout(self) -> Cutout {
+  claim result.framed == @framed()
 
-  pattern = Pattern.within(@cells, @width, @frame())
+  frame = @frame()
+  pattern = Pattern.within(@cells, @width, frame)
   proof page_shows_frame(@cells, @framed())
-  pattern
+  Cutout(@rules, @width, @height, frame, pattern, proof_only(@framed()))
 }
 
 // These are the cells of the last few edits, or maybe of none.

@@ -9,7 +9,7 @@ test "finding one layout brings in those around it, unless the search is jumping
   var grid = Grid(rules, 5, 5), store = Store(rules), neighbors = Neighbors(256)
   for id in 0..320 {
     grid.set(id % 5, id / 5 % 5, Kind(1 + id / 25))
-    store.add(View.of(grid, grid.fingerprint()))
+    store.add(View.of(grid))
     neighbors.note_added(id, check_of(grid.fingerprint()))
     grid.undo()
   }

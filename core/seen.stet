@@ -6,7 +6,7 @@ import cursor
 
 import ./archive { Malformed }
 import ./digest { digest, digest_of, move_keeps_digest }
-import ./grid { Grid, Transform, same_layouts_have_equal_fingerprints }
+import ./grid { Grid, same_layouts_have_equal_fingerprints }
 import ./index { Index }
 import ./kinds { Kinds }
 import ./model/format {
@@ -22,6 +22,7 @@ import ./proofs/matches { Framed }
 import ./replay { Replay }
 import ./rules { Rules, Summary, summary_decides_rules }
 import ./store { Store, check_of }
+import ./transform { Transform }
 import ./view { View }
 
 // A set that holds one layout from each class. A fingerprint only finds the candidates, and each is
@@ -117,7 +118,7 @@ pub simd fn Seen.find(self, grid: Grid) -> Match? {
   claim terminates
   claim @is_answer(grid, result)
 
-  view = View.of(grid, grid.fingerprint())
+  view = View.of(grid)
   @find_by_guess(view) else @find_in_index(view)
 }
 
@@ -136,7 +137,7 @@ pub simd fn Seen.add(edit self, grid: Grid) -> ignorable Sighting {
 
   claim if result is :new(_) { not (old self).has_tried(grid) }
 
-  @add_view(View.of(grid, grid.fingerprint()))
+  @add_view(View.of(grid))
 }
 
 // Adds each of the other set's layouts in the order of their ids, and returns what `add` answered.
@@ -186,14 +187,14 @@ inline fn Seen.has_rules_of(self, grid: Grid) -> Bool {
 }
 
 inline fn Seen.add_view(edit self, view: View) -> Sighting {
-  proved require view.rules == @rules
+  proved require view.source.rules == @rules
 
   if @find_by_guess(view) is some(found) { return :duplicate(found) }
   @add_unguessed(view)
 }
 
 simd fn Seen.add_unguessed(edit self, view: View) -> Sighting {
-  proved require view.rules == @rules
+  proved require view.source.rules == @rules
 
   claim if result is :duplicate(found) {
     @is_confirmed(view.source, found) and @layouts() == (old self).layouts()
@@ -213,14 +214,14 @@ simd fn Seen.add_unguessed(edit self, view: View) -> Sighting {
   id = @count()
   value = view.fingerprint.value
   if not @index.overflow_of(value).is_empty() { @crowded.add(value) }
-  @index.add(if @crowded.has(value) { digest(view, :identity) } else { value })
+  @index.add(if @crowded.has(value) { digest(view.cutout, :identity) } else { value })
   @neighbors.note_added(id, check_of(view.fingerprint))
   @store.add(view)
   :new(id)
 }
 
 inline fn Seen.find_by_guess(self, view: View) -> Match? {
-  proved require view.rules == @rules
+  proved require view.source.rules == @rules
 
   claim if result is some(found) { @is_confirmed(view.source, found) }
 
@@ -228,7 +229,7 @@ inline fn Seen.find_by_guess(self, view: View) -> Match? {
 }
 
 inline fn Seen.find_in_index(self, view: View) -> Match? {
-  proved require view.rules == @rules
+  proved require view.source.rules == @rules
 
   claim @is_answer(view.source, result)
 
@@ -245,7 +246,7 @@ inline fn Seen.find_in_index(self, view: View) -> Match? {
 }
 
 fn Seen.find_by_digest(self, view: View) -> Match? {
-  proved require view.rules == @rules
+  proved require view.source.rules == @rules
 
   claim if result is some(found) { @is_confirmed(view.source, found) }
   claim if result is none {
@@ -260,7 +261,7 @@ fn Seen.find_by_digest(self, view: View) -> Match? {
       @has_none_under(digest_of(view.source.framed(), tried), view.source)
     }
 
-    if @find_filed(digest(view, turn), view) is some(found) { return found }
+    if @find_filed(digest(view.cutout, turn), view) is some(found) { return found }
   }
 
   prove every id, earlier in @store.grids {
@@ -278,7 +279,7 @@ fn Seen.find_by_digest(self, view: View) -> Match? {
 
 // Looks among the layouts that the index has under this key.
 inline fn Seen.find_filed(self, key: u64, view: View) -> Match? {
-  proved require view.rules == @rules
+  proved require view.source.rules == @rules
 
   claim if result is some(found) {
     @is_confirmed(view.source, found)
@@ -322,7 +323,7 @@ inline fn Seen.find_filed(self, key: u64, view: View) -> Match? {
 }
 
 inline fn Seen.match_with(self, id: Size, view: View) -> Match? {
-  proved require view.rules == @rules
+  proved require view.source.rules == @rules
 
   Match { id, transform: try @store.transform_to(id, view) }
 }

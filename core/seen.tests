@@ -1,6 +1,7 @@
 import random
 
 import ./rules { Shifts }
+import ./view { view_with_fingerprint }
 import ./zobrist { Fingerprint }
 import ../test/helpers/model {
   Choices, Picture, carries, grid_of, is_same, kind_of, picture, random_picture, random_relative,
@@ -40,7 +41,10 @@ test "a layout is a duplicate exactly when it's the same as an earlier one" (cho
 
 test "the answers are the same if every fingerprint collides" (choices: Choices) {
   collision = Fingerprint { value: 7, orientation: :identity }
-  compare_with_a_list(choices, (edit seen, grid) => seen.add_view(View.of(grid, collision)))
+  compare_with_a_list(
+    choices,
+    (edit seen, grid) => seen.add_view(view_with_fingerprint(grid, collision)),
+  )
 }
 
 test "they're also the same once so many collide that digests take over" (choices: Choices) {
@@ -52,7 +56,7 @@ test "they're also the same once so many collide that digests take over" (choice
   relatives = tried.map(layout => random_relative(edit rng, layout))
   for layout in tried + relatives {
     grid = grid_of(rules, layout)
-    match (seen.add_view(View.of(grid, collision)), expected.add(grid)) {
+    match (seen.add_view(view_with_fingerprint(grid, collision)), expected.add(grid)) {
       (:duplicate(found), :duplicate(wanted)) => expect found.id == wanted.id
       (answer, wanted) => expect answer == wanted
     }
@@ -69,9 +73,9 @@ test "a merge of large pages finds its duplicates by their digests too" {
     var grid = Grid(rules, 40, 3)
     grid.set(0, 1, kind_of('>'))
     grid.set(length, 2, kind_of('#'))
-    _ = other.add_view(View.of(grid, collision))
+    _ = other.add_view(view_with_fingerprint(grid, collision))
     if length <= 30 {
-      _ = seen.add_view(View.of(grid.turned(:rotate_90), collision))
+      _ = seen.add_view(view_with_fingerprint(grid.turned(:rotate_90), collision))
     }
   }
 

@@ -5,8 +5,9 @@
 
 part proofs/store
 
+import ./cutout { Cutout }
 import ./frame { Frame }
-import ./grid { Grid, Transform }
+import ./grid { Grid }
 import ./kinds { Kind, blank }
 import ./model/moves { is_same_layout, moves_onto }
 import ./orientation { Orientation }
@@ -20,6 +21,7 @@ import ./template {
   Change, Changes, Group, Template, Unturned, changes_from, first_groups_suffice, group_size,
   is_small_page, is_unturned, unturned_kinds,
 }
+import ./transform { Transform }
 import ./view { View }
 import ./zobrist { Fingerprint }
 
@@ -124,15 +126,15 @@ pub fn Store.check(self, id: Size) -> u32 { @entry(id).check }
 
 // Keeps a layout under the next id.
 internal fn Store.add(edit self, view: View) {
-  proved require @is_valid(view.rules)
+  proved require @is_valid(view.source.rules)
 
-  claim @is_valid(view.rules), identical(@grids, old @grids + [view.source])
+  claim @is_valid(view.source.rules), identical(@grids, old @grids + [view.source])
   claim every id in 0..@count {
     @check(id) == if id == old @count { check_of(view.fingerprint) } else { (old self).check(id) }
   }
 
   spec before = self
-  proof unfold @is_valid(view.rules)
+  proof unfold @is_valid(view.source.rules)
   if @count % run_size == 0 {
     @runs.push(Run { first_template: max(@templates.size - 1, 0) })
     if @count > 0 { @runs[@count / run_size].entries.reserve_exact(run_size) }
@@ -203,16 +205,16 @@ fn Store.keep_whole(edit self, view: View) -> Entry {
   claim result.check == check_of(view.fingerprint)
 
   spec start = @whole_cells.size
-  (page_width, page_height) = (u32(view.page_width), u32(view.page_height))
+  (page_width, page_height) = (u32(view.cutout.page_width), u32(view.cutout.page_height))
   @wholes.push(Whole {
     first_cell: @whole_cells.size,
-    frame: view.frame,
+    frame: view.cutout.frame,
     page_width,
     page_height,
     value: view.fingerprint.value,
   })
 
-  pattern = view.pattern
+  pattern = view.cutout.pattern
   for y in 0..pattern.height {
     // The rows so far follow the earlier layouts' cells.
     invariant (old @whole_cells).is_prefix_of(@whole_cells)
@@ -298,7 +300,9 @@ internal fn Store.page(self, id: Size) -> Page {
 internal fn Store.view_if_large(self, id: Size, rules: Rules) -> View? {
   proved require @is_valid(rules), id < @count
 
-  claim if result is some(view) { identical(view.source, @grids[id]) and view.rules == rules }
+  claim if result is some(view) {
+    identical(view.source, @grids[id]) and view.source.rules == rules
+  }
 
   entry = @entry(id)
   proof entry_is_kept(self, rules, id)
@@ -312,26 +316,24 @@ internal fn Store.view_if_large(self, id: Size, rules: Rules) -> View? {
     whole_is_shown(@grids[id], entry, @wholes, @whole_cells)
   }
 
-  View.without_grid(
-    rules,
-    whole.page_width,
-    whole.page_height,
-    whole.frame,
-    whole.pattern(@whole_cells),
-    whole.fingerprint(entry),
-    proof_only(@grids[id]),
-  )
+  cutout = whole.cutout(rules, @whole_cells, proof_only(@grids[id].framed()))
+  View.without_grid(cutout, whole.fingerprint(entry), proof_only(@grids[id]))
 }
 
 fn Whole.fingerprint(self, entry: Entry) -> Fingerprint {
   Fingerprint { value: @value, orientation: entry.orientation() }
 }
 
-fn Whole.pattern(self, whole_cells: [Kind]) -> Pattern {
-  from whole_cells
+fn Whole.cutout(self, rules: Rules, whole_cells: [Kind], stored: ProofOnly<Framed>) -> Cutout {
+  from rules, whole_cells
+
+  proved require @is_of(stored, whole_cells), stored.layout.rules == rules
+
+  claim result.framed == stored
 
   Frame { width, height, .. } = @frame
-  Pattern { cells: whole_cells[@first_cell..], stride: width, width, height }
+  pattern = Pattern { cells: whole_cells[@first_cell..], stride: width, width, height }
+  Cutout(rules, @page_width, @page_height, @frame, pattern, stored)
 }
 
 // Everything outside the frame is blank.
@@ -365,7 +367,7 @@ fn Whole.page(self, whole_cells: [Kind], stored: ProofOnly<Framed>) -> Page {
 // Returns an allowed way to move a layout onto a stored one, if there is one. It must have the
 // store's rules.
 internal simd fn Store.transform_to(self, id: Size, view: View) -> Transform? {
-  proved require @is_valid(view.rules)
+  proved require @is_valid(view.source.rules)
 
   claim id < @count
   claim if result is some(found) { moves_onto(found, view.source.layout, @grids[id].layout) }
@@ -374,15 +376,15 @@ internal simd fn Store.transform_to(self, id: Size, view: View) -> Transform? {
   }
 
   entry = @entry(id)
-  proof entry_is_kept(self, view.rules, id)
+  proof entry_is_kept(self, view.source.rules, id)
   if entry.check != check_of(view.fingerprint) { return none }
 
-  (likely, frame) = (view.fingerprint.orientation.then_undo(entry.orientation()), view.frame)
+  (likely, frame) = (view.fingerprint.orientation.then_undo(entry.orientation()), view.cutout.frame)
   if entry.count() != kept_whole
       and view.grid is some(grid)
       and is_small_page(grid.width, grid.height)
       and likely.dimensions(frame.width, frame.height) == (Int(entry.width), Int(entry.height)) {
-    transform = view.transform_onto(entry.frame(), likely)
+    transform = view.cutout.transform_onto(entry.frame(), likely)
     unturned = @unturned[Int(likely)]
     if @template(id).confirms(grid, transform, @groups(id), entry.count(), unturned) {
       return transform
@@ -403,7 +405,7 @@ inline fn Store.groups(self, id: Size) -> [Group] {
 }
 
 fn Store.transform_by_any_turn(self, id: Size, view: View, likely: Orientation) -> Transform? {
-  proved require @is_valid(view.rules), id < @count
+  proved require @is_valid(view.source.rules), id < @count
 
   claim if result is some(found) {
     moves_onto(found, view.source.layout, @grids[id].layout)
@@ -413,16 +415,12 @@ fn Store.transform_by_any_turn(self, id: Size, view: View, likely: Orientation) 
 
   entry = @entry(id)
   spec stored = @grids[id].framed()
-  proof entry_is_kept(self, view.rules, id)
+  proof entry_is_kept(self, view.source.rules, id)
   if entry.count() == kept_whole {
     whole = @wholes[entry.position()]
     proof whole_is_shown(@grids[id], entry, @wholes, @whole_cells)
-    return view.transform_by_cells(
-      whole.frame,
-      whole.pattern(@whole_cells),
-      likely,
-      proof_only(stored),
-    )
+    cutout = whole.cutout(view.cutout.rules, @whole_cells, proof_only(stored))
+    return view.cutout.transform_to(cutout, likely)
   }
 
   cells = @template(id).changed(@groups(id))
@@ -430,5 +428,7 @@ fn Store.transform_by_any_turn(self, id: Size, view: View, likely: Orientation) 
     and entry.frame() == stored.frame
   pattern = Pattern.within(cells, @template(id).width(), entry.frame())
   proof page_shows_frame(cells, stored)
-  view.transform_by_cells(entry.frame(), pattern, likely, proof_only(stored))
+  (width, height) = (@template(id).width(), cells.size / @template(id).width())
+  cutout = Cutout(view.cutout.rules, width, height, entry.frame(), pattern, proof_only(stored))
+  view.cutout.transform_to(cutout, likely)
 }

@@ -1,13 +1,14 @@
 import random
 
 import ./kinds { Kinds, Shape }
+import ./view { view_with_fingerprint }
 import ../test/helpers/model { Choices, rules_of }
 import ../test/helpers/plain { Layout }
 import ../test/helpers/searches { moved_at_random, random_edit, random_start, search_step }
 
 // Real fingerprints would turn every near miss away before its cells were compared.
 fn colliding(grid: Grid) -> View {
-  View.of(grid, Fingerprint { ..grid.fingerprint(), value: 7 })
+  view_with_fingerprint(grid, Fingerprint { ..grid.fingerprint(), value: 7 })
 }
 
 test "cells alone tell a stored layout from one that's nearly the same" (choices: Choices) {
@@ -29,7 +30,7 @@ test "cells alone tell a stored layout from one that's nearly the same" (choices
     fingerprint = colliding(moved).fingerprint
     for _ in 0..rng.below(3) { random_edit(edit rng, edit moved) }
     expected = Layout.of(moved).transform_to(fingerprint.orientation, stored[id], rules)
-    expect store.transform_to(id, View.of(moved, fingerprint)) == expected
+    expect store.transform_to(id, view_with_fingerprint(moved, fingerprint)) == expected
   }
 }
 

@@ -7,7 +7,7 @@ import masks
 import ./differences {
   count_differences, differ_at, differences_are_all_known, differences_at, other_differences,
 }
-import ./grid { Grid, Transform }
+import ./grid { Grid }
 import ./kinds { Kind, Kinds, blank, kinds_combine }
 import ./model/hashing { Point }
 import ./model/layout { Layout }
@@ -15,6 +15,7 @@ import ./model/moves { landing, moves_onto }
 import ./orientation { Orientation }
 import ./proofs/cells { cell_at_position, position_of_cell }
 import ./proofs/matches { Framed, match_is_move }
+import ./transform { Transform }
 
 // These are the most that a Change has room for. A layout is kept whole if its page is larger, or
 // if one of its changes would need a later kind. The rules and a template may have any kinds.

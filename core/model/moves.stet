@@ -1,6 +1,6 @@
 // What claims mean by two layouts being the same.
 
-import ../grid { Transform }
+import ../transform { Transform }
 import ./hashing { Point }
 import ./layout { Layout }
 

@@ -1,12 +1,12 @@
 // Why being the same divides layouts into classes, so that a set only has to keep one from each.
 
-import ../grid { Transform }
 import ../kinds { kinds_combine }
 import ../model/hashing { corner_of }
 import ../model/layout { Layout }
 import ../model/moves { is_same_layout, landing, moves_onto }
 import ../orientation { Orientation }
 import ../rules { allowed_turns_combine }
+import ../transform { Transform }
 import ./matches { Framed, match_is_move, move_is_match }
 
 pub proof fn sameness_is_an_equivalence(a: Framed, b: Framed, c: Framed) {

@@ -1,12 +1,12 @@
 // Why comparing the cells in two frames decides whether their layouts are the same.
 
 import ../frame { Frame }
-import ../grid { Transform }
 import ../kinds { Kind, blank }
 import ../model/hashing { Point, corner_of }
 import ../model/layout { Layout, Lines, is_inside }
 import ../model/moves { carries_cell, is_allowed, landing, moves_onto }
 import ../orientation { Orientation }
+import ../transform { Transform }
 import ./frames { blank_outside_frame }
 
 // A layout with its frame, in which positions count from the frame's corner.

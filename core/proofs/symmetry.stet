@@ -3,13 +3,13 @@
 // Each hash of one layout is another turn's hash of the other, so they have the same least one.
 
 import ../basis { Basis }
-import ../grid { Transform }
 import ../kinds { Kind, Kinds, blank, kinds_combine }
 import ../model/hashing { Point, corner_of, hash_of, is_fingerprint, sum_of, term }
 import ../model/layout { Layout }
 import ../model/moves { carries_cell, landing, moves_onto }
 import ../orientation { Orientation }
 import ../rules { allowed_turns_combine }
+import ../transform { Transform }
 import ../zobrist { Fingerprint, size_term }
 import ./cells { edit_changes_one_cell, edit_reverses }
 import ./frames { empty_frame_is_blank }
