@@ -8,13 +8,12 @@ part proofs/store
 import ./cutout { Cutout }
 import ./frame { Frame }
 import ./grid { Grid }
-import ./kinds { Kind, blank }
+import ./kinds { Kind }
 import ./model/moves { is_same_layout, moves_onto }
 import ./orientation { Orientation }
 import ./page { Page }
-import ./pattern { Pattern, has_cell, has_rows, page_shows_frame }
-import ./proofs/cells { built_from_blank, position_of_cell }
-import ./proofs/frames { blank_outside_frame }
+import ./pattern { Pattern, page_shows_frame }
+import ./proofs/cells { built_from_blank }
 import ./proofs/matches { Framed }
 import ./rules { Rules }
 import ./template {
@@ -23,6 +22,7 @@ import ./template {
 }
 import ./transform { Transform }
 import ./view { View }
+import ./wholes { Wholes, growing_keeps_whole }
 import ./zobrist { Fingerprint }
 
 // A template takes the space of up to eight pages, so at most one is made for this many layouts.
@@ -38,9 +38,8 @@ pub type Store {
   templates: List<Template> = [],
   // The changes of each layout that has more than one group of them.
   spilled: List<Group> = [],
-  // The layouts that were near no template, and the cells in their frames, one after another.
-  wholes: List<Whole> = [],
-  whole_cells: List<Kind> = [],
+  // The layouts that were near no template.
+  wholes: Wholes = Wholes(),
   // The page of the latest of those. If the next one is near it, a new search has probably begun.
   latest_page: List<Kind> = [],
   // No template is made before this id.
@@ -83,9 +82,6 @@ type Entry {
 }
 
 const kept_whole = 31
-
-// `value` is the fingerprint's, so that a merge needn't work it out again.
-type Whole { first_cell: Size, frame: Frame, page_width: u32, page_height: u32, value: u64 }
 
 fn Entry.new(group: Group, count: Size, fingerprint: Fingerprint) -> Entry {
   count_and_orientation = u8(count * 8 + Int(fingerprint.orientation))
@@ -201,32 +197,10 @@ inline fn Store.keep_changes(
 }
 
 fn Store.keep_whole(edit self, view: View) -> Entry {
-  claim @has_grown_from(old self), is_whole(view.source, result, @wholes, @whole_cells)
+  claim @has_grown_from(old self), is_whole(view.source, result, @wholes)
   claim result.check == check_of(view.fingerprint)
 
-  spec start = @whole_cells.size
-  (page_width, page_height) = (u32(view.cutout.page_width), u32(view.cutout.page_height))
-  @wholes.push(Whole {
-    first_cell: @whole_cells.size,
-    frame: view.cutout.frame,
-    page_width,
-    page_height,
-    value: view.fingerprint.value,
-  })
-
-  pattern = view.cutout.pattern
-  for y in 0..pattern.height {
-    // The rows so far follow the earlier layouts' cells.
-    invariant (old @whole_cells).is_prefix_of(@whole_cells)
-    invariant @whole_cells.size == start + y * pattern.width
-    invariant has_rows(@whole_cells, start, pattern.width, view.source.framed(), y)
-
-    row = pattern.row(y)
-    proof row_is_added(@whole_cells, start, pattern, view.source.framed(), y, row)
-    @whole_cells.extend(row)
-  }
-
-  Entry(holding(@wholes.size - 1), kept_whole, view.fingerprint)
+  Entry(holding(@wholes.add(view.cutout, view.fingerprint.value)), kept_whole, view.fingerprint)
 }
 
 // Returns how a grid differs from the latest template, which this may have just made.
@@ -284,10 +258,7 @@ internal fn Store.page(self, id: Size) -> Page {
   entry = @entry(id)
   spec stored = @grids[id].framed()
   proof entry_is_kept(self, @grids[id].rules, id)
-  if entry.count() == kept_whole {
-    proof unfold is_whole(@grids[id], entry, @wholes, @whole_cells)
-    return @wholes[entry.position()].page(@whole_cells, proof_only(stored))
-  }
+  if entry.count() == kept_whole { return @wholes.page(entry.position(), proof_only(stored)) }
 
   template = @template(id)
   cells = template.changed(@groups(id))
@@ -308,60 +279,15 @@ internal fn Store.view_if_large(self, id: Size, rules: Rules) -> View? {
   proof entry_is_kept(self, rules, id)
   if entry.count() != kept_whole { return none }
 
-  whole = @wholes[entry.position()]
-  if is_small_page(whole.page_width, whole.page_height) { return none }
+  cutout = @wholes.cutout(entry.position(), rules, proof_only(@grids[id].framed()))
+  if is_small_page(cutout.page_width, cutout.page_height) { return none }
 
-  proof {
-    unfold is_whole(@grids[id], entry, @wholes, @whole_cells)
-    whole_is_shown(@grids[id], entry, @wholes, @whole_cells)
+  fingerprint = Fingerprint {
+    value: @wholes.value(entry.position()),
+    orientation: entry.orientation(),
   }
 
-  cutout = whole.cutout(rules, @whole_cells, proof_only(@grids[id].framed()))
-  View.without_grid(cutout, whole.fingerprint(entry), proof_only(@grids[id]))
-}
-
-fn Whole.fingerprint(self, entry: Entry) -> Fingerprint {
-  Fingerprint { value: @value, orientation: entry.orientation() }
-}
-
-fn Whole.cutout(self, rules: Rules, whole_cells: [Kind], stored: ProofOnly<Framed>) -> Cutout {
-  from rules, whole_cells
-
-  proved require @is_of(stored, whole_cells), stored.layout.rules == rules
-
-  claim result.framed == stored
-
-  Frame { width, height, .. } = @frame
-  pattern = Pattern { cells: whole_cells[@first_cell..], stride: width, width, height }
-  Cutout(rules, @page_width, @page_height, @frame, pattern, stored)
-}
-
-// Everything outside the frame is blank.
-fn Whole.page(self, whole_cells: [Kind], stored: ProofOnly<Framed>) -> Page {
-  proved require @is_of(stored, whole_cells)
-
-  claim result.shows(stored.layout)
-
-  (width, height) = (Int(@page_width), Int(@page_height))
-  var cells = List.filled(width * height, blank)
-  proof blank_above_frame(stored)
-  for y in 0..@frame.height {
-    // The page is finished down to this row.
-    invariant has_rows_above(cells, stored, @frame.y + y)
-
-    row = whole_cells[@first_cell + y * @frame.width..][..@frame.width]
-    spec before = cells
-    start = (@frame.y + y) * width + @frame.x
-    cells[start..start + row.size].copy_from(row)
-    prove every x in 0..row.size { row[x] == stored.at(x, y) } by {
-      prove has_cell(whole_cells, @first_cell, @frame.width, stored, x, y)
-    }
-
-    proof row_is_put_back(cells, before, stored, y, row)
-  }
-
-  proof blank_below_frame(cells, stored)
-  Page { width, height, cells }
+  View.without_grid(cutout, fingerprint, proof_only(@grids[id]))
 }
 
 // Returns an allowed way to move a layout onto a stored one, if there is one. It must have the
@@ -417,9 +343,7 @@ fn Store.transform_by_any_turn(self, id: Size, view: View, likely: Orientation) 
   spec stored = @grids[id].framed()
   proof entry_is_kept(self, view.source.rules, id)
   if entry.count() == kept_whole {
-    whole = @wholes[entry.position()]
-    proof whole_is_shown(@grids[id], entry, @wholes, @whole_cells)
-    cutout = whole.cutout(view.cutout.rules, @whole_cells, proof_only(stored))
+    cutout = @wholes.cutout(entry.position(), view.cutout.rules, proof_only(stored))
     return view.cutout.transform_to(cutout, likely)
   }
 
