@@ -8,7 +8,6 @@ part proofs/store
 import ./cutout { Cutout }
 import ./frame { Frame }
 import ./grid { Grid }
-import ./kinds { Kind }
 import ./model/moves { is_same_layout, moves_onto }
 import ./orientation { Orientation }
 import ./page { Page }
@@ -17,16 +16,14 @@ import ./proofs/cells { built_from_blank }
 import ./proofs/matches { Framed }
 import ./rules { Rules }
 import ./template {
-  Change, Changes, Group, Template, Unturned, changes_from, first_groups_suffice, group_size,
-  is_small_page, is_unturned, unturned_kinds,
+  Change, Changes, Group, Template, Unturned, first_groups_suffice, group_size, is_small_page,
+  is_unturned, unturned_kinds,
 }
+import ./template_maker { TemplateMaker }
 import ./transform { Transform }
 import ./view { View }
 import ./wholes { Wholes, growing_keeps_whole }
 import ./zobrist { Fingerprint }
-
-// A template takes the space of up to eight pages, so at most one is made for this many layouts.
-const layouts_per_template = 32
 
 // Entries are kept in runs of this many, so that growing never copies them all or leaves much spare
 // room. So few templates are made during a run that a byte can tell them apart.
@@ -35,15 +32,11 @@ const run_size = 4096
 pub type Store {
   runs: List<Run> = [],
   pub readonly count: Size = 0,
-  templates: List<Template> = [],
+  maker: TemplateMaker = TemplateMaker(),
   // The changes of each layout that has more than one group of them.
   spilled: List<Group> = [],
   // The layouts that were near no template.
   wholes: Wholes = Wholes(),
-  // The page of the latest of those. If the next one is near it, a new search has probably begun.
-  latest_page: List<Kind> = [],
-  // No template is made before this id.
-  next_template_id: Size = layouts_per_template,
   unturned: [Unturned; 8],
   // Each id's grid, as it was when it was added.
   pub readonly grids: ProofOnly<List<Grid>> = proof_only([]),
@@ -132,11 +125,11 @@ internal fn Store.add(edit self, view: View) {
   spec before = self
   proof unfold @is_valid(view.source.rules)
   if @count % run_size == 0 {
-    @runs.push(Run { first_template: max(@templates.size - 1, 0) })
+    @runs.push(Run { first_template: max(@maker.templates.size - 1, 0) })
     if @count > 0 { @runs[@count / run_size].entries.reserve_exact(run_size) }
   }
 
-  entry = if view.grid is some(grid) and @describe(grid) is some(changes) {
+  entry = if view.grid is some(grid) and @maker.adapt_to(grid, @count) is some(changes) {
     @keep_changes(grid, view.fingerprint, changes)
   } else {
     @keep_whole(view)
@@ -171,7 +164,7 @@ inline fn Store.keep_changes(
   claim @has_grown_from(old self), result.check == check_of(fingerprint)
   claim @keeps(grid, result, @runs[@count / run_size].first_template)
 
-  spec page = @templates[@templates.size - 1].page
+  spec page = @maker.templates[@maker.templates.size - 1].page
   proof first_groups_suffice(
     changes.groups,
     changes.count,
@@ -188,7 +181,7 @@ inline fn Store.keep_changes(
   Frame { x, y, width, height } = grid.frame()
   Entry {
     ..Entry(group, changes.count, fingerprint),
-    template: u8(@templates.size - 1 - @runs[@count / run_size].first_template),
+    template: u8(@maker.templates.size - 1 - @runs[@count / run_size].first_template),
     x: u8(x),
     y: u8(y),
     width: u8(width),
@@ -201,52 +194,6 @@ fn Store.keep_whole(edit self, view: View) -> Entry {
   claim result.check == check_of(view.fingerprint)
 
   Entry(holding(@wholes.add(view.cutout, view.fingerprint.value)), kept_whole, view.fingerprint)
-}
-
-// Returns how a grid differs from the latest template, which this may have just made.
-inline fn Store.describe(edit self, grid: Grid) -> Changes? {
-  proved require @has_rules(grid.rules)
-
-  claim @has_rules(grid.rules), @has_grown_from(old self)
-  claim if result is some(found) { @latest_describes(grid, found) }
-
-  if not is_small_page(grid.width, grid.height) { return none }
-
-  changes = @changes_from_latest(grid)
-  is_compact = changes is some(few) and few.count <= group_size
-  if is_compact or @count < @next_template_id { return changes }
-
-  start =
-    (if changes is none { @new_start(grid) } else { @earlier_start(grid) }) else return changes
-  @templates.push(Template(grid, start))
-  @next_template_id = @count + layouts_per_template
-  @changes_from_latest(grid)
-}
-
-inline fn Store.changes_from_latest(self, grid: Grid) -> Changes? {
-  latest = try @templates.last()
-  if latest.fits(grid) { changes_from(latest.cells(), grid) } else { none }
-}
-
-// Returns the grid's own cells, if it seems to be in a search that has no template yet.
-fn Store.new_start(edit self, grid: Grid) -> List<Kind>? {
-  if @latest_page.size == grid.cells.size and changes_from(@latest_page, grid) is not none {
-    return copy grid.cells
-  }
-
-  @latest_page.clear()
-  @latest_page.extend(grid.cells)
-  none
-}
-
-// The latest template may have been made deep in the search. Where the grid differs from it without
-// a recent edit, the search has backtracked since. This returns the page that it went back to.
-fn Store.earlier_start(edit self, grid: Grid) -> List<Kind>? {
-  @next_template_id = @count + layouts_per_template
-  latest = @templates[@templates.size - 1].cells()
-  var cells = copy grid.cells
-  for cell in grid.recently_edited_cells() { cells[cell] = latest[cell] }
-  if cells == latest { none } else { cells }
 }
 
 // Returns a layout as it was added.
@@ -321,7 +268,7 @@ internal simd fn Store.transform_to(self, id: Size, view: View) -> Transform? {
 }
 
 inline fn Store.template(self, id: Size) -> read Template {
-  @templates[@runs[id / run_size].first_template + @entry(id).template]
+  @maker.templates[@runs[id / run_size].first_template + @entry(id).template]
 }
 
 inline fn Store.groups(self, id: Size) -> [Group] {

@@ -1,6 +1,6 @@
 import random
 
-import ./kinds { Kinds, Shape }
+import ./kinds { Kind, Kinds, Shape }
 import ./view { view_with_fingerprint }
 import ../test/helpers/model { Choices, rules_of }
 import ../test/helpers/plain { Layout }
@@ -15,7 +15,7 @@ test "cells alone tell a stored layout from one that's nearly the same" (choices
   rules = choices.rules()
   var rng = random.new(choices.seed), store = Store(rules), stored = List<Layout>()
   var grid = random_start(edit rng, rules)
-  store.next_template_id = 0
+  store.maker = TemplateMaker(first_id: 0)
   for _ in 0..40 {
     search_step(edit rng, edit grid)
     store.add(colliding(grid))
@@ -36,7 +36,7 @@ test "cells alone tell a stored layout from one that's nearly the same" (choices
 
 fn store_of(rules: Rules, grids: [Grid]) -> Store {
   var store = Store(rules)
-  store.next_template_id = 0
+  store.maker = TemplateMaker(first_id: 0)
   for grid in grids { store.add(colliding(grid)) }
   store
 }
@@ -46,7 +46,7 @@ test "no cell of a page goes unchecked" {
   (width, height) = each((7, 9), (8, 8), (13, 5), (16, 8), (13, 11))
   var grid = Grid(rules, width, height)
   store = store_of(rules, [grid, grid])
-  expect store.templates.size == 1 and store.transform_to(1, colliding(grid)) is not none
+  expect store.maker.templates.size == 1 and store.transform_to(1, colliding(grid)) is not none
   for cell in 0..width * height {
     grid.set(cell % width, cell / width, 1)
     expect store.transform_to(1, colliding(grid)) is none
@@ -119,5 +119,5 @@ test "kinds that no layout uses don't change how any is kept" (choices: Choices,
 
   store = store_of(rules, grids)
   other = store_of(more_rules, grids.map(g => Grid.of(more_rules, g.width, g.height, g.cells)))
-  expect other.runs == store.runs and other.templates.size == store.templates.size
+  expect other.runs == store.runs and other.maker.templates.size == store.maker.templates.size
 }

@@ -8,7 +8,7 @@ spec fn are_runs(runs: [Run], count: Int) -> Bool {
 }
 
 spec fn Store.has_rules(self, rules: Rules) -> Bool {
-  (every template in @templates { template.page.rules == rules })
+  @maker.has_rules(rules)
     and every number, turn in Orientation.all { is_unturned(@unturned[number], rules.kinds, turn) }
 }
 
@@ -19,7 +19,7 @@ spec fn position_in(group: Group) -> Int {
 spec fn Store.keeps(self, grid: Grid, entry: Entry, first_template: Int) -> Bool {
   if entry.count() == kept_whole { return is_whole(grid, entry, @wholes) }
 
-  template = @templates.get(first_template + entry.template) else return false
+  template = @maker.templates.get(first_template + entry.template) else return false
   is_changed(grid.framed(), entry, template, @spilled)
 }
 
@@ -45,11 +45,12 @@ spec fn is_changed(framed: Framed, entry: Entry, template: Template, spilled: [G
 }
 
 spec fn Store.latest_describes(self, grid: Grid, changes: Changes) -> Bool {
-  @templates.last() is some(latest) and latest.describes(grid.layout, changes.groups, changes.count)
+  @maker.templates.last() is some(latest)
+    and latest.describes(grid.layout, changes.groups, changes.count)
 }
 
 spec fn Store.has_grown_from(self, earlier: Store) -> Bool {
-  earlier.templates.is_prefix_of(@templates)
+  earlier.maker.templates.is_prefix_of(@maker.templates)
     and earlier.spilled.is_prefix_of(@spilled)
     and @wholes.has_grown_from(earlier.wholes)
 }
