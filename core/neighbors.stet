@@ -27,7 +27,7 @@ pub fn Neighbors.new(size: Size = table_size) -> Neighbors {
 
 pub inline fn Neighbors.guess(self, check: u32, store: Store) -> Size? {
   id = Size((try @slots.get(@slot_of(check))) ^ check)
-  if id < store.count { id } else { none }
+  if id < store.count() { id } else { none }
 }
 
 // Records a layout that has just been added.
@@ -44,7 +44,7 @@ pub fn Neighbors.note_found(edit self, id: Size, store: Store) {
   if @slots.is_empty() or not is_near { return }
 
   first = id - id % block_size
-  for other in first..min(first + block_size, store.count) { @put(other, store.check(other)) }
+  for other in first..min(first + block_size, store.count()) { @put(other, store.check(other)) }
 }
 
 inline fn Neighbors.slot_of(self, check: u32) -> Int { Int(check) & (@size - 1) }

@@ -38,10 +38,8 @@ pub type Seen {
   store: Store,
 }
   claim @summary == Summary(@rules), @store.is_valid(@rules)
-  claim @index.is_valid(), @index.count == @store.count
-  claim every id, grid in @store.grids {
-    is_filed(grid, id, @index, @crowded) and @store.check(id) == check_of(grid.fingerprint())
-  }
+  claim @index.is_valid(), @index.count == @store.count()
+  claim every id, grid in @store.grids { is_filed(grid, id, @index, @crowded) }
   claim has_no_repeats(@layouts())
 
 spec fn is_filed(grid: Grid, id: Size, index: Index, crowded: Set<u64>) -> Bool {
@@ -87,7 +85,7 @@ pub fn Seen.new(take rules: Rules) -> Seen {
 pub fn Seen.count(self) -> Size {
   claim result == @layouts().size
 
-  @store.count
+  @store.count()
 }
 
 // Returns the layout that was added under an id, on its own size of page and with nothing to undo.

@@ -1,6 +1,7 @@
 import random
 
 import ./kinds { Kind, Kinds, Shape }
+import ./template { group_size }
 import ./view { view_with_fingerprint }
 import ../test/helpers/model { Choices, rules_of }
 import ../test/helpers/plain { Layout }
@@ -70,7 +71,7 @@ test "a layout is kept whole just past the limits on changes and kinds" {
   var store = store_of(rules, [grid, grid])
   for x in 0..changes { grid.set(31 - x, 31, Kind(kind_count - 1)) }
   store.add(colliding(grid))
-  expect (store.entry(2).count() == kept_whole) == (kind_count > 64 or changes > 30)
+  expect (store.entries.get(2).kept is :whole(_)) == (kind_count > 64 or changes > 30)
   expect store.transform_to(2, colliding(grid)) is not none
 }
 
@@ -100,7 +101,9 @@ test "a template that was made deep in a search gives way to the search's start"
     grid.undo_to(0)
   }
 
-  expect store.runs[0].entries[100..].all(entry => entry.count() <= group_size)
+  for id in 100..store.count() {
+    expect store.entries.get(id).kept is :changed(changed) and changed.count <= group_size
+  }
 }
 
 test "kinds that no layout uses don't change how any is kept" (choices: Choices, added: u8) {
@@ -119,5 +122,5 @@ test "kinds that no layout uses don't change how any is kept" (choices: Choices,
 
   store = store_of(rules, grids)
   other = store_of(more_rules, grids.map(g => Grid.of(more_rules, g.width, g.height, g.cells)))
-  expect other.runs == store.runs and other.maker.templates.size == store.maker.templates.size
+  expect other.entries == store.entries and other.maker.templates.size == store.maker.templates.size
 }

@@ -48,6 +48,9 @@ pub type Group = [Change; group_size]
 // cells of the layout too, which aren't counted, so that every group takes the same steps to check.
 pub data Changes { groups: [Group; 6], count: Count }
 
+// Counts the groups that are kept for this many changes. Even a layout with none has one.
+pub inline fn groups_for(count: Count) -> Size { max(count.ceil_div(group_size), 1) }
+
 spec fn Change.cell(self, layout: Layout) -> Int {
   opaque
 

@@ -28,6 +28,9 @@ pub spec fn TemplateMaker.has_rules(self, rules: Rules) -> Bool {
   every template in @templates { template.page.rules == rules }
 }
 
+// Returns the latest template's position, or the one that the first will have.
+pub fn TemplateMaker.latest(self) -> Size { max(@templates.size - 1, 0) }
+
 // Makes a new template if the layout that's getting this id calls for one. Returns how its grid
 // differs from the latest template after that, or none if it can't be kept as changes.
 internal inline fn TemplateMaker.adapt_to(edit self, grid: Grid, id: Size) -> Changes? {

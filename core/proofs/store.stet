@@ -2,9 +2,16 @@
 
 part of store
 
-spec fn are_runs(runs: [Run], count: Int) -> Bool {
-  runs.size == count.ceil_div(run_size)
-    and every number, run in runs { run.entries.size == min(run_size, count - number * run_size) }
+// Whether each entry stands for the layout of its grid, and all of those have these rules.
+pub spec fn Store.is_valid(self, rules: Rules) -> Bool {
+  opaque
+
+  claim if result { @grids.size == @entries.count and @entries.is_valid() }
+
+  @grids.size == @entries.count
+    and @entries.is_valid()
+    and @has_rules(rules)
+    and every id, grid in @grids { grid.rules == rules and @keeps(id, grid) }
 }
 
 spec fn Store.has_rules(self, rules: Rules) -> Bool {
@@ -12,71 +19,38 @@ spec fn Store.has_rules(self, rules: Rules) -> Bool {
     and every number, turn in Orientation.all { is_unturned(@unturned[number], rules.kinds, turn) }
 }
 
-spec fn position_in(group: Group) -> Int {
-  Int(group[0]) + (Int(group[1]) << 16) + (Int(group[2]) << 32) + (Int(group[3]) << 48)
+spec fn Store.keeps(self, id: Int, grid: Grid) -> Bool {
+  entry = @entries.unpacked(id) else return false
+  fingerprint = grid.fingerprint()
+  entry.check == check_of(fingerprint)
+    and entry.orientation == fingerprint.orientation
+    and match entry.kept {
+      :whole(position) =>
+        @wholes.keeps(position, grid.framed()) and @wholes.has_value(position, fingerprint.value)
+      :changed(changed) => @has_changed(changed, grid.framed())
+    }
 }
 
-spec fn Store.keeps(self, grid: Grid, entry: Entry, first_template: Int) -> Bool {
-  if entry.count() == kept_whole { return is_whole(grid, entry, @wholes) }
-
-  template = @maker.templates.get(first_template + entry.template) else return false
-  is_changed(grid.framed(), entry, template, @spilled)
+// Whether a layout is one of the templates with these changes.
+spec fn Store.has_changed(self, changed: Changed, framed: Framed) -> Bool {
+  template = @maker.templates.get(changed.template) else return false
+  changed.frame == framed.frame and template.describes(framed.layout, changed.groups, changed.count)
 }
 
-spec fn is_whole(grid: Grid, entry: Entry, wholes: Wholes) -> Bool {
-  position = position_in(entry.group[0])
-  entry.count() == kept_whole
-    and entry.orientation() == grid.fingerprint().orientation
-    and wholes.keeps(position, grid.framed())
-    and wholes.has_value(position, grid.fingerprint().value)
-}
+proof fn growing_keeps_layout(store: Store, earlier: Store, id: Int, grid: Grid) {
+  require earlier.maker.templates.is_prefix_of(store.maker.templates)
+  require store.wholes.has_grown_from(earlier.wholes)
+  require store.entries.unpacked(id) == earlier.entries.unpacked(id), earlier.keeps(id, grid)
 
-spec fn is_changed(framed: Framed, entry: Entry, template: Template, spilled: [Group]) -> Bool {
-  opaque
+  claim store.keeps(id, grid)
 
-  if entry.frame() != framed.frame { return false }
-  if entry.count() <= group_size {
-    return template.describes(framed.layout, entry.group, entry.count())
-  }
-
-  first = position_in(entry.group[0])
-  end = first + entry.count().ceil_div(group_size)
-  end <= spilled.size and template.describes(framed.layout, spilled[first..end], entry.count())
-}
-
-spec fn Store.latest_describes(self, grid: Grid, changes: Changes) -> Bool {
-  @maker.templates.last() is some(latest)
-    and latest.describes(grid.layout, changes.groups, changes.count)
-}
-
-spec fn Store.has_grown_from(self, earlier: Store) -> Bool {
-  earlier.maker.templates.is_prefix_of(@maker.templates)
-    and earlier.spilled.is_prefix_of(@spilled)
-    and @wholes.has_grown_from(earlier.wholes)
-}
-
-proof fn growing_keeps_layout(
-  store: Store,
-  earlier: Store,
-  grid: Grid,
-  entry: Entry,
-  first_template: Int,
-) {
-  require store.has_grown_from(earlier), earlier.keeps(grid, entry, first_template)
-
-  claim store.keeps(grid, entry, first_template)
-
-  first = position_in(entry.group[0])
-  if entry.count() == kept_whole {
-    growing_keeps_whole(store.wholes, earlier.wholes, first, grid.framed())
+  if earlier.entries.unpacked(id) is some(entry) and entry.kept is :whole(position) {
+    growing_keeps_whole(store.wholes, earlier.wholes, position, grid.framed())
   }
 }
 
 proof fn entry_is_kept(store: Store, rules: Rules, id: Size) {
-  require store.is_valid(rules),
-    id / run_size < store.runs.size,
-    id % run_size < store.runs[id / run_size].entries.size
+  require store.is_valid(rules), id < store.entries.count
 
-  claim id < store.count, store.has_rules(rules), store.grids[id].rules == rules
-  claim store.keeps(store.grids[id], store.entry(id), store.runs[id / run_size].first_template)
+  claim store.has_rules(rules), store.grids[id].rules == rules, store.keeps(id, store.grids[id])
 }
