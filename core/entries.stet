@@ -17,7 +17,7 @@ pub data Entry {
 pub type Kept = whole(Size) | changed(Changed)
 
 // A layout that's the template at this position, but for `count` cells, which the groups have.
-pub data Changed { template: Size, groups: [Group], count: Count, frame: Frame }
+pub data Changed { template: Int, groups: [Group], count: Count, frame: Frame }
 
 // Entries are kept in runs of this many, so that growing never copies them all or leaves much spare
 // room. So few templates are made during a run that a byte can tell them apart.

@@ -10,7 +10,7 @@ import ./rules { Rules }
 pub data Pattern { cells: [Kind], stride: Size, width: Size, height: Size }
 
 // Returns the part of a page that's in a frame.
-pub fn Pattern.within(page: [Kind], page_width: Size, frame: Frame) -> Pattern {
+pub inline fn Pattern.within(page: [Kind], page_width: Size, frame: Frame) -> Pattern {
   Frame { x, y, width, height } = frame
   Pattern { cells: page[y * page_width + x..], stride: page_width, width, height }
 }

@@ -1,4 +1,11 @@
 // Remembers the layouts that a search has tried.
+//
+// A lookup tries the id that `neighbors` guesses, and then those that the index has under the
+// layout's fingerprint, or under its digest if that fingerprint is crowded. The store compares each
+// candidate cell by cell. If none is the same, `add` keeps the layout.
+//
+// The steps are `inline`, so that they cost no calls and use the vector instructions of `find` and
+// `add`. Only the rare search by digest isn't.
 
 part saving
 
@@ -184,30 +191,24 @@ inline fn Seen.has_rules_of(self, grid: Grid) -> Bool {
   @summary.proves_equal(grid.summary) or grid.rules == @rules
 }
 
+// This is the work of `add`, which `merge` also needs for layouts that have no grid.
 inline fn Seen.add_view(edit self, view: View) -> Sighting {
   proved require view.source.rules == @rules
 
   if @find_by_guess(view) is some(found) { return :duplicate(found) }
-  @add_unguessed(view)
-}
-
-simd fn Seen.add_unguessed(edit self, view: View) -> Sighting {
-  proved require view.source.rules == @rules
-
-  claim if result is :duplicate(found) {
-    @is_confirmed(view.source, found) and @layouts() == (old self).layouts()
-  }
-
-  claim if result is :new(id) {
-    id == (old self).count() and @layouts() == (old self).layouts() + [view.source.layout]
-  }
-
-  claim if result is :new(_) { not (old self).has_tried(view.source) }
-
   if @find_in_index(view) is some(found) {
     @neighbors.note_found(found.id, @store)
     return :duplicate(found)
   }
+
+  :new(@keep(view))
+}
+
+// Files and stores a layout that's new, and returns its id.
+inline fn Seen.keep(edit self, view: View) -> Size {
+  proved require view.source.rules == @rules, not @has_tried(view.source)
+
+  claim result == (old self).count(), @layouts() == (old self).layouts() + [view.source.layout]
 
   id = @count()
   value = view.fingerprint.value
@@ -215,9 +216,10 @@ simd fn Seen.add_unguessed(edit self, view: View) -> Sighting {
   @index.add(if @crowded.has(value) { digest(view.cutout, :identity) } else { value })
   @neighbors.note_added(id, check_of(view.fingerprint))
   @store.add(view)
-  :new(id)
+  id
 }
 
+// This is only for speed. It finds most of a search's duplicates without the index's cache miss.
 inline fn Seen.find_by_guess(self, view: View) -> Match? {
   proved require view.source.rules == @rules
 
@@ -226,6 +228,7 @@ inline fn Seen.find_by_guess(self, view: View) -> Match? {
   @match_with(try @neighbors.guess(check_of(view.fingerprint), @store), view)
 }
 
+// Unlike a guess, this never misses a layout that was added.
 inline fn Seen.find_in_index(self, view: View) -> Match? {
   proved require view.source.rules == @rules
 
@@ -243,6 +246,7 @@ inline fn Seen.find_in_index(self, view: View) -> Match? {
   if @crowded.has(view.fingerprint.value) { @find_by_digest(view) } else { none }
 }
 
+// A digest depends on the turn, so each allowed one has to be tried.
 fn Seen.find_by_digest(self, view: View) -> Match? {
   proved require view.source.rules == @rules
 
@@ -283,14 +287,6 @@ inline fn Seen.find_filed(self, key: u64, view: View) -> Match? {
     @is_confirmed(view.source, found)
   } else {
     @has_none_under(key, view.source)
-  }
-
-  prove every earlier in @store.grids {
-    if is_same_layout(view.source.layout, earlier.layout) {
-      earlier.fingerprint().value == view.fingerprint.value
-    }
-  } by {
-    same_layouts_have_equal_fingerprints(view.source, earlier)
   }
 
   var candidates = @index.candidates(key)

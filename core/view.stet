@@ -19,7 +19,7 @@ pub type View {
 internal inline fn View.of(grid: Grid) -> View {
   claim identical(result.source, grid)
 
-  View { cutout: grid.cutout(), fingerprint: grid.fingerprint(), grid, source: proof_only(grid) }
+  View { fingerprint: grid.fingerprint(), cutout: grid.cutout(), grid, source: proof_only(grid) }
 }
 
 // Returns a view of a layout that was kept, whose grid is gone.

@@ -35,7 +35,7 @@ spec fn Packed.meaning(self, first_template: Size, spilled: [Group]) -> Entry? {
   if count > group_size and end > spilled.size { return none }
 
   changed = Changed {
-    template: try Size.of(first_template + @template),
+    template: first_template + @template,
     groups: if count <= group_size { @group[..] } else { spilled[position..end] },
     count,
     frame: Frame { x: @x, y: @y, width: @width, height: @height },
