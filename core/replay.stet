@@ -19,59 +19,81 @@ const round_size = 128
 
 pub type Replay {
   pub readonly rules: Rules,
-  // The first is for the latest size that was new. Each of the others is for one that came back.
-  searches: List<Search>,
-  current: Size = 0,
-  // Each size that has been shown, with the position of its search, which is 0 until it comes back.
-  positions: Map<(Side, Side), Size> = Map(),
+  current: Current = :nothing,
+  sizes: Map<(Side, Side), Visits> = Map(),
+  // There's one for each size that has come back.
+  kept_searches: List<Search> = [],
   shared_tables: List<Frozen<Tables>> = [],
 }
-  claim @current < @searches.size
-  claim every search in @searches { search.grid.rules == @rules }
+  claim if @current is :first_visit(search) { search.grid.rules == @rules }
+  claim if @current is :kept(position) { position < @kept_searches.size }
+  claim every search in @kept_searches { search.grid.rules == @rules }
   claim every tables in @shared_tables { tables.rules == @rules }
+
+// The search that has the latest page. One for a size's first visit is dropped when that ends.
+type Current = nothing | first_visit(Search) | kept(Size)
+
+// A visit is a run of pages of one size. After several, the size has a position in `kept_searches`.
+type Visits = one | several(Size)
 
 pub fn Replay.new(take rules: Rules) -> Replay {
   claim result.rules == rules
 
-  Replay { searches: [Search(Grid(rules, 1, 1))], rules }
+  Replay { rules }
 }
 
 // Returns the grid that has the latest page.
-pub fn Replay.grid(self) -> read Grid { @searches[@current].grid }
+pub fn Replay.grid(self) -> read Grid {
+  match @current {
+    :nothing => panic("no page has been shown")
+    :first_visit(search) => search.grid
+    :kept(position) => @kept_searches[position].grid
+  }
+}
 
 // Makes that a grid with this page's size and cells.
 pub fn Replay.show(edit self, page: Page) {
   claim terminates
   claim @grid().rules == @rules, page.shows(@grid().layout)
 
-  if not @searches[@current].fits(page) { @current = @position_for(page) }
-  @searches[@current].show(page)
-}
-
-// Returns the position of a search that has this page's size, which this may have just made.
-fn Replay.position_for(edit self, page: Page) -> Size {
-  size = (page.width, page.height)
-  position = @positions.get(size) else {
-    @searches[0] = Search(Grid.of(@rules, page.width, page.height, page.cells))
-    @positions[size] = 0
-    return 0
+  if @current is :nothing or not has_size_of(@grid(), page) { @start_visit(page) }
+  match edit @current {
+    :nothing => panic("a visit has started")
+    :first_visit(search) => search.show(page)
+    :kept(position) => @kept_searches[position].show(page)
   }
-
-  if position > 0 { return position }
-
-  @positions[size] = @searches.size
-
-  // allow(slow-guard): it runs once for each size, and making the grid reads every cell anyway.
-  @add_search(page)
-  @searches.size - 1
 }
 
-fn Replay.add_search(edit self, page: Page) {
+fn has_size_of(grid: Grid, page: Page) -> Bool {
+  page.width == grid.width and page.height == grid.height
+}
+
+// Moves to a search that has this page's size, after making one if none was kept.
+fn Replay.start_visit(edit self, page: Page) {
+  size = (page.width, page.height)
+  @current = match @sizes.get(size) {
+    none => {
+      @sizes[size] = :one
+      :first_visit(Search(Grid.of(@rules, page.width, page.height, page.cells)))
+    }
+    some(:one) => {
+      position = @kept_searches.size
+      @sizes[size] = :several(position)
+
+      // allow(slow-guard): it runs once for each size, and making the grid reads every cell anyway.
+      @keep_search(page)
+      :kept(position)
+    }
+    some(:several(position)) => :kept(position)
+  }
+}
+
+fn Replay.keep_search(edit self, page: Page) {
   require page.cells.size == page.width * page.height,
     page.cells.all(kind => @rules.kinds.has(kind))
 
   tables = @tables_for(page.width, page.height)
-  @searches.push(Search(Grid.with_tables(@rules, page.width, page.height, page.cells, tables)))
+  @kept_searches.push(Search(Grid.with_tables(@rules, page.width, page.height, page.cells, tables)))
 }
 
 // New tables have sides that are powers of two, so that a few serve any number of sizes.
@@ -99,13 +121,9 @@ fn Search.new(take grid: Grid) -> Search {
   Search { tallies: List.filled(grid.cells.size, u8(0)), grid }
 }
 
-fn Search.fits(self, page: Page) -> Bool {
-  page.width == @grid.width and page.height == @grid.height
-}
-
 // Gives the grid this page's cells.
 fn Search.show(edit self, page: Page) {
-  require @fits(page)
+  require has_size_of(@grid, page)
 
   claim terminates
   claim @grid.rules == old @grid.rules, page.shows(@grid.layout)
