@@ -44,51 +44,39 @@ pub fn Seen.load(rules: Rules, bytes: [u8]) -> Seen fails Refusal {
     }
   }
 
-  seen = read_set(rules, bytes) catch _ { fail :damaged }
-  seen else fail :other_rules
+  // A load that succeeds reads the layouts once, even if the rules are wider.
+  claim if succeeds { read_layouts.calls.size == 1 }
+
+  var input = cursor.new(archive.unsealed(bytes) catch _ { fail :damaged })
+  (saved, count) = archive.read_header(edit input) catch _ { fail :damaged }
+  if rules.extends(saved) {
+    reading = read_layouts(rules, saved.kinds, count, input.rest) catch _ { fail :damaged }
+    if take reading is :complete(seen) { return seen }
+  }
+
+  // The rules don't fit, but damage has to be reported first. No set would have saved two layouts
+  // that are the same under its own rules.
+  match read_layouts(saved, saved.kinds, count, input.rest) catch _ { fail :damaged } {
+    :complete(_) => fail :other_rules
+    :stopped_at_repeat => fail :damaged
+  }
 }
 
 spec fn can_load(rules: Rules, saved: Rules, layouts: [Layout]) -> Bool {
   rules.extends(saved) and has_no_repeats(all_under(layouts, rules))
 }
 
-// Returns none if the bytes are sound, but the rules don't fit.
-fn read_set(rules: Rules, bytes: [u8]) -> Seen? {
-  claim if succeeds { has_checksum(bytes) }
-  claim if succeeds and result is some(seen) { seen.rules == rules }
+// A repeat is a layout that the reader's rules make the same as an earlier one.
+type Reading = complete(Seen) | stopped_at_repeat
 
-  // A load that succeeds reads the layouts once, even if the rules are wider.
-  claim if succeeds and result is not none { read_layouts.calls.size == 1 }
-
-  claim every saved: Rules {
-    every layouts: List<Layout> {
-      if is_archive(bytes, saved, layouts) {
-        succeeds
-          and (result is not none) == can_load(rules, saved, layouts)
-          and if result is some(seen) { seen.layouts() == all_under(layouts, rules) }
-      }
-    }
-  }
-
-  var input = cursor.new(archive.unsealed(bytes))
-  (saved, count) = archive.read_header(edit input)
-  if rules.extends(saved) and read_layouts(rules, saved.kinds, count, input.rest) is some(seen) {
-    return seen
-  }
-
-  // Damage has to be reported first, and a repeat is only damage if it's one under the saved rules.
-  if read_layouts(saved, saved.kinds, count, input.rest) is none { fail Malformed {} }
-  none
-}
-
-// Returns none on reaching a layout that these rules make the same as an earlier one.
-fn read_layouts(rules: Rules, saved_kinds: Kinds, count: Size, bytes: [u8]) -> Seen? {
-  claim if succeeds and result is some(seen) { seen.rules == rules }
+// Adds the saved layouts to a new set with these rules. It fails if their bytes are malformed.
+fn read_layouts(rules: Rules, saved_kinds: Kinds, count: Size, bytes: [u8]) -> Reading {
+  claim if succeeds and result is :complete(seen) { seen.rules == rules }
   claim every layouts: List<Layout> {
     if are_pages(bytes, saved_kinds, count, layouts) {
       succeeds
-        and (result is not none) == has_no_repeats(all_under(layouts, rules))
-        and if result is some(seen) { seen.layouts() == all_under(layouts, rules) }
+        and (result is :complete(_)) == has_no_repeats(all_under(layouts, rules))
+        and if result is :complete(seen) { seen.layouts() == all_under(layouts, rules) }
     }
   }
 
@@ -122,12 +110,12 @@ fn read_layouts(rules: Rules, saved_kinds: Kinds, count: Size, bytes: [u8]) -> S
       prove page == page_of(layouts[id])
     }
 
-    if seen.add(replay.grid()) is :duplicate(_) { return none }
+    if seen.add(replay.grid()) is :duplicate(_) { return :stopped_at_repeat }
     previous = page
   }
 
   if not input.is_at_end() { fail Malformed {} }
-  seen
+  :complete(seen)
 }
 
 // Whether these bytes are the part of an archive that has its layouts.
