@@ -71,10 +71,13 @@ fn has_size_of(grid: Grid, page: Page) -> Bool {
 // Moves to a search that has this page's size, after making one if none was kept.
 fn Replay.start_visit(edit self, page: Page) {
   size = (page.width, page.height)
-  @current = match @sizes.get(size) {
+
+  // Each arm assigns its own case, since a result of the match would be copied with room for a
+  // grid.
+  match @sizes.get(size) {
     none => {
       @sizes[size] = :one
-      :first_visit(Search(Grid.of(@rules, page.width, page.height, page.cells)))
+      @current = :first_visit(Search(Grid.of(@rules, page.width, page.height, page.cells)))
     }
     some(:one) => {
       position = @kept_searches.size
@@ -82,9 +85,9 @@ fn Replay.start_visit(edit self, page: Page) {
 
       // allow(slow-guard): it runs once for each size, and making the grid reads every cell anyway.
       @keep_search(page)
-      :kept(position)
+      @current = :kept(position)
     }
-    some(:several(position)) => :kept(position)
+    some(:several(position)) => @current = :kept(position)
   }
 }
 

@@ -4,8 +4,8 @@
 // layout's fingerprint, or under its digest if that fingerprint is crowded. The store compares each
 // candidate cell by cell. If none is the same, `add` keeps the layout.
 //
-// The steps are `inline`, so that they cost no calls and use the vector instructions of `find` and
-// `add`. Only the rare search by digest isn't.
+// The steps are `inline`, so that they cost no calls and use the vector instructions of `find`,
+// `add` and `merge`. Only the rare search by digest isn't.
 
 part saving
 
@@ -146,7 +146,7 @@ pub simd fn Seen.add(edit self, grid: Grid) -> ignorable Sighting {
 }
 
 // Adds each of the other set's layouts in the order of their ids, and returns what `add` answered.
-pub fn Seen.merge(edit self, other: Seen) -> ignorable List<Sighting> fails Refusal {
+pub simd fn Seen.merge(edit self, other: Seen) -> ignorable List<Sighting> fails Refusal {
   claim terminates
   claim fails == (other.rules != old @rules)
   claim if fails {
