@@ -8,6 +8,7 @@
 
 import ./differences { count_differences, next_difference }
 import ./grid { Grid }
+import ./model/layout { Layout }
 import ./orientation { Side }
 import ./page { Page }
 import ./rules { Rules }
@@ -27,6 +28,9 @@ pub type Replay {
 }
   claim if @current is :first_visit(search) { search.grid.rules == @rules }
   claim if @current is :kept(position) { position < @kept_searches.size }
+  claim every _, visits in @sizes {
+    if visits is :several(position) { position < @kept_searches.size }
+  }
   claim every search in @kept_searches { search.grid.rules == @rules }
   claim every tables in @shared_tables { tables.rules == @rules }
 
@@ -42,8 +46,18 @@ pub fn Replay.new(take rules: Rules) -> Replay {
   Replay { rules }
 }
 
+pub spec fn Replay.latest_layout(self) -> Layout? {
+  match @current {
+    :nothing => none
+    :first_visit(search) => search.grid.layout
+    :kept(position) => @kept_searches[position].grid.layout
+  }
+}
+
 // Returns the grid that has the latest page.
 pub fn Replay.grid(self) -> read Grid {
+  claim @latest_layout() == result.layout
+
   match @current {
     :nothing => panic("no page has been shown")
     :first_visit(search) => search.grid
@@ -54,7 +68,7 @@ pub fn Replay.grid(self) -> read Grid {
 // Makes that a grid with this page's size and cells.
 pub fn Replay.show(edit self, page: Page) {
   claim terminates
-  claim @grid().rules == @rules, page.shows(@grid().layout)
+  claim @latest_layout() is some(layout) and layout.rules == @rules and page.shows(layout)
 
   if @current is :nothing or not has_size_of(@grid(), page) { @start_visit(page) }
   match edit @current {
@@ -72,8 +86,7 @@ fn has_size_of(grid: Grid, page: Page) -> Bool {
 fn Replay.start_visit(edit self, page: Page) {
   size = (page.width, page.height)
 
-  // Each arm assigns its own case, since a result of the match would be copied with room for a
-  // grid.
+  // A Current has room for a whole grid, so assigning it in each arm saves a large copy.
   match @sizes.get(size) {
     none => {
       @sizes[size] = :one
@@ -81,10 +94,10 @@ fn Replay.start_visit(edit self, page: Page) {
     }
     some(:one) => {
       position = @kept_searches.size
-      @sizes[size] = :several(position)
 
       // allow(slow-guard): it runs once for each size, and making the grid reads every cell anyway.
       @keep_search(page)
+      @sizes[size] = :several(position)
       @current = :kept(position)
     }
     some(:several(position)) => @current = :kept(position)
