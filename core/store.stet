@@ -53,7 +53,6 @@ internal fn Store.add(edit self, view: View) {
   claim @is_valid(view.source.rules), identical(@grids, old @grids + [view.source])
 
   spec before = self
-  proof unfold @is_valid(view.source.rules)
   (check, orientation) = (check_of(view.fingerprint), view.fingerprint.orientation)
   if view.grid is some(grid) and @maker.adapt_to(grid, @count()) is some(changes) {
     template = @maker.latest()
@@ -86,7 +85,6 @@ internal fn Store.page(self, id: Size) -> Page {
   claim result.shows(@grids[id].layout)
 
   spec stored = @grids[id].framed()
-  proof entry_is_kept(self, @grids[id].rules, id)
   match @entries.get(id).kept {
     :whole(position) => @wholes.page(position, proof_only(stored))
     :changed(changed) => @page_with(changed, proof_only(stored))
@@ -112,7 +110,6 @@ internal fn Store.view_if_large(self, id: Size, rules: Rules) -> View? {
     identical(view.source, @grids[id]) and view.source.rules == rules
   }
 
-  proof entry_is_kept(self, rules, id)
   Entry { orientation, kept, .. } = @entries.get(id)
   :whole(position) = kept else return none
   cutout = @wholes.cutout(position, rules, proof_only(@grids[id].framed()))

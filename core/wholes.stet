@@ -39,10 +39,10 @@ pub fn Wholes.add(edit self, cutout: Cutout, value: u64) -> Size {
 
   pattern = cutout.pattern
   for y in 0..pattern.height {
-    // The rows so far follow the earlier layouts' cells.
+    // The earlier layouts' cells stay, and the rows so far follow them.
     invariant (old @cells).is_prefix_of(@cells)
-    invariant @cells.size == start + y * pattern.width
-    invariant has_rows(@cells, start, pattern.width, cutout.framed, y)
+      and @cells.size == start + y * pattern.width
+      and has_rows(@cells, start, pattern.width, cutout.framed, y)
 
     row = pattern.row(y)
     proof row_is_added(@cells, start, pattern, cutout.framed, y, row)
@@ -80,7 +80,6 @@ internal fn Wholes.page(self, position: Size, stored: ProofOnly<Framed>) -> Page
   Whole { first_cell, frame, page_width, page_height, .. } = @layouts[position]
   (width, height) = (Int(page_width), Int(page_height))
   var cells = List.filled(width * height, blank)
-  proof unfold @keeps(position, stored)
   proof blank_above_frame(stored)
   for y in 0..frame.height {
     // The page is finished down to this row.
