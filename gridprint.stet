@@ -1,5 +1,5 @@
-// Zobrist hashing for grids. It keeps a changing grid's fingerprint current under chosen rotations,
-// reflections and shifts, so that a search can recognize layouts that it has already tried.
+// Tells a search whether it has already tried a layout on a grid, even if that layout has since
+// been rotated, flipped or moved. It does so by Zobrist hashing.
 
 pub module
 

@@ -1,5 +1,6 @@
-// The bytes of a saved set. README.md describes them, and every later version has to read them. So
-// the cases of Orientation, Shifts and Shape, which are saved by position, must stay in order.
+// The bytes of a saved set. docs/archives.md describes them, and every later version has to read
+// them. So the cases of Orientation, Shifts and Shape, which are saved by position, must stay in
+// order.
 
 import crc
 import cursor { Cursor }

@@ -9,5 +9,6 @@ test "this is the README's first example, and it prints what the README shows" {
   var stdout = FakeStdout.new()
   code = with Console = edit stdout { main() }
   expect code == 0
-  expect stdout.out.utf8_lossy() == "true\nlayout 0, after rotate_270\n"
+  printed = "true\nlayout 0, after rotate_270\n"
+  expect stdout.out.utf8_lossy() == printed and readme.contains("```text\n{printed}```")
 }

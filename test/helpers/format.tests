@@ -1,4 +1,4 @@
-// A plain writer of archives, from the README's description. It also writes ones that no set would.
+// A plain writer of archives, from docs/archives.md. It also writes ones that no set would.
 
 import codec
 import crc
