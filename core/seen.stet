@@ -10,6 +10,7 @@
 part saving
 
 import cursor
+import hint
 
 import ./archive { Malformed }
 import ./digest { digest, digest_of, move_keeps_digest }
@@ -257,6 +258,9 @@ fn Seen.find_by_digest(self, view: View) -> Match? {
         and @index.has(digest_of(earlier.framed(), :identity), id))
     }
   }
+
+  // This is rare, and a copy of it in `add` would cost every lookup some registers.
+  hint.no_inline()
 
   for count, turn in @rules.turns {
     invariant every tried in @rules.turns[..count] {
