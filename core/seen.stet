@@ -4,13 +4,13 @@
 // layout's fingerprint, or under its digest if that fingerprint is crowded. The store compares each
 // candidate cell by cell. If none is the same, `add` keeps the layout.
 //
-// The steps are `inline`, so that they cost no calls and use the vector instructions of `find`,
-// `add` and `merge`. Only the rare search by digest isn't.
+// The steps are `inline`, so that they cost no calls and use the vector instructions of `find` and
+// `add`. Only the rare search by digest isn't. Marking `merge` as `simd` too has the compiler
+// inline that search, which slows every lookup.
 
 part saving
 
 import cursor
-import hint
 
 import ./archive { Malformed }
 import ./digest { digest, digest_of, move_keeps_digest }
@@ -147,7 +147,7 @@ pub simd fn Seen.add(edit self, grid: Grid) -> ignorable Sighting {
 }
 
 // Adds each of the other set's layouts in the order of their ids, and returns what `add` answered.
-pub simd fn Seen.merge(edit self, other: Seen) -> ignorable List<Sighting> fails Refusal {
+pub fn Seen.merge(edit self, other: Seen) -> ignorable List<Sighting> fails Refusal {
   claim terminates
   claim fails == (other.rules != old @rules)
   claim if fails {
@@ -258,9 +258,6 @@ fn Seen.find_by_digest(self, view: View) -> Match? {
         and @index.has(digest_of(earlier.framed(), :identity), id))
     }
   }
-
-  // This is rare, and a copy of it in `add` would cost every lookup some registers.
-  hint.no_inline()
 
   for count, turn in @rules.turns {
     invariant every tried in @rules.turns[..count] {
